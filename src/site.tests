@@ -1,0 +1,27 @@
+fn at(base: Int, capacity: Int = 1) -> Recipient { Recipient { base, capacity } }
+
+test "a pair joins its cells both ways, in whatever order the pairs come" {
+  site = Site.new([1, 1, 1, 1], [(1, 3), (2, 1), (1, 0)], [at(0)])
+  expect site.neighbors(1) == [0, 2, 3]
+  expect site.neighbors(3) == [1]
+}
+
+test "workloads can't be negative, and their total has to fit" {
+  expect Site.new([0, -1], [], []) fails :negative_workload(1)
+  expect Site.new([Int.max_value(), 1], [], []) fails :too_much_work
+  expect Site.new([Int.max_value(), 0], [], []).workloads.size == 2
+}
+
+test "a pair has to name cells on the map" {
+  stray = each(-1, 2, Int.max_value())
+  expect Site.new([1, 1], [(0, 1), (stray, 0)], []) fails :unknown_cell_in_pair(1)
+  expect Site.new([1, 1], [(0, stray)], []) fails :unknown_cell_in_pair(0)
+}
+
+test "each recipient needs a base of its own and some capacity" {
+  expect Site.new([1, 1], [], [at(0), at(each(-1, 2))]) fails :unknown_base(1)
+  expect Site.new([1, 1], [], [at(1), at(0), at(1)]) fails :shared_base(0, 2)
+  expect Site.new([1, 1], [], [at(0, each(0, -5))]) fails :no_capacity(0)
+}
+
+expect "{Problem.shared_base(0, 2)}" == "recipients 0 and 2 have the same base"
