@@ -1,0 +1,59 @@
+import ./samples { Sample, cells_of, corridor, equals_at, random_sample }
+import ./site { Recipient }
+
+test "the least loaded territory claims the next cell" {
+  expect grow(corridor([1, 5, 1, 1, 1, 1], equals_at([0, 5])).site()) == [0, 0, 1, 1, 1, 1]
+}
+
+test "a load counts relative to its capacity" {
+  recipients = [Recipient { base: 0, capacity: 1 }, Recipient { base: 7, capacity: 3 }]
+  expect grow(corridor([1; 8], recipients).site()) == [0, 0, 1, 1, 1, 1, 1, 1]
+}
+
+test "cells without work are shared out too" {
+  expect grow(corridor([0; 6], equals_at([0, 5])).site()) == [0, 0, 0, 1, 1, 1]
+}
+
+test "a cell that no base can reach has no owner" {
+  sample = Sample { workloads: [1, 1, 1], touching: [(1, 2)], recipients: equals_at([2]) }
+  expect grow(sample.site()) == [none, 0, 0]
+}
+
+// Searches afresh from the base, through the territory's own cells, for the first free cell.
+fn plain_nearest_free(sample: Sample, owners: [Int?], territory: Int) -> Int? {
+  var seen: List<Int> = [sample.recipients[territory].base], at = 0
+  while at < seen.size {
+    for cell in 0..owners.size {
+      if not sample.touches(seen[at], cell) { continue }
+      if owners[cell] is none { return cell }
+      if owners[cell] == territory { seen.push_unique(cell) }
+    }
+
+    at += 1
+  }
+
+  none
+}
+
+fn plain_grow(sample: Sample) -> List<Int?> {
+  var owners = List<Int?>.filled(sample.workloads.size, none)
+  for territory, recipient in sample.recipients { owners[recipient.base] = territory }
+  loop {
+    var offers = List<(F64, Int, Int, Int)>()
+    for territory, recipient in sample.recipients {
+      cell = plain_nearest_free(sample, owners, territory) else continue
+      cells = cells_of(owners, territory)
+      offers.push(
+        (F64(sample.work_in(cells)) / F64(recipient.capacity), cells.size, territory, cell)
+      )
+    }
+
+    (_, _, territory, cell) = offers.min_by(offer => offer) else return owners
+    owners[cell] = territory
+  }
+}
+
+test "growth matches a plain version" (seed: u64) {
+  sample = random_sample(seed)
+  expect grow(sample.site()) == plain_grow(sample)
+}
