@@ -55,3 +55,17 @@ pub fn random_sample(seed: u64) -> Sample {
   recipients = bases.map(base => Recipient { base, capacity: 1 + rng.below(largest_capacity) })
   Sample { workloads, touching, recipients }
 }
+
+// The cells that can be walked to from `start` without leaving `allowed`, in rising order.
+pub fn Sample.walk(self, start: Int, allowed: [Int]) -> List<Int> {
+  var seen = allowed.filter(cell => cell == start), at = 0
+  while at < seen.size {
+    for cell in allowed {
+      if @touches(seen[at], cell) { seen.push_unique(cell) }
+    }
+
+    at += 1
+  }
+
+  seen.sorted()
+}

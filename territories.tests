@@ -1,0 +1,51 @@
+import ./src/samples { Sample, cells_of, corridor, equals_at, random_sample }
+
+fn Sample.plan(self) -> Plan { divide(@workloads, @touching, @recipients) }
+
+test "a plan has each territory's cells and load, and the cells that are out of reach" {
+  result = divide([2, 3, 4, 1, 7], [(0, 1), (1, 2), (2, 3)], equals_at([3, 0]))
+  expect result.territories.map(territory => territory.cells) == [[2, 3], [0, 1]]
+  expect result.territories.map(territory => territory.load) == [5, 5]
+  expect result.owners == [1, 1, 0, 0, none]
+  expect result.unreachable == [4]
+}
+
+test "with no recipients, no cell can be reached" {
+  expect corridor([1, 1], []).plan().unreachable == [0, 1]
+  expect divide([], [], []).owners.is_empty()
+}
+
+test "bad input is refused" {
+  expect divide([1], [], equals_at([1])) fails :unknown_base(0)
+}
+
+test "every territory is connected and holds its base" (seed: u64) {
+  sample = random_sample(seed)
+  for index, territory in sample.plan().territories {
+    base = sample.recipients[index].base
+    expect territory.cells.has(base)
+    expect sample.walk(base, territory.cells) == territory.cells
+    expect territory.load == sample.work_in(territory.cells)
+  }
+}
+
+test "a cell has one owner if a base can reach it, and is listed if not" (seed: u64) {
+  sample = random_sample(seed)
+  result = sample.plan()
+  all_cells = List.filled_by(sample.workloads.size, cell => cell)
+  reachable = sample.recipients.flat_map(recipient => sample.walk(recipient.base, all_cells))
+  expect result.unreachable == all_cells.filter(cell => not reachable.has(cell))
+  expect result.unreachable == cells_of(result.owners, none)
+  for index, territory in result.territories {
+    expect territory.cells == cells_of(result.owners, index)
+  }
+
+  listed = result.territories.flat_map(territory => territory.cells) + result.unreachable
+  expect listed.sorted() == all_cells
+}
+
+test "the order, direction and repeats of the pairs make no difference" (seed: u64) {
+  sample = random_sample(seed)
+  touching = sample.touching.reversed().map(((a, b)) => (b, a)) + sample.touching + [(0, 0)]
+  expect Sample { ..sample, touching }.plan() == sample.plan()
+}
