@@ -69,3 +69,10 @@ pub fn Sample.walk(self, start: Int, allowed: [Int]) -> List<Int> {
 
   seen.sorted()
 }
+
+// The other cells of a territory that would lose their way to its base without this one.
+pub fn Sample.cut_off_by(self, owners: [Int?], territory: Int, cell: Int) -> List<Int> {
+  others = cells_of(owners, territory).filter(other => other != cell)
+  kept = @walk(@recipients[territory].base, others)
+  others.filter(other => not kept.has(other))
+}

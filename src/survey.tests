@@ -1,0 +1,39 @@
+import ./growth
+import ./samples { Sample, cells_of, corridor, equals_at, random_sample }
+
+fn surveyed(sample: Sample, owners: [Int?]) -> Survey {
+  checked = sample.site()
+  var survey = Survey.new(checked)
+  for territory in 0..sample.recipients.size { survey.update(checked, owners, territory) }
+  survey
+}
+
+test "in a corridor, all that's farther from the base hangs on each cell" {
+  survey = surveyed(corridor([1, 2, 0, 4, 8], equals_at([1, 4])), [0, 0, 0, 0, 1])
+  expect survey.steps == [1, 0, 1, 2, 0]
+  expect survey.behind.map(work => work.total) == [0, 5, 4, 0, 0]
+  expect survey.behind[1].lightest == 1
+  expect survey.rims == [[3], [4]]
+}
+
+test "in a ring, nothing hangs on any cell but the base" {
+  var ring = corridor([1, 1, 1, 1], equals_at([0]))
+  ring.touching.push((3, 0))
+  survey = surveyed(ring, [0, 0, 0, 0])
+  expect survey.steps == [0, 1, 2, 1]
+  expect survey.behind.map(work => work.total) == [3, 0, 0, 0]
+}
+
+test "what's behind a cell is what's cut off without it" (seed: u64) {
+  sample = random_sample(seed)
+  owners = growth.grow(sample.site())
+  survey = surveyed(sample, owners)
+  for territory, cells in survey.cells {
+    expect cells.sorted() == cells_of(owners, territory)
+    for cell in cells {
+      workloads = sample.cut_off_by(owners, territory, cell).map(lost => sample.workloads[lost])
+      expect survey.behind[cell].total == workloads.sum()
+      expect survey.behind[cell].lightest == workloads.filter(workload => workload > 0).min()
+    }
+  }
+}
