@@ -1,0 +1,65 @@
+import ./growth
+import ./samples { Sample, cells_of, corridor, equals_at, random_sample }
+
+// Returns the work that moved, and the owners afterward.
+fn handed_over(sample: Sample, owners: [Int?], request: Request) -> (Int, List<Int?>) {
+  checked = sample.site()
+  var state = Division.new(checked, owners), courier = Courier.new(checked)
+  moved = courier.hand_over(checked, edit state, request)
+  (moved, state.owners)
+}
+
+fn first_to_second(wanted: Int, limit: Int) -> Request {
+  Request { giver: 0, taker: 1, wanted, limit }
+}
+
+test "cells move until there's enough work, but the base stays" {
+  sample = corridor([1, 1, 1, 1, 1], equals_at([0, 4]))
+  expect handed_over(sample, [0, 0, 0, 0, 1], first_to_second(2, 9)) == (2, [0, 0, 1, 1, 1])
+  expect handed_over(sample, [0, 0, 0, 0, 1], first_to_second(9, 9)) == (3, [0, 1, 1, 1, 1])
+}
+
+test "a cell takes along the branch that hangs on it, or else stays" {
+  touching = [(0, 1), (1, 2), (1, 3)]
+  fork = Sample { workloads: [1, 1, 5, 1], touching, recipients: equals_at([0, 3]) }
+  expect handed_over(fork, [0, 0, 0, 1], first_to_second(1, 6)) == (6, [0, 1, 1, 1])
+  expect handed_over(fork, [0, 0, 0, 1], first_to_second(1, 5)) == (0, [0, 0, 0, 1])
+}
+
+test "idle cells move only as far as they lead to work" {
+  sample = corridor([9, 0, 3, 0, 0, 0], equals_at([0, 5]))
+  before: List<Int?> = [0, 0, 0, 0, 0, 1]
+  expect handed_over(sample, before, first_to_second(5, 5)) == (3, [0, 0, 1, 1, 1, 1])
+  expect handed_over(sample, before, first_to_second(2, 2)) == (0, before)
+}
+
+test "an idle cell doesn't spoil a trade that's possible without it" {
+  // Cell 3 is heavy, and can get to the base through idle cell 2 or through cell 1.
+  touching = [(0, 1), (0, 5), (5, 2), (1, 3), (2, 3), (1, 4), (2, 4)]
+  sample = Sample { workloads: [0, 1, 0, 9, 0, 0], touching, recipients: equals_at([0, 4]) }
+  expect handed_over(sample, [0, 0, 0, 0, 1, 0], first_to_second(1, 1)) == (1, [0, 1, 0, 0, 1, 0])
+}
+
+test "a handover stays within its limit and breaks nothing" (seed: u64, wanted: u8, slack: u8) {
+  sample = random_sample(seed)
+  before = growth.grow(sample.site())
+  for giver in 0..sample.recipients.size {
+    for taker in 0..sample.recipients.size {
+      if giver == taker { continue }
+      limit = 1 + Int(wanted) + slack
+      request = Request { giver, taker, wanted: 1 + Int(wanted), limit }
+      (moved, after) = handed_over(sample, before, request)
+      changed = cells_of(before, giver).filter(cell => after[cell] == taker)
+      expect after == List.filled_by(before.size, cell => {
+        if changed.has(cell) { some(taker) } else { before[cell] }
+      })
+
+      expect moved == sample.work_in(changed) and moved <= limit
+      for territory in [giver, taker] {
+        cells = cells_of(after, territory)
+        base = sample.recipients[territory].base
+        expect cells.has(base) and sample.walk(base, cells) == cells
+      }
+    }
+  }
+}
