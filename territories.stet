@@ -6,6 +6,7 @@ pub module
 import ./src/growth
 import ./src/plan
 import ./src/site { Site }
+import ./src/trading
 
 pub type Recipient = site.Recipient
 pub type Problem = site.Problem
@@ -17,5 +18,7 @@ pub type Territory = plan.Territory
 pub fn divide(workloads: [Int], touching: [(Int, Int)], recipients: [Recipient]) -> Plan
     fails Problem {
   checked = Site.new(workloads, touching, recipients)
-  Plan.of(workloads, growth.grow(checked), recipients.size)
+  grown = growth.grow(checked)
+  traded = trading.balance(checked, grown)
+  Plan.of(workloads, recipients.size, grown, traded.owners)
 }

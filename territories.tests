@@ -1,3 +1,4 @@
+import ./src/growth
 import ./src/samples { Sample, cells_of, corridor, equals_at, random_sample }
 
 fn Sample.plan(self) -> Plan { divide(@workloads, @touching, @recipients) }
@@ -48,4 +49,45 @@ test "the order, direction and repeats of the pairs make no difference" (seed: u
   sample = random_sample(seed)
   touching = sample.touching.reversed().map(((a, b)) => (b, a)) + sample.touching + [(0, 0)]
   expect Sample { ..sample, touching }.plan() == sample.plan()
+}
+
+// Whether one recipient's load is below another's, relative to their capacities.
+fn Sample.is_below(self, first: Int, first_load: Int, second: Int, second_load: Int) -> Bool {
+  i128(first_load) * @recipients[second].capacity < i128(second_load) * @recipients[first].capacity
+}
+
+test "trades never raise the highest load relative to capacity" (seed: u64) {
+  sample = random_sample(seed)
+  grown = growth.grow(sample.site())
+  territories = sample.plan().territories
+  indexes = List.filled_by(territories.size, index => index)
+  before = indexes.map(index => sample.work_in(cells_of(grown, index)))
+  expect territories.map(territory => territory.load_before_trades) == before
+  for index, territory in territories {
+    expect indexes.any(other => not sample.is_below(other, before[other], index, territory.load))
+  }
+}
+
+test "no border cell is left that could usefully move, with all that hangs on it" (seed: u64) {
+  sample = random_sample(seed)
+  result = sample.plan()
+  for giver, territory in result.territories {
+    for cell in territory.cells {
+      work = sample.work_in(sample.cut_off_by(result.owners, giver, cell) + [cell])
+      if cell == sample.recipients[giver].base or work == 0 { continue }
+      for taker, other in result.territories {
+        if other.cells.any(next => sample.touches(cell, next)) {
+          expect not sample.is_below(taker, other.load + work, giver, territory.load)
+        }
+      }
+    }
+  }
+}
+
+test "workloads and capacities can be as large as an Int" {
+  most = Int.max_value()
+  recipients = [Recipient { base: 0, capacity: 1 }, Recipient { base: 3, capacity: most }]
+  result = corridor([0, most - 2, 1, 1], recipients).plan()
+  expect result.territories.map(territory => territory.load_before_trades) == [most - 2, 2]
+  expect result.territories.map(territory => territory.load) == [0, most]
 }

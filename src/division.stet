@@ -30,6 +30,15 @@ pub fn Division.strain(self, site: Site, territory: Int) -> Strain {
   Strain { load: @loads[territory], capacity: site.recipients[territory].capacity }
 }
 
+// The other territories that an owned cell touches, in rising order.
+pub fn Division.territories_across(self, site: Site, cell: Int) -> List<Int> {
+  var across = site.neighbors(cell).filter_map(next => @owners[next])
+  across.retain(territory => @owners[cell] != territory)
+  across.sort()
+  across.dedup()
+  across
+}
+
 // Surveys a territory again if its cells have changed.
 pub fn Division.refresh(edit self, site: Site, territory: Int) {
   if @is_surveyed[territory] { return }

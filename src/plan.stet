@@ -5,6 +5,8 @@ pub data Territory {
   cells: List<Int>,
   // The sum of those cells' workloads.
   load: Int,
+  // What its load was when the growing ended.
+  load_before_trades: Int,
 }
 
 pub data Plan {
@@ -16,18 +18,25 @@ pub data Plan {
   unreachable: List<Int>,
 }
 
-// Lists each owner's cells and adds up their work.
-pub fn Plan.of(workloads: [Int], take owners: List<Int?>, territory_count: Size) -> Plan {
-  var territories = List.filled(territory_count, Territory { cells: [], load: 0 })
-  var unreachable = List<Int>()
+// Describes the `traded` owners. Only the loads are kept of the `grown` ones.
+pub fn Plan.of(workloads: [Int], territory_count: Size, grown: [Int?], traded: [Int?]) -> Plan {
+  (cells_before, _) = group_cells(grown, territory_count)
+  (cells, unreachable) = group_cells(traded, territory_count)
+  territories = List.filled_by(territory_count, territory => Territory {
+    cells: cells[territory],
+    load: cells[territory].sum(cell => workloads[cell]),
+    load_before_trades: cells_before[territory].sum(cell => workloads[cell]),
+  })
+
+  Plan { territories, owners: traded, unreachable }
+}
+
+// Returns each territory's cells, and the cells that have no owner.
+fn group_cells(owners: [Int?], territory_count: Size) -> (List<List<Int>>, List<Int>) {
+  var owned = List.filled(territory_count, List<Int>()), unowned = List<Int>()
   for cell, owner in owners {
-    if owner is some(territory) {
-      territories[territory].cells.push(cell)
-      territories[territory].load += workloads[cell]
-    } else {
-      unreachable.push(cell)
-    }
+    if owner is some(territory) { owned[territory].push(cell) } else { unowned.push(cell) }
   }
 
-  Plan { territories, owners, unreachable }
+  (owned, unowned)
 }

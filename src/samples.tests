@@ -28,6 +28,17 @@ pub fn corridor(workloads: [Int], recipients: [Recipient]) -> Sample {
   Sample { workloads, touching, recipients }
 }
 
+// An open grid, numbered row by row.
+pub fn grid(width: Int, workloads: [Int], recipients: [Recipient]) -> Sample {
+  var touching = List<(Int, Int)>()
+  for cell in 0..workloads.size {
+    if cell % width > 0 { touching.push((cell - 1, cell)) }
+    if cell >= width { touching.push((cell - width, cell)) }
+  }
+
+  Sample { workloads, touching, recipients }
+}
+
 // A grid of up to 6 by 6 cells with some walls, and a few stray pairs that may repeat or loop.
 pub fn random_sample(seed: u64) -> Sample {
   var rng = random.new(seed)
