@@ -12,12 +12,18 @@ import ./strain { Strain }
 // No trade across a border can move less work than `lightest`.
 data Border { neighbor: Int, lightest: Int }
 
+// One step of a chain, in which `taker` is to get about `amount` of work. `previous` is the
+// position of the link that brings work to the giver, or none if the giver is the source.
+data Link { giver: Int, taker: Int, amount: Int, previous: Int? }
+
 type Market {
   division: Division,
   courier: Courier,
   // For each territory, the borders that it may have work to send across, or none if a trade has
   // changed them since they were listed.
   borders: List<List<Border>?>,
+  // The givers and takers that have let a chain down in this round. Later chains avoid them.
+  stuck: Set<(Int, Int)> = Set(),
 }
 
 // Trades until no more trades can be found. A trade has to survey whole territories, so it starts
@@ -41,9 +47,10 @@ pub fn balance(site: Site, owners: [Int?]) -> Division {
 fn Market.run_round(edit self, site: Site, least_amount: Int) -> Bool {
   var sources = List.filled_by(site.recipients.size, territory => territory), has_traded = false
   sources.sort_with((a, b) => @division.strain(site, b).is_below(@division.strain(site, a)))
+  @stuck.clear()
   for source in sources {
     var amount = least_amount
-    while amount <= @division.loads[source] and @trade_with_neighbor(site, source, amount) {
+    while amount <= @division.loads[source] and @shed(site, source, amount) {
       has_traded = true
 
       // One trade can open the way to much more, which would be slow to move a little at a time.
@@ -52,6 +59,10 @@ fn Market.run_round(edit self, site: Site, least_amount: Int) -> Bool {
   }
 
   has_traded
+}
+
+fn Market.shed(edit self, site: Site, source: Int, amount: Int) -> Bool {
+  @trade_with_neighbor(site, source, amount) or @trade_along_chain(site, source, amount)
 }
 
 fn Market.trade_with_neighbor(edit self, site: Site, source: Int, amount: Int) -> Bool {
@@ -72,6 +83,79 @@ fn Market.trade_with_neighbor(edit self, site: Site, source: Int, amount: Int) -
   }
 
   false
+}
+
+// Passes work through neighbors that have too little room, to a territory that has enough.
+fn Market.trade_along_chain(edit self, site: Site, source: Int, amount: Int) -> Bool {
+  ceiling = @ceiling(site, source, amount)
+  while @find_chain(site, source, amount, ceiling) is some(chain) {
+    weak = @pass_along(site, chain, ceiling) else {
+      @commit(site)
+      return true
+    }
+
+    @division.roll_back(site, 0)
+    @stuck.add((weak.giver, weak.taker))
+  }
+
+  false
+}
+
+// Searches breadth first, and returns the chain's links from its far end back to the source. Each
+// territory on the way keeps what it has room for, and passes on the rest.
+fn Market.find_chain(
+  edit self,
+  site: Site,
+  source: Int,
+  amount: Int,
+  ceiling: Strain,
+) -> List<Link>? {
+  var links = List<Link>(), reached = Set.of([source])
+  var giver = source, surplus = amount, previous: Int? = none
+  loop {
+    for border in @borders_of(site, giver) {
+      taker = border.neighbor
+      if reached.has(taker) or @stuck.has((giver, taker)) { continue }
+      link = Link { giver, taker, amount: max(surplus, border.lightest), previous }
+      if link.amount <= @room(site, taker, ceiling) { return trace_back(links, link) }
+      reached.add(taker)
+      links.push(link)
+    }
+
+    next = if previous is some(done) { done + 1 } else { 0 }
+    link = try links.get(next)
+    giver = link.taker
+    surplus = link.amount - @room(site, giver, ceiling)
+    previous = next
+  }
+}
+
+fn trace_back(links: [Link], last: Link) -> List<Link> {
+  var chain: List<Link> = [last]
+  while chain[chain.size - 1].previous is some(previous) { chain.push(links[previous]) }
+  chain
+}
+
+// Starts at the far end, so that each territory has made room before it takes anything. Returns
+// none if the source shed some work, and otherwise the first link that fell short.
+fn Market.pass_along(edit self, site: Site, chain: [Link], ceiling: Strain) -> Link? {
+  var weak: Link? = none, passed_on = 0
+  rooms = chain.map(link => @room(site, link.taker, ceiling))
+  for index, link in chain {
+    limit = rooms[index] + passed_on
+    request = Request {
+      giver: link.giver,
+      taker: link.taker,
+      wanted: min(link.amount, limit),
+      limit,
+    }
+
+    passed_on = @courier.hand_over(site, edit @division, request)
+    if passed_on < link.amount and weak is none { weak = link }
+    if passed_on == 0 { return weak }
+  }
+
+  none
 }
 
 // The strain that the others have to stay below, which is the source's just before it has shed the
