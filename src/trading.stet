@@ -19,26 +19,30 @@ data Link { giver: Int, taker: Int, amount: Int, previous: Int? }
 type Market {
   division: Division,
   courier: Courier,
-  // For each territory, the borders that it may have work to send across, or none if a trade has
-  // changed them since they were listed.
-  borders: List<List<Border>?>,
+  // For each territory, the borders that it may have work to send across.
+  borders: List<List<Border>>,
+  has_fresh_borders: List<Bool>,
   // The givers and takers that have let a chain down in this round. Later chains avoid them.
   stuck: Set<(Int, Int)> = Set(),
 }
 
 // Trades until no more trades can be found. A trade has to survey whole territories, so it starts
-// by moving large amounts, and halves the amount whenever those run out.
+// by moving large amounts, and halves the amount after each round.
 pub fn balance(site: Site, owners: [Int?]) -> Division {
   var market = Market {
     division: Division.new(site, owners),
     courier: Courier.new(site),
-    borders: List<List<Border>?>.filled(site.recipients.size, none),
+    borders: List.filled(site.recipients.size, List<Border>()),
+    has_fresh_borders: List.filled(site.recipients.size, false),
   }
 
   var amount = market.division.loads.max() else 0
-  while amount > 0 {
-    if not market.run_round(site, amount) { amount /= 2 }
+  while amount > 1 {
+    _ = market.run_round(site, amount)
+    amount /= 2
   }
+
+  while market.run_round(site, 1) {}
 
   market.division
 }
@@ -67,7 +71,8 @@ fn Market.shed(edit self, site: Site, source: Int, amount: Int) -> Bool {
 
 fn Market.trade_with_neighbor(edit self, site: Site, source: Int, amount: Int) -> Bool {
   ceiling = @ceiling(site, source, amount)
-  var borders = @borders_of(site, source)
+  @refresh_borders(site, source)
+  var borders = copy @borders[source]
   borders.sort_with((a, b) => {
     @division.strain(site, a.neighbor).is_below(@division.strain(site, b.neighbor))
   })
@@ -110,15 +115,17 @@ fn Market.find_chain(
   amount: Int,
   ceiling: Strain,
 ) -> List<Link>? {
-  var links = List<Link>(), reached = Set.of([source])
+  var links = List<Link>(), is_reached = List.filled(site.recipients.size, false)
+  is_reached[source] = true
   var giver = source, surplus = amount, previous: Int? = none
   loop {
-    for border in @borders_of(site, giver) {
+    @refresh_borders(site, giver)
+    for border in @borders[giver] {
       taker = border.neighbor
-      if reached.has(taker) or @stuck.has((giver, taker)) { continue }
+      if is_reached[taker] or @stuck.has((giver, taker)) { continue }
       link = Link { giver, taker, amount: max(surplus, border.lightest), previous }
       if link.amount <= @room(site, taker, ceiling) { return trace_back(links, link) }
-      reached.add(taker)
+      is_reached[taker] = true
       links.push(link)
     }
 
@@ -171,12 +178,11 @@ fn Market.room(self, site: Site, territory: Int, ceiling: Strain) -> Int {
   max(most - @division.loads[territory], 0)
 }
 
-fn Market.borders_of(edit self, site: Site, territory: Int) -> List<Border> {
-  if @borders[territory] is some(known) { return known }
+fn Market.refresh_borders(edit self, site: Site, territory: Int) {
+  if @has_fresh_borders[territory] { return }
   @division.refresh(site, territory)
-  borders = find_borders(site, @division, territory)
-  @borders[territory] = borders
-  borders
+  @borders[territory] = find_borders(site, @division, territory)
+  @has_fresh_borders[territory] = true
 }
 
 fn find_borders(site: Site, division: Division, territory: Int) -> List<Border> {
@@ -199,9 +205,11 @@ fn find_borders(site: Site, division: Division, territory: Int) -> List<Border> 
 
 fn Market.commit(edit self, site: Site) {
   for move in @division.pending {
-    @borders[move.giver] = none
-    @borders[move.taker] = none
-    for neighbor in @division.territories_across(site, move.cell) { @borders[neighbor] = none }
+    @has_fresh_borders[move.giver] = false
+    @has_fresh_borders[move.taker] = false
+    for neighbor in @division.territories_across(site, move.cell) {
+      @has_fresh_borders[neighbor] = false
+    }
   }
 
   @division.commit()
