@@ -72,12 +72,22 @@ fn Courier.pick(
   var candidates = Heap.of(border_candidates(site, division, request), goes_first)
   for candidate in candidates.unordered() { @marks[candidate.cell] = :queued }
 
-  var picks = List<Int>(), work = 0
+  working_cells = survey.cells[request.giver].count(cell => site.workloads[cell] > 0)
+  if working_cells == 0 { return [] }
+  average_workload = division.loads[request.giver] / working_cells
+
+  var picks = List<Int>(), work = 0, takes_idle_cells = crosses_idle_cells
   while work < request.wanted and candidates.pop(goes_first) is some(candidate) {
     cell = candidate.cell
     parcel = survey.parcel(site, cell).total
-    if cell == site.recipients[request.giver].base or parcel > request.limit - work { continue }
-    if parcel == 0 and not crosses_idle_cells { continue }
+    if cell == site.recipients[request.giver].base { continue }
+    if parcel == 0 and not takes_idle_cells { continue }
+    if parcel > request.limit - work {
+      // Going around most of the work in search of a crumb would leave the giver in threads.
+      if request.limit - work < average_workload { takes_idle_cells = false }
+      continue
+    }
+
     @marks[cell] = :picked
     picks.push(cell)
     work += site.workloads[cell]

@@ -33,6 +33,15 @@ test "idle cells move only as far as they lead to work" {
   expect handed_over(sample, before, first_to_second(2, 2)) == (0, before)
 }
 
+test "idle cells lead around a heavy cell, but not for less than an average cell's work" {
+  // Cell 1 is heavy and on the border. Cell 2 is beyond idle cells 3 and 4.
+  touching = [(0, 1), (1, 5), (0, 2), (2, 3), (3, 4), (4, 5), (0, 4)]
+  sample = Sample { workloads: [0, 9, 1, 0, 0, 0], touching, recipients: equals_at([0, 5]) }
+  before: List<Int?> = [0, 0, 0, 0, 0, 1]
+  expect handed_over(sample, before, first_to_second(1, 5)) == (1, [0, 0, 1, 1, 1, 1])
+  expect handed_over(sample, before, first_to_second(1, 4)) == (0, before)
+}
+
 test "an idle cell doesn't spoil a trade that's possible without it" {
   // Cell 3 is heavy, and can get to the base through idle cell 2 or through cell 1.
   touching = [(0, 1), (0, 5), (5, 2), (1, 3), (2, 3), (1, 4), (2, 4)]
