@@ -4,6 +4,7 @@
 pub module
 
 import ./src/growth
+import ./src/passages
 import ./src/plan
 import ./src/site { Site }
 import ./src/trading
@@ -12,6 +13,8 @@ pub type Recipient = site.Recipient
 pub type Problem = site.Problem
 pub type Plan = plan.Plan
 pub type Territory = plan.Territory
+pub type Passage = passages.Passage
+pub type Obstacle = passages.Obstacle
 
 // Gives each recipient a connected territory around its base. A cell's number is its position in
 // `workloads`, and each pair in `touching` joins two cells both ways.
@@ -19,6 +22,7 @@ pub fn divide(workloads: [Int], touching: [(Int, Int)], recipients: [Recipient])
     fails Problem {
   checked = Site.new(workloads, touching, recipients)
   grown = growth.grow(checked)
-  traded = trading.balance(checked, grown)
-  Plan.of(workloads, recipients.size, grown, traded.owners)
+  var traded = trading.balance(checked, grown)
+  blocking = passages.find(checked, edit traded)
+  Plan.of(workloads, recipients.size, grown, traded.owners, blocking)
 }

@@ -51,11 +51,6 @@ test "the order, direction and repeats of the pairs make no difference" (seed: u
   expect Sample { ..sample, touching }.plan() == sample.plan()
 }
 
-// Whether one recipient's load is below another's, relative to their capacities.
-fn Sample.is_below(self, first: Int, first_load: Int, second: Int, second_load: Int) -> Bool {
-  i128(first_load) * @recipients[second].capacity < i128(second_load) * @recipients[first].capacity
-}
-
 test "trades never raise the highest load relative to capacity" (seed: u64) {
   sample = random_sample(seed)
   grown = growth.grow(sample.site())
@@ -90,4 +85,10 @@ test "workloads and capacities can be as large as an Int" {
   result = corridor([0, most - 2, 1, 1], recipients).plan()
   expect result.territories.map(territory => territory.load_before_trades) == [most - 2, 2]
   expect result.territories.map(territory => territory.load) == [0, most]
+}
+
+test "a plan names the base that shuts another recipient in" {
+  result = corridor([1; 6], equals_at([0, 1])).plan()
+  expect result.territories.map(territory => territory.load) == [1, 5]
+  expect result.passages == [Passage { owner: 1, neighbor: 0, cell: 1, obstacle: :base }]
 }

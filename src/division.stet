@@ -30,6 +30,12 @@ pub fn Division.strain(self, site: Site, territory: Int) -> Strain {
   Strain { load: @loads[territory], capacity: site.recipients[territory].capacity }
 }
 
+// How much work a territory can gain and stay below a ceiling. That's 0 if it isn't below it now.
+pub fn Division.room(self, site: Site, territory: Int, ceiling: Strain) -> Int {
+  most = ceiling.most_load_below(site.recipients[territory].capacity)
+  max(most - @loads[territory], 0)
+}
+
 // The other territories that an owned cell touches, in rising order.
 pub fn Division.territories_across(self, site: Site, cell: Int) -> List<Int> {
   var across = site.neighbors(cell).filter_map(next => @owners[next])

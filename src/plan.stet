@@ -1,5 +1,7 @@
 // The answer that the caller gets.
 
+import ./passages { Passage }
+
 pub data Territory {
   // In rising order. The recipient's base is among them.
   cells: List<Int>,
@@ -16,10 +18,18 @@ pub data Plan {
   owners: List<Int?>,
   // The cells that no base can reach, in rising order.
   unreachable: List<Int>,
+  // The narrow places that block further balancing, in order of owner, neighbor and cell.
+  passages: List<Passage>,
 }
 
 // Describes the `traded` owners. Only the loads are kept of the `grown` ones.
-pub fn Plan.of(workloads: [Int], territory_count: Size, grown: [Int?], traded: [Int?]) -> Plan {
+pub fn Plan.of(
+  workloads: [Int],
+  territory_count: Size,
+  grown: [Int?],
+  traded: [Int?],
+  passages: [Passage],
+) -> Plan {
   (cells_before, _) = group_cells(grown, territory_count)
   (cells, unreachable) = group_cells(traded, territory_count)
   territories = List.filled_by(territory_count, territory => Territory {
@@ -28,7 +38,7 @@ pub fn Plan.of(workloads: [Int], territory_count: Size, grown: [Int?], traded: [
     load_before_trades: cells_before[territory].sum(cell => workloads[cell]),
   })
 
-  Plan { territories, owners: traded, unreachable }
+  Plan { territories, owners: traded, unreachable, passages }
 }
 
 // Returns each territory's cells, and the cells that have no owner.

@@ -87,3 +87,8 @@ pub fn Sample.cut_off_by(self, owners: [Int?], territory: Int, cell: Int) -> Lis
   kept = @walk(@recipients[territory].base, others)
   others.filter(other => not kept.has(other))
 }
+
+// Whether one recipient's load is below another's, relative to their capacities.
+pub fn Sample.is_below(self, first: Int, first_load: Int, second: Int, second_load: Int) -> Bool {
+  i128(first_load) * @recipients[second].capacity < i128(second_load) * @recipients[first].capacity
+}

@@ -78,7 +78,7 @@ fn Market.trade_with_neighbor(edit self, site: Site, source: Int, amount: Int) -
   })
 
   for border in borders {
-    limit = @room(site, border.neighbor, ceiling)
+    limit = @division.room(site, border.neighbor, ceiling)
     if limit < max(amount, border.lightest) { continue }
     request = Request { giver: source, taker: border.neighbor, wanted: amount, limit }
     if @courier.hand_over(site, edit @division, request) > 0 {
@@ -124,7 +124,7 @@ fn Market.find_chain(
       taker = border.neighbor
       if is_reached[taker] or @stuck.has((giver, taker)) { continue }
       link = Link { giver, taker, amount: max(surplus, border.lightest), previous }
-      if link.amount <= @room(site, taker, ceiling) { return trace_back(links, link) }
+      if link.amount <= @division.room(site, taker, ceiling) { return trace_back(links, link) }
       is_reached[taker] = true
       links.push(link)
     }
@@ -132,7 +132,7 @@ fn Market.find_chain(
     next = if previous is some(done) { done + 1 } else { 0 }
     link = try links.get(next)
     giver = link.taker
-    surplus = link.amount - @room(site, giver, ceiling)
+    surplus = link.amount - @division.room(site, giver, ceiling)
     previous = next
   }
 }
@@ -147,7 +147,7 @@ fn trace_back(links: [Link], last: Link) -> List<Link> {
 // none if the source shed some work, and otherwise the first link that fell short.
 fn Market.pass_along(edit self, site: Site, chain: [Link], ceiling: Strain) -> Link? {
   var weak: Link? = none, passed_on = 0
-  rooms = chain.map(link => @room(site, link.taker, ceiling))
+  rooms = chain.map(link => @division.room(site, link.taker, ceiling))
   for index, link in chain {
     limit = rooms[index] + passed_on
     request = Request {
@@ -170,12 +170,6 @@ fn Market.pass_along(edit self, site: Site, chain: [Link], ceiling: Strain) -> L
 fn Market.ceiling(self, site: Site, source: Int, amount: Int) -> Strain {
   strain = @division.strain(site, source)
   Strain { ..strain, load: strain.load - amount + 1 }
-}
-
-// How much work a territory may gain. One that's already at the ceiling or above may gain none.
-fn Market.room(self, site: Site, territory: Int, ceiling: Strain) -> Int {
-  most = ceiling.most_load_below(site.recipients[territory].capacity)
-  max(most - @division.loads[territory], 0)
 }
 
 fn Market.refresh_borders(edit self, site: Site, territory: Int) {
