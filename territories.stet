@@ -20,6 +20,11 @@ pub type Obstacle = passages.Obstacle
 // `workloads`, and each pair in `touching` joins two cells both ways.
 pub fn divide(workloads: [Int], touching: [(Int, Int)], recipients: [Recipient]) -> Plan
     fails Problem {
+  claim succeeds == site.is_valid(workloads, touching, recipients)
+  claim if succeeds {
+    result.territories.size == recipients.size and result.agrees_with_owners(workloads)
+  }
+
   checked = Site.new(workloads, touching, recipients)
   grown = growth.grow(checked)
   var traded = trading.balance(checked, grown)

@@ -22,6 +22,19 @@ pub data Plan {
   passages: List<Passage>,
 }
 
+// The cells that have this owner, in rising order.
+pub spec fn owned_by(owners: [Int?], owner: Int?) -> [Int] {
+  range_list(0, owners.size).filter(cell => owners.get(cell) == some(owner))
+}
+
+// The lists and the loads say the same as `owners` does.
+pub spec fn Plan.agrees_with_owners(self, workloads: [Int]) -> Bool {
+  @unreachable == owned_by(@owners, none) and every index, territory in @territories {
+    territory.cells == owned_by(@owners, index)
+      and territory.load == territory.cells.sum(cell => workloads.get(cell) else 0)
+  }
+}
+
 // Describes the `traded` owners. Only the loads are kept of the `grown` ones.
 pub fn Plan.of(
   workloads: [Int],
@@ -30,6 +43,9 @@ pub fn Plan.of(
   traded: [Int?],
   passages: [Passage],
 ) -> Plan {
+  claim result.owners == traded and result.territories.size == territory_count
+  claim result.agrees_with_owners(workloads)
+
   (cells_before, _) = group_cells(grown, territory_count)
   (cells, unreachable) = group_cells(traded, territory_count)
   territories = List.filled_by(territory_count, territory => Territory {
@@ -43,8 +59,21 @@ pub fn Plan.of(
 
 // Returns each territory's cells, and the cells that have no owner.
 fn group_cells(owners: [Int?], territory_count: Size) -> (List<List<Int>>, List<Int>) {
+  claim result.0.size == territory_count
+  claim every territory, cells in result.0 { cells == owned_by(owners, territory) }
+  claim result.1 == owned_by(owners, none)
+
   var owned = List.filled(territory_count, List<Int>()), unowned = List<Int>()
   for cell, owner in owners {
+    invariant owned.size == territory_count
+    invariant every territory, cells in owned {
+      cells
+        == range_list(0, cell).filter(each_cell => owners.get(each_cell) == some(some(territory)))
+    }
+
+    invariant unowned
+      == range_list(0, cell).filter(each_cell => owners.get(each_cell) == some(none))
+
     if owner is some(territory) { owned[territory].push(cell) } else { unowned.push(cell) }
   }
 

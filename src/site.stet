@@ -40,7 +40,34 @@ pub type Site {
   links: Graph,
 }
 
+// The input that's accepted.
+pub spec fn is_valid(workloads: [Int], touching: [(Int, Int)], recipients: [Recipient]) -> Bool {
+  workloads.size <= max_cells
+    and touching.size <= max_pairs
+    and are_valid_workloads(workloads)
+    and are_valid_pairs(touching, workloads.size)
+    and are_valid_recipients(recipients, workloads.size)
+}
+
+spec fn are_valid_workloads(workloads: [Int]) -> Bool {
+  (every workload in workloads { workload >= 0 }) and workloads.sum() <= Int.max_value()
+}
+
+spec fn are_valid_pairs(touching: [(Int, Int)], cell_count: Int) -> Bool {
+  every pair in touching { 0 <= pair.0 < cell_count and 0 <= pair.1 < cell_count }
+}
+
+spec fn are_valid_recipients(recipients: [Recipient], cell_count: Int) -> Bool {
+  every index, recipient in recipients {
+    0 <= recipient.base < cell_count
+      and recipient.capacity >= 1
+      and every earlier in 0..index { recipients[earlier].base != recipient.base }
+  }
+}
+
 pub fn Site.new(workloads: [Int], touching: [(Int, Int)], recipients: [Recipient]) -> Site {
+  claim succeeds == is_valid(workloads, touching, recipients)
+
   if workloads.size > max_cells or touching.size > max_pairs { fail Problem.too_large }
   check_workloads(workloads)
   check_pairs(touching, workloads.size)
@@ -59,22 +86,36 @@ pub fn Site.neighbors(self, cell: Int) -> [u32] { @links.successors(cell) }
 
 // Since the whole map's work fits in an Int, so does any load.
 fn check_workloads(workloads: [Int]) {
+  claim succeeds == are_valid_workloads(workloads)
+
   var total = 0
   for cell, workload in workloads {
+    invariant total == workloads[..cell].sum()
+
     if workload < 0 { fail Problem.negative_workload(cell) }
     total = total.checked_add(workload) else fail Problem.too_much_work
   }
 }
 
 fn check_pairs(touching: [(Int, Int)], cell_count: Size) {
+  claim succeeds == are_valid_pairs(touching, cell_count)
+
   for pair, (a, b) in touching {
     if not (0 <= a < cell_count and 0 <= b < cell_count) { fail Problem.unknown_cell_in_pair(pair) }
   }
 }
 
 fn check_recipients(recipients: [Recipient], cell_count: Size) {
+  claim succeeds == are_valid_recipients(recipients, cell_count)
+
   var based_at = Map<Int, Int>()
   for index, recipient in recipients {
+    invariant are_valid_recipients(recipients[..index], cell_count)
+    invariant every earlier in 0..index { based_at.has(recipients[earlier].base) }
+    invariant every base, first in based_at {
+      0 <= first < index and recipients[first].base == base
+    }
+
     if not 0 <= recipient.base < cell_count { fail Problem.unknown_base(index) }
     if recipient.capacity < 1 { fail Problem.no_capacity(index) }
     if based_at.get(recipient.base) is some(first) { fail Problem.shared_base(first, index) }
