@@ -3,9 +3,11 @@
 
 pub module
 
+import ./src/audit
 import ./src/growth
 import ./src/passages
 import ./src/plan
+import ./src/rules
 import ./src/site { Site }
 import ./src/trading
 
@@ -25,9 +27,26 @@ pub fn divide(workloads: [Int], touching: [(Int, Int)], recipients: [Recipient])
     result.territories.size == recipients.size and result.agrees_with_owners(workloads)
   }
 
+  claim if succeeds { rules.are_connected(result, touching, recipients) }
+  claim if succeeds {
+    result.owners.size == workloads.size and rules.covers(result.owners, touching, recipients)
+  }
+
+  claim if succeeds { rules.keeps_peak(result.territories, recipients) }
+
   checked = Site.new(workloads, touching, recipients)
   grown = growth.grow(checked)
   var traded = trading.balance(checked, grown)
   blocking = passages.find(checked, edit traded)
-  Plan.of(workloads, recipients.size, grown, traded.owners, blocking)
+  finished = Plan.of(workloads, recipients.size, grown, traded.owners, blocking)
+
+  for territory in 0..recipients.size { traded.refresh(checked, territory) }
+  is_sound = finished.owners.size == workloads.size
+    and audit.has_sound_territories(finished, touching, recipients, traded.survey.steps)
+    and audit.has_no_higher_peak(finished.territories, recipients)
+  if not is_sound {
+    panic("the plan breaks one of this package's rules, which is a bug in the package")
+  }
+
+  finished
 }

@@ -1,0 +1,57 @@
+// The terms in which the package's promises are stated. None of this is compiled.
+
+import ./plan { Plan, Territory }
+import ./site { Recipient }
+
+pub spec data Route { cells: List<Int> }
+
+pub spec fn touches(touching: [(Int, Int)], a: Int, b: Int) -> Bool {
+  touching.has((a, b)) or touching.has((b, a))
+}
+
+pub spec fn Route.leads(self, touching: [(Int, Int)], from: Int, to: Int) -> Bool {
+  @cells.size > 0
+    and @cells[0] == from
+    and @cells[@cells.size - 1] == to
+    and every i in 1..@cells.size { touches(touching, @cells[i - 1], @cells[i]) }
+}
+
+pub spec fn can_reach(touching: [(Int, Int)], from: Int, to: Int) -> Bool {
+  any route: Route { route.leads(touching, from, to) }
+}
+
+pub spec fn can_reach_within(touching: [(Int, Int)], area: [Int], from: Int, to: Int) -> Bool {
+  any route: Route {
+    route.leads(touching, from, to) and every cell in route.cells { area.has(cell) }
+  }
+}
+
+// Each territory holds its base, and has a route from there to each of its cells that stays inside.
+pub spec fn are_connected(plan: Plan, touching: [(Int, Int)], recipients: [Recipient]) -> Bool {
+  plan.territories.size == recipients.size and every index, territory in plan.territories {
+    territory.cells.has(recipients[index].base) and every cell in territory.cells {
+      can_reach_within(touching, territory.cells, recipients[index].base, cell)
+    }
+  }
+}
+
+// A cell belongs to one of the recipients if some base can reach it, and otherwise to nobody.
+pub spec fn covers(owners: [Int?], touching: [(Int, Int)], recipients: [Recipient]) -> Bool {
+  every cell, owner in owners {
+    if any recipient in recipients { can_reach(touching, recipient.base, cell) } {
+      owner is some(index) and 0 <= index < recipients.size
+    } else {
+      owner is none
+    }
+  }
+}
+
+// Relative to capacity, no load is higher than one that somebody had before the trades.
+pub spec fn keeps_peak(territories: [Territory], recipients: [Recipient]) -> Bool {
+  territories.size == recipients.size and every index, territory in territories {
+    any other in 0..territories.size {
+      territory.load * recipients[other].capacity
+        <= territories[other].load_before_trades * recipients[index].capacity
+    }
+  }
+}
