@@ -60,7 +60,6 @@ fn descends_to_bases(
   if steps.size != owners.size { return false }
   var way_down = List<Int?>.filled(owners.size, none)
   for (a, b) in touching {
-    invariant way_down.size == owners.size
     invariant every cell, way in way_down {
       if way is some(next) { is_way_down(owners, touching, steps, cell, next) }
     }
@@ -71,8 +70,6 @@ fn descends_to_bases(
   }
 
   for cell, owner in owners {
-    invariant every done in 0..cell { descends_at(owners, touching, recipients, steps, done) }
-
     index = owner else continue
     recipient = recipients.get(index) else return false
     if steps[cell] < 0 or (cell != recipient.base and way_down[cell] is none) { return false }

@@ -90,8 +90,6 @@ fn check_workloads(workloads: [Int]) {
 
   var total = 0
   for cell, workload in workloads {
-    invariant total == workloads[..cell].sum()
-
     if workload < 0 { fail Problem.negative_workload(cell) }
     total = total.checked_add(workload) else fail Problem.too_much_work
   }
@@ -110,7 +108,6 @@ fn check_recipients(recipients: [Recipient], cell_count: Size) {
 
   var based_at = Map<Int, Int>()
   for index, recipient in recipients {
-    invariant are_valid_recipients(recipients[..index], cell_count)
     invariant every earlier in 0..index { based_at.has(recipients[earlier].base) }
     invariant every base, first in based_at {
       0 <= first < index and recipients[first].base == base

@@ -56,6 +56,10 @@ spec fn descends(
     and every cell in 0..owners.size { descends_at(owners, touching, recipients, steps, cell) }
 }
 
+spec fn way_down_from(owners: [Int?], touching: [(Int, Int)], steps: [Int], cell: Int) -> Int? {
+  range_list(0, owners.size).find_where(next => is_way_down(owners, touching, steps, cell, next))
+}
+
 // Follows the ways down from a cell, which can only end at its owner's base.
 spec fn route_to(
   owners: [Int?],
@@ -67,9 +71,7 @@ spec fn route_to(
   decreases max(steps.get(cell) else 0, 0)
 
   if cell == base or (steps.get(cell) else 0) <= 0 { return Route { cells: [cell] } }
-  next = range_list(0, owners.size)
-      .find_where(other => is_way_down(owners, touching, steps, cell, other))
-    else return Route { cells: [cell] }
+  next = way_down_from(owners, touching, steps, cell) else return Route { cells: [cell] }
   Route { cells: route_to(owners, touching, steps, base, next).cells + [cell] }
 }
 
@@ -89,12 +91,8 @@ proof fn route_stays_inside(
   claim route.leads(touching, recipients[index].base, cell)
   claim every stop in route.cells { 0 <= stop < owners.size and owners[stop] == index }
 
-  prove descends_at(owners, touching, recipients, steps, cell)
   if cell != recipients[index].base {
-    if range_list(0, owners.size)
-          .find_where(other => is_way_down(owners, touching, steps, cell, other))
-        is some(next) {
-      prove descends_at(owners, touching, recipients, steps, next)
+    if way_down_from(owners, touching, steps, cell) is some(next) {
       route_stays_inside(owners, touching, recipients, steps, index, next)
     }
   }
@@ -130,7 +128,6 @@ proof fn territories_are_connected(
       can_reach_within(touching, territory.cells, recipients[index].base, cell)
     }
   } by {
-    is_listed(plan.owners, index, cell)
     route_stays_inside(plan.owners, touching, recipients, steps, index, cell)
     spec route = route_to(plan.owners, touching, steps, recipients[index].base, cell)
     prove every stop in route.cells { territory.cells.has(stop) } by {
@@ -182,7 +179,6 @@ proof fn reachable_cells_are_covered(
       0 <= index < recipients.size and can_reach(touching, recipients[index].base, cell)
     }
   } by {
-    prove descends_at(owners, touching, recipients, steps, cell)
     if owner is some(its_owner) {
       route_stays_inside(owners, touching, recipients, steps, its_owner, cell)
     }
