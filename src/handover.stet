@@ -7,6 +7,10 @@
 import ./division { Division, Move }
 import ./site { Site }
 
+// How many links to follow in looking for a way around a cell. It rules out no trade, since a cell
+// that's passed over gets another chance in the next batch.
+const detour_budget = 200
+
 // Asks for `wanted` work to be moved. Less will do, and so will more, up to `limit`.
 pub data Request { giver: Int, taker: Int, wanted: Int, limit: Int } where 1 <= wanted <= limit
 
@@ -38,13 +42,18 @@ fn Courier.move_batches(
   request: Request,
   crosses_idle_cells: Bool,
 ) -> Int {
-  var moved = 0, useful_moves = division.pending.size
+  var moved = 0, useful_moves = division.pending.size, is_careful = false
   while moved < request.wanted {
     rest = Request { ..request, wanted: request.wanted - moved, limit: request.limit - moved }
     division.refresh(site, request.giver)
     division.refresh(site, request.taker)
-    picks = @pick(site, division, rest, crosses_idle_cells)
-    if picks.is_empty() { break }
+    picks = @pick(site, division, rest, crosses_idle_cells, is_careful)
+    if picks.is_empty() and not is_careful { break }
+
+    // A batch ends where it would cut off too much, which in a lane two cells wide is at once. So
+    // every other batch cuts off nothing, and can run the length of the lane.
+    is_careful = not is_careful
+    if picks.is_empty() { continue }
     for cell in @batch(site, division, rest, picks) {
       division.apply(site, Move { cell, giver: request.giver, taker: request.taker })
       moved += site.workloads[cell]
@@ -66,6 +75,7 @@ fn Courier.pick(
   division: Division,
   request: Request,
   crosses_idle_cells: Bool,
+  is_careful: Bool,
 ) -> List<Int> {
   survey = division.survey
   for cell in survey.cells[request.giver] { @marks[cell] = :unmarked }
@@ -88,6 +98,7 @@ fn Courier.pick(
       continue
     }
 
+    if is_careful and not @has_short_detour(site, division.owners, cell) { continue }
     @marks[cell] = :picked
     picks.push(cell)
     work += site.workloads[cell]
@@ -103,6 +114,28 @@ fn Courier.pick(
   }
 
   picks
+}
+
+// Whether the giver's unpicked cells next to this one are joined to each other nearby without it.
+fn Courier.has_short_detour(self, site: Site, owners: [Int?], cell: Int) -> Bool {
+  sides = site.neighbors(cell).filter(next => @remains_without(owners, cell, next))
+  var seen: List<u32> = [sides.first() else return true], done = 0, links = 0
+  while not sides.all(side => seen.has(side)) {
+    from = seen.get(done) else return false
+    done += 1
+    links += site.neighbors(from).size
+    if links > detour_budget { return false }
+    for next in site.neighbors(from) {
+      if @remains_without(owners, cell, next) { seen.push_unique(next) }
+    }
+  }
+
+  true
+}
+
+// Whether the giver would still have `other` if `cell` were picked.
+fn Courier.remains_without(self, owners: [Int?], cell: Int, other: Int) -> Bool {
+  other != cell and owners[other] == owners[cell] and @marks[other] != :picked
 }
 
 fn border_candidates(site: Site, division: Division, request: Request) -> List<Candidate> {

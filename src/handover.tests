@@ -1,5 +1,5 @@
 import ./growth
-import ./samples { Sample, cells_of, corridor, equals_at, random_sample }
+import ./samples { Sample, cells_of, corridor, equals_at, grid, random_sample }
 
 // Returns the work that moved, and the owners afterward.
 fn handed_over(sample: Sample, owners: [Int?], request: Request) -> (Int, List<Int?>) {
@@ -47,6 +47,13 @@ test "an idle cell doesn't spoil a trade that's possible without it" {
   touching = [(0, 1), (0, 5), (5, 2), (1, 3), (2, 3), (1, 4), (2, 4)]
   sample = Sample { workloads: [0, 1, 0, 9, 0, 0], touching, recipients: equals_at([0, 4]) }
   expect handed_over(sample, [0, 0, 0, 0, 1, 0], first_to_second(1, 1)) == (1, [0, 1, 0, 0, 1, 0])
+}
+
+// One batch for each cell would take minutes.
+test "a taker runs down one side of a long lane" {
+  sample = grid(2, List.filled(80_000, 1), equals_at([0, 40_000]))
+  before = List<Int?>.filled_by(80_000, cell => if cell == 40_000 { 1 } else { 0 })
+  expect handed_over(sample, before, first_to_second(30_000, 30_000)).0 == 30_000
 }
 
 test "a handover stays within its limit and breaks nothing" (seed: u64, wanted: u8, slack: u8) {

@@ -73,15 +73,16 @@ pub fn Site.new(workloads: [Int], touching: [(Int, Int)], recipients: [Recipient
   check_pairs(touching, workloads.size)
   check_recipients(recipients, workloads.size)
 
-  both_ways = touching + touching.map(((a, b)) => (b, a))
+  // This keeps the order of the caller's pairs, and any repeats or loops, from changing the answer.
+  var both_ways = touching + touching.map(((a, b)) => (b, a))
+  both_ways.retain(((a, b)) => a != b)
+  both_ways.sort()
+  both_ways.dedup()
   links = Graph.from_edges(workloads.size, both_ways) else panic("the pairs were checked")
-
-  // Sorting keeps the order of the caller's pairs from changing the answer.
-  Site { workloads, recipients, links: links.with_sorted_edges((a, b) => a < b) }
+  Site { workloads, recipients, links }
 }
 
-// The cells that touch this one, in rising order. If the caller repeated a pair or paired the cell
-// with itself, that shows here too.
+// The other cells that touch this one, in rising order.
 pub fn Site.neighbors(self, cell: Int) -> [u32] { @links.successors(cell) }
 
 // Since the whole map's work fits in an Int, so does any load.

@@ -1,7 +1,7 @@
 fn at(base: Int, capacity: Int = 1) -> Recipient { Recipient { base, capacity } }
 
-test "a pair joins its cells both ways, in whatever order the pairs come" {
-  site = Site.new([1, 1, 1, 1], [(1, 3), (2, 1), (1, 0)], [at(0)])
+test "a pair joins its cells both ways, however the pairs are ordered or repeated" {
+  site = Site.new([1, 1, 1, 1], [(1, 3), (2, 1), (1, 0), (3, 1), (1, 1)], [at(0)])
   expect site.neighbors(1) == [0, 2, 3]
   expect site.neighbors(3) == [1]
 }
