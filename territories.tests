@@ -90,5 +90,5 @@ test "workloads and capacities can be as large as an Int" {
 test "a plan names the base that shuts another recipient in" {
   result = corridor([1; 6], equals_at([0, 1])).plan()
   expect result.territories.map(territory => territory.load) == [1, 5]
-  expect result.passages == [Passage { owner: 1, neighbor: 0, cell: 1, obstacle: :base }]
+  expect result.passages == [Passage { owner: 1, neighbor: 0, cell: 1, obstacle: :base, room: 3 }]
 }

@@ -13,9 +13,17 @@ pub type Obstacle =
   | holds_a_branch
 
 // `neighbor` could relieve `owner` of some work, if `cell` weren't in the way.
-pub data Passage { owner: Int, neighbor: Int, cell: Int, obstacle: Obstacle }
+pub data Passage {
+  owner: Int,
+  neighbor: Int,
+  cell: Int,
+  obstacle: Obstacle,
+  // The most work that the neighbor could gain and still be less loaded than the owner is now,
+  // relative to their capacities. The larger this is, the more the passage matters.
+  room: Int,
+}
 
-// `room` is the most work that the neighbor can gain and still be less strained than the owner is.
+// Two territories, and the room between their loads.
 data Gap { owner: Int, neighbor: Int, room: Int }
 
 // Returns the passages in order of owner, neighbor and cell.
@@ -42,7 +50,7 @@ fn find_at(site: Site, division: Division, gap: Gap) -> List<Passage> {
   front.keys().sorted().filter_map(cell => {
     obstacle = try obstacle_at(site, division, gap, cell)
     if not (doorways.has(cell) or could_help(site, gap, cell)) { return none }
-    Passage { owner: gap.owner, neighbor: gap.neighbor, cell, obstacle }
+    Passage { owner: gap.owner, neighbor: gap.neighbor, cell, obstacle, room: gap.room }
   })
 }
 

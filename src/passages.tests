@@ -8,19 +8,19 @@ fn found(sample: Sample, owners: [Int?]) -> List<Passage> {
   find(checked, edit state)
 }
 
-fn first_blocks_second(cell: Int, obstacle: Obstacle) -> List<Passage> {
-  [Passage { owner: 0, neighbor: 1, cell, obstacle }]
+fn first_blocks_second(cell: Int, obstacle: Obstacle, room: Int) -> List<Passage> {
+  [Passage { owner: 0, neighbor: 1, cell, obstacle, room }]
 }
 
 test "a junction that holds a heavy branch is a passage" {
   touching = [(0, 1), (1, 2), (1, 3)]
   fork = Sample { workloads: [1, 1, 5, 1], touching, recipients: equals_at([0, 3]) }
-  expect found(fork, [0, 0, 0, 1]) == first_blocks_second(1, :holds_a_branch)
+  expect found(fork, [0, 0, 0, 1]) == first_blocks_second(1, :holds_a_branch, 5)
 }
 
 test "a heavy doorway is a passage, even at the end of an idle road" {
   sample = corridor([1, 1, 50, 0, 0, 9], equals_at([0, 5]))
-  expect found(sample, [0, 0, 0, 0, 0, 1]) == first_blocks_second(2, :too_heavy)
+  expect found(sample, [0, 0, 0, 0, 0, 1]) == first_blocks_second(2, :too_heavy, 42)
 }
 
 test "nothing blocks loads that are as even as their cells allow" {
@@ -83,16 +83,23 @@ test "the passages are those that a plain search finds" (seed: u64, is_traded: B
   sample = random_sample(seed)
   grown = growth.grow(sample.site())
   owners = if is_traded { trading.balance(sample.site(), grown).owners } else { grown }
-  var expected = List<Passage>()
+  var expected = List<(Int, Int, Int, Obstacle)>()
   for owner in 0..sample.recipients.size {
     for neighbor in 0..sample.recipients.size {
       if owner == neighbor { continue }
       for cell in cells_of(owners, owner) {
         obstacle = plain_obstacle(sample, owners, owner, neighbor, cell) else continue
-        expected.push(Passage { owner, neighbor, cell, obstacle })
+        expected.push((owner, neighbor, cell, obstacle))
       }
     }
   }
 
-  expect found(sample, owners) == expected
+  actual = found(sample, owners)
+  expect actual.map(one => (one.owner, one.neighbor, one.cell, one.obstacle)) == expected
+  for passage in actual {
+    owner_load = sample.work_in(cells_of(owners, passage.owner))
+    most = sample.work_in(cells_of(owners, passage.neighbor)) + passage.room
+    expect sample.is_below(passage.neighbor, most, passage.owner, owner_load)
+    expect not sample.is_below(passage.neighbor, most + 1, passage.owner, owner_load)
+  }
 }
