@@ -49,10 +49,12 @@ test "an idle cell doesn't spoil a trade that's possible without it" {
   expect handed_over(sample, [0, 0, 0, 0, 1, 0], first_to_second(1, 1)) == (1, [0, 1, 0, 0, 1, 0])
 }
 
-// One batch for each cell would take minutes.
+// The giver has to keep one side, to get to its heavy last cell. With one batch for each cell, this
+// would take far too long.
 test "a taker runs down one side of a long lane" {
-  sample = grid(2, List.filled(80_000, 1), equals_at([0, 40_000]))
-  before = List<Int?>.filled_by(80_000, cell => if cell == 40_000 { 1 } else { 0 })
+  workloads = List.filled_by(80_000, cell => if cell == 79_999 { 1_000_000 } else { 1 })
+  sample = grid(2, workloads, equals_at([1, 79_998]))
+  before = List<Int?>.filled_by(80_000, cell => if cell == 79_998 { 1 } else { 0 })
   expect handed_over(sample, before, first_to_second(30_000, 30_000)).0 == 30_000
 }
 
