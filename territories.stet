@@ -1,5 +1,5 @@
-// Divides a map of weighted cells into one connected territory around each base, with workloads as
-// even as trading border cells can make them.
+// Divides a map of weighted cells into one connected territory around each base, and trades border
+// cells to even out the workloads.
 
 pub module
 
@@ -40,6 +40,7 @@ pub fn divide(workloads: [Int], touching: [(Int, Int)], recipients: [Recipient])
   blocking = passages.find(checked, edit traded)
   finished = Plan.of(workloads, recipients.size, grown, traded.owners, blocking)
 
+  // The audit takes each cell's steps from its base as evidence, so those have to be up to date.
   for territory in 0..recipients.size { traded.refresh(checked, territory) }
   is_sound = finished.owners.size == workloads.size
     and audit.has_sound_territories(finished, touching, recipients, traded.survey.steps)
