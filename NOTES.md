@@ -21,5 +21,6 @@
 - A trade never leaves another territory as loaded as the relieved one was, unless it already was and gains no work.
 - Cells without work change hands only in a trade that moves some work. A trade doesn't go around heavy cells through them when it has room for less than the giver's average working cell, since that would leave the giver in threads.
 - In finding passages, cells without work that the owner could spare don't count as being in the way, so a passage may lie at the far end of them.
+- A passage's `room` stops where the neighbor's load would be the largest Int, which is all the work that a map can have.
 - Every cell of a blocking strip that's one cell wide may be listed, and a cell is listed once for each neighbor that it blocks.
 - Territories are kept compact where that's easy, but even loads come first, so one may have a long thin arm.

@@ -1,5 +1,5 @@
 import ./src/growth
-import ./src/samples { Sample, cells_of, corridor, equals_at, random_sample }
+import ./src/samples { Sample, Shape, cells_of, corridor, equals_at, random_sample }
 
 fn Sample.plan(self) -> Plan { divide(@workloads, @touching, @recipients) }
 
@@ -21,7 +21,7 @@ test "bad input is refused" {
 }
 
 test "every territory is connected and holds its base" (seed: u64) {
-  sample = random_sample(seed)
+  sample = random_sample(seed, each(Shape.all))
   for index, territory in sample.plan().territories {
     base = sample.recipients[index].base
     expect territory.cells.has(base)
@@ -31,7 +31,7 @@ test "every territory is connected and holds its base" (seed: u64) {
 }
 
 test "a cell has one owner if a base can reach it, and is listed if not" (seed: u64) {
-  sample = random_sample(seed)
+  sample = random_sample(seed, each(Shape.all))
   result = sample.plan()
   all_cells = List.filled_by(sample.workloads.size, cell => cell)
   reachable = sample.recipients.flat_map(recipient => sample.walk(recipient.base, all_cells))
@@ -46,13 +46,13 @@ test "a cell has one owner if a base can reach it, and is listed if not" (seed: 
 }
 
 test "the order, direction and repeats of the pairs make no difference" (seed: u64) {
-  sample = random_sample(seed)
+  sample = random_sample(seed, each(Shape.all))
   touching = sample.touching.reversed().map(((a, b)) => (b, a)) + sample.touching + [(0, 0)]
   expect Sample { ..sample, touching }.plan() == sample.plan()
 }
 
 test "trades never raise the highest load relative to capacity" (seed: u64) {
-  sample = random_sample(seed)
+  sample = random_sample(seed, each(Shape.all))
   grown = growth.grow(sample.site())
   territories = sample.plan().territories
   indexes = List.filled_by(territories.size, index => index)
@@ -64,14 +64,14 @@ test "trades never raise the highest load relative to capacity" (seed: u64) {
 }
 
 test "no border cell is left that could usefully move, with all that hangs on it" (seed: u64) {
-  sample = random_sample(seed)
+  sample = random_sample(seed, each(Shape.all))
   result = sample.plan()
   for giver, territory in result.territories {
     for cell in territory.cells {
       work = sample.work_in(sample.cut_off_by(result.owners, giver, cell) + [cell])
       if cell == sample.recipients[giver].base or work == 0 { continue }
       for taker, other in result.territories {
-        if other.cells.any(next => sample.touches(cell, next)) {
+        if taker != giver and other.cells.any(next => sample.touches(cell, next)) {
           expect not sample.is_below(taker, other.load + work, giver, territory.load)
         }
       }

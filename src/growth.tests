@@ -1,4 +1,4 @@
-import ./samples { Sample, cells_of, corridor, equals_at, random_sample }
+import ./samples { Sample, Shape, cells_of, corridor, equals_at, random_sample }
 import ./site { Recipient }
 
 test "the least loaded territory claims the next cell" {
@@ -35,25 +35,31 @@ fn plain_nearest_free(sample: Sample, owners: [Int?], territory: Int) -> Int? {
   none
 }
 
+data Offer { territory: Int, cell: Int, load: Int, cell_count: Int }
+
 fn plain_grow(sample: Sample) -> List<Int?> {
   var owners = List<Int?>.filled(sample.workloads.size, none)
   for territory, recipient in sample.recipients { owners[recipient.base] = territory }
   loop {
-    var offers = List<(F64, Int, Int, Int)>()
-    for territory, recipient in sample.recipients {
+    var offers = List<Offer>()
+    for territory in 0..sample.recipients.size {
       cell = plain_nearest_free(sample, owners, territory) else continue
       cells = cells_of(owners, territory)
-      offers.push(
-        (F64(sample.work_in(cells)) / F64(recipient.capacity), cells.size, territory, cell)
-      )
+      offers.push(Offer { territory, cell, load: sample.work_in(cells), cell_count: cells.size })
     }
 
-    (_, _, territory, cell) = offers.min_by(offer => offer) else return owners
-    owners[cell] = territory
+    least_loaded = offers.filter(offer => {
+      not offers.any(
+        other => sample.is_below(other.territory, other.load, offer.territory, offer.load)
+      )
+    })
+
+    first = least_loaded.min_by(offer => (offer.cell_count, offer.territory)) else return owners
+    owners[first.cell] = first.territory
   }
 }
 
 test "growth matches a plain version" (seed: u64) {
-  sample = random_sample(seed)
+  sample = random_sample(seed, each(Shape.all))
   expect grow(sample.site()) == plain_grow(sample)
 }

@@ -1,5 +1,5 @@
 import ./growth
-import ./samples { Sample, cells_of, corridor, equals_at, grid, random_sample }
+import ./samples { Sample, Shape, cells_of, corridor, equals_at, grid, random_sample }
 
 // Returns the work that moved, and the owners afterward.
 fn handed_over(sample: Sample, owners: [Int?], request: Request) -> (Int, List<Int?>) {
@@ -59,7 +59,7 @@ test "a taker runs down one side of a long lane" {
 }
 
 test "a handover stays within its limit and breaks nothing" (seed: u64, wanted: u8, slack: u8) {
-  sample = random_sample(seed)
+  sample = random_sample(seed, each(Shape.all))
   before = growth.grow(sample.site())
   for giver in 0..sample.recipients.size {
     for taker in 0..sample.recipients.size {

@@ -19,7 +19,8 @@ pub data Passage {
   cell: Int,
   obstacle: Obstacle,
   // The most work that the neighbor could gain and still be less loaded than the owner is now,
-  // relative to their capacities. The larger this is, the more the passage matters.
+  // relative to their capacities. The larger this is, the more the passage matters. It stops where
+  // the neighbor's load would be the largest Int.
   room: Int,
 }
 

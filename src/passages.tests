@@ -1,5 +1,6 @@
 import ./growth
-import ./samples { Sample, cells_of, corridor, equals_at, grid, random_sample }
+import ./samples { Sample, Shape, cells_of, corridor, equals_at, grid, random_sample }
+import ./site { Recipient }
 import ./trading
 
 fn found(sample: Sample, owners: [Int?]) -> List<Passage> {
@@ -80,7 +81,7 @@ fn has_room(sample: Sample, owners: [Int?], owner: Int, neighbor: Int, cells: [I
 }
 
 test "the passages are those that a plain search finds" (seed: u64, is_traded: Bool) {
-  sample = random_sample(seed)
+  sample = random_sample(seed, each(Shape.all))
   grown = growth.grow(sample.site())
   owners = if is_traded { trading.balance(sample.site(), grown).owners } else { grown }
   var expected = List<(Int, Int, Int, Obstacle)>()
@@ -100,6 +101,15 @@ test "the passages are those that a plain search finds" (seed: u64, is_traded: B
     owner_load = sample.work_in(cells_of(owners, passage.owner))
     most = sample.work_in(cells_of(owners, passage.neighbor)) + passage.room
     expect sample.is_below(passage.neighbor, most, passage.owner, owner_load)
-    expect not sample.is_below(passage.neighbor, most + 1, passage.owner, owner_load)
+    if most < Int.max_value() {
+      expect not sample.is_below(passage.neighbor, most + 1, passage.owner, owner_load)
+    }
   }
+}
+
+test "a neighbor's room stops where its load would be the largest Int" {
+  most = Int.max_value()
+  recipients = [Recipient { base: 1, capacity: 1 }, Recipient { base: 2, capacity: most }]
+  expect found(corridor([1, 1, 5], recipients), [0, 0, 1])
+    == first_blocks_second(1, :base, most - 5)
 }

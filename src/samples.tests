@@ -39,40 +39,103 @@ pub fn grid(width: Int, workloads: [Int], recipients: [Recipient]) -> Sample {
   Sample { workloads, touching, recipients }
 }
 
-// A grid of up to 6 by 6 cells with some walls, and a few stray pairs that may repeat or loop.
-pub fn random_sample(seed: u64) -> Sample {
+pub table Shape | most_cells: Int | most_recipients: Int {
+  // Up to 6 by 6, with some walls.
+  walled_grid   | 36              | 6
+  // Up to three cells that most of the others touch.
+  hubs          | 30              | 8
+  // Each cell touches many of the others, or all of them.
+  dense         | 14              | 7
+  // One long row, so that work has to pass through many territories.
+  long_chain    | 48              | 16
+  // Nearly every cell has others that hang on it.
+  tree          | 30              | 8
+}
+
+// A map of this shape, with a few stray pairs that may repeat or loop. A quarter of the maps have
+// nearly as much work as an Int holds, and some have capacities as large as that.
+pub fn random_sample(seed: u64, shape: Shape) -> Sample {
   var rng = random.new(seed)
   width = 1 + rng.below(6)
-  size = width * (1 + rng.below(6))
-  wall_share = rng.float() / 2.0
-  var touching = List<(Int, Int)>()
-  for cell in 0..size {
-    if cell % width > 0 and not rng.chance(wall_share) { touching.push((cell - 1, cell)) }
-    if cell >= width and not rng.chance(wall_share) { touching.push((cell, cell - width)) }
+  size = if shape is :walled_grid {
+    width * (1 + rng.below(6))
+  } else {
+    1 + rng.below(shape.most_cells)
   }
 
+  var touching = random_pairs(edit rng, shape, size, width)
   for _ in 0..rng.below(4) { touching.push((rng.below(size), rng.below(size))) }
 
-  // Small limits make ties common.
-  limits = [1, 2, 9, 1_000_000]
-  heaviest = limits[rng.below(4)]
-  largest_capacity = if rng.chance(0.5) { 1 } else { limits[rng.below(4)] }
-  idle_share = if rng.chance(0.5) { 0.0 } else { rng.float() }
-  workloads = List.filled_by(size, _ => {
-    if rng.chance(idle_share) { 0 } else { 1 + rng.below(heaviest) }
-  })
+  var workloads = random_workloads(edit rng, size)
+  if rng.chance(0.25) { inflate(edit rng, edit workloads) }
+  cells = List.filled_by(size, cell => cell)
+  bases = rng.sample(cells, min(size, 1 + rng.below(shape.most_recipients)))
+  Sample { workloads, touching, recipients: random_recipients(edit rng, bases) }
+}
 
-  bases = rng.sample(List.filled_by(size, cell => cell), min(size, 1 + rng.below(6)))
-  recipients = bases.map(base => Recipient { base, capacity: 1 + rng.below(largest_capacity) })
-  Sample { workloads, touching, recipients }
+fn random_pairs(edit rng: random.Rng, shape: Shape, size: Int, width: Int) -> List<(Int, Int)> {
+  var pairs = List<(Int, Int)>()
+  hub_count = 1 + rng.below(3)
+  gap_share = rng.float() / 2.0
+  for cell in 1..size {
+    match shape {
+      :walled_grid => {
+        if cell % width > 0 and not rng.chance(gap_share) { pairs.push((cell - 1, cell)) }
+        if cell >= width and not rng.chance(gap_share) { pairs.push((cell, cell - width)) }
+      }
+      :hubs | :dense => for other in 0..if shape is :hubs { min(cell, hub_count) } else { cell } {
+        if not rng.chance(gap_share) { pairs.push((other, cell)) }
+      }
+      :long_chain => pairs.push((cell - 1, cell))
+      :tree => pairs.push((cell, rng.below(cell)))
+    }
+  }
+
+  pairs
+}
+
+// Small limits make ties common.
+const limits = [1, 2, 9, 1_000_000]
+
+fn random_workloads(edit rng: random.Rng, size: Int) -> List<Int> {
+  heaviest = limits[rng.below(4)]
+  idle_share = if rng.chance(0.5) { 0.0 } else { rng.float() }
+  List.filled_by(size, _ => if rng.chance(idle_share) { 0 } else { 1 + rng.below(heaviest) })
+}
+
+// Makes some or all of the workloads huge, so that they add up to exactly the largest Int.
+fn inflate(edit rng: random.Rng, edit workloads: List<Int>) {
+  factor = Int.max_value() / max(workloads.sum(), 1)
+  huge_share = if rng.chance(0.5) { 1.0 } else { rng.float() }
+  for edit workload in workloads {
+    if rng.chance(huge_share) { workload *= factor }
+  }
+
+  rest = Int.max_value() - workloads.sum()
+  workloads[rng.below(workloads.size)] += rest
+}
+
+fn random_recipients(edit rng: random.Rng, bases: [Int]) -> List<Recipient> {
+  largest = if rng.chance(0.5) { 1 } else { limits[rng.below(4)] }
+  huge_share = [0.0, 0.0, 0.0, 0.0, 0.5, 1.0][rng.below(6)]
+  bases.map(base => {
+    extra = rng.below(largest)
+    Recipient {
+      base,
+      capacity: if rng.chance(huge_share) { Int.max_value() - extra } else { 1 + extra },
+    }
+  })
 }
 
 // The cells that can be walked to from `start` without leaving `allowed`, in rising order.
 pub fn Sample.walk(self, start: Int, allowed: [Int]) -> List<Int> {
+  var is_open = List.filled(@workloads.size, false)
+  for cell in allowed { is_open[cell] = true }
   var seen = allowed.filter(cell => cell == start), at = 0
   while at < seen.size {
-    for cell in allowed {
-      if @touches(seen[at], cell) { seen.push_unique(cell) }
+    for (a, b) in @touching {
+      if a == seen[at] and is_open[b] { seen.push_unique(b) }
+      if b == seen[at] and is_open[a] { seen.push_unique(a) }
     }
 
     at += 1

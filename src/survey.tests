@@ -1,5 +1,5 @@
 import ./growth
-import ./samples { Sample, cells_of, corridor, equals_at, random_sample }
+import ./samples { Sample, Shape, cells_of, corridor, equals_at, random_sample }
 
 fn surveyed(sample: Sample, owners: [Int?]) -> Survey {
   checked = sample.site()
@@ -25,7 +25,7 @@ test "in a ring, nothing hangs on any cell but the base" {
 }
 
 test "what's behind a cell is what's cut off without it" (seed: u64) {
-  sample = random_sample(seed)
+  sample = random_sample(seed, each(Shape.all))
   owners = growth.grow(sample.site())
   survey = surveyed(sample, owners)
   for territory, cells in survey.cells {
