@@ -26,16 +26,19 @@ type Market {
   stuck: Set<(Int, Int)> = Set(),
 }
 
-// Trades until no more trades can be found. A trade has to survey whole territories, so it starts
-// by moving large amounts, and halves the amount after each round.
-pub fn balance(site: Site, owners: [Int?]) -> Division {
-  var market = Market {
+fn Market.new(site: Site, owners: [Int?]) -> Market {
+  Market {
     division: Division.new(site, owners),
     courier: Courier.new(site),
     borders: List.filled(site.recipients.size, List<Border>()),
     has_fresh_borders: List.filled(site.recipients.size, false),
   }
+}
 
+// Trades until no more trades can be found. A trade has to survey whole territories, so it starts
+// by moving large amounts, and halves the amount after each round.
+pub fn balance(site: Site, owners: [Int?]) -> Division {
+  var market = Market.new(site, owners)
   var amount = market.division.loads.max() else 0
   while amount > 1 {
     _ = market.run_round(site, amount)

@@ -1,5 +1,6 @@
+import random
 import ./growth
-import ./samples { Sample, corridor, equals_at, grid }
+import ./samples { Sample, Shape, cells_of, corridor, equals_at, grid, random_sample }
 import ./site { Recipient }
 
 fn traded(sample: Sample, owners: [Int?]) -> Division { balance(sample.site(), owners) }
@@ -42,4 +43,81 @@ test "a chain that breaks halfway leaves no trace" {
 test "crowded bases end up with equal shares of an open field" {
   sample = grid(30, [1; 900], equals_at([93, 99, 186, 273, 279, 465]))
   expect traded(sample, growth.grow(sample.site())).loads == [150, 150, 150, 150, 150, 150]
+}
+
+fn loads_of(sample: Sample, owners: [Int?]) -> List<Int> {
+  List.filled_by(sample.recipients.size, territory => sample.work_in(cells_of(owners, territory)))
+}
+
+// Judges one trade by nothing but the owners before and after it.
+fn expect_fair_trade(sample: Sample, source: Int, before: [Int?], after: [Int?]) {
+  (old_loads, loads) = (loads_of(sample, before), loads_of(sample, after))
+  expect loads[source] < old_loads[source]
+  expect cells_of(after, none) == cells_of(before, none)
+  for territory, recipient in sample.recipients {
+    if loads[territory] > old_loads[territory] {
+      expect sample.is_below(territory, loads[territory], source, old_loads[source])
+    }
+
+    cells = cells_of(after, territory)
+    expect cells.has(recipient.base) and sample.walk(recipient.base, cells) == cells
+  }
+}
+
+// Chains get turns of their own, since a trade with a neighbor would usually come first.
+test "each trade relieves its source at no one's cost, or leaves no trace" (seed: u64) {
+  sample = random_sample(seed, each(Shape.all))
+  checked = sample.site()
+  var market = Market.new(checked, growth.grow(checked)), rng = random.new(seed)
+  for _ in 0..40 {
+    source = rng.below(sample.recipients.size)
+    before = copy market.division.owners
+    load = market.division.loads[source]
+    if load == 0 { continue }
+    amount = max(load >> rng.below(8), 1)
+    market.stuck.clear()
+    has_traded = if rng.chance(0.5) {
+      market.shed(checked, source, amount)
+    } else {
+      market.trade_along_chain(checked, source, amount)
+    }
+
+    after = market.division.owners
+    if has_traded {
+      expect_fair_trade(sample, source, before, after)
+    } else {
+      expect after == before
+    }
+
+    expect market.division.loads == loads_of(sample, after)
+    expect market.division.pending.is_empty()
+    for territory, is_fresh in copy market.has_fresh_borders {
+      var afresh = Market.new(checked, market.division.owners)
+      afresh.refresh_borders(checked, territory)
+      if is_fresh {
+        expect market.borders[territory] == afresh.borders[territory]
+      }
+    }
+  }
+}
+
+// Whether a row of cells can be cut into one stretch around each base, of at most `most` cells.
+fn can_split_row(size: Int, bases: [Int], most: Int) -> Bool {
+  var start = 0
+  for index, base in bases {
+    if base >= start + most { return false }
+    start = min(start + most, bases.get(index + 1) else size)
+  }
+
+  start == size
+}
+
+test "along a row of equal cells, chains find the lowest peak that there is" (seed: u64) {
+  var rng = random.new(seed)
+  size = 2 + rng.below(120)
+  bases = rng.sample(List.filled_by(size, cell => cell), 1 + rng.below(min(size, 20)))
+  sample = corridor(List.filled(size, 1), equals_at(bases))
+  peak = traded(sample, growth.grow(sample.site())).loads.max() else panic("there's a base")
+  expect can_split_row(size, bases.sorted(), peak)
+  expect not can_split_row(size, bases.sorted(), peak - 1)
 }
