@@ -1,6 +1,7 @@
 // The caller's map and recipients, checked once and arranged for quick searches.
 
 import graph { Graph }
+import ./rules { touches }
 
 // The graph library holds 2^30 cells and as many one-way links, of which a pair needs two.
 const max_cells = 1 << 30
@@ -37,7 +38,39 @@ Problem is Shown {
 pub type Site {
   pub readonly workloads: List<Int>,
   pub readonly recipients: List<Recipient>,
+  pub readonly touching: ProofOnly<List<(Int, Int)>>,
   links: Graph,
+}
+  claim is_valid(@workloads, @touching, @recipients)
+  claim links_match(@links, @touching, @workloads.size)
+
+spec fn links_match(links: Graph, touching: [(Int, Int)], cell_count: Int) -> Bool {
+  opaque
+
+  links.node_count == cell_count and every cell in 0..cell_count {
+    (every next in links.successors(cell) { next != cell and touches(touching, cell, next) })
+      and every other in 0..cell_count {
+        if other != cell and touches(touching, cell, other) {
+          links.successors(cell).has(u32.wrap(other))
+        }
+      }
+  }
+}
+
+// Whether these are two different cells that the caller said touch.
+pub spec fn Site.joins(self, a: Int, b: Int) -> Bool {
+  opaque
+
+  claim if result {
+    0 <= a < @workloads.size and 0 <= b < @workloads.size and a != b
+  }
+
+  a != b and touches(@touching, a, b)
+}
+
+proof fn joins_both_ways(site: Site, a: Int, b: Int) {
+  about site.joins(a, b)
+  claim site.joins(a, b) == site.joins(b, a)
 }
 
 // The input that's accepted.
@@ -67,23 +100,78 @@ spec fn are_valid_recipients(recipients: [Recipient], cell_count: Int) -> Bool {
 
 pub fn Site.new(workloads: [Int], touching: [(Int, Int)], recipients: [Recipient]) -> Site {
   claim succeeds == is_valid(workloads, touching, recipients)
+  claim if succeeds {
+    result.workloads == workloads
+      and result.touching == touching
+      and result.recipients == recipients
+  }
+
+  claim never panics
+  claim terminates
 
   if workloads.size > max_cells or touching.size > max_pairs { fail Problem.too_large }
   check_workloads(workloads)
   check_pairs(touching, workloads.size)
   check_recipients(recipients, workloads.size)
 
-  // This keeps the order of the caller's pairs, and any repeats or loops, from changing the answer.
-  var both_ways = touching + touching.map(((a, b)) => (b, a))
-  both_ways.retain(((a, b)) => a != b)
-  both_ways.sort()
-  both_ways.dedup()
-  links = Graph.from_edges(workloads.size, both_ways) else panic("the pairs were checked")
-  Site { workloads, recipients, links }
+  links = link(workloads.size, touching)
+  Site { workloads, recipients, touching: proof_only(touching), links }
+}
+
+fn link(cell_count: Size, touching: [(Int, Int)]) -> Graph {
+  proved require cell_count <= max_cells and touching.size <= max_pairs
+  proved require are_valid_pairs(touching, cell_count)
+  claim links_match(result, touching, cell_count)
+  claim never panics
+  claim terminates
+
+  pairs = both_ways(touching)
+  prove every pair in pairs { 0 <= pair.0 < cell_count and 0 <= pair.1 < cell_count }
+  links = Graph.from_edges(cell_count, pairs) else panic("the pairs were checked")
+  prove every cell in 0..cell_count {
+    every next in links.successors(cell) { pairs.has((cell, Int(next))) }
+  }
+
+  prove every pair in pairs { links.successors(pair.0).has(u32.wrap(pair.1)) }
+  links
+}
+
+// This keeps the order of the caller's pairs, and any repeats or loops, from changing the answer.
+fn both_ways(touching: [(Int, Int)]) -> List<(Int, Int)> {
+  proved require touching.size <= max_pairs
+  claim result.size <= 2 * touching.size
+  claim every (a, b) in result { a != b and touches(touching, a, b) }
+  claim every (a, b) in touching { a == b or (result.has((a, b)) and result.has((b, a))) }
+  claim never panics
+  claim terminates
+
+  var pairs = touching + touching.map(((a, b)) => (b, a))
+  prove every (a, b) in pairs { touches(touching, a, b) }
+  prove every at, (a, b) in touching { pairs[at] == (a, b) and pairs[touching.size + at] == (b, a) }
+  pairs.retain(((a, b)) => a != b)
+  prove every (a, b) in pairs { a != b and touches(touching, a, b) }
+  prove every (a, b) in touching { a == b or (pairs.has((a, b)) and pairs.has((b, a))) }
+  pairs.sort()
+  prove every (a, b) in pairs { a != b and touches(touching, a, b) }
+  prove every (a, b) in touching { a == b or (pairs.has((a, b)) and pairs.has((b, a))) }
+  pairs.dedup()
+  pairs
 }
 
 // The other cells that touch this one, in rising order.
-pub fn Site.neighbors(self, cell: Int) -> [u32] { @links.successors(cell) }
+pub fn Site.neighbors(self, cell: Int) -> [u32] {
+  require 0 <= cell < @workloads.size
+  claim every next in result { @joins(cell, next) }
+  claim every other in 0..@workloads.size {
+    if @joins(cell, other) {
+      any next in result { next == other }
+    }
+  }
+
+  claim never panics
+
+  @links.successors(cell)
+}
 
 // Since the whole map's work fits in an Int, so does any load.
 fn check_workloads(workloads: [Int]) {
