@@ -3,6 +3,7 @@
 
 part proofs/audit
 
+import ./ownership { is_listed }
 import ./plan { Plan, Territory, owned_by }
 import ./rules { Route, are_connected, can_reach, can_reach_within, covers, keeps_peak, touches }
 import ./site { Recipient }

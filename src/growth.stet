@@ -1,5 +1,10 @@
 // Grows the territories from their bases, one cell at a time.
 
+part proofs/growth
+
+import ./ownership {
+  base_of, fits, is_connected, is_full, is_sound, is_territory, load_of, owns, reaches,
+}
 import ./site { Site }
 import ./strain { Strain }
 
@@ -8,31 +13,187 @@ data Turn { territory: Int, strain: Strain, cell_count: Int }
 
 // Returns each cell's owner, or none for a cell that no base can reach.
 pub fn grow(site: Site) -> List<Int?> {
-  var owners = List<Int?>.filled(site.workloads.size, none)
-  var turns = Heap<Turn>(), frontiers = List<Deque<u32>>()
+  claim is_sound(site, result)
+  claim never panics
+  claim terminates
+
+  var owners = own_bases(site), turns = Heap<Turn>(), frontiers = List<Deque<u32>>()
   for territory, recipient in site.recipients {
-    owners[recipient.base] = territory
+    invariant frontiers.size == territory and turns.size == territory
+    invariant every earlier, frontier in frontiers {
+      is_frontier(site, owners, earlier, frontier.items()) and has_turn(turns.items(), earlier)
+    }
+
+    invariant every turn in turns.items() { is_valid_turn(site, owners, turn) }
+
     strain = Strain { load: site.workloads[recipient.base], capacity: recipient.capacity }
-    turns.push(Turn { territory, strain, cell_count: 1 }, goes_first)
-    frontiers.push(Deque())
-    for cell in site.neighbors(recipient.base) { frontiers[territory].push_back(cell) }
+    add_turn(edit turns, Turn { territory, strain, cell_count: 1 })
+    var frontier = Deque<u32>()
+    widen(edit frontier, site, owners, recipient.base)
+    frontiers.push(frontier)
   }
 
-  while turns.pop(goes_first) is some(turn) {
+  while turns.size > 0 {
+    invariant are_connected(site, owners) and frontiers.size == site.recipients.size
+    invariant every territory, frontier in frontiers {
+      is_frontier(site, owners, territory, frontier.items())
+    }
+
+    invariant every territory, frontier in frontiers {
+      frontier.is_empty() or has_turn(turns.items(), territory)
+    }
+
+    invariant every turn in turns.items() { is_valid_turn(site, owners, turn) }
+    decreases turns.size + free_count(owners)
+
+    turn = next_turn(edit turns)
     edit frontier = frontiers[turn.territory]
 
     // A territory that's boxed in stays so, and gets no more turns.
-    cell = nearest_free(edit frontier, owners) else continue
-    owners[cell] = turn.territory
-    for next in site.neighbors(cell) {
-      if owners[next] is none { frontier.push_back(next) }
+    cell = claim_nearest(site, edit owners, turn.territory, edit frontier) else continue
+    proof ownership.load_is_in_range(site, owners, turn.territory)
+    strain = Strain { ..turn.strain, load: turn.strain.load + site.workloads[cell] }
+    add_turn(edit turns, Turn { ..turn, strain, cell_count: turn.cell_count + 1 })
+  }
+
+  proof is_full_without_frontiers(site, owners)
+  owners
+}
+
+fn own_bases(site: Site) -> List<Int?> {
+  claim are_connected(site, result)
+  claim every cell, owner in result {
+    if owner is some(territory) { cell == base_of(site, territory) }
+  }
+
+  claim every territory, recipient in site.recipients {
+    load_of(site, result, territory) >= site.workloads[recipient.base]
+  }
+
+  claim site.recipients.is_empty() or free_count(result) < result.size
+  claim never panics
+  claim terminates
+
+  var owners = List<Int?>.filled(site.workloads.size, none)
+  for territory, recipient in site.recipients {
+    invariant fits(site, owners)
+    invariant every cell, owner in owners {
+      if owner is some(its) { cell == base_of(site, its) }
     }
 
-    strain = Strain { ..turn.strain, load: turn.strain.load + site.workloads[cell] }
-    turns.push(Turn { ..turn, strain, cell_count: turn.cell_count + 1 }, goes_first)
+    invariant every earlier in 0..territory { owns(owners, earlier, base_of(site, earlier)) }
+
+    owners[recipient.base] = territory
+  }
+
+  prove every territory in 0..site.recipients.size { is_connected(site, owners, territory) } by {
+    ownership.reaches_base(site, owners, territory)
+  }
+
+  prove every territory, recipient in site.recipients {
+    load_of(site, owners, territory) >= site.workloads[recipient.base]
+  } by {
+    unfold load_of(site, owners, territory)
   }
 
   owners
+}
+
+fn add_turn(edit turns: Heap<Turn>, turn: Turn) {
+  claim turns.size == old turns.size + 1
+  claim has_turn(turns.items(), turn.territory)
+  claim every each in (old turns).items() { has_turn(turns.items(), each.territory) }
+  claim every each in turns.items() { each == turn or (old turns).items().has(each) }
+  claim never panics
+  claim terminates
+
+  turns.push(turn, goes_first)
+}
+
+fn next_turn(edit turns: Heap<Turn>) -> Turn {
+  require turns.size > 0
+  claim turns.size == old turns.size - 1 and (old turns).items().has(result)
+  claim every each in (old turns).items() {
+    each == result or has_turn(turns.items(), each.territory)
+  }
+
+  claim every each in turns.items() { (old turns).items().has(each) }
+  claim never panics
+  claim terminates
+
+  turns.pop(goes_first) else panic("there's a turn")
+}
+
+// Returns the cell that was claimed, or none if the territory is boxed in.
+fn claim_nearest(
+  site: Site,
+  edit owners: List<Int?>,
+  territory: Int,
+  edit frontier: Deque<u32>,
+) -> Int? {
+  proved require are_connected(site, owners) and is_territory(site, territory)
+  proved require is_frontier(site, owners, territory, frontier.items())
+  claim are_connected(site, owners) and is_frontier(site, owners, territory, frontier.items())
+  claim if result is some(cell) {
+    0 <= cell < owners.size
+      and free_count(owners) == free_count(old owners) - 1
+      and load_of(site, owners, territory)
+        == load_of(site, old owners, territory) + site.workloads[cell]
+      and (old owners)[cell] is none
+      and owners == (old owners).with_item_at(cell, some(territory))
+  } else {
+    owners == old owners and frontier.is_empty()
+  }
+
+  claim every other in 0..site.recipients.size {
+    load_of(site, owners, other) >= load_of(site, old owners, other)
+  }
+
+  claim never panics
+  claim terminates
+
+  cell = try nearest_free(edit frontier, owners)
+  proof can_claim(site, owners, territory, cell)
+  prove every other in 0..site.recipients.size {
+    load_of(site, owners.with_item_at(cell, some(territory)), other) >= load_of(site, owners, other)
+  } by {
+    ownership.loads_follow_cell(site, owners, cell, territory, other)
+  }
+
+  proof ownership.loads_follow_cell(site, owners, cell, territory, territory)
+  owners[cell] = territory
+  widen(edit frontier, site, owners, cell)
+  cell
+}
+
+// Adds the free cells that touch this one.
+fn widen(edit frontier: Deque<u32>, site: Site, owners: [Int?], cell: Int) {
+  proved require 0 <= cell < owners.size and owners.size == site.workloads.size
+  claim every next in frontier.items() {
+    (old frontier).items().has(next) or site.joins(cell, next)
+  }
+
+  claim every next in (old frontier).items() { frontier.items().has(next) }
+  claim every other in 0..owners.size {
+    if site.joins(cell, other) and owners[other] is none { is_queued(frontier.items(), other) }
+  }
+
+  claim never panics
+  claim terminates
+
+  neighbors = site.neighbors(cell)
+  for at, next in neighbors {
+    invariant every each in frontier.items() {
+      (old frontier).items().has(each) or site.joins(cell, each)
+    }
+
+    invariant every each in (old frontier).items() { frontier.items().has(each) }
+    invariant every each in neighbors[..at] {
+      owners[each] is not none or frontier.items().has(each)
+    }
+
+    if owners[next] is none { frontier.push_back(next) }
+  }
 }
 
 // Counting cells on a tie keeps one territory from taking all of an area that has no work in it.
@@ -44,7 +205,27 @@ fn goes_first(a: Turn, b: Turn) -> Bool {
 
 // Cells join a frontier in order of their steps from the base, so the first free one is nearest.
 fn nearest_free(edit frontier: Deque<u32>, owners: [Int?]) -> Int? {
+  proved require every cell in frontier.items() { cell < owners.size }
+  claim if result is some(cell) {
+    is_queued((old frontier).items(), cell) and owners[cell] is none
+  } else {
+    frontier.is_empty()
+  }
+
+  claim every cell in frontier.items() { (old frontier).items().has(cell) }
+  claim every cell in (old frontier).items() {
+    owners[cell] is not none or result == Int(cell) or frontier.items().has(cell)
+  }
+
+  claim never panics
+  claim terminates
+
   while frontier.pop_front() is some(cell) {
+    invariant every each in frontier.items() { (old frontier).items().has(each) }
+    invariant every each in (old frontier).items() {
+      owners[each] is not none or frontier.items().has(each)
+    }
+
     if owners[cell] is none { return Int(cell) }
   }
 

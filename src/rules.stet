@@ -55,3 +55,46 @@ pub spec fn keeps_peak(territories: [Territory], recipients: [Recipient]) -> Boo
     }
   }
 }
+
+pub proof fn extend_route(touching: [(Int, Int)], area: [Int], from: Int, to: Int, next: Int) {
+  require can_reach_within(touching, area, from, to)
+    and touches(touching, to, next)
+    and area.has(next)
+  claim can_reach_within(touching, area, from, next)
+
+  prove every route: Route {
+    if route.leads(touching, from, to) and every cell in route.cells { area.has(cell) } {
+      can_reach_within(touching, area, from, next)
+    }
+  } by {
+    spec longer = Route { cells: route.cells + [next] }
+    prove longer.leads(touching, from, next)
+    prove every cell in longer.cells { area.has(cell) }
+  }
+}
+
+// A route can't leave a group of cells that has no way out within the area.
+pub proof fn stays_among(
+  touching: [(Int, Int)],
+  area: [Int],
+  from: Int,
+  to: Int,
+  is_among: fn(Int) -> Bool,
+) {
+  require not area.has(from) or is_among(from)
+  require every a in area {
+    every b in area {
+      if is_among(a) and touches(touching, a, b) { is_among(b) }
+    }
+  }
+
+  claim if can_reach_within(touching, area, from, to) { is_among(to) }
+
+  prove every route: Route {
+    if route.leads(touching, from, to) and every cell in route.cells { area.has(cell) } {
+      is_among(to)
+    }
+  } by {
+    prove every at in 0..route.cells.size { is_among(route.cells[at]) }
+  }
+}

@@ -98,10 +98,6 @@ proof fn route_stays_inside(
   }
 }
 
-proof fn is_listed(owners: [Int?], index: Int, cell: Int) {
-  claim owned_by(owners, index).has(cell) == (0 <= cell < owners.size and owners[cell] == index)
-}
-
 proof fn territories_are_connected(
   plan: Plan,
   touching: [(Int, Int)],

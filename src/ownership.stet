@@ -1,0 +1,185 @@
+// The terms in which growth and trading describe who owns what, and lemmas about them. None of this
+// is compiled.
+
+import ./plan { owned_by }
+import ./rules { Route, can_reach_within, touches }
+import ./site { Site }
+
+pub spec fn owns(owners: [Int?], territory: Int, cell: Int) -> Bool {
+  0 <= cell < owners.size and owners[cell] == territory
+}
+
+pub spec fn is_territory(site: Site, territory: Int) -> Bool {
+  0 <= territory < site.recipients.size
+}
+
+pub spec fn base_of(site: Site, territory: Int) -> Int {
+  if is_territory(site, territory) { site.recipients[territory].base } else { -1 }
+}
+
+pub spec fn work_at(site: Site, cell: Int) -> Int { site.workloads.get(cell) else 0 }
+
+pub spec fn load_of(site: Site, owners: [Int?], territory: Int) -> Int {
+  opaque
+
+  range_list(0, site.workloads.size)
+    .sum(cell => if owns(owners, territory, cell) { work_at(site, cell) } else { 0 })
+}
+
+// There's an item for each cell, and each owner is one of the recipients.
+pub spec fn fits(site: Site, owners: [Int?]) -> Bool {
+  owners.size == site.workloads.size and every owner in owners {
+    if owner is some(territory) { is_territory(site, territory) }
+  }
+}
+
+pub spec fn borders(site: Site, owners: [Int?], territory: Int, cell: Int) -> Bool {
+  any own in 0..owners.size { owns(owners, territory, own) and site.joins(own, cell) }
+}
+
+// Whether a territory has a route from its base to this cell that stays inside it.
+pub spec fn reaches(site: Site, owners: [Int?], territory: Int, cell: Int) -> Bool {
+  opaque
+
+  can_reach_within(site.touching, owned_by(owners, territory), base_of(site, territory), cell)
+}
+
+pub spec fn is_connected(site: Site, owners: [Int?], territory: Int) -> Bool {
+  opaque
+
+  claim if result { owns(owners, territory, base_of(site, territory)) }
+
+  owns(owners, territory, base_of(site, territory)) and every cell in 0..owners.size {
+    if owns(owners, territory, cell) { reaches(site, owners, territory, cell) }
+  }
+}
+
+// No owned cell touches a free one.
+pub spec fn is_full(site: Site, owners: [Int?]) -> Bool {
+  opaque
+
+  every a in 0..owners.size {
+    every b in 0..owners.size {
+      if site.joins(a, b) and owners[a] is not none { owners[b] is not none }
+    }
+  }
+}
+
+// What growth brings about, and every handover keeps.
+pub spec fn is_sound(site: Site, owners: [Int?]) -> Bool {
+  fits(site, owners)
+    and is_full(site, owners)
+    and every territory in 0..site.recipients.size { is_connected(site, owners, territory) }
+}
+
+pub proof fn is_listed(owners: [Int?], territory: Int, cell: Int) {
+  claim owned_by(owners, territory).has(cell) == owns(owners, territory, cell)
+}
+
+pub proof fn reaches_base(site: Site, owners: [Int?], territory: Int) {
+  require owns(owners, territory, base_of(site, territory))
+  claim reaches(site, owners, territory, base_of(site, territory))
+
+  spec base = base_of(site, territory)
+  is_listed(owners, territory, base)
+  prove Route { cells: [base] }.leads(site.touching, base, base)
+}
+
+pub proof fn reaches_next(site: Site, owners: [Int?], territory: Int, cell: Int, next: Int) {
+  require reaches(site, owners, territory, cell)
+  require site.joins(cell, next) and owns(owners, territory, next)
+  claim reaches(site, owners, territory, next)
+
+  is_listed(owners, territory, next)
+  rules.extend_route(
+    site.touching,
+    owned_by(owners, territory),
+    base_of(site, territory),
+    cell,
+    next,
+  )
+}
+
+// If something is true of the base, and spreads from cell to cell inside the territory, then it's
+// true of the whole territory.
+pub proof fn spreads(site: Site, owners: [Int?], territory: Int, holds: fn(Int) -> Bool) {
+  require is_connected(site, owners, territory) and holds(base_of(site, territory))
+  require every a in 0..owners.size {
+    every b in 0..owners.size {
+      if site.joins(a, b)
+          and owns(owners, territory, a)
+          and owns(owners, territory, b)
+          and holds(a) {
+        holds(b)
+      }
+    }
+  }
+
+  claim every cell in 0..owners.size {
+    if owns(owners, territory, cell) { holds(cell) }
+  }
+
+  spec area = owned_by(owners, territory)
+  prove every a in area { owns(owners, territory, a) }
+  prove every cell in 0..owners.size {
+    if owns(owners, territory, cell) { holds(cell) }
+  } by {
+    prove reaches(site, owners, territory, cell)
+    rules.stays_among(site.touching, area, base_of(site, territory), cell, holds)
+  }
+}
+
+// A territory that loses no cell can still get to all that it had.
+pub proof fn keeps_routes(site: Site, before: [Int?], after: [Int?], territory: Int) {
+  require is_connected(site, before, territory)
+  require every cell in 0..before.size {
+    if owns(before, territory, cell) { owns(after, territory, cell) }
+  }
+
+  claim every cell in 0..before.size {
+    if owns(before, territory, cell) { reaches(site, after, territory, cell) }
+  }
+
+  reaches_base(site, after, territory)
+  prove every a in 0..before.size {
+    every b in 0..before.size {
+      if site.joins(a, b) and owns(after, territory, b) and reaches(site, after, territory, a) {
+        reaches(site, after, territory, b)
+      }
+    }
+  } by {
+    reaches_next(site, after, territory, a, b)
+  }
+
+  spreads(site, before, territory, cell => reaches(site, after, territory, cell))
+}
+
+pub proof fn load_is_in_range(site: Site, owners: [Int?], territory: Int) {
+  claim 0 <= load_of(site, owners, territory) <= Int.max_value()
+
+  spec cells = range_list(0, site.workloads.size)
+  prove cells.sum(cell => work_at(site, cell)) == site.workloads.sum()
+  sum_le(
+    cells,
+    cell => if owns(owners, territory, cell) { work_at(site, cell) } else { 0 },
+    cell => work_at(site, cell),
+  )
+}
+
+// How giving one cell to `taker` changes each load.
+pub proof fn loads_follow_cell(site: Site, owners: [Int?], cell: Int, taker: Int, territory: Int) {
+  require 0 <= cell < owners.size and owners.size == site.workloads.size
+
+  spec after = owners.with_item_at(cell, some(taker))
+  claim load_of(site, after, territory)
+    == load_of(site, owners, territory)
+      + (if territory == taker { site.workloads[cell] } else { 0 })
+      - (if owners[cell] == territory { site.workloads[cell] } else { 0 })
+
+  sum_differs_at(
+    range_list(0, site.workloads.size),
+    cell,
+    each => if owns(owners, territory, each) { work_at(site, each) } else { 0 },
+    each => if owns(after, territory, each) { work_at(site, each) } else { 0 },
+  )
+}
