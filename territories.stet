@@ -33,6 +33,9 @@ pub fn divide(workloads: [Int], touching: [(Int, Int)], recipients: [Recipient])
   }
 
   claim if succeeds { rules.keeps_peak(result.territories, recipients) }
+  claim if succeeds {
+    result.starts_from(growth.grow(Site.new(workloads, touching, recipients)), workloads)
+  }
 
   checked = Site.new(workloads, touching, recipients)
   grown = growth.grow(checked)

@@ -27,6 +27,17 @@ pub spec fn owned_by(owners: [Int?], owner: Int?) -> [Int] {
   range_list(0, owners.size).filter(cell => owners.get(cell) == some(owner))
 }
 
+pub spec fn work_owned_by(owners: [Int?], territory: Int, workloads: [Int]) -> Int {
+  owned_by(owners, territory).sum(cell => workloads.get(cell) else 0)
+}
+
+// Each `load_before_trades` is the load that these owners give.
+pub spec fn Plan.starts_from(self, grown: [Int?], workloads: [Int]) -> Bool {
+  every index, territory in @territories {
+    territory.load_before_trades == work_owned_by(grown, index, workloads)
+  }
+}
+
 // The lists and the loads say the same as `owners` does.
 pub spec fn Plan.agrees_with_owners(self, workloads: [Int]) -> Bool {
   @unreachable == owned_by(@owners, none) and every index, territory in @territories {
@@ -44,7 +55,8 @@ pub fn Plan.of(
   passages: [Passage],
 ) -> Plan {
   claim result.owners == traded and result.territories.size == territory_count
-  claim result.agrees_with_owners(workloads)
+  claim result.agrees_with_owners(workloads) and result.starts_from(grown, workloads)
+  claim result.passages == passages
 
   (cells_before, _) = group_cells(grown, territory_count)
   (cells, unreachable) = group_cells(traded, territory_count)
