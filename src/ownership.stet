@@ -19,6 +19,8 @@ pub spec fn base_of(site: Site, territory: Int) -> Int {
 
 pub spec fn work_at(site: Site, cell: Int) -> Int { site.workloads.get(cell) else 0 }
 
+pub spec fn work_in(site: Site, cells: [Int]) -> Int { cells.sum(cell => work_at(site, cell)) }
+
 pub spec fn load_of(site: Site, owners: [Int?], territory: Int) -> Int {
   opaque
 
@@ -181,5 +183,66 @@ pub proof fn loads_follow_cell(site: Site, owners: [Int?], cell: Int, taker: Int
     cell,
     each => if owns(owners, territory, each) { work_at(site, each) } else { 0 },
     each => if owns(after, territory, each) { work_at(site, each) } else { 0 },
+  )
+}
+
+pub spec fn are_distinct(cells: [Int]) -> Bool {
+  every j in 0..cells.size {
+    every i in 0..j { cells[i] != cells[j] }
+  }
+}
+
+// Whether this has each of the territory's cells once, and no others.
+pub spec fn lists(cells: [Int], owners: [Int?], territory: Int) -> Bool {
+  are_distinct(cells)
+    and (every cell in cells { owns(owners, territory, cell) })
+    and every cell in 0..owners.size {
+      if owns(owners, territory, cell) { cells.has(cell) }
+    }
+}
+
+// The order in which cells are listed doesn't change their work.
+pub proof fn work_in_any_order(site: Site, cells: [Int]) {
+  require are_distinct(cells) and every cell in cells { 0 <= cell < site.workloads.size }
+  decreases cells.size
+
+  spec all = range_list(0, site.workloads.size)
+  claim work_in(site, cells)
+    == all.sum(cell => if cells.has(cell) { work_at(site, cell) } else { 0 })
+
+  if cells.last() is some(last) {
+    spec rest = cells[..cells.size - 1]
+    work_in_any_order(site, rest)
+    prove not rest.has(last)
+    sum_differs_at(
+      all,
+      last,
+      cell => if rest.has(cell) { work_at(site, cell) } else { 0 },
+      cell => if cells.has(cell) { work_at(site, cell) } else { 0 },
+    )
+  }
+}
+
+pub proof fn load_is_listed_work(site: Site, owners: [Int?], territory: Int, cells: [Int]) {
+  require owners.size == site.workloads.size and lists(cells, owners, territory)
+  claim load_of(site, owners, territory) == work_in(site, cells)
+
+  work_in_any_order(site, cells)
+  sum_same(
+    range_list(0, site.workloads.size),
+    cell => if cells.has(cell) { work_at(site, cell) } else { 0 },
+    cell => if owns(owners, territory, cell) { work_at(site, cell) } else { 0 },
+  )
+}
+
+pub proof fn load_is_owned_work(site: Site, owners: [Int?], territory: Int) {
+  require owners.size == site.workloads.size
+  claim load_of(site, owners, territory) == work_in(site, owned_by(owners, territory))
+
+  unfold load_of(site, owners, territory)
+  filter_sum(
+    range_list(0, owners.size),
+    cell => owners.get(cell) == some(some(territory)),
+    cell => work_at(site, cell),
   )
 }

@@ -26,6 +26,12 @@ pub spec fn can_reach_within(touching: [(Int, Int)], area: [Int], from: Int, to:
   }
 }
 
+// The other cells of an area that would have no route to its base without this one.
+pub spec fn cut_off_by(touching: [(Int, Int)], area: [Int], base: Int, cell: Int) -> [Int] {
+  rest = area.filter(other => other != cell)
+  rest.filter(other => not can_reach_within(touching, rest, base, other))
+}
+
 // Each territory holds its base, and has a route from there to each of its cells that stays inside.
 pub spec fn are_connected(plan: Plan, touching: [(Int, Int)], recipients: [Recipient]) -> Bool {
   plan.territories.size == recipients.size and every index, territory in plan.territories {

@@ -1,6 +1,10 @@
 // Works out the shape of a territory: how far each cell is from the base, which cells lie on a
 // border, and what would be cut off from the base if a cell were given away.
 
+part proofs/survey
+
+import ./ownership { base_of, is_connected, is_territory, lists, owns, work_at, work_in }
+import ./plan { owned_by }
 import ./site { Site }
 
 // The work in some cells.
@@ -35,10 +39,30 @@ pub type Survey {
   pub readonly steps: List<Int>,
   // For each cell, the work in the cells that can only get to their base through it.
   pub readonly behind: List<Work>,
-  // For each cell, when a search last came to it. The clock never goes back, so a search needn't
-  // clear the visits of earlier ones.
+  // For each cell, when the depth-first search came to it, counting from 1. Before that it's
+  // `found`, and between surveys it's `unseen`.
   visited_at: List<Int>,
   clock: Int = 0,
+}
+
+const unseen = 0
+const found = -1
+
+// There's an item for each territory and each cell, and no survey is under way.
+pub spec fn Survey.is_ready(self, site: Site) -> Bool {
+  @has_room(site) and every time in @visited_at { time == unseen }
+}
+
+// Whether the cells and the rim are the territory's, and the steps lead down to its base.
+pub spec fn Survey.describes(self, site: Site, owners: [Int?], territory: Int) -> Bool {
+  @has_room(site)
+    and is_territory(site, territory)
+    and owners.size == site.workloads.size
+    and lists(@cells[territory], owners, territory)
+    and is_rim(site, owners, territory, @rims[territory])
+    and every cell in 0..owners.size {
+      if owns(owners, territory, cell) { steps_down(site, owners, territory, @steps, cell) }
+    }
 }
 
 // A cell on the path of a depth-first search, with what has been found from it so far.
@@ -46,58 +70,114 @@ data Visit { cell: Int, neighbors_done: Int = 0, earliest_touched: Int, work: Wo
 
 // Makes room for the territories, and surveys none of them yet.
 pub fn Survey.new(site: Site) -> Survey {
+  claim result.is_ready(site)
+
   Survey {
     cells: List.filled(site.recipients.size, List<Int>()),
     rims: List.filled(site.recipients.size, List<Int>()),
     steps: List.filled(site.workloads.size, 0),
     behind: List.filled(site.workloads.size, Work {}),
-    visited_at: List.filled(site.workloads.size, 0),
+    visited_at: List.filled(site.workloads.size, unseen),
   }
 }
 
 pub fn Survey.update(edit self, site: Site, owners: [Int?], territory: Int) {
   @measure_steps(site, owners, territory)
   @weigh_branches(site, owners, territory)
+  for cell in @cells[territory] { @visited_at[cell] = unseen }
 }
 
 fn Survey.measure_steps(edit self, site: Site, owners: [Int?], territory: Int) {
+  proved require @is_ready(site) and is_territory(site, territory)
+  proved require owners.size == site.workloads.size and is_connected(site, owners, territory)
+  claim @describes(site, owners, territory) and @leaves_others(old self, owners, territory)
+  claim @behind == old @behind
+  claim every time in @visited_at { time <= unseen }
+  claim never panics
+  claim terminates
+
   base = site.recipients[territory].base
   var cells: List<Int> = [base], rim = List<Int>(), done = 0
-  @clock += 1
-  @visited_at[base] = @clock
+  @visited_at[base] = found
   @steps[base] = 0
   while done < cells.size {
+    invariant @has_room(site)
+      and @leaves_others(old self, owners, territory)
+      and @behind == old @behind
+    invariant 0 <= done <= cells.size and cells.has(base)
+    invariant @has_found(site, owners, territory, cells)
+    invariant every cell in rim { owns(owners, territory, cell) }
+    invariant every cell in cells[..done] { is_explored(site, owners, territory, cells, rim, cell) }
+    decreases site.workloads.size - done
+
     cell = cells[done]
     done += 1
-    var is_on_rim = false
-    for next in site.neighbors(cell) {
-      if owners[next] != territory {
-        is_on_rim = true
-      } else if @visited_at[next] != @clock {
-        @visited_at[next] = @clock
-        @steps[next] = @steps[cell] + 1
-        cells.push(next)
-      }
-    }
-
-    if is_on_rim { rim.push(cell) }
+    if @explore(site, owners, territory, cell, edit cells) { rim.push(cell) }
   }
 
+  proof ownership.spreads(site, owners, territory, cell => cells.has(cell))
   @cells[territory] = cells
   @rims[territory] = rim
+}
+
+// Adds the cell's neighbors that weren't found yet, and returns whether it's on the rim.
+inline fn Survey.explore(
+  edit self,
+  site: Site,
+  owners: [Int?],
+  territory: Int,
+  cell: Int,
+  edit cells: List<Int>,
+) -> Bool {
+  proved require @has_room(site) and owners.size == site.workloads.size
+  proved require @has_found(site, owners, territory, cells) and cells.has(cell)
+  claim @has_room(site) and @leaves_others(old self, owners, territory) and @behind == old @behind
+  claim @has_found(site, owners, territory, cells) and (old cells).is_prefix_of(cells)
+  claim every next in 0..owners.size {
+    if site.joins(cell, next) {
+      if owns(owners, territory, next) { cells.has(next) } else { result }
+    }
+  }
+
+  claim never panics
+  claim terminates
+
+  var is_on_rim = false
+  neighbors = site.neighbors(cell)
+  for at, next in neighbors {
+    invariant @has_room(site)
+      and @leaves_others(old self, owners, territory)
+      and @behind == old @behind
+    invariant @has_found(site, owners, territory, cells) and (old cells).is_prefix_of(cells)
+    invariant every seen in neighbors[..at] {
+      if owns(owners, territory, seen) { @visited_at[seen] == found } else { is_on_rim }
+    }
+
+    if owners[next] != territory {
+      is_on_rim = true
+    } else if @visited_at[next] == unseen {
+      spec before = self
+      @visited_at[next] = found
+      @steps[next] = @steps[cell] + 1
+      proof finds_next(before, self, site, owners, territory, cells, cell, next)
+      cells.push(next)
+    }
+  }
+
+  is_on_rim
 }
 
 // This is Hopcroft and Tarjan's search for cut vertices. A branch hangs on its parent alone if it
 // touches no cell that was visited before the parent.
 fn Survey.weigh_branches(edit self, site: Site, owners: [Int?], territory: Int) {
-  started_at = @clock
+  @clock = 0
   var path: List<Visit> = [@begin_visit(site, site.recipients[territory].base)]
   while path.pop() is some(latest) {
     var visit = latest, unvisited: Int? = none
     for next in site.neighbors(visit.cell)[visit.neighbors_done..] {
       visit.neighbors_done += 1
       if owners[next] != territory { continue }
-      if @visited_at[next] <= started_at {
+      if @visited_at[next] <= unseen {
         unvisited = Int(next)
         break
       }
