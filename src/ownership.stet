@@ -46,6 +46,15 @@ pub spec fn reaches(site: Site, owners: [Int?], territory: Int, cell: Int) -> Bo
   can_reach_within(site.touching, owned_by(owners, territory), base_of(site, territory), cell)
 }
 
+// The cells of a territory's area that hang on this one.
+pub spec fn branch(site: Site, area: [Int], territory: Int, cell: Int) -> [Int] {
+  opaque
+
+  claim every other in result { other != cell and area.has(other) }
+
+  rules.cut_off_by(site.touching, area, base_of(site, territory), cell)
+}
+
 pub spec fn is_connected(site: Site, owners: [Int?], territory: Int) -> Bool {
   opaque
 
@@ -244,5 +253,74 @@ pub proof fn load_is_owned_work(site: Site, owners: [Int?], territory: Int) {
     range_list(0, owners.size),
     cell => owners.get(cell) == some(some(territory)),
     cell => work_at(site, cell),
+  )
+}
+
+pub proof fn branch_is_within_load(site: Site, owners: [Int?], territory: Int, cell: Int) {
+  require owners.size == site.workloads.size and owns(owners, territory, cell)
+  claim work_in(site, branch(site, owned_by(owners, territory), territory, cell))
+      + site.workloads[cell]
+    <= load_of(site, owners, territory)
+
+  spec area = owned_by(owners, territory)
+  spec rest = area.filter(other => other != cell)
+  load_is_owned_work(site, owners, territory)
+  is_listed(owners, territory, cell)
+  prove work_in(site, rest) + site.workloads[cell] <= work_in(site, area)
+  prove work_in(site, branch(site, area, territory, cell)) <= work_in(site, rest) by {
+    unfold branch(site, area, territory, cell)
+  }
+}
+
+// A group of cells hangs on `cell` if it doesn't have the base, and that's its only way out.
+pub proof fn hangs_on(
+  site: Site,
+  owners: [Int?],
+  territory: Int,
+  cell: Int,
+  is_in_group: fn(Int) -> Bool,
+) {
+  require owners.size == site.workloads.size
+  require not is_in_group(base_of(site, territory)) and not is_in_group(cell)
+  require every a in 0..owners.size {
+    every b in 0..owners.size {
+      if is_in_group(a) and site.joins(a, b) and owns(owners, territory, b) {
+        b == cell or is_in_group(b)
+      }
+    }
+  }
+
+  spec area = owned_by(owners, territory)
+  claim branch(site, area, territory, cell)
+      .sum(other => if is_in_group(other) { work_at(site, other) } else { 0 })
+    == area.sum(other => if is_in_group(other) { work_at(site, other) } else { 0 })
+
+  spec rest = area.filter(other => other != cell)
+  spec base = base_of(site, territory)
+  prove every a in rest { owns(owners, territory, a) and a != cell }
+  prove every a in rest {
+    every b in rest {
+      if is_in_group(b) and touches(site.touching, a, b) { is_in_group(a) }
+    }
+  } by {
+    prove a == b or site.joins(b, a)
+  }
+
+  prove every other in rest {
+    if is_in_group(other) { not can_reach_within(site.touching, rest, base, other) }
+  } by {
+    rules.stays_among(site.touching, rest, base, other, each => not is_in_group(each))
+  }
+
+  unfold branch(site, area, territory, cell)
+  filter_sum(
+    rest,
+    other => not can_reach_within(site.touching, rest, base, other),
+    other => if is_in_group(other) { work_at(site, other) } else { 0 },
+  )
+  filter_sum(
+    area,
+    other => other != cell,
+    other => if is_in_group(other) { work_at(site, other) } else { 0 },
   )
 }

@@ -1,9 +1,9 @@
 // Works out the shape of a territory: how far each cell is from the base, which cells lie on a
 // border, and what would be cut off from the base if a cell were given away.
 
-part proofs/survey
+part proofs/survey, proofs/branches
 
-import ./ownership { base_of, is_connected, is_territory, lists, owns, work_at, work_in }
+import ./ownership { branch, base_of, is_connected, is_territory, lists, owns, work_at, work_in }
 import ./plan { owned_by }
 import ./site { Site }
 
@@ -12,7 +12,7 @@ pub data Work {
   total: Int = 0,
   // The smallest workload among them, leaving out the cells that have no work.
   lightest: Int? = none,
-}
+} where total >= 0 and (lightest is none) == (total == 0)
 
 pub fn Work.of(workload: Int) -> Work {
   Work { total: workload, lightest: if workload > 0 { workload } else { none } }
@@ -53,6 +53,22 @@ pub spec fn Survey.is_ready(self, site: Site) -> Bool {
   @has_room(site) and every time in @visited_at { time == unseen }
 }
 
+pub spec fn Survey.is_current(self, site: Site, owners: [Int?], territory: Int) -> Bool {
+  opaque
+
+  @describes(site, owners, territory) and @weighs(site, owners, territory)
+}
+
+// Whether the work that's said to be behind each cell really would be cut off without it. That none
+// is left out is only tested.
+pub spec fn Survey.weighs(self, site: Site, owners: [Int?], territory: Int) -> Bool {
+  every cell, work in @behind {
+    if owns(owners, territory, cell) {
+      work.total <= work_in(site, branch(site, owned_by(owners, territory), territory, cell))
+    }
+  }
+}
+
 // Whether the cells and the rim are the territory's, and the steps lead down to its base.
 pub spec fn Survey.describes(self, site: Site, owners: [Int?], territory: Int) -> Bool {
   @has_room(site)
@@ -82,9 +98,37 @@ pub fn Survey.new(site: Site) -> Survey {
 }
 
 pub fn Survey.update(edit self, site: Site, owners: [Int?], territory: Int) {
+  proved require @is_ready(site) and is_territory(site, territory)
+  proved require owners.size == site.workloads.size and is_connected(site, owners, territory)
+  claim @is_ready(site) and @is_current(site, owners, territory)
+  claim every other in 0..site.recipients.size {
+    if other != territory and (old self).is_current(site, owners, other) {
+      @is_current(site, owners, other)
+    }
+  }
+
+  claim never panics
+  claim terminates
+
   @measure_steps(site, owners, territory)
   @weigh_branches(site, owners, territory)
-  for cell in @cells[territory] { @visited_at[cell] = unseen }
+  spec searched = self
+  for at, cell in @cells[territory] {
+    invariant @visited_at.size == owners.size
+    invariant every done in @cells[territory][..at] { @visited_at[done] == unseen }
+    invariant every other, time in @visited_at { time == unseen or owns(owners, territory, other) }
+
+    @visited_at[cell] = unseen
+  }
+
+  prove @leaves_others(old self, owners, territory)
+  prove every other in 0..site.recipients.size {
+    if other != territory and (old self).is_current(site, owners, other) {
+      @is_current(site, owners, other)
+    }
+  } by {
+    other_stays_current(old self, self, site, owners, territory, other)
+  }
 }
 
 fn Survey.measure_steps(edit self, site: Site, owners: [Int?], territory: Int) {
@@ -106,7 +150,7 @@ fn Survey.measure_steps(edit self, site: Site, owners: [Int?], territory: Int) {
       and @behind == old @behind
     invariant 0 <= done <= cells.size and cells.has(base)
     invariant @has_found(site, owners, territory, cells)
-    invariant every cell in rim { owns(owners, territory, cell) }
+    invariant ownership.are_distinct(rim) and every cell in rim { cells[..done].has(cell) }
     invariant every cell in cells[..done] { is_explored(site, owners, territory, cells, rim, cell) }
     decreases site.workloads.size - done
 
@@ -170,40 +214,97 @@ inline fn Survey.explore(
 // This is Hopcroft and Tarjan's search for cut vertices. A branch hangs on its parent alone if it
 // touches no cell that was visited before the parent.
 fn Survey.weigh_branches(edit self, site: Site, owners: [Int?], territory: Int) {
+  proved require @has_room(site) and is_territory(site, territory)
+  proved require owners.size == site.workloads.size and is_connected(site, owners, territory)
+  proved require every time in @visited_at { time <= unseen }
+  claim @has_room(site)
+    and @weighs(site, owners, territory)
+    and @leaves_others(old self, owners, territory)
+  claim @cells == old @cells and @rims == old @rims and @steps == old @steps
+  claim never panics
+  claim terminates
+
   @clock = 0
+  spec fresh = self
   var path: List<Visit> = [@begin_visit(site, site.recipients[territory].base)]
-  while path.pop() is some(latest) {
-    var visit = latest, unvisited: Int? = none
-    for next in site.neighbors(visit.cell)[visit.neighbors_done..] {
-      visit.neighbors_done += 1
-      if owners[next] != territory { continue }
-      if @visited_at[next] <= unseen {
-        unvisited = Int(next)
-        break
-      }
+  proof starts_search(fresh, self, site, owners, territory, path[0])
+  while path.size > 0 {
+    invariant @is_searching(site, owners, territory, path)
+    invariant @has_room(site) and @leaves_others(old self, owners, territory)
+    invariant @cells == old @cells and @rims == old @rims and @steps == old @steps
+    decreases (site.workloads.size - @clock, path.size)
 
-      visit.earliest_touched = min(visit.earliest_touched, @visited_at[next])
-    }
-
+    spec before = self
+    spec whole = path
+    var visit = path.pop() else panic("the path isn't empty")
+    proof opens_visit(self, site, owners, territory, whole)
+    unvisited = @next_unvisited(site, owners, territory, edit visit)
+    proof scans(self, site, owners, territory, path, whole[whole.size - 1], visit)
     if unvisited is some(next) {
+      spec rest = path + [visit]
       path.push(visit)
       path.push(@begin_visit(site, next))
-    } else if not path.is_empty() {
-      edit parent = path[path.size - 1]
-      parent.earliest_touched = min(parent.earliest_touched, visit.earliest_touched)
-      parent.work = parent.work.plus(visit.work)
-      if visit.earliest_touched >= @visited_at[parent.cell] {
-        @behind[parent.cell] = @behind[parent.cell].plus(visit.work)
-      }
+      proof descends(before, self, site, owners, territory, rest, path[path.size - 1])
+    } else if path.size > 0 {
+      spec rest = path
+      proof finishes_branch(self, site, owners, territory, path, visit)
+      @end_visit(visit, edit path[path.size - 1])
+      proof retreats(before, self, site, owners, territory, rest, visit, path[path.size - 1])
+    } else {
+      proof ends_search(self, site, owners, territory, visit)
     }
   }
 }
 
-fn Survey.begin_visit(edit self, site: Site, cell: Int) -> Visit {
+inline fn Survey.begin_visit(edit self, site: Site, cell: Int) -> Visit {
   @clock += 1
   @visited_at[cell] = @clock
   @behind[cell] = Work {}
   Visit { cell, earliest_touched: @clock, work: Work.of(site.workloads[cell]) }
+}
+
+// Goes on through the cell's neighbors, as far as the first that the search hasn't come to.
+inline fn Survey.next_unvisited(
+  self,
+  site: Site,
+  owners: [Int?],
+  territory: Int,
+  edit visit: Visit,
+) -> Int? {
+  proved require @has_room(site) and owners.size == site.workloads.size
+  proved require @has_scanned(site, owners, territory, visit)
+  claim @has_scanned(site, owners, territory, visit) and is_further(visit, old visit)
+  claim if result is some(next) {
+    site.joins(visit.cell, next) and owns(owners, territory, next) and @visited_at[next] <= unseen
+  } else {
+    @touches_only(site, owners, territory, visit.cell, visit.earliest_touched, Int.max_value() + 1)
+  }
+
+  claim never panics
+  claim terminates
+
+  neighbors = site.neighbors(visit.cell)
+  while visit.neighbors_done < neighbors.size {
+    invariant @has_scanned(site, owners, territory, visit) and is_further(visit, old visit)
+
+    next = neighbors[visit.neighbors_done]
+    if owners[next] == territory {
+      if @visited_at[next] <= unseen { return Int(next) }
+      visit.earliest_touched = min(visit.earliest_touched, @visited_at[next])
+    }
+
+    visit.neighbors_done += 1
+  }
+
+  none
+}
+
+inline fn Survey.end_visit(edit self, visit: Visit, edit parent: Visit) {
+  parent.earliest_touched = min(parent.earliest_touched, visit.earliest_touched)
+  parent.work = parent.work.plus(visit.work)
+  if visit.earliest_touched >= @visited_at[parent.cell] {
+    @behind[parent.cell] = @behind[parent.cell].plus(visit.work)
+  }
 }
 
 // The work that has to move if this cell does.

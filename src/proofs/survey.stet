@@ -28,15 +28,17 @@ spec fn Survey.leaves_others(self, before: Survey, owners: [Int?], territory: In
 
 // Whether these cells are the territory's, and include all of those that touch a cell outside it.
 pub spec fn is_rim(site: Site, owners: [Int?], territory: Int, rim: [Int]) -> Bool {
-  (every cell in rim { owns(owners, territory, cell) }) and every cell in 0..owners.size {
-    every next in 0..owners.size {
-      if owns(owners, territory, cell)
-          and site.joins(cell, next)
-          and not owns(owners, territory, next) {
-        rim.has(cell)
+  ownership.are_distinct(rim)
+    and (every cell in rim { owns(owners, territory, cell) })
+    and every cell in 0..owners.size {
+      every next in 0..owners.size {
+        if owns(owners, territory, cell)
+            and site.joins(cell, next)
+            and not owns(owners, territory, next) {
+          rim.has(cell)
+        }
       }
     }
-  }
 }
 
 // Whether the cell is the base, or touches a cell of its territory that has fewer steps.
@@ -106,4 +108,43 @@ proof fn finds_next(
   require after.visited_at == before.visited_at.with_item_at(next, found)
   require after.steps == before.steps.with_item_at(next, before.steps[cell] + 1)
   claim after.has_found(site, owners, territory, cells + [next])
+}
+
+proof fn other_stays_current(
+  before: Survey,
+  after: Survey,
+  site: Site,
+  owners: [Int?],
+  territory: Int,
+  other: Int,
+) {
+  require before.is_current(site, owners, other) and other != territory
+  require after.has_room(site) and after.leaves_others(before, owners, territory)
+  claim after.is_current(site, owners, other)
+}
+
+// A survey of one territory doesn't depend on who has the other cells.
+pub proof fn stays_current(
+  survey: Survey,
+  site: Site,
+  before: [Int?],
+  after: [Int?],
+  territory: Int,
+) {
+  require survey.is_current(site, before, territory) and after.size == before.size
+  require every cell in 0..before.size {
+    owns(before, territory, cell) == owns(after, territory, cell)
+  }
+
+  claim survey.is_current(site, after, territory)
+
+  prove owned_by(before, territory) == owned_by(after, territory) by {
+    filter_same(
+      range_list(0, before.size),
+      cell => before.get(cell) == some(some(territory)),
+      cell => after.get(cell) == some(some(territory)),
+    )
+  }
+
+  prove survey.describes(site, after, territory)
 }
