@@ -1,5 +1,6 @@
 // Who owns each cell while trading goes on, with a way to take back a trade that doesn't work out.
 
+import ./ownership { fits, is_connected, is_territory, load_of, owns, work_in }
 import ./site { Site }
 import ./strain { Strain }
 import ./survey { Survey }
@@ -14,16 +15,97 @@ pub type Division {
   // Call `refresh` before reading this for a territory.
   pub readonly survey: Survey,
   is_surveyed: List<Bool>,
+  // The owners before each pending move, and then the owners now.
+  pub readonly history: ProofOnly<List<List<Int?>>>,
+}
+
+// The loads are the owners', no survey is stale, and the pending moves can be undone.
+pub spec fn Division.is_valid(self, site: Site) -> Bool {
+  opaque
+
+  claim if result {
+    fits(site, @owners) and @has_true_loads(site) and @survey.has_room(site)
+  }
+
+  claim if result {
+    @history.size == @pending.size + 1 and @history[@pending.size] == @owners
+  }
+
+  claim if result {
+    every move in @pending { move.fits(site) }
+  }
+
+  @has_true_caches(site)
+    and is_history(site, @history, @pending)
+    and @history[@pending.size] == @owners
+}
+
+pub spec fn Division.has_true_loads(self, site: Site) -> Bool {
+  @loads.size == site.recipients.size
+    and every territory, load in @loads { load == load_of(site, @owners, territory) and load >= 0 }
+}
+
+spec fn Division.has_true_caches(self, site: Site) -> Bool {
+  fits(site, @owners)
+    and @has_true_loads(site)
+    and @survey.is_ready(site)
+    and @is_surveyed.size == site.recipients.size
+    and every territory, is_surveyed in @is_surveyed {
+      if is_surveyed { @is_current(site, territory) }
+    }
+}
+
+pub spec fn Division.is_current(self, site: Site, territory: Int) -> Bool {
+  @survey.is_current(site, @owners, territory)
+}
+
+// Whether at most the survey has changed since `before`.
+pub spec fn Division.is_unmoved(self, before: Division) -> Bool {
+  @owners == before.owners
+    and @loads == before.loads
+    and @pending == before.pending
+    and @history == before.history
+}
+
+pub spec fn Move.fits(self, site: Site) -> Bool {
+  0 <= @cell < site.workloads.size and is_territory(site, @giver) and is_territory(site, @taker)
+}
+
+spec fn is_history(site: Site, history: [List<Int?>], moves: [Move]) -> Bool {
+  history.size == moves.size + 1 and every at, move in moves {
+    move.fits(site)
+      and owns(history[at], move.giver, move.cell)
+      and history[at + 1] == history[at].with_item_at(move.cell, some(move.taker))
+  }
 }
 
 pub fn Division.new(site: Site, take owners: List<Int?>) -> Division {
+  proved require fits(site, owners)
+  claim result.is_valid(site) and result.owners == old owners and result.pending.is_empty()
+  claim never panics
+  claim terminates
+
   var loads = List.filled(site.recipients.size, 0)
   for cell, owner in owners {
+    invariant loads.size == site.recipients.size
+    invariant every territory, load in loads {
+      load >= 0
+        and load == range_list(0, cell).sum(done => if owns(owners, territory, done) {
+          ownership.work_at(site, done)
+        } else {
+          0
+        })
+    }
+
+    invariant every load in loads { load <= site.workloads[..cell].sum() }
+
     if owner is some(territory) { loads[territory] += site.workloads[cell] }
   }
 
+  prove every territory, load in loads { load == load_of(site, owners, territory) }
   is_surveyed = List.filled(site.recipients.size, false)
-  Division { owners, loads, survey: Survey.new(site), is_surveyed }
+  history: ProofOnly<List<List<Int?>>> = proof_only([owners])
+  Division { owners, loads, survey: Survey.new(site), is_surveyed, history }
 }
 
 pub fn Division.strain(self, site: Site, territory: Int) -> Strain {
@@ -38,41 +120,141 @@ pub fn Division.room(self, site: Site, territory: Int, ceiling: Strain) -> Int {
 
 // The other territories that an owned cell touches, in rising order.
 pub fn Division.territories_across(self, site: Site, cell: Int) -> List<Int> {
+  proved require fits(site, @owners) and 0 <= cell < @owners.size
+  claim every territory in result { is_territory(site, territory) and @owners[cell] != territory }
+  claim never panics
+  claim terminates
+
   var across = site.neighbors(cell).filter_map(next => @owners[next])
   across.retain(territory => @owners[cell] != territory)
+  prove every territory in across { is_territory(site, territory) and @owners[cell] != territory }
   across.sort()
+  prove every territory in across { is_territory(site, territory) and @owners[cell] != territory }
   across.dedup()
   across
 }
 
 // Surveys a territory again if its cells have changed.
 pub fn Division.refresh(edit self, site: Site, territory: Int) {
+  proved require @is_valid(site)
+    and is_territory(site, territory)
+    and is_connected(site, @owners, territory)
+  claim @is_valid(site) and @is_unmoved(old self) and @is_current(site, territory)
+  claim every other in 0..site.recipients.size {
+    if (old self).is_current(site, other) { @is_current(site, other) }
+  }
+
+  claim never panics
+  claim terminates
+
   if @is_surveyed[territory] { return }
   @survey.update(site, @owners, territory)
   @is_surveyed[territory] = true
 }
 
 pub fn Division.apply(edit self, site: Site, move: Move) {
+  proved require @is_valid(site) and move.fits(site) and owns(@owners, move.giver, move.cell)
+  claim @is_valid(site) and @has_made(old self, site, move)
+  claim @history == old @history + [@owners]
+  claim never panics
+  claim terminates
+
   @reassign(site, move)
   @pending.push(move)
+  @history = proof_only(@history + [@owners])
 }
 
 // Undoes all but the oldest `count` pending moves.
 pub fn Division.roll_back(edit self, site: Site, count: Size) {
-  for move in reverse @pending.split_off(count) {
-    @reassign(site, Move { ..move, giver: move.taker, taker: move.giver })
+  proved require @is_valid(site) and count <= @pending.size
+  claim @is_valid(site) and @history == (old @history)[..count + 1]
+  claim never panics
+  claim terminates
+
+  while @pending.size > count {
+    invariant @is_valid(site)
+      and count <= @pending.size <= old @pending.size
+      and @history == (old @history)[..@pending.size + 1]
+
+    @undo_last(site)
   }
 }
 
+fn Division.undo_last(edit self, site: Site) {
+  proved require @is_valid(site) and @pending.size > 0
+  claim @is_valid(site) and @history == (old @history)[..old @pending.size]
+  claim never panics
+  claim terminates
+
+  move = @pending.pop() else panic("a move is pending")
+  @reassign(site, Move { ..move, giver: move.taker, taker: move.giver })
+  @history = proof_only(@history[..@pending.size + 1])
+  prove @history[@pending.size] == @owners
+}
+
 // Makes the pending moves final.
-pub fn Division.commit(edit self) { @pending.clear() }
+pub fn Division.commit(edit self) {
+  claim every site: Site {
+    if (old self).is_valid(site) { @is_valid(site) }
+  }
+
+  claim @pending.is_empty() and @owners == old @owners and @loads == old @loads
+
+  @pending.clear()
+  @history = proof_only([@owners])
+}
+
+pub spec fn Division.has_made(self, before: Division, site: Site, move: Move) -> Bool {
+  work = ownership.work_at(site, move.cell)
+  0 <= move.cell < before.owners.size
+    and @owners == before.owners.with_item_at(move.cell, some(move.taker))
+    and @has_shifted(before, move.giver, move.taker, work)
+}
+
+// Whether this much work has gone from one load to another, and the rest are as they were.
+pub spec fn Division.has_shifted(
+  self,
+  before: Division,
+  giver: Int,
+  taker: Int,
+  work: Int,
+) -> Bool {
+  @loads.size == before.loads.size and every territory, load in @loads {
+    load
+      == before.loads[territory]
+        + (if territory == taker { work } else { 0 })
+        - (if territory == giver { work } else { 0 })
+  }
+}
 
 fn Division.reassign(edit self, site: Site, move: Move) {
   require @owners[move.cell] == move.giver
+  proved require @has_true_caches(site) and move.fits(site)
+  claim @has_true_caches(site) and @has_made(old self, site, move)
+  claim @pending == old @pending and @history == old @history
+  claim never panics
+  claim terminates
 
+  spec before = @owners
   @owners[move.cell] = move.taker
+  prove every territory, load in @loads {
+    load_of(site, @owners, territory)
+        == load
+          + (if territory == move.taker { site.workloads[move.cell] } else { 0 })
+          - (if territory == move.giver { site.workloads[move.cell] } else { 0 })
+      and 0 <= load_of(site, @owners, territory) <= Int.max_value()
+  } by {
+    ownership.loads_follow_cell(site, before, move.cell, move.taker, territory)
+    ownership.load_is_in_range(site, @owners, territory)
+  }
+
   @loads[move.giver] -= site.workloads[move.cell]
   @loads[move.taker] += site.workloads[move.cell]
   @is_surveyed[move.giver] = false
   @is_surveyed[move.taker] = false
+  prove every territory, is_surveyed in @is_surveyed {
+    if is_surveyed { @is_current(site, territory) }
+  } by {
+    survey.stays_current(@survey, site, before, @owners, territory)
+  }
 }

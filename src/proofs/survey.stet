@@ -148,3 +148,17 @@ pub proof fn stays_current(
 
   prove survey.describes(site, after, territory)
 }
+
+// What callers need to know of one cell, in order to call `parcel`.
+pub proof fn weighs_cell(survey: Survey, site: Site, owners: [Int?], territory: Int, cell: Int) {
+  require survey.is_current(site, owners, territory) and owns(owners, territory, cell)
+  claim survey.has_room(site) and owners.size == site.workloads.size
+  claim survey.behind[cell].total
+    <= work_in(site, branch(site, owned_by(owners, territory), territory, cell))
+  claim survey.behind[cell].total + site.workloads[cell]
+    <= ownership.load_of(site, owners, territory)
+    <= Int.max_value()
+
+  ownership.branch_is_within_load(site, owners, territory, cell)
+  ownership.load_is_in_range(site, owners, territory)
+}
