@@ -4,8 +4,14 @@
 // the taker picks a run of cells, and one flood from the giver's base shows what each prefix of
 // that run would cut off. Whatever is cut off touches a picked cell, so it can go to the taker too.
 
+part proofs/handover
+
 import ./division { Division, Move }
+import ./ownership {
+  are_distinct, base_of, is_connected, is_sound, is_territory, load_of, owns, reaches, work_in,
+}
 import ./site { Site }
+import ./survey { weighs_cell }
 
 // How many links to follow in looking for a way around a cell. It rules out no trade, since a cell
 // that's passed over gets another chance in the next batch.
@@ -19,7 +25,30 @@ type Mark = unmarked | queued | picked | kept
 // Scratch space, with a mark for each cell.
 pub type Courier { marks: List<Mark> }
 
-data Candidate { cell: Int, steps_to_giver: Int, steps_to_taker: Int }
+pub spec fn Courier.fits(self, site: Site) -> Bool { @marks.size == site.workloads.size }
+
+pub spec fn Request.fits(self, site: Site) -> Bool {
+  is_territory(site, @giver) and is_territory(site, @taker) and @giver != @taker
+}
+
+// Whether `work` has gone from the giver to the taker within the limit, by moves that are pending
+// and have broken no territory. Without work, no cell has moved.
+pub spec fn is_handover(
+  site: Site,
+  before: Division,
+  after: Division,
+  request: Request,
+  work: Int,
+) -> Bool {
+  after.is_valid(site)
+    and is_sound(site, after.owners)
+    and before.history.is_prefix_of(after.history)
+    and 0 <= work <= request.limit
+    and after.has_shifted(before, request.giver, request.taker, work)
+    and (work > 0 or after.owners == before.owners)
+}
+
+data Candidate { cell: Int, steps_to_giver: Size, steps_to_taker: Size }
 
 pub fn Courier.new(site: Site) -> Courier {
   Courier { marks: List.filled(site.workloads.size, Mark.unmarked) }
@@ -28,6 +57,14 @@ pub fn Courier.new(site: Site) -> Courier {
 // Leaves its moves pending, and returns the work that moved. If that's 0, then no cell moved, and
 // there's no border cell that has some work to carry and could move within the limit.
 pub fn Courier.hand_over(edit self, site: Site, edit division: Division, request: Request) -> Int {
+  proved require @fits(site)
+    and request.fits(site)
+    and division.is_valid(site)
+    and is_sound(site, division.owners)
+  claim @fits(site) and is_handover(site, old division, division, request, result)
+  claim never panics
+  claim terminates
+
   moved = @move_batches(site, edit division, request, crosses_idle_cells: true)
   if moved > 0 { return moved }
 
@@ -42,29 +79,87 @@ fn Courier.move_batches(
   request: Request,
   crosses_idle_cells: Bool,
 ) -> Int {
+  proved require @fits(site)
+    and request.fits(site)
+    and division.is_valid(site)
+    and is_sound(site, division.owners)
+  claim @fits(site) and is_handover(site, old division, division, request, result)
+  claim never panics
+  claim terminates
+
   var moved = 0, useful_moves = division.pending.size, is_careful = false
   while moved < request.wanted {
+    invariant @fits(site) and division.is_valid(site) and is_sound(site, division.owners)
+    invariant (old division).history.is_prefix_of(division.history)
+    invariant 0 <= moved <= request.limit
+      and division.has_shifted(old division, request.giver, request.taker, moved)
+    invariant old division.pending.size <= useful_moves <= division.pending.size
+      and (moved > 0 or useful_moves == old division.pending.size)
+    invariant is_sound(site, division.history[useful_moves])
+    invariant every territory, load in division.loads {
+      load == load_of(site, division.history[useful_moves], territory)
+    }
+
+    decreases (cell_count(division.owners, request.giver), Int(is_careful))
+
     rest = Request { ..request, wanted: request.wanted - moved, limit: request.limit - moved }
     division.refresh(site, request.giver)
     division.refresh(site, request.taker)
     picks = @pick(site, division, rest, crosses_idle_cells, is_careful)
-    if picks.is_empty() and not is_careful { break }
+    cells = if picks.is_empty() { List<Int>() } else { @batch(site, division, rest, picks) }
+    if cells.is_empty() and not is_careful { break }
 
     // A batch ends where it would cut off too much, which in a lane two cells wide is at once. So
     // every other batch cuts off nothing, and can run the length of the lane.
     is_careful = not is_careful
-    if picks.is_empty() { continue }
-    for cell in @batch(site, division, rest, picks) {
-      division.apply(site, Move { cell, giver: request.giver, taker: request.taker })
-      moved += site.workloads[cell]
-    }
-
-    if moved > request.wanted - rest.wanted { useful_moves = division.pending.size }
+    if cells.is_empty() { continue }
+    work = move_all(site, edit division, rest, cells)
+    moved += work
+    if work > 0 { useful_moves = division.pending.size }
   }
 
   // Idle cells only move if they lead to work.
   division.roll_back(site, useful_moves)
   moved
+}
+
+// Returns the cells' work.
+fn move_all(site: Site, edit division: Division, request: Request, cells: [Int]) -> Int {
+  proved require request.fits(site)
+    and division.is_valid(site)
+    and can_move(site, division.owners, request, cells)
+  claim division.is_valid(site)
+    and is_sound(site, division.owners)
+    and (old division).history.is_prefix_of(division.history)
+  claim 0 <= result <= request.limit
+    and division.has_shifted(old division, request.giver, request.taker, result)
+  claim cell_count(division.owners, request.giver)
+    == cell_count(old division.owners, request.giver) - cells.size
+  claim never panics
+  claim terminates
+
+  var work = 0
+  for at, cell in cells {
+    invariant division.is_valid(site) and (old division).history.is_prefix_of(division.history)
+    invariant work == work_in(site, cells[..at])
+      and work >= 0
+      and division.has_shifted(old division, request.giver, request.taker, work)
+    invariant division.owners.size == old division.owners.size
+    invariant every each, owner in division.owners {
+      owner == if cells[..at].has(each) { some(request.taker) } else { (old division).owners[each] }
+    }
+
+    invariant cell_count(division.owners, request.giver)
+      == cell_count(old division.owners, request.giver) - at
+
+    prove not cells[..at].has(cell)
+    prove work_in(site, cells[..at + 1]) <= work_in(site, cells)
+    division.apply(site, Move { cell, giver: request.giver, taker: request.taker })
+    work += site.workloads[cell]
+  }
+
+  prove division.owners == handed(old division.owners, cells, request)
+  work
 }
 
 // Returns a run of the giver's cells, each of which touches the taker or an earlier one. Any one of
@@ -77,18 +172,44 @@ fn Courier.pick(
   crosses_idle_cells: Bool,
   is_careful: Bool,
 ) -> List<Int> {
-  survey = division.survey
-  for cell in survey.cells[request.giver] { @marks[cell] = :unmarked }
-  var candidates = Heap.of(border_candidates(site, division, request), goes_first)
-  for candidate in candidates.unordered() { @marks[candidate.cell] = :queued }
+  proved require @fits(site) and request.fits(site) and division.is_valid(site)
+  proved require division.is_current(site, request.giver)
+    and division.is_current(site, request.taker)
+  claim @fits(site) and is_run(site, division.owners, request, result)
+  claim @has_marked(division.owners, request.giver, result, [])
+  claim never panics
+  claim terminates
 
+  survey = division.survey
+  prove survey.describes(site, division.owners, request.giver)
+  var candidates = @queue_border(site, division, request)
   working_cells = survey.cells[request.giver].count(cell => site.workloads[cell] > 0)
   if working_cells == 0 { return [] }
   average_workload = division.loads[request.giver] / working_cells
 
   var picks = List<Int>(), work = 0, takes_idle_cells = crosses_idle_cells
-  while work < request.wanted and candidates.pop(goes_first) is some(candidate) {
+  while work < request.wanted and candidates.size > 0 {
+    invariant @fits(site)
+      and is_run(site, division.owners, request, picks)
+      and 0 <= work <= request.limit
+    invariant @has_marked(division.owners, request.giver, picks, [])
+    invariant @has_queued(site, division.owners, request, picks, candidates.items())
+    decreases candidates.size + @unmarked_count()
+
+    spec waiting = candidates.items()
+    candidate = candidates.pop(goes_first) else panic("there's a candidate")
+    proof leaves_queue(
+      self,
+      site,
+      division.owners,
+      request,
+      picks,
+      waiting,
+      candidates.items(),
+      candidate,
+    )
     cell = candidate.cell
+    proof weighs_cell(survey, site, division.owners, request.giver, cell)
     parcel = survey.parcel(site, cell).total
     if cell == site.recipients[request.giver].base { continue }
     if parcel == 0 and not takes_idle_cells { continue }
@@ -99,33 +220,171 @@ fn Courier.pick(
     }
 
     if is_careful and not @has_short_detour(site, division.owners, cell) { continue }
+    spec before = self
     @marks[cell] = :picked
+    proof joins_run(
+      before,
+      self,
+      site,
+      division.owners,
+      request,
+      picks,
+      candidates.items(),
+      candidate,
+    )
     picks.push(cell)
     work += site.workloads[cell]
-    for next in site.neighbors(cell) {
-      if division.owners[next] != request.giver or @marks[next] != :unmarked { continue }
-      @marks[next] = :queued
-      steps_to_taker = candidate.steps_to_taker + 1
-      candidates.push(
-        Candidate { cell: next, steps_to_giver: survey.steps[next], steps_to_taker },
-        goes_first,
-      )
-    }
+    @queue_beyond(site, division, request, candidate, proof_only(picks), edit candidates)
   }
 
   picks
 }
 
+// Clears the giver's marks, and queues its cells that touch the taker.
+fn Courier.queue_border(
+  edit self,
+  site: Site,
+  division: Division,
+  request: Request,
+) -> Heap<Candidate> {
+  proved require @fits(site) and request.fits(site) and division.is_valid(site)
+  proved require division.is_current(site, request.giver)
+    and division.is_current(site, request.taker)
+  claim @fits(site) and @has_marked(division.owners, request.giver, [], [])
+  claim @has_queued(site, division.owners, request, [], result.items())
+  claim never panics
+  claim terminates
+
+  prove division.survey.describes(site, division.owners, request.giver)
+  prove division.survey.describes(site, division.owners, request.taker)
+  cells = division.survey.cells[request.giver]
+  for at, cell in cells {
+    invariant @fits(site) and every done in cells[..at] { @marks[done] == :unmarked }
+
+    @marks[cell] = :unmarked
+  }
+
+  var candidates = Heap<Candidate>()
+  rim = division.survey.rims[request.giver]
+  for at, cell in rim {
+    invariant @fits(site) and @has_marked(division.owners, request.giver, [], [])
+    invariant @has_queued(site, division.owners, request, [], candidates.items())
+    invariant every later in at..rim.size { @marks[rim[later]] == :unmarked }
+
+    nearest = steps_across(site, division, request.taker, cell) else continue
+    candidate = Candidate {
+      cell,
+      steps_to_giver: division.survey.steps[cell],
+      steps_to_taker: nearest + 1,
+    }
+
+    @queue(candidate, edit candidates)
+    prove @has_queued(site, division.owners, request, [], candidates.items())
+  }
+
+  candidates
+}
+
+// The fewest steps to the taker's base from one of its cells that touches this one.
+fn steps_across(site: Site, division: Division, taker: Int, cell: Int) -> Int? {
+  proved require division.survey.describes(site, division.owners, taker)
+    and 0 <= cell < site.workloads.size
+  claim if result is some(steps) {
+    0 <= steps < site.workloads.size and ownership.borders(site, division.owners, taker, cell)
+  }
+
+  claim never panics
+  claim terminates
+
+  across = site.neighbors(cell).filter(next => division.owners[next] == taker)
+  prove every next in across {
+    site.joins(next, cell)
+      and owns(division.owners, taker, next)
+      and 0 <= division.survey.steps[next] < site.workloads.size
+  }
+
+  across.map(next => division.survey.steps[next]).min()
+}
+
+// Queues the giver's cells that touch one that has just been picked.
+fn Courier.queue_beyond(
+  edit self,
+  site: Site,
+  division: Division,
+  request: Request,
+  picked: Candidate,
+  picks: ProofOnly<List<Int>>,
+  edit candidates: Heap<Candidate>,
+) {
+  proved require @fits(site) and division.is_valid(site) and 0 <= picked.cell < site.workloads.size
+  proved require division.survey.describes(site, division.owners, request.giver)
+  proved require picks.has(picked.cell)
+    and 0 <= picked.steps_to_taker < site.workloads.size + picks.size
+    and picks.size <= site.workloads.size
+  proved require @has_marked(division.owners, request.giver, picks, [])
+    and @has_queued(site, division.owners, request, picks, candidates.items())
+  claim @fits(site)
+    and @has_marked(division.owners, request.giver, picks, [])
+    and @has_queued(site, division.owners, request, picks, candidates.items())
+  claim candidates.size + @unmarked_count() == old candidates.size + (old self).unmarked_count()
+  claim never panics
+  claim terminates
+
+  for next in site.neighbors(picked.cell) {
+    invariant @fits(site)
+      and @has_marked(division.owners, request.giver, picks, [])
+      and @has_queued(site, division.owners, request, picks, candidates.items())
+    invariant candidates.size + @unmarked_count()
+      == old candidates.size + (old self).unmarked_count()
+
+    if division.owners[next] != request.giver or @marks[next] != :unmarked { continue }
+    steps_to_taker = picked.steps_to_taker + 1
+    prove extends(site, division.owners, request.taker, picks, next)
+    @queue(
+      Candidate { cell: next, steps_to_giver: division.survey.steps[next], steps_to_taker },
+      edit candidates,
+    )
+  }
+}
+
+fn Courier.queue(edit self, candidate: Candidate, edit candidates: Heap<Candidate>) {
+  proved require 0 <= candidate.cell < @marks.size and @marks[candidate.cell] == :unmarked
+  proved require @are_queued_once(candidates.items())
+  claim @marks == (old @marks).with_item_at(candidate.cell, :queued)
+    and @are_queued_once(candidates.items())
+  claim candidates.size == old candidates.size + 1
+  claim every each in candidates.items() { each == candidate or (old candidates).items().has(each) }
+  claim never panics
+  claim terminates
+
+  spec before = candidates.items()
+  @marks[candidate.cell] = :queued
+  candidates.push(candidate, goes_first)
+  proof distinct_push(before, candidate, each => each.cell)
+  proof permutation_distinct(candidates.items(), before + [candidate], each => each.cell)
+}
+
 // Whether the giver's unpicked cells next to this one are joined to each other nearby without it.
 fn Courier.has_short_detour(self, site: Site, owners: [Int?], cell: Int) -> Bool {
+  proved require @fits(site) and owners.size == site.workloads.size and 0 <= cell < owners.size
+  claim never panics
+  claim terminates
+
   sides = site.neighbors(cell).filter(next => @remains_without(owners, cell, next))
   var seen: List<u32> = [sides.first() else return true], done = 0, links = 0
   while not sides.all(side => seen.has(side)) {
+    invariant 0 <= links <= detour_budget and 0 <= done <= links
+    invariant every each in seen { has_neighbor(site, each) }
+    decreases detour_budget - links
+
     from = seen.get(done) else return false
     done += 1
     links += site.neighbors(from).size
     if links > detour_budget { return false }
     for next in site.neighbors(from) {
+      invariant every each in seen { has_neighbor(site, each) }
+
+      prove site.joins(next, from)
       if @remains_without(owners, cell, next) { seen.push_unique(next) }
     }
   }
@@ -136,15 +395,6 @@ fn Courier.has_short_detour(self, site: Site, owners: [Int?], cell: Int) -> Bool
 // Whether the giver would still have `other` if `cell` were picked.
 fn Courier.remains_without(self, owners: [Int?], cell: Int, other: Int) -> Bool {
   other != cell and owners[other] == owners[cell] and @marks[other] != :picked
-}
-
-fn border_candidates(site: Site, division: Division, request: Request) -> List<Candidate> {
-  steps = division.survey.steps
-  division.survey.rims[request.giver].filter_map(cell => {
-    across = site.neighbors(cell).filter(next => division.owners[next] == request.taker)
-    nearest = try across.map(next => steps[next]).min()
-    Candidate { cell, steps_to_giver: steps[cell], steps_to_taker: nearest + 1 }
-  })
 }
 
 // The cell whose way to a base would shrink the most goes first, which keeps territories compact.
@@ -163,46 +413,202 @@ fn Courier.batch(
   request: Request,
   picks: [Int],
 ) -> List<Int> {
+  proved require @fits(site)
+    and request.fits(site)
+    and division.is_valid(site)
+    and is_sound(site, division.owners)
+  proved require division.is_current(site, request.giver)
+    and is_run(site, division.owners, request, picks)
+  proved require @has_marked(division.owners, request.giver, picks, [])
+  claim @fits(site) and can_move(site, division.owners, request, result)
+  claim never panics
+  claim terminates
+
+  prove division.survey.describes(site, division.owners, request.giver)
+  spec owners = division.owners
   base = site.recipients[request.giver].base
   var kept = List<Int>()
-  var moving = division.loads[request.giver] - @flood(site, division.owners, base, edit kept)
-  for cell in reverse picks {
-    kept_before = kept.size
-    @marks[cell] = :unmarked
-    is_rejoined = site.neighbors(cell).any(next => {
-      division.owners[next] == request.giver and @marks[next] == :kept
-    })
+  var moving = division.loads[request.giver]
+    - @flood(site, division.owners, base, proof_only(picks), edit kept)
+  var count = picks.size
+  while count > 0 {
+    invariant @fits(site)
+      and 0 <= count <= picks.size
+      and @has_marked(owners, request.giver, picks[..count], kept)
+    invariant is_tree(site, owners, request.giver, kept)
+      and is_fenced(site, owners, request.giver, picks[..count], kept)
+    invariant moving == division.loads[request.giver] - work_in(site, kept)
 
-    regained = if is_rejoined { @flood(site, division.owners, cell, edit kept) } else { 0 }
+    cell = picks[count - 1]
+    kept_before = kept.size
+    spec core = kept
+    regained = @put_back(
+      site,
+      division.owners,
+      request.giver,
+      cell,
+      proof_only(picks[..count - 1]),
+      edit kept,
+    )
+    proof ownership.part_is_within_load(site, owners, request.giver, kept)
     is_spare = moving - regained >= request.wanted or (regained == 0 and moving > 0)
     if moving <= request.limit and not is_spare {
-      for needed in kept[kept_before..] { @marks[needed] = :unmarked }
+      @release(division.owners, request.giver, edit kept, kept_before)
+      prove kept == core
       break
     }
 
     moving -= regained
+    count -= 1
   }
 
-  division.survey.cells[request.giver].filter(cell => @marks[cell] != :kept)
+  cells = division.survey.cells[request.giver].filter(cell => @marks[cell] != :kept)
+  prove ownership.are_distinct(cells)
+  prove every cell in cells { owns(owners, request.giver, cell) and not kept.has(cell) }
+  prove every cell in 0..owners.size {
+    if owns(owners, request.giver, cell) { kept.has(cell) or cells.has(cell) }
+  }
+
+  proof batch_can_move(site, owners, request, picks, count, kept, cells)
+  cells
+}
+
+// Takes back the last pick, and returns the work that's joined to the base again.
+fn Courier.put_back(
+  edit self,
+  site: Site,
+  owners: [Int?],
+  giver: Int,
+  cell: Int,
+  picks: ProofOnly<List<Int>>,
+  edit kept: List<Int>,
+) -> Int {
+  proved require @fits(site)
+    and owners.size == site.workloads.size
+    and owns(owners, giver, cell)
+    and not picks.has(cell)
+  proved require @has_marked(owners, giver, picks + [cell], kept)
+  proved require is_tree(site, owners, giver, kept)
+    and is_fenced(site, owners, giver, picks + [cell], kept)
+  claim @fits(site) and @has_marked(owners, giver, picks, kept) and (old kept).is_prefix_of(kept)
+  claim is_tree(site, owners, giver, kept) and is_fenced(site, owners, giver, picks, kept)
+  claim result == work_in(site, kept) - work_in(site, old kept) and result >= 0
+  claim never panics
+  claim terminates
+
+  @marks[cell] = :unmarked
+  is_rejoined = site.neighbors(cell).any(next => owners[next] == giver and @marks[next] == :kept)
+  prove is_rejoined == any each in kept { site.joins(each, cell) }
+  if is_rejoined { @flood(site, owners, cell, picks, edit kept) } else { 0 }
+}
+
+// Stops keeping all but the first `count` cells.
+fn Courier.release(edit self, owners: [Int?], giver: Int, edit kept: List<Int>, count: Size) {
+  proved require @marks.size == owners.size
+    and count <= kept.size
+    and are_distinct(kept)
+    and every cell in kept { owns(owners, giver, cell) }
+  proved require every cell, mark in @marks {
+    if owns(owners, giver, cell) { (mark == :kept) == kept.has(cell) }
+  }
+
+  claim @marks.size == owners.size and kept == (old kept)[..count]
+  claim every cell, mark in @marks {
+    if owns(owners, giver, cell) { (mark == :kept) == kept.has(cell) }
+  }
+
+  claim never panics
+  claim terminates
+
+  while kept.size > count {
+    invariant @marks.size == owners.size and count <= kept.size and kept.is_prefix_of(old kept)
+    invariant every cell, mark in @marks {
+      if owns(owners, giver, cell) { (mark == :kept) == kept.has(cell) }
+    }
+
+    cell = kept.pop() else panic("there are more than `count`")
+    @marks[cell] = :unmarked
+  }
 }
 
 // Keeps `start`, and all of its territory that it leads to without crossing a picked cell. Adds the
 // newly kept cells to `kept`, and returns their work.
-fn Courier.flood(edit self, site: Site, owners: [Int?], start: Int, edit kept: List<Int>) -> Int {
+fn Courier.flood(
+  edit self,
+  site: Site,
+  owners: [Int?],
+  start: Int,
+  picks: ProofOnly<List<Int>>,
+  edit kept: List<Int>,
+) -> Int {
+  proved require @fits(site) and owners.size == site.workloads.size and 0 <= start < owners.size
+  spec giver = owners[start] else -1
+  proved require owns(owners, giver, start)
+    and not picks.has(start)
+    and @has_marked(owners, giver, picks, kept)
+  proved require is_tree(site, owners, giver, kept + [start])
+    and is_fenced(site, owners, giver, picks + [start], kept)
+  claim @fits(site) and @has_marked(owners, giver, picks, kept) and (old kept).is_prefix_of(kept)
+  claim is_tree(site, owners, giver, kept) and is_fenced(site, owners, giver, picks, kept)
+  claim result == work_in(site, kept) - work_in(site, old kept) and result >= 0
+  claim never panics
+  claim terminates
+
   var work = 0, done = kept.size
   @marks[start] = :kept
   kept.push(start)
   while done < kept.size {
+    invariant @fits(site)
+      and @has_marked(owners, giver, picks, kept)
+      and (old kept).is_prefix_of(kept)
+    invariant is_tree(site, owners, giver, kept) and old kept.size <= done <= kept.size
+    invariant every each in kept[..done] { is_hemmed(site, owners, giver, picks, kept, each) }
+    invariant work == work_in(site, kept[..done]) - work_in(site, old kept) and work >= 0
+    decreases site.workloads.size - done
+
+    proof ownership.part_is_within_load(site, owners, giver, kept[..done + 1])
     cell = kept[done]
     done += 1
     work += site.workloads[cell]
-    for next in site.neighbors(cell) {
-      if owners[next] == owners[start] and @marks[next] is :unmarked | :queued {
-        @marks[next] = :kept
-        kept.push(next)
-      }
-    }
+    @keep_around(site, owners, cell, picks, edit kept)
   }
 
   work
+}
+
+inline fn Courier.keep_around(
+  edit self,
+  site: Site,
+  owners: [Int?],
+  cell: Int,
+  picks: ProofOnly<List<Int>>,
+  edit kept: List<Int>,
+) {
+  proved require @fits(site)
+    and owners.size == site.workloads.size
+    and 0 <= cell < owners.size
+    and kept.has(cell)
+  spec giver = owners[cell] else -1
+  proved require @has_marked(owners, giver, picks, kept) and is_tree(site, owners, giver, kept)
+  claim @fits(site) and @has_marked(owners, giver, picks, kept) and (old kept).is_prefix_of(kept)
+  claim is_tree(site, owners, giver, kept) and is_hemmed(site, owners, giver, picks, kept, cell)
+  claim never panics
+  claim terminates
+
+  neighbors = site.neighbors(cell)
+  for at, next in neighbors {
+    invariant @fits(site)
+      and @has_marked(owners, giver, picks, kept)
+      and (old kept).is_prefix_of(kept)
+      and is_tree(site, owners, giver, kept)
+    invariant every seen in neighbors[..at] {
+      if owns(owners, giver, seen) { @marks[seen] is :kept | :picked }
+    }
+
+    if owners[next] == owners[cell] and @marks[next] is :unmarked | :queued {
+      proof grows_tree(site, owners, giver, kept, cell, next)
+      @marks[next] = :kept
+      kept.push(next)
+    }
+  }
 }

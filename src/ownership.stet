@@ -324,3 +324,20 @@ pub proof fn hangs_on(
     other => if is_in_group(other) { work_at(site, other) } else { 0 },
   )
 }
+
+pub proof fn part_is_within_load(site: Site, owners: [Int?], territory: Int, cells: [Int]) {
+  require owners.size == site.workloads.size
+    and are_distinct(cells)
+    and every cell in cells { owns(owners, territory, cell) }
+  claim 0 <= work_in(site, cells) <= load_of(site, owners, territory) <= Int.max_value()
+  claim cells.size <= owners.size
+
+  work_in_any_order(site, cells)
+  load_is_in_range(site, owners, territory)
+  pigeonhole_in_range(cells, cell => cell, 0, owners.size)
+  sum_le(
+    range_list(0, owners.size),
+    cell => if cells.has(cell) { work_at(site, cell) } else { 0 },
+    cell => if owns(owners, territory, cell) { work_at(site, cell) } else { 0 },
+  )
+}
