@@ -193,11 +193,8 @@ fn Division.undo_last(edit self, site: Site) {
 }
 
 // Makes the pending moves final.
-pub fn Division.commit(edit self) {
-  claim every site: Site {
-    if (old self).is_valid(site) { @is_valid(site) }
-  }
-
+pub fn Division.commit(edit self, site: ProofOnly<Site>) {
+  claim if (old self).is_valid(site) { @is_valid(site) }
   claim @pending.is_empty() and @owners == old @owners and @loads == old @loads
 
   @pending.clear()

@@ -45,7 +45,7 @@ pub spec fn is_handover(
     and before.history.is_prefix_of(after.history)
     and 0 <= work <= request.limit
     and after.has_shifted(before, request.giver, request.taker, work)
-    and (work > 0 or after.owners == before.owners)
+    and (work > 0 or after.history == before.history)
 }
 
 data Candidate { cell: Int, steps_to_giver: Size, steps_to_taker: Size }

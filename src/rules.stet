@@ -62,6 +62,37 @@ pub spec fn keeps_peak(territories: [Territory], recipients: [Recipient]) -> Boo
   }
 }
 
+// The source has less work than before. Whoever has more is still less loaded than the source was,
+// relative to their capacities.
+pub spec fn is_fair_trade(
+  recipients: [Recipient],
+  source: Int,
+  before: [Int],
+  after: [Int],
+) -> Bool {
+  opaque
+
+  before.size == recipients.size
+    and after.size == recipients.size
+    and 0 <= source < recipients.size
+    and after[source] < before[source]
+    and every index, load in after {
+      load <= before[index]
+        or load * recipients[source].capacity < before[source] * recipients[index].capacity
+    }
+}
+
+// Relative to capacity, each load is no higher than one that somebody had before.
+pub spec fn is_under_peak(recipients: [Recipient], before: [Int], after: [Int]) -> Bool {
+  opaque
+
+  before.size == recipients.size and after.size == recipients.size and every index, load in after {
+    any other in 0..before.size {
+      load * recipients[other].capacity <= before[other] * recipients[index].capacity
+    }
+  }
+}
+
 pub proof fn extend_route(touching: [(Int, Int)], area: [Int], from: Int, to: Int, next: Int) {
   require can_reach_within(touching, area, from, to)
     and touches(touching, to, next)

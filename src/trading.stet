@@ -4,10 +4,15 @@
 // source's was. So the highest strain never rises. And since the strains, sorted from highest to
 // lowest, come earlier in dictionary order after each trade, trading ends.
 
+part proofs/trading
+
 import ./division { Division }
 import ./handover { Courier, Request }
+import ./ownership { base_of, is_sound, is_territory, load_of, owns }
+import ./rules { is_fair_trade, is_under_peak }
 import ./site { Site }
 import ./strain { Strain }
+import ./survey { weighs_cell }
 
 // No trade across a border can move less work than `lightest`.
 data Border { neighbor: Int, lightest: Int }
@@ -27,6 +32,11 @@ type Market {
 }
 
 fn Market.new(site: Site, owners: [Int?]) -> Market {
+  proved require is_sound(site, owners)
+  claim result.is_settled(site) and result.division.owners == owners
+  claim never panics
+  claim terminates
+
   Market {
     division: Division.new(site, owners),
     courier: Courier.new(site),
@@ -38,41 +48,120 @@ fn Market.new(site: Site, owners: [Int?]) -> Market {
 // Trades until no more trades can be found. A trade has to survey whole territories, so it starts
 // by moving large amounts, and halves the amount after each round.
 pub fn balance(site: Site, owners: [Int?]) -> Division {
+  proved require is_sound(site, owners)
+  claim result.is_valid(site) and is_sound(site, result.owners)
+  claim is_under_peak(site.recipients, Division.new(site, owners).loads, result.loads)
+  claim never panics
+  claim terminates
+
   var market = Market.new(site, owners)
+  spec start = market.division.loads
   var amount = market.division.loads.max() else 0
   while amount > 1 {
+    invariant market.is_settled(site) and is_calmer(site, start, market.division.loads)
+
     _ = market.run_round(site, amount)
     amount /= 2
   }
 
-  while market.run_round(site, 1) {}
+  while market.run_round(site, 1) {
+    invariant market.is_settled(site) and is_calmer(site, start, market.division.loads)
+    decreases tension(site, market.division.loads)
+  }
 
+  proof calmer_is_under_peak(site, start, market.division.loads)
   market.division
 }
 
 // Gives each territory a turn to shed work, the most strained first. Returns whether any did.
 fn Market.run_round(edit self, site: Site, least_amount: Int) -> Bool {
+  proved require @is_settled(site) and least_amount >= 1
+  claim @is_settled(site) and is_calmer(site, old @division.loads, @division.loads)
+  claim if result {
+    tension(site, @division.loads) < tension(site, old @division.loads)
+  }
+
+  claim never panics
+  claim terminates
+
   var sources = List.filled_by(site.recipients.size, territory => territory), has_traded = false
   sources.sort_with((a, b) => @division.strain(site, b).is_below(@division.strain(site, a)))
   @stuck.clear()
   for source in sources {
-    var amount = least_amount
-    while amount <= @division.loads[source] and @shed(site, source, amount) {
-      has_traded = true
-
-      // One trade can open the way to much more, which would be slow to move a little at a time.
-      if amount <= @division.loads[source] / 2 { amount *= 2 }
+    invariant @is_settled(site) and is_calmer(site, old @division.loads, @division.loads)
+    invariant if has_traded {
+      tension(site, @division.loads) < tension(site, old @division.loads)
     }
+
+    if @take_turn(site, source, least_amount) { has_traded = true }
   }
 
   has_traded
 }
 
+// Sheds work for as long as the source can. Returns whether it shed any.
+fn Market.take_turn(edit self, site: Site, source: Int, least_amount: Int) -> Bool {
+  proved require @is_settled(site) and is_territory(site, source) and least_amount >= 1
+  claim @is_settled(site) and is_calmer(site, old @division.loads, @division.loads)
+  claim if result {
+    tension(site, @division.loads) < tension(site, old @division.loads)
+  }
+
+  claim never panics
+  claim terminates
+
+  var amount = least_amount, has_traded = false
+  while amount <= @division.loads[source] {
+    invariant @is_settled(site)
+      and is_calmer(site, old @division.loads, @division.loads)
+      and amount >= 1
+    invariant if has_traded {
+      tension(site, @division.loads) < tension(site, old @division.loads)
+    }
+
+    decreases tension(site, @division.loads)
+
+    spec before = @division.loads
+    if not @shed(site, source, amount) { break }
+    proof trade_calms(site, source, before, @division.loads)
+    has_traded = true
+
+    // One trade can open the way to much more, which would be slow to move a little at a time.
+    if amount <= @division.loads[source] / 2 { amount *= 2 }
+  }
+
+  has_traded
+}
+
+// Makes one trade, or else changes no cell's owner.
 fn Market.shed(edit self, site: Site, source: Int, amount: Int) -> Bool {
-  @trade_with_neighbor(site, source, amount) or @trade_along_chain(site, source, amount)
+  proved require @can_shed(site, source, amount)
+  claim @has_shed(old self, site, source, result)
+  claim if result {
+    is_under_peak(site.recipients, old @division.loads, @division.loads)
+  }
+
+  claim never panics
+  claim terminates
+
+  has_traded =
+    @trade_with_neighbor(site, source, amount) or @trade_along_chain(site, source, amount)
+  prove if has_traded {
+    is_under_peak(site.recipients, old @division.loads, @division.loads)
+  } by {
+    trade_calms(site, source, old @division.loads, @division.loads)
+    calmer_is_under_peak(site, old @division.loads, @division.loads)
+  }
+
+  has_traded
 }
 
 fn Market.trade_with_neighbor(edit self, site: Site, source: Int, amount: Int) -> Bool {
+  proved require @can_shed(site, source, amount)
+  claim @has_shed(old self, site, source, result)
+  claim never panics
+  claim terminates
+
   ceiling = @ceiling(site, source, amount)
   @refresh_borders(site, source)
   var borders = copy @borders[source]
@@ -80,11 +169,16 @@ fn Market.trade_with_neighbor(edit self, site: Site, source: Int, amount: Int) -
     @division.strain(site, a.neighbor).is_below(@division.strain(site, b.neighbor))
   })
 
+  prove are_borders(site, source, borders)
   for border in borders {
+    invariant @is_settled(site)
+    invariant @division.owners == old @division.owners and @division.loads == old @division.loads
+
     limit = @division.room(site, border.neighbor, ceiling)
     if limit < max(amount, border.lightest) { continue }
     request = Request { giver: source, taker: border.neighbor, wanted: amount, limit }
     if @courier.hand_over(site, edit @division, request) > 0 {
+      proof is_fair_below_ceiling(site, source, ceiling, old @division.loads, @division.loads)
       @commit(site)
       return true
     }
@@ -95,15 +189,28 @@ fn Market.trade_with_neighbor(edit self, site: Site, source: Int, amount: Int) -
 
 // Passes work through neighbors that have too little room, to a territory that has enough.
 fn Market.trade_along_chain(edit self, site: Site, source: Int, amount: Int) -> Bool {
+  proved require @can_shed(site, source, amount)
+  claim @has_shed(old self, site, source, result)
+  claim never panics
+  claim terminates
+
   ceiling = @ceiling(site, source, amount)
   while @find_chain(site, source, amount, ceiling) is some(chain) {
+    invariant @is_settled(site)
+      and @division.owners == old @division.owners
+      and @division.loads == old @division.loads
+    decreases open_pairs(site, @stuck)
+
     weak = @pass_along(site, chain, ceiling) else {
+      proof is_fair_below_ceiling(site, source, ceiling, old @division.loads, @division.loads)
       @commit(site)
       return true
     }
 
     @division.roll_back(site, 0)
+    spec before = @stuck
     @stuck.add((weak.giver, weak.taker))
+    proof closes_pair(site, before, @stuck, weak)
   }
 
   false
@@ -118,18 +225,56 @@ fn Market.find_chain(
   amount: Int,
   ceiling: Strain,
 ) -> List<Link>? {
+  proved require @is_settled(site)
+    and is_territory(site, source)
+    and amount >= 1
+    and ceiling.load >= 1
+  claim @is_settled(site) and @division.is_unmoved(old @division) and identical(@stuck, old @stuck)
+  claim if result is some(chain) {
+    is_chain(site, chain)
+      and chain[chain.size - 1].giver == source
+      and @division.room(site, chain[0].taker, ceiling) >= 1
+      and every link in chain { not @stuck.has((link.giver, link.taker)) }
+  }
+
+  claim never panics
+  claim terminates
+
   var links = List<Link>(), is_reached = List.filled(site.recipients.size, false)
   is_reached[source] = true
   var giver = source, surplus = amount, previous: Int? = none
   loop {
+    invariant @is_settled(site)
+      and @division.is_unmoved(old @division)
+      and identical(@stuck, old @stuck)
+    invariant has_reached(site, source, links, is_reached)
+      and gets_work(links, source, previous, giver)
+      and surplus >= 1
+    invariant every link in links {
+      not @stuck.has((link.giver, link.taker))
+        and link.amount > @division.room(site, link.taker, ceiling)
+    }
+
+    decreases site.recipients.size - (previous else -1)
+
     @refresh_borders(site, giver)
     for border in @borders[giver] {
+      invariant has_reached(site, source, links, is_reached)
+        and gets_work(links, source, previous, giver)
+      invariant every link in links {
+        not @stuck.has((link.giver, link.taker))
+          and link.amount > @division.room(site, link.taker, ceiling)
+      }
+
       taker = border.neighbor
       if is_reached[taker] or @stuck.has((giver, taker)) { continue }
       link = Link { giver, taker, amount: max(surplus, border.lightest), previous }
-      if link.amount <= @division.room(site, taker, ceiling) { return trace_back(links, link) }
+      proof adds_link(site, source, links, is_reached, link)
       is_reached[taker] = true
       links.push(link)
+      if link.amount <= @division.room(site, taker, ceiling) {
+        return trace_back(proof_only(site), proof_only(source), links)
+      }
     }
 
     next = if previous is some(done) { done + 1 } else { 0 }
@@ -140,18 +285,76 @@ fn Market.find_chain(
   }
 }
 
-fn trace_back(links: [Link], last: Link) -> List<Link> {
-  var chain: List<Link> = [last]
-  while chain[chain.size - 1].previous is some(previous) { chain.push(links[previous]) }
+// Returns the last link, and those that bring it work.
+fn trace_back(site: ProofOnly<Site>, source: ProofOnly<Int>, links: [Link]) -> List<Link> {
+  proved require links.size > 0 and are_links(site, source, links)
+  claim is_chain(site, result)
+    and result[0] == links[links.size - 1]
+    and result[result.size - 1].giver == source
+  claim every link in result { links.has(link) }
+  claim never panics
+  claim terminates
+
+  var at = links.size - 1
+  var chain: List<Link> = [links[at]]
+  while links[at].previous is some(previous) {
+    invariant 0 <= at < links.size and is_chain(site, chain)
+    invariant chain[0] == links[links.size - 1] and chain[chain.size - 1] == links[at]
+    invariant every link in chain {
+      any later in at..links.size { links[later] == link }
+    }
+
+    decreases at
+
+    at = previous
+    prove every link in chain + [links[at]] { link.taker != links[at].giver }
+    chain.push(links[at])
+  }
+
   chain
 }
 
 // Starts at the far end, so that each territory has made room before it takes anything. Returns
 // none if the source shed some work, and otherwise the first link that fell short.
 fn Market.pass_along(edit self, site: Site, chain: [Link], ceiling: Strain) -> Link? {
+  proved require @is_valid(site) and is_chain(site, chain) and ceiling.load >= 1
+  proved require @division.room(site, chain[0].taker, ceiling) >= 1
+  spec source = chain[chain.size - 1].giver
+  claim @is_valid(site)
+    and @division.history[0] == (old @division).history[0]
+    and identical(@stuck, old @stuck)
+  claim if result is some(weak) {
+    chain.has(weak)
+  } else {
+    @division.loads[source] < (old @division).loads[source]
+      and stay_below(site, ceiling, old @division.loads, @division.loads)
+  }
+
+  claim never panics
+  claim terminates
+
   var weak: Link? = none, passed_on = 0
   rooms = chain.map(link => @division.room(site, link.taker, ceiling))
   for index, link in chain {
+    invariant @is_valid(site) and @division.history[0] == (old @division).history[0]
+    invariant if weak is some(earlier) { chain.has(earlier) }
+    invariant stay_below(site, ceiling, old @division.loads, @division.loads)
+    invariant every later in index..chain.size {
+      @division.loads[chain[later].giver] == (old @division).loads[chain[later].giver]
+    }
+
+    invariant if index == 0 {
+      passed_on == 0 and @division.loads == old @division.loads
+    } else {
+      passed_on >= 1
+        and @division.loads[chain[index - 1].giver]
+          == (old @division).loads[chain[index - 1].giver] - passed_on
+    }
+
+    prove every later in index + 1..chain.size {
+      chain[later].giver != link.giver and chain[later].giver != link.taker
+    }
+
     limit = rooms[index] + passed_on
     request = Request {
       giver: link.giver,
@@ -176,6 +379,11 @@ fn Market.ceiling(self, site: Site, source: Int, amount: Int) -> Strain {
 }
 
 fn Market.refresh_borders(edit self, site: Site, territory: Int) {
+  proved require @is_settled(site) and is_territory(site, territory)
+  claim @is_settled(site) and @division.is_unmoved(old @division) and identical(@stuck, old @stuck)
+  claim never panics
+  claim terminates
+
   if @has_fresh_borders[territory] { return }
   @division.refresh(site, territory)
   @borders[territory] = find_borders(site, @division, territory)
@@ -183,15 +391,28 @@ fn Market.refresh_borders(edit self, site: Site, territory: Int) {
 }
 
 fn find_borders(site: Site, division: Division, territory: Int) -> List<Border> {
+  proved require division.is_valid(site) and division.is_current(site, territory)
+  claim are_borders(site, territory, result)
+  claim never panics
+  claim terminates
+
+  prove division.survey.describes(site, division.owners, territory)
   base = site.recipients[territory].base
   lightest_cell = division.survey.behind[base].lightest else return []
   var lightest_to = Map<Int, Int>()
   for cell in division.survey.rims[territory] {
+    invariant every neighbor, _ in lightest_to {
+      is_territory(site, neighbor) and neighbor != territory
+    }
+
     if cell == base { continue }
+    proof weighs_cell(division.survey, site, division.owners, territory, cell)
 
     // Beyond an idle cell there may be any of the territory's work.
     parcel = max(division.survey.parcel(site, cell).total, lightest_cell)
     for neighbor in division.territories_across(site, cell) {
+      invariant every each, _ in lightest_to { is_territory(site, each) and each != territory }
+
       edit lightest = lightest_to.get_or_insert(neighbor, parcel)
       lightest = min(lightest, parcel)
     }
@@ -201,6 +422,11 @@ fn find_borders(site: Site, division: Division, territory: Int) -> List<Border> 
 }
 
 fn Market.commit(edit self, site: Site) {
+  proved require @is_valid(site)
+  claim @is_settled(site) and @division.loads == old @division.loads
+  claim never panics
+  claim terminates
+
   for move in @division.pending {
     @has_fresh_borders[move.giver] = false
     @has_fresh_borders[move.taker] = false
@@ -209,5 +435,5 @@ fn Market.commit(edit self, site: Site) {
     }
   }
 
-  @division.commit()
+  @division.commit(proof_only(site))
 }
