@@ -37,6 +37,12 @@ pub fn divide(workloads: [Int], touching: [(Int, Int)], recipients: [Recipient])
     result.starts_from(growth.grow(Site.new(workloads, touching, recipients)), workloads)
   }
 
+  claim if succeeds {
+    every passage in result.passages {
+      passages.is_in_the_way(Site.new(workloads, touching, recipients), result.owners, passage)
+    }
+  }
+
   checked = Site.new(workloads, touching, recipients)
   grown = growth.grow(checked)
   var traded = trading.balance(checked, grown)

@@ -1,7 +1,15 @@
 // Finds the narrow places that keep a neighbor from work that it has room for.
 
+part proofs/passages
+
 import ./division { Division }
+import ./ownership {
+  base_of, borders, branch, is_sound, is_territory, load_of, owns, work_at, work_in,
+}
+import ./plan { owned_by }
+import ./rules { can_reach_within, touches }
 import ./site { Site }
+import ./survey { weighs_cell }
 
 // Why a cell can't be handed over.
 pub type Obstacle =
@@ -27,35 +35,187 @@ pub data Passage {
 // Two territories, and the room between their loads.
 data Gap { owner: Int, neighbor: Int, room: Int }
 
+// The neighbor has just this much room and can get to the cell. The cell can't be handed over, for
+// the reason that's given, and it keeps the neighbor from work that would fit.
+pub spec fn is_in_the_way(site: Site, owners: [Int?], passage: Passage) -> Bool {
+  opaque
+
+  gap = Gap { owner: passage.owner, neighbor: passage.neighbor, room: passage.room }
+  cell = passage.cell
+  gap.is_real(site, owners)
+    and owns(owners, gap.owner, cell)
+    and gap.comes_to(site, owners, cell)
+    and gap.is_stopped_by(site, owners, cell, passage.obstacle)
+    and gap.loses_work_to(site, owners, cell)
+}
+
+// The room is the most that leaves the neighbor less loaded than the owner, or that fits in an Int.
+spec fn Gap.is_real(self, site: Site, owners: [Int?]) -> Bool {
+  opaque
+
+  claim if result {
+    is_territory(site, @owner) and is_territory(site, @neighbor) and @owner != @neighbor
+  }
+
+  if not is_territory(site, @owner) or not is_territory(site, @neighbor) or @owner == @neighbor {
+    return false
+  }
+
+  most = load_of(site, owners, @neighbor) + @room
+  capacity = site.recipients[@owner].capacity
+  ceiling = load_of(site, owners, @owner) * site.recipients[@neighbor].capacity
+  @room >= 1
+    and most * capacity < ceiling
+    and (most == Int.max_value() or (most + 1) * capacity >= ceiling)
+}
+
+// The cell touches the neighbor, or a cell that the neighbor can get to over the owner's idle ones.
+spec fn Gap.comes_to(self, site: Site, owners: [Int?], cell: Int) -> Bool {
+  opaque
+
+  any last in 0..owners.size {
+    site.joins(last, cell) and any start in 0..owners.size {
+      owns(owners, @neighbor, start)
+        and can_reach_within(site.touching, @idle_ground(site, owners), start, last)
+    }
+  }
+}
+
+spec fn Gap.idle_ground(self, site: Site, owners: [Int?]) -> [Int] {
+  owned_by(owners, @neighbor) + owned_by(owners, @owner).filter(cell => work_at(site, cell) == 0)
+}
+
+spec fn Gap.is_stopped_by(self, site: Site, owners: [Int?], cell: Int, obstacle: Obstacle) -> Bool {
+  is_base = cell == base_of(site, @owner)
+  work = work_at(site, cell)
+  match obstacle {
+    :base => is_base
+    :too_heavy => not is_base and work > @room
+    :holds_a_branch => not is_base
+      and work <= @room < work + work_in(site, branch(site, owned_by(owners, @owner), @owner, cell))
+  }
+}
+
+// The owner has a cell whose work would fit in the room. It's this one, or else the neighbor has no
+// other way to it through their two territories.
+spec fn Gap.loses_work_to(self, site: Site, owners: [Int?], cell: Int) -> Bool {
+  opaque
+
+  any wanted in 0..owners.size {
+    owns(owners, @owner, wanted)
+      and wanted != base_of(site, @owner)
+      and 1 <= work_at(site, wanted) <= @room
+      and (wanted == cell or every start in 0..owners.size {
+        if owns(owners, @neighbor, start) {
+          not can_reach_within(site.touching, @ground_around(owners, cell), start, wanted)
+        }
+      })
+  }
+}
+
+spec fn Gap.ground_around(self, owners: [Int?], cell: Int) -> [Int] {
+  range_list(0, owners.size).filter(
+    other => other != cell and (owns(owners, @neighbor, other) or owns(owners, @owner, other))
+  )
+}
+
 // Returns the passages in order of owner, neighbor and cell.
 pub fn find(site: Site, edit division: Division) -> List<Passage> {
+  proved require division.is_valid(site) and is_sound(site, division.owners)
+  claim division.is_valid(site) and division.is_unmoved(old division)
+  claim every passage in result { is_in_the_way(site, division.owners, passage) }
+  claim never panics
+  claim terminates
+
   var passages = List<Passage>()
-  for owner, recipient in site.recipients {
+  for owner in 0..site.recipients.size {
+    invariant division.is_valid(site) and division.is_unmoved(old division)
+    invariant every passage in passages { is_in_the_way(site, division.owners, passage) }
+
     division.refresh(site, owner)
-    lightest = division.survey.behind[recipient.base].lightest else continue
-    across = division.survey.rims[owner].flat_map(cell => division.territories_across(site, cell))
-    for neighbor in Set.of(across).keys().sorted() {
-      room = division.room(site, neighbor, division.strain(site, owner))
-      if lightest <= room {
-        passages.append(find_at(site, division, Gap { owner, neighbor, room }))
-      }
+    passages.append(find_around(site, division, owner))
+  }
+
+  passages
+}
+
+fn find_around(site: Site, division: Division, owner: Int) -> List<Passage> {
+  proved require division.is_valid(site)
+    and division.is_current(site, owner)
+    and is_sound(site, division.owners)
+  claim every passage in result { is_in_the_way(site, division.owners, passage) }
+  claim never panics
+  claim terminates
+
+  prove division.survey.describes(site, division.owners, owner)
+  base = site.recipients[owner].base
+  proof weighs_cell(division.survey, site, division.owners, owner, base)
+  lightest = division.survey.behind[base].lightest else return []
+  var passages = List<Passage>()
+  for neighbor in neighbors_of(site, division, owner) {
+    invariant every passage in passages { is_in_the_way(site, division.owners, passage) }
+
+    room = division.room(site, neighbor, division.strain(site, owner))
+    if lightest <= room {
+      passages.append(find_at(site, division, Gap { owner, neighbor, room }))
     }
   }
 
   passages
 }
 
+// The territories that touch this one, in rising order.
+fn neighbors_of(site: Site, division: Division, owner: Int) -> List<Int> {
+  proved require division.is_valid(site) and division.survey.describes(site, division.owners, owner)
+  claim every neighbor in result { is_territory(site, neighbor) and neighbor != owner }
+  claim never panics
+  claim terminates
+
+  var across = Set<Int>()
+  for cell in division.survey.rims[owner] {
+    invariant every neighbor in across { is_territory(site, neighbor) and neighbor != owner }
+
+    across.extend(division.territories_across(site, cell))
+  }
+
+  across.keys().sorted()
+}
+
 fn find_at(site: Site, division: Division, gap: Gap) -> List<Passage> {
+  proved require gap.is_surveyed(site, division) and gap.is_real(site, division.owners)
+  claim every passage in result { is_in_the_way(site, division.owners, passage) }
+  claim never panics
+  claim terminates
+
   (front, seen) = advance(site, division, gap)
   doorways = find_doorways(site, division, gap, front, seen)
-  front.keys().sorted().filter_map(cell => {
-    obstacle = try obstacle_at(site, division, gap, cell)
-    if not (doorways.has(cell) or could_help(site, gap, cell)) { return none }
-    Passage { owner: gap.owner, neighbor: gap.neighbor, cell, obstacle, room: gap.room }
-  })
+  var passages = List<Passage>()
+  for cell in front.keys().sorted() {
+    invariant every passage in passages { is_in_the_way(site, division.owners, passage) }
+
+    prove front.has(cell)
+    obstacle = obstacle_at(site, division, gap, cell) else continue
+    if not (doorways.has(cell) or could_help(site, gap, cell)) { continue }
+    prove gap.loses_work_to(site, division.owners, cell)
+    passages.push(Passage {
+      owner: gap.owner,
+      neighbor: gap.neighbor,
+      cell,
+      obstacle,
+      room: gap.room,
+    })
+  }
+
+  passages
 }
 
 fn obstacle_at(site: Site, division: Division, gap: Gap, cell: Int) -> Obstacle? {
+  proved require gap.is_surveyed(site, division) and owns(division.owners, gap.owner, cell)
+  claim if result is some(obstacle) { gap.is_stopped_by(site, division.owners, cell, obstacle) }
+  claim never panics
+  claim terminates
+
+  proof weighs_cell(division.survey, site, division.owners, gap.owner, cell)
   if cell == site.recipients[gap.owner].base { return :base }
   if site.workloads[cell] > gap.room { return :too_heavy }
   if division.survey.parcel(site, cell).total > gap.room { :holds_a_branch } else { none }
@@ -69,23 +229,109 @@ fn could_help(site: Site, gap: Gap, cell: Int) -> Bool {
 // Goes from the border through the idle cells that the owner could spare, since those are in
 // nobody's way. Returns the front, which is the cells where that stops, and all the cells seen.
 fn advance(site: Site, division: Division, gap: Gap) -> (Set<Int>, Set<Int>) {
-  var waiting = division.survey.rims[gap.owner].filter(cell => {
-    site.neighbors(cell).any(next => division.owners[next] == gap.neighbor)
-  })
+  proved require gap.is_surveyed(site, division)
+  claim gap.is_sealed(site, division.owners, result.0, result.1)
+  claim every cell in result.0 { gap.comes_to(site, division.owners, cell) }
+  claim never panics
+  claim terminates
 
+  spec owners = division.owners
+  var waiting = border_cells(site, division, gap)
   var front = Set<Int>(), seen = Set.of(waiting)
-  while waiting.pop() is some(cell) {
+  prove every cell in waiting { gap.comes_to(site, owners, cell) } by {
+    comes_to_border(site, owners, gap, cell)
+  }
+
+  while waiting.size > 0 {
+    invariant gap.has_seen_border(site, owners, front, seen)
+      and every cell in waiting { seen.has(cell) }
+    invariant every cell in seen { gap.comes_to(site, owners, cell) }
+    invariant every cell in seen {
+      waiting.has(cell) or front.has(cell) or gap.is_passed(site, owners, seen, cell)
+    }
+
+    decreases waiting.size + owners.size - seen.size
+
+    proof are_few(owners, gap.owner, seen)
+    cell = waiting.pop() else panic("a cell is waiting")
+    prove every other in seen {
+      other == cell
+        or waiting.has(other)
+        or front.has(other)
+        or gap.is_passed(site, owners, seen, other)
+    }
+
+    proof weighs_cell(division.survey, site, owners, gap.owner, cell)
     if cell == site.recipients[gap.owner].base or division.survey.parcel(site, cell).total > 0 {
       front.add(cell)
       continue
     }
 
-    for next in site.neighbors(cell) {
-      if division.owners[next] == gap.owner and seen.add(next) { waiting.push(next) }
-    }
+    proof comes_past_idle_cell(site, owners, gap, cell)
+    look_around(site, division.owners, gap, cell, edit seen, edit waiting)
   }
 
   (front, seen)
+}
+
+// The owner's cells that touch the neighbor.
+fn border_cells(site: Site, division: Division, gap: Gap) -> List<Int> {
+  proved require gap.is_surveyed(site, division)
+  claim every cell in result {
+    owns(division.owners, gap.owner, cell) and borders(site, division.owners, gap.neighbor, cell)
+  }
+
+  claim every cell in 0..division.owners.size {
+    if owns(division.owners, gap.owner, cell)
+        and borders(site, division.owners, gap.neighbor, cell) {
+      result.has(cell)
+    }
+  }
+
+  claim never panics
+  claim terminates
+
+  prove division.survey.describes(site, division.owners, gap.owner)
+  division.survey.rims[gap.owner].filter(cell => touches_neighbor(site, division.owners, gap, cell))
+}
+
+fn touches_neighbor(site: Site, owners: [Int?], gap: Gap, cell: Int) -> Bool {
+  require 0 <= cell < site.workloads.size and owners.size == site.workloads.size
+  claim result == borders(site, owners, gap.neighbor, cell)
+  claim never panics
+  claim terminates
+
+  site.neighbors(cell).any(next => owners[next] == gap.neighbor)
+}
+
+// Adds the owner's unseen cells that touch this one to `seen` and to `waiting`.
+fn look_around(
+  site: Site,
+  owners: [Int?],
+  gap: Gap,
+  cell: Int,
+  edit seen: Set<Int>,
+  edit waiting: List<Int>,
+) {
+  proved require 0 <= cell < owners.size and owners.size == site.workloads.size
+  claim every each in old seen {
+    if gap.is_passed(site, owners, old seen, each) { gap.is_passed(site, owners, seen, each) }
+  }
+
+  claim gap.is_passed(site, owners, seen, cell)
+    and gap.has_spread(site, owners, cell, old seen, seen, old waiting, waiting)
+  claim never panics
+  claim terminates
+
+  neighbors = site.neighbors(cell)
+  for at, next in neighbors {
+    invariant gap.has_spread(site, owners, cell, old seen, seen, old waiting, waiting)
+    invariant every done in neighbors[..at] {
+      if owns(owners, gap.owner, done) { seen.has(Int(done)) }
+    }
+
+    if owners[next] == gap.owner and seen.add(next) { waiting.push(next) }
+  }
 }
 
 // The front splits the rest of the territory into regions. Returns the front's cells that are the
@@ -97,20 +343,92 @@ fn find_doorways(
   front: Set<Int>,
   take seen: Set<Int>,
 ) -> Set<Int> {
+  proved require gap.is_surveyed(site, division)
+    and gap.is_sealed(site, division.owners, front, seen)
+  claim every cell in result { gap.loses_work_to(site, division.owners, cell) }
+  claim never panics
+  claim terminates
+
+  prove division.survey.describes(site, division.owners, gap.owner)
   var doorways = Set<Int>()
   for start in division.survey.cells[gap.owner] {
-    if not seen.add(start) { continue }
-    var waiting: List<Int> = [start], ways_in = Set<Int>(), has_work_to_spare = false
-    while waiting.pop() is some(cell) {
-      if could_help(site, gap, cell) { has_work_to_spare = true }
-      for next in site.neighbors(cell) {
-        if front.has(next) { ways_in.add(next) }
-        if division.owners[next] == gap.owner and seen.add(next) { waiting.push(next) }
-      }
-    }
+    invariant gap.is_sealed(site, division.owners, front, seen)
+    invariant every cell in doorways { gap.loses_work_to(site, division.owners, cell) }
 
-    if has_work_to_spare and ways_in.size == 1 { doorways.add_all(ways_in) }
+    if seen.has(start) { continue }
+    if find_doorway(site, division.owners, gap, front, start, edit seen) is some(cell) {
+      doorways.add(cell)
+    }
   }
 
   doorways
+}
+
+// Adds the region around `start` to `seen`, and returns its doorway if it has one.
+fn find_doorway(
+  site: Site,
+  owners: [Int?],
+  gap: Gap,
+  front: Set<Int>,
+  start: Int,
+  edit seen: Set<Int>,
+) -> Int? {
+  proved require owners.size == site.workloads.size
+    and is_territory(site, gap.owner)
+    and gap.owner != gap.neighbor
+  proved require gap.is_sealed(site, owners, front, seen)
+    and owns(owners, gap.owner, start)
+    and not seen.has(start)
+  claim gap.is_sealed(site, owners, front, seen)
+  claim if result is some(cell) { gap.loses_work_to(site, owners, cell) }
+  claim never panics
+  claim terminates
+
+  seen.add(start)
+  var waiting: List<Int> = [start], ways_in = Set<Int>(), wanted: Int? = none
+  while waiting.size > 0 {
+    invariant gap.has_seen_border(site, owners, front, seen)
+      and every cell in old seen { seen.has(cell) }
+    invariant every cell in waiting { seen.has(cell) and not (old seen).has(cell) }
+    invariant every cell in seen {
+      (old seen).has(cell)
+        or waiting.has(cell)
+        or (gap.is_passed(site, owners, seen, cell) and has_ways_in(site, front, ways_in, cell))
+    }
+
+    invariant if wanted is some(cell) {
+      seen.has(cell) and not (old seen).has(cell) and could_help(site, gap, cell)
+    }
+
+    decreases waiting.size + owners.size - seen.size
+
+    proof are_few(owners, gap.owner, seen)
+    cell = waiting.pop() else panic("a cell is waiting")
+    if could_help(site, gap, cell) { wanted = cell }
+    add_ways_in(site, front, cell, edit ways_in)
+    look_around(site, owners, gap, cell, edit seen, edit waiting)
+  }
+
+  if ways_in.size != 1 { return none }
+  helpful = try wanted
+  doorway = ways_in.keys()[0]
+  proof is_only_way(site, owners, gap, front, old seen, seen, ways_in, doorway, helpful)
+  doorway
+}
+
+fn add_ways_in(site: Site, front: Set<Int>, cell: Int, edit ways_in: Set<Int>) {
+  proved require 0 <= cell < site.workloads.size
+  claim has_ways_in(site, front, ways_in, cell) and every way in old ways_in { ways_in.has(way) }
+  claim never panics
+  claim terminates
+
+  neighbors = site.neighbors(cell)
+  for at, next in neighbors {
+    invariant every way in old ways_in { ways_in.has(way) }
+    invariant every done in neighbors[..at] {
+      if front.has(Int(done)) { ways_in.has(Int(done)) }
+    }
+
+    if front.has(next) { ways_in.add(next) }
+  }
 }

@@ -12,7 +12,7 @@ pub data Work {
   total: Int = 0,
   // The smallest workload among them, leaving out the cells that have no work.
   lightest: Int? = none,
-} where total >= 0 and (lightest is none) == (total == 0)
+} where if lightest is some(workload) { 1 <= workload <= total } else { total == 0 }
 
 pub fn Work.of(workload: Int) -> Work {
   Work { total: workload, lightest: if workload > 0 { workload } else { none } }
