@@ -43,14 +43,19 @@ pub fn divide(workloads: [Int], touching: [(Int, Int)], recipients: [Recipient])
     }
   }
 
+  claim never panics
+  claim terminates
+
   checked = Site.new(workloads, touching, recipients)
   grown = growth.grow(checked)
   var traded = trading.balance(checked, grown)
   blocking = passages.find(checked, edit traded)
-  finished = Plan.of(workloads, recipients.size, grown, traded.owners, blocking)
+  finished = plan.describe(checked, grown, traded.owners, blocking)
 
   // The audit takes each cell's steps from its base as evidence, so those have to be up to date.
-  for territory in 0..recipients.size { traded.refresh(checked, territory) }
+  traded.refresh_all(checked)
+  proof audit.survey_is_evidence(checked, traded.owners, traded.survey)
+  prove rules.keeps_peak(finished.territories, recipients)
   is_sound = finished.owners.size == workloads.size
     and audit.has_sound_territories(finished, touching, recipients, traded.survey.steps)
     and audit.has_no_higher_peak(finished.territories, recipients)

@@ -1,12 +1,14 @@
-// Checks a finished plan against the caller's own lists, in linear time. The searches that make a
-// plan aren't proved, but these checks are, so a bug there can't get a broken plan to the caller.
+// Checks a finished plan against the caller's own lists, in linear time. The check is proved to
+// imply the spec's rules, and the searches are proved to pass it. It stays so that a search can be
+// tuned before its proof is mended, with no risk that a broken plan gets to the caller.
 
 part proofs/audit
 
 import ./ownership { is_listed }
 import ./plan { Plan, Territory, owned_by }
 import ./rules { Route, are_connected, can_reach, can_reach_within, covers, keeps_peak, touches }
-import ./site { Recipient }
+import ./site { Recipient, Site, are_valid_pairs }
+import ./survey { Survey }
 import ./strain { Strain }
 
 // `steps` is the evidence, and needn't be trusted: each owned cell but a base has to touch a cell
@@ -22,8 +24,12 @@ pub fn has_sound_territories(
     territory.cells == owned_by(plan.owners, index)
   }
 
+  proved require are_valid_pairs(touching, plan.owners.size)
+  claim result == has_evidence(plan.owners, touching, recipients, steps)
   claim if result { are_connected(plan, touching, recipients) }
   claim if result { covers(plan.owners, touching, recipients) }
+  claim never panics
+  claim terminates
 
   is_sound = owns_bases(plan.owners, recipients)
     and leaves_no_free_neighbor(plan.owners, touching)
@@ -45,7 +51,8 @@ fn owns_bases(owners: [Int?], recipients: [Recipient]) -> Bool {
 }
 
 fn leaves_no_free_neighbor(owners: [Int?], touching: [(Int, Int)]) -> Bool {
-  claim if result { is_closed(owners, touching) }
+  proved require are_valid_pairs(touching, owners.size)
+  claim result == is_closed(owners, touching)
 
   touching.all(((a, b)) => (owners[a] is none) == (owners[b] is none))
 }
@@ -56,11 +63,21 @@ fn descends_to_bases(
   recipients: [Recipient],
   steps: [Int],
 ) -> Bool {
-  claim if result { descends(owners, touching, recipients, steps) }
+  proved require are_valid_pairs(touching, owners.size)
+  claim result == descends(owners, touching, recipients, steps)
+  claim never panics
+  claim terminates
 
   if steps.size != owners.size { return false }
   var way_down = List<Int?>.filled(owners.size, none)
-  for (a, b) in touching {
+  for at, (a, b) in touching {
+    invariant every (x, y) in touching[..at] {
+      if owners[x] == owners[y] {
+        (steps[y] >= steps[x] or way_down[x] is not none)
+          and (steps[x] >= steps[y] or way_down[y] is not none)
+      }
+    }
+
     invariant every cell, way in way_down {
       if way is some(next) { is_way_down(owners, touching, steps, cell, next) }
     }
@@ -72,6 +89,14 @@ fn descends_to_bases(
 
   for cell, owner in owners {
     index = owner else continue
+    prove if descends(owners, touching, recipients, steps) {
+      descends_at(owners, touching, recipients, steps, cell)
+    }
+
+    prove every next in 0..owners.size {
+      if is_way_down(owners, touching, steps, cell, next) { way_down[cell] is not none }
+    }
+
     recipient = recipients.get(index) else return false
     if steps[cell] < 0 or (cell != recipient.base and way_down[cell] is none) { return false }
   }
@@ -81,7 +106,14 @@ fn descends_to_bases(
 
 pub fn has_no_higher_peak(territories: [Territory], recipients: [Recipient]) -> Bool {
   require territories.size == recipients.size
-  claim if result { keeps_peak(territories, recipients) }
+  proved require every territory in territories {
+    territory.load >= 0 and territory.load_before_trades >= 0
+  }
+
+  proved require every recipient in recipients { recipient.capacity >= 1 }
+  claim result == keeps_peak(territories, recipients)
+  claim never panics
+  claim terminates
 
   before = List.filled_by(territories.size, index => {
     Strain { load: territories[index].load_before_trades, capacity: recipients[index].capacity }
@@ -89,11 +121,26 @@ pub fn has_no_higher_peak(territories: [Territory], recipients: [Recipient]) -> 
 
   var peak = 0
   for index, strain in before {
+    invariant 0 <= peak <= index and (peak < before.size or index == 0)
+    invariant every earlier in before[..index] { not before[peak].is_below(earlier) }
+
+    prove every earlier in before[..index] {
+      if before[peak].is_below(strain) { not strain.is_below(earlier) }
+    } by {
+      strains_are_ordered(before[peak], earlier, strain)
+    }
+
     if before[peak].is_below(strain) { peak = index }
   }
 
   for index, territory in territories {
     after = Strain { load: territory.load, capacity: recipients[index].capacity }
+    prove every earlier in before {
+      if before[peak].is_below(after) { earlier.is_below(after) }
+    } by {
+      strains_are_ordered(before[peak], earlier, after)
+    }
+
     if before[peak].is_below(after) { return false }
   }
 

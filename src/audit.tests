@@ -3,7 +3,7 @@ import ./samples { corridor, equals_at }
 // Audits a corridor of four cells that has a base at each end.
 fn passes(owners: [Int?], steps: [Int]) -> Bool {
   sample = corridor([1; 4], equals_at([0, 3]))
-  proposed = Plan.of(sample.workloads, 2, owners, owners, [])
+  proposed = plan.describe(sample.site(), owners, owners, [])
   has_sound_territories(proposed, sample.touching, sample.recipients, steps)
 }
 

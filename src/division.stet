@@ -152,6 +152,23 @@ pub fn Division.refresh(edit self, site: Site, territory: Int) {
   @is_surveyed[territory] = true
 }
 
+pub fn Division.refresh_all(edit self, site: Site) {
+  proved require @is_valid(site) and ownership.is_sound(site, @owners)
+  claim @is_valid(site)
+    and @is_unmoved(old self)
+    and every territory in 0..site.recipients.size { @is_current(site, territory) }
+  claim never panics
+  claim terminates
+
+  for territory in 0..site.recipients.size {
+    invariant @is_valid(site)
+      and @is_unmoved(old self)
+      and every earlier in 0..territory { @is_current(site, earlier) }
+
+    @refresh(site, territory)
+  }
+}
+
 pub fn Division.apply(edit self, site: Site, move: Move) {
   proved require @is_valid(site) and move.fits(site) and owns(@owners, move.giver, move.cell)
   claim @is_valid(site) and @has_made(old self, site, move)

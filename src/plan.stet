@@ -1,6 +1,8 @@
 // The answer that the caller gets.
 
+import ./ownership { fits, load_of, work_in }
 import ./passages { Passage }
+import ./site { Site }
 
 pub data Territory {
   // In rising order. The recipient's base is among them.
@@ -47,33 +49,77 @@ pub spec fn Plan.agrees_with_owners(self, workloads: [Int]) -> Bool {
 }
 
 // Describes the `traded` owners. Only the loads are kept of the `grown` ones.
-pub fn Plan.of(
-  workloads: [Int],
-  territory_count: Size,
-  grown: [Int?],
-  traded: [Int?],
-  passages: [Passage],
-) -> Plan {
-  claim result.owners == traded and result.territories.size == territory_count
-  claim result.agrees_with_owners(workloads) and result.starts_from(grown, workloads)
-  claim result.passages == passages
+pub fn describe(site: Site, grown: [Int?], traded: [Int?], passages: [Passage]) -> Plan {
+  proved require fits(site, grown) and fits(site, traded)
+  claim result.owners == traded
+    and result.passages == passages
+    and result.territories.size == site.recipients.size
+  claim result.agrees_with_owners(site.workloads) and result.starts_from(grown, site.workloads)
+  claim every index, territory in result.territories {
+    territory.load == load_of(site, traded, index)
+      and territory.load_before_trades == load_of(site, grown, index)
+  }
 
-  (cells_before, _) = group_cells(grown, territory_count)
-  (cells, unreachable) = group_cells(traded, territory_count)
-  territories = List.filled_by(territory_count, territory => Territory {
+  claim never panics
+  claim terminates
+
+  (cells_before, _) = group_cells(grown, site.recipients.size)
+  (cells, unreachable) = group_cells(traded, site.recipients.size)
+  proof loads_are_sums(site, grown)
+  proof loads_are_sums(site, traded)
+  territories = List.filled_by(site.recipients.size, territory => Territory {
     cells: cells[territory],
-    load: cells[territory].sum(cell => workloads[cell]),
-    load_before_trades: cells_before[territory].sum(cell => workloads[cell]),
+    load: add_up(site, cells[territory]),
+    load_before_trades: add_up(site, cells_before[territory]),
   })
 
   Plan { territories, owners: traded, unreachable, passages }
 }
 
+fn add_up(site: Site, cells: [Int]) -> Int {
+  proved require can_add_up(site, cells)
+  claim result == work_in(site, cells)
+  claim never panics
+  claim terminates
+
+  var total = 0
+  for at, cell in cells {
+    invariant total == work_in(site, cells[..at]) and total >= 0
+
+    prove work_in(site, cells[..at + 1]) <= work_in(site, cells)
+    total += site.workloads[cell]
+  }
+
+  total
+}
+
+spec fn can_add_up(site: Site, cells: [Int]) -> Bool {
+  work_in(site, cells) <= Int.max_value()
+    and every cell in cells { 0 <= cell < site.workloads.size }
+}
+
+proof fn loads_are_sums(site: Site, owners: [Int?]) {
+  require owners.size == site.workloads.size
+  claim every territory in 0..site.recipients.size {
+    can_add_up(site, owned_by(owners, territory))
+      and work_in(site, owned_by(owners, territory)) == load_of(site, owners, territory)
+  } by {
+    ownership.load_is_owned_work(site, owners, territory)
+    ownership.load_is_in_range(site, owners, territory)
+  }
+}
+
 // Returns each territory's cells, and the cells that have no owner.
 fn group_cells(owners: [Int?], territory_count: Size) -> (List<List<Int>>, List<Int>) {
+  proved require every owner in owners {
+    if owner is some(territory) { 0 <= territory < territory_count }
+  }
+
   claim result.0.size == territory_count
   claim every territory, cells in result.0 { cells == owned_by(owners, territory) }
   claim result.1 == owned_by(owners, none)
+  claim never panics
+  claim terminates
 
   var owned = List.filled(territory_count, List<Int>()), unowned = List<Int>()
   for cell, owner in owners {

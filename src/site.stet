@@ -86,7 +86,7 @@ spec fn are_valid_workloads(workloads: [Int]) -> Bool {
   (every workload in workloads { workload >= 0 }) and workloads.sum() <= Int.max_value()
 }
 
-spec fn are_valid_pairs(touching: [(Int, Int)], cell_count: Int) -> Bool {
+pub spec fn are_valid_pairs(touching: [(Int, Int)], cell_count: Int) -> Bool {
   every pair in touching { 0 <= pair.0 < cell_count and 0 <= pair.1 < cell_count }
 }
 

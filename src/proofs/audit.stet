@@ -56,6 +56,46 @@ spec fn descends(
     and every cell in 0..owners.size { descends_at(owners, touching, recipients, steps, cell) }
 }
 
+pub spec fn has_evidence(
+  owners: [Int?],
+  touching: [(Int, Int)],
+  recipients: [Recipient],
+  steps: [Int],
+) -> Bool {
+  bases_are_owned(owners, recipients)
+    and is_closed(owners, touching)
+    and descends(owners, touching, recipients, steps)
+}
+
+// The audit never refuses what the searches make.
+pub proof fn survey_is_evidence(site: Site, owners: [Int?], survey: Survey) {
+  require ownership.is_sound(site, owners) and survey.has_room(site)
+  require every territory in 0..site.recipients.size { survey.is_current(site, owners, territory) }
+  claim has_evidence(owners, site.touching, site.recipients, survey.steps)
+
+  prove bases_are_owned(owners, site.recipients)
+  prove every (a, b) in site.touching { is_owned(owners, a) == is_owned(owners, b) } by {
+    prove a == b or (site.joins(a, b) and site.joins(b, a))
+  }
+
+  prove every cell in 0..owners.size {
+    descends_at(owners, site.touching, site.recipients, survey.steps, cell)
+  } by {
+    if owners[cell] is some(territory) { prove survey.describes(site, owners, territory) }
+  }
+}
+
+proof fn strains_are_ordered(peak: Strain, earlier: Strain, later: Strain) {
+  claim if not peak.is_below(earlier) and peak.is_below(later) { earlier.is_below(later) }
+
+  if not peak.is_below(earlier) and peak.is_below(later) {
+    prove earlier.load * peak.capacity * later.capacity
+      <= peak.load * earlier.capacity * later.capacity
+    prove peak.load * later.capacity * earlier.capacity
+      < later.load * peak.capacity * earlier.capacity
+  }
+}
+
 spec fn way_down_from(owners: [Int?], touching: [(Int, Int)], steps: [Int], cell: Int) -> Int? {
   range_list(0, owners.size).find_where(next => is_way_down(owners, touching, steps, cell, next))
 }
