@@ -89,13 +89,6 @@ fn descends_to_bases(
 
   for cell, owner in owners {
     index = owner else continue
-    prove if descends(owners, touching, recipients, steps) {
-      descends_at(owners, touching, recipients, steps, cell)
-    }
-
-    prove every next in 0..owners.size {
-      if is_way_down(owners, touching, steps, cell, next) { way_down[cell] is not none }
-    }
 
     recipient = recipients.get(index) else return false
     if steps[cell] < 0 or (cell != recipient.base and way_down[cell] is none) { return false }

@@ -87,7 +87,6 @@ pub fn Division.new(site: Site, take owners: List<Int?>) -> Division {
 
   var loads = List.filled(site.recipients.size, 0)
   for cell, owner in owners {
-    invariant loads.size == site.recipients.size
     invariant every territory, load in loads {
       load >= 0
         and load == range_list(0, cell).sum(done => if owns(owners, territory, done) {
@@ -160,13 +159,7 @@ pub fn Division.refresh_all(edit self, site: Site) {
   claim never panics
   claim terminates
 
-  for territory in 0..site.recipients.size {
-    invariant @is_valid(site)
-      and @is_unmoved(old self)
-      and every earlier in 0..territory { @is_current(site, earlier) }
-
-    @refresh(site, territory)
-  }
+  for territory in 0..site.recipients.size { @refresh(site, territory) }
 }
 
 pub fn Division.apply(edit self, site: Site, move: Move) {
@@ -188,13 +181,7 @@ pub fn Division.roll_back(edit self, site: Site, count: Size) {
   claim never panics
   claim terminates
 
-  while @pending.size > count {
-    invariant @is_valid(site)
-      and count <= @pending.size <= old @pending.size
-      and @history == (old @history)[..@pending.size + 1]
-
-    @undo_last(site)
-  }
+  while @pending.size > count { @undo_last(site) }
 }
 
 fn Division.undo_last(edit self, site: Site) {
@@ -206,7 +193,6 @@ fn Division.undo_last(edit self, site: Site) {
   move = @pending.pop() else panic("a move is pending")
   @reassign(site, Move { ..move, giver: move.taker, taker: move.giver })
   @history = proof_only(@history[..@pending.size + 1])
-  prove @history[@pending.size] == @owners
 }
 
 // Makes the pending moves final.

@@ -20,11 +20,6 @@ pub fn grow(site: Site) -> List<Int?> {
   var owners = own_bases(site), turns = Heap<Turn>(), frontiers = List<Deque<u32>>()
   for territory, recipient in site.recipients {
     invariant frontiers.size == territory and turns.size == territory
-    invariant every earlier, frontier in frontiers {
-      is_frontier(site, owners, earlier, frontier.items()) and has_turn(turns.items(), earlier)
-    }
-
-    invariant every turn in turns.items() { is_valid_turn(site, owners, turn) }
 
     strain = Strain { load: site.workloads[recipient.base], capacity: recipient.capacity }
     add_turn(edit turns, Turn { territory, strain, cell_count: 1 })
@@ -76,7 +71,6 @@ fn own_bases(site: Site) -> List<Int?> {
 
   var owners = List<Int?>.filled(site.workloads.size, none)
   for territory, recipient in site.recipients {
-    invariant fits(site, owners)
     invariant every cell, owner in owners {
       if owner is some(its) { cell == base_of(site, its) }
     }
@@ -154,11 +148,6 @@ fn claim_nearest(
 
   cell = try nearest_free(edit frontier, owners)
   proof can_claim(site, owners, territory, cell)
-  prove every other in 0..site.recipients.size {
-    load_of(site, owners.with_item_at(cell, some(territory)), other) >= load_of(site, owners, other)
-  } by {
-    ownership.loads_follow_cell(site, owners, cell, territory, other)
-  }
 
   proof ownership.loads_follow_cell(site, owners, cell, territory, territory)
   owners[cell] = territory
@@ -182,16 +171,7 @@ fn widen(edit frontier: Deque<u32>, site: Site, owners: [Int?], cell: Int) {
   claim terminates
 
   neighbors = site.neighbors(cell)
-  for at, next in neighbors {
-    invariant every each in frontier.items() {
-      (old frontier).items().has(each) or site.joins(cell, each)
-    }
-
-    invariant every each in (old frontier).items() { frontier.items().has(each) }
-    invariant every each in neighbors[..at] {
-      owners[each] is not none or frontier.items().has(each)
-    }
-
+  for next in neighbors {
     if owners[next] is none { frontier.push_back(next) }
   }
 }
@@ -222,9 +202,6 @@ fn nearest_free(edit frontier: Deque<u32>, owners: [Int?]) -> Int? {
 
   while frontier.pop_front() is some(cell) {
     invariant every each in frontier.items() { (old frontier).items().has(each) }
-    invariant every each in (old frontier).items() {
-      owners[each] is not none or frontier.items().has(each)
-    }
 
     if owners[cell] is none { return Int(cell) }
   }

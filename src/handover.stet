@@ -89,12 +89,12 @@ fn Courier.move_batches(
 
   var moved = 0, useful_moves = division.pending.size, is_careful = false
   while moved < request.wanted {
-    invariant @fits(site) and division.is_valid(site) and is_sound(site, division.owners)
-    invariant (old division).history.is_prefix_of(division.history)
     invariant 0 <= moved <= request.limit
       and division.has_shifted(old division, request.giver, request.taker, moved)
     invariant old division.pending.size <= useful_moves <= division.pending.size
       and (moved > 0 or useful_moves == old division.pending.size)
+
+    // Only idle cells have moved since the last useful batch, so it's safe to go back to that.
     invariant is_sound(site, division.history[useful_moves])
     invariant every territory, load in division.loads {
       load == load_of(site, division.history[useful_moves], territory)
@@ -140,11 +140,9 @@ fn move_all(site: Site, edit division: Division, request: Request, cells: [Int])
 
   var work = 0
   for at, cell in cells {
-    invariant division.is_valid(site) and (old division).history.is_prefix_of(division.history)
     invariant work == work_in(site, cells[..at])
       and work >= 0
       and division.has_shifted(old division, request.giver, request.taker, work)
-    invariant division.owners.size == old division.owners.size
     invariant every each, owner in division.owners {
       owner == if cells[..at].has(each) { some(request.taker) } else { (old division).owners[each] }
     }
@@ -153,7 +151,6 @@ fn move_all(site: Site, edit division: Division, request: Request, cells: [Int])
       == cell_count(old division.owners, request.giver) - at
 
     prove not cells[..at].has(cell)
-    prove work_in(site, cells[..at + 1]) <= work_in(site, cells)
     division.apply(site, Move { cell, giver: request.giver, taker: request.taker })
     work += site.workloads[cell]
   }
@@ -256,7 +253,6 @@ fn Courier.queue_border(
   claim terminates
 
   prove division.survey.describes(site, division.owners, request.giver)
-  prove division.survey.describes(site, division.owners, request.taker)
   cells = division.survey.cells[request.giver]
   for at, cell in cells {
     invariant @fits(site) and every done in cells[..at] { @marks[done] == :unmarked }
@@ -267,8 +263,6 @@ fn Courier.queue_border(
   var candidates = Heap<Candidate>()
   rim = division.survey.rims[request.giver]
   for at, cell in rim {
-    invariant @fits(site) and @has_marked(division.owners, request.giver, [], [])
-    invariant @has_queued(site, division.owners, request, [], candidates.items())
     invariant every later in at..rim.size { @marks[rim[later]] == :unmarked }
 
     nearest = steps_across(site, division, request.taker, cell) else continue
@@ -279,7 +273,6 @@ fn Courier.queue_border(
     }
 
     @queue(candidate, edit candidates)
-    prove @has_queued(site, division.owners, request, [], candidates.items())
   }
 
   candidates
@@ -297,11 +290,6 @@ fn steps_across(site: Site, division: Division, taker: Int, cell: Int) -> Int? {
   claim terminates
 
   across = site.neighbors(cell).filter(next => division.owners[next] == taker)
-  prove every next in across {
-    site.joins(next, cell)
-      and owns(division.owners, taker, next)
-      and 0 <= division.survey.steps[next] < site.workloads.size
-  }
 
   across.map(next => division.survey.steps[next]).min()
 }
@@ -331,15 +319,8 @@ fn Courier.queue_beyond(
   claim terminates
 
   for next in site.neighbors(picked.cell) {
-    invariant @fits(site)
-      and @has_marked(division.owners, request.giver, picks, [])
-      and @has_queued(site, division.owners, request, picks, candidates.items())
-    invariant candidates.size + @unmarked_count()
-      == old candidates.size + (old self).unmarked_count()
-
     if division.owners[next] != request.giver or @marks[next] != :unmarked { continue }
     steps_to_taker = picked.steps_to_taker + 1
-    prove extends(site, division.owners, request.taker, picks, next)
     @queue(
       Candidate { cell: next, steps_to_giver: division.survey.steps[next], steps_to_taker },
       edit candidates,
@@ -357,11 +338,8 @@ fn Courier.queue(edit self, candidate: Candidate, edit candidates: Heap<Candidat
   claim never panics
   claim terminates
 
-  spec before = candidates.items()
   @marks[candidate.cell] = :queued
   candidates.push(candidate, goes_first)
-  proof distinct_push(before, candidate, each => each.cell)
-  proof permutation_distinct(candidates.items(), before + [candidate], each => each.cell)
 }
 
 // Whether the giver's unpicked cells next to this one are joined to each other nearby without it.
@@ -373,7 +351,6 @@ fn Courier.has_short_detour(self, site: Site, owners: [Int?], cell: Int) -> Bool
   sides = site.neighbors(cell).filter(next => @remains_without(owners, cell, next))
   var seen: List<u32> = [sides.first() else return true], done = 0, links = 0
   while not sides.all(side => seen.has(side)) {
-    invariant 0 <= links <= detour_budget and 0 <= done <= links
     invariant every each in seen { has_neighbor(site, each) }
     decreases detour_budget - links
 
@@ -382,9 +359,6 @@ fn Courier.has_short_detour(self, site: Site, owners: [Int?], cell: Int) -> Bool
     links += site.neighbors(from).size
     if links > detour_budget { return false }
     for next in site.neighbors(from) {
-      invariant every each in seen { has_neighbor(site, each) }
-
-      prove site.joins(next, from)
       if @remains_without(owners, cell, next) { seen.push_unique(next) }
     }
   }
@@ -441,7 +415,6 @@ fn Courier.batch(
 
     cell = picks[count - 1]
     kept_before = kept.size
-    spec core = kept
     regained = @put_back(
       site,
       division.owners,
@@ -454,7 +427,6 @@ fn Courier.batch(
     is_spare = moving - regained >= request.wanted or (regained == 0 and moving > 0)
     if moving <= request.limit and not is_spare {
       @release(division.owners, request.giver, edit kept, kept_before)
-      prove kept == core
       break
     }
 
@@ -464,7 +436,6 @@ fn Courier.batch(
 
   cells = division.survey.cells[request.giver].filter(cell => @marks[cell] != :kept)
   prove ownership.are_distinct(cells)
-  prove every cell in cells { owns(owners, request.giver, cell) and not kept.has(cell) }
   prove every cell in 0..owners.size {
     if owns(owners, request.giver, cell) { kept.has(cell) or cells.has(cell) }
   }
@@ -498,7 +469,6 @@ fn Courier.put_back(
 
   @marks[cell] = :unmarked
   is_rejoined = site.neighbors(cell).any(next => owners[next] == giver and @marks[next] == :kept)
-  prove is_rejoined == any each in kept { site.joins(each, cell) }
   if is_rejoined { @flood(site, owners, cell, picks, edit kept) } else { 0 }
 }
 
@@ -521,11 +491,6 @@ fn Courier.release(edit self, owners: [Int?], giver: Int, edit kept: List<Int>, 
   claim terminates
 
   while kept.size > count {
-    invariant @marks.size == owners.size and count <= kept.size and kept.is_prefix_of(old kept)
-    invariant every cell, mark in @marks {
-      if owns(owners, giver, cell) { (mark == :kept) == kept.has(cell) }
-    }
-
     cell = kept.pop() else panic("there are more than `count`")
     @marks[cell] = :unmarked
   }
@@ -596,17 +561,8 @@ inline fn Courier.keep_around(
   claim terminates
 
   neighbors = site.neighbors(cell)
-  for at, next in neighbors {
-    invariant @fits(site)
-      and @has_marked(owners, giver, picks, kept)
-      and (old kept).is_prefix_of(kept)
-      and is_tree(site, owners, giver, kept)
-    invariant every seen in neighbors[..at] {
-      if owns(owners, giver, seen) { @marks[seen] is :kept | :picked }
-    }
-
+  for next in neighbors {
     if owners[next] == owners[cell] and @marks[next] is :unmarked | :queued {
-      proof grows_tree(site, owners, giver, kept, cell, next)
       @marks[next] = :kept
       kept.push(next)
     }

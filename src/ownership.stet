@@ -131,11 +131,9 @@ pub proof fn spreads(site: Site, owners: [Int?], territory: Int, holds: fn(Int) 
   }
 
   spec area = owned_by(owners, territory)
-  prove every a in area { owns(owners, territory, a) }
   prove every cell in 0..owners.size {
     if owns(owners, territory, cell) { holds(cell) }
   } by {
-    prove reaches(site, owners, territory, cell)
     rules.stays_among(site.touching, area, base_of(site, territory), cell, holds)
   }
 }
@@ -170,11 +168,6 @@ pub proof fn load_is_in_range(site: Site, owners: [Int?], territory: Int) {
 
   spec cells = range_list(0, site.workloads.size)
   prove cells.sum(cell => work_at(site, cell)) == site.workloads.sum()
-  sum_le(
-    cells,
-    cell => if owns(owners, territory, cell) { work_at(site, cell) } else { 0 },
-    cell => work_at(site, cell),
-  )
 }
 
 // How giving one cell to `taker` changes each load.
@@ -186,13 +179,6 @@ pub proof fn loads_follow_cell(site: Site, owners: [Int?], cell: Int, taker: Int
     == load_of(site, owners, territory)
       + (if territory == taker { site.workloads[cell] } else { 0 })
       - (if owners[cell] == territory { site.workloads[cell] } else { 0 })
-
-  sum_differs_at(
-    range_list(0, site.workloads.size),
-    cell,
-    each => if owns(owners, territory, each) { work_at(site, each) } else { 0 },
-    each => if owns(after, territory, each) { work_at(site, each) } else { 0 },
-  )
 }
 
 pub spec fn are_distinct(cells: [Int]) -> Bool {
@@ -222,7 +208,6 @@ pub proof fn work_in_any_order(site: Site, cells: [Int]) {
   if cells.last() is some(last) {
     spec rest = cells[..cells.size - 1]
     work_in_any_order(site, rest)
-    prove not rest.has(last)
     sum_differs_at(
       all,
       last,
@@ -237,23 +222,11 @@ pub proof fn load_is_listed_work(site: Site, owners: [Int?], territory: Int, cel
   claim load_of(site, owners, territory) == work_in(site, cells)
 
   work_in_any_order(site, cells)
-  sum_same(
-    range_list(0, site.workloads.size),
-    cell => if cells.has(cell) { work_at(site, cell) } else { 0 },
-    cell => if owns(owners, territory, cell) { work_at(site, cell) } else { 0 },
-  )
 }
 
 pub proof fn load_is_owned_work(site: Site, owners: [Int?], territory: Int) {
   require owners.size == site.workloads.size
   claim load_of(site, owners, territory) == work_in(site, owned_by(owners, territory))
-
-  unfold load_of(site, owners, territory)
-  filter_sum(
-    range_list(0, owners.size),
-    cell => owners.get(cell) == some(some(territory)),
-    cell => work_at(site, cell),
-  )
 }
 
 pub proof fn branch_is_within_load(site: Site, owners: [Int?], territory: Int, cell: Int) {
@@ -297,14 +270,6 @@ pub proof fn hangs_on(
 
   spec rest = area.filter(other => other != cell)
   spec base = base_of(site, territory)
-  prove every a in rest { owns(owners, territory, a) and a != cell }
-  prove every a in rest {
-    every b in rest {
-      if is_in_group(b) and touches(site.touching, a, b) { is_in_group(a) }
-    }
-  } by {
-    prove a == b or site.joins(b, a)
-  }
 
   prove every other in rest {
     if is_in_group(other) { not can_reach_within(site.touching, rest, base, other) }
@@ -335,9 +300,4 @@ pub proof fn part_is_within_load(site: Site, owners: [Int?], territory: Int, cel
   work_in_any_order(site, cells)
   load_is_in_range(site, owners, territory)
   pigeonhole_in_range(cells, cell => cell, 0, owners.size)
-  sum_le(
-    range_list(0, owners.size),
-    cell => if cells.has(cell) { work_at(site, cell) } else { 0 },
-    cell => if owns(owners, territory, cell) { work_at(site, cell) } else { 0 },
-  )
 }

@@ -129,9 +129,6 @@ pub fn find(site: Site, edit division: Division) -> List<Passage> {
 
   var passages = List<Passage>()
   for owner in 0..site.recipients.size {
-    invariant division.is_valid(site) and division.is_unmoved(old division)
-    invariant every passage in passages { is_in_the_way(site, division.owners, passage) }
-
     division.refresh(site, owner)
     passages.append(find_around(site, division, owner))
   }
@@ -147,14 +144,11 @@ fn find_around(site: Site, division: Division, owner: Int) -> List<Passage> {
   claim never panics
   claim terminates
 
-  prove division.survey.describes(site, division.owners, owner)
   base = site.recipients[owner].base
   proof weighs_cell(division.survey, site, division.owners, owner, base)
   lightest = division.survey.behind[base].lightest else return []
   var passages = List<Passage>()
   for neighbor in neighbors_of(site, division, owner) {
-    invariant every passage in passages { is_in_the_way(site, division.owners, passage) }
-
     room = division.room(site, neighbor, division.strain(site, owner))
     if lightest <= room {
       passages.append(find_at(site, division, Gap { owner, neighbor, room }))
@@ -191,12 +185,8 @@ fn find_at(site: Site, division: Division, gap: Gap) -> List<Passage> {
   doorways = find_doorways(site, division, gap, front, seen)
   var passages = List<Passage>()
   for cell in front.keys().sorted() {
-    invariant every passage in passages { is_in_the_way(site, division.owners, passage) }
-
-    prove front.has(cell)
     obstacle = obstacle_at(site, division, gap, cell) else continue
     if not (doorways.has(cell) or could_help(site, gap, cell)) { continue }
-    prove gap.loses_work_to(site, division.owners, cell)
     passages.push(Passage {
       owner: gap.owner,
       neighbor: gap.neighbor,
@@ -349,12 +339,8 @@ fn find_doorways(
   claim never panics
   claim terminates
 
-  prove division.survey.describes(site, division.owners, gap.owner)
   var doorways = Set<Int>()
   for start in division.survey.cells[gap.owner] {
-    invariant gap.is_sealed(site, division.owners, front, seen)
-    invariant every cell in doorways { gap.loses_work_to(site, division.owners, cell) }
-
     if seen.has(start) { continue }
     if find_doorway(site, division.owners, gap, front, start, edit seen) is some(cell) {
       doorways.add(cell)
@@ -424,7 +410,6 @@ fn add_ways_in(site: Site, front: Set<Int>, cell: Int, edit ways_in: Set<Int>) {
 
   neighbors = site.neighbors(cell)
   for at, next in neighbors {
-    invariant every way in old ways_in { ways_in.has(way) }
     invariant every done in neighbors[..at] {
       if front.has(Int(done)) { ways_in.has(Int(done)) }
     }

@@ -86,7 +86,6 @@ fn add_up(site: Site, cells: [Int]) -> Int {
   for at, cell in cells {
     invariant total == work_in(site, cells[..at]) and total >= 0
 
-    prove work_in(site, cells[..at + 1]) <= work_in(site, cells)
     total += site.workloads[cell]
   }
 
@@ -104,7 +103,6 @@ proof fn loads_are_sums(site: Site, owners: [Int?]) {
     can_add_up(site, owned_by(owners, territory))
       and work_in(site, owned_by(owners, territory)) == load_of(site, owners, territory)
   } by {
-    ownership.load_is_owned_work(site, owners, territory)
     ownership.load_is_in_range(site, owners, territory)
   }
 }

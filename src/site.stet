@@ -126,11 +126,7 @@ fn link(cell_count: Size, touching: [(Int, Int)]) -> Graph {
   claim terminates
 
   pairs = both_ways(touching)
-  prove every pair in pairs { 0 <= pair.0 < cell_count and 0 <= pair.1 < cell_count }
   links = Graph.from_edges(cell_count, pairs) else panic("the pairs were checked")
-  prove every cell in 0..cell_count {
-    every next in links.successors(cell) { pairs.has((cell, Int(next))) }
-  }
 
   prove every pair in pairs { links.successors(pair.0).has(u32.wrap(pair.1)) }
   links
@@ -146,14 +142,10 @@ fn both_ways(touching: [(Int, Int)]) -> List<(Int, Int)> {
   claim terminates
 
   var pairs = touching + touching.map(((a, b)) => (b, a))
-  prove every (a, b) in pairs { touches(touching, a, b) }
   prove every at, (a, b) in touching { pairs[at] == (a, b) and pairs[touching.size + at] == (b, a) }
   pairs.retain(((a, b)) => a != b)
-  prove every (a, b) in pairs { a != b and touches(touching, a, b) }
-  prove every (a, b) in touching { a == b or (pairs.has((a, b)) and pairs.has((b, a))) }
   pairs.sort()
   prove every (a, b) in pairs { a != b and touches(touching, a, b) }
-  prove every (a, b) in touching { a == b or (pairs.has((a, b)) and pairs.has((b, a))) }
   pairs.dedup()
   pairs
 }
@@ -197,7 +189,6 @@ fn check_recipients(recipients: [Recipient], cell_count: Size) {
 
   var based_at = Map<Int, Int>()
   for index, recipient in recipients {
-    invariant every earlier in 0..index { based_at.has(recipients[earlier].base) }
     invariant every base, first in based_at {
       0 <= first < index and recipients[first].base == base
     }

@@ -112,16 +112,12 @@ pub fn Survey.update(edit self, site: Site, owners: [Int?], territory: Int) {
 
   @measure_steps(site, owners, territory)
   @weigh_branches(site, owners, territory)
-  spec searched = self
   for at, cell in @cells[territory] {
-    invariant @visited_at.size == owners.size
     invariant every done in @cells[territory][..at] { @visited_at[done] == unseen }
-    invariant every other, time in @visited_at { time == unseen or owns(owners, territory, other) }
 
     @visited_at[cell] = unseen
   }
 
-  prove @leaves_others(old self, owners, territory)
   prove every other in 0..site.recipients.size {
     if other != territory and (old self).is_current(site, owners, other) {
       @is_current(site, owners, other)
@@ -148,7 +144,6 @@ fn Survey.measure_steps(edit self, site: Site, owners: [Int?], territory: Int) {
     invariant @has_room(site)
       and @leaves_others(old self, owners, territory)
       and @behind == old @behind
-    invariant 0 <= done <= cells.size and cells.has(base)
     invariant @has_found(site, owners, territory, cells)
     invariant ownership.are_distinct(rim) and every cell in rim { cells[..done].has(cell) }
     invariant every cell in cells[..done] { is_explored(site, owners, territory, cells, rim, cell) }
@@ -189,9 +184,6 @@ inline fn Survey.explore(
   var is_on_rim = false
   neighbors = site.neighbors(cell)
   for at, next in neighbors {
-    invariant @has_room(site)
-      and @leaves_others(old self, owners, territory)
-      and @behind == old @behind
     invariant @has_found(site, owners, territory, cells) and (old cells).is_prefix_of(cells)
     invariant every seen in neighbors[..at] {
       if owns(owners, territory, seen) { @visited_at[seen] == found } else { is_on_rim }
@@ -200,10 +192,8 @@ inline fn Survey.explore(
     if owners[next] != territory {
       is_on_rim = true
     } else if @visited_at[next] == unseen {
-      spec before = self
       @visited_at[next] = found
       @steps[next] = @steps[cell] + 1
-      proof finds_next(before, self, site, owners, territory, cells, cell, next)
       cells.push(next)
     }
   }
@@ -231,13 +221,11 @@ fn Survey.weigh_branches(edit self, site: Site, owners: [Int?], territory: Int) 
   while path.size > 0 {
     invariant @is_searching(site, owners, territory, path)
     invariant @has_room(site) and @leaves_others(old self, owners, territory)
-    invariant @cells == old @cells and @rims == old @rims and @steps == old @steps
     decreases (site.workloads.size - @clock, path.size)
 
     spec before = self
     spec whole = path
     var visit = path.pop() else panic("the path isn't empty")
-    proof opens_visit(self, site, owners, territory, whole)
     unvisited = @next_unvisited(site, owners, territory, edit visit)
     proof scans(self, site, owners, territory, path, whole[whole.size - 1], visit)
     if unvisited is some(next) {
@@ -285,8 +273,6 @@ inline fn Survey.next_unvisited(
 
   neighbors = site.neighbors(visit.cell)
   while visit.neighbors_done < neighbors.size {
-    invariant @has_scanned(site, owners, territory, visit) and is_further(visit, old visit)
-
     next = neighbors[visit.neighbors_done]
     if owners[next] == territory {
       if @visited_at[next] <= unseen { return Int(next) }

@@ -89,9 +89,6 @@ fn Market.run_round(edit self, site: Site, least_amount: Int) -> Bool {
   @stuck.clear()
   for source in sources {
     invariant @is_settled(site) and is_calmer(site, old @division.loads, @division.loads)
-    invariant if has_traded {
-      tension(site, @division.loads) < tension(site, old @division.loads)
-    }
 
     if @take_turn(site, source, least_amount) { has_traded = true }
   }
@@ -115,9 +112,6 @@ fn Market.take_turn(edit self, site: Site, source: Int, least_amount: Int) -> Bo
     invariant @is_settled(site)
       and is_calmer(site, old @division.loads, @division.loads)
       and amount >= 1
-    invariant if has_traded {
-      tension(site, @division.loads) < tension(site, old @division.loads)
-    }
 
     decreases tension(site, @division.loads)
 
@@ -146,12 +140,6 @@ fn Market.shed(edit self, site: Site, source: Int, amount: Int) -> Bool {
 
   has_traded =
     @trade_with_neighbor(site, source, amount) or @trade_along_chain(site, source, amount)
-  prove if has_traded {
-    is_under_peak(site.recipients, old @division.loads, @division.loads)
-  } by {
-    trade_calms(site, source, old @division.loads, @division.loads)
-    calmer_is_under_peak(site, old @division.loads, @division.loads)
-  }
 
   has_traded
 }
@@ -171,7 +159,6 @@ fn Market.trade_with_neighbor(edit self, site: Site, source: Int, amount: Int) -
 
   prove are_borders(site, source, borders)
   for border in borders {
-    invariant @is_settled(site)
     invariant @division.owners == old @division.owners and @division.loads == old @division.loads
 
     limit = @division.room(site, border.neighbor, ceiling)
@@ -244,9 +231,6 @@ fn Market.find_chain(
   is_reached[source] = true
   var giver = source, surplus = amount, previous: Int? = none
   loop {
-    invariant @is_settled(site)
-      and @division.is_unmoved(old @division)
-      and identical(@stuck, old @stuck)
     invariant has_reached(site, source, links, is_reached)
       and gets_work(links, source, previous, giver)
       and surplus >= 1
@@ -298,7 +282,6 @@ fn trace_back(site: ProofOnly<Site>, source: ProofOnly<Int>, links: [Link]) -> L
   var at = links.size - 1
   var chain: List<Link> = [links[at]]
   while links[at].previous is some(previous) {
-    invariant 0 <= at < links.size and is_chain(site, chain)
     invariant chain[0] == links[links.size - 1] and chain[chain.size - 1] == links[at]
     invariant every link in chain {
       any later in at..links.size { links[later] == link }

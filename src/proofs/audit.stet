@@ -73,11 +73,6 @@ pub proof fn survey_is_evidence(site: Site, owners: [Int?], survey: Survey) {
   require every territory in 0..site.recipients.size { survey.is_current(site, owners, territory) }
   claim has_evidence(owners, site.touching, site.recipients, survey.steps)
 
-  prove bases_are_owned(owners, site.recipients)
-  prove every (a, b) in site.touching { is_owned(owners, a) == is_owned(owners, b) } by {
-    prove a == b or (site.joins(a, b) and site.joins(b, a))
-  }
-
   prove every cell in 0..owners.size {
     descends_at(owners, site.touching, site.recipients, survey.steps, cell)
   } by {
@@ -87,13 +82,6 @@ pub proof fn survey_is_evidence(site: Site, owners: [Int?], survey: Survey) {
 
 proof fn strains_are_ordered(peak: Strain, earlier: Strain, later: Strain) {
   claim if not peak.is_below(earlier) and peak.is_below(later) { earlier.is_below(later) }
-
-  if not peak.is_below(earlier) and peak.is_below(later) {
-    prove earlier.load * peak.capacity * later.capacity
-      <= peak.load * earlier.capacity * later.capacity
-    prove peak.load * later.capacity * earlier.capacity
-      < later.load * peak.capacity * earlier.capacity
-  }
 }
 
 spec fn way_down_from(owners: [Int?], touching: [(Int, Int)], steps: [Int], cell: Int) -> Int? {

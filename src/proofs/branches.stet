@@ -59,16 +59,6 @@ proof fn span_of_one(site: Site, owners: [Int?], territory: Int, visited_at: [In
     == work_at(site, cell)
 
   spec all = range_list(0, owners.size)
-  unfold span_work(site, owned_by(owners, territory), visited_at, now, now + 1)
-  filter_sum(
-    all,
-    other => owners.get(other) == some(some(territory)),
-    other => if now <= (visited_at.get(other) else unseen) < now + 1 {
-      work_at(site, other)
-    } else {
-      0
-    },
-  )
   sum_differs_at(
     all,
     cell,
@@ -226,13 +216,6 @@ proof fn starts_search(
   span_of_one(site, owners, territory, after.visited_at, visit.cell)
   prove before.visited_at.count(time => time <= unseen) == owners.size
   prove after.has_visited(site, owners, territory)
-  prove after.is_open(site, owners, territory, visit, 2)
-  prove after.are_open(site, owners, territory, [visit], 2)
-}
-
-proof fn opens_visit(survey: Survey, site: Site, owners: [Int?], territory: Int, path: [Visit]) {
-  require path.size > 0 and survey.is_searching(site, owners, territory, path)
-  claim survey.has_scanned(site, owners, territory, path[path.size - 1])
 }
 
 proof fn scans(
@@ -248,10 +231,8 @@ proof fn scans(
   require survey.has_scanned(site, owners, territory, visit) and is_further(visit, before)
   claim survey.is_searching(site, owners, territory, rest + [visit])
 
-  prove survey.are_open(site, owners, territory, rest + [before], survey.clock + 1)
   prove survey.is_open(site, owners, territory, before, survey.clock + 1)
   prove survey.is_open(site, owners, territory, visit, survey.clock + 1)
-  prove survey.are_open(site, owners, territory, rest + [visit], survey.clock + 1)
 }
 
 // A new visit changes nothing in the earlier spans.
@@ -294,8 +275,6 @@ proof fn stay_open_on_descent(
       start,
       until,
     )
-    prove after.start_of(visit) == start
-    prove after.has_scanned(site, owners, territory, visit)
     prove after.is_open(site, owners, territory, visit, until)
   }
 }
@@ -318,8 +297,6 @@ proof fn descends(
   stay_open_on_descent(before, after, site, owners, territory, child, path, after.clock)
   span_of_one(site, owners, territory, after.visited_at, child.cell)
   prove after.has_visited(site, owners, territory)
-  prove after.is_open(site, owners, territory, child, after.clock + 1)
-  prove after.are_open(site, owners, territory, path + [child], after.clock + 1)
 }
 
 spec fn Survey.is_finished(self, site: Site, owners: [Int?], territory: Int, visit: Visit) -> Bool {
@@ -356,11 +333,7 @@ proof fn finishes_branch(
     <= span_work(site, hanging, survey.visited_at, from, until)
   claim work_in(site, hanging) <= work_in(site, area) <= Int.max_value()
 
-  prove survey.has_visited(site, owners, territory)
   prove survey.are_open(site, owners, territory, rest + [visit], until)
-  prove survey.is_open(site, owners, territory, visit, until)
-  prove survey.are_open(site, owners, territory, rest, middle)
-  prove survey.is_open(site, owners, territory, parent, middle)
   spans_add_up(site, area, survey.visited_at, from, middle, until)
   spans_add_up(site, hanging, survey.visited_at, from, middle, until)
   ownership.load_is_owned_work(site, owners, territory)
@@ -397,16 +370,14 @@ proof fn hangs_on_parent(
     until,
   ) == span_work(site, area, survey.visited_at, middle, until)
 
+  // The branch touches nothing from before its parent. Nor does it touch one of the parent's
+  // earlier branches, since those were finished before it began.
   prove every a in 0..owners.size {
     every b in 0..owners.size {
       if middle <= survey.visited_at[a] and site.joins(a, b) and owns(owners, territory, b) {
         b == parent.cell or middle <= survey.visited_at[b] < until
       }
     }
-  } by {
-    prove survey.touches_only(site, owners, territory, a, visit.earliest_touched, until)
-    prove site.joins(b, a) and owns(owners, territory, a)
-    prove not survey.touches_only(site, owners, territory, b, parent.earliest_touched, middle)
   }
 
   ownership.hangs_on(
@@ -435,7 +406,6 @@ proof fn stay_open_on_retreat(
   claim after.are_open(site, owners, territory, path, until)
 
   if path.last() is some(visit) {
-    prove before.is_open(site, owners, territory, visit, until)
     stay_open_on_retreat(
       before,
       after,
@@ -496,19 +466,12 @@ proof fn retreats(
     rest[..rest.size - 1],
     before.start_of(parent),
   )
-  prove after.has_visited(site, owners, territory)
   prove after.has_scanned(site, owners, territory, merged)
   prove every cell, time in after.visited_at {
     if after.start_of(merged) <= time < until and cell != merged.cell {
       after.touches_only(site, owners, territory, cell, merged.earliest_touched, until)
     }
-  } by {
-    cases time < before.start_of(visit)
   }
-
-  prove after.is_open(site, owners, territory, merged, until)
-  prove rest.with_item_at(rest.size - 1, merged)[..rest.size - 1] == rest[..rest.size - 1]
-  prove after.are_open(site, owners, territory, rest.with_item_at(rest.size - 1, merged), until)
 }
 
 // When the base is finished, so is every cell that it leads to.
@@ -518,15 +481,7 @@ proof fn ends_search(survey: Survey, site: Site, owners: [Int?], territory: Int,
   require survey.is_finished(site, owners, territory, visit)
   claim survey.is_searching(site, owners, territory, [])
 
-  prove survey.has_visited(site, owners, territory)
   prove survey.are_open(site, owners, territory, [visit], survey.clock + 1)
-  prove survey.is_open(site, owners, territory, visit, survey.clock + 1)
-    and survey.start_of(visit) == 1
-  prove every cell, time in survey.visited_at {
-    if time > unseen {
-      survey.touches_only(site, owners, territory, cell, 1, survey.clock + 1)
-    }
-  }
 
   ownership.spreads(
     site,

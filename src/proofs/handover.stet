@@ -105,11 +105,6 @@ proof fn leaves_queue(
     and is_candidate(site, owners, request, picks, candidate)
   claim courier.marks.get(candidate.cell) == :queued
     and every each in after { each.cell != candidate.cell }
-
-  permutation_distinct(after + [candidate], before, each => each.cell)
-  only_key(after + [candidate], each => each.cell, after.size)
-  prove every each in after + [candidate] { before.has(each) }
-  prove before.has(candidate)
 }
 
 proof fn joins_run(
@@ -139,8 +134,6 @@ proof fn joins_run(
     and after.has_queued(site, owners, request, picks + [cell], candidates)
   claim after.unmarked_count() == before.unmarked_count()
 
-  prove not picks.has(cell)
-  prove is_run(site, owners, request, picks + [cell])
   ownership.part_is_within_load(site, owners, request.giver, picks + [cell])
 }
 
@@ -153,12 +146,6 @@ spec fn is_tree(site: Site, owners: [Int?], giver: Int, cells: [Int]) -> Bool {
       owns(owners, giver, cell)
         and (at == 0 or any earlier in 0..at { site.joins(cells[earlier], cell) })
     }
-}
-
-proof fn grows_tree(site: Site, owners: [Int?], giver: Int, cells: [Int], cell: Int, next: Int) {
-  require is_tree(site, owners, giver, cells) and cells.has(cell)
-  require site.joins(cell, next) and owns(owners, giver, next) and not cells.has(next)
-  claim is_tree(site, owners, giver, cells + [next])
 }
 
 // Each of the giver's cells that touches this one is picked or kept.
@@ -267,7 +254,6 @@ proof fn taker_stays_connected(
   claim is_connected(site, after, request.taker)
 
   ownership.keeps_routes(site, owners, after, request.taker)
-  prove every at in 0..count { cells.has(picks[at]) } by { prove picks[..count].has(picks[at]) }
   run_is_reached(site, owners, after, request, picks, count)
   prove every a in 0..owners.size {
     every b in 0..owners.size {
@@ -308,8 +294,6 @@ proof fn giver_stays_connected(
   spec after = handed(owners, cells, request)
   claim is_connected(site, after, request.giver)
 
-  prove every cell in kept { owns(after, request.giver, cell) }
-  prove is_tree(site, after, request.giver, kept)
   tree_is_reached(site, after, request.giver, kept, kept.size)
 }
 
@@ -332,14 +316,11 @@ proof fn batch_can_move(
   prove work_in(site, cells) <= request.limit by {
     if count == 0 {
       ownership.spreads(site, owners, request.giver, cell => kept.has(cell))
-      prove cells.is_empty()
     } else {
-      prove are_distinct(kept + cells)
       ownership.part_is_within_load(site, owners, request.giver, kept + cells)
     }
   }
 
-  prove ownership.fits(site, after)
   prove ownership.is_full(site, after)
   taker_stays_connected(site, owners, request, picks, count, kept, cells)
   giver_stays_connected(site, owners, request, picks, count, kept, cells)

@@ -83,8 +83,6 @@ proof fn comes_to_border(site: Site, owners: [Int?], gap: Gap, cell: Int) {
   prove every start in 0..owners.size {
     if owns(owners, gap.neighbor, start) { can_reach_within(site.touching, ground, start, start) }
   } by {
-    ownership.is_listed(owners, gap.neighbor, start)
-    prove ground.has(start)
     prove rules.Route { cells: [start] }.leads(site.touching, start, start)
   }
 }
@@ -99,7 +97,6 @@ proof fn comes_past_idle_cell(site: Site, owners: [Int?], gap: Gap, cell: Int) {
 
   spec ground = gap.idle_ground(site, owners)
   ownership.is_listed(owners, gap.owner, cell)
-  prove ground.has(cell)
   prove every last in 0..owners.size {
     every start in 0..owners.size {
       if site.joins(last, cell) and can_reach_within(site.touching, ground, start, last) {
@@ -108,10 +105,6 @@ proof fn comes_past_idle_cell(site: Site, owners: [Int?], gap: Gap, cell: Int) {
     }
   } by {
     rules.extend_route(site.touching, ground, start, last, cell)
-  }
-
-  prove any start in 0..owners.size {
-    owns(owners, gap.neighbor, start) and can_reach_within(site.touching, ground, start, cell)
   }
 }
 

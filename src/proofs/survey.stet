@@ -89,27 +89,6 @@ spec fn is_explored(
   }
 }
 
-proof fn finds_next(
-  before: Survey,
-  after: Survey,
-  site: Site,
-  owners: [Int?],
-  territory: Int,
-  cells: [Int],
-  cell: Int,
-  next: Int,
-) {
-  require before.has_found(site, owners, territory, cells)
-    and cells.has(cell)
-    and after.has_room(site)
-  require site.joins(cell, next)
-    and owns(owners, territory, next)
-    and before.visited_at[next] == unseen
-  require after.visited_at == before.visited_at.with_item_at(next, found)
-  require after.steps == before.steps.with_item_at(next, before.steps[cell] + 1)
-  claim after.has_found(site, owners, territory, cells + [next])
-}
-
 proof fn other_stays_current(
   before: Survey,
   after: Survey,

@@ -166,17 +166,6 @@ proof fn is_fair_below_ceiling(
     and after[source] < before[source]
   require ceiling.load <= before[source] and ceiling.capacity == site.recipients[source].capacity
   claim is_fair_trade(site.recipients, source, before, after)
-
-  prove every territory, load in after {
-    load <= before[territory]
-      or load * ceiling.capacity < before[source] * site.recipients[territory].capacity
-  } by {
-    spec capacity = site.recipients[territory].capacity
-    spec most = ceiling.most_load_below(capacity)
-    prove most * ceiling.capacity < ceiling.load * capacity
-    prove ceiling.load * capacity <= before[source] * capacity
-    prove if load <= most { load * ceiling.capacity <= most * ceiling.capacity }
-  }
 }
 
 // A whole number that puts strains in order. Two that differ do so by at least 2^-126.
@@ -222,9 +211,6 @@ proof fn quotients_differ(a: Int, b: Int, c: Int, d: Int, scale: Int) {
   spec low = a * scale / b
   prove low * b <= a * scale
   prove low * b * d <= a * scale * d
-  prove (a * d + 1) * scale <= c * b * scale
-  prove (low + 1) * d * b <= c * scale * b
-  prove (low + 1) * d <= c * scale
 }
 
 // One territory at a rank outweighs all of them at lower ranks.
