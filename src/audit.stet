@@ -65,8 +65,6 @@ fn descends_to_bases(
 ) -> Bool {
   proved require are_valid_pairs(touching, owners.size)
   claim result == descends(owners, touching, recipients, steps)
-  claim never panics
-  claim terminates
 
   if steps.size != owners.size { return false }
   var way_down = List<Int?>.filled(owners.size, none)

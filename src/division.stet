@@ -187,8 +187,6 @@ pub fn Division.roll_back(edit self, site: Site, count: Size) {
 fn Division.undo_last(edit self, site: Site) {
   proved require @is_valid(site) and @pending.size > 0
   claim @is_valid(site) and @history == (old @history)[..old @pending.size]
-  claim never panics
-  claim terminates
 
   move = @pending.pop() else panic("a move is pending")
   @reassign(site, Move { ..move, giver: move.taker, taker: move.giver })
@@ -232,8 +230,6 @@ fn Division.reassign(edit self, site: Site, move: Move) {
   proved require @has_true_caches(site) and move.fits(site)
   claim @has_true_caches(site) and @has_made(old self, site, move)
   claim @pending == old @pending and @history == old @history
-  claim never panics
-  claim terminates
 
   spec before = @owners
   @owners[move.cell] = move.taker

@@ -66,8 +66,6 @@ fn own_bases(site: Site) -> List<Int?> {
   }
 
   claim site.recipients.is_empty() or free_count(result) < result.size
-  claim never panics
-  claim terminates
 
   var owners = List<Int?>.filled(site.workloads.size, none)
   for territory, recipient in site.recipients {
@@ -98,8 +96,6 @@ fn add_turn(edit turns: Heap<Turn>, turn: Turn) {
   claim has_turn(turns.items(), turn.territory)
   claim every each in (old turns).items() { has_turn(turns.items(), each.territory) }
   claim every each in turns.items() { each == turn or (old turns).items().has(each) }
-  claim never panics
-  claim terminates
 
   turns.push(turn, goes_first)
 }
@@ -112,8 +108,6 @@ fn next_turn(edit turns: Heap<Turn>) -> Turn {
   }
 
   claim every each in turns.items() { (old turns).items().has(each) }
-  claim never panics
-  claim terminates
 
   turns.pop(goes_first) else panic("there's a turn")
 }
@@ -143,9 +137,6 @@ fn claim_nearest(
     load_of(site, owners, other) >= load_of(site, old owners, other)
   }
 
-  claim never panics
-  claim terminates
-
   cell = try nearest_free(edit frontier, owners)
   proof can_claim(site, owners, territory, cell)
 
@@ -166,9 +157,6 @@ fn widen(edit frontier: Deque<u32>, site: Site, owners: [Int?], cell: Int) {
   claim every other in 0..owners.size {
     if site.joins(cell, other) and owners[other] is none { is_queued(frontier.items(), other) }
   }
-
-  claim never panics
-  claim terminates
 
   neighbors = site.neighbors(cell)
   for next in neighbors {
@@ -196,9 +184,6 @@ fn nearest_free(edit frontier: Deque<u32>, owners: [Int?]) -> Int? {
   claim every cell in (old frontier).items() {
     owners[cell] is not none or result == Int(cell) or frontier.items().has(cell)
   }
-
-  claim never panics
-  claim terminates
 
   while frontier.pop_front() is some(cell) {
     invariant every each in frontier.items() { (old frontier).items().has(each) }

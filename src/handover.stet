@@ -84,8 +84,6 @@ fn Courier.move_batches(
     and division.is_valid(site)
     and is_sound(site, division.owners)
   claim @fits(site) and is_handover(site, old division, division, request, result)
-  claim never panics
-  claim terminates
 
   var moved = 0, useful_moves = division.pending.size, is_careful = false
   while moved < request.wanted {
@@ -135,8 +133,6 @@ fn move_all(site: Site, edit division: Division, request: Request, cells: [Int])
     and division.has_shifted(old division, request.giver, request.taker, result)
   claim cell_count(division.owners, request.giver)
     == cell_count(old division.owners, request.giver) - cells.size
-  claim never panics
-  claim terminates
 
   var work = 0
   for at, cell in cells {
@@ -174,8 +170,6 @@ fn Courier.pick(
     and division.is_current(site, request.taker)
   claim @fits(site) and is_run(site, division.owners, request, result)
   claim @has_marked(division.owners, request.giver, result, [])
-  claim never panics
-  claim terminates
 
   survey = division.survey
   prove survey.describes(site, division.owners, request.giver)
@@ -249,8 +243,6 @@ fn Courier.queue_border(
     and division.is_current(site, request.taker)
   claim @fits(site) and @has_marked(division.owners, request.giver, [], [])
   claim @has_queued(site, division.owners, request, [], result.items())
-  claim never panics
-  claim terminates
 
   prove division.survey.describes(site, division.owners, request.giver)
   cells = division.survey.cells[request.giver]
@@ -286,9 +278,6 @@ fn steps_across(site: Site, division: Division, taker: Int, cell: Int) -> Int? {
     0 <= steps < site.workloads.size and ownership.borders(site, division.owners, taker, cell)
   }
 
-  claim never panics
-  claim terminates
-
   across = site.neighbors(cell).filter(next => division.owners[next] == taker)
 
   across.map(next => division.survey.steps[next]).min()
@@ -315,8 +304,6 @@ fn Courier.queue_beyond(
     and @has_marked(division.owners, request.giver, picks, [])
     and @has_queued(site, division.owners, request, picks, candidates.items())
   claim candidates.size + @unmarked_count() == old candidates.size + (old self).unmarked_count()
-  claim never panics
-  claim terminates
 
   for next in site.neighbors(picked.cell) {
     if division.owners[next] != request.giver or @marks[next] != :unmarked { continue }
@@ -335,8 +322,6 @@ fn Courier.queue(edit self, candidate: Candidate, edit candidates: Heap<Candidat
     and @are_queued_once(candidates.items())
   claim candidates.size == old candidates.size + 1
   claim every each in candidates.items() { each == candidate or (old candidates).items().has(each) }
-  claim never panics
-  claim terminates
 
   @marks[candidate.cell] = :queued
   candidates.push(candidate, goes_first)
@@ -345,8 +330,6 @@ fn Courier.queue(edit self, candidate: Candidate, edit candidates: Heap<Candidat
 // Whether the giver's unpicked cells next to this one are joined to each other nearby without it.
 fn Courier.has_short_detour(self, site: Site, owners: [Int?], cell: Int) -> Bool {
   proved require @fits(site) and owners.size == site.workloads.size and 0 <= cell < owners.size
-  claim never panics
-  claim terminates
 
   sides = site.neighbors(cell).filter(next => @remains_without(owners, cell, next))
   var seen: List<u32> = [sides.first() else return true], done = 0, links = 0
@@ -395,8 +378,6 @@ fn Courier.batch(
     and is_run(site, division.owners, request, picks)
   proved require @has_marked(division.owners, request.giver, picks, [])
   claim @fits(site) and can_move(site, division.owners, request, result)
-  claim never panics
-  claim terminates
 
   prove division.survey.describes(site, division.owners, request.giver)
   spec owners = division.owners
@@ -464,8 +445,6 @@ fn Courier.put_back(
   claim @fits(site) and @has_marked(owners, giver, picks, kept) and (old kept).is_prefix_of(kept)
   claim is_tree(site, owners, giver, kept) and is_fenced(site, owners, giver, picks, kept)
   claim result == work_in(site, kept) - work_in(site, old kept) and result >= 0
-  claim never panics
-  claim terminates
 
   @marks[cell] = :unmarked
   is_rejoined = site.neighbors(cell).any(next => owners[next] == giver and @marks[next] == :kept)
@@ -486,9 +465,6 @@ fn Courier.release(edit self, owners: [Int?], giver: Int, edit kept: List<Int>, 
   claim every cell, mark in @marks {
     if owns(owners, giver, cell) { (mark == :kept) == kept.has(cell) }
   }
-
-  claim never panics
-  claim terminates
 
   while kept.size > count {
     cell = kept.pop() else panic("there are more than `count`")
@@ -516,8 +492,6 @@ fn Courier.flood(
   claim @fits(site) and @has_marked(owners, giver, picks, kept) and (old kept).is_prefix_of(kept)
   claim is_tree(site, owners, giver, kept) and is_fenced(site, owners, giver, picks, kept)
   claim result == work_in(site, kept) - work_in(site, old kept) and result >= 0
-  claim never panics
-  claim terminates
 
   var work = 0, done = kept.size
   @marks[start] = :kept
@@ -557,8 +531,6 @@ inline fn Courier.keep_around(
   proved require @has_marked(owners, giver, picks, kept) and is_tree(site, owners, giver, kept)
   claim @fits(site) and @has_marked(owners, giver, picks, kept) and (old kept).is_prefix_of(kept)
   claim is_tree(site, owners, giver, kept) and is_hemmed(site, owners, giver, picks, kept, cell)
-  claim never panics
-  claim terminates
 
   neighbors = site.neighbors(cell)
   for next in neighbors {

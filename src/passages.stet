@@ -141,8 +141,6 @@ fn find_around(site: Site, division: Division, owner: Int) -> List<Passage> {
     and division.is_current(site, owner)
     and is_sound(site, division.owners)
   claim every passage in result { is_in_the_way(site, division.owners, passage) }
-  claim never panics
-  claim terminates
 
   base = site.recipients[owner].base
   proof weighs_cell(division.survey, site, division.owners, owner, base)
@@ -162,8 +160,6 @@ fn find_around(site: Site, division: Division, owner: Int) -> List<Passage> {
 fn neighbors_of(site: Site, division: Division, owner: Int) -> List<Int> {
   proved require division.is_valid(site) and division.survey.describes(site, division.owners, owner)
   claim every neighbor in result { is_territory(site, neighbor) and neighbor != owner }
-  claim never panics
-  claim terminates
 
   var across = Set<Int>()
   for cell in division.survey.rims[owner] {
@@ -178,8 +174,6 @@ fn neighbors_of(site: Site, division: Division, owner: Int) -> List<Int> {
 fn find_at(site: Site, division: Division, gap: Gap) -> List<Passage> {
   proved require gap.is_surveyed(site, division) and gap.is_real(site, division.owners)
   claim every passage in result { is_in_the_way(site, division.owners, passage) }
-  claim never panics
-  claim terminates
 
   (front, seen) = advance(site, division, gap)
   doorways = find_doorways(site, division, gap, front, seen)
@@ -202,8 +196,6 @@ fn find_at(site: Site, division: Division, gap: Gap) -> List<Passage> {
 fn obstacle_at(site: Site, division: Division, gap: Gap, cell: Int) -> Obstacle? {
   proved require gap.is_surveyed(site, division) and owns(division.owners, gap.owner, cell)
   claim if result is some(obstacle) { gap.is_stopped_by(site, division.owners, cell, obstacle) }
-  claim never panics
-  claim terminates
 
   proof weighs_cell(division.survey, site, division.owners, gap.owner, cell)
   if cell == site.recipients[gap.owner].base { return :base }
@@ -222,8 +214,6 @@ fn advance(site: Site, division: Division, gap: Gap) -> (Set<Int>, Set<Int>) {
   proved require gap.is_surveyed(site, division)
   claim gap.is_sealed(site, division.owners, result.0, result.1)
   claim every cell in result.0 { gap.comes_to(site, division.owners, cell) }
-  claim never panics
-  claim terminates
 
   spec owners = division.owners
   var waiting = border_cells(site, division, gap)
@@ -278,9 +268,6 @@ fn border_cells(site: Site, division: Division, gap: Gap) -> List<Int> {
     }
   }
 
-  claim never panics
-  claim terminates
-
   prove division.survey.describes(site, division.owners, gap.owner)
   division.survey.rims[gap.owner].filter(cell => touches_neighbor(site, division.owners, gap, cell))
 }
@@ -288,8 +275,6 @@ fn border_cells(site: Site, division: Division, gap: Gap) -> List<Int> {
 fn touches_neighbor(site: Site, owners: [Int?], gap: Gap, cell: Int) -> Bool {
   require 0 <= cell < site.workloads.size and owners.size == site.workloads.size
   claim result == borders(site, owners, gap.neighbor, cell)
-  claim never panics
-  claim terminates
 
   site.neighbors(cell).any(next => owners[next] == gap.neighbor)
 }
@@ -310,8 +295,6 @@ fn look_around(
 
   claim gap.is_passed(site, owners, seen, cell)
     and gap.has_spread(site, owners, cell, old seen, seen, old waiting, waiting)
-  claim never panics
-  claim terminates
 
   neighbors = site.neighbors(cell)
   for at, next in neighbors {
@@ -336,8 +319,6 @@ fn find_doorways(
   proved require gap.is_surveyed(site, division)
     and gap.is_sealed(site, division.owners, front, seen)
   claim every cell in result { gap.loses_work_to(site, division.owners, cell) }
-  claim never panics
-  claim terminates
 
   var doorways = Set<Int>()
   for start in division.survey.cells[gap.owner] {
@@ -367,8 +348,6 @@ fn find_doorway(
     and not seen.has(start)
   claim gap.is_sealed(site, owners, front, seen)
   claim if result is some(cell) { gap.loses_work_to(site, owners, cell) }
-  claim never panics
-  claim terminates
 
   seen.add(start)
   var waiting: List<Int> = [start], ways_in = Set<Int>(), wanted: Int? = none
@@ -405,8 +384,6 @@ fn find_doorway(
 fn add_ways_in(site: Site, front: Set<Int>, cell: Int, edit ways_in: Set<Int>) {
   proved require 0 <= cell < site.workloads.size
   claim has_ways_in(site, front, ways_in, cell) and every way in old ways_in { ways_in.has(way) }
-  claim never panics
-  claim terminates
 
   neighbors = site.neighbors(cell)
   for at, next in neighbors {

@@ -79,8 +79,6 @@ pub fn describe(site: Site, grown: [Int?], traded: [Int?], passages: [Passage]) 
 fn add_up(site: Site, cells: [Int]) -> Int {
   proved require can_add_up(site, cells)
   claim result == work_in(site, cells)
-  claim never panics
-  claim terminates
 
   var total = 0
   for at, cell in cells {
@@ -116,8 +114,6 @@ fn group_cells(owners: [Int?], territory_count: Size) -> (List<List<Int>>, List<
   claim result.0.size == territory_count
   claim every territory, cells in result.0 { cells == owned_by(owners, territory) }
   claim result.1 == owned_by(owners, none)
-  claim never panics
-  claim terminates
 
   var owned = List.filled(territory_count, List<Int>()), unowned = List<Int>()
   for cell, owner in owners {

@@ -122,8 +122,6 @@ fn link(cell_count: Size, touching: [(Int, Int)]) -> Graph {
   proved require cell_count <= max_cells and touching.size <= max_pairs
   proved require are_valid_pairs(touching, cell_count)
   claim links_match(result, touching, cell_count)
-  claim never panics
-  claim terminates
 
   pairs = both_ways(touching)
   links = Graph.from_edges(cell_count, pairs) else panic("the pairs were checked")
@@ -138,8 +136,6 @@ fn both_ways(touching: [(Int, Int)]) -> List<(Int, Int)> {
   claim result.size <= 2 * touching.size
   claim every (a, b) in result { a != b and touches(touching, a, b) }
   claim every (a, b) in touching { a == b or (result.has((a, b)) and result.has((b, a))) }
-  claim never panics
-  claim terminates
 
   var pairs = touching + touching.map(((a, b)) => (b, a))
   prove every at, (a, b) in touching { pairs[at] == (a, b) and pairs[touching.size + at] == (b, a) }

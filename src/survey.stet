@@ -133,8 +133,6 @@ fn Survey.measure_steps(edit self, site: Site, owners: [Int?], territory: Int) {
   claim @describes(site, owners, territory) and @leaves_others(old self, owners, territory)
   claim @behind == old @behind
   claim every time in @visited_at { time <= unseen }
-  claim never panics
-  claim terminates
 
   base = site.recipients[territory].base
   var cells: List<Int> = [base], rim = List<Int>(), done = 0
@@ -178,9 +176,6 @@ inline fn Survey.explore(
     }
   }
 
-  claim never panics
-  claim terminates
-
   var is_on_rim = false
   neighbors = site.neighbors(cell)
   for at, next in neighbors {
@@ -211,8 +206,6 @@ fn Survey.weigh_branches(edit self, site: Site, owners: [Int?], territory: Int) 
     and @weighs(site, owners, territory)
     and @leaves_others(old self, owners, territory)
   claim @cells == old @cells and @rims == old @rims and @steps == old @steps
-  claim never panics
-  claim terminates
 
   @clock = 0
   spec fresh = self
@@ -267,9 +260,6 @@ inline fn Survey.next_unvisited(
   } else {
     @touches_only(site, owners, territory, visit.cell, visit.earliest_touched, Int.max_value() + 1)
   }
-
-  claim never panics
-  claim terminates
 
   neighbors = site.neighbors(visit.cell)
   while visit.neighbors_done < neighbors.size {

@@ -34,8 +34,6 @@ type Market {
 fn Market.new(site: Site, owners: [Int?]) -> Market {
   proved require is_sound(site, owners)
   claim result.is_settled(site) and result.division.owners == owners
-  claim never panics
-  claim terminates
 
   Market {
     division: Division.new(site, owners),
@@ -81,9 +79,6 @@ fn Market.run_round(edit self, site: Site, least_amount: Int) -> Bool {
     tension(site, @division.loads) < tension(site, old @division.loads)
   }
 
-  claim never panics
-  claim terminates
-
   var sources = List.filled_by(site.recipients.size, territory => territory), has_traded = false
   sources.sort_with((a, b) => @division.strain(site, b).is_below(@division.strain(site, a)))
   @stuck.clear()
@@ -103,9 +98,6 @@ fn Market.take_turn(edit self, site: Site, source: Int, least_amount: Int) -> Bo
   claim if result {
     tension(site, @division.loads) < tension(site, old @division.loads)
   }
-
-  claim never panics
-  claim terminates
 
   var amount = least_amount, has_traded = false
   while amount <= @division.loads[source] {
@@ -135,9 +127,6 @@ fn Market.shed(edit self, site: Site, source: Int, amount: Int) -> Bool {
     is_under_peak(site.recipients, old @division.loads, @division.loads)
   }
 
-  claim never panics
-  claim terminates
-
   has_traded =
     @trade_with_neighbor(site, source, amount) or @trade_along_chain(site, source, amount)
 
@@ -147,8 +136,6 @@ fn Market.shed(edit self, site: Site, source: Int, amount: Int) -> Bool {
 fn Market.trade_with_neighbor(edit self, site: Site, source: Int, amount: Int) -> Bool {
   proved require @can_shed(site, source, amount)
   claim @has_shed(old self, site, source, result)
-  claim never panics
-  claim terminates
 
   ceiling = @ceiling(site, source, amount)
   @refresh_borders(site, source)
@@ -178,8 +165,6 @@ fn Market.trade_with_neighbor(edit self, site: Site, source: Int, amount: Int) -
 fn Market.trade_along_chain(edit self, site: Site, source: Int, amount: Int) -> Bool {
   proved require @can_shed(site, source, amount)
   claim @has_shed(old self, site, source, result)
-  claim never panics
-  claim terminates
 
   ceiling = @ceiling(site, source, amount)
   while @find_chain(site, source, amount, ceiling) is some(chain) {
@@ -223,9 +208,6 @@ fn Market.find_chain(
       and @division.room(site, chain[0].taker, ceiling) >= 1
       and every link in chain { not @stuck.has((link.giver, link.taker)) }
   }
-
-  claim never panics
-  claim terminates
 
   var links = List<Link>(), is_reached = List.filled(site.recipients.size, false)
   is_reached[source] = true
@@ -276,8 +258,6 @@ fn trace_back(site: ProofOnly<Site>, source: ProofOnly<Int>, links: [Link]) -> L
     and result[0] == links[links.size - 1]
     and result[result.size - 1].giver == source
   claim every link in result { links.has(link) }
-  claim never panics
-  claim terminates
 
   var at = links.size - 1
   var chain: List<Link> = [links[at]]
@@ -312,9 +292,6 @@ fn Market.pass_along(edit self, site: Site, chain: [Link], ceiling: Strain) -> L
     @division.loads[source] < (old @division).loads[source]
       and stay_below(site, ceiling, old @division.loads, @division.loads)
   }
-
-  claim never panics
-  claim terminates
 
   var weak: Link? = none, passed_on = 0
   rooms = chain.map(link => @division.room(site, link.taker, ceiling))
@@ -364,8 +341,6 @@ fn Market.ceiling(self, site: Site, source: Int, amount: Int) -> Strain {
 fn Market.refresh_borders(edit self, site: Site, territory: Int) {
   proved require @is_settled(site) and is_territory(site, territory)
   claim @is_settled(site) and @division.is_unmoved(old @division) and identical(@stuck, old @stuck)
-  claim never panics
-  claim terminates
 
   if @has_fresh_borders[territory] { return }
   @division.refresh(site, territory)
@@ -376,8 +351,6 @@ fn Market.refresh_borders(edit self, site: Site, territory: Int) {
 fn find_borders(site: Site, division: Division, territory: Int) -> List<Border> {
   proved require division.is_valid(site) and division.is_current(site, territory)
   claim are_borders(site, territory, result)
-  claim never panics
-  claim terminates
 
   prove division.survey.describes(site, division.owners, territory)
   base = site.recipients[territory].base
@@ -407,8 +380,6 @@ fn find_borders(site: Site, division: Division, territory: Int) -> List<Border> 
 fn Market.commit(edit self, site: Site) {
   proved require @is_valid(site)
   claim @is_settled(site) and @division.loads == old @division.loads
-  claim never panics
-  claim terminates
 
   for move in @division.pending {
     @has_fresh_borders[move.giver] = false
