@@ -24,4 +24,12 @@ test "each recipient needs a base of its own and some capacity" {
   expect Site.new([1, 1], [], [at(0, each(0, -5))]) fails :no_capacity(0)
 }
 
-expect "{Problem.shared_base(0, 2)}" == "recipients 0 and 2 have the same base"
+test "each problem says what's wrong, and where" {
+  expect "{Problem.negative_workload(3)}" == "cell 3 has a negative workload"
+  expect "{Problem.too_much_work}" == "the workloads add up to more than 9223372036854775807"
+  expect "{Problem.unknown_cell_in_pair(4)}" == "pair 4 names a cell that isn't on the map"
+  expect "{Problem.unknown_base(1)}" == "the base of recipient 1 isn't on the map"
+  expect "{Problem.shared_base(0, 2)}" == "recipients 0 and 2 have the same base"
+  expect "{Problem.no_capacity(5)}" == "the capacity of recipient 5 is less than 1"
+  expect "{Problem.too_large}" == "a map can have at most 1073741824 cells and 536870912 pairs"
+}
