@@ -11,8 +11,9 @@
 2. My base is in my own territory.
 3. Every cell that can be reached from a base has exactly one owner, and every other cell is listed as unreachable.
 4. The load that I'm told is the sum of my cells' workloads.
-5. Trading never raises the highest load relative to capacity.
+5. No trade raises the highest load relative to capacity. A chain counts as one trade.
 6. A passage that's reported really is in the way of a trade.
+7. If my input is valid, I get a plan.
 
 ## Other rules
 - When loads tie during growth, the territory with fewer cells goes first, and then the earlier recipient. When cells are equally near, the one that the territory came to first is claimed, and then the lower number.

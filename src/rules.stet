@@ -1,4 +1,5 @@
-// The terms in which the package's promises are stated. None of this is compiled.
+// The terms in which the package's promises are stated, and two lemmas about routes. None of this
+// is compiled.
 
 import ./plan { Plan, Territory }
 import ./site { Recipient }

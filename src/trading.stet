@@ -2,7 +2,8 @@
 //
 // A trade lowers the strain of one territory, its source, and raises no other's as high as the
 // source's was. So the highest strain never rises. And since the strains, sorted from highest to
-// lowest, come earlier in dictionary order after each trade, trading ends.
+// lowest, come earlier in dictionary order after each trade, trading ends. `tension` turns that
+// order into a number.
 
 part proofs/trading
 
