@@ -217,17 +217,20 @@ fn Survey.weigh_branches(edit self, site: Site, owners: [Int?], territory: Int) 
     decreases (site.workloads.size - @clock, path.size)
 
     spec before = self
-    spec whole = path
-    var visit = path.pop() else panic("the path isn't empty")
-    unvisited = @next_unvisited(site, owners, territory, edit visit)
-    proof scans(self, site, owners, territory, path, whole[whole.size - 1], visit)
+    spec rest = path[..path.size - 1]
+    spec latest = path[path.size - 1]
+    unvisited = @next_unvisited(site, owners, territory, edit path[path.size - 1])
+    proof scans(self, site, owners, territory, rest, latest, path[path.size - 1])
+    prove path == rest + [path[path.size - 1]]
     if unvisited is some(next) {
-      spec rest = path + [visit]
-      path.push(visit)
+      spec scanned = path
       path.push(@begin_visit(site, next))
-      proof descends(before, self, site, owners, territory, rest, path[path.size - 1])
-    } else if path.size > 0 {
-      spec rest = path
+      proof descends(before, self, site, owners, territory, scanned, path[path.size - 1])
+      continue
+    }
+
+    visit = path.pop() else panic("the path isn't empty")
+    if path.size > 0 {
       proof finishes_branch(self, site, owners, territory, path, visit)
       @end_visit(visit, edit path[path.size - 1])
       proof retreats(before, self, site, owners, territory, rest, visit, path[path.size - 1])
