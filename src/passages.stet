@@ -223,32 +223,25 @@ fn advance(site: Site, division: Division, gap: Gap) -> (Set<Int>, Set<Int>) {
   }
 
   while waiting.size > 0 {
-    invariant gap.has_seen_border(site, owners, front, seen)
-      and every cell in waiting { seen.has(cell) }
+    invariant gap.is_advancing(site, owners, front, seen, waiting)
     invariant every cell in seen { gap.comes_to(site, owners, cell) }
-    invariant every cell in seen {
-      waiting.has(cell) or front.has(cell) or gap.is_passed(site, owners, seen, cell)
-    }
-
     decreases waiting.size + owners.size - seen.size
 
     proof are_few(owners, gap.owner, seen)
+    spec old_front = front
+    spec old_seen = seen
+    spec old_waiting = waiting
     cell = waiting.pop() else panic("a cell is waiting")
-    prove every other in seen {
-      other == cell
-        or waiting.has(other)
-        or front.has(other)
-        or gap.is_passed(site, owners, seen, other)
-    }
-
     proof weighs_cell(division.survey, site, owners, gap.owner, cell)
     if cell == site.recipients[gap.owner].base or division.survey.parcel(site, cell).total > 0 {
       front.add(cell)
+      proof stops_at_last(site, owners, gap, old_front, front, seen, old_waiting)
       continue
     }
 
     proof comes_past_idle_cell(site, owners, gap, cell)
     look_around(site, division.owners, gap, cell, edit seen, edit waiting)
+    proof goes_past_last(site, owners, gap, front, old_seen, seen, old_waiting, waiting)
   }
 
   (front, seen)
@@ -289,10 +282,6 @@ fn look_around(
   edit waiting: List<Int>,
 ) {
   proved require 0 <= cell < owners.size and owners.size == site.workloads.size
-  claim every each in old seen {
-    if gap.is_passed(site, owners, old seen, each) { gap.is_passed(site, owners, seen, each) }
-  }
-
   claim gap.is_passed(site, owners, seen, cell)
     and gap.has_spread(site, owners, cell, old seen, seen, old waiting, waiting)
 
@@ -351,16 +340,9 @@ fn find_doorway(
 
   seen.add(start)
   var waiting: List<Int> = [start], ways_in = Set<Int>(), wanted: Int? = none
+  proof starts_region(site, owners, gap, front, old seen, seen, start, ways_in)
   while waiting.size > 0 {
-    invariant gap.has_seen_border(site, owners, front, seen)
-      and every cell in old seen { seen.has(cell) }
-    invariant every cell in waiting { seen.has(cell) and not (old seen).has(cell) }
-    invariant every cell in seen {
-      (old seen).has(cell)
-        or waiting.has(cell)
-        or (gap.is_passed(site, owners, seen, cell) and has_ways_in(site, front, ways_in, cell))
-    }
-
+    invariant gap.is_exploring(site, owners, front, old seen, seen, waiting, ways_in)
     invariant if wanted is some(cell) {
       seen.has(cell) and not (old seen).has(cell) and could_help(site, gap, cell)
     }
@@ -368,12 +350,29 @@ fn find_doorway(
     decreases waiting.size + owners.size - seen.size
 
     proof are_few(owners, gap.owner, seen)
+    spec old_seen = seen
+    spec old_waiting = waiting
+    spec old_ways_in = ways_in
     cell = waiting.pop() else panic("a cell is waiting")
     if could_help(site, gap, cell) { wanted = cell }
     add_ways_in(site, front, cell, edit ways_in)
     look_around(site, owners, gap, cell, edit seen, edit waiting)
+    proof explores_last(
+      site,
+      owners,
+      gap,
+      front,
+      old seen,
+      old_seen,
+      seen,
+      old_waiting,
+      waiting,
+      old_ways_in,
+      ways_in,
+    )
   }
 
+  proof ends_region(site, owners, gap, front, old seen, seen, ways_in)
   if ways_in.size != 1 { return none }
   helpful = try wanted
   doorway = ways_in.keys()[0]

@@ -65,21 +65,47 @@ pub fn describe(site: Site, grown: [Int?], traded: [Int?], passages: [Passage]) 
 
   (cells_before, _) = group_cells(grown, site.recipients.size)
   (cells, unreachable) = group_cells(traded, site.recipients.size)
-  proof loads_are_sums(site, grown)
-  proof loads_are_sums(site, traded)
-  territories = List.filled_by(site.recipients.size, territory => Territory {
-    cells: cells[territory],
-    load: add_up(site, cells[territory]),
-    load_before_trades: add_up(site, cells_before[territory]),
-  })
+  var territories = List<Territory>()
+  for index in 0..site.recipients.size {
+    invariant territories.size == index
+    invariant every earlier, territory in territories {
+      territory_is_true(site, grown, traded, earlier, territory)
+    }
+
+    load = add_up(site, proof_only(traded), index, cells[index])
+    load_before_trades = add_up(site, proof_only(grown), index, cells_before[index])
+    territories.push(Territory { cells: cells[index], load, load_before_trades })
+  }
 
   Plan { territories, owners: traded, unreachable, passages }
 }
 
-fn add_up(site: Site, cells: [Int]) -> Int {
-  proved require can_add_up(site, cells)
-  claim result == work_in(site, cells)
+spec fn territory_is_true(
+  site: Site,
+  grown: [Int?],
+  traded: [Int?],
+  index: Int,
+  territory: Territory,
+) -> Bool {
+  opaque
 
+  territory.cells == owned_by(traded, index)
+    and is_load(site, traded, index, territory.load)
+    and is_load(site, grown, index, territory.load_before_trades)
+}
+
+// The plan's claims and trading's each have their own way to say what a load is.
+spec fn is_load(site: Site, owners: [Int?], territory: Int, load: Int) -> Bool {
+  load == work_owned_by(owners, territory, site.workloads)
+    and load == load_of(site, owners, territory)
+}
+
+fn add_up(site: Site, owners: ProofOnly<List<Int?>>, territory: Int, cells: [Int]) -> Int {
+  proved require owners.size == site.workloads.size and cells == owned_by(owners, territory)
+  claim is_load(site, owners, territory, result)
+
+  proof ownership.load_is_owned_work(site, owners, territory)
+  proof ownership.load_is_in_range(site, owners, territory)
   var total = 0
   for at, cell in cells {
     invariant total == work_in(site, cells[..at]) and total >= 0
@@ -88,21 +114,6 @@ fn add_up(site: Site, cells: [Int]) -> Int {
   }
 
   total
-}
-
-spec fn can_add_up(site: Site, cells: [Int]) -> Bool {
-  work_in(site, cells) <= Int.max_value()
-    and every cell in cells { 0 <= cell < site.workloads.size }
-}
-
-proof fn loads_are_sums(site: Site, owners: [Int?]) {
-  require owners.size == site.workloads.size
-  claim every territory in 0..site.recipients.size {
-    can_add_up(site, owned_by(owners, territory))
-      and work_in(site, owned_by(owners, territory)) == load_of(site, owners, territory)
-  } by {
-    ownership.load_is_in_range(site, owners, territory)
-  }
 }
 
 // Returns each territory's cells, and the cells that have no owner.

@@ -68,6 +68,183 @@ spec fn has_ways_in(site: Site, front: Set<Int>, ways_in: Set<Int>, cell: Int) -
   }
 }
 
+// The steps of both searches have lemmas of their own. A project that imports this package proves
+// it again, without proofs/found/, so no proof should need a long search.
+spec fn Gap.is_advancing(
+  self,
+  site: Site,
+  owners: [Int?],
+  front: Set<Int>,
+  seen: Set<Int>,
+  waiting: [Int],
+) -> Bool {
+  opaque
+
+  claim if result {
+    (every cell in seen { owns(owners, @owner, cell) }) and every cell in waiting { seen.has(cell) }
+  }
+
+  @has_seen_border(site, owners, front, seen)
+    and (every cell in waiting { seen.has(cell) })
+    and every cell in seen {
+      waiting.has(cell) or front.has(cell) or @is_passed(site, owners, seen, cell)
+    }
+}
+
+proof fn stops_at_last(
+  site: Site,
+  owners: [Int?],
+  gap: Gap,
+  old_front: Set<Int>,
+  front: Set<Int>,
+  seen: Set<Int>,
+  waiting: [Int],
+) {
+  require waiting.size > 0 and gap.is_advancing(site, owners, old_front, seen, waiting)
+  require every cell: Int {
+    front.has(cell) == (old_front.has(cell) or cell == waiting[waiting.size - 1])
+  }
+
+  claim gap.is_advancing(site, owners, front, seen, waiting[..waiting.size - 1])
+}
+
+proof fn stay_passed(site: Site, owners: [Int?], gap: Gap, old_seen: Set<Int>, seen: Set<Int>) {
+  require every cell in old_seen { seen.has(cell) }
+  claim every cell in old_seen {
+    if gap.is_passed(site, owners, old_seen, cell) { gap.is_passed(site, owners, seen, cell) }
+  }
+}
+
+// Whether the last waiting cell has been taken off the list, and its unseen neighbors put on it.
+spec fn Gap.has_passed_last(
+  self,
+  site: Site,
+  owners: [Int?],
+  old_seen: Set<Int>,
+  seen: Set<Int>,
+  old_waiting: [Int],
+  waiting: [Int],
+) -> Bool {
+  cell = old_waiting.last() else return false
+  @is_passed(site, owners, seen, cell)
+    and @has_spread(
+      site,
+      owners,
+      cell,
+      old_seen,
+      seen,
+      old_waiting[..old_waiting.size - 1],
+      waiting,
+    )
+}
+
+proof fn goes_past_last(
+  site: Site,
+  owners: [Int?],
+  gap: Gap,
+  front: Set<Int>,
+  old_seen: Set<Int>,
+  seen: Set<Int>,
+  old_waiting: [Int],
+  waiting: [Int],
+) {
+  require gap.is_advancing(site, owners, front, old_seen, old_waiting)
+  require gap.has_passed_last(site, owners, old_seen, seen, old_waiting, waiting)
+  claim gap.is_advancing(site, owners, front, seen, waiting)
+
+  stay_passed(site, owners, gap, old_seen, seen)
+  prove every cell in old_waiting { waiting.has(cell) or gap.is_passed(site, owners, seen, cell) }
+}
+
+// The region so far is the cells that are in `seen` and weren't in `before`.
+spec fn Gap.is_exploring(
+  self,
+  site: Site,
+  owners: [Int?],
+  front: Set<Int>,
+  before: Set<Int>,
+  seen: Set<Int>,
+  waiting: [Int],
+  ways_in: Set<Int>,
+) -> Bool {
+  opaque
+
+  claim if result {
+    (every cell in seen { owns(owners, @owner, cell) })
+      and every cell in waiting { seen.has(cell) and not before.has(cell) }
+  }
+
+  @has_seen_border(site, owners, front, seen)
+    and (every cell in before { seen.has(cell) })
+    and (every cell in waiting { seen.has(cell) and not before.has(cell) })
+    and every cell in seen {
+      before.has(cell)
+        or waiting.has(cell)
+        or (@is_passed(site, owners, seen, cell) and has_ways_in(site, front, ways_in, cell))
+    }
+}
+
+proof fn starts_region(
+  site: Site,
+  owners: [Int?],
+  gap: Gap,
+  front: Set<Int>,
+  before: Set<Int>,
+  seen: Set<Int>,
+  start: Int,
+  ways_in: Set<Int>,
+) {
+  require gap.is_sealed(site, owners, front, before) and owns(owners, gap.owner, start)
+  require every cell: Int { seen.has(cell) == (before.has(cell) or cell == start) }
+  require seen.has(start) and not before.has(start)
+  claim gap.is_exploring(site, owners, front, before, seen, [start], ways_in)
+}
+
+proof fn ends_region(
+  site: Site,
+  owners: [Int?],
+  gap: Gap,
+  front: Set<Int>,
+  before: Set<Int>,
+  seen: Set<Int>,
+  ways_in: Set<Int>,
+) {
+  require gap.is_sealed(site, owners, front, before)
+    and gap.is_exploring(site, owners, front, before, seen, [], ways_in)
+  claim gap.is_sealed(site, owners, front, seen)
+  claim every cell in seen {
+    before.has(cell)
+      or (gap.is_passed(site, owners, seen, cell) and has_ways_in(site, front, ways_in, cell))
+  }
+
+  stay_passed(site, owners, gap, before, seen)
+}
+
+proof fn explores_last(
+  site: Site,
+  owners: [Int?],
+  gap: Gap,
+  front: Set<Int>,
+  before: Set<Int>,
+  old_seen: Set<Int>,
+  seen: Set<Int>,
+  old_waiting: [Int],
+  waiting: [Int],
+  old_ways_in: Set<Int>,
+  ways_in: Set<Int>,
+) {
+  require gap.is_exploring(site, owners, front, before, old_seen, old_waiting, old_ways_in)
+  require gap.has_passed_last(site, owners, old_seen, seen, old_waiting, waiting)
+  require has_ways_in(site, front, ways_in, old_waiting[old_waiting.size - 1])
+    and every way in old_ways_in { ways_in.has(way) }
+  claim gap.is_exploring(site, owners, front, before, seen, waiting, ways_in)
+
+  stay_passed(site, owners, gap, old_seen, seen)
+  prove every cell in old_waiting {
+    waiting.has(cell) or cell == old_waiting[old_waiting.size - 1]
+  }
+}
+
 proof fn are_few(owners: [Int?], territory: Int, cells: Set<Int>) {
   require every cell in cells { owns(owners, territory, cell) }
   claim cells.size <= owners.size
