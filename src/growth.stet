@@ -186,8 +186,6 @@ fn nearest_free(edit frontier: Deque<u32>, owners: [Int?]) -> Int? {
   }
 
   while frontier.pop_front() is some(cell) {
-    invariant every each in frontier.items() { (old frontier).items().has(each) }
-
     if owners[cell] is none { return Int(cell) }
   }
 

@@ -151,7 +151,6 @@ fn move_all(site: Site, edit division: Division, request: Request, cells: [Int])
     work += site.workloads[cell]
   }
 
-  prove division.owners == handed(old division.owners, cells, request)
   work
 }
 

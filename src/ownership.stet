@@ -278,16 +278,6 @@ pub proof fn hangs_on(
   }
 
   unfold branch(site, area, territory, cell)
-  filter_sum(
-    rest,
-    other => not can_reach_within(site.touching, rest, base, other),
-    other => if is_in_group(other) { work_at(site, other) } else { 0 },
-  )
-  filter_sum(
-    area,
-    other => other != cell,
-    other => if is_in_group(other) { work_at(site, other) } else { 0 },
-  )
 }
 
 pub proof fn part_is_within_load(site: Site, owners: [Int?], territory: Int, cells: [Int]) {

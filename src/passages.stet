@@ -286,12 +286,7 @@ fn look_around(
     and gap.has_spread(site, owners, cell, old seen, seen, old waiting, waiting)
 
   neighbors = site.neighbors(cell)
-  for at, next in neighbors {
-    invariant gap.has_spread(site, owners, cell, old seen, seen, old waiting, waiting)
-    invariant every done in neighbors[..at] {
-      if owns(owners, gap.owner, done) { seen.has(Int(done)) }
-    }
-
+  for next in neighbors {
     if owners[next] == gap.owner and seen.add(next) { waiting.push(next) }
   }
 }

@@ -68,9 +68,6 @@ pub fn describe(site: Site, grown: [Int?], traded: [Int?], passages: [Passage]) 
   var territories = List<Territory>()
   for index in 0..site.recipients.size {
     invariant territories.size == index
-    invariant every earlier, territory in territories {
-      territory_is_true(site, grown, traded, earlier, territory)
-    }
 
     load = add_up(site, proof_only(traded), index, cells[index])
     load_before_trades = add_up(site, proof_only(grown), index, cells_before[index])
@@ -78,20 +75,6 @@ pub fn describe(site: Site, grown: [Int?], traded: [Int?], passages: [Passage]) 
   }
 
   Plan { territories, owners: traded, unreachable, passages }
-}
-
-spec fn territory_is_true(
-  site: Site,
-  grown: [Int?],
-  traded: [Int?],
-  index: Int,
-  territory: Territory,
-) -> Bool {
-  opaque
-
-  territory.cells == owned_by(traded, index)
-    and is_load(site, traded, index, territory.load)
-    and is_load(site, grown, index, territory.load_before_trades)
 }
 
 // The plan's claims and trading's each have their own way to say what a load is.

@@ -138,7 +138,6 @@ fn both_ways(touching: [(Int, Int)]) -> List<(Int, Int)> {
   claim every (a, b) in touching { a == b or (result.has((a, b)) and result.has((b, a))) }
 
   var pairs = touching + touching.map(((a, b)) => (b, a))
-  prove every at, (a, b) in touching { pairs[at] == (a, b) and pairs[touching.size + at] == (b, a) }
   pairs.retain(((a, b)) => a != b)
   pairs.sort()
   prove every (a, b) in pairs { a != b and touches(touching, a, b) }

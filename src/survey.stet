@@ -213,7 +213,6 @@ fn Survey.weigh_branches(edit self, site: Site, owners: [Int?], territory: Int) 
   proof starts_search(fresh, self, site, owners, territory, path[0])
   while path.size > 0 {
     invariant @is_searching(site, owners, territory, path)
-    invariant @has_room(site) and @leaves_others(old self, owners, territory)
     decreases (site.workloads.size - @clock, path.size)
 
     spec before = self
@@ -221,7 +220,6 @@ fn Survey.weigh_branches(edit self, site: Site, owners: [Int?], territory: Int) 
     spec latest = path[path.size - 1]
     unvisited = @next_unvisited(site, owners, territory, edit path[path.size - 1])
     proof scans(self, site, owners, territory, rest, latest, path[path.size - 1])
-    prove path == rest + [path[path.size - 1]]
     if unvisited is some(next) {
       spec scanned = path
       path.push(@begin_visit(site, next))

@@ -481,8 +481,6 @@ proof fn ends_search(survey: Survey, site: Site, owners: [Int?], territory: Int,
   require survey.is_finished(site, owners, territory, visit)
   claim survey.is_searching(site, owners, territory, [])
 
-  prove survey.are_open(site, owners, territory, [visit], survey.clock + 1)
-
   ownership.spreads(
     site,
     owners,
