@@ -42,7 +42,7 @@ A `Passage` is a `cell` that keeps a less loaded `neighbor` from relieving its `
 
 `divide` fails with a `Problem` if a workload is negative, the total work doesn't fit in an Int, a pair or a base names a cell that isn't there, two recipients share a base, a capacity is below 1, or there are more than 2^30 cells or 2^29 pairs.
 
-Trading is a local search, so a better division may exist. On a grid, 90,000 cells take about 0.2 s among 30 recipients and 12 s among 1,000. A million cells among 100 take about 7 s. Even loads come before shape: with bases placed at random on a grid, the borders are two to three times as long as those of equal squares.
+Trading is a local search, so a better division may exist. On a grid, 90,000 cells take about 0.2 s among 30 recipients and 12 s among 1,000. A million cells among 100 take about 7 s. Even loads come before shape: with bases placed at random on a grid, the borders are about two to three times as long as those of equal squares.
 
 ## How sure it is
 **Proved,** for every input:
@@ -51,10 +51,10 @@ Trading is a local search, so a better division may exist. On a grid, 90,000 cel
 - Each cell that a base can reach has exactly one owner, and the others are listed as unreachable.
 - The lists of cells agree with `owners`, and each `load` is the sum of its cells' workloads.
 - Each `load_before_trades` is the load that growth left. Relative to capacity, the highest `load` is no higher than the highest of those.
-- No single trade raises the highest load or breaks a territory. Each one takes work from one territory, and leaves any that gains work less loaded than that one was. A chain counts as one trade, and an attempt that fails changes no cell's owner.
-- Each passage that's reported is in the way. The neighbor has exactly that `room`, and touches the cell or can get to it over cells that have no work. The `obstacle` is true. And the owner has a cell with work that fits in the room, which is either this one or one that the neighbor has no other way to through their two territories.
+- No single trade raises the highest load or breaks a territory. Each one lowers the load of the territory that it relieves, and leaves any that gains work less loaded than that one was. A chain counts as one trade, and an attempt that fails changes no cell's owner.
+- Each passage that's reported is in the way. The neighbor has exactly that `room`, unless its load would then be more than an Int holds. It touches the cell or can get to it over cells that have no work. The `obstacle` is true. And the owner has a cell with work that fits in the room, which is either this one or one that the neighbor has no other way to through their two territories.
 
-The proofs rely on Stet's own libraries, such as its heaps, sets and graphs, doing what they claim. They don't say that any trade is made or any passage is found. The claims are on `divide`, and on `shed` in src/trading.stet for single trades. src/rules.stet and src/passages.stet define their terms.
+The proofs rely on Stet's own libraries, such as its heaps, sets and graphs, doing what they claim. They don't say that any trade is made or any passage is found. The claims are on `divide`, and on `shed` in src/trading.stet for single trades. Most of their terms are defined in src/rules.stet, src/ownership.stet and src/passages.stet.
 
 **Also checked on every call:** that the territories are connected, the cells are covered and the highest load hasn't risen. That check is proved to pass. If a later change broke one of those rules and skipped the proofs, `divide` would panic and return no plan.
 
