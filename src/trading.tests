@@ -121,3 +121,11 @@ test "along a row of equal cells, chains find the lowest peak that there is" (se
   expect can_split_row(size, bases.sorted(), peak)
   expect not can_split_row(size, bases.sorted(), peak - 1)
 }
+
+// If each crew searched the whole street for room, this would take far too long.
+test "thousands of crews whose loads are already even are left as they are" {
+  sample =
+    corridor(List.filled(200_000, 1), equals_at(List.filled_by(40_000, crew => crew * 5 + 2)))
+  grown = growth.grow(sample.site())
+  expect traded(sample, grown).owners == grown
+}
