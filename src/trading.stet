@@ -15,12 +15,20 @@ import ./site { Site }
 import ./strain { Strain }
 import ./survey { weighs_cell }
 
+// Only a failed search that came to this many territories leaves dead ends. A shorter one is cheap
+// to repeat, and from another side it may find a chain after all.
+const long_search = 100
+
 // No trade across a border can move less work than `lightest`.
 data Border { neighbor: Int, lightest: Int }
 
 // One step of a chain, in which `taker` is to get about `amount` of work. `previous` is the
 // position of the link that brings work to the giver, or none if the giver is the source.
 data Link { giver: Int, taker: Int, amount: Int, previous: Int? }
+
+// A search brought `amount` of work to a territory, and found no room for it below `ceiling`, there
+// or farther on.
+data DeadEnd { amount: Int, ceiling: Strain }
 
 type Market {
   division: Division,
@@ -30,6 +38,8 @@ type Market {
   has_fresh_borders: List<Bool>,
   // The givers and takers that have let a chain down in this round. Later chains avoid them.
   stuck: Set<(Int, Int)> = Set(),
+  // By territory, for this round. Without them, every source would search the same ground again.
+  dead_ends: Map<Int, DeadEnd> = Map(),
 }
 
 fn Market.new(site: Site, owners: [Int?]) -> Market {
@@ -83,6 +93,7 @@ fn Market.run_round(edit self, site: Site, least_amount: Int) -> Bool {
   var sources = List.filled_by(site.recipients.size, territory => territory), has_traded = false
   sources.sort_with((a, b) => @division.strain(site, b).is_below(@division.strain(site, a)))
   @stuck.clear()
+  @dead_ends.clear()
   for source in sources {
     invariant @is_settled(site) and is_calmer(site, old @division.loads, @division.loads)
 
@@ -168,6 +179,11 @@ fn Market.trade_along_chain(edit self, site: Site, source: Int, amount: Int) -> 
   claim @has_shed(old self, site, source, result)
 
   ceiling = @ceiling(site, source, amount)
+
+  // Dead ends only decide whether to look. The chains that go around them are long and slow.
+  is_hopeless = not @dead_ends.is_empty()
+    and @find_chain(site, source, amount, ceiling, avoids_dead_ends: true) is none
+  if is_hopeless { return false }
   while @find_chain(site, source, amount, ceiling) is some(chain) {
     invariant @is_settled(site)
       and @division.owners == old @division.owners
@@ -197,6 +213,7 @@ fn Market.find_chain(
   source: Int,
   amount: Int,
   ceiling: Strain,
+  avoids_dead_ends: Bool = false,
 ) -> List<Link>? {
   proved require @is_settled(site)
     and is_territory(site, source)
@@ -236,6 +253,7 @@ fn Market.find_chain(
       taker = border.neighbor
       if is_reached[taker] or @stuck.has((giver, taker)) { continue }
       link = Link { giver, taker, amount: max(surplus, border.lightest), previous }
+      if avoids_dead_ends and @is_dead_end(link, ceiling) { continue }
       proof adds_link(site, source, links, is_reached, link)
       is_reached[taker] = true
       links.push(link)
@@ -245,11 +263,27 @@ fn Market.find_chain(
     }
 
     next = if previous is some(done) { done + 1 } else { 0 }
-    link = try links.get(next)
+    link = links.get(next) else {
+      if links.size >= long_search { note_dead_ends(edit @dead_ends, links, ceiling) }
+      return none
+    }
+
     giver = link.taker
     surplus = link.amount - @division.room(site, giver, ceiling)
     previous = next
   }
+}
+
+fn note_dead_ends(edit dead_ends: Map<Int, DeadEnd>, links: [Link], ceiling: Strain) {
+  for link in links {
+    dead_ends[link.taker] = DeadEnd { amount: link.amount, ceiling }
+  }
+}
+
+// Whether a search has failed beyond this link with no more work, and no less room.
+fn Market.is_dead_end(self, link: Link, ceiling: Strain) -> Bool {
+  known = @dead_ends.get(link.taker) else return false
+  known.amount <= link.amount and not known.ceiling.is_below(ceiling)
 }
 
 // Returns the last link, and those that bring it work.

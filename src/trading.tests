@@ -112,14 +112,39 @@ fn can_split_row(size: Int, bases: [Int], most: Int) -> Bool {
   start == size
 }
 
+fn expect_lowest_peak(size: Int, bases: [Int], workload: Int) {
+  sample = corridor(List.filled(size, workload), equals_at(bases))
+  peak = traded(sample, growth.grow(sample.site())).loads.max() else panic("there's a base")
+  expect can_split_row(size, bases.sorted(), peak / workload)
+  expect not can_split_row(size, bases.sorted(), peak / workload - 1)
+}
+
 test "along a row of equal cells, chains find the lowest peak that there is" (seed: u64) {
   var rng = random.new(seed)
   size = 2 + rng.below(120)
   bases = rng.sample(List.filled_by(size, cell => cell), 1 + rng.below(min(size, 20)))
-  sample = corridor(List.filled(size, 1), equals_at(bases))
-  peak = traded(sample, growth.grow(sample.site())).loads.max() else panic("there's a base")
-  expect can_split_row(size, bases.sorted(), peak)
-  expect not can_split_row(size, bases.sorted(), peak - 1)
+  expect_lowest_peak(size, bases, each(1, 7, 1_000_000))
+}
+
+// Bases that are nearly evenly spaced seldom block a chain, so searches get long.
+test "dead ends hide no chain that would lower the peak of a long row" (seed: u64) {
+  var rng = random.new(seed)
+  (crews, spacing) = (long_search + rng.below(150), 6 + rng.below(6))
+  bases = List.filled_by(crews, crew => crew * spacing + spacing / 2 + rng.below(2))
+  expect_lowest_peak(crews * spacing + rng.below(3), bases, each(1, 7))
+}
+
+// The first crew's heavy cell fits nowhere. The second's extra work has to go to the very last.
+test "a dead end for heavy work isn't one for light work" {
+  crews = 2 * long_search
+  var workloads = List.filled(crews * 3, 1)
+  var recipients = equals_at(List.filled_by(crews, crew => crew * 3 + 1))
+  recipients[0].capacity = 1000
+  workloads[2] = 5000
+  workloads[3] = 2
+  workloads[crews * 3 - 1] = 0
+  owners = List<Int?>.filled_by(crews * 3, cell => cell / 3)
+  expect traded(corridor(workloads, recipients), owners).loads[1..].all(load => load == 3)
 }
 
 // If each crew searched the whole street for room, this would take far too long.
