@@ -36,6 +36,9 @@ type Market {
   // For each territory, the borders that it may have work to send across.
   borders: List<List<Border>>,
   has_fresh_borders: List<Bool>,
+  // For each territory, the position of its link in the last search that came to it. This is never
+  // cleared, so that a search costs nothing for the territories that it doesn't come to.
+  link_to: List<Size>,
   // The givers and takers that have let a chain down in this round. Later chains avoid them.
   stuck: Set<(Int, Int)> = Set(),
   // By territory, for this round. Without them, every source would search the same ground again.
@@ -51,6 +54,7 @@ fn Market.new(site: Site, owners: [Int?]) -> Market {
     courier: Courier.new(site),
     borders: List.filled(site.recipients.size, List<Border>()),
     has_fresh_borders: List.filled(site.recipients.size, false),
+    link_to: List<Size>.filled(site.recipients.size, 0),
   }
 }
 
@@ -227,11 +231,9 @@ fn Market.find_chain(
       and every link in chain { not @stuck.has((link.giver, link.taker)) }
   }
 
-  var links = List<Link>(), is_reached = List.filled(site.recipients.size, false)
-  is_reached[source] = true
-  var giver = source, surplus = amount, previous: Int? = none
+  var links = List<Link>(), giver = source, surplus = amount, previous: Int? = none
   loop {
-    invariant has_reached(site, source, links, is_reached)
+    invariant has_reached(site, source, links, @link_to)
       and gets_work(links, source, previous, giver)
       and surplus >= 1
     invariant every link in links {
@@ -243,7 +245,7 @@ fn Market.find_chain(
 
     @refresh_borders(site, giver)
     for border in @borders[giver] {
-      invariant has_reached(site, source, links, is_reached)
+      invariant has_reached(site, source, links, @link_to)
         and gets_work(links, source, previous, giver)
       invariant every link in links {
         not @stuck.has((link.giver, link.taker))
@@ -251,11 +253,12 @@ fn Market.find_chain(
       }
 
       taker = border.neighbor
-      if is_reached[taker] or @stuck.has((giver, taker)) { continue }
+      is_reached = taker == source or links.get(@link_to[taker])?.taker == taker
+      if is_reached or @stuck.has((giver, taker)) { continue }
       link = Link { giver, taker, amount: max(surplus, border.lightest), previous }
       if avoids_dead_ends and @is_dead_end(link, ceiling) { continue }
-      proof adds_link(site, source, links, is_reached, link)
-      is_reached[taker] = true
+      proof adds_link(site, source, links, @link_to, link)
+      @link_to[taker] = links.size
       links.push(link)
       if link.amount <= @division.room(site, taker, ceiling) {
         return trace_back(proof_only(site), proof_only(source), links)
@@ -376,6 +379,7 @@ fn Market.ceiling(self, site: Site, source: Int, amount: Int) -> Strain {
 fn Market.refresh_borders(edit self, site: Site, territory: Int) {
   proved require @is_settled(site) and is_territory(site, territory)
   claim @is_settled(site) and @division.is_unmoved(old @division) and identical(@stuck, old @stuck)
+  claim @link_to == old @link_to
 
   if @has_fresh_borders[territory] { return }
   @division.refresh(site, territory)

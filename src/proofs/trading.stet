@@ -8,6 +8,7 @@ spec fn Market.is_valid(self, site: Site) -> Bool {
     and @courier.fits(site)
     and @borders.size == site.recipients.size
     and @has_fresh_borders.size == site.recipients.size
+    and @link_to.size == site.recipients.size
     and every territory, borders in @borders { are_borders(site, territory, borders) }
 }
 
@@ -59,20 +60,22 @@ spec fn are_links(site: Site, source: Int, links: [Link]) -> Bool {
   }
 }
 
-spec fn has_reached(site: Site, source: Int, links: [Link], is_reached: [Bool]) -> Bool {
+spec fn has_reached(site: Site, source: Int, links: [Link], link_to: [Size]) -> Bool {
   are_links(site, source, links)
     and is_territory(site, source)
-    and is_reached.size == site.recipients.size
-    and is_reached[source]
-    and (every link in links { is_reached[link.taker] })
-    and links.size + is_reached.count(each => not each) <= site.recipients.size
+    and link_to.size == site.recipients.size
+    and links.size <= site.recipients.size
+    and every at, link in links { link_to[link.taker] == at }
 }
 
-proof fn adds_link(site: Site, source: Int, links: [Link], is_reached: [Bool], link: Link) {
-  require has_reached(site, source, links, is_reached)
+proof fn adds_link(site: Site, source: Int, links: [Link], link_to: [Size], link: Link) {
+  require has_reached(site, source, links, link_to)
     and gets_work(links, source, link.previous, link.giver)
-  require is_territory(site, link.taker) and not is_reached[link.taker] and link.amount >= 1
-  claim has_reached(site, source, links + [link], is_reached.with_item_at(link.taker, true))
+  require is_territory(site, link.taker) and link.taker != source and link.amount >= 1
+  require every earlier in links { earlier.taker != link.taker }
+  claim has_reached(site, source, links + [link], link_to.with_item_at(link.taker, links.size))
+
+  pigeonhole_in_range(links + [link], each => each.taker, 0, site.recipients.size)
 }
 
 // Each link's giver is the next one's taker, and no territory comes twice.
