@@ -79,6 +79,12 @@ test "no border cell is left that could usefully move, with all that hangs on it
   }
 }
 
+test "a crew with a cell that's too heavy to move doesn't keep the others from evening out" {
+  result = corridor([0, 1, 50, 2, 1, 1, 1, 1, 1, 1, 1, 0], equals_at([1, 4, 7, 10])).plan()
+  expect result.territories.map(territory => territory.load_before_trades) == [51, 4, 3, 2]
+  expect result.territories.map(territory => territory.load) == [51, 3, 3, 3]
+}
+
 test "workloads and capacities can be as large as an Int" {
   most = Int.max_value()
   recipients = [Recipient { base: 0, capacity: 1 }, Recipient { base: 3, capacity: most }]
