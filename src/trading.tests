@@ -112,18 +112,42 @@ fn can_split_row(size: Int, bases: [Int], most: Int) -> Bool {
   start == size
 }
 
-fn expect_lowest_peak(size: Int, bases: [Int], workload: Int) {
+// `loads` are those of a row's crews, in cells.
+fn expect_lowest_peak(size: Int, bases: [Int], loads: [Int]) {
+  peak = loads.max() else panic("there's a base")
+  expect can_split_row(size, bases.sorted(), peak)
+  expect not can_split_row(size, bases.sorted(), peak - 1)
+}
+
+fn row_loads(size: Int, bases: [Int], workload: Int) -> List<Int> {
   sample = corridor(List.filled(size, workload), equals_at(bases))
-  peak = traded(sample, growth.grow(sample.site())).loads.max() else panic("there's a base")
-  expect can_split_row(size, bases.sorted(), peak / workload)
-  expect not can_split_row(size, bases.sorted(), peak / workload - 1)
+  traded(sample, growth.grow(sample.site())).loads.map(load => load / workload)
 }
 
 test "along a row of equal cells, chains find the lowest peak that there is" (seed: u64) {
   var rng = random.new(seed)
   size = 2 + rng.below(120)
   bases = rng.sample(List.filled_by(size, cell => cell), 1 + rng.below(min(size, 20)))
-  expect_lowest_peak(size, bases, each(1, 7, 1_000_000))
+  expect_lowest_peak(size, bases, row_loads(size, bases, each(1, 7, 1_000_000)))
+}
+
+// Each side street has a heavy cell, and then its crew's base. Anyone who took the heavy cell would
+// be as loaded as that crew is, so all of its chains have to fail.
+test "crews that can't be helped don't keep a row from its lowest peak" (seed: u64) {
+  var rng = random.new(seed)
+  size = 2 + rng.below(120)
+  bases = rng.sample(List.filled_by(size, cell => cell), 1 + rng.below(min(size, 20)))
+  var sample = corridor(List.filled(size, 1), equals_at(bases))
+  var owners = growth.grow(sample.site())
+  for _ in 0..=rng.below(8) {
+    (heavy, crew) = (sample.workloads.size, sample.recipients.size)
+    sample.workloads.extend([size + rng.below(1000), 1])
+    sample.touching.extend([(rng.below(size), heavy), (heavy, heavy + 1)])
+    sample.recipients.push(Recipient { base: heavy + 1, capacity: 1 })
+    owners.grow_by(2, crew)
+  }
+
+  expect_lowest_peak(size, bases, traded(sample, owners).loads[..bases.size])
 }
 
 // Bases that are nearly evenly spaced seldom block a chain, so searches get long.
@@ -131,7 +155,8 @@ test "dead ends hide no chain that would lower the peak of a long row" (seed: u6
   var rng = random.new(seed)
   (crews, spacing) = (long_search + rng.below(150), 6 + rng.below(6))
   bases = List.filled_by(crews, crew => crew * spacing + spacing / 2 + rng.below(2))
-  expect_lowest_peak(crews * spacing + rng.below(3), bases, each(1, 7))
+  size = crews * spacing + rng.below(3)
+  expect_lowest_peak(size, bases, row_loads(size, bases, each(1, 7)))
 }
 
 // The first crew's heavy cell fits nowhere. The second's extra work has to go to the very last.
