@@ -39,8 +39,9 @@ type Market {
   // For each territory, the position of its link in the last search that came to it. This is never
   // cleared, so that a search costs nothing for the territories that it doesn't come to.
   link_to: List<Size>,
-  // The givers and takers that have let a chain down in this round. Later chains avoid them.
-  stuck: Set<(Int, Int)> = Set(),
+  // For each giver and taker that have let a chain down in this round, the amount that they fell
+  // short of. Later chains only ask them for less.
+  too_much: Map<(Int, Int), Int> = Map(),
   // By territory, for this round. Without them, every source would search the same ground again.
   dead_ends: Map<Int, DeadEnd> = Map(),
 }
@@ -96,7 +97,7 @@ fn Market.run_round(edit self, site: Site, least_amount: Int) -> Bool {
 
   var sources = List.filled_by(site.recipients.size, territory => territory), has_traded = false
   sources.sort_with((a, b) => @division.strain(site, b).is_below(@division.strain(site, a)))
-  @stuck.clear()
+  @too_much.clear()
   @dead_ends.clear()
   for source in sources {
     invariant @is_settled(site) and is_calmer(site, old @division.loads, @division.loads)
@@ -184,15 +185,19 @@ fn Market.trade_along_chain(edit self, site: Site, source: Int, amount: Int) -> 
 
   ceiling = @ceiling(site, source, amount)
 
+  // The givers and takers that have let this attempt down. It doesn't ask them again, even for
+  // less.
+  var stuck = Set<(Int, Int)>()
+
   // Dead ends only decide whether to look. The chains that go around them are long and slow.
   is_hopeless = not @dead_ends.is_empty()
-    and @find_chain(site, source, amount, ceiling, avoids_dead_ends: true) is none
+    and @find_chain(site, source, amount, ceiling, stuck, avoids_dead_ends: true) is none
   if is_hopeless { return false }
-  while @find_chain(site, source, amount, ceiling) is some(chain) {
+  while @find_chain(site, source, amount, ceiling, stuck) is some(chain) {
     invariant @is_settled(site)
       and @division.owners == old @division.owners
       and @division.loads == old @division.loads
-    decreases open_pairs(site, @stuck)
+    decreases open_pairs(site, stuck)
 
     weak = @pass_along(site, chain, ceiling) else {
       proof is_fair_below_ceiling(site, source, ceiling, old @division.loads, @division.loads)
@@ -201,9 +206,10 @@ fn Market.trade_along_chain(edit self, site: Site, source: Int, amount: Int) -> 
     }
 
     @division.roll_back(site, 0)
-    spec before = @stuck
-    @stuck.add((weak.giver, weak.taker))
-    proof closes_pair(site, before, @stuck, weak)
+    @too_much[(weak.giver, weak.taker)] = weak.amount
+    spec before = stuck
+    stuck.add((weak.giver, weak.taker))
+    proof closes_pair(site, before, stuck, weak)
   }
 
   false
@@ -217,18 +223,19 @@ fn Market.find_chain(
   source: Int,
   amount: Int,
   ceiling: Strain,
+  stuck: Set<(Int, Int)>,
   avoids_dead_ends: Bool = false,
 ) -> List<Link>? {
   proved require @is_settled(site)
     and is_territory(site, source)
     and amount >= 1
     and ceiling.load >= 1
-  claim @is_settled(site) and @division.is_unmoved(old @division) and identical(@stuck, old @stuck)
+  claim @is_settled(site) and @division.is_unmoved(old @division)
   claim if result is some(chain) {
     is_chain(site, chain)
       and chain[chain.size - 1].giver == source
       and @division.room(site, chain[0].taker, ceiling) >= 1
-      and every link in chain { not @stuck.has((link.giver, link.taker)) }
+      and every link in chain { not stuck.has((link.giver, link.taker)) }
   }
 
   var links = List<Link>(), giver = source, surplus = amount, previous: Int? = none
@@ -237,7 +244,7 @@ fn Market.find_chain(
       and gets_work(links, source, previous, giver)
       and surplus >= 1
     invariant every link in links {
-      not @stuck.has((link.giver, link.taker))
+      not stuck.has((link.giver, link.taker))
         and link.amount > @division.room(site, link.taker, ceiling)
     }
 
@@ -248,14 +255,15 @@ fn Market.find_chain(
       invariant has_reached(site, source, links, @link_to)
         and gets_work(links, source, previous, giver)
       invariant every link in links {
-        not @stuck.has((link.giver, link.taker))
+        not stuck.has((link.giver, link.taker))
           and link.amount > @division.room(site, link.taker, ceiling)
       }
 
       taker = border.neighbor
       is_reached = taker == source or links.get(@link_to[taker])?.taker == taker
-      if is_reached or @stuck.has((giver, taker)) { continue }
+      if is_reached or stuck.has((giver, taker)) { continue }
       link = Link { giver, taker, amount: max(surplus, border.lightest), previous }
+      if @too_much.get((giver, taker)) is some(failed) and link.amount >= failed { continue }
       if avoids_dead_ends and @is_dead_end(link, ceiling) { continue }
       proof adds_link(site, source, links, @link_to, link)
       @link_to[taker] = links.size
@@ -321,9 +329,7 @@ fn Market.pass_along(edit self, site: Site, chain: [Link], ceiling: Strain) -> L
   proved require @is_valid(site) and is_chain(site, chain) and ceiling.load >= 1
   proved require @division.room(site, chain[0].taker, ceiling) >= 1
   spec source = chain[chain.size - 1].giver
-  claim @is_valid(site)
-    and @division.history[0] == (old @division).history[0]
-    and identical(@stuck, old @stuck)
+  claim @is_valid(site) and @division.history[0] == (old @division).history[0]
   claim if result is some(weak) {
     chain.has(weak)
   } else {
@@ -378,7 +384,7 @@ fn Market.ceiling(self, site: Site, source: Int, amount: Int) -> Strain {
 
 fn Market.refresh_borders(edit self, site: Site, territory: Int) {
   proved require @is_settled(site) and is_territory(site, territory)
-  claim @is_settled(site) and @division.is_unmoved(old @division) and identical(@stuck, old @stuck)
+  claim @is_settled(site) and @division.is_unmoved(old @division)
   claim @link_to == old @link_to
 
   if @has_fresh_borders[territory] { return }
