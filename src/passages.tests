@@ -113,3 +113,19 @@ test "a neighbor's room stops where its load would be the largest Int" {
   expect found(corridor([1, 1, 5], recipients), [0, 0, 1])
     == first_blocks_second(1, :base, most - 5)
 }
+
+// If the hub's territory were searched once for each neighbor, this would take far too long.
+test "a hub blocks each of thousands of neighbors" {
+  (size, crews) = (100_000, 10_000)
+  workloads = List.filled_by(size, cell => min(cell, 1))
+  touching = List.filled_by(size - 1, cell => (0, cell + 1))
+  star = Sample {
+    workloads,
+    touching,
+    recipients: equals_at(List.filled_by(crews, crew => size - 1 - crew)),
+  }
+
+  passages = found(star, growth.grow(star.site()))
+  expect passages.size == crews - 1
+  expect passages.all(passage => passage.cell == 0 and passage.obstacle == :holds_a_branch)
+}
