@@ -13,6 +13,8 @@ table Kind      | side: Int {
   even_street   | 100
   uneven_street | 100
   even_field    | 100
+  star          | 100
+  main_street   | 100
 }
 
 data Town { workloads: List<Int>, touching: List<(Int, Int)>, bases: List<Int> }
@@ -46,6 +48,25 @@ fn town(kind: Kind, side: Int) -> Town {
       touching: field(side),
       bases: cells.filter(cell => cell % 5 == 2 and cell / side % 5 == 2),
     }
+    // One crew gets the hub, which is in the way of all the rest.
+    :star => Town {
+      workloads: cells.map(cell => min(cell, 1)),
+      touching: cells[1..].map(cell => (0, cell)),
+      bases: cells[size - size / 100..],
+    }
+    :main_street => main_street(size, side_streets: size / 100)
+  }
+}
+
+// Each side street is one heavy base, so the first crew gets all of the main street. Its far end is
+// heavier still, so each of the other crews is blocked at a junction of its own.
+fn main_street(size: Int, side_streets: Int) -> Town {
+  length = size - side_streets
+  bases = List.filled_by(side_streets, crew => length + crew)
+  Town {
+    workloads: List.filled(length - 1, 1) + [10 * size] + List.filled(side_streets, size),
+    touching: street(length) + bases.map(base => (base, (base - length) * length / side_streets)),
+    bases: [0] + bases,
   }
 }
 
