@@ -142,18 +142,31 @@ fn find_around(site: Site, division: Division, owner: Int) -> List<Passage> {
     and is_sound(site, division.owners)
   claim every passage in result { is_in_the_way(site, division.owners, passage) }
 
-  base = site.recipients[owner].base
-  proof weighs_cell(division.survey, site, division.owners, owner, base)
-  lightest = division.survey.behind[base].lightest else return []
+  prove division.survey.describes(site, division.owners, owner)
+  lightest = lightest_cell(site, division, owner) else return []
+  proof weighs_cell(division.survey, site, division.owners, owner, lightest)
   var passages = List<Passage>()
   for neighbor in neighbors_of(site, division, owner) {
     room = division.room(site, neighbor, division.strain(site, owner))
-    if lightest <= room {
-      passages.append(find_at(site, division, Gap { owner, neighbor, room }))
+    gap = Gap { owner, neighbor, room }
+    if could_help(site, gap, lightest) {
+      passages.append(find_at(site, division, gap, proof_only(lightest)))
     }
   }
 
   passages
+}
+
+// The owner's cell with the least work, leaving out its base and the cells that have none.
+fn lightest_cell(site: Site, division: Division, owner: Int) -> Int? {
+  proved require division.survey.describes(site, division.owners, owner)
+  claim if result is some(cell) {
+    owns(division.owners, owner, cell) and work_at(site, cell) >= 1
+  }
+
+  base = site.recipients[owner].base
+  working = division.survey.cells[owner].filter(cell => cell != base and site.workloads[cell] > 0)
+  working.min_by(cell => site.workloads[cell])
 }
 
 // The territories that touch this one, in rising order.
@@ -171,12 +184,22 @@ fn neighbors_of(site: Site, division: Division, owner: Int) -> List<Int> {
   across.keys().sorted()
 }
 
-fn find_at(site: Site, division: Division, gap: Gap) -> List<Passage> {
+fn find_at(site: Site, division: Division, gap: Gap, wanted: ProofOnly<Int>) -> List<Passage> {
   proved require gap.is_surveyed(site, division) and gap.is_real(site, division.owners)
+  proved require owns(division.owners, gap.owner, wanted) and could_help(site, gap, wanted)
   claim every passage in result { is_in_the_way(site, division.owners, passage) }
 
   (front, seen) = advance(site, division, gap)
-  doorways = find_doorways(site, division, gap, front, seen)
+
+  // A front of one cell is the only way to all of the owner's work, so it needs no search. That's
+  // how a hub or a main street blocks each of its neighbors, and it may have thousands.
+  proof lone_front_is_doorway(site, division.owners, gap, front, seen, wanted)
+  doorways = if front.size == 1 {
+    copy front
+  } else {
+    find_doorways(site, division, gap, front, seen)
+  }
+
   var passages = List<Passage>()
   for cell in front.keys().sorted() {
     obstacle = obstacle_at(site, division, gap, cell) else continue
@@ -214,6 +237,7 @@ fn advance(site: Site, division: Division, gap: Gap) -> (Set<Int>, Set<Int>) {
   proved require gap.is_surveyed(site, division)
   claim gap.is_sealed(site, division.owners, result.0, result.1)
   claim every cell in result.0 { gap.comes_to(site, division.owners, cell) }
+  claim every cell in result.1 { result.0.has(cell) or work_at(site, cell) == 0 }
 
   spec owners = division.owners
   var waiting = border_cells(site, division, gap)

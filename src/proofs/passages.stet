@@ -87,7 +87,9 @@ spec fn Gap.is_advancing(
   @has_seen_border(site, owners, front, seen)
     and (every cell in waiting { seen.has(cell) })
     and every cell in seen {
-      waiting.has(cell) or front.has(cell) or @is_passed(site, owners, seen, cell)
+      waiting.has(cell)
+        or front.has(cell)
+        or (@is_passed(site, owners, seen, cell) and work_at(site, cell) == 0)
     }
 }
 
@@ -150,10 +152,13 @@ proof fn goes_past_last(
 ) {
   require gap.is_advancing(site, owners, front, old_seen, old_waiting)
   require gap.has_passed_last(site, owners, old_seen, seen, old_waiting, waiting)
+  require work_at(site, old_waiting[old_waiting.size - 1]) == 0
   claim gap.is_advancing(site, owners, front, seen, waiting)
 
   stay_passed(site, owners, gap, old_seen, seen)
-  prove every cell in old_waiting { waiting.has(cell) or gap.is_passed(site, owners, seen, cell) }
+  prove every cell in old_waiting {
+    waiting.has(cell) or (gap.is_passed(site, owners, seen, cell) and work_at(site, cell) == 0)
+  }
 }
 
 // The region so far is the cells that are in `seen` and weren't in `before`.
@@ -343,6 +348,90 @@ proof fn is_only_way(
       cell => not is_in_region(before, seen, cell),
     )
   }
+}
+
+proof fn lone_front_is_doorway(
+  site: Site,
+  owners: [Int?],
+  gap: Gap,
+  front: Set<Int>,
+  seen: Set<Int>,
+  wanted: Int,
+) {
+  require owners.size == site.workloads.size
+    and is_territory(site, gap.owner)
+    and gap.owner != gap.neighbor
+  require gap.is_sealed(site, owners, front, seen)
+    and every cell in seen { front.has(cell) or work_at(site, cell) == 0 }
+  require owns(owners, gap.owner, wanted) and could_help(site, gap, wanted)
+  claim if front.size == 1 {
+    every cell in front { gap.loses_work_to(site, owners, cell) }
+  }
+
+  if front.size == 1 {
+    spec doorway = front.keys()[0]
+    prove every cell in front { cell == doorway }
+    if wanted != doorway {
+      is_behind_lone_front(site, owners, gap, front, seen, doorway, wanted)
+    }
+
+    prove gap.loses_work_to(site, owners, doorway)
+  }
+}
+
+proof fn is_behind_lone_front(
+  site: Site,
+  owners: [Int?],
+  gap: Gap,
+  front: Set<Int>,
+  seen: Set<Int>,
+  doorway: Int,
+  wanted: Int,
+) {
+  require owners.size == site.workloads.size
+    and is_territory(site, gap.owner)
+    and gap.owner != gap.neighbor
+  require gap.is_sealed(site, owners, front, seen) and every cell in front { cell == doorway }
+  require owns(owners, gap.owner, wanted) and not seen.has(wanted) and could_help(site, gap, wanted)
+  claim gap.loses_work_to(site, owners, doorway)
+
+  spec ground = gap.ground_around(owners, doorway)
+  prove every a in ground {
+    a != doorway and (owns(owners, gap.neighbor, a) or owns(owners, gap.owner, a))
+  }
+
+  prove every a in ground {
+    every b in ground {
+      if not is_open(owners, gap, seen, b) and touches(site.touching, a, b) {
+        not is_open(owners, gap, seen, a)
+      }
+    }
+  } by {
+    if a != b {
+      prove site.joins(a, b) and site.joins(b, a)
+      prove not borders(site, owners, gap.neighbor, b)
+      prove owns(owners, gap.owner, a) and not front.has(a)
+    }
+  }
+
+  prove every start in 0..owners.size {
+    if owns(owners, gap.neighbor, start) {
+      not can_reach_within(site.touching, ground, start, wanted)
+    }
+  } by {
+    rules.stays_among(
+      site.touching,
+      ground,
+      start,
+      wanted,
+      cell => is_open(owners, gap, seen, cell),
+    )
+  }
+}
+
+// Whether a cell is on the neighbor's side of the front.
+spec fn is_open(owners: [Int?], gap: Gap, seen: Set<Int>, cell: Int) -> Bool {
+  not owns(owners, gap.owner, cell) or any each in seen { each == cell }
 }
 
 spec fn is_in_region(before: Set<Int>, seen: Set<Int>, cell: Int) -> Bool {
