@@ -121,6 +121,11 @@ pub fn Division.room(self, site: Site, territory: Int, ceiling: Strain) -> Int {
 pub fn Division.territories_across(self, site: Site, cell: Int) -> List<Int> {
   proved require fits(site, @owners) and 0 <= cell < @owners.size
   claim every territory in result { is_territory(site, territory) and @owners[cell] != territory }
+  claim every territory in 0..site.recipients.size {
+    result.has(territory)
+      == (@owners[cell] != territory and ownership.borders(site, @owners, territory, cell))
+  }
+
   claim never panics
   claim terminates
 

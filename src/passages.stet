@@ -146,11 +146,13 @@ fn find_around(site: Site, division: Division, owner: Int) -> List<Passage> {
   lightest = lightest_cell(site, division, owner) else return []
   proof weighs_cell(division.survey, site, division.owners, owner, lightest)
   var passages = List<Passage>()
-  for neighbor in neighbors_of(site, division, owner) {
+  border_with = border_cells(site, division, owner)
+  for neighbor in border_with.keys().sorted() {
+    border = border_with.get(neighbor) else panic("that's one of its keys")
     room = division.room(site, neighbor, division.strain(site, owner))
     gap = Gap { owner, neighbor, room }
     if could_help(site, gap, lightest) {
-      passages.append(find_at(site, division, gap, proof_only(lightest)))
+      passages.append(find_at(site, division, gap, border, proof_only(lightest)))
     }
   }
 
@@ -169,27 +171,47 @@ fn lightest_cell(site: Site, division: Division, owner: Int) -> Int? {
   working.min_by(cell => site.workloads[cell])
 }
 
-// The territories that touch this one, in rising order.
-fn neighbors_of(site: Site, division: Division, owner: Int) -> List<Int> {
+// For each territory that touches this one, the owner's cells that touch it.
+fn border_cells(site: Site, division: Division, owner: Int) -> Map<Int, List<Int>> {
   proved require division.is_valid(site) and division.survey.describes(site, division.owners, owner)
-  claim every neighbor in result { is_territory(site, neighbor) and neighbor != owner }
+  claim every neighbor, cells in result { is_border(site, division.owners, owner, neighbor, cells) }
 
-  var across = Set<Int>()
-  for cell in division.survey.rims[owner] {
-    invariant every neighbor in across { is_territory(site, neighbor) and neighbor != owner }
+  spec owners = division.owners
+  rim = division.survey.rims[owner]
+  var border_with = Map<Int, List<Int>>()
+  for at, cell in rim {
+    invariant is_grouped(site, owners, owner, rim[..at], border_with)
 
-    across.extend(division.territories_across(site, cell))
+    add_to_groups(edit border_with, division.territories_across(site, cell), cell)
   }
 
-  across.keys().sorted()
+  border_with
 }
 
-fn find_at(site: Site, division: Division, gap: Gap, wanted: ProofOnly<Int>) -> List<Passage> {
+fn add_to_groups(edit groups: Map<Int, List<Int>>, keys: [Int], cell: Int) {
+  claim every key: Int { groups.has(key) == ((old groups).has(key) or keys.has(key)) }
+  claim every key, cells in groups {
+    every each: Int {
+      cells.has(each) == (is_in_group(old groups, key, each) or (each == cell and keys.has(key)))
+    }
+  }
+
+  for key in keys { groups.get_or_insert(key, []).push(cell) }
+}
+
+fn find_at(
+  site: Site,
+  division: Division,
+  gap: Gap,
+  border: [Int],
+  wanted: ProofOnly<Int>,
+) -> List<Passage> {
+  proved require is_border(site, division.owners, gap.owner, gap.neighbor, border)
   proved require gap.is_surveyed(site, division) and gap.is_real(site, division.owners)
   proved require owns(division.owners, gap.owner, wanted) and could_help(site, gap, wanted)
   claim every passage in result { is_in_the_way(site, division.owners, passage) }
 
-  (front, seen) = advance(site, division, gap)
+  (front, seen) = advance(site, division, gap, border)
 
   // A front of one cell is the only way to all of the owner's work, so it needs no search. That's
   // how a hub or a main street blocks each of its neighbors, and it may have thousands.
@@ -233,14 +255,15 @@ fn could_help(site: Site, gap: Gap, cell: Int) -> Bool {
 
 // Goes from the border through the idle cells that the owner could spare, since those are in
 // nobody's way. Returns the front, which is the cells where that stops, and all the cells seen.
-fn advance(site: Site, division: Division, gap: Gap) -> (Set<Int>, Set<Int>) {
+fn advance(site: Site, division: Division, gap: Gap, border: [Int]) -> (Set<Int>, Set<Int>) {
   proved require gap.is_surveyed(site, division)
+  proved require is_border(site, division.owners, gap.owner, gap.neighbor, border)
   claim gap.is_sealed(site, division.owners, result.0, result.1)
   claim every cell in result.0 { gap.comes_to(site, division.owners, cell) }
   claim every cell in result.1 { result.0.has(cell) or work_at(site, cell) == 0 }
 
   spec owners = division.owners
-  var waiting = border_cells(site, division, gap)
+  var waiting = copy border
   var front = Set<Int>(), seen = Set.of(waiting)
   prove every cell in waiting { gap.comes_to(site, owners, cell) } by {
     comes_to_border(site, owners, gap, cell)
@@ -269,31 +292,6 @@ fn advance(site: Site, division: Division, gap: Gap) -> (Set<Int>, Set<Int>) {
   }
 
   (front, seen)
-}
-
-// The owner's cells that touch the neighbor.
-fn border_cells(site: Site, division: Division, gap: Gap) -> List<Int> {
-  proved require gap.is_surveyed(site, division)
-  claim every cell in result {
-    owns(division.owners, gap.owner, cell) and borders(site, division.owners, gap.neighbor, cell)
-  }
-
-  claim every cell in 0..division.owners.size {
-    if owns(division.owners, gap.owner, cell)
-        and borders(site, division.owners, gap.neighbor, cell) {
-      result.has(cell)
-    }
-  }
-
-  prove division.survey.describes(site, division.owners, gap.owner)
-  division.survey.rims[gap.owner].filter(cell => touches_neighbor(site, division.owners, gap, cell))
-}
-
-fn touches_neighbor(site: Site, owners: [Int?], gap: Gap, cell: Int) -> Bool {
-  require 0 <= cell < site.workloads.size and owners.size == site.workloads.size
-  claim result == borders(site, owners, gap.neighbor, cell)
-
-  site.neighbors(cell).any(next => owners[next] == gap.neighbor)
 }
 
 // Adds the owner's unseen cells that touch this one to `seen` and to `waiting`.

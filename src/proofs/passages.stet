@@ -9,6 +9,44 @@ spec fn Gap.is_surveyed(self, site: Site, division: Division) -> Bool {
     and division.is_current(site, @owner)
 }
 
+// These are the owner's cells that touch the neighbor.
+spec fn is_border(site: Site, owners: [Int?], owner: Int, neighbor: Int, cells: [Int]) -> Bool {
+  is_territory(site, neighbor)
+    and neighbor != owner
+    and (every cell in cells {
+      owns(owners, owner, cell) and borders(site, owners, neighbor, cell)
+    })
+    and every cell in 0..owners.size {
+      if owns(owners, owner, cell) and borders(site, owners, neighbor, cell) { cells.has(cell) }
+    }
+}
+
+spec fn is_in_group(groups: Map<Int, List<Int>>, key: Int, cell: Int) -> Bool {
+  groups.get(key) is some(cells) and cells.has(cell)
+}
+
+// Each of these cells is listed under just the other territories that it touches.
+spec fn is_grouped(
+  site: Site,
+  owners: [Int?],
+  owner: Int,
+  cells: [Int],
+  groups: Map<Int, List<Int>>,
+) -> Bool {
+  (every neighbor, group in groups {
+    is_territory(site, neighbor) and neighbor != owner and every cell in group {
+      owns(owners, owner, cell) and borders(site, owners, neighbor, cell)
+    }
+  })
+    and every cell in cells {
+      every neighbor in 0..site.recipients.size {
+        if neighbor != owner and borders(site, owners, neighbor, cell) {
+          is_in_group(groups, neighbor, cell)
+        }
+      }
+    }
+}
+
 // The seen cells are the owner's, and include the front and all that touch the neighbor.
 spec fn Gap.has_seen_border(
   self,
