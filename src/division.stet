@@ -131,6 +131,8 @@ pub fn Division.territories_across(self, site: Site, cell: Int) -> List<Int> {
 
   var across = site.neighbors(cell).filter_map(next => @owners[next])
   across.retain(territory => @owners[cell] != territory)
+
+  // Without these two steps the proof needs a saved search, which an importer wouldn't have.
   prove every territory in across { is_territory(site, territory) and @owners[cell] != territory }
   across.sort()
   prove every territory in across { is_territory(site, territory) and @owners[cell] != territory }

@@ -142,7 +142,6 @@ fn find_around(site: Site, division: Division, owner: Int) -> List<Passage> {
     and is_sound(site, division.owners)
   claim every passage in result { is_in_the_way(site, division.owners, passage) }
 
-  prove division.survey.describes(site, division.owners, owner)
   lightest = lightest_cell(site, division, owner) else return []
   proof weighs_cell(division.survey, site, division.owners, owner, lightest)
   var passages = List<Passage>()

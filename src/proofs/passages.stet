@@ -408,12 +408,9 @@ proof fn lone_front_is_doorway(
 
   if front.size == 1 {
     spec doorway = front.keys()[0]
-    prove every cell in front { cell == doorway }
     if wanted != doorway {
       is_behind_lone_front(site, owners, gap, front, seen, doorway, wanted)
     }
-
-    prove gap.loses_work_to(site, owners, doorway)
   }
 }
 
@@ -434,9 +431,6 @@ proof fn is_behind_lone_front(
   claim gap.loses_work_to(site, owners, doorway)
 
   spec ground = gap.ground_around(owners, doorway)
-  prove every a in ground {
-    a != doorway and (owns(owners, gap.neighbor, a) or owns(owners, gap.owner, a))
-  }
 
   prove every a in ground {
     every b in ground {
@@ -447,7 +441,6 @@ proof fn is_behind_lone_front(
   } by {
     if a != b {
       prove site.joins(a, b) and site.joins(b, a)
-      prove not borders(site, owners, gap.neighbor, b)
       prove owns(owners, gap.owner, a) and not front.has(a)
     }
   }
