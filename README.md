@@ -38,11 +38,11 @@ A cell's number is its position in `workloads`, and a pair joins its cells both 
 | `unreachable` | The cells that no base can reach |
 | `passages` | The narrow places that block further balancing |
 
-A `Passage` is a `cell` that keeps a less loaded `neighbor` from relieving its `owner`. The neighbor has `room` for the cell's own work, or for a cell that it could only get to through this one. The `obstacle` says why the cell can't change hands: it's the owner's `base`, it's `too_heavy`, or it `holds_a_branch` that's too heavy to go with it.
+A `Passage` is a `cell` that keeps a less loaded `neighbor` from relieving its `owner`. The neighbor has `room` for the cell's own work, or for a cell that it could only get to through this one. The `obstacle` says why the cell can't change hands: it's the owner's `base`, it's `too_heavy`, or it `holds_a_branch` that's too heavy to go with it. Only cells that block by themselves are listed, so loads can be uneven with no passage to show for it, as when two heavy cells share a doorway.
 
 `divide` fails with a `Problem` if a workload is negative, the total work doesn't fit in an Int, a pair or a base names a cell that isn't there, two recipients share a base, a capacity is below 1, or there are more than 2^30 cells or 2^29 pairs.
 
-Trading is a local search, so a better division may exist. On a grid, 90,000 cells take about 0.2 s among 30 recipients and 12 s among 1,000. A million cells among 100 take about 7 s. Even loads come before shape: with bases placed at random on a grid, the borders are about two to three times as long as those of equal squares.
+Trading is a local search, so a better division may exist. On a grid, 90,000 cells take about 0.2 s among 30 recipients and 3 to 20 s among 1,000. A million cells among 100 take about 7 s. Where there's much to trade, the time grows with about the square of the number of recipients, so 40,000 cells among 4,000 take half a minute. Even loads come before shape: with bases placed at random on a grid, the borders are about two to three times as long as those of equal squares.
 
 ## How sure it is
 **Proved,** for every input:
@@ -56,12 +56,14 @@ Trading is a local search, so a better division may exist. On a grid, 90,000 cel
 
 The proofs rely on Stet's own libraries, such as its heaps, sets and graphs, doing what they claim. They don't say that any trade is made or any passage is found. The claims are on `divide`, and on `shed` in src/trading.stet for single trades. Most of their terms are defined in src/rules.stet, src/ownership.stet and src/passages.stet.
 
-**Also checked on every call:** that the territories are connected, the cells are covered and the highest load hasn't risen. That check is proved to pass. If a later change broke one of those rules and skipped the proofs, `divide` would panic and return no plan.
+**Also checked on every call:** that `owners` gives connected territories that cover the reachable cells, and that the highest `load` hasn't risen. That check is proved to pass. If a later change to growth or trading broke one of those rules and skipped the proofs, `divide` would return no plan. The check takes the lists of cells and the loads on trust, and doesn't look at passages, so only the proofs and tests cover those.
 
 **Only tested,** mostly against plain versions, on small random grids, hubs, dense maps, long chains and trees, with workloads and capacities up to the largest Int:
 - Growth goes in the order described.
 - At the end, no border cell, with all that hangs on it, could carry work to a neighbor and leave that neighbor less loaded than its owner was.
-- Chains even out loads that two neighbors alone can't. Along a row of equal cells, with equal capacities, the highest load is the lowest that's possible.
-- No passage is left out.
+- Chains even out loads that two neighbors alone can't. Along a row of equal cells, with equal capacities, the highest load is the lowest that's possible, even beside recipients that can't be helped.
+- No passage of the kind described above is left out.
+- A `Problem` says what's wrong, and where.
 - The order, direction and repeats of the pairs make no difference.
 - How even the loads are and how long the borders are, on a few fixed maps of up to a million cells (test/large.stet).
+- On maps that need few trades, such as even streets and fields, islands and hubs, the time grows in proportion to the cells and recipients (test/scaling.stet).

@@ -37,7 +37,7 @@ fn town(kind: Kind, side: Int) -> Town {
       touching: street(size),
       bases: cells.filter(cell => cell % 10 == 5),
     }
-    // The first crew has room, but only for less than the heavy cells that would have to move.
+    // The first two crews have a little room, so all the others have a reason to search.
     :uneven_street => Town {
       workloads: cells.map(cell => if cell < 15 { 90 } else { 100 }),
       touching: street(size),
