@@ -1,14 +1,7 @@
 # Notes
 
 ## Open questions about the spec
-- **Is a capacity a hard limit?** Taken as no. Every reachable cell must have an owner, so a load may be above its capacity. Capacities only set each recipient's share.
-- **What are "least loaded" and "nearest"?** Taken as the lowest load relative to capacity, and the fewest steps from the base through the territory's own cells.
-- **May a trade move a cell that others hang on?** Taken as yes, if the cells behind it go along, so that nothing is broken apart.
-- **Which passages "block further balancing"?** Taken as the border cells that keep a less loaded neighbor from work that it has room for. A base or a single heavy doorway can be one. An empty list doesn't mean that the loads are the best possible. Should these two kinds be listed as well? Each would need a new kind of `Passage`.
-  - Cells that only block together. Two heavy cells side by side in a doorway can leave loads of 240 and 150 with no passage, where one such cell would be listed.
-  - Cells that only block a longer chain. A street whose loads rise 1, 2, 3 and so on to 20, with each base on the border that work would have to cross, has no passage, since no neighbor has room.
-- **Does shape ever come before even loads?** Taken as yes in one case. A trade doesn't go around heavy cells through cells without work when it has room for less than the giver's average working cell. That can leave loads of 10 and 5 where 9 and 6 are possible. Without the rule, on grids that are mostly without work, the highest load is up to 2% lower on average, but borders are up to five times as long.
-- **How many recipients must be handled, and how fast?** The spec doesn't say. Taken as up to about a thousand in seconds. Many more, on a map with much to trade, would need another search that gives different plans.
+None.
 
 ## Rules that must always hold
 1. I can get from my base to any of my cells without leaving my territory.
@@ -18,8 +11,17 @@
 5. No trade raises the highest load relative to capacity. A chain counts as one trade.
 6. A passage that's reported really is in the way of a trade.
 7. If my input is valid, I get a plan.
+8. Whatever previous owners I give, a replan keeps rules 1 to 7.
+9. I never get more traded cells than my limit, and the changes that I'm told are exactly those that were made.
+10. If nothing has changed since a fresh plan, or since a replan that wasn't held back, replanning moves no cell.
 
 ## Other rules
+- A capacity only sets a recipient's share. Every reachable cell must have an owner, so a load may be above it.
+- "Least loaded" means the lowest load relative to capacity. "Nearest" means the fewest steps from the base through the territory's own cells.
+- A trade may move a cell that others hang on, and those go along with it.
+- A passage is one border cell that keeps a less loaded neighbor from work that it has room for. Cells that only block together, or only block a longer chain, aren't listed.
+- A trade doesn't go around heavy cells through cells without work when it has room for less than the giver's average working cell. That can leave loads of 10 and 5 where 9 and 6 are possible, but it keeps borders short.
+- About a thousand recipients in seconds is fast enough.
 - When loads tie during growth, the territory with fewer cells goes first, and then the earlier recipient. When cells are equally near, the one that the territory came to first is claimed, and then the lower number.
 - The same input always gives the same plan. The order and direction of the pairs make no difference, and nor do repeated pairs or a cell paired with itself.
 - With no recipients, every cell is unreachable.
@@ -30,3 +32,13 @@
 - A passage's `room` stops where the neighbor's load would be the largest Int, which is all the work that a map can have.
 - Every cell of a blocking strip that's one cell wide may be listed, and a cell is listed once for each neighbor that it blocks.
 - Territories are kept compact where that's easy, but even loads come first, so one may have a long thin arm.
+
+### Replanning
+- Each base goes to its recipient. A recipient keeps each of its previous cells that it can reach from today's base through cells that it keeps.
+- Growth goes on from the kept territories and their loads, with the same ties. Kept cells count among a territory's cells. It comes to cells in the order of a breadth-first walk from today's base, lower numbers first, through kept and newly claimed cells alike. Having had a cell before gives no right to it unless it's kept.
+- A traded cell is a kept cell that ends with another owner. Every other change is forced, even that of a cell which wasn't kept and then moved in a trade.
+- At the end, no border cell could usefully move with its branch within the limit. A cell that goes back to the recipient that kept it makes room for another, even in the same branch.
+- If the replan with no limit has no more traded cells than the limit, that's the answer.
+- A tighter limit is spent a little at a time, on whoever is then the most loaded and can be relieved. So if the highest load can't come down, the limit goes to the next.
+- A replan is held back exactly when replanning from it with no limit would move a cell.
+- With every previous owner none, the plan is the fresh one, whatever the limit.
