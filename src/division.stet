@@ -85,6 +85,17 @@ pub fn Division.new(site: Site, take owners: List<Int?>) -> Division {
   claim never panics
   claim terminates
 
+  loads = add_up_loads(site, owners)
+  is_surveyed = List.filled(site.recipients.size, false)
+  history: ProofOnly<List<List<Int?>>> = proof_only([owners])
+  Division { owners, loads, survey: Survey.new(site), is_surveyed, history }
+}
+
+pub fn add_up_loads(site: Site, owners: [Int?]) -> List<Int> {
+  proved require fits(site, owners)
+  claim result.size == site.recipients.size
+  claim every territory, load in result { load == load_of(site, owners, territory) and load >= 0 }
+
   var loads = List.filled(site.recipients.size, 0)
   for cell, owner in owners {
     invariant every territory, load in loads {
@@ -102,9 +113,7 @@ pub fn Division.new(site: Site, take owners: List<Int?>) -> Division {
   }
 
   prove every territory, load in loads { load == load_of(site, owners, territory) }
-  is_surveyed = List.filled(site.recipients.size, false)
-  history: ProofOnly<List<List<Int?>>> = proof_only([owners])
-  Division { owners, loads, survey: Survey.new(site), is_surveyed, history }
+  loads
 }
 
 pub fn Division.strain(self, site: Site, territory: Int) -> Strain {

@@ -2,8 +2,10 @@
 
 part proofs/growth
 
+import ./division
 import ./ownership {
-  base_of, fits, is_connected, is_full, is_sound, is_territory, load_of, owns, reaches,
+  adds_to, are_connected, base_of, fits, is_connected, is_full, is_sound, is_territory, load_of,
+  owns, reaches,
 }
 import ./site { Site }
 import ./strain { Strain }
@@ -17,14 +19,25 @@ pub fn grow(site: Site) -> List<Int?> {
   claim never panics
   claim terminates
 
-  var owners = own_bases(site), turns = Heap<Turn>(), frontiers = List<Deque<u32>>()
-  for territory, recipient in site.recipients {
+  grow_from(site, own_bases(site))
+}
+
+// Goes on from territories that already have some cells.
+pub fn grow_from(site: Site, take owners: List<Int?>) -> List<Int?> {
+  proved require are_connected(site, owners)
+  claim is_sound(site, result) and adds_to(old owners, result)
+  claim if is_full(site, old owners) { result == old owners }
+  claim never panics
+  claim terminates
+
+  var turns = Heap<Turn>(), frontiers = List<Deque<u32>>()
+  var is_walked = List.filled(owners.size, false)
+  for territory, turn in first_turns(site, owners) {
     invariant frontiers.size == territory and turns.size == territory
 
-    strain = Strain { load: site.workloads[recipient.base], capacity: recipient.capacity }
-    add_turn(edit turns, Turn { territory, strain, cell_count: 1 })
+    add_turn(edit turns, turn)
     var frontier = Deque<u32>()
-    widen(edit frontier, site, owners, recipient.base)
+    frontier.push_back(u32(site.recipients[territory].base))
     frontiers.push(frontier)
   }
 
@@ -45,7 +58,8 @@ pub fn grow(site: Site) -> List<Int?> {
     edit frontier = frontiers[turn.territory]
 
     // A territory that's boxed in stays so, and gets no more turns.
-    cell = claim_nearest(site, edit owners, turn.territory, edit frontier) else continue
+    cell =
+      claim_nearest(site, edit owners, turn.territory, edit frontier, edit is_walked) else continue
     proof ownership.load_is_in_range(site, owners, turn.territory)
     strain = Strain { ..turn.strain, load: turn.strain.load + site.workloads[cell] }
     add_turn(edit turns, Turn { ..turn, strain, cell_count: turn.cell_count + 1 })
@@ -55,17 +69,11 @@ pub fn grow(site: Site) -> List<Int?> {
   owners
 }
 
-fn own_bases(site: Site) -> List<Int?> {
+pub fn own_bases(site: Site) -> List<Int?> {
   claim are_connected(site, result)
   claim every cell, owner in result {
     if owner is some(territory) { cell == base_of(site, territory) }
   }
-
-  claim every territory, recipient in site.recipients {
-    load_of(site, result, territory) >= site.workloads[recipient.base]
-  }
-
-  claim site.recipients.is_empty() or free_count(result) < result.size
 
   var owners = List<Int?>.filled(site.workloads.size, none)
   for territory, recipient in site.recipients {
@@ -82,13 +90,26 @@ fn own_bases(site: Site) -> List<Int?> {
     ownership.reaches_base(site, owners, territory)
   }
 
-  prove every territory, recipient in site.recipients {
-    load_of(site, owners, territory) >= site.workloads[recipient.base]
-  } by {
-    unfold load_of(site, owners, territory)
+  owners
+}
+
+fn first_turns(site: Site, owners: [Int?]) -> List<Turn> {
+  proved require fits(site, owners)
+  claim result.size == site.recipients.size
+  claim every territory, turn in result {
+    turn.territory == territory and is_valid_turn(site, owners, turn)
   }
 
-  owners
+  loads = division.add_up_loads(site, owners)
+  var cell_counts = List.filled(site.recipients.size, 0)
+  for owner in owners {
+    if owner is some(territory) { cell_counts[territory] += 1 }
+  }
+
+  List.filled_by(site.recipients.size, territory => {
+    strain = Strain { load: loads[territory], capacity: site.recipients[territory].capacity }
+    Turn { territory, strain, cell_count: cell_counts[territory] }
+  })
 }
 
 fn add_turn(edit turns: Heap<Turn>, turn: Turn) {
@@ -118,6 +139,7 @@ fn claim_nearest(
   edit owners: List<Int?>,
   territory: Int,
   edit frontier: Deque<u32>,
+  edit is_walked: List<Bool>,
 ) -> Int? {
   proved require are_connected(site, owners) and is_territory(site, territory)
   proved require is_frontier(site, owners, territory, frontier.items())
@@ -137,17 +159,38 @@ fn claim_nearest(
     load_of(site, owners, other) >= load_of(site, old owners, other)
   }
 
-  cell = try nearest_free(edit frontier, owners)
-  proof can_claim(site, owners, territory, cell)
+  // Cells join a frontier in order of their steps from the base, so the first free one is nearest.
+  // The cells that the territory began with wait their turn too, since a cell that's claimed in the
+  // meantime may be a shorter way to them.
+  while frontier.pop_front() is some(cell) {
+    if not is_ahead(owners, is_walked, territory, cell) { continue }
+    is_walked[cell] = true
+    widen(edit frontier, site, owners, is_walked, territory, cell)
+    if owners[cell] is none {
+      proof can_claim(site, owners, territory, cell)
+      proof ownership.loads_follow_cell(site, owners, cell, territory, territory)
+      owners[cell] = territory
+      return Int(cell)
+    }
+  }
 
-  proof ownership.loads_follow_cell(site, owners, cell, territory, territory)
-  owners[cell] = territory
-  widen(edit frontier, site, owners, cell)
-  cell
+  none
 }
 
-// Adds the free cells that touch this one.
-fn widen(edit frontier: Deque<u32>, site: Site, owners: [Int?], cell: Int) {
+// Whether a cell is free or the territory's own, and its walk from the base has yet to pass there.
+fn is_ahead(owners: [Int?], is_walked: [Bool], territory: Int, cell: Int) -> Bool {
+  not is_walked[cell] and (owners[cell] is none or owners[cell] == territory)
+}
+
+// Adds the cells ahead that touch this one.
+fn widen(
+  edit frontier: Deque<u32>,
+  site: Site,
+  owners: [Int?],
+  is_walked: [Bool],
+  territory: Int,
+  cell: Int,
+) {
   proved require 0 <= cell < owners.size and owners.size == site.workloads.size
   claim every next in frontier.items() {
     (old frontier).items().has(next) or site.joins(cell, next)
@@ -155,12 +198,14 @@ fn widen(edit frontier: Deque<u32>, site: Site, owners: [Int?], cell: Int) {
 
   claim every next in (old frontier).items() { frontier.items().has(next) }
   claim every other in 0..owners.size {
-    if site.joins(cell, other) and owners[other] is none { is_queued(frontier.items(), other) }
+    if site.joins(cell, other) and is_ahead(owners, is_walked, territory, other) {
+      is_queued(frontier.items(), other)
+    }
   }
 
   neighbors = site.neighbors(cell)
   for next in neighbors {
-    if owners[next] is none { frontier.push_back(next) }
+    if is_ahead(owners, is_walked, territory, next) { frontier.push_back(next) }
   }
 }
 
@@ -169,25 +214,4 @@ fn goes_first(a: Turn, b: Turn) -> Bool {
   if a.strain.is_below(b.strain) { return true }
   if b.strain.is_below(a.strain) { return false }
   (a.cell_count, a.territory) < (b.cell_count, b.territory)
-}
-
-// Cells join a frontier in order of their steps from the base, so the first free one is nearest.
-fn nearest_free(edit frontier: Deque<u32>, owners: [Int?]) -> Int? {
-  proved require every cell in frontier.items() { cell < owners.size }
-  claim if result is some(cell) {
-    is_queued((old frontier).items(), cell) and owners[cell] is none
-  } else {
-    frontier.is_empty()
-  }
-
-  claim every cell in frontier.items() { (old frontier).items().has(cell) }
-  claim every cell in (old frontier).items() {
-    owners[cell] is not none or result == Int(cell) or frontier.items().has(cell)
-  }
-
-  while frontier.pop_front() is some(cell) {
-    if owners[cell] is none { return Int(cell) }
-  }
-
-  none
 }

@@ -65,6 +65,17 @@ pub spec fn is_connected(site: Site, owners: [Int?], territory: Int) -> Bool {
   }
 }
 
+pub spec fn are_connected(site: Site, owners: [Int?]) -> Bool {
+  fits(site, owners)
+    and every territory in 0..site.recipients.size { is_connected(site, owners, territory) }
+}
+
+// Each cell that had an owner has the same one.
+pub spec fn adds_to(before: [Int?], after: [Int?]) -> Bool {
+  after.size == before.size
+    and every cell, owner in before { owner is none or after[cell] == owner }
+}
+
 // No owned cell touches a free one.
 pub spec fn is_full(site: Site, owners: [Int?]) -> Bool {
   opaque

@@ -127,6 +127,19 @@ fn random_recipients(edit rng: random.Rng, bases: [Int]) -> List<Recipient> {
   })
 }
 
+// Connected territories that have spread at random. The more passes, the fewer cells are left free.
+pub fn Sample.sprawl(self, edit rng: random.Rng, passes: Int) -> List<Int?> {
+  var owners = List<Int?>.filled(@workloads.size, none)
+  for territory, recipient in @recipients { owners[recipient.base] = territory }
+  for _ in 0..passes * @touching.size {
+    (a, b) = @touching[rng.below(@touching.size)]
+    owners[a] = owners[a] else owners[b]
+    owners[b] = owners[b] else owners[a]
+  }
+
+  owners
+}
+
 // The cells that can be walked to from `start` without leaving `allowed`, in rising order.
 pub fn Sample.walk(self, start: Int, allowed: [Int]) -> List<Int> {
   var is_open = List.filled(@workloads.size, false)

@@ -2,11 +2,6 @@
 
 part of growth
 
-spec fn are_connected(site: Site, owners: [Int?]) -> Bool {
-  fits(site, owners)
-    and every territory in 0..site.recipients.size { is_connected(site, owners, territory) }
-}
-
 spec fn free_count(owners: [Int?]) -> Int { owners.count(owner => owner is none) }
 
 spec fn is_queued(frontier: [u32], cell: Int) -> Bool {
