@@ -140,6 +140,20 @@ pub fn Sample.sprawl(self, edit rng: random.Rng, passes: Int) -> List<Int?> {
   owners
 }
 
+// Previous owners of every kind, from whole but uneven territories to noise.
+pub fn Sample.random_previous(self, seed: u64) -> List<Int?> {
+  var rng = random.new(~seed)
+  var owners = @sprawl(edit rng, passes: [1, 4, 50, 50][rng.below(4)])
+  (lost_share, stray_share) =
+    ([0.0, 0.0, 0.1][rng.below(3)], [0.0, 0.0, 0.0, 0.1, 1.0][rng.below(5)])
+  for edit owner in owners {
+    if rng.chance(stray_share) { owner = rng.below(@recipients.size) }
+    if rng.chance(lost_share) { owner = none }
+  }
+
+  owners
+}
+
 // The cells that can be walked to from `start` without leaving `allowed`, in rising order.
 pub fn Sample.walk(self, start: Int, allowed: [Int]) -> List<Int> {
   var is_open = List.filled(@workloads.size, false)
