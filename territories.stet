@@ -4,9 +4,14 @@
 pub module
 
 import ./src/audit
+import ./src/changes
+import ./src/division { Division }
 import ./src/growth
+import ./src/keeping
+import ./src/ownership
 import ./src/passages
 import ./src/plan
+import ./src/replanning
 import ./src/rules
 import ./src/site { Site }
 import ./src/trading
@@ -17,6 +22,14 @@ pub type Plan = plan.Plan
 pub type Territory = plan.Territory
 pub type Passage = passages.Passage
 pub type Obstacle = passages.Obstacle
+pub type Change = changes.Change
+pub type Cause = changes.Cause
+
+pub data Replan {
+  plan: Plan,
+  // Each cell whose owner differs from its previous one, in rising order.
+  changes: List<Change>,
+}
 
 // Gives each recipient a connected territory around its base. A cell's number is its position in
 // `workloads`, and each pair in `touching` joins two cells both ways.
@@ -48,7 +61,67 @@ pub fn divide(workloads: [Int], touching: [(Int, Int)], recipients: [Recipient])
 
   checked = Site.new(workloads, touching, recipients)
   grown = growth.grow(checked)
-  var traded = trading.balance(checked, grown)
+  finish(checked, touching, grown, trading.balance(checked, grown))
+}
+
+// Divides today's map, going on from earlier territories. `previous` has each cell's owner then, as
+// a position among today's recipients, or none if the cell is new or its recipient has left.
+pub fn replan(
+  workloads: [Int],
+  touching: [(Int, Int)],
+  recipients: [Recipient],
+  previous: [Int?],
+) -> Replan fails Problem {
+  claim succeeds
+    == (site.is_valid(workloads, touching, recipients)
+      and site.is_valid_replan(workloads.size, recipients.size, previous))
+  claim if succeeds {
+    today = Site.new(workloads, touching, recipients)
+    keeps_rules(result.plan, today, growth.grow_from(today, keeping.keep(today, previous)))
+  }
+
+  claim if succeeds {
+    today = Site.new(workloads, touching, recipients)
+    changes.are_exact(result.changes, previous, keeping.keep(today, previous), result.plan.owners)
+  }
+
+  claim never panics
+  claim terminates
+
+  checked = Site.new(workloads, touching, recipients)
+  checked.check_replan(previous)
+  kept = keeping.keep(checked, previous)
+  grown = growth.grow_from(checked, kept)
+  finished = finish(checked, touching, grown, replanning.rebalance(checked, previous, grown))
+  Replan { changes: changes.list(previous, kept, finished.owners), plan: finished }
+}
+
+// All that `divide` claims of its plan, given the owners that growth left.
+spec fn keeps_rules(finished: Plan, checked: Site, grown: [Int?]) -> Bool {
+  finished.territories.size == checked.recipients.size
+    and finished.agrees_with_owners(checked.workloads)
+    and rules.are_connected(finished, checked.touching, checked.recipients)
+    and finished.owners.size == checked.workloads.size
+    and rules.covers(finished.owners, checked.touching, checked.recipients)
+    and rules.keeps_peak(finished.territories, checked.recipients)
+    and finished.starts_from(grown, checked.workloads)
+    and every passage in finished.passages {
+      passages.is_in_the_way(checked, finished.owners, passage)
+    }
+}
+
+// Finds the passages, writes out the plan and audits it.
+fn finish(checked: Site, touching: [(Int, Int)], grown: [Int?], take traded: Division) -> Plan {
+  proved require touching == checked.touching and ownership.fits(checked, grown)
+  proved require traded.is_valid(checked) and ownership.is_sound(checked, traded.owners)
+  proved require rules.is_under_peak(
+    checked.recipients,
+    Division.new(checked, grown).loads,
+    traded.loads,
+  )
+  claim keeps_rules(result, checked, grown) and result.owners == old traded.owners
+
+  recipients = checked.recipients
   blocking = passages.find(checked, edit traded)
   finished = plan.describe(checked, grown, traded.owners, blocking)
 
@@ -56,7 +129,7 @@ pub fn divide(workloads: [Int], touching: [(Int, Int)], recipients: [Recipient])
   traded.refresh_all(checked)
   proof audit.survey_is_evidence(checked, traded.owners, traded.survey)
   prove rules.keeps_peak(finished.territories, recipients)
-  is_sound = finished.owners.size == workloads.size
+  is_sound = finished.owners.size == checked.workloads.size
     and audit.has_sound_territories(finished, touching, recipients, traded.survey.steps)
     and audit.has_no_higher_peak(finished.territories, recipients)
   if not is_sound {

@@ -3,6 +3,12 @@ import ./src/samples { Sample, Shape, cells_of, corridor, equals_at, random_samp
 
 fn Sample.plan(self) -> Plan { divide(@workloads, @touching, @recipients) }
 
+// Runs the test on a fresh plan, and on a replan.
+fn Sample.each_plan(self, seed: u64) -> Plan {
+  if each(true, false) { return @plan() }
+  replan(@workloads, @touching, @recipients, @random_previous(seed)).plan
+}
+
 test "a plan has each territory's cells and load, and the cells that are out of reach" {
   result = divide([2, 3, 4, 1, 7], [(0, 1), (1, 2), (2, 3)], equals_at([3, 0]))
   expect result.territories.map(territory => territory.cells) == [[2, 3], [0, 1]]
@@ -22,7 +28,7 @@ test "bad input is refused" {
 
 test "every territory is connected and holds its base" (seed: u64) {
   sample = random_sample(seed, each(Shape.all))
-  for index, territory in sample.plan().territories {
+  for index, territory in sample.each_plan(seed).territories {
     base = sample.recipients[index].base
     expect territory.cells.has(base)
     expect sample.walk(base, territory.cells) == territory.cells
@@ -32,7 +38,7 @@ test "every territory is connected and holds its base" (seed: u64) {
 
 test "a cell has one owner if a base can reach it, and is listed if not" (seed: u64) {
   sample = random_sample(seed, each(Shape.all))
-  result = sample.plan()
+  result = sample.each_plan(seed)
   all_cells = List.filled_by(sample.workloads.size, cell => cell)
   reachable = sample.recipients.flat_map(recipient => sample.walk(recipient.base, all_cells))
   expect result.unreachable == all_cells.filter(cell => not reachable.has(cell))
@@ -65,7 +71,7 @@ test "trades never raise the highest load relative to capacity" (seed: u64) {
 
 test "no border cell is left that could usefully move, with all that hangs on it" (seed: u64) {
   sample = random_sample(seed, each(Shape.all))
-  result = sample.plan()
+  result = sample.each_plan(seed)
   for giver, territory in result.territories {
     for cell in territory.cells {
       work = sample.work_in(sample.cut_off_by(result.owners, giver, cell) + [cell])

@@ -20,6 +20,9 @@ pub type Problem =
   | shared_base(Int, Int)
   | no_capacity(Int)
   | too_large
+  // Only a replan has these.
+  | wrong_owner_count
+  | unknown_owner(Int)
 
 Problem is Shown {
   fn text(self) -> Text {
@@ -31,6 +34,8 @@ Problem is Shown {
       :shared_base(first, second) => "recipients {first} and {second} have the same base"
       :no_capacity(recipient) => "the capacity of recipient {recipient} is less than 1"
       :too_large => "a map can have at most {max_cells} cells and {max_pairs} pairs"
+      :wrong_owner_count => "the previous owners aren't one for each cell"
+      :unknown_owner(cell) => "the previous owner of cell {cell} isn't a recipient"
     }
   }
 }
@@ -192,5 +197,22 @@ fn check_recipients(recipients: [Recipient], cell_count: Size) {
     if recipient.capacity < 1 { fail Problem.no_capacity(index) }
     if based_at.get(recipient.base) is some(first) { fail Problem.shared_base(first, index) }
     based_at[recipient.base] = index
+  }
+}
+
+// What a replan accepts, along with a valid map.
+pub spec fn is_valid_replan(cell_count: Int, recipient_count: Int, previous: [Int?]) -> Bool {
+  previous.size == cell_count and every owner in previous {
+    if owner is some(recipient) { 0 <= recipient < recipient_count }
+  }
+}
+
+pub fn Site.check_replan(self, previous: [Int?]) {
+  claim succeeds == is_valid_replan(@workloads.size, @recipients.size, previous)
+
+  if previous.size != @workloads.size { fail Problem.wrong_owner_count }
+  for cell, owner in previous {
+    recipient = owner else continue
+    if not 0 <= recipient < @recipients.size { fail Problem.unknown_owner(cell) }
   }
 }

@@ -32,4 +32,6 @@ test "each problem says what's wrong, and where" {
   expect "{Problem.shared_base(0, 2)}" == "recipients 0 and 2 have the same base"
   expect "{Problem.no_capacity(5)}" == "the capacity of recipient 5 is less than 1"
   expect "{Problem.too_large}" == "a map can have at most 1073741824 cells and 536870912 pairs"
+  expect "{Problem.wrong_owner_count}" == "the previous owners aren't one for each cell"
+  expect "{Problem.unknown_owner(5)}" == "the previous owner of cell 5 isn't a recipient"
 }

@@ -87,6 +87,23 @@ pub fn balance(site: Site, owners: [Int?]) -> Division {
   market.division
 }
 
+// Whether the last round of `balance` would find a trade to make.
+pub fn can_trade(site: Site, owners: [Int?]) -> Bool {
+  proved require is_sound(site, owners)
+  claim never panics
+  claim terminates
+
+  var market = Market.new(site, owners)
+  sources = market.most_strained_first(site)
+  for source in sources {
+    invariant market.is_settled(site)
+
+    if market.division.loads[source] > 0 and market.shed(site, source, 1) { return true }
+  }
+
+  false
+}
+
 // Gives each territory a turn to shed work, the most strained first. Returns whether any did.
 fn Market.run_round(edit self, site: Site, least_amount: Int) -> Bool {
   proved require @is_settled(site) and least_amount >= 1
@@ -95,8 +112,8 @@ fn Market.run_round(edit self, site: Site, least_amount: Int) -> Bool {
     tension(site, @division.loads) < tension(site, old @division.loads)
   }
 
-  var sources = List.filled_by(site.recipients.size, territory => territory), has_traded = false
-  sources.sort_with((a, b) => @division.strain(site, b).is_below(@division.strain(site, a)))
+  sources = @most_strained_first(site)
+  var has_traded = false
   @too_much.clear()
   @dead_ends.clear()
   for source in sources {
@@ -106,6 +123,15 @@ fn Market.run_round(edit self, site: Site, least_amount: Int) -> Bool {
   }
 
   has_traded
+}
+
+fn Market.most_strained_first(self, site: Site) -> List<Int> {
+  proved require @is_valid(site)
+  claim every territory in result { is_territory(site, territory) }
+
+  var territories = List.filled_by(site.recipients.size, territory => territory)
+  territories.sort_with((a, b) => @division.strain(site, b).is_below(@division.strain(site, a)))
+  territories
 }
 
 // Sheds work for as long as the source can. Returns whether it shed any.
