@@ -17,6 +17,14 @@ pub spec fn is_traded(kept: [Int?], owners: [Int?], cell: Int) -> Bool {
     and owners[cell] != kept[cell]
 }
 
+pub spec fn traded_count(kept: [Int?], owners: [Int?]) -> Int {
+  opaque
+
+  claim 0 <= result <= kept.size
+
+  range_list(0, kept.size).count(cell => is_traded(kept, owners, cell))
+}
+
 // Each cell whose owner differs is listed once, in rising order, and no other cell is.
 pub spec fn are_exact(changes: [Change], previous: [Int?], kept: [Int?], owners: [Int?]) -> Bool {
   previous.size == owners.size
@@ -37,15 +45,31 @@ spec fn Change.is_true(self, previous: [Int?], kept: [Int?], owners: [Int?]) -> 
 pub fn list(previous: [Int?], kept: [Int?], owners: [Int?]) -> List<Change> {
   proved require previous.size == owners.size and kept.size == owners.size
   claim are_exact(result, previous, kept, owners)
+  claim result.count(change => change.cause == :traded) == traded_count(kept, owners)
   claim never panics
   claim terminates
 
   var changes = List<Change>()
   for cell, owner in owners {
     if owner == previous[cell] { continue }
-    cause: Cause = if kept[cell] is none or kept[cell] == owner { :forced } else { :traded }
+    cause: Cause = if is_away(kept[cell], owner) { :traded } else { :forced }
     changes.push(Change { cell, from: previous[cell], to: owner, cause })
   }
 
   changes
+}
+
+// Whether a cell that `keeper` kept counts as traded while `owner` has it.
+pub fn is_away(keeper: Int?, owner: Int?) -> Bool { keeper is not none and owner != keeper }
+
+pub fn count_traded(kept: [Int?], owners: [Int?]) -> Size {
+  proved require kept.size <= owners.size
+  claim result == traded_count(kept, owners)
+
+  var count = 0
+  for cell, keeper in kept {
+    if is_away(keeper, owners[cell]) { count += 1 }
+  }
+
+  count
 }

@@ -1,5 +1,6 @@
 // Who owns each cell while trading goes on, with a way to take back a trade that doesn't work out.
 
+import ./changes { is_away, traded_count }
 import ./ownership { fits, is_connected, is_territory, load_of, owns, work_in }
 import ./site { Site }
 import ./strain { Strain }
@@ -10,6 +11,10 @@ pub data Move { cell: Int, giver: Int, taker: Int }
 pub type Division {
   pub readonly owners: List<Int?>,
   pub readonly loads: List<Int>,
+  // Who kept each cell in a replan. This is empty if traded cells needn't be counted.
+  pub readonly kept: List<Int?>,
+  // How many kept cells have another owner now.
+  pub readonly traded: Size,
   // The moves that can still be undone, oldest first.
   pub readonly pending: List<Move> = [],
   // Call `refresh` before reading this for a territory.
@@ -26,6 +31,8 @@ pub spec fn Division.is_valid(self, site: Site) -> Bool {
   claim if result {
     fits(site, @owners) and @has_true_loads(site) and @survey.has_room(site)
   }
+
+  claim if result { @traded == traded_count(@kept, @owners) }
 
   claim if result {
     @history.size == @pending.size + 1 and @history[@pending.size] == @owners
@@ -48,6 +55,7 @@ pub spec fn Division.has_true_loads(self, site: Site) -> Bool {
 spec fn Division.has_true_caches(self, site: Site) -> Bool {
   fits(site, @owners)
     and @has_true_loads(site)
+    and @traded == traded_count(@kept, @owners)
     and @survey.is_ready(site)
     and @is_surveyed.size == site.recipients.size
     and every territory, is_surveyed in @is_surveyed {
@@ -63,6 +71,7 @@ pub spec fn Division.is_current(self, site: Site, territory: Int) -> Bool {
 pub spec fn Division.is_unmoved(self, before: Division) -> Bool {
   @owners == before.owners
     and @loads == before.loads
+    and @kept == before.kept
     and @pending == before.pending
     and @history == before.history
 }
@@ -79,16 +88,18 @@ spec fn is_history(site: Site, history: [List<Int?>], moves: [Move]) -> Bool {
   }
 }
 
-pub fn Division.new(site: Site, take owners: List<Int?>) -> Division {
-  proved require fits(site, owners)
+pub fn Division.new(site: Site, take owners: List<Int?>, kept: [Int?] = []) -> Division {
+  proved require fits(site, owners) and kept.size <= owners.size
+  claim result.kept == kept
   claim result.is_valid(site) and result.owners == old owners and result.pending.is_empty()
   claim never panics
   claim terminates
 
   loads = add_up_loads(site, owners)
+  traded = changes.count_traded(kept, owners)
   is_surveyed = List.filled(site.recipients.size, false)
   history: ProofOnly<List<List<Int?>>> = proof_only([owners])
-  Division { owners, loads, survey: Survey.new(site), is_surveyed, history }
+  Division { owners, loads, kept, traded, survey: Survey.new(site), is_surveyed, history }
 }
 
 pub fn add_up_loads(site: Site, owners: [Int?]) -> List<Int> {
@@ -124,6 +135,12 @@ pub fn Division.strain(self, site: Site, territory: Int) -> Strain {
 pub fn Division.room(self, site: Site, territory: Int, ceiling: Strain) -> Int {
   most = ceiling.most_load_below(site.recipients[territory].capacity)
   max(most - @loads[territory], 0)
+}
+
+// What giving this one cell to `taker` would add to the count of traded cells: 1, 0 or -1.
+pub fn Division.price(self, cell: Int, taker: Int) -> Int {
+  keeper = @kept.get(cell) else return 0
+  Int(is_away(keeper, taker)) - Int(is_away(keeper, @owners[cell]))
 }
 
 // The other territories that an owned cell touches, in rising order.
@@ -248,6 +265,7 @@ fn Division.reassign(edit self, site: Site, move: Move) {
   claim @pending == old @pending and @history == old @history
 
   spec before = @owners
+  @traded += @price(move.cell, move.taker)
   @owners[move.cell] = move.taker
   prove every territory, load in @loads {
     load_of(site, @owners, territory)

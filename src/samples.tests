@@ -178,6 +178,24 @@ pub fn Sample.cut_off_by(self, owners: [Int?], territory: Int, cell: Int) -> Lis
   others.filter(other => not kept.has(other))
 }
 
+// The owners once a cell has gone to `taker`, with all that hangs on it.
+pub fn Sample.with_parcel_moved(
+  self,
+  take owners: List<Int?>,
+  cell: Int,
+  taker: Int,
+) -> List<Int?> {
+  giver = owners[cell] else panic("the cell has an owner")
+  for moved in @cut_off_by(owners, giver, cell) + [cell] { owners[moved] = taker }
+  owners
+}
+
+pub fn count_traded(kept: [Int?], owners: [Int?]) -> Int {
+  List
+    .filled_by(kept.size, cell => cell)
+    .count(cell => kept[cell] is not none and owners[cell] != kept[cell])
+}
+
 // Whether one recipient's load is below another's, relative to their capacities.
 pub fn Sample.is_below(self, first: Int, first_load: Int, second: Int, second_load: Int) -> Bool {
   i128(first_load) * @recipients[second].capacity < i128(second_load) * @recipients[first].capacity
