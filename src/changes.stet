@@ -73,3 +73,8 @@ pub fn count_traded(kept: [Int?], owners: [Int?]) -> Size {
 
   count
 }
+
+pub fn is_within(traded: Int, limit: Int?) -> Bool {
+  most = limit else return true
+  traded <= most
+}

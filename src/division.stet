@@ -143,6 +143,11 @@ pub fn Division.price(self, cell: Int, taker: Int) -> Int {
   Int(is_away(keeper, taker)) - Int(is_away(keeper, @owners[cell]))
 }
 
+// What the count of traded cells would be if `taker` had these.
+pub fn Division.traded_after(self, cells: [Int], taker: Int) -> Int {
+  @traded + cells.sum(cell => @price(cell, taker))
+}
+
 // The other territories that an owned cell touches, in rising order.
 pub fn Division.territories_across(self, site: Site, cell: Int) -> List<Int> {
   proved require fits(site, @owners) and 0 <= cell < @owners.size

@@ -6,10 +6,12 @@
 
 part proofs/handover
 
+import ./changes
 import ./division { Division, Move }
 import ./ownership {
   are_distinct, base_of, is_connected, is_sound, is_territory, load_of, owns, reaches, work_in,
 }
+import ./prices { Prices }
 import ./site { Site }
 import ./survey { weighs_cell }
 
@@ -18,12 +20,21 @@ import ./survey { weighs_cell }
 const detour_budget = 200
 
 // Asks for `wanted` work to be moved. Less will do, and so will more, up to `limit`.
-pub data Request { giver: Int, taker: Int, wanted: Int, limit: Int } where 1 <= wanted <= limit
+pub data Request {
+  giver: Int,
+  taker: Int,
+  wanted: Int,
+  limit: Int,
+  // The most traded cells that the whole division may have afterward.
+  most_traded: Int? = none,
+} where 1 <= wanted <= limit
+
+fn Request.allows(self, traded: Int) -> Bool { changes.is_within(traded, @most_traded) }
 
 type Mark = unmarked | queued | picked | kept
 
 // Scratch space, with a mark for each cell.
-pub type Courier { marks: List<Mark> }
+pub type Courier { marks: List<Mark>, prices: Prices }
 
 pub spec fn Courier.fits(self, site: Site) -> Bool { @marks.size == site.workloads.size }
 
@@ -45,17 +56,19 @@ pub spec fn is_handover(
     and before.history.is_prefix_of(after.history)
     and 0 <= work <= request.limit
     and after.has_shifted(before, request.giver, request.taker, work)
+    and after.kept == before.kept
+    and (after.traded <= before.traded or request.allows(after.traded))
     and (work > 0 or after.history == before.history)
 }
 
-data Candidate { cell: Int, steps_to_giver: Size, steps_to_taker: Size }
+data Candidate { cell: Int, price: Int, steps_to_giver: Size, steps_to_taker: Size }
 
 pub fn Courier.new(site: Site) -> Courier {
-  Courier { marks: List.filled(site.workloads.size, Mark.unmarked) }
+  Courier { marks: List.filled(site.workloads.size, Mark.unmarked), prices: Prices.new() }
 }
 
 // Leaves its moves pending, and returns the work that moved. If that's 0, then no cell moved, and
-// there's no border cell that has some work to carry and could move within the limit.
+// there's no border cell that has some work to carry and could move within both limits.
 pub fn Courier.hand_over(edit self, site: Site, edit division: Division, request: Request) -> Int {
   proved require @fits(site)
     and request.fits(site)
@@ -103,8 +116,7 @@ fn Courier.move_batches(
     rest = Request { ..request, wanted: request.wanted - moved, limit: request.limit - moved }
     division.refresh(site, request.giver)
     division.refresh(site, request.taker)
-    picks = @pick(site, division, rest, crosses_idle_cells, is_careful)
-    cells = if picks.is_empty() { List<Int>() } else { @batch(site, division, rest, picks) }
+    cells = @next_batch(site, division, rest, crosses_idle_cells, is_careful)
     if cells.is_empty() and not is_careful { break }
 
     // A batch ends where it would cut off too much, which in a lane two cells wide is at once. So
@@ -119,6 +131,49 @@ fn Courier.move_batches(
   // Idle cells only move if they lead to work.
   division.roll_back(site, useful_moves)
   moved
+}
+
+// Returns cells that can move together, or an empty list.
+fn Courier.next_batch(
+  edit self,
+  site: Site,
+  division: Division,
+  request: Request,
+  crosses_idle_cells: Bool,
+  is_careful: Bool,
+) -> List<Int> {
+  proved require @fits(site)
+    and request.fits(site)
+    and division.is_valid(site)
+    and is_sound(site, division.owners)
+  proved require division.is_current(site, request.giver)
+    and division.is_current(site, request.taker)
+  claim @fits(site)
+  claim if result.size > 0 {
+    can_move(site, division.owners, request, result)
+      and request.allows(division.traded_after(result, request.taker))
+  }
+
+  if request.most_traded is not none {
+    @prices.update(site, division, request.giver, request.taker)
+  }
+
+  // Together, picks may cut off more kept cells than can be afforded. One alone never does.
+  var most_picks = site.workloads.size
+  while most_picks > 0 {
+    picks = @pick(site, division, request, crosses_idle_cells, is_careful, most_picks)
+    if picks.is_empty() { break }
+    cells = @batch(site, division, request, picks)
+    if request.allows(division.traded_after(cells, request.taker)) { return cells }
+    most_picks = picks.size / 2
+  }
+
+  []
+}
+
+// What a cell and its branch would add to the traded cells. With no limit on those, all are free.
+fn Courier.price(self, request: Request, cell: Int) -> Int {
+  if request.most_traded is none { 0 } else { @prices.of_parcel[cell] }
 }
 
 // Returns the cells' work.
@@ -155,7 +210,7 @@ fn move_all(site: Site, edit division: Division, request: Request, cells: [Int])
 }
 
 // Returns a run of the giver's cells, each of which touches the taker or an earlier one. Any one of
-// them could move within the limit, though together they may cut off more than that.
+// them could move within the limits, though together they may cut off more than that.
 fn Courier.pick(
   edit self,
   site: Site,
@@ -163,6 +218,7 @@ fn Courier.pick(
   request: Request,
   crosses_idle_cells: Bool,
   is_careful: Bool,
+  most_picks: Size,
 ) -> List<Int> {
   proved require @fits(site) and request.fits(site) and division.is_valid(site)
   proved require division.is_current(site, request.giver)
@@ -178,7 +234,8 @@ fn Courier.pick(
   average_workload = division.loads[request.giver] / working_cells
 
   var picks = List<Int>(), work = 0, takes_idle_cells = crosses_idle_cells
-  while work < request.wanted and candidates.size > 0 {
+  var traded: Int = division.traded
+  while work < request.wanted and candidates.size > 0 and picks.size < most_picks {
     invariant @fits(site)
       and is_run(site, division.owners, request, picks)
       and 0 <= work <= request.limit
@@ -209,6 +266,7 @@ fn Courier.pick(
       continue
     }
 
+    if not request.allows(traded + candidate.price) { continue }
     if is_careful and not @has_short_detour(site, division.owners, cell) { continue }
     spec before = self
     @marks[cell] = :picked
@@ -224,6 +282,7 @@ fn Courier.pick(
     )
     picks.push(cell)
     work += site.workloads[cell]
+    traded += division.price(cell, request.taker)
     @queue_beyond(site, division, request, candidate, proof_only(picks), edit candidates)
   }
 
@@ -259,6 +318,7 @@ fn Courier.queue_border(
     nearest = steps_across(site, division, request.taker, cell) else continue
     candidate = Candidate {
       cell,
+      price: @price(request, cell),
       steps_to_giver: division.survey.steps[cell],
       steps_to_taker: nearest + 1,
     }
@@ -308,7 +368,12 @@ fn Courier.queue_beyond(
     if division.owners[next] != request.giver or @marks[next] != :unmarked { continue }
     steps_to_taker = picked.steps_to_taker + 1
     @queue(
-      Candidate { cell: next, steps_to_giver: division.survey.steps[next], steps_to_taker },
+      Candidate {
+        cell: next,
+        price: @price(request, next),
+        steps_to_giver: division.survey.steps[next],
+        steps_to_taker,
+      },
       edit candidates,
     )
   }
@@ -353,8 +418,10 @@ fn Courier.remains_without(self, owners: [Int?], cell: Int, other: Int) -> Bool 
   other != cell and owners[other] == owners[cell] and @marks[other] != :picked
 }
 
-// The cell whose way to a base would shrink the most goes first, which keeps territories compact.
+// Of the cheapest cells, the one whose way to a base would shrink the most goes first, which keeps
+// territories compact.
 fn goes_first(a: Candidate, b: Candidate) -> Bool {
+  if a.price != b.price { return a.price < b.price }
   (a.steps_to_taker - a.steps_to_giver, a.steps_to_taker, a.cell)
     < (b.steps_to_taker - b.steps_to_giver, b.steps_to_taker, b.cell)
 }

@@ -1,10 +1,17 @@
+import random
 import ./growth
-import ./samples { Sample, Shape, cells_of, corridor, equals_at, grid, random_sample }
+import ./keeping
+import ./samples { Sample, Shape, cells_of, corridor, count_traded, equals_at, grid, random_sample }
 
 // Returns the work that moved, and the owners afterward.
-fn handed_over(sample: Sample, owners: [Int?], request: Request) -> (Int, List<Int?>) {
+fn handed_over(
+  sample: Sample,
+  owners: [Int?],
+  request: Request,
+  kept: [Int?] = [],
+) -> (Int, List<Int?>) {
   checked = sample.site()
-  var state = Division.new(checked, owners), courier = Courier.new(checked)
+  var state = Division.new(checked, owners, kept), courier = Courier.new(checked)
   moved = courier.hand_over(checked, edit state, request)
   (moved, state.owners)
 }
@@ -77,6 +84,57 @@ test "a handover stays within its limit and breaks nothing" (seed: u64, wanted: 
         cells = cells_of(after, territory)
         base = sample.recipients[territory].base
         expect cells.has(base) and sample.walk(base, cells) == cells
+      }
+    }
+  }
+}
+
+fn within(most_traded: Int) -> Request { Request { ..first_to_second(9, 9), most_traded } }
+
+test "only kept cells count toward the most that may be traded" {
+  sample = corridor([1; 6], equals_at([0, 5]))
+  before: List<Int?> = [0, 0, 0, 0, 0, 1]
+  kept: List<Int?> = [0, 0, 0, none, none, 1]
+  expect handed_over(sample, before, within(0), kept) == (2, [0, 0, 0, 1, 1, 1])
+  expect handed_over(sample, before, within(1), kept) == (3, [0, 0, 1, 1, 1, 1])
+}
+
+test "a cell that goes home pays for another in its branch" {
+  touching = [(0, 1), (1, 2), (1, 3)]
+  fork = Sample { workloads: [1; 4], touching, recipients: equals_at([0, 3]) }
+  expect handed_over(fork, [0, 0, 0, 1], within(1), kept: [0, 0, 1, 1]) == (2, [0, 1, 1, 1])
+}
+
+test "cells that are cheap alone don't move together if they'd cut off too many" {
+  // Cells 1 and 2 both touch the taker, and cell 3 can get to its base through either.
+  touching = [(0, 1), (0, 2), (1, 3), (2, 3), (1, 4), (2, 4)]
+  ring = Sample { workloads: [1; 5], touching, recipients: equals_at([0, 4]) }
+  before: List<Int?> = [0, 0, 0, 0, 1]
+  expect handed_over(ring, before, within(2), before) == (2, [0, 1, 0, 1, 1])
+}
+
+test "a handover trades no more cells than it may, and moves work if one parcel can" (seed: u64) {
+  sample = random_sample(seed, each(Shape.all))
+  var rng = random.new(seed)
+  kept = keeping.keep(sample.site(), sample.random_previous(seed))
+  before = growth.grow_from(sample.site(), sample.sprawl(edit rng, passes: 4))
+  for giver, recipient in sample.recipients {
+    for taker in 0..sample.recipients.size {
+      if giver == taker { continue }
+      (wanted, most_traded) = (1 + rng.below(20), count_traded(kept, before) + rng.below(3))
+      request = Request { giver, taker, wanted, limit: wanted << rng.below(22), most_traded }
+      (moved, after) = handed_over(sample, before, request, kept)
+      expect count_traded(kept, after) <= most_traded
+      if moved > 0 { continue }
+      for cell in cells_of(before, giver) {
+        if cell == recipient.base
+            or not cells_of(before, taker).any(next => sample.touches(cell, next)) {
+          continue
+        }
+
+        work = sample.work_in(sample.cut_off_by(before, giver, cell) + [cell])
+        traded = count_traded(kept, sample.with_parcel_moved(before, cell, taker))
+        expect work == 0 or work > request.limit or traded > most_traded
       }
     }
   }

@@ -15,6 +15,8 @@ pub type Prices {
   total: Int = 0,
 }
 
+pub fn Prices.new() -> Prices { Prices {} }
+
 const unseen = 0
 
 // A cell on the path of the search, with what has been found from it so far.
