@@ -29,6 +29,8 @@ pub data Replan {
   plan: Plan,
   // Each cell whose owner differs from its previous one, in rising order.
   changes: List<Change>,
+  // Whether replanning from this plan, with no limit, would move a cell.
+  is_held_back: Bool,
 }
 
 // Gives each recipient a connected territory around its base. A cell's number is its position in
@@ -66,15 +68,17 @@ pub fn divide(workloads: [Int], touching: [(Int, Int)], recipients: [Recipient])
 
 // Divides today's map, going on from earlier territories. `previous` has each cell's owner then, as
 // a position among today's recipients, or none if the cell is new or its recipient has left.
+// `limit` is the most cells that may be traded away from an owner who could have kept them.
 pub fn replan(
   workloads: [Int],
   touching: [(Int, Int)],
   recipients: [Recipient],
   previous: [Int?],
+  limit: Int? = none,
 ) -> Replan fails Problem {
   claim succeeds
     == (site.is_valid(workloads, touching, recipients)
-      and site.is_valid_replan(workloads.size, recipients.size, previous))
+      and site.is_valid_replan(workloads.size, recipients.size, previous, limit))
   claim if succeeds {
     today = Site.new(workloads, touching, recipients)
     keeps_rules(result.plan, today, growth.grow_from(today, keeping.keep(today, previous)))
@@ -85,15 +89,24 @@ pub fn replan(
     changes.are_exact(result.changes, previous, keeping.keep(today, previous), result.plan.owners)
   }
 
+  claim if succeeds and limit is some(most) {
+    result.changes.count(change => change.cause == :traded) <= most
+  }
+
   claim never panics
   claim terminates
 
   checked = Site.new(workloads, touching, recipients)
-  checked.check_replan(previous)
+  checked.check_replan(previous, limit)
   kept = keeping.keep(checked, previous)
   grown = growth.grow_from(checked, kept)
-  finished = finish(checked, touching, grown, replanning.rebalance(checked, previous, grown))
-  Replan { changes: changes.list(previous, kept, finished.owners), plan: finished }
+  traded = replanning.rebalance(checked, previous, kept, grown, limit)
+  finished = finish(checked, touching, grown, traded)
+  Replan {
+    changes: changes.list(previous, kept, finished.owners),
+    is_held_back: trading.can_trade(checked, finished.owners),
+    plan: finished,
+  }
 }
 
 // All that `divide` claims of its plan, given the owners that growth left.

@@ -1,13 +1,21 @@
 // Decides which trades a replan makes.
 
+import ./changes { count_traded, is_within, traded_count }
 import ./division { Division }
 import ./ownership { is_sound }
 import ./rules { is_under_peak }
 import ./site { Site }
 import ./trading
 
-pub fn rebalance(site: Site, previous: [Int?], grown: [Int?]) -> Division {
-  proved require is_sound(site, grown)
+pub fn rebalance(
+  site: Site,
+  previous: [Int?],
+  kept: [Int?],
+  grown: [Int?],
+  limit: Int?,
+) -> Division {
+  proved require is_sound(site, grown) and ownership.adds_to(kept, grown) and is_within(0, limit)
+  claim is_within(traded_count(kept, result.owners), limit)
   claim result.is_valid(site) and is_sound(site, result.owners)
   claim is_under_peak(site.recipients, Division.new(site, grown).loads, result.loads)
   claim never panics
@@ -15,6 +23,10 @@ pub fn rebalance(site: Site, previous: [Int?], grown: [Int?]) -> Division {
 
   // Trading ends with the smallest amounts. If it began again with large ones, it might find a way
   // to change a finished plan.
-  is_finished = grown == previous and not trading.can_trade(site, grown)
-  if is_finished { Division.new(site, grown) } else { trading.balance(site, grown) }
+  if grown == previous and not trading.can_trade(site, grown) { return Division.new(site, grown) }
+
+  unlimited = trading.balance(site, grown)
+  most = limit else return unlimited
+  if count_traded(kept, unlimited.owners) <= most { return unlimited }
+  trading.balance_within(site, grown, kept, most)
 }

@@ -1,12 +1,13 @@
-import ../territories { Change, Plan, Replan }
+import random
+import ../territories { Change, Plan, Recipient, Replan }
 import ./growth
 import ./keeping
 import ./samples { Sample, Shape, cells_of, corridor, equals_at, random_sample }
 
 fn Sample.fresh_plan(self) -> Plan { territories.divide(@workloads, @touching, @recipients) }
 
-fn Sample.replan(self, previous: [Int?]) -> Replan {
-  territories.replan(@workloads, @touching, @recipients, previous)
+fn Sample.replan(self, previous: [Int?], limit: Int? = none) -> Replan {
+  territories.replan(@workloads, @touching, @recipients, previous, limit)
 }
 
 fn traded(cell: Int, from: Int, to: Int) -> Change { Change { cell, from, to, cause: :traded } }
@@ -20,23 +21,58 @@ fn loads_before_trades(result: Replan) -> List<Int> {
 }
 
 test "a replan trades from the previous territories" {
-  result = corridor([1; 6], equals_at([0, 5])).replan([0, 0, 0, 0, 0, 1])
+  result = corridor([1; 6], equals_at([0, 5]))
+    .replan([0, 0, 0, 0, 0, 1], each(none, some(2), some(Int.max_value())))
   expect loads_before_trades(result) == [5, 1]
   expect result.plan.owners == [0, 0, 0, 1, 1, 1]
-  expect result.changes == [traded(3, 0, 1), traded(4, 0, 1)]
+  expect result.changes == [traded(3, 0, 1), traded(4, 0, 1)] and not result.is_held_back
+}
+
+test "a limit holds trades back, and that makes no passage" {
+  sample = corridor([1; 6], equals_at([0, 5]))
+  (frozen, tight) = (sample.replan([0, 0, 0, 0, 0, 1], 0), sample.replan([0, 0, 0, 0, 0, 1], 1))
+  expect frozen.changes.is_empty() and frozen.plan.passages.is_empty() and frozen.is_held_back
+  expect tight.plan.owners == [0, 0, 0, 0, 1, 1]
+  expect tight.changes == [traded(4, 0, 1)] and tight.is_held_back
+}
+
+test "a tight limit is shared among the most loaded crews" {
+  var sample = corridor([1; 16], equals_at([0, 7, 8, 15]))
+  sample.touching.retain(pair => pair != (7, 8))
+  result = sample.replan([0, 0, 0, 0, 0, 0, 0, 1, 2, 2, 2, 2, 2, 2, 2, 3], 2)
+  expect result.changes == [traded(6, 0, 1), traded(14, 2, 3)]
+  expect loads(result) == [6, 2, 6, 2] and result.is_held_back
+}
+
+test "each cell along a chain counts" {
+  sample = corridor([1; 9], equals_at([0, 5, 8]))
+  previous: List<Int?> = [0, 0, 0, 0, 1, 1, 1, 2, 2]
+  (short, enough) = (sample.replan(previous, 1), sample.replan(previous, 2))
+  expect short.changes.is_empty() and short.is_held_back
+  expect enough.plan.owners == [0, 0, 0, 1, 1, 1, 2, 2, 2]
+  expect enough.changes == [traded(3, 0, 1), traded(6, 1, 2)] and not enough.is_held_back
+}
+
+test "each cell of a branch counts, even without work" {
+  touching = [(1, 0), (1, 2), (1, 3), (1, 4)]
+  sample = Sample { workloads: [3, 1, 0, 0, 1], touching, recipients: equals_at([0, 4]) }
+  (short, enough) = (sample.replan([0, 0, 0, 0, 1], 2), sample.replan([0, 0, 0, 0, 1], 3))
+  expect short.changes.is_empty() and short.plan.passages.is_empty() and short.is_held_back
+  expect enough.changes == [1, 2, 3].map(cell => traded(cell, 0, 1)) and loads(enough) == [3, 2]
 }
 
 test "the cells of a crew that has left are shared out" {
-  result = corridor([1; 8], equals_at([0, 7])).replan([0, 0, 0, none, none, none, 1, 1])
+  result = corridor([1; 8], equals_at([0, 7])).replan([0, 0, 0, none, none, none, 1, 1], 0)
   expect result.plan.owners == [0, 0, 0, 0, 1, 1, 1, 1]
   expect loads_before_trades(result) == [4, 4] and loads(result) == [4, 4]
   expect result.changes == [forced(3, none, 0), forced(4, none, 1), forced(5, none, 1)]
+  expect not result.is_held_back
 }
 
 test "a crew that joins gets its base, and the cells that it cuts off" {
-  result = corridor([1; 6], equals_at([0, 2])).replan([0, 0, 0, 0, 0, 0])
+  result = corridor([1; 6], equals_at([0, 2])).replan([0, 0, 0, 0, 0, 0], 0)
   expect result.plan.owners == [0, 0, 1, 1, 1, 1]
-  expect result.changes == [2, 3, 4, 5].map(cell => forced(cell, 0, 1))
+  expect result.changes == [2, 3, 4, 5].map(cell => forced(cell, 0, 1)) and not result.is_held_back
   expect result.plan.passages
     == [territories.Passage { owner: 1, neighbor: 0, cell: 2, obstacle: :base, room: 1 }]
 }
@@ -48,7 +84,7 @@ test "closed roads force cells to another owner, or to none" {
     recipients: equals_at([0, 5]),
   }
 
-  result = sample.replan([0, 0, 0, 0, 1, 1])
+  result = sample.replan([0, 0, 0, 0, 1, 1], 0)
   expect result.plan.owners == [0, 0, none, 1, 1, 1] and result.plan.unreachable == [2]
   expect result.changes == [forced(2, 0, none), forced(3, 0, 1)]
 }
@@ -60,8 +96,8 @@ fn street_with_heavy_cell() -> Sample {
 fn no_owners(size: Int) -> List<Int?> { List<Int?>.filled(size, none) }
 
 test "cells that had no owner are forced, even if they move in a trade" {
-  result = street_with_heavy_cell().replan(no_owners(12))
-  expect result.plan == street_with_heavy_cell().fresh_plan()
+  result = street_with_heavy_cell().replan(no_owners(12), 0)
+  expect result.plan == street_with_heavy_cell().fresh_plan() and not result.is_held_back
   expect loads_before_trades(result) == [51, 4, 3, 2] and loads(result) == [51, 3, 3, 3]
   expect result.changes == List.filled_by(12, cell => forced(cell, none, result.plan.owners[cell]))
 }
@@ -74,26 +110,38 @@ test "each cell needs a previous owner that's a recipient or none" {
   expect sample.replan(previous) fails :unknown_owner(5)
 }
 
-test "the first of several problems is the one that's reported" {
-  expect corridor([1, -1, 1], equals_at([0])).replan([7]) fails :negative_workload(1)
-  expect corridor([1, 1, 1], equals_at([0])).replan([7]) fails :wrong_owner_count
-  expect corridor([1, 1, 1], equals_at([0])).replan([0, 7, 7]) fails :unknown_owner(1)
+test "a limit can't be negative" {
+  expect street_with_heavy_cell()
+    .replan(no_owners(12), each(-1, Int.min_value())) fails :negative_limit
 }
 
+test "the first of several problems is the one that's reported" {
+  expect corridor([1, -1, 1], equals_at([0])).replan([7], -1) fails :negative_workload(1)
+  expect corridor([1, 1, 1], equals_at([0])).replan([7], -1) fails :wrong_owner_count
+  expect corridor([1, 1, 1], equals_at([0])).replan([0, 7, 7], -1) fails :unknown_owner(1)
+}
+
+fn each_limit() -> Int? { each(none, some(0), some(1), some(3), some(8)) }
+
 test "a replan needs no recipients and no cells" {
-  expect corridor([1, 1], []).replan(no_owners(2)).plan.unreachable == [0, 1]
-  expect territories.replan([], [], [], []).changes.is_empty()
+  expect corridor([1, 1], []).replan(no_owners(2), each_limit()).plan.unreachable == [0, 1]
+  expect territories.replan([], [], [], [], each_limit()).changes.is_empty()
 }
 
 test "with no previous owners, a replan is a fresh plan" (seed: u64) {
   sample = random_sample(seed, each(Shape.all))
-  expect sample.replan(no_owners(sample.workloads.size)).plan == sample.fresh_plan()
+  expect sample.replan(no_owners(sample.workloads.size), each_limit()).plan == sample.fresh_plan()
 }
 
-test "the changes lead from the previous owners to the new ones" (seed: u64) {
+test "the changes lead from the previous owners to the new ones, within the limit" (seed: u64) {
   sample = random_sample(seed, each(Shape.all))
   var owners = sample.random_previous(seed)
-  (kept, result) = (keeping.keep(sample.site(), owners), sample.replan(owners))
+  limit = each_limit()
+  (kept, result) = (keeping.keep(sample.site(), owners), sample.replan(owners, limit))
+  if limit is some(most) {
+    expect samples.count_traded(kept, result.plan.owners) <= most
+  }
+
   expect result.changes.map(change => change.cell).is_sorted()
   for change in result.changes {
     expect owners[change.cell] == change.from and change.from != change.to
@@ -109,7 +157,7 @@ test "a replan's trades never raise the highest load that growth left" (seed: u6
   sample = random_sample(seed, each(Shape.all))
   previous = sample.random_previous(seed)
   grown = growth.grow_from(sample.site(), keeping.keep(sample.site(), previous))
-  result = sample.replan(previous)
+  result = sample.replan(previous, each_limit())
   indexes = List.filled_by(sample.recipients.size, index => index)
   before = indexes.map(index => sample.work_in(cells_of(grown, index)))
   expect loads_before_trades(result) == before
@@ -120,11 +168,55 @@ test "a replan's trades never raise the highest load that growth left" (seed: u6
 
 test "if nothing has changed since a fresh plan, replanning moves no cell" (seed: u64) {
   sample = random_sample(seed, each(Shape.all))
-  expect sample.replan(sample.fresh_plan().owners).changes.is_empty()
+  expect sample.replan(sample.fresh_plan().owners, each_limit()).changes.is_empty()
 }
 
-test "if nothing has changed since a replan, replanning moves no cell" (seed: u64) {
-  sample = random_sample(seed, each(Shape.all))
-  first = sample.replan(sample.random_previous(seed))
-  expect sample.replan(first.plan.owners).changes.is_empty()
+test "a replan is held back exactly when replanning with no limit would move a cell" (seed: u64) {
+  (sample, limit) = (random_sample(seed, each(Shape.all)), each_limit())
+  first = sample.replan(sample.random_previous(seed), limit)
+  expect first.is_held_back == (sample.replan(first.plan.owners).changes.size > 0)
+  if first.is_held_back {
+    expect limit is not none
+  } else {
+    expect sample.replan(first.plan.owners, limit).changes.is_empty()
+  }
+}
+
+test "no border cell is left that could usefully move within the limit" (seed: u64) {
+  (sample, limit) = (random_sample(seed, each(Shape.all)), each(0, 1, 3, 8))
+  previous = sample.random_previous(seed)
+  (kept, plan) = (keeping.keep(sample.site(), previous), sample.replan(previous, limit).plan)
+  for giver, territory in plan.territories {
+    for cell in territory.cells {
+      work = sample.work_in(sample.cut_off_by(plan.owners, giver, cell) + [cell])
+      if cell == sample.recipients[giver].base or work == 0 { continue }
+      for taker, other in plan.territories {
+        is_useful = taker != giver
+          and sample.is_below(taker, other.load + work, giver, territory.load)
+          and other.cells.any(next => sample.touches(cell, next))
+        if is_useful {
+          expect samples.count_traded(kept, sample.with_parcel_moved(plan.owners, cell, taker))
+            > limit
+        }
+      }
+    }
+  }
+}
+
+// Each street has a crew at each end, and the first had all but the other's base.
+test "on separate streets, a limit buys the lowest peak that it can" (seed: u64) {
+  var rng = random.new(seed), bases = List<Int>(), previous = List<Int?>()
+  lengths = List.filled_by(1 + rng.below(6), _ => 40 + rng.below(20))
+  for length in lengths {
+    bases.extend([previous.size, previous.size + length - 1])
+    previous.grow_by(length - 1, bases.size - 2)
+    previous.push(bases.size - 1)
+  }
+
+  (limit, workload) = (rng.below(30 * lengths.size), each(1, 7))
+  var sample = corridor(List.filled(previous.size, workload), equals_at(bases))
+  sample.touching.retain(((a, b)) => not (bases.has(a) and bases.has(b)))
+  peak = (loads(sample.replan(previous, limit)).max() else 0) / workload
+  is_even = lengths.any(length => length.ceil_div(2) == peak)
+  expect is_even or lengths.sum(length => max(length - peak, 0)) > limit
 }

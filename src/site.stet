@@ -23,6 +23,7 @@ pub type Problem =
   // Only a replan has these.
   | wrong_owner_count
   | unknown_owner(Int)
+  | negative_limit
 
 Problem is Shown {
   fn text(self) -> Text {
@@ -36,6 +37,7 @@ Problem is Shown {
       :too_large => "a map can have at most {max_cells} cells and {max_pairs} pairs"
       :wrong_owner_count => "the previous owners aren't one for each cell"
       :unknown_owner(cell) => "the previous owner of cell {cell} isn't a recipient"
+      :negative_limit => "the limit on traded cells is negative"
     }
   }
 }
@@ -201,18 +203,25 @@ fn check_recipients(recipients: [Recipient], cell_count: Size) {
 }
 
 // What a replan accepts, along with a valid map.
-pub spec fn is_valid_replan(cell_count: Int, recipient_count: Int, previous: [Int?]) -> Bool {
-  previous.size == cell_count and every owner in previous {
+pub spec fn is_valid_replan(
+  cell_count: Int,
+  recipient_count: Int,
+  previous: [Int?],
+  limit: Int?,
+) -> Bool {
+  previous.size == cell_count and (limit else 0) >= 0 and every owner in previous {
     if owner is some(recipient) { 0 <= recipient < recipient_count }
   }
 }
 
-pub fn Site.check_replan(self, previous: [Int?]) {
-  claim succeeds == is_valid_replan(@workloads.size, @recipients.size, previous)
+pub fn Site.check_replan(self, previous: [Int?], limit: Int?) {
+  claim succeeds == is_valid_replan(@workloads.size, @recipients.size, previous, limit)
 
   if previous.size != @workloads.size { fail Problem.wrong_owner_count }
   for cell, owner in previous {
     recipient = owner else continue
     if not 0 <= recipient < @recipients.size { fail Problem.unknown_owner(cell) }
   }
+
+  if limit is some(most) and most < 0 { fail Problem.negative_limit }
 }

@@ -34,4 +34,5 @@ test "each problem says what's wrong, and where" {
   expect "{Problem.too_large}" == "a map can have at most 1073741824 cells and 536870912 pairs"
   expect "{Problem.wrong_owner_count}" == "the previous owners aren't one for each cell"
   expect "{Problem.unknown_owner(5)}" == "the previous owner of cell 5 isn't a recipient"
+  expect "{Problem.negative_limit}" == "the limit on traded cells is negative"
 }

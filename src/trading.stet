@@ -5,8 +5,9 @@
 // lowest, come earlier in dictionary order after each trade, trading ends. `tension` turns that
 // order into a number.
 
-part proofs/trading
+part rationing, proofs/trading
 
+import ./changes
 import ./division { Division }
 import ./handover { Courier, Request }
 import ./ownership { base_of, is_sound, is_territory, load_of, owns }
@@ -30,6 +31,17 @@ data Link { giver: Int, taker: Int, amount: Int, previous: Int? }
 // or farther on.
 data DeadEnd { amount: Int, ceiling: Strain }
 
+// What a handover may spend, and what has been found not to work for that much.
+data Terms {
+  // Under a limit, the most that one handover may add to the traded cells.
+  allowance: Int = Int.max_value(),
+  // For each giver and taker that have let a chain down in this round, the amount that they fell
+  // short of. Later chains only ask them for less.
+  too_much: Map<(Int, Int), Int> = Map(),
+  // By territory, for this round. Without them, every source would search the same ground again.
+  dead_ends: Map<Int, DeadEnd> = Map(),
+}
+
 type Market {
   division: Division,
   courier: Courier,
@@ -39,28 +51,28 @@ type Market {
   // For each territory, the position of its link in the last search that came to it. This is never
   // cleared, so that a search costs nothing for the territories that it doesn't come to.
   link_to: List<Size>,
-  // For each giver and taker that have let a chain down in this round, the amount that they fell
-  // short of. Later chains only ask them for less.
-  too_much: Map<(Int, Int), Int> = Map(),
-  // By territory, for this round. Without them, every source would search the same ground again.
-  dead_ends: Map<Int, DeadEnd> = Map(),
+  // The most traded cells that there may be.
+  limit: Int?,
+  terms: Terms = Terms {},
 }
 
-fn Market.new(site: Site, owners: [Int?]) -> Market {
-  proved require is_sound(site, owners)
+fn Market.new(site: Site, owners: [Int?], kept: [Int?] = [], limit: Int? = none) -> Market {
+  proved require is_sound(site, owners) and kept.size <= owners.size
+  proved require changes.is_within(changes.traded_count(kept, owners), limit)
+  claim result.division.kept == kept and result.limit == limit
   claim result.is_settled(site) and result.division.owners == owners
 
   Market {
-    division: Division.new(site, owners),
+    division: Division.new(site, owners, kept),
     courier: Courier.new(site),
     borders: List.filled(site.recipients.size, List<Border>()),
     has_fresh_borders: List.filled(site.recipients.size, false),
     link_to: List<Size>.filled(site.recipients.size, 0),
+    limit,
   }
 }
 
-// Trades until no more trades can be found. A trade has to survey whole territories, so it starts
-// by moving large amounts, and halves the amount after each round.
+// Trades until no more trades can be found.
 pub fn balance(site: Site, owners: [Int?]) -> Division {
   proved require is_sound(site, owners)
   claim result.is_valid(site) and is_sound(site, result.owners)
@@ -70,19 +82,7 @@ pub fn balance(site: Site, owners: [Int?]) -> Division {
 
   var market = Market.new(site, owners)
   spec start = market.division.loads
-  var amount = market.division.loads.max() else 0
-  while amount > 1 {
-    invariant market.is_settled(site) and is_calmer(site, start, market.division.loads)
-
-    _ = market.run_round(site, amount)
-    amount /= 2
-  }
-
-  while market.run_round(site, 1) {
-    invariant market.is_settled(site) and is_calmer(site, start, market.division.loads)
-    decreases tension(site, market.division.loads)
-  }
-
+  _ = market.run_rounds(site)
   proof calmer_is_under_peak(site, start, market.division.loads)
   market.division
 }
@@ -104,18 +104,39 @@ pub fn can_trade(site: Site, owners: [Int?]) -> Bool {
   false
 }
 
+// A trade has to survey whole territories, so this starts by moving large amounts, and halves the
+// amount after each round. Returns whether it made a trade.
+fn Market.run_rounds(edit self, site: Site) -> Bool {
+  proved require @is_settled(site)
+  claim @has_calmed(old self, site, result)
+
+  var amount = @division.loads.max() else 0, has_traded = false
+  while amount > 1 {
+    invariant @has_calmed(old self, site, has_traded)
+
+    if @run_round(site, amount) { has_traded = true }
+    amount /= 2
+  }
+
+  while @run_round(site, 1) {
+    invariant @has_calmed(old self, site, has_traded)
+    decreases tension(site, @division.loads)
+
+    has_traded = true
+  }
+
+  has_traded
+}
+
 // Gives each territory a turn to shed work, the most strained first. Returns whether any did.
 fn Market.run_round(edit self, site: Site, least_amount: Int) -> Bool {
   proved require @is_settled(site) and least_amount >= 1
-  claim @is_settled(site) and is_calmer(site, old @division.loads, @division.loads)
-  claim if result {
-    tension(site, @division.loads) < tension(site, old @division.loads)
-  }
+  claim @has_calmed(old self, site, result)
 
   sources = @most_strained_first(site)
   var has_traded = false
-  @too_much.clear()
-  @dead_ends.clear()
+  @terms.too_much.clear()
+  @terms.dead_ends.clear()
   for source in sources {
     invariant @is_settled(site) and is_calmer(site, old @division.loads, @division.loads)
 
@@ -137,10 +158,7 @@ fn Market.most_strained_first(self, site: Site) -> List<Int> {
 // Sheds work for as long as the source can. Returns whether it shed any.
 fn Market.take_turn(edit self, site: Site, source: Int, least_amount: Int) -> Bool {
   proved require @is_settled(site) and is_territory(site, source) and least_amount >= 1
-  claim @is_settled(site) and is_calmer(site, old @division.loads, @division.loads)
-  claim if result {
-    tension(site, @division.loads) < tension(site, old @division.loads)
-  }
+  claim @has_calmed(old self, site, result)
 
   var amount = least_amount, has_traded = false
   while amount <= @division.loads[source] {
@@ -193,7 +211,14 @@ fn Market.trade_with_neighbor(edit self, site: Site, source: Int, amount: Int) -
 
     limit = @division.room(site, border.neighbor, ceiling)
     if limit < max(amount, border.lightest) { continue }
-    request = Request { giver: source, taker: border.neighbor, wanted: amount, limit }
+    request = Request {
+      giver: source,
+      taker: border.neighbor,
+      wanted: amount,
+      limit,
+      most_traded: @most_traded(),
+    }
+
     if @courier.hand_over(site, edit @division, request) > 0 {
       proof is_fair_below_ceiling(site, source, ceiling, old @division.loads, @division.loads)
       @commit(site)
@@ -216,7 +241,7 @@ fn Market.trade_along_chain(edit self, site: Site, source: Int, amount: Int) -> 
   var stuck = Set<(Int, Int)>()
 
   // Dead ends only decide whether to look. The chains that go around them are long and slow.
-  is_hopeless = not @dead_ends.is_empty()
+  is_hopeless = not @terms.dead_ends.is_empty()
     and @find_chain(site, source, amount, ceiling, stuck, avoids_dead_ends: true) is none
   if is_hopeless { return false }
   while @find_chain(site, source, amount, ceiling, stuck) is some(chain) {
@@ -232,7 +257,7 @@ fn Market.trade_along_chain(edit self, site: Site, source: Int, amount: Int) -> 
     }
 
     @division.roll_back(site, 0)
-    @too_much[(weak.giver, weak.taker)] = weak.amount
+    @terms.too_much[(weak.giver, weak.taker)] = weak.amount
     spec before = stuck
     stuck.add((weak.giver, weak.taker))
     proof closes_pair(site, before, stuck, weak)
@@ -289,7 +314,7 @@ fn Market.find_chain(
       is_reached = taker == source or links.get(@link_to[taker])?.taker == taker
       if is_reached or stuck.has((giver, taker)) { continue }
       link = Link { giver, taker, amount: max(surplus, border.lightest), previous }
-      if @too_much.get((giver, taker)) is some(failed) and link.amount >= failed { continue }
+      if @terms.too_much.get((giver, taker)) is some(failed) and link.amount >= failed { continue }
       if avoids_dead_ends and @is_dead_end(link, ceiling) { continue }
       proof adds_link(site, source, links, @link_to, link)
       @link_to[taker] = links.size
@@ -301,7 +326,7 @@ fn Market.find_chain(
 
     next = if previous is some(done) { done + 1 } else { 0 }
     link = links.get(next) else {
-      if links.size >= long_search { note_dead_ends(edit @dead_ends, links, ceiling) }
+      if links.size >= long_search { note_dead_ends(edit @terms.dead_ends, links, ceiling) }
       return none
     }
 
@@ -319,7 +344,7 @@ fn note_dead_ends(edit dead_ends: Map<Int, DeadEnd>, links: [Link], ceiling: Str
 
 // Whether a search has failed beyond this link with no more work, and no less room.
 fn Market.is_dead_end(self, link: Link, ceiling: Strain) -> Bool {
-  known = @dead_ends.get(link.taker) else return false
+  known = @terms.dead_ends.get(link.taker) else return false
   known.amount <= link.amount and not known.ceiling.is_below(ceiling)
 }
 
@@ -391,6 +416,7 @@ fn Market.pass_along(edit self, site: Site, chain: [Link], ceiling: Strain) -> L
       taker: link.taker,
       wanted: min(link.amount, limit),
       limit,
+      most_traded: @most_traded(),
     }
 
     passed_on = @courier.hand_over(site, edit @division, request)
@@ -406,6 +432,12 @@ fn Market.pass_along(edit self, site: Site, chain: [Link], ceiling: Strain) -> L
 fn Market.ceiling(self, site: Site, source: Int, amount: Int) -> Strain {
   strain = @division.strain(site, source)
   Strain { ..strain, load: strain.load - amount + 1 }
+}
+
+// The most traded cells that the next handover may leave.
+fn Market.most_traded(self) -> Int? {
+  limit = try @limit
+  @division.traded + min(@terms.allowance, limit - @division.traded)
 }
 
 fn Market.refresh_borders(edit self, site: Site, territory: Int) {

@@ -6,6 +6,7 @@ spec fn Market.is_valid(self, site: Site) -> Bool {
   @division.is_valid(site)
     and is_sound(site, @division.owners)
     and @courier.fits(site)
+    and changes.is_within(@division.traded, @limit)
     and @borders.size == site.recipients.size
     and @has_fresh_borders.size == site.recipients.size
     and @link_to.size == site.recipients.size
@@ -27,6 +28,14 @@ spec fn Market.has_shed(self, before: Market, site: Site, source: Int, has_trade
       is_fair_trade(site.recipients, source, before.division.loads, @division.loads)
     } else {
       @division.owners == before.division.owners and @division.loads == before.division.loads
+    }
+}
+
+spec fn Market.has_calmed(self, before: Market, site: Site, has_traded: Bool) -> Bool {
+  @is_settled(site)
+    and is_calmer(site, before.division.loads, @division.loads)
+    and if has_traded {
+      tension(site, @division.loads) < tension(site, before.division.loads)
     }
 }
 

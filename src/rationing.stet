@@ -1,0 +1,89 @@
+// Trades under a limit on traded cells that's too tight to even out all the loads.
+//
+// The trades are the usual ones, in another order. In a round, each source sheds all that it can,
+// so the first would use up the limit. Here the most strained one sheds a little, and then the turn
+// goes to whoever is the most strained after that.
+
+part of trading
+
+// Trades until no more trades can be found within the limit.
+pub fn balance_within(site: Site, owners: [Int?], kept: [Int?], limit: Int) -> Division {
+  proved require is_sound(site, owners) and kept.size == owners.size
+  proved require changes.traded_count(kept, owners) <= limit
+  claim result.is_valid(site) and is_sound(site, result.owners)
+  claim is_under_peak(site.recipients, Division.new(site, owners).loads, result.loads)
+  claim changes.traded_count(kept, result.owners) <= limit
+  claim never panics
+  claim terminates
+
+  var market = Market.new(site, owners, kept, limit)
+  spec start = market.division.loads
+  loop {
+    invariant market.is_settled(site) and is_calmer(site, start, market.division.loads)
+    decreases tension(site, market.division.loads)
+
+    if market.spend(site) { continue }
+
+    // Free trades can go in the usual order. They may send cells home, which leaves more to spend.
+    market.terms = Terms { allowance: 0 }
+    if not market.run_rounds(site) or market.unspent() == 0 { break }
+  }
+
+  proof calmer_is_under_peak(site, start, market.division.loads)
+  market.division
+}
+
+// How many more cells may be traded.
+fn Market.unspent(self) -> Int { (@limit else Int.max_value()) - @division.traded }
+
+// Relieves the most strained territories, and returns whether it made a trade. It passes over those
+// that it can't help, so it stops at half of what's unspent to give them another chance.
+fn Market.spend(edit self, site: Site) -> Bool {
+  proved require @is_settled(site)
+  claim @has_calmed(old self, site, result)
+
+  reserve = @unspent() / 2
+  var waiting = @most_strained_first(site), has_traded = false
+  if waiting.is_empty() { return false }
+
+  // A step moves about this many cells, which leaves enough for all the others to catch up.
+  share = reserve / waiting.size
+  var tiers = [0, max(share, 1), @unspent()].map(allowance => Terms { allowance })
+  while @unspent() > reserve and waiting.size > 0 {
+    if @relieve(site, waiting[0], share, edit tiers) {
+      has_traded = true
+      waiting.sort_with((a, b) => @division.strain(site, b).is_below(@division.strain(site, a)))
+    } else {
+      _ = waiting.remove(0)
+    }
+  }
+
+  has_traded
+}
+
+// Sheds the work of up to about `share` cells, on the first of the terms that allow it.
+fn Market.relieve(edit self, site: Site, source: Int, share: Int, edit tiers: List<Terms>) -> Bool {
+  proved require @is_settled(site) and is_territory(site, source) and share >= 0
+  claim @has_calmed(old self, site, result)
+
+  @division.refresh(site, source)
+  (load, cell_count) = (@division.loads[source], @division.survey.cells[source].size)
+  var amount = min(max(Int(i128(load) * min(share, cell_count) / cell_count), 1), load)
+  while amount > 0 {
+    for edit terms in tiers {
+      swap(edit @terms, edit terms)
+      has_traded = if @terms.allowance == 0 {
+        @take_turn(site, source, amount)
+      } else {
+        @shed(site, source, amount)
+      }
+
+      swap(edit @terms, edit terms)
+      if has_traded { return true }
+    }
+
+    amount /= 2
+  }
+
+  false
+}
