@@ -137,9 +137,11 @@ pub fn Division.room(self, site: Site, territory: Int, ceiling: Strain) -> Int {
   max(most - @loads[territory], 0)
 }
 
+pub fn Division.keeper(self, cell: Int) -> Int? { try @kept.get(cell) }
+
 // What giving this one cell to `taker` would add to the count of traded cells: 1, 0 or -1.
 pub fn Division.price(self, cell: Int, taker: Int) -> Int {
-  keeper = @kept.get(cell) else return 0
+  keeper = @keeper(cell)
   Int(is_away(keeper, taker)) - Int(is_away(keeper, @owners[cell]))
 }
 

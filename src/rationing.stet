@@ -87,3 +87,21 @@ fn Market.relieve(edit self, site: Site, source: Int, share: Int, edit tiers: Li
 
   false
 }
+
+// The territories that may be able to take work from this one for nothing. Each touches a cell that
+// the giver has but didn't keep, or else kept that cell itself.
+fn free_takers(site: Site, division: Division, giver: Int) -> Set<Int> {
+  proved require division.is_valid(site) and division.survey.describes(site, division.owners, giver)
+
+  var takers = Set<Int>()
+  for cell in division.survey.cells[giver] {
+    keeper = division.keeper(cell)
+    if keeper == giver { continue }
+    if keeper is some(home) { takers.add(home) }
+    for next in site.neighbors(cell) {
+      if division.owners[next] is some(owner) and owner != giver { takers.add(owner) }
+    }
+  }
+
+  takers
+}

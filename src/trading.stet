@@ -20,8 +20,9 @@ import ./survey { weighs_cell }
 // to repeat, and from another side it may find a chain after all.
 const long_search = 100
 
-// No trade across a border can move less work than `lightest`.
-data Border { neighbor: Int, lightest: Int }
+// No trade across a border can move less work than `lightest`. If it `has_toll`, then none can do
+// so without adding to the traded cells.
+data Border { neighbor: Int, lightest: Int, has_toll: Bool }
 
 // One step of a chain, in which `taker` is to get about `amount` of work. `previous` is the
 // position of the link that brings work to the giver, or none if the giver is the source.
@@ -210,7 +211,7 @@ fn Market.trade_with_neighbor(edit self, site: Site, source: Int, amount: Int) -
     invariant @division.owners == old @division.owners and @division.loads == old @division.loads
 
     limit = @division.room(site, border.neighbor, ceiling)
-    if limit < max(amount, border.lightest) { continue }
+    if limit < max(amount, border.lightest) or not @can_pay(border) { continue }
     request = Request {
       giver: source,
       taker: border.neighbor,
@@ -312,7 +313,7 @@ fn Market.find_chain(
 
       taker = border.neighbor
       is_reached = taker == source or links.get(@link_to[taker])?.taker == taker
-      if is_reached or stuck.has((giver, taker)) { continue }
+      if is_reached or not @can_pay(border) or stuck.has((giver, taker)) { continue }
       link = Link { giver, taker, amount: max(surplus, border.lightest), previous }
       if @terms.too_much.get((giver, taker)) is some(failed) and link.amount >= failed { continue }
       if avoids_dead_ends and @is_dead_end(link, ceiling) { continue }
@@ -440,6 +441,11 @@ fn Market.most_traded(self) -> Int? {
   @division.traded + min(@terms.allowance, limit - @division.traded)
 }
 
+// This only saves time, since a handover that can't pay moves nothing.
+fn Market.can_pay(self, border: Border) -> Bool {
+  not border.has_toll or @most_traded() != @division.traded
+}
+
 fn Market.refresh_borders(edit self, site: Site, territory: Int) {
   proved require @is_settled(site) and is_territory(site, territory)
   claim @is_settled(site) and @division.is_unmoved(old @division)
@@ -477,7 +483,11 @@ fn find_borders(site: Site, division: Division, territory: Int) -> List<Border> 
     }
   }
 
-  lightest_to.map((neighbor, lightest) => Border { neighbor, lightest })
+  is_limited = not division.kept.is_empty()
+  free = if is_limited { free_takers(site, division, territory) } else { Set<Int>() }
+  lightest_to.map((neighbor, lightest) => {
+    Border { neighbor, lightest, has_toll: is_limited and not free.has(neighbor) }
+  })
 }
 
 fn Market.commit(edit self, site: Site) {
