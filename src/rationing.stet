@@ -6,6 +6,9 @@
 
 part of trading
 
+// The terms that a source tries, in this order, so that it pays little more than it has to.
+data Tiers { free: Terms = Terms { allowance: 0 }, cheap: Terms, dear: Terms = Terms {} }
+
 // Trades until no more trades can be found within the limit.
 pub fn balance_within(site: Site, owners: [Int?], kept: [Int?], limit: Int) -> Division {
   proved require is_sound(site, owners) and kept.size == owners.size
@@ -48,7 +51,7 @@ fn Market.spend(edit self, site: Site) -> Bool {
 
   // A step moves about this many cells, which leaves enough for all the others to catch up.
   share = reserve / waiting.size
-  var tiers = [0, max(share, 1), @unspent()].map(allowance => Terms { allowance })
+  var tiers = Tiers { cheap: Terms { allowance: max(share, 1) } }
   while @unspent() > reserve and waiting.size > 0 {
     if @relieve(site, waiting[0], share, edit tiers) {
       has_traded = true
@@ -61,28 +64,56 @@ fn Market.spend(edit self, site: Site) -> Bool {
   has_traded
 }
 
-// Sheds the work of up to about `share` cells, on the first of the terms that allow it.
-fn Market.relieve(edit self, site: Site, source: Int, share: Int, edit tiers: List<Terms>) -> Bool {
+// Sheds the work of up to about `share` cells, or more if that's free. Returns whether it shed any.
+fn Market.relieve(edit self, site: Site, source: Int, share: Int, edit tiers: Tiers) -> Bool {
   proved require @is_settled(site) and is_territory(site, source) and share >= 0
   claim @has_calmed(old self, site, result)
 
+  load = @division.loads[source]
+  if load == 0 { return false }
   @division.refresh(site, source)
-  (load, cell_count) = (@division.loads[source], @division.survey.cells[source].size)
-  var amount = min(max(Int(i128(load) * min(share, cell_count) / cell_count), 1), load)
+  var amount = work_of_some(load, share, @division.survey.cells[source].size)
   while amount > 0 {
-    for edit terms in tiers {
-      swap(edit @terms, edit terms)
-      has_traded = if @terms.allowance == 0 {
-        @take_turn(site, source, amount)
-      } else {
-        @shed(site, source, amount)
-      }
-
-      swap(edit @terms, edit terms)
-      if has_traded { return true }
-    }
-
+    if @take_turn_on(site, source, amount, edit tiers.free) { return true }
+    if @shed_on(site, source, amount, edit tiers.cheap) { return true }
     amount /= 2
+  }
+
+  @haggle(site, source, tiers.cheap.allowance) or @shed_on(site, source, 1, edit tiers.dear)
+}
+
+// The average work in `count` of a territory's cells, and at least 1.
+fn work_of_some(load: Int, count: Int, cell_count: Size) -> Int {
+  proved require load >= 1 and count >= 0
+  claim 1 <= result <= load
+
+  if count >= cell_count { load } else { max(Int(i128(load) * count / cell_count), 1) }
+}
+
+fn Market.take_turn_on(edit self, site: Site, source: Int, amount: Int, edit terms: Terms) -> Bool {
+  swap(edit @terms, edit terms)
+  has_traded = @take_turn(site, source, amount)
+  swap(edit @terms, edit terms)
+  has_traded
+}
+
+fn Market.shed_on(edit self, site: Site, source: Int, amount: Int, edit terms: Terms) -> Bool {
+  swap(edit @terms, edit terms)
+  has_traded = @shed(site, source, amount)
+  swap(edit @terms, edit terms)
+  has_traded
+}
+
+// Offers the neighbors more and more, so that about the cheapest branch or idle road is what moves.
+fn Market.haggle(edit self, site: Site, source: Int, refused: Int) -> Bool {
+  proved require @can_shed(site, source, 1)
+  claim @has_shed(old self, site, source, result)
+
+  var offer = refused
+  while offer < @unspent() {
+    offer += max(offer / 4, 1)
+    @terms = Terms { allowance: offer }
+    if @trade_with_neighbor(site, source, 1) { return true }
   }
 
   false

@@ -44,6 +44,16 @@ test "a tight limit is shared among the most loaded crews" {
   expect loads(result) == [6, 2, 6, 2] and result.is_held_back
 }
 
+test "a crew sheds by its shorter idle road, so that another can shed too" {
+  // On each street, the middle crew could relieve itself with four cells to the left, or two to the
+  // right.
+  street: List<Int> = [0, 0, 0, 0, 1, 5, 1, 0, 1]
+  var sample = corridor(street + street, equals_at([0, 5, 8, 9, 14, 17]))
+  sample.touching.retain(pair => pair != (8, 9))
+  result = sample.replan([0, 1, 1, 1, 1, 1, 1, 1, 2, 3, 4, 4, 4, 4, 4, 4, 4, 5], 4)
+  expect loads(result) == [0, 6, 2, 0, 6, 2]
+}
+
 test "each cell along a chain counts" {
   sample = corridor([1; 9], equals_at([0, 5, 8]))
   previous: List<Int?> = [0, 0, 0, 0, 1, 1, 1, 2, 2]
