@@ -61,7 +61,7 @@ pub spec fn is_handover(
     and (work > 0 or after.history == before.history)
 }
 
-data Candidate { cell: Int, price: Int, steps_to_giver: Size, steps_to_taker: Size }
+data Candidate { cell: Int, price: Int, relief: Int, steps_to_giver: Size, steps_to_taker: Size }
 
 pub fn Courier.new(site: Site) -> Courier {
   Courier { marks: List.filled(site.workloads.size, Mark.unmarked), prices: Prices.new() }
@@ -169,11 +169,6 @@ fn Courier.next_batch(
   }
 
   []
-}
-
-// What a cell and its branch would add to the traded cells. With no limit on those, all are free.
-fn Courier.price(self, request: Request, cell: Int) -> Int {
-  if request.most_traded is none { 0 } else { @prices.of_parcel[cell] }
 }
 
 // Returns the cells' work.
@@ -316,14 +311,7 @@ fn Courier.queue_border(
     invariant every later in at..rim.size { @marks[rim[later]] == :unmarked }
 
     nearest = steps_across(site, division, request.taker, cell) else continue
-    candidate = Candidate {
-      cell,
-      price: @price(request, cell),
-      steps_to_giver: division.survey.steps[cell],
-      steps_to_taker: nearest + 1,
-    }
-
-    @queue(candidate, edit candidates)
+    @queue(@candidate(site, division, request, cell, nearest + 1), edit candidates)
   }
 
   candidates
@@ -366,17 +354,39 @@ fn Courier.queue_beyond(
 
   for next in site.neighbors(picked.cell) {
     if division.owners[next] != request.giver or @marks[next] != :unmarked { continue }
-    steps_to_taker = picked.steps_to_taker + 1
-    @queue(
-      Candidate {
-        cell: next,
-        price: @price(request, next),
-        steps_to_giver: division.survey.steps[next],
-        steps_to_taker,
-      },
-      edit candidates,
-    )
+    @queue(@candidate(site, division, request, next, picked.steps_to_taker + 1), edit candidates)
   }
+}
+
+fn Courier.candidate(
+  self,
+  site: Site,
+  division: Division,
+  request: Request,
+  cell: Int,
+  steps_to_taker: Size,
+) -> Candidate {
+  Candidate {
+    cell,
+    price: @price(request, cell),
+    relief: @relief(site, request, cell),
+    steps_to_giver: division.survey.steps[cell],
+    steps_to_taker,
+  }
+}
+
+// What a cell and its branch would add to the traded cells. With no limit on those, all are free.
+fn Courier.price(self, request: Request, cell: Int) -> Int {
+  if request.most_traded is none { 0 } else { @prices.of_parcel[cell] }
+}
+
+// Ranks the cells by how much good they'd do, when just one is to be paid for. Beyond half of the
+// limit, more work does less good, since it makes the taker the more loaded of the two. Choosing
+// many cells in this way would leave the borders up to three times as long.
+fn Courier.relief(self, site: Site, request: Request, cell: Int) -> Int {
+  if request.wanted > 1 or @price(request, cell) <= 0 { return 0 }
+  work = site.workloads[cell]
+  min(work - 1, request.limit - work)
 }
 
 fn Courier.queue(edit self, candidate: Candidate, edit candidates: Heap<Candidate>) {
@@ -422,6 +432,7 @@ fn Courier.remains_without(self, owners: [Int?], cell: Int, other: Int) -> Bool 
 // territories compact.
 fn goes_first(a: Candidate, b: Candidate) -> Bool {
   if a.price != b.price { return a.price < b.price }
+  if a.relief != b.relief { return a.relief > b.relief }
   (a.steps_to_taker - a.steps_to_giver, a.steps_to_taker, a.cell)
     < (b.steps_to_taker - b.steps_to_giver, b.steps_to_taker, b.cell)
 }

@@ -54,6 +54,12 @@ test "a crew sheds by its shorter idle road, so that another can shed too" {
   expect loads(result) == [0, 6, 2, 0, 6, 2]
 }
 
+test "a limit of one cell is spent on the border cell that does the most good" {
+  touching = [(0, 1), (0, 2), (0, 3), (1, 4), (2, 4), (3, 4)]
+  sample = Sample { workloads: [1, 1, 9, 15, 8], touching, recipients: equals_at([0, 4]) }
+  expect loads(sample.replan([0, 0, 0, 0, 1], 1)) == [17, 17]
+}
+
 test "each cell along a chain counts" {
   sample = corridor([1; 9], equals_at([0, 5, 8]))
   previous: List<Int?> = [0, 0, 0, 0, 1, 1, 1, 2, 2]
