@@ -28,5 +28,11 @@ pub fn rebalance(
   unlimited = trading.balance(site, grown)
   most = limit else return unlimited
   if count_traded(kept, unlimited.owners) <= most { return unlimited }
-  trading.balance_within(site, grown, kept, most)
+
+  rationed = trading.balance_within(site, grown, kept, most)
+  if rationed.traded == most or not trading.can_trade(site, rationed.owners) { return rationed }
+
+  // Moving the cheapest cells first can miss a chain that what's unspent would have paid for.
+  completed = trading.balance(site, rationed.owners)
+  if count_traded(kept, completed.owners) <= most { completed } else { rationed }
 }

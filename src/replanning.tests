@@ -236,3 +236,22 @@ test "on separate streets, a limit buys the lowest peak that it can" (seed: u64)
   is_even = lengths.any(length => length.ceil_div(2) == peak)
   expect is_even or lengths.sum(length => max(length - peak, 0)) > limit
 }
+
+fn expect_limit_is_to_blame(seed: u64, shape: Shape, limit: Int) {
+  sample = random_sample(seed, shape)
+  previous = sample.random_previous(seed)
+  (kept, first) = (keeping.keep(sample.site(), previous), sample.replan(previous, limit))
+  if first.is_held_back and samples.count_traded(kept, first.plan.owners) < limit {
+    expect samples.count_traded(kept, sample.replan(first.plan.owners).plan.owners) > limit
+  }
+}
+
+test "a replan isn't held back if what's unspent would pay for all the trades that are left" (
+  seed: u64,
+) {
+  expect_limit_is_to_blame(seed, each(Shape.all), each(1, 3, 8))
+}
+
+test "a chain that the cheapest cells would miss is still made if the limit has room for it" {
+  expect_limit_is_to_blame(293452690580572, :hubs, 8)
+}
