@@ -44,6 +44,60 @@ A `Passage` is a `cell` that keeps a less loaded `neighbor` from relieving its `
 
 Trading is a local search, so a better division may exist. On a grid, 90,000 cells take about 0.2 s among 30 recipients and 3 to 20 s among 1,000. A million cells among 100 take about 7 s. Where there's much to trade, the time grows with about the square of the number of recipients, so 40,000 cells among 4,000 take half a minute. Even loads come before shape: with bases placed at random on a grid, the borders are about two to three times as long as those of equal squares.
 
+## Replanning
+Crews learn their areas, so `replan` goes on from yesterday's territories. Each recipient gets its base, and keeps the previous cells that it can still get to from there through cells that it keeps. The other cells are claimed as usual, and then come the trades.
+
+```stet
+import local/territories { Recipient }
+
+fn main() {
+  workloads = List.filled(12, 1)
+  touching = List.filled_by(11, cell => (cell, cell + 1))
+  crews = [1, 4, 7, 10].map(base => Recipient { base, capacity: 1 })
+  yesterday = territories.divide(workloads, touching, crews)
+
+  // The crew at cell 4 leaves. An owner is a position among today's crews, so the later ones move
+  // up, and the cells of the one that left have none.
+  staying = crews.filter(crew => crew.base != 4)
+  previous = yesterday.owners.map(owner => staying.find(crews[try owner]))
+
+  today = territories.replan(workloads, touching, staying, previous, limit: 1)
+  for change in today.changes {
+    Console.print(
+      "cell {change.cell} is {change.cause} from {name(change.from)} to {name(change.to)}"
+    )
+  }
+
+  Console.print("loads: {today.plan.territories.map(territory => territory.load)}")
+  Console.print("held back by the limit: {today.is_held_back}")
+}
+
+fn name(owner: Int?) -> Text {
+  if owner is some(crew) { "crew {crew}" } else { "nobody" }
+}
+```
+```text
+cell 3 is forced from nobody to crew 0
+cell 4 is forced from nobody to crew 1
+cell 5 is forced from nobody to crew 1
+cell 8 is traded from crew 1 to crew 2
+loads: [4, 4, 4]
+held back by the limit: false
+```
+`stet run demo/crew_leaves.stet` runs that example.
+
+| In a `Replan` | What it holds |
+|-|-|
+| `plan` | The usual `Plan`. A cell that only the limit holds back isn't a passage |
+| `changes` | Each `cell` whose owner differs, in rising order, with the owners that it went `from` and `to`, and its `cause` |
+| `is_held_back` | Whether replanning from this plan, with no limit, would move a cell |
+
+A change is `traded` if the cell was kept, and otherwise it's `forced`. The `limit` is the most traded cells that you'll accept, and you can leave it out. Cells without work count, as do those in a branch or along a chain. Forced changes are free, so even a limit of 0 may change many owners. A tight limit is spent a little at a time, on whoever is then the most loaded and can be relieved. Some of it may be left over, if the next trade needs more.
+
+`replan` refuses what `divide` does. After that it refuses previous owners that aren't one for each cell, then an owner who isn't a recipient, and then a negative limit.
+
+When a twentieth of the workloads are redrawn on a 100 by 100 grid with 20 crews, about 40 to 100 cells change hands. On a million cells among 100, such a replan takes about a quarter of a fresh plan's time. A tight limit makes it slower: after a large change, it can take five times as long as a fresh plan, or more.
+
 ## How sure it is
 **Proved,** for every input:
 - `divide` refuses exactly the input that's listed above, and returns a plan for all the rest. It always ends and never panics. That sets no limit on its time or memory.
