@@ -93,6 +93,16 @@ pub fn replan(
     result.changes.count(change => change.cause == :traded) <= most
   }
 
+  // Together, these two say that replanning from a plan that wasn't held back moves no cell.
+  claim if succeeds {
+    result.is_held_back
+      != is_finished(Site.new(workloads, touching, recipients), result.plan.owners)
+  }
+
+  claim if succeeds and is_finished(Site.new(workloads, touching, recipients), previous) {
+    result.plan.owners == previous
+  }
+
   claim never panics
   claim terminates
 
@@ -107,6 +117,10 @@ pub fn replan(
     is_held_back: trading.can_trade(checked, finished.owners),
     plan: finished,
   }
+}
+
+spec fn is_finished(checked: Site, owners: [Int?]) -> Bool {
+  ownership.is_sound(checked, owners) and not trading.can_trade(checked, owners)
 }
 
 // All that `divide` claims of its plan, given the owners that growth left.

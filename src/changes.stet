@@ -25,6 +25,11 @@ pub spec fn traded_count(kept: [Int?], owners: [Int?]) -> Int {
   range_list(0, kept.size).count(cell => is_traded(kept, owners, cell))
 }
 
+// What giving a cell to `taker` adds to that count.
+pub spec fn price_of(kept: [Int?], owners: [Int?], cell: Int, taker: Int) -> Int {
+  Int(kept.get(cell) is some(some(keeper)) and keeper != taker) - Int(is_traded(kept, owners, cell))
+}
+
 // Each cell whose owner differs is listed once, in rising order, and no other cell is.
 pub spec fn are_exact(changes: [Change], previous: [Int?], kept: [Int?], owners: [Int?]) -> Bool {
   previous.size == owners.size
@@ -45,12 +50,24 @@ spec fn Change.is_true(self, previous: [Int?], kept: [Int?], owners: [Int?]) -> 
 pub fn list(previous: [Int?], kept: [Int?], owners: [Int?]) -> List<Change> {
   proved require previous.size == owners.size and kept.size == owners.size
   claim are_exact(result, previous, kept, owners)
-  claim result.count(change => change.cause == :traded) == traded_count(kept, owners)
+  claim result.count(change => change.cause == :traded) <= traded_count(kept, owners)
   claim never panics
   claim terminates
 
   var changes = List<Change>()
   for cell, owner in owners {
+    invariant every change in changes {
+      change.cell < cell and change.is_true(previous, kept, owners)
+    }
+
+    invariant every at in 1..changes.size { changes[at - 1].cell < changes[at].cell }
+    invariant every done in 0..cell {
+      owners[done] == previous[done] or any change in changes { change.cell == done }
+    }
+
+    invariant changes.count(change => change.cause == :traded)
+      <= range_list(0, cell).count(done => is_traded(kept, owners, done))
+
     if owner == previous[cell] { continue }
     cause: Cause = if is_away(kept[cell], owner) { :traded } else { :forced }
     changes.push(Change { cell, from: previous[cell], to: owner, cause })
@@ -68,6 +85,8 @@ pub fn count_traded(kept: [Int?], owners: [Int?]) -> Size {
 
   var count = 0
   for cell, keeper in kept {
+    invariant count == range_list(0, cell).count(done => is_traded(kept, owners, done))
+
     if is_away(keeper, owners[cell]) { count += 1 }
   }
 
@@ -77,4 +96,25 @@ pub fn count_traded(kept: [Int?], owners: [Int?]) -> Size {
 pub fn is_within(traded: Int, limit: Int?) -> Bool {
   most = limit else return true
   traded <= most
+}
+
+// How giving one cell to `taker` changes the count.
+pub proof fn count_follows_cell(kept: [Int?], owners: [Int?], cell: Int, taker: Int) {
+  require 0 <= cell < owners.size
+
+  spec after = owners.with_item_at(cell, some(taker))
+  claim traded_count(kept, after)
+    == traded_count(kept, owners) + price_of(kept, owners, cell, taker)
+
+  spec cells = range_list(0, kept.size)
+  if cell < kept.size {
+    count_differs_at(
+      cells,
+      cell,
+      each => is_traded(kept, owners, each),
+      each => is_traded(kept, after, each),
+    )
+  } else {
+    count_same(cells, each => is_traded(kept, owners, each), each => is_traded(kept, after, each))
+  }
 }

@@ -1,6 +1,6 @@
 // Who owns each cell while trading goes on, with a way to take back a trade that doesn't work out.
 
-import ./changes { is_away, traded_count }
+import ./changes { is_away, price_of, traded_count }
 import ./ownership { fits, is_connected, is_territory, load_of, owns, work_in }
 import ./site { Site }
 import ./strain { Strain }
@@ -141,13 +141,27 @@ pub fn Division.keeper(self, cell: Int) -> Int? { try @kept.get(cell) }
 
 // What giving this one cell to `taker` would add to the count of traded cells: 1, 0 or -1.
 pub fn Division.price(self, cell: Int, taker: Int) -> Int {
+  proved require 0 <= cell < @owners.size
+  claim result == price_of(@kept, @owners, cell, taker)
+
   keeper = @keeper(cell)
   Int(is_away(keeper, taker)) - Int(is_away(keeper, @owners[cell]))
 }
 
 // What the count of traded cells would be if `taker` had these.
 pub fn Division.traded_after(self, cells: [Int], taker: Int) -> Int {
-  @traded + cells.sum(cell => @price(cell, taker))
+  proved require every cell in cells { 0 <= cell < @owners.size }
+  claim result == @traded + cells.sum(cell => price_of(@kept, @owners, cell, taker))
+
+  var traded: Int = @traded
+  for at, cell in cells {
+    invariant traded == @traded + cells[..at].sum(done => price_of(@kept, @owners, done, taker))
+    invariant -at <= traded <= @traded + at
+
+    traded += @price(cell, taker)
+  }
+
+  traded
 }
 
 // The other territories that an owned cell touches, in rising order.
@@ -246,6 +260,8 @@ pub spec fn Division.has_made(self, before: Division, site: Site, move: Move) ->
   work = ownership.work_at(site, move.cell)
   0 <= move.cell < before.owners.size
     and @owners == before.owners.with_item_at(move.cell, some(move.taker))
+    and @kept == before.kept
+    and @traded == before.traded + price_of(@kept, before.owners, move.cell, move.taker)
     and @has_shifted(before, move.giver, move.taker, work)
 }
 
@@ -272,6 +288,7 @@ fn Division.reassign(edit self, site: Site, move: Move) {
   claim @pending == old @pending and @history == old @history
 
   spec before = @owners
+  proof changes.count_follows_cell(@kept, before, move.cell, move.taker)
   @traded += @price(move.cell, move.taker)
   @owners[move.cell] = move.taker
   prove every territory, load in @loads {

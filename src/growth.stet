@@ -44,13 +44,15 @@ pub fn grow_from(site: Site, take owners: List<Int?>) -> List<Int?> {
   while turns.size > 0 {
     invariant are_connected(site, owners) and frontiers.size == site.recipients.size
     invariant every territory, frontier in frontiers {
-      is_frontier(site, owners, territory, frontier.items())
+      is_frontier(site, owners, is_walked, territory, frontier.items())
     }
 
     invariant every territory, frontier in frontiers {
       frontier.is_empty() or has_turn(turns.items(), territory)
     }
 
+    invariant walks_fit(owners, is_walked) and adds_to(old owners, owners)
+    invariant if is_full(site, old owners) { owners == old owners }
     invariant every turn in turns.items() { is_valid_turn(site, owners, turn) }
     decreases turns.size + free_count(owners)
 
@@ -65,7 +67,7 @@ pub fn grow_from(site: Site, take owners: List<Int?>) -> List<Int?> {
     add_turn(edit turns, Turn { ..turn, strain, cell_count: turn.cell_count + 1 })
   }
 
-  proof is_full_without_frontiers(site, owners)
+  proof is_full_without_frontiers(site, owners, is_walked)
   owners
 }
 
@@ -102,7 +104,9 @@ fn first_turns(site: Site, owners: [Int?]) -> List<Turn> {
 
   loads = division.add_up_loads(site, owners)
   var cell_counts = List.filled(site.recipients.size, 0)
-  for owner in owners {
+  for cell, owner in owners {
+    invariant every count in cell_counts { 0 <= count <= cell - free_count(owners[..cell]) }
+
     if owner is some(territory) { cell_counts[territory] += 1 }
   }
 
@@ -142,10 +146,14 @@ fn claim_nearest(
   edit is_walked: List<Bool>,
 ) -> Int? {
   proved require are_connected(site, owners) and is_territory(site, territory)
-  proved require is_frontier(site, owners, territory, frontier.items())
-  claim are_connected(site, owners) and is_frontier(site, owners, territory, frontier.items())
+  proved require is_frontier(site, owners, is_walked, territory, frontier.items())
+  claim are_connected(site, owners)
+    and is_frontier(site, owners, is_walked, territory, frontier.items())
+  proved require walks_fit(owners, is_walked)
+  claim is_advance(territory, old owners, old is_walked, owners, is_walked)
   claim if result is some(cell) {
     0 <= cell < owners.size
+      and not is_full(site, old owners)
       and free_count(owners) == free_count(old owners) - 1
       and load_of(site, owners, territory)
         == load_of(site, old owners, territory) + site.workloads[cell]
@@ -163,6 +171,11 @@ fn claim_nearest(
   // The cells that the territory began with wait their turn too, since a cell that's claimed in the
   // meantime may be a shorter way to them.
   while frontier.pop_front() is some(cell) {
+    invariant owners == old owners
+      and is_advance(territory, owners, old is_walked, owners, is_walked)
+    invariant is_frontier(site, owners, is_walked, territory, frontier.items())
+    decreases (is_walked.count(each => not each), frontier.size)
+
     if not is_ahead(owners, is_walked, territory, cell) { continue }
     is_walked[cell] = true
     widen(edit frontier, site, owners, is_walked, territory, cell)
@@ -192,6 +205,7 @@ fn widen(
   cell: Int,
 ) {
   proved require 0 <= cell < owners.size and owners.size == site.workloads.size
+  proved require is_walked.size == owners.size
   claim every next in frontier.items() {
     (old frontier).items().has(next) or site.joins(cell, next)
   }

@@ -111,6 +111,9 @@ fn Courier.move_batches(
       load == load_of(site, division.history[useful_moves], territory)
     }
 
+    invariant division.kept == old division.kept
+    invariant useful_moves == old division.pending.size
+      or request.allows(changes.traded_count(division.kept, division.history[useful_moves]))
     decreases (cell_count(division.owners, request.giver), Int(is_careful))
 
     rest = Request { ..request, wanted: request.wanted - moved, limit: request.limit - moved }
@@ -161,6 +164,9 @@ fn Courier.next_batch(
   // Together, picks may cut off more kept cells than can be afforded. One alone never does.
   var most_picks = site.workloads.size
   while most_picks > 0 {
+    invariant @fits(site) and @has_prices(site, request)
+    decreases most_picks
+
     picks = @pick(site, division, request, crosses_idle_cells, is_careful, most_picks)
     if picks.is_empty() { break }
     cells = @batch(site, division, request, picks)
@@ -183,6 +189,8 @@ fn move_all(site: Site, edit division: Division, request: Request, cells: [Int])
     and division.has_shifted(old division, request.giver, request.taker, result)
   claim cell_count(division.owners, request.giver)
     == cell_count(old division.owners, request.giver) - cells.size
+  claim division.kept == old division.kept
+    and division.traded == (old division).traded_after(cells, request.taker)
 
   var work = 0
   for at, cell in cells {
@@ -195,6 +203,11 @@ fn move_all(site: Site, edit division: Division, request: Request, cells: [Int])
 
     invariant cell_count(division.owners, request.giver)
       == cell_count(old division.owners, request.giver) - at
+    invariant division.kept == old division.kept
+    invariant division.traded
+      == old division.traded + cells[..at].sum(
+        done => changes.price_of(old division.kept, old division.owners, done, request.taker)
+      )
 
     prove not cells[..at].has(cell)
     division.apply(site, Move { cell, giver: request.giver, taker: request.taker })
@@ -218,7 +231,8 @@ fn Courier.pick(
   proved require @fits(site) and request.fits(site) and division.is_valid(site)
   proved require division.is_current(site, request.giver)
     and division.is_current(site, request.taker)
-  claim @fits(site) and is_run(site, division.owners, request, result)
+  proved require @has_prices(site, request)
+  claim @fits(site) and is_run(site, division.owners, request, result) and result.size <= most_picks
   claim @has_marked(division.owners, request.giver, result, [])
 
   survey = division.survey
@@ -236,6 +250,7 @@ fn Courier.pick(
       and 0 <= work <= request.limit
     invariant @has_marked(division.owners, request.giver, picks, [])
     invariant @has_queued(site, division.owners, request, picks, candidates.items())
+    invariant picks.size <= most_picks and -picks.size <= traded <= division.traded + picks.size
     decreases candidates.size + @unmarked_count()
 
     spec waiting = candidates.items()
@@ -261,7 +276,7 @@ fn Courier.pick(
       continue
     }
 
-    if not request.allows(traded + candidate.price) { continue }
+    if request.most_traded is some(most) and i128(traded) + candidate.price > most { continue }
     if is_careful and not @has_short_detour(site, division.owners, cell) { continue }
     spec before = self
     @marks[cell] = :picked
@@ -294,6 +309,7 @@ fn Courier.queue_border(
   proved require @fits(site) and request.fits(site) and division.is_valid(site)
   proved require division.is_current(site, request.giver)
     and division.is_current(site, request.taker)
+  proved require @has_prices(site, request)
   claim @fits(site) and @has_marked(division.owners, request.giver, [], [])
   claim @has_queued(site, division.owners, request, [], result.items())
 
@@ -342,6 +358,7 @@ fn Courier.queue_beyond(
 ) {
   proved require @fits(site) and division.is_valid(site) and 0 <= picked.cell < site.workloads.size
   proved require division.survey.describes(site, division.owners, request.giver)
+  proved require @has_prices(site, request)
   proved require picks.has(picked.cell)
     and 0 <= picked.steps_to_taker < site.workloads.size + picks.size
     and picks.size <= site.workloads.size

@@ -22,22 +22,44 @@ const unseen = 0
 // A cell on the path of the search, with what has been found from it so far.
 data Visit { cell: Int, neighbors_done: Size = 0, earliest_touched: Int, total_before: Int }
 
+spec fn Prices.unseen_count(self) -> Int { @visited_at.count(time => time == unseen) }
+
+// These limits are enough to show that nothing overflows. That the prices are right is only tested.
+spec fn Prices.is_searching(self, site: Site, path: [Visit]) -> Bool {
+  finished = @clock - path.size
+  @of_parcel.size == site.workloads.size
+    and @visited_at.size == site.workloads.size
+    and @clock + @unseen_count() <= site.workloads.size
+    and finished >= 0
+    and -@clock <= @total <= @clock
+    and every visit in path {
+      0 <= visit.cell < site.workloads.size
+        and -@clock <= visit.total_before <= @clock
+        and -1 - finished * (1 << 31) <= @of_parcel[visit.cell] <= 1 + finished * (1 << 31)
+    }
+}
+
 // This is the search that the survey weighs branches by. A price depends on the taker too, so it
 // can't be kept in the survey.
 pub fn Prices.update(edit self, site: Site, division: Division, giver: Int, taker: Int) {
   proved require division.is_valid(site) and division.is_current(site, giver)
-  claim @of_parcel.size >= site.workloads.size
+  claim @of_parcel.size == site.workloads.size
   claim never panics
   claim terminates
 
-  @of_parcel.grow_to(site.workloads.size, 0)
-  @visited_at.grow_to(site.workloads.size, unseen)
+  size = site.workloads.size
+  if @of_parcel.size != size { @of_parcel = List.filled(size, 0) }
+  if @visited_at.size != size { @visited_at = List.filled(size, unseen) }
+  prove division.survey.describes(site, division.owners, giver)
   for cell in division.survey.cells[giver] { @visited_at[cell] = unseen }
   @clock = 0
   @total = 0
 
   var path: List<Visit> = [@begin_visit(division, site.recipients[giver].base, taker)]
   while path.size > 0 {
+    invariant @is_searching(site, path)
+    decreases (@unseen_count(), path.size)
+
     if @next_unvisited(site, division.owners, edit path[path.size - 1]) is some(next) {
       path.push(@begin_visit(division, next, taker))
       continue
@@ -59,6 +81,12 @@ inline fn Prices.begin_visit(edit self, division: Division, cell: Int, taker: In
 
 // Goes on through the cell's neighbors, as far as the first that the search hasn't come to.
 inline fn Prices.next_unvisited(self, site: Site, owners: [Int?], edit visit: Visit) -> Int? {
+  proved require 0 <= visit.cell < owners.size
+    and owners.size == site.workloads.size
+    and @visited_at.size == owners.size
+  claim visit.cell == old visit.cell and visit.total_before == old visit.total_before
+  claim if result is some(next) { @visited_at.get(next) == unseen }
+
   neighbors = site.neighbors(visit.cell)
   while visit.neighbors_done < neighbors.size {
     next = neighbors[visit.neighbors_done]

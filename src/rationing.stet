@@ -14,7 +14,7 @@ pub fn balance_within(site: Site, owners: [Int?], kept: [Int?], limit: Int) -> D
   proved require is_sound(site, owners) and kept.size == owners.size
   proved require changes.traded_count(kept, owners) <= limit
   claim result.is_valid(site) and is_sound(site, result.owners)
-  claim is_under_peak(site.recipients, Division.new(site, owners).loads, result.loads)
+  claim is_calmer(site, Division.new(site, owners).loads, result.loads)
   claim changes.traded_count(kept, result.owners) <= limit
   claim never panics
   claim terminates
@@ -23,6 +23,7 @@ pub fn balance_within(site: Site, owners: [Int?], kept: [Int?], limit: Int) -> D
   spec start = market.division.loads
   loop {
     invariant market.is_settled(site) and is_calmer(site, start, market.division.loads)
+    invariant market.division.kept == kept and market.limit == limit
     decreases tension(site, market.division.loads)
 
     if market.spend(site) { continue }
@@ -32,7 +33,6 @@ pub fn balance_within(site: Site, owners: [Int?], kept: [Int?], limit: Int) -> D
     if not market.run_rounds(site) or market.unspent() == 0 { break }
   }
 
-  proof calmer_is_under_peak(site, start, market.division.loads)
   market.division
 }
 
@@ -53,6 +53,10 @@ fn Market.spend(edit self, site: Site) -> Bool {
   share = reserve / waiting.size
   var tiers = Tiers { cheap: Terms { allowance: max(share, 1) } }
   while @unspent() > reserve and waiting.size > 0 {
+    invariant @has_calmed(old self, site, has_traded)
+    invariant every territory in waiting { is_territory(site, territory) }
+    decreases tension(site, @division.loads) + waiting.size
+
     if @relieve(site, waiting[0], share, edit tiers) {
       has_traded = true
       waiting.sort_with((a, b) => @division.strain(site, b).is_below(@division.strain(site, a)))
@@ -74,6 +78,8 @@ fn Market.relieve(edit self, site: Site, source: Int, share: Int, edit tiers: Ti
   @division.refresh(site, source)
   var amount = work_of_some(load, share, @division.survey.cells[source].size)
   while amount > 0 {
+    invariant @has_calmed(old self, site, false) and amount <= load
+
     if @take_turn_on(site, source, amount, edit tiers.free) { return true }
     if @shed_on(site, source, amount, edit tiers.cheap) { return true }
     amount /= 2
@@ -91,6 +97,9 @@ fn work_of_some(load: Int, count: Int, cell_count: Size) -> Int {
 }
 
 fn Market.take_turn_on(edit self, site: Site, source: Int, amount: Int, edit terms: Terms) -> Bool {
+  proved require @can_shed(site, source, amount)
+  claim @has_calmed(old self, site, result)
+
   swap(edit @terms, edit terms)
   has_traded = @take_turn(site, source, amount)
   swap(edit @terms, edit terms)
@@ -98,22 +107,36 @@ fn Market.take_turn_on(edit self, site: Site, source: Int, amount: Int, edit ter
 }
 
 fn Market.shed_on(edit self, site: Site, source: Int, amount: Int, edit terms: Terms) -> Bool {
+  proved require @can_shed(site, source, amount)
+  claim @has_calmed(old self, site, result)
+
   swap(edit @terms, edit terms)
   has_traded = @shed(site, source, amount)
+  if has_traded {
+    proof trade_calms(site, source, old @division.loads, @division.loads)
+  }
+
   swap(edit @terms, edit terms)
   has_traded
 }
 
 // Offers the neighbors more and more, so that about the cheapest branch or idle road is what moves.
 fn Market.haggle(edit self, site: Site, source: Int, refused: Int) -> Bool {
-  proved require @can_shed(site, source, 1)
-  claim @has_shed(old self, site, source, result)
+  proved require @can_shed(site, source, 1) and refused >= 0
+  claim @has_calmed(old self, site, result)
 
+  unspent = @unspent()
   var offer = refused
-  while offer < @unspent() {
-    offer += max(offer / 4, 1)
+  while offer < unspent {
+    invariant @has_calmed(old self, site, false) and offer >= 0
+    decreases unspent - offer
+
+    offer += min(max(offer / 4, 1), unspent - offer)
     @terms = Terms { allowance: offer }
-    if @trade_with_neighbor(site, source, 1) { return true }
+    if @trade_with_neighbor(site, source, 1) {
+      proof trade_calms(site, source, old @division.loads, @division.loads)
+      return true
+    }
   }
 
   false

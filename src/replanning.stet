@@ -18,6 +18,7 @@ pub fn rebalance(
   claim is_within(traded_count(kept, result.owners), limit)
   claim result.is_valid(site) and is_sound(site, result.owners)
   claim is_under_peak(site.recipients, Division.new(site, grown).loads, result.loads)
+  claim if grown == previous and not trading.can_trade(site, grown) { result.owners == grown }
   claim never panics
   claim terminates
 
@@ -29,10 +30,14 @@ pub fn rebalance(
   most = limit else return unlimited
   if count_traded(kept, unlimited.owners) <= most { return unlimited }
 
+  prove traded_count(kept, grown) == 0 by { unfold traded_count(kept, grown) }
+  spec start = Division.new(site, grown).loads
   rationed = trading.balance_within(site, grown, kept, most)
+  proof trading.calmer_is_under_peak(site, start, rationed.loads)
   if rationed.traded == most or not trading.can_trade(site, rationed.owners) { return rationed }
 
   // Moving the cheapest cells first can miss a chain that what's unspent would have paid for.
   completed = trading.balance(site, rationed.owners)
+  proof trading.calmer_is_under_peak(site, start, completed.loads)
   if count_traded(kept, completed.owners) <= most { completed } else { rationed }
 }

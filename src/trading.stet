@@ -41,7 +41,7 @@ data Terms {
   too_much: Map<(Int, Int), Int> = Map(),
   // By territory, for this round. Without them, every source would search the same ground again.
   dead_ends: Map<Int, DeadEnd> = Map(),
-}
+} where allowance >= 0
 
 type Market {
   division: Division,
@@ -78,6 +78,7 @@ pub fn balance(site: Site, owners: [Int?]) -> Division {
   proved require is_sound(site, owners)
   claim result.is_valid(site) and is_sound(site, result.owners)
   claim is_under_peak(site.recipients, Division.new(site, owners).loads, result.loads)
+  claim is_calmer(site, Division.new(site, owners).loads, result.loads)
   claim never panics
   claim terminates
 
@@ -139,7 +140,7 @@ fn Market.run_round(edit self, site: Site, least_amount: Int) -> Bool {
   @terms.too_much.clear()
   @terms.dead_ends.clear()
   for source in sources {
-    invariant @is_settled(site) and is_calmer(site, old @division.loads, @division.loads)
+    invariant @has_calmed(old self, site, has_traded)
 
     if @take_turn(site, source, least_amount) { has_traded = true }
   }
@@ -163,10 +164,7 @@ fn Market.take_turn(edit self, site: Site, source: Int, least_amount: Int) -> Bo
 
   var amount = least_amount, has_traded = false
   while amount <= @division.loads[source] {
-    invariant @is_settled(site)
-      and is_calmer(site, old @division.loads, @division.loads)
-      and amount >= 1
-
+    invariant @has_calmed(old self, site, has_traded) and amount >= 1
     decreases tension(site, @division.loads)
 
     spec before = @division.loads

@@ -57,6 +57,10 @@ spec fn Courier.has_marked(self, owners: [Int?], giver: Int, picks: [Int], kept:
   }
 }
 
+spec fn Courier.has_prices(self, site: Site, request: Request) -> Bool {
+  request.most_traded is none or @prices.of_parcel.size == site.workloads.size
+}
+
 spec fn Courier.unmarked_count(self) -> Int { @marks.count(mark => mark == :unmarked) }
 
 spec fn Courier.are_queued_once(self, candidates: [Candidate]) -> Bool {

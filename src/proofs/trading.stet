@@ -18,12 +18,17 @@ spec fn Market.is_settled(self, site: Site) -> Bool {
   @is_valid(site) and @division.pending.is_empty()
 }
 
+spec fn Market.has_same_limit(self, before: Market) -> Bool {
+  @limit == before.limit and @division.kept == before.division.kept
+}
+
 spec fn Market.can_shed(self, site: Site, source: Int, amount: Int) -> Bool {
   @is_settled(site) and is_territory(site, source) and 1 <= amount <= @division.loads[source]
 }
 
 spec fn Market.has_shed(self, before: Market, site: Site, source: Int, has_traded: Bool) -> Bool {
   @is_settled(site)
+    and @has_same_limit(before)
     and if has_traded {
       is_fair_trade(site.recipients, source, before.division.loads, @division.loads)
     } else {
@@ -33,9 +38,12 @@ spec fn Market.has_shed(self, before: Market, site: Site, source: Int, has_trade
 
 spec fn Market.has_calmed(self, before: Market, site: Site, has_traded: Bool) -> Bool {
   @is_settled(site)
+    and @has_same_limit(before)
     and is_calmer(site, before.division.loads, @division.loads)
     and if has_traded {
       tension(site, @division.loads) < tension(site, before.division.loads)
+    } else {
+      @division.loads == before.division.loads
     }
 }
 
@@ -261,7 +269,7 @@ spec fn tension(site: Site, loads: [Int]) -> Int {
 }
 
 // Neither the tension nor the highest rank has risen.
-spec fn is_calmer(site: Site, before: [Int], after: [Int]) -> Bool {
+pub spec fn is_calmer(site: Site, before: [Int], after: [Int]) -> Bool {
   tension(site, after) <= tension(site, before) and every territory, load in after {
     any other, other_load in before { rank(site, territory, load) <= rank(site, other, other_load) }
   }
@@ -326,7 +334,7 @@ proof fn trade_calms(site: Site, source: Int, before: [Int], after: [Int]) {
   prove tension(site, after) < tension(site, before)
 }
 
-proof fn calmer_is_under_peak(site: Site, before: [Int], after: [Int]) {
+pub proof fn calmer_is_under_peak(site: Site, before: [Int], after: [Int]) {
   require are_loads(site, before) and are_loads(site, after) and is_calmer(site, before, after)
   claim is_under_peak(site.recipients, before, after)
 
