@@ -93,7 +93,6 @@ pub fn replan(
     result.changes.count(change => change.cause == :traded) <= most
   }
 
-  // Together, these two say that replanning from a plan that wasn't held back moves no cell.
   claim if succeeds {
     result.is_held_back
       != is_finished(Site.new(workloads, touching, recipients), result.plan.owners)
@@ -119,6 +118,7 @@ pub fn replan(
   }
 }
 
+// These owners break no rule, and trading finds nothing to do.
 spec fn is_finished(checked: Site, owners: [Int?]) -> Bool {
   ownership.is_sound(checked, owners) and not trading.can_trade(checked, owners)
 }
@@ -141,27 +141,39 @@ spec fn keeps_rules(finished: Plan, checked: Site, grown: [Int?]) -> Bool {
 fn finish(checked: Site, touching: [(Int, Int)], grown: [Int?], take traded: Division) -> Plan {
   proved require touching == checked.touching and ownership.fits(checked, grown)
   proved require traded.is_valid(checked) and ownership.is_sound(checked, traded.owners)
-  proved require rules.is_under_peak(
-    checked.recipients,
-    Division.new(checked, grown).loads,
-    traded.loads,
-  )
-  claim keeps_rules(result, checked, grown) and result.owners == old traded.owners
+  spec grown_loads = Division.new(checked, grown).loads
+  proved require rules.is_under_peak(checked.recipients, grown_loads, traded.loads)
+  claim keeps_rules(result, checked, grown)
+  claim result.owners == old traded.owners
 
-  recipients = checked.recipients
   blocking = passages.find(checked, edit traded)
   finished = plan.describe(checked, grown, traded.owners, blocking)
+  proof rules.reports_peak(finished.territories, checked.recipients, grown_loads, traded.loads)
+  check_plan(checked, touching, finished, traded)
+  prove keeps_rules(finished, checked, grown)
+  finished
+}
+
+fn check_plan(checked: Site, touching: [(Int, Int)], finished: Plan, take traded: Division) {
+  proved require touching == checked.touching and finished.owners == traded.owners
+  proved require traded.is_valid(checked) and ownership.is_sound(checked, traded.owners)
+  proved require finished.agrees_with_owners(checked.workloads)
+  proved require rules.keeps_peak(finished.territories, checked.recipients)
+  proved require every territory in finished.territories {
+    territory.load >= 0 and territory.load_before_trades >= 0
+  }
+
+  claim rules.are_connected(finished, checked.touching, checked.recipients)
+  claim rules.covers(finished.owners, checked.touching, checked.recipients)
+  claim never panics
 
   // The audit takes each cell's steps from its base as evidence, so those have to be up to date.
   traded.refresh_all(checked)
   proof audit.survey_is_evidence(checked, traded.owners, traded.survey)
-  prove rules.keeps_peak(finished.territories, recipients)
   is_sound = finished.owners.size == checked.workloads.size
-    and audit.has_sound_territories(finished, touching, recipients, traded.survey.steps)
-    and audit.has_no_higher_peak(finished.territories, recipients)
+    and audit.has_sound_territories(finished, touching, checked.recipients, traded.survey.steps)
+    and audit.has_no_higher_peak(finished.territories, checked.recipients)
   if not is_sound {
     panic("the plan breaks one of this package's rules, which is a bug in the package")
   }
-
-  finished
 }

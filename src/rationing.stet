@@ -54,12 +54,14 @@ fn Market.spend(edit self, site: Site) -> Bool {
   var tiers = Tiers { cheap: Terms { allowance: max(share, 1) } }
   while @unspent() > reserve and waiting.size > 0 {
     invariant @has_calmed(old self, site, has_traded)
-    invariant every territory in waiting { is_territory(site, territory) }
+    invariant are_territories(site, waiting)
     decreases tension(site, @division.loads) + waiting.size
 
+    spec before = @division.loads
     if @relieve(site, waiting[0], share, edit tiers) {
+      proof stays_calmer(site, old @division.loads, before, @division.loads)
       has_traded = true
-      waiting.sort_with((a, b) => @division.strain(site, b).is_below(@division.strain(site, a)))
+      sort_by_strain(site, @division, edit waiting)
     } else {
       _ = waiting.remove(0)
     }

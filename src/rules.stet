@@ -1,5 +1,5 @@
-// The terms in which the package's promises are stated, and two lemmas about routes. None of this
-// is compiled.
+// The terms in which the package's promises are stated, and lemmas about them. None of this is
+// compiled.
 
 import ./plan { Plan, Territory }
 import ./site { Recipient }
@@ -92,6 +92,20 @@ pub spec fn is_under_peak(recipients: [Recipient], before: [Int], after: [Int]) 
       load * recipients[other].capacity <= before[other] * recipients[index].capacity
     }
   }
+}
+
+pub proof fn reports_peak(
+  territories: [Territory],
+  recipients: [Recipient],
+  before: [Int],
+  after: [Int],
+) {
+  require is_under_peak(recipients, before, after) and territories.size == recipients.size
+  require every index, territory in territories {
+    before.get(index) == territory.load_before_trades and after.get(index) == territory.load
+  }
+
+  claim keeps_peak(territories, recipients)
 }
 
 pub proof fn extend_route(touching: [(Int, Int)], area: [Int], from: Int, to: Int, next: Int) {

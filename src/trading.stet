@@ -150,11 +150,19 @@ fn Market.run_round(edit self, site: Site, least_amount: Int) -> Bool {
 
 fn Market.most_strained_first(self, site: Site) -> List<Int> {
   proved require @is_valid(site)
-  claim every territory in result { is_territory(site, territory) }
+  claim are_territories(site, result)
 
   var territories = List.filled_by(site.recipients.size, territory => territory)
-  territories.sort_with((a, b) => @division.strain(site, b).is_below(@division.strain(site, a)))
+  sort_by_strain(site, @division, edit territories)
   territories
+}
+
+// The most strained goes first.
+fn sort_by_strain(site: Site, division: Division, edit territories: List<Int>) {
+  proved require division.is_valid(site) and are_territories(site, territories)
+  claim are_territories(site, territories) and territories.size == old territories.size
+
+  territories.sort_with((a, b) => division.strain(site, b).is_below(division.strain(site, a)))
 }
 
 // Sheds work for as long as the source can. Returns whether it shed any.

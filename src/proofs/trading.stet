@@ -47,6 +47,15 @@ spec fn Market.has_calmed(self, before: Market, site: Site, has_traded: Bool) ->
     }
 }
 
+proof fn stays_calmer(site: Site, first: [Int], second: [Int], third: [Int]) {
+  require is_calmer(site, first, second) and is_calmer(site, second, third)
+  claim is_calmer(site, first, third)
+}
+
+spec fn are_territories(site: Site, territories: [Int]) -> Bool {
+  every territory in territories { is_territory(site, territory) }
+}
+
 spec fn are_borders(site: Site, territory: Int, borders: [Border]) -> Bool {
   every border in borders {
     is_territory(site, border.neighbor) and border.neighbor != territory
