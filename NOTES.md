@@ -40,5 +40,7 @@ None.
 - At the end, no border cell could usefully move with its branch within the limit. A cell that goes back to the recipient that kept it makes room for another, even in the same branch.
 - If the replan with no limit has no more traded cells than the limit, that's the answer.
 - A tighter limit is spent a little at a time, on whoever is then the most loaded and can be relieved. So if the highest load can't come down, the limit goes to the next.
+- Under such a limit, a recipient tries free trades first, and then those that add about the fewest traded cells. When it pays for a single cell, that's the one on the chosen border that does the most good, whatever the shape.
+- A replan can be held back with some of its limit unspent, but only if replanning from it with no limit would take the two together over that limit.
 - A replan is held back exactly when replanning from it with no limit would move a cell.
 - With every previous owner none, the plan is the fresh one, whatever the limit.

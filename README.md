@@ -96,7 +96,7 @@ A change is `traded` if the cell was kept, and otherwise it's `forced`. The `lim
 
 `replan` refuses what `divide` does. After that it refuses previous owners that aren't one for each cell, then an owner who isn't a recipient, and then a negative limit.
 
-When a twentieth of the workloads are redrawn on a 100 by 100 grid with 20 crews, about 40 to 100 cells change hands. On a million cells among 100, such a replan takes about a quarter of a fresh plan's time. A tight limit makes it slower: after a large change, it can take five times as long as a fresh plan, or more.
+When a twentieth of the workloads are redrawn on a 100 by 100 grid with 20 crews, about 40 to 100 cells change hands. On a million cells among 100, such a replan takes about a quarter of a fresh plan's time, and among two it takes about as long as one. A tight limit makes it slower: after a large change, it can take five times as long as a fresh plan, or more.
 
 ## How sure it is
 **Proved,** for every input:
@@ -107,17 +107,25 @@ When a twentieth of the workloads are redrawn on a 100 by 100 grid with 20 crews
 - Each `load_before_trades` is the load that growth left. Relative to capacity, the highest `load` is no higher than the highest of those.
 - No single trade raises the highest load or breaks a territory. Each one lowers the load of the territory that it relieves, and leaves any that gains work less loaded than that one was. A chain counts as one trade, and an attempt that fails changes no cell's owner.
 - Each passage that's reported is in the way. The neighbor has exactly that `room`, unless its load would then be more than an Int holds. It touches the cell or can get to it over cells that have no work. The `obstacle` is true. And the owner has a cell with work that fits in the room, which is either this one or one that the neighbor has no other way to through their two territories.
+- `replan` refuses exactly what's listed for it, always ends and never panics. Whatever the previous owners and the limit, all of the above holds of its plan too.
+- Each recipient keeps just the cells described, and growth takes none of them away.
+- `changes` lists exactly the cells whose owner differs, in rising order, with the right owners and cause. No more of them are traded than the limit. That's because each batch of cells is priced before it moves, and stays if it would go over.
+- If nothing has changed since a replan that wasn't held back, replanning moves no cell, whatever its limit. That the same goes for a fresh plan is only tested.
 
-The proofs rely on Stet's own libraries, such as its heaps, sets and graphs, doing what they claim. They don't say that any trade is made or any passage is found. The claims are on `divide`, and on `shed` in src/trading.stet for single trades. Most of their terms are defined in src/rules.stet, src/ownership.stet and src/passages.stet.
+The proofs rely on Stet's own libraries, such as its heaps, sets and graphs, doing what they claim. They don't say that any trade is made or any passage is found. The claims are on `divide` and `replan`, on `shed` in src/trading.stet for single trades, on `keep` in src/keeping.stet, and in proved.stet for replanning twice. Most of their terms are defined in src/rules.stet, src/ownership.stet, src/changes.stet and src/passages.stet.
 
-**Also checked on every call:** that `owners` gives connected territories that cover the reachable cells, and that the highest `load` hasn't risen. That check is proved to pass. If a later change to growth or trading broke one of those rules and skipped the proofs, `divide` would return no plan. The check takes the lists of cells and the loads on trust, and doesn't look at passages, so only the proofs and tests cover those.
+**Also checked on every call:** that `owners` gives connected territories that cover the reachable cells, and that the highest `load` hasn't risen. That check is proved to pass. If a later change to growth or trading broke one of those rules and skipped the proofs, neither call would return a plan. The check takes the lists of cells and the loads on trust, and doesn't look at passages or changes, so only the proofs and tests cover those.
 
 **Only tested,** mostly against plain versions, on small random grids, hubs, dense maps, long chains and trees, with workloads and capacities up to the largest Int:
-- Growth goes in the order described.
-- At the end, no border cell, with all that hangs on it, could carry work to a neighbor and leave that neighbor less loaded than its owner was.
+- Growth goes in the order described, from bases or from kept territories.
+- At the end, no border cell, with all that hangs on it, could carry work to a neighbor and leave that neighbor less loaded than its owner was, unless that would go over a replan's limit.
 - Chains even out loads that two neighbors alone can't. Along a row of equal cells, with equal capacities, the highest load is the lowest that's possible, even beside recipients that can't be helped.
 - No passage of the kind described above is left out.
 - A `Problem` says what's wrong, and where.
 - The order, direction and repeats of the pairs make no difference.
 - How even the loads are and how long the borders are, on a few fixed maps of up to a million cells (test/large.stet).
 - On maps that need few trades, such as even streets and fields, islands and hubs, the time grows in proportion to the cells and recipients (test/scaling.stet).
+- With every previous owner none, a replan is the fresh plan. If nothing has changed since a fresh plan, replanning moves no cell.
+- If a replan is held back, replanning from it with no limit does move a cell. With no limit, it's never held back.
+- A tight limit is shared among the most loaded crews. On separate streets of equal cells, it buys the lowest peak that it can. On other maps, a better use of it may exist.
+- How few cells a replan moves on the grid above, and that it's no slower than a fresh plan on a million cells among 20 crews (test/replans.stet).
