@@ -150,7 +150,6 @@ fn finish(checked: Site, touching: [(Int, Int)], grown: [Int?], take traded: Div
   finished = plan.describe(checked, grown, traded.owners, blocking)
   proof rules.reports_peak(finished.territories, checked.recipients, grown_loads, traded.loads)
   check_plan(checked, touching, finished, traded)
-  prove keeps_rules(finished, checked, grown)
   finished
 }
 

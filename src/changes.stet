@@ -60,7 +60,6 @@ pub fn list(previous: [Int?], kept: [Int?], owners: [Int?]) -> List<Change> {
       change.cell < cell and change.is_true(previous, kept, owners)
     }
 
-    invariant every at in 1..changes.size { changes[at - 1].cell < changes[at].cell }
     invariant every done in 0..cell {
       owners[done] == previous[done] or any change in changes { change.cell == done }
     }
@@ -85,8 +84,6 @@ pub fn count_traded(kept: [Int?], owners: [Int?]) -> Size {
 
   var count = 0
   for cell, keeper in kept {
-    invariant count == range_list(0, cell).count(done => is_traded(kept, owners, done))
-
     if is_away(keeper, owners[cell]) { count += 1 }
   }
 
@@ -114,7 +111,5 @@ pub proof fn count_follows_cell(kept: [Int?], owners: [Int?], cell: Int, taker: 
       each => is_traded(kept, owners, each),
       each => is_traded(kept, after, each),
     )
-  } else {
-    count_same(cells, each => is_traded(kept, owners, each), each => is_traded(kept, after, each))
   }
 }

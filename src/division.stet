@@ -154,12 +154,7 @@ pub fn Division.traded_after(self, cells: [Int], taker: Int) -> Int {
   claim result == @traded + cells.sum(cell => price_of(@kept, @owners, cell, taker))
 
   var traded: Int = @traded
-  for at, cell in cells {
-    invariant traded == @traded + cells[..at].sum(done => price_of(@kept, @owners, done, taker))
-    invariant -at <= traded <= @traded + at
-
-    traded += @price(cell, taker)
-  }
+  for cell in cells { traded += @price(cell, taker) }
 
   traded
 }
@@ -182,6 +177,8 @@ pub fn Division.territories_across(self, site: Site, cell: Int) -> List<Int> {
   // Without these two steps the proof needs a saved search, which an importer wouldn't have.
   prove every territory in across { is_territory(site, territory) and @owners[cell] != territory }
   across.sort()
+
+  // This is the second.
   prove every territory in across { is_territory(site, territory) and @owners[cell] != territory }
   across.dedup()
   across

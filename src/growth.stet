@@ -52,7 +52,6 @@ pub fn grow_from(site: Site, take owners: List<Int?>) -> List<Int?> {
     }
 
     invariant walks_fit(owners, is_walked) and adds_to(old owners, owners)
-    invariant if is_full(site, old owners) { owners == old owners }
     invariant every turn in turns.items() { is_valid_turn(site, owners, turn) }
     decreases turns.size + free_count(owners)
 
@@ -82,8 +81,6 @@ pub fn own_bases(site: Site) -> List<Int?> {
     invariant every cell, owner in owners {
       if owner is some(its) { cell == base_of(site, its) }
     }
-
-    invariant every earlier in 0..territory { owns(owners, earlier, base_of(site, earlier)) }
 
     owners[recipient.base] = territory
   }

@@ -100,8 +100,6 @@ fn Courier.move_batches(
 
   var moved = 0, useful_moves = division.pending.size, is_careful = false
   while moved < request.wanted {
-    invariant 0 <= moved <= request.limit
-      and division.has_shifted(old division, request.giver, request.taker, moved)
     invariant old division.pending.size <= useful_moves <= division.pending.size
       and (moved > 0 or useful_moves == old division.pending.size)
 
@@ -111,7 +109,6 @@ fn Courier.move_batches(
       load == load_of(site, division.history[useful_moves], territory)
     }
 
-    invariant division.kept == old division.kept
     invariant useful_moves == old division.pending.size
       or request.allows(changes.traded_count(division.kept, division.history[useful_moves]))
     decreases (cell_count(division.owners, request.giver), Int(is_careful))
@@ -164,7 +161,6 @@ fn Courier.next_batch(
   // Together, picks may cut off more kept cells than can be afforded. One alone never does.
   var most_picks = site.workloads.size
   while most_picks > 0 {
-    invariant @fits(site) and @has_prices(site, request)
     decreases most_picks
 
     picks = @pick(site, division, request, crosses_idle_cells, is_careful, most_picks)
@@ -203,13 +199,11 @@ fn move_all(site: Site, edit division: Division, request: Request, cells: [Int])
 
     invariant cell_count(division.owners, request.giver)
       == cell_count(old division.owners, request.giver) - at
-    invariant division.kept == old division.kept
     invariant division.traded
       == old division.traded + cells[..at].sum(
         done => changes.price_of(old division.kept, old division.owners, done, request.taker)
       )
 
-    prove not cells[..at].has(cell)
     division.apply(site, Move { cell, giver: request.giver, taker: request.taker })
     work += site.workloads[cell]
   }
@@ -236,7 +230,6 @@ fn Courier.pick(
   claim @has_marked(division.owners, request.giver, result, [])
 
   survey = division.survey
-  prove survey.describes(site, division.owners, request.giver)
   var candidates = @queue_border(site, division, request)
   working_cells = survey.cells[request.giver].count(cell => site.workloads[cell] > 0)
   if working_cells == 0 { return [] }
@@ -245,11 +238,12 @@ fn Courier.pick(
   var picks = List<Int>(), work = 0, takes_idle_cells = crosses_idle_cells
   var traded: Int = division.traded
   while work < request.wanted and candidates.size > 0 and picks.size < most_picks {
+    // The picks are a run, which any of the candidates could extend.
     invariant @fits(site)
       and is_run(site, division.owners, request, picks)
       and 0 <= work <= request.limit
+      and @has_queued(site, division.owners, request, picks, candidates.items())
     invariant @has_marked(division.owners, request.giver, picks, [])
-    invariant @has_queued(site, division.owners, request, picks, candidates.items())
     invariant picks.size <= most_picks and -picks.size <= traded <= division.traded + picks.size
     decreases candidates.size + @unmarked_count()
 

@@ -50,7 +50,6 @@ pub fn Prices.update(edit self, site: Site, division: Division, giver: Int, take
   size = site.workloads.size
   if @of_parcel.size != size { @of_parcel = List.filled(size, 0) }
   if @visited_at.size != size { @visited_at = List.filled(size, unseen) }
-  prove division.survey.describes(site, division.owners, giver)
   for cell in division.survey.cells[giver] { @visited_at[cell] = unseen }
   @clock = 0
   @total = 0

@@ -23,7 +23,6 @@ pub fn balance_within(site: Site, owners: [Int?], kept: [Int?], limit: Int) -> D
   spec start = market.division.loads
   loop {
     invariant market.is_settled(site) and is_calmer(site, start, market.division.loads)
-    invariant market.division.kept == kept and market.limit == limit
     decreases tension(site, market.division.loads)
 
     if market.spend(site) { continue }
@@ -130,7 +129,6 @@ fn Market.haggle(edit self, site: Site, source: Int, refused: Int) -> Bool {
   unspent = @unspent()
   var offer = refused
   while offer < unspent {
-    invariant @has_calmed(old self, site, false) and offer >= 0
     decreases unspent - offer
 
     offer += min(max(offer / 4, 1), unspent - offer)

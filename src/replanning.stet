@@ -30,7 +30,6 @@ pub fn rebalance(
   most = limit else return unlimited
   if count_traded(kept, unlimited.owners) <= most { return unlimited }
 
-  prove traded_count(kept, grown) == 0 by { unfold traded_count(kept, grown) }
   spec start = Division.new(site, grown).loads
   rationed = trading.balance_within(site, grown, kept, most)
   proof trading.calmer_is_under_peak(site, start, rationed.loads)

@@ -121,7 +121,6 @@ fn Market.run_rounds(edit self, site: Site) -> Bool {
   }
 
   while @run_round(site, 1) {
-    invariant @has_calmed(old self, site, has_traded)
     decreases tension(site, @division.loads)
 
     has_traded = true
@@ -140,8 +139,6 @@ fn Market.run_round(edit self, site: Site, least_amount: Int) -> Bool {
   @terms.too_much.clear()
   @terms.dead_ends.clear()
   for source in sources {
-    invariant @has_calmed(old self, site, has_traded)
-
     if @take_turn(site, source, least_amount) { has_traded = true }
   }
 
@@ -172,7 +169,6 @@ fn Market.take_turn(edit self, site: Site, source: Int, least_amount: Int) -> Bo
 
   var amount = least_amount, has_traded = false
   while amount <= @division.loads[source] {
-    invariant @has_calmed(old self, site, has_traded) and amount >= 1
     decreases tension(site, @division.loads)
 
     spec before = @division.loads

@@ -104,7 +104,6 @@ proof fn is_full_without_frontiers(site: Site, owners: [Int?], is_walked: [Bool]
     }
   } by {
     if owners[a] is some(territory) {
-      prove is_frontier(site, owners, is_walked, territory, [])
       ownership.spreads(site, owners, territory, cell => is_walked.get(cell) == true)
     }
   }
