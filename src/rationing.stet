@@ -6,6 +6,9 @@
 
 part of trading
 
+// Each quote takes a search of the whole territory, so one with many neighbors only compares a few.
+const most_comparisons = 8
+
 // The terms that a source tries, in this order, so that it pays little more than it has to.
 data Tiers { free: Terms = Terms { allowance: 0 }, cheap: Terms, dear: Terms = Terms {} }
 
@@ -86,7 +89,9 @@ fn Market.relieve(edit self, site: Site, source: Int, share: Int, edit tiers: Ti
     amount /= 2
   }
 
-  @haggle(site, source, tiers.cheap.allowance) or @shed_on(site, source, 1, edit tiers.dear)
+  price = @best_quote(site, source) else return @shed_on(site, source, 1, edit tiers.dear)
+  var quoted = Terms { allowance: price }
+  @shed_on(site, source, 1, edit quoted) or @shed_on(site, source, 1, edit tiers.dear)
 }
 
 // The average work in `count` of a territory's cells, and at least 1.
@@ -121,25 +126,46 @@ fn Market.shed_on(edit self, site: Site, source: Int, amount: Int, edit terms: T
   has_traded
 }
 
-// Offers the neighbors more and more, so that about the cheapest branch or idle road is what moves.
-fn Market.haggle(edit self, site: Site, source: Int, refused: Int) -> Bool {
-  proved require @can_shed(site, source, 1) and refused >= 0
-  claim @has_calmed(old self, site, result)
+// The lowest price found for moving some work to a neighbor, by a branch or over an idle road.
+fn Market.best_quote(edit self, site: Site, source: Int) -> Size? {
+  proved require @can_shed(site, source, 1)
+  claim @has_shed(old self, site, source, false)
 
-  unspent = @unspent()
-  var offer = refused
-  while offer < unspent {
-    decreases unspent - offer
+  @refresh_borders(site, source)
+  var best: Size? = none, comparisons = 0
+  for border in copy @borders[source] {
+    invariant @has_shed(old self, site, source, false)
 
-    offer += min(max(offer / 4, 1), unspent - offer)
-    @terms = Terms { allowance: offer }
-    if @trade_with_neighbor(site, source, 1) {
-      proof trade_calms(site, source, old @division.loads, @division.loads)
-      return true
+    room = @division.room(site, border.neighbor, @division.strain(site, source))
+    if room < max(border.lightest, 1) { continue }
+    request = Request { giver: source, taker: border.neighbor, wanted: 1, limit: room }
+    while @quote_below(site, request, best) is some(price) {
+      invariant @has_shed(old self, site, source, false)
+      decreases best else Int.max_value()
+
+      best = price
     }
+
+    if best is not none { comparisons += 1 }
+    if comparisons >= most_comparisons { break }
   }
 
-  false
+  best
+}
+
+// Tries a handover and takes it back. Returns its price, if it can be had for less than `best`.
+fn Market.quote_below(edit self, site: Site, request: Request, best: Size?) -> Size? {
+  proved require @is_settled(site) and request.fits(site)
+  claim @has_shed(old self, site, request.giver, false)
+  claim if result is some(price) { price < (best else Int.max_value()) }
+
+  if best == 0 { return none }
+  before = @division.traded
+  most_traded = if best is some(price) { some(before + price - 1) } else { @limit }
+  work = @courier.hand_over(site, edit @division, Request { ..request, most_traded })
+  paid = max(@division.traded - before, 0)
+  @division.roll_back(site, 0)
+  if work > 0 { paid } else { none }
 }
 
 // The territories that may be able to take work from this one for nothing. Each touches a cell that
