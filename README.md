@@ -96,7 +96,7 @@ A change is `traded` if the cell was kept, and otherwise it's `forced`. The `lim
 
 `replan` refuses what `divide` does. After that it refuses previous owners that aren't one for each cell, then an owner who isn't a recipient, and then a negative limit.
 
-When a twentieth of the workloads are redrawn on a 100 by 100 grid with 20 crews, about 40 to 100 cells change hands. On a million cells among 100, such a replan takes about a quarter of a fresh plan's time, and among two it takes about as long as one. A tight limit makes it slower: after a large change, it can take five times as long as a fresh plan, or more.
+When a twentieth of the workloads are redrawn on a 100 by 100 grid with 20 crews, about 40 to 100 cells change hands. On a million cells among 100, such a replan takes about a quarter of a fresh plan's time, and among two it takes about as long as one. A tight limit makes it slower, since each small trade searches whole territories. After a crew leaves, that's up to about five times as long as a fresh plan. It's far worse if one crew had nearly the whole map and many others join: 90,000 cells can then take a minute or more.
 
 ## How sure it is
 **Proved,** for every input:

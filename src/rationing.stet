@@ -12,6 +12,9 @@ const most_comparisons = 8
 // The terms that a source tries, in this order, so that it pays little more than it has to.
 data Tiers { free: Terms = Terms { allowance: 0 }, cheap: Terms, dear: Terms = Terms {} }
 
+// Some work can cross this border for `price` more traded cells.
+data Quote { border: Border, price: Size }
+
 // Trades until no more trades can be found within the limit.
 pub fn balance_within(site: Site, owners: [Int?], kept: [Int?], limit: Int) -> Division {
   proved require is_sound(site, owners) and kept.size == owners.size
@@ -53,7 +56,7 @@ fn Market.spend(edit self, site: Site) -> Bool {
 
   // A step moves about this many cells, which leaves enough for all the others to catch up.
   share = reserve / waiting.size
-  var tiers = Tiers { cheap: Terms { allowance: max(share, 1) } }
+  var tiers = Tiers { cheap: Terms { allowance: max(share, 1), has_fallback: true } }
   while @unspent() > reserve and waiting.size > 0 {
     invariant @has_calmed(old self, site, has_traded)
     invariant are_territories(site, waiting)
@@ -89,9 +92,15 @@ fn Market.relieve(edit self, site: Site, source: Int, share: Int, edit tiers: Ti
     amount /= 2
   }
 
-  price = @best_quote(site, source) else return @shed_on(site, source, 1, edit tiers.dear)
-  var quoted = Terms { allowance: price }
-  @shed_on(site, source, 1, edit quoted) or @shed_on(site, source, 1, edit tiers.dear)
+  if @best_quote(site, source) is some(quote) {
+    @terms = Terms { allowance: quote.price }
+    if @trade_across(site, source, quote.border, 1) {
+      proof trade_calms(site, source, old @division.loads, @division.loads)
+      return true
+    }
+  }
+
+  @shed_on(site, source, 1, edit tiers.dear)
 }
 
 // The average work in `count` of a territory's cells, and at least 1.
@@ -127,23 +136,25 @@ fn Market.shed_on(edit self, site: Site, source: Int, amount: Int, edit terms: T
 }
 
 // The lowest price found for moving some work to a neighbor, by a branch or over an idle road.
-fn Market.best_quote(edit self, site: Site, source: Int) -> Size? {
+fn Market.best_quote(edit self, site: Site, source: Int) -> Quote? {
   proved require @can_shed(site, source, 1)
+  claim if result is some(quote) { are_borders(site, source, [quote.border]) }
   claim @has_shed(old self, site, source, false)
 
   @refresh_borders(site, source)
-  var best: Size? = none, comparisons = 0
+  var best: Quote? = none, comparisons = 0
   for border in copy @borders[source] {
     invariant @has_shed(old self, site, source, false)
+    invariant if best is some(quote) { are_borders(site, source, [quote.border]) }
 
     room = @division.room(site, border.neighbor, @division.strain(site, source))
     if room < max(border.lightest, 1) { continue }
     request = Request { giver: source, taker: border.neighbor, wanted: 1, limit: room }
-    while @quote_below(site, request, best) is some(price) {
+    while @quote_below(site, request, best?.price) is some(price) {
       invariant @has_shed(old self, site, source, false)
-      decreases best else Int.max_value()
+      decreases best?.price else Int.max_value()
 
-      best = price
+      best = Quote { border, price }
     }
 
     if best is not none { comparisons += 1 }

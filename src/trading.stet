@@ -36,12 +36,19 @@ data DeadEnd { amount: Int, ceiling: Strain }
 data Terms {
   // Under a limit, the most that one handover may add to the traded cells.
   allowance: Int = Int.max_value(),
+  // Whether a source that fails goes on to dearer terms. If so, `too_much` can rule out trades with
+  // neighbors as well as chains, and no useful cell is missed.
+  has_fallback: Bool = false,
   // For each giver and taker that have let a chain down in this round, the amount that they fell
   // short of. Later chains only ask them for less.
   too_much: Map<(Int, Int), Int> = Map(),
   // By territory, for this round. Without them, every source would search the same ground again.
   dead_ends: Map<Int, DeadEnd> = Map(),
 } where allowance >= 0
+
+fn Terms.is_too_much(self, giver: Int, taker: Int, amount: Int) -> Bool {
+  @too_much.get((giver, taker)) is some(failed) and amount >= failed
+}
 
 type Market {
   division: Division,
@@ -201,7 +208,6 @@ fn Market.trade_with_neighbor(edit self, site: Site, source: Int, amount: Int) -
   proved require @can_shed(site, source, amount)
   claim @has_shed(old self, site, source, result)
 
-  ceiling = @ceiling(site, source, amount)
   @refresh_borders(site, source)
   var borders = copy @borders[source]
   borders.sort_with((a, b) => {
@@ -210,26 +216,28 @@ fn Market.trade_with_neighbor(edit self, site: Site, source: Int, amount: Int) -
 
   prove are_borders(site, source, borders)
   for border in borders {
-    invariant @division.owners == old @division.owners and @division.loads == old @division.loads
+    invariant @has_shed(old self, site, source, false)
 
-    limit = @division.room(site, border.neighbor, ceiling)
-    if limit < max(amount, border.lightest) or not @can_pay(border) { continue }
-    request = Request {
-      giver: source,
-      taker: border.neighbor,
-      wanted: amount,
-      limit,
-      most_traded: @most_traded(),
-    }
-
-    if @courier.hand_over(site, edit @division, request) > 0 {
-      proof is_fair_below_ceiling(site, source, ceiling, old @division.loads, @division.loads)
-      @commit(site)
-      return true
-    }
+    if @trade_across(site, source, border, amount) { return true }
   }
 
   false
+}
+
+fn Market.trade_across(edit self, site: Site, source: Int, border: Border, amount: Int) -> Bool {
+  proved require @can_shed(site, source, amount) and are_borders(site, source, [border])
+  claim @has_shed(old self, site, source, result)
+
+  (taker, least) = (border.neighbor, max(amount, border.lightest))
+  ceiling = @ceiling(site, source, amount)
+  limit = @division.room(site, taker, ceiling)
+  if limit < least or not @can_pay(border) { return false }
+  if @terms.has_fallback and @terms.is_too_much(source, taker, least) { return false }
+  request = Request { giver: source, taker, wanted: amount, limit, most_traded: @most_traded() }
+  if @courier.hand_over(site, edit @division, request) == 0 { return false }
+  proof is_fair_below_ceiling(site, source, ceiling, old @division.loads, @division.loads)
+  @commit(site)
+  true
 }
 
 // Passes work through neighbors that have too little room, to a territory that has enough.
@@ -317,7 +325,7 @@ fn Market.find_chain(
       is_reached = taker == source or links.get(@link_to[taker])?.taker == taker
       if is_reached or not @can_pay(border) or stuck.has((giver, taker)) { continue }
       link = Link { giver, taker, amount: max(surplus, border.lightest), previous }
-      if @terms.too_much.get((giver, taker)) is some(failed) and link.amount >= failed { continue }
+      if @terms.is_too_much(giver, taker, link.amount) { continue }
       if avoids_dead_ends and @is_dead_end(link, ceiling) { continue }
       proof adds_link(site, source, links, @link_to, link)
       @link_to[taker] = links.size
