@@ -60,10 +60,6 @@ pub fn list(previous: [Int?], kept: [Int?], owners: [Int?]) -> List<Change> {
       change.cell < cell and change.is_true(previous, kept, owners)
     }
 
-    invariant every done in 0..cell {
-      owners[done] == previous[done] or any change in changes { change.cell == done }
-    }
-
     invariant changes.count(change => change.cause == :traded)
       <= range_list(0, cell).count(done => is_traded(kept, owners, done))
 

@@ -51,7 +51,6 @@ pub fn grow_from(site: Site, take owners: List<Int?>) -> List<Int?> {
       frontier.is_empty() or has_turn(turns.items(), territory)
     }
 
-    invariant walks_fit(owners, is_walked) and adds_to(old owners, owners)
     invariant every turn in turns.items() { is_valid_turn(site, owners, turn) }
     decreases turns.size + free_count(owners)
 

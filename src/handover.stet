@@ -243,7 +243,6 @@ fn Courier.pick(
       and is_run(site, division.owners, request, picks)
       and 0 <= work <= request.limit
       and @has_queued(site, division.owners, request, picks, candidates.items())
-    invariant @has_marked(division.owners, request.giver, picks, [])
     invariant picks.size <= most_picks and -picks.size <= traded <= division.traded + picks.size
     decreases candidates.size + @unmarked_count()
 

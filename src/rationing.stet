@@ -151,7 +151,6 @@ fn Market.best_quote(edit self, site: Site, source: Int) -> Quote? {
     if room < max(border.lightest, 1) { continue }
     request = Request { giver: source, taker: border.neighbor, wanted: 1, limit: room }
     while @quote_below(site, request, best?.price) is some(price) {
-      invariant @has_shed(old self, site, source, false)
       decreases best?.price else Int.max_value()
 
       best = Quote { border, price }

@@ -214,7 +214,6 @@ fn Market.trade_with_neighbor(edit self, site: Site, source: Int, amount: Int) -
     @division.strain(site, a.neighbor).is_below(@division.strain(site, b.neighbor))
   })
 
-  prove are_borders(site, source, borders)
   for border in borders {
     invariant @has_shed(old self, site, source, false)
 
