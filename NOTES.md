@@ -1,7 +1,7 @@
 # Notes
 
 ## Open questions about the spec
-None.
+- Should a crew be given a way to a pinned cell that it can't keep? The ticket on pins says that a pinned cell stays with the crew that had it. Where that cell is now another crew's base, or its crew has no way to it, rules 1 to 3 come first, and the change is forced. Where a way could be made, through new cells or another crew's, none is made today: a pin stops trades, and doesn't steer growth.
 
 ## Rules that must always hold
 1. I can get from my base to any of my cells without leaving my territory.
@@ -14,6 +14,8 @@ None.
 8. Whatever previous owners I give, a replan keeps rules 1 to 7.
 9. I never get more traded cells than my limit, and the changes that I'm told are exactly those that were made.
 10. If nothing has changed since a fresh plan, or since a replan that wasn't held back, replanning moves no cell.
+11. A cell that I pin is never traded.
+12. With no pins, I get the same answer as before there were pins.
 
 ## Other rules
 - A capacity only sets a recipient's share. Every reachable cell must have an owner, so a load may be above it.
@@ -37,10 +39,18 @@ None.
 - Each base goes to its recipient. A recipient keeps each of its previous cells that it can reach from today's base through cells that it keeps.
 - Growth goes on from the kept territories and their loads, with the same ties. Kept cells count among a territory's cells. It comes to cells in the order of a breadth-first walk from today's base, lower numbers first, through kept and newly claimed cells alike. Having had a cell before gives no right to it unless it's kept.
 - A traded cell is a kept cell that ends with another owner. Every other change is forced, even that of a cell which wasn't kept and then moved in a trade.
-- At the end, no border cell could usefully move with its branch within the limit. A cell that goes back to the recipient that kept it makes room for another, even in the same branch.
+- At the end, no border cell could usefully move with its branch, within the limit and the pins. A cell that goes back to the recipient that kept it makes room for another, even in the same branch.
 - If the replan with no limit has no more traded cells than the limit, that's the answer.
 - A tighter limit is spent a little at a time, on whoever is then the most loaded and can be relieved. So if the highest load can't come down, the limit goes to the next.
 - Under such a limit, a recipient tries free trades first, and then those that add about the fewest traded cells. When it pays for a single cell, that's the one on the chosen border that does the most good, whatever the shape.
-- A replan can be held back with some of its limit unspent, but only if replanning from it with no limit would take the two together over that limit.
-- A replan is held back exactly when replanning from it with no limit would move a cell.
+- A replan can be held back with some of its limit unspent, but only if replanning from it, with no limit and the pins that held, would take the two together over that limit.
+- A replan is held back exactly when replanning from it, with the same pins and no limit, would move a cell.
 - With every previous owner none, the plan is the fresh one, whatever the limit.
+
+### Pins
+- Pins don't change what's kept, or growth. A pin holds if those leave its cell with the previous owner, even if the cell wasn't kept. Any other pin is loose, and its cell moves like the rest.
+- A cell that a held one hangs on stays too. Its crew's way to a pin may change, and may end up one cell wide.
+- Adding pins to a plan that a replan without pins would leave alone moves no cell.
+- A loose pin will hold in the next replan, so it counts in deciding whether this one is held back.
+- Rarely, beside pins that hold, holding a loose one would steer the search to a chain that it had missed. That chain is made at once, so that a replan with no limit is never held back. In no other way does a loose pin change the plan.
+- Passages are found from the owners alone. So a pinned cell is listed just when it would be in the way without its pin.
