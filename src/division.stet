@@ -2,6 +2,7 @@
 
 import ./changes { is_away, price_of, traded_count }
 import ./ownership { fits, is_connected, is_territory, load_of, owns, work_in }
+import ./pinning { Pins, no_pins }
 import ./site { Site }
 import ./strain { Strain }
 import ./survey { Survey }
@@ -15,6 +16,7 @@ pub type Division {
   pub readonly kept: List<Int?>,
   // How many kept cells have another owner now.
   pub readonly traded: Size,
+  pub readonly pins: Pins,
   // The moves that can still be undone, oldest first.
   pub readonly pending: List<Move> = [],
   // Call `refresh` before reading this for a territory.
@@ -88,7 +90,12 @@ spec fn is_history(site: Site, history: [List<Int?>], moves: [Move]) -> Bool {
   }
 }
 
-pub fn Division.new(site: Site, take owners: List<Int?>, kept: [Int?] = []) -> Division {
+pub fn Division.new(
+  site: Site,
+  take owners: List<Int?>,
+  kept: [Int?] = [],
+  pins: Pins = no_pins,
+) -> Division {
   proved require fits(site, owners) and kept.size <= owners.size
   claim result.kept == kept
   claim result.is_valid(site) and result.owners == old owners and result.pending.is_empty()
@@ -99,7 +106,7 @@ pub fn Division.new(site: Site, take owners: List<Int?>, kept: [Int?] = []) -> D
   traded = changes.count_traded(kept, owners)
   is_surveyed = List.filled(site.recipients.size, false)
   history: ProofOnly<List<List<Int?>>> = proof_only([owners])
-  Division { owners, loads, kept, traded, survey: Survey.new(site), is_surveyed, history }
+  Division { owners, loads, kept, traded, pins, survey: Survey.new(site), is_surveyed, history }
 }
 
 pub fn add_up_loads(site: Site, owners: [Int?]) -> List<Int> {
@@ -198,7 +205,7 @@ pub fn Division.refresh(edit self, site: Site, territory: Int) {
   claim terminates
 
   if @is_surveyed[territory] { return }
-  @survey.update(site, @owners, territory)
+  @survey.update(site, @owners, @pins, territory)
   @is_surveyed[territory] = true
 }
 

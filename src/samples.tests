@@ -1,11 +1,14 @@
 // Maps for the tests to share, and plain ways to ask about them.
 
 import random
+import ./pinning { Pins }
 import ./site { Recipient, Site }
 
 pub data Sample { workloads: List<Int>, touching: List<(Int, Int)>, recipients: List<Recipient> }
 
 pub fn Sample.site(self) -> Site { Site.new(@workloads, @touching, @recipients) }
+
+pub fn Sample.pin(self, cells: [Int]) -> Pins { Pins.new(cells, @workloads.size) }
 
 pub fn Sample.touches(self, a: Int, b: Int) -> Bool {
   @touching.has((a, b)) or @touching.has((b, a))
@@ -154,6 +157,13 @@ pub fn Sample.random_previous(self, seed: u64) -> List<Int?> {
   owners
 }
 
+// From one pin to more than there are cells, in any order and with repeats.
+pub fn Sample.random_pins(self, seed: u64) -> List<Int> {
+  var rng = random.new(seed +% 1)
+  most = [2, 6, 6, 2 * @workloads.size][rng.below(4)]
+  List.filled_by(1 + rng.below(most), _ => rng.below(@workloads.size))
+}
+
 // The cells that can be walked to from `start` without leaving `allowed`, in rising order.
 pub fn Sample.walk(self, start: Int, allowed: [Int]) -> List<Int> {
   var is_open = List.filled(@workloads.size, false)
@@ -176,6 +186,12 @@ pub fn Sample.cut_off_by(self, owners: [Int?], territory: Int, cell: Int) -> Lis
   others = cells_of(owners, territory).filter(other => other != cell)
   kept = @walk(@recipients[territory].base, others)
   others.filter(other => not kept.has(other))
+}
+
+// Whether an owned cell is pinned, or a pinned one hangs on it.
+pub fn Sample.holds_pin(self, owners: [Int?], pins: [Int], cell: Int) -> Bool {
+  owner = owners[cell] else panic("the cell has an owner")
+  pins.has(cell) or @cut_off_by(owners, owner, cell).any(lost => pins.has(lost))
 }
 
 // The owners once a cell has gone to `taker`, with all that hangs on it.

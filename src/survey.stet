@@ -4,6 +4,7 @@
 part proofs/survey, proofs/branches
 
 import ./ownership { branch, base_of, is_connected, is_territory, lists, owns, work_at, work_in }
+import ./pinning { Pins }
 import ./plan { owned_by }
 import ./site { Site }
 
@@ -39,10 +40,14 @@ pub type Survey {
   pub readonly steps: List<Int>,
   // For each cell, the work in the cells that can only get to their base through it.
   pub readonly behind: List<Work>,
+  // For each cell, whether it's pinned or a pinned cell hangs on it.
+  pub readonly holds_pin: List<Bool>,
   // For each cell, when the depth-first search came to it, counting from 1. Before that it's
   // `found`, and between surveys it's `unseen`.
   visited_at: List<Int>,
   clock: Int = 0,
+  // When the search last came to a pinned cell.
+  pin_visited_at: Int = unseen,
 }
 
 const unseen = 0
@@ -93,11 +98,12 @@ pub fn Survey.new(site: Site) -> Survey {
     rims: List.filled(site.recipients.size, List<Int>()),
     steps: List.filled(site.workloads.size, 0),
     behind: List.filled(site.workloads.size, Work {}),
+    holds_pin: List.filled(site.workloads.size, false),
     visited_at: List.filled(site.workloads.size, unseen),
   }
 }
 
-pub fn Survey.update(edit self, site: Site, owners: [Int?], territory: Int) {
+pub fn Survey.update(edit self, site: Site, owners: [Int?], pins: Pins, territory: Int) {
   proved require @is_ready(site) and is_territory(site, territory)
   proved require owners.size == site.workloads.size and is_connected(site, owners, territory)
   claim @is_ready(site) and @is_current(site, owners, territory)
@@ -111,7 +117,7 @@ pub fn Survey.update(edit self, site: Site, owners: [Int?], territory: Int) {
   claim terminates
 
   @measure_steps(site, owners, territory)
-  @weigh_branches(site, owners, territory)
+  @weigh_branches(site, owners, pins, territory)
   for at, cell in @cells[territory] {
     invariant every done in @cells[territory][..at] { @visited_at[done] == unseen }
 
@@ -198,7 +204,7 @@ inline fn Survey.explore(
 
 // This is Hopcroft and Tarjan's search for cut vertices. A branch hangs on its parent alone if it
 // touches no cell that was visited before the parent.
-fn Survey.weigh_branches(edit self, site: Site, owners: [Int?], territory: Int) {
+fn Survey.weigh_branches(edit self, site: Site, owners: [Int?], pins: Pins, territory: Int) {
   proved require @has_room(site) and is_territory(site, territory)
   proved require owners.size == site.workloads.size and is_connected(site, owners, territory)
   proved require every time in @visited_at { time <= unseen }
@@ -208,8 +214,9 @@ fn Survey.weigh_branches(edit self, site: Site, owners: [Int?], territory: Int) 
   claim @cells == old @cells and @rims == old @rims and @steps == old @steps
 
   @clock = 0
+  @pin_visited_at = unseen
   spec fresh = self
-  var path: List<Visit> = [@begin_visit(site, site.recipients[territory].base)]
+  var path: List<Visit> = [@begin_visit(site, pins, site.recipients[territory].base)]
   proof starts_search(fresh, self, site, owners, territory, path[0])
   while path.size > 0 {
     invariant @is_searching(site, owners, territory, path)
@@ -222,7 +229,7 @@ fn Survey.weigh_branches(edit self, site: Site, owners: [Int?], territory: Int) 
     proof scans(self, site, owners, territory, rest, latest, path[path.size - 1])
     if unvisited is some(next) {
       spec scanned = path
-      path.push(@begin_visit(site, next))
+      path.push(@begin_visit(site, pins, next))
       proof descends(before, self, site, owners, territory, scanned, path[path.size - 1])
       continue
     }
@@ -238,10 +245,12 @@ fn Survey.weigh_branches(edit self, site: Site, owners: [Int?], territory: Int) 
   }
 }
 
-inline fn Survey.begin_visit(edit self, site: Site, cell: Int) -> Visit {
+inline fn Survey.begin_visit(edit self, site: Site, pins: Pins, cell: Int) -> Visit {
   @clock += 1
   @visited_at[cell] = @clock
   @behind[cell] = Work {}
+  @holds_pin[cell] = pins.has(cell)
+  if pins.has(cell) { @pin_visited_at = @clock }
   Visit { cell, earliest_touched: @clock, work: Work.of(site.workloads[cell]) }
 }
 
@@ -281,6 +290,7 @@ inline fn Survey.end_visit(edit self, visit: Visit, edit parent: Visit) {
   parent.work = parent.work.plus(visit.work)
   if visit.earliest_touched >= @visited_at[parent.cell] {
     @behind[parent.cell] = @behind[parent.cell].plus(visit.work)
+    if @pin_visited_at >= @visited_at[visit.cell] { @holds_pin[parent.cell] = true }
   }
 }
 

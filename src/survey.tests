@@ -1,10 +1,13 @@
 import ./growth
 import ./samples { Sample, Shape, cells_of, corridor, equals_at, random_sample }
 
-fn surveyed(sample: Sample, owners: [Int?]) -> Survey {
+fn surveyed(sample: Sample, owners: [Int?], pins: [Int] = []) -> Survey {
   checked = sample.site()
   var survey = Survey.new(checked)
-  for territory in 0..sample.recipients.size { survey.update(checked, owners, territory) }
+  for territory in 0..sample.recipients.size {
+    survey.update(checked, owners, sample.pin(pins), territory)
+  }
+
   survey
 }
 
@@ -34,6 +37,17 @@ test "what's behind a cell is what's cut off without it" (seed: u64) {
       workloads = sample.cut_off_by(owners, territory, cell).map(lost => sample.workloads[lost])
       expect survey.behind[cell].total == workloads.sum()
       expect survey.behind[cell].lightest == workloads.filter(workload => workload > 0).min()
+    }
+  }
+}
+
+test "a cell holds a pin if it's pinned, or a pinned cell is cut off without it" (seed: u64) {
+  sample = random_sample(seed, each(Shape.all))
+  (owners, pins) = (growth.grow(sample.site()), sample.random_pins(seed))
+  survey = surveyed(sample, owners, pins)
+  for cells in survey.cells {
+    for cell in cells {
+      expect survey.holds_pin[cell] == sample.holds_pin(owners, pins, cell)
     }
   }
 }

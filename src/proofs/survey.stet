@@ -7,6 +7,7 @@ pub spec fn Survey.has_room(self, site: Site) -> Bool {
     and @rims.size == site.recipients.size
     and @steps.size == site.workloads.size
     and @behind.size == site.workloads.size
+    and @holds_pin.size == site.workloads.size
     and @visited_at.size == site.workloads.size
 }
 
