@@ -146,6 +146,12 @@ pub fn Division.room(self, site: Site, territory: Int, ceiling: Strain) -> Int {
 
 pub fn Division.keeper(self, cell: Int) -> Int? { try @kept.get(cell) }
 
+// Call `refresh` first.
+pub fn Division.pinned_cells(self, territory: Int) -> List<Int> {
+  if @pins.is_empty() { return [] }
+  @survey.cells[territory].filter(cell => @pins.has(cell))
+}
+
 // What giving this one cell to `taker` would add to the count of traded cells: 1, 0 or -1.
 pub fn Division.price(self, cell: Int, taker: Int) -> Int {
   proved require 0 <= cell < @owners.size

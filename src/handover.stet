@@ -68,7 +68,8 @@ pub fn Courier.new(site: Site) -> Courier {
 }
 
 // Leaves its moves pending, and returns the work that moved. If that's 0, then no cell moved, and
-// there's no border cell that has some work to carry and could move within both limits.
+// there's no border cell that has some work to carry and could move within both limits,
+// without a pinned cell.
 pub fn Courier.hand_over(edit self, site: Site, edit division: Division, request: Request) -> Int {
   proved require @fits(site)
     and request.fits(site)
@@ -212,7 +213,7 @@ fn move_all(site: Site, edit division: Division, request: Request, cells: [Int])
 }
 
 // Returns a run of the giver's cells, each of which touches the taker or an earlier one. Any one of
-// them could move within the limits, though together they may cut off more than that.
+// them could move within the limits, though together they may cut off more than that, or a pin.
 fn Courier.pick(
   edit self,
   site: Site,
@@ -261,7 +262,7 @@ fn Courier.pick(
     cell = candidate.cell
     proof weighs_cell(survey, site, division.owners, request.giver, cell)
     parcel = survey.parcel(site, cell).total
-    if cell == site.recipients[request.giver].base { continue }
+    if cell == site.recipients[request.giver].base or survey.holds_pin[cell] { continue }
     if parcel == 0 and not takes_idle_cells { continue }
     if parcel > request.limit - work {
       // Going around most of the work in search of a crumb would leave the giver in threads.
@@ -448,8 +449,8 @@ fn goes_first(a: Candidate, b: Candidate) -> Bool {
 }
 
 // Returns the cells to move: the shortest prefix of `picks` that comes closest to the request,
-// along with all that it cuts off. It starts from the whole run and puts picks back, last first, so
-// the flood only ever grows.
+// along with all that it cuts off, which is never a pinned cell. It starts from the whole run and
+// puts picks back, last first, so the flood only ever grows.
 fn Courier.batch(
   edit self,
   site: Site,
@@ -472,7 +473,7 @@ fn Courier.batch(
   var kept = List<Int>()
   var moving = division.loads[request.giver]
     - @flood(site, division.owners, base, proof_only(picks), edit kept)
-  var count = picks.size
+  var count = picks.size, stranded = division.pinned_cells(request.giver)
   while count > 0 {
     invariant @fits(site)
       and 0 <= count <= picks.size
@@ -481,6 +482,7 @@ fn Courier.batch(
       and is_fenced(site, owners, request.giver, picks[..count], kept)
     invariant moving == division.loads[request.giver] - work_in(site, kept)
 
+    @drop_kept(edit stranded)
     cell = picks[count - 1]
     kept_before = kept.size
     regained = @put_back(
@@ -493,7 +495,7 @@ fn Courier.batch(
     )
     proof ownership.part_is_within_load(site, owners, request.giver, kept)
     is_spare = moving - regained >= request.wanted or (regained == 0 and moving > 0)
-    if moving <= request.limit and not is_spare {
+    if moving <= request.limit and not is_spare and stranded.is_empty() {
       @release(division.owners, request.giver, edit kept, kept_before)
       break
     }
@@ -510,6 +512,11 @@ fn Courier.batch(
 
   proof batch_can_move(site, owners, request, picks, count, kept, cells)
   cells
+}
+
+// Drops cells from the end, as far as one that isn't kept. So none is left just when all are kept.
+fn Courier.drop_kept(self, edit cells: List<Int>) {
+  while cells.last() is some(cell) and @marks[cell] == :kept { _ = cells.pop() }
 }
 
 // Takes back the last pick, and returns the work that's joined to the base again.

@@ -9,9 +9,10 @@ fn handed_over(
   owners: [Int?],
   request: Request,
   kept: [Int?] = [],
+  pins: [Int] = [],
 ) -> (Int, List<Int?>) {
   checked = sample.site()
-  var state = Division.new(checked, owners, kept), courier = Courier.new(checked)
+  var state = Division.new(checked, owners, kept, sample.pin(pins)), courier = Courier.new(checked)
   moved = courier.hand_over(checked, edit state, request)
   (moved, state.owners)
 }
@@ -113,21 +114,38 @@ test "cells that are cheap alone don't move together if they'd cut off too many"
   expect handed_over(ring, before, within(2), before) == (2, [0, 1, 0, 1, 1])
 }
 
+test "a pinned cell stays, and so does a cell that it hangs on" {
+  touching = [(0, 1), (1, 2), (1, 3)]
+  fork = Sample { workloads: [1, 1, 0, 1], touching, recipients: equals_at([0, 3]) }
+  before: List<Int?> = [0, 0, 0, 1]
+  expect handed_over(fork, before, first_to_second(9, 9), pins: [each(1, 2)]) == (0, before)
+}
+
+test "a giver gives up one of its two ways to a pinned cell, but not both" {
+  touching = [(0, 1), (0, 2), (1, 3), (2, 3), (1, 4), (2, 4)]
+  ring = Sample { workloads: [1; 5], touching, recipients: equals_at([0, 4]) }
+  expect handed_over(ring, [0, 0, 0, 0, 1], first_to_second(9, 9), pins: [3])
+    == (1, [0, 1, 0, 0, 1])
+}
+
 test "a handover trades no more cells than it may, and moves work if one parcel can" (seed: u64) {
   sample = random_sample(seed, each(Shape.all))
   var rng = random.new(seed)
   kept = keeping.keep(sample.site(), sample.random_previous(seed))
   before = growth.grow_from(sample.site(), sample.sprawl(edit rng, passes: 4))
+  pins = each(List<Int>(), sample.random_pins(seed))
   for giver, recipient in sample.recipients {
     for taker in 0..sample.recipients.size {
       if giver == taker { continue }
       (wanted, most_traded) = (1 + rng.below(20), count_traded(kept, before) + rng.below(3))
       request = Request { giver, taker, wanted, limit: wanted << rng.below(22), most_traded }
-      (moved, after) = handed_over(sample, before, request, kept)
+      (moved, after) = handed_over(sample, before, request, kept, pins)
+      expect pins.all(pin => after[pin] == before[pin])
       expect count_traded(kept, after) <= most_traded
       if moved > 0 { continue }
       for cell in cells_of(before, giver) {
         if cell == recipient.base
+            or sample.holds_pin(before, pins, cell)
             or not cells_of(before, taker).any(next => sample.touches(cell, next)) {
           continue
         }
