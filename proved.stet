@@ -10,10 +10,11 @@ pub fn replanning_again_moves_nothing(
   previous: [Int?],
   limit: Int?,
   next_limit: Int?,
+  pins: [Int],
 ) -> Bool {
   claim if succeeds { result }
 
-  first = replan(workloads, touching, recipients, previous, limit)
-  second = replan(workloads, touching, recipients, first.plan.owners, next_limit)
+  first = replan(workloads, touching, recipients, previous, limit, pins)
+  second = replan(workloads, touching, recipients, first.plan.owners, next_limit, pins)
   first.is_held_back or second.plan.owners == first.plan.owners
 }

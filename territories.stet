@@ -10,6 +10,7 @@ import ./src/growth
 import ./src/keeping
 import ./src/ownership
 import ./src/passages
+import ./src/pinning { Pins }
 import ./src/plan
 import ./src/replanning
 import ./src/rules
@@ -29,7 +30,7 @@ pub data Replan {
   plan: Plan,
   // Each cell whose owner differs from its previous one, in rising order.
   changes: List<Change>,
-  // Whether replanning from this plan, with no limit, would move a cell.
+  // Whether replanning from this plan, with the same pins and no limit, would move a cell.
   is_held_back: Bool,
 }
 
@@ -68,17 +69,19 @@ pub fn divide(workloads: [Int], touching: [(Int, Int)], recipients: [Recipient])
 
 // Divides today's map, going on from earlier territories. `previous` has each cell's owner then, as
 // a position among today's recipients, or none if the cell is new or its recipient has left.
-// `limit` is the most cells that may be traded away from an owner who could have kept them.
+// `limit` is the most cells that may be traded away from an owner who could have kept them. The
+// cells in `pins` are never traded, though a change to the map or the bases can force one to move.
 pub fn replan(
   workloads: [Int],
   touching: [(Int, Int)],
   recipients: [Recipient],
   previous: [Int?],
   limit: Int? = none,
+  pins: [Int] = [],
 ) -> Replan fails Problem {
   claim succeeds
     == (site.is_valid(workloads, touching, recipients)
-      and site.is_valid_replan(workloads.size, recipients.size, previous, limit))
+      and site.is_valid_replan(workloads.size, recipients.size, previous, limit, pins))
   claim if succeeds {
     today = Site.new(workloads, touching, recipients)
     keeps_rules(result.plan, today, growth.grow_from(today, keeping.keep(today, previous)))
@@ -95,10 +98,10 @@ pub fn replan(
 
   claim if succeeds {
     result.is_held_back
-      != is_finished(Site.new(workloads, touching, recipients), result.plan.owners)
+      != is_finished(Site.new(workloads, touching, recipients), result.plan.owners, pins)
   }
 
-  claim if succeeds and is_finished(Site.new(workloads, touching, recipients), previous) {
+  claim if succeeds and is_finished(Site.new(workloads, touching, recipients), previous, pins) {
     result.plan.owners == previous
   }
 
@@ -106,21 +109,22 @@ pub fn replan(
   claim terminates
 
   checked = Site.new(workloads, touching, recipients)
-  checked.check_replan(previous, limit)
+  checked.check_replan(previous, limit, pins)
   kept = keeping.keep(checked, previous)
   grown = growth.grow_from(checked, kept)
-  traded = replanning.rebalance(checked, previous, kept, grown, limit)
+  traded = replanning.rebalance(checked, previous, kept, grown, limit, pins)
   finished = finish(checked, touching, grown, traded)
   Replan {
     changes: changes.list(previous, kept, finished.owners),
-    is_held_back: trading.can_trade(checked, finished.owners),
+    is_held_back: trading.can_trade(checked, finished.owners, Pins.new(pins, workloads.size)),
     plan: finished,
   }
 }
 
 // These owners break no rule, and trading finds nothing to do.
-spec fn is_finished(checked: Site, owners: [Int?]) -> Bool {
-  ownership.is_sound(checked, owners) and not trading.can_trade(checked, owners)
+spec fn is_finished(checked: Site, owners: [Int?], pins: [Int]) -> Bool {
+  ownership.is_sound(checked, owners)
+    and not trading.can_trade(checked, owners, Pins.new(pins, checked.workloads.size))
 }
 
 // All that `divide` claims of its plan, given the owners that growth left.

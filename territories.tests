@@ -4,9 +4,9 @@ import ./src/samples { Sample, Shape, cells_of, corridor, equals_at, random_samp
 fn Sample.plan(self) -> Plan { divide(@workloads, @touching, @recipients) }
 
 // Runs the test on a fresh plan, and on a replan.
-fn Sample.each_plan(self, seed: u64, limit: Int? = none) -> Plan {
+fn Sample.each_plan(self, seed: u64, limit: Int? = none, pins: [Int] = []) -> Plan {
   if each(true, false) { return @plan() }
-  replan(@workloads, @touching, @recipients, @random_previous(seed), limit).plan
+  replan(@workloads, @touching, @recipients, @random_previous(seed), limit, pins).plan
 }
 
 test "a plan has each territory's cells and load, and the cells that are out of reach" {
@@ -28,7 +28,8 @@ test "bad input is refused" {
 
 test "every territory is connected and holds its base" (seed: u64) {
   sample = random_sample(seed, each(Shape.all))
-  for index, territory in sample.each_plan(seed, each(none, some(2))).territories {
+  result = sample.each_plan(seed, each(none, some(2)), sample.each_pins(seed))
+  for index, territory in result.territories {
     base = sample.recipients[index].base
     expect territory.cells.has(base)
     expect sample.walk(base, territory.cells) == territory.cells
@@ -38,7 +39,7 @@ test "every territory is connected and holds its base" (seed: u64) {
 
 test "a cell has one owner if a base can reach it, and is listed if not" (seed: u64) {
   sample = random_sample(seed, each(Shape.all))
-  result = sample.each_plan(seed, each(none, some(2)))
+  result = sample.each_plan(seed, each(none, some(2)), sample.each_pins(seed))
   all_cells = List.filled_by(sample.workloads.size, cell => cell)
   reachable = sample.recipients.flat_map(recipient => sample.walk(recipient.base, all_cells))
   expect result.unreachable == all_cells.filter(cell => not reachable.has(cell))

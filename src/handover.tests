@@ -133,7 +133,7 @@ test "a handover trades no more cells than it may, and moves work if one parcel 
   var rng = random.new(seed)
   kept = keeping.keep(sample.site(), sample.random_previous(seed))
   before = growth.grow_from(sample.site(), sample.sprawl(edit rng, passes: 4))
-  pins = each(List<Int>(), sample.random_pins(seed))
+  pins = sample.each_pins(seed)
   for giver, recipient in sample.recipients {
     for taker in 0..sample.recipients.size {
       if giver == taker { continue }

@@ -16,7 +16,13 @@ data Tiers { free: Terms = Terms { allowance: 0 }, cheap: Terms, dear: Terms = T
 data Quote { border: Border, price: Size }
 
 // Trades until no more trades can be found within the limit.
-pub fn balance_within(site: Site, owners: [Int?], kept: [Int?], limit: Int) -> Division {
+pub fn balance_within(
+  site: Site,
+  owners: [Int?],
+  pins: Pins,
+  kept: [Int?],
+  limit: Int,
+) -> Division {
   proved require is_sound(site, owners) and kept.size == owners.size
   proved require changes.traded_count(kept, owners) <= limit
   claim result.is_valid(site) and is_sound(site, result.owners)
@@ -25,7 +31,7 @@ pub fn balance_within(site: Site, owners: [Int?], kept: [Int?], limit: Int) -> D
   claim never panics
   claim terminates
 
-  var market = Market.new(site, owners, kept, limit)
+  var market = Market.new(site, owners, pins, kept, limit)
   spec start = market.division.loads
   loop {
     invariant market.is_settled(site) and is_calmer(site, start, market.division.loads)

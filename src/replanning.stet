@@ -3,6 +3,7 @@
 import ./changes { count_traded, is_within, traded_count }
 import ./division { Division }
 import ./ownership { is_sound }
+import ./pinning { Pins }
 import ./rules { is_under_peak }
 import ./site { Site }
 import ./trading
@@ -13,30 +14,40 @@ pub fn rebalance(
   kept: [Int?],
   grown: [Int?],
   limit: Int?,
+  pins: [Int],
 ) -> Division {
   proved require is_sound(site, grown) and ownership.adds_to(kept, grown) and is_within(0, limit)
   claim is_within(traded_count(kept, result.owners), limit)
   claim result.is_valid(site) and is_sound(site, result.owners)
   claim is_under_peak(site.recipients, Division.new(site, grown).loads, result.loads)
-  claim if grown == previous and not trading.can_trade(site, grown) { result.owners == grown }
+  claim if grown == previous and not trading.can_trade(site, grown, Pins.new(pins, grown.size)) {
+    result.owners == grown
+  }
+
   claim never panics
   claim terminates
 
   // Trading ends with the smallest amounts. If it began again with large ones, it might find a way
   // to change a finished plan.
-  if grown == previous and not trading.can_trade(site, grown) { return Division.new(site, grown) }
+  if grown == previous and not trading.can_trade(site, grown, Pins.new(pins, grown.size)) {
+    return Division.new(site, grown)
+  }
 
-  unlimited = trading.balance(site, grown)
+  // The other pins are loose: their cells had no owner, or have been forced away from it.
+  held = Pins.new(pins.filter(cell => grown[cell] == previous[cell]), grown.size)
+  unlimited = trading.balance(site, grown, held)
   most = limit else return unlimited
   if count_traded(kept, unlimited.owners) <= most { return unlimited }
 
   spec start = Division.new(site, grown).loads
-  rationed = trading.balance_within(site, grown, kept, most)
+  rationed = trading.balance_within(site, grown, held, kept, most)
   proof trading.calmer_is_under_peak(site, start, rationed.loads)
-  if rationed.traded == most or not trading.can_trade(site, rationed.owners) { return rationed }
+  if rationed.traded == most or not trading.can_trade(site, rationed.owners, held) {
+    return rationed
+  }
 
   // Moving the cheapest cells first can miss a chain that what's unspent would have paid for.
-  completed = trading.balance(site, rationed.owners)
+  completed = trading.balance(site, rationed.owners, held)
   proof trading.calmer_is_under_peak(site, start, completed.loads)
   if count_traded(kept, completed.owners) <= most { completed } else { rationed }
 }

@@ -6,8 +6,8 @@ import ./samples { Sample, Shape, cells_of, corridor, equals_at, random_sample }
 
 fn Sample.fresh_plan(self) -> Plan { territories.divide(@workloads, @touching, @recipients) }
 
-fn Sample.replan(self, previous: [Int?], limit: Int? = none) -> Replan {
-  territories.replan(@workloads, @touching, @recipients, previous, limit)
+fn Sample.replan(self, previous: [Int?], limit: Int? = none, pins: [Int] = []) -> Replan {
+  territories.replan(@workloads, @touching, @recipients, previous, limit, pins)
 }
 
 fn traded(cell: Int, from: Int, to: Int) -> Change { Change { cell, from, to, cause: :traded } }
@@ -137,7 +137,88 @@ test "the first of several problems is the one that's reported" {
   expect corridor([1, 1, 1], equals_at([0])).replan([0, 7, 7], -1) fails :unknown_owner(1)
 }
 
+fn lopsided_street(pins: [Int], limit: Int? = none) -> Replan {
+  corridor([1; 6], equals_at([0, 5])).replan([0, 0, 0, 0, 0, 1], limit, pins)
+}
+
+test "trading stops at a pinned cell, which uses none of the limit and is no passage" {
+  result = lopsided_street([3], each(none, some(1)))
+  expect result.plan.owners == [0, 0, 0, 0, 1, 1] and result.changes == [traded(4, 0, 1)]
+  expect loads_before_trades(result) == [5, 1] and loads(result) == [4, 2]
+  expect result.plan.passages.is_empty() and not result.is_held_back
+}
+
+test "a limit holds back a trade that the pins allow" {
+  result = lopsided_street([3], 0)
+  expect result.changes.is_empty() and result.is_held_back
+}
+
+test "a replan that only a pin stops isn't held back" {
+  result = lopsided_street([4], each(none, some(0)))
+  expect result.changes.is_empty() and result.plan.passages.is_empty() and not result.is_held_back
+}
+
+test "pins that are out of the way change nothing" {
+  result = if each(true, false) { lopsided_street([2, 5, 0, 2]) } else { lopsided_street([]) }
+  expect result.plan.owners == [0, 0, 0, 1, 1, 1]
+  expect result.changes == [traded(3, 0, 1), traded(4, 0, 1)]
+}
+
+test "in a ring, work goes whichever way the pins leave open" {
+  var ring = corridor([1; 6], equals_at([0, 3]))
+  ring.touching.push((5, 0))
+  previous: List<Int?> = [0, 0, 0, 1, 0, 0]
+  expect ring.replan(previous, pins: [2]).plan.owners == [0, 0, 0, 1, 1, 1]
+  expect ring.replan(previous, pins: [4]).plan.owners == [0, 1, 1, 1, 0, 0]
+  expect ring.replan(previous, pins: [1, 5]).plan.owners == [0, 0, 1, 1, 1, 0]
+}
+
+test "a pin stops a whole chain" {
+  result = corridor([1; 9], equals_at([0, 5, 8])).replan([0, 0, 0, 0, 1, 1, 1, 2, 2], pins: [6])
+  expect result.changes.is_empty() and loads(result) == [4, 3, 2] and not result.is_held_back
+}
+
+test "a pin on a cell with no previous owner does nothing" {
+  result = street_with_heavy_cell().replan(no_owners(12), pins: List.filled_by(12, cell => cell))
+  expect result.plan == street_with_heavy_cell().fresh_plan()
+  expect loads_before_trades(result) == [51, 4, 3, 2] and loads(result) == [51, 3, 3, 3]
+}
+
+test "the first pin that isn't on the map is refused, after any other problem" {
+  expect lopsided_street([2, 6, -1]) fails :unknown_pin(1)
+  expect lopsided_street([each(-1, Int.min_value(), Int.max_value())]) fails :unknown_pin(0)
+  expect lopsided_street([6], -1) fails :negative_limit
+}
+
+test "a pinned cell is forced to move if it's another crew's base, or is cut off by one" {
+  result = corridor([1; 6], equals_at([0, 2])).replan([0, 0, 0, 0, 0, 0], pins: [2, 4])
+  expect result.changes == [2, 3, 4, 5].map(cell => forced(cell, 0, 1))
+}
+
+test "a pinned cell that no base can reach has no owner" {
+  sample = Sample { workloads: [1; 3], touching: [(0, 1)], recipients: equals_at([0]) }
+  result = sample.replan([0, 0, 0], pins: [2])
+  expect result.changes == [forced(2, 0, none)] and result.plan.unreachable == [2]
+}
+
+test "a pin holds a cell that wasn't kept, if growth gives it back to its crew" {
+  sample = corridor([9, 0, 0, 1, 0, 2, 2], equals_at([3, 6]))
+  previous: List<Int?> = [none, none, none, 0, none, 0, 1]
+  expect sample.replan(previous).plan.owners == [0, 0, 0, 0, 0, 1, 1]
+  expect sample.replan(previous, pins: [5]).plan.owners == [0, 0, 0, 0, 0, 0, 1]
+}
+
+test "a pinned cell that would be in the way without its pin is still a passage" {
+  result = corridor([1, 1, 50, 9], equals_at([0, 3])).replan([0, 0, 0, 1], pins: [2])
+  expect result.plan.passages.map(passage => (passage.cell, passage.obstacle)) == [(2, :too_heavy)]
+}
+
 fn each_limit() -> Int? { each(none, some(0), some(1), some(3), some(8)) }
+
+fn Sample.held_pins(self, previous: [Int?], pins: [Int]) -> List<Int> {
+  grown = growth.grow_from(@site(), keeping.keep(@site(), previous))
+  pins.filter(pin => previous[pin] is not none and grown[pin] == previous[pin])
+}
 
 test "a replan needs no recipients and no cells" {
   expect corridor([1, 1], []).replan(no_owners(2), each_limit()).plan.unreachable == [0, 1]
@@ -146,14 +227,16 @@ test "a replan needs no recipients and no cells" {
 
 test "with no previous owners, a replan is a fresh plan" (seed: u64) {
   sample = random_sample(seed, each(Shape.all))
-  expect sample.replan(no_owners(sample.workloads.size), each_limit()).plan == sample.fresh_plan()
+  expect sample.replan(no_owners(sample.workloads.size), each_limit(), sample.each_pins(seed)).plan
+    == sample.fresh_plan()
 }
 
 test "the changes lead from the previous owners to the new ones, within the limit" (seed: u64) {
   sample = random_sample(seed, each(Shape.all))
   var owners = sample.random_previous(seed)
   limit = each_limit()
-  (kept, result) = (keeping.keep(sample.site(), owners), sample.replan(owners, limit))
+  (kept, result) =
+    (keeping.keep(sample.site(), owners), sample.replan(owners, limit, sample.each_pins(seed)))
   if limit is some(most) {
     expect samples.count_traded(kept, result.plan.owners) <= most
   }
@@ -173,7 +256,7 @@ test "a replan's trades never raise the highest load that growth left" (seed: u6
   sample = random_sample(seed, each(Shape.all))
   previous = sample.random_previous(seed)
   grown = growth.grow_from(sample.site(), keeping.keep(sample.site(), previous))
-  result = sample.replan(previous, each_limit())
+  result = sample.replan(previous, each_limit(), sample.each_pins(seed))
   indexes = List.filled_by(sample.recipients.size, index => index)
   before = indexes.map(index => sample.work_in(cells_of(grown, index)))
   expect loads_before_trades(result) == before
@@ -198,14 +281,17 @@ test "a replan is held back exactly when replanning with no limit would move a c
   }
 }
 
-test "no border cell is left that could usefully move within the limit" (seed: u64) {
+test "no border cell is left that could usefully move within the limit and the pins" (seed: u64) {
   (sample, limit) = (random_sample(seed, each(Shape.all)), each(0, 1, 3, 8))
   previous = sample.random_previous(seed)
-  (kept, plan) = (keeping.keep(sample.site(), previous), sample.replan(previous, limit).plan)
+  pins = sample.each_pins(seed)
+  held = sample.held_pins(previous, pins)
+  (kept, plan) = (keeping.keep(sample.site(), previous), sample.replan(previous, limit, pins).plan)
   for giver, territory in plan.territories {
     for cell in territory.cells {
       work = sample.work_in(sample.cut_off_by(plan.owners, giver, cell) + [cell])
       if cell == sample.recipients[giver].base or work == 0 { continue }
+      if sample.holds_pin(plan.owners, held, cell) { continue }
       for taker, other in plan.territories {
         is_useful = taker != giver
           and sample.is_below(taker, other.load + work, giver, territory.load)
@@ -254,4 +340,13 @@ test "a replan isn't held back if what's unspent would pay for all the trades th
 
 test "a chain that the cheapest cells would miss is still made if the limit has room for it" {
   expect_limit_is_to_blame(293452690580572, :hubs, 8)
+}
+
+test "a pinned cell is never traded, and the order and repeats of pins don't matter" (seed: u64) {
+  (sample, limit) = (random_sample(seed, each(Shape.all)), each_limit())
+  (previous, pins) = (sample.random_previous(seed), sample.random_pins(seed))
+  result = sample.replan(previous, limit, pins)
+  expect result.changes.all(change => change.cause == :forced or not pins.has(change.cell))
+  expect sample.held_pins(previous, pins).all(pin => result.plan.owners[pin] == previous[pin])
+  expect result == sample.replan(previous, limit, pins.reversed() + pins)
 }

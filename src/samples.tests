@@ -164,6 +164,9 @@ pub fn Sample.random_pins(self, seed: u64) -> List<Int> {
   List.filled_by(1 + rng.below(most), _ => rng.below(@workloads.size))
 }
 
+// Runs the test without pins, and with some.
+pub fn Sample.each_pins(self, seed: u64) -> List<Int> { each(List<Int>(), @random_pins(seed)) }
+
 // The cells that can be walked to from `start` without leaving `allowed`, in rising order.
 pub fn Sample.walk(self, start: Int, allowed: [Int]) -> List<Int> {
   var is_open = List.filled(@workloads.size, false)

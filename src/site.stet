@@ -1,6 +1,7 @@
 // The caller's map and recipients, checked once and arranged for quick searches.
 
 import graph { Graph }
+import ./pinning
 import ./rules { touches }
 
 // The graph library holds 2^30 cells and as many one-way links, of which a pair needs two.
@@ -24,6 +25,7 @@ pub type Problem =
   | wrong_owner_count
   | unknown_owner(Int)
   | negative_limit
+  | unknown_pin(Int)
 
 Problem is Shown {
   fn text(self) -> Text {
@@ -38,6 +40,7 @@ Problem is Shown {
       :wrong_owner_count => "the previous owners aren't one for each cell"
       :unknown_owner(cell) => "the previous owner of cell {cell} isn't a recipient"
       :negative_limit => "the limit on traded cells is negative"
+      :unknown_pin(pin) => "pin {pin} names a cell that isn't on the map"
     }
   }
 }
@@ -208,14 +211,18 @@ pub spec fn is_valid_replan(
   recipient_count: Int,
   previous: [Int?],
   limit: Int?,
+  pins: [Int],
 ) -> Bool {
-  previous.size == cell_count and (limit else 0) >= 0 and every owner in previous {
-    if owner is some(recipient) { 0 <= recipient < recipient_count }
-  }
+  previous.size == cell_count
+    and (limit else 0) >= 0
+    and pinning.are_on_map(pins, cell_count)
+    and every owner in previous {
+      if owner is some(recipient) { 0 <= recipient < recipient_count }
+    }
 }
 
-pub fn Site.check_replan(self, previous: [Int?], limit: Int?) {
-  claim succeeds == is_valid_replan(@workloads.size, @recipients.size, previous, limit)
+pub fn Site.check_replan(self, previous: [Int?], limit: Int?, pins: [Int]) {
+  claim succeeds == is_valid_replan(@workloads.size, @recipients.size, previous, limit, pins)
 
   if previous.size != @workloads.size { fail Problem.wrong_owner_count }
   for cell, owner in previous {
@@ -224,4 +231,7 @@ pub fn Site.check_replan(self, previous: [Int?], limit: Int?) {
   }
 
   if limit is some(most) and most < 0 { fail Problem.negative_limit }
+  for pin, cell in pins {
+    if not 0 <= cell < @workloads.size { fail Problem.unknown_pin(pin) }
+  }
 }

@@ -35,4 +35,5 @@ test "each problem says what's wrong, and where" {
   expect "{Problem.wrong_owner_count}" == "the previous owners aren't one for each cell"
   expect "{Problem.unknown_owner(5)}" == "the previous owner of cell 5 isn't a recipient"
   expect "{Problem.negative_limit}" == "the limit on traded cells is negative"
+  expect "{Problem.unknown_pin(2)}" == "pin 2 names a cell that isn't on the map"
 }

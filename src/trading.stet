@@ -11,6 +11,7 @@ import ./changes
 import ./division { Division }
 import ./handover { Courier, Request }
 import ./ownership { base_of, is_sound, is_territory, load_of, owns }
+import ./pinning { Pins, no_pins }
 import ./rules { is_fair_trade, is_under_peak }
 import ./site { Site }
 import ./strain { Strain }
@@ -64,14 +65,20 @@ type Market {
   terms: Terms = Terms {},
 }
 
-fn Market.new(site: Site, owners: [Int?], kept: [Int?] = [], limit: Int? = none) -> Market {
+fn Market.new(
+  site: Site,
+  owners: [Int?],
+  pins: Pins = no_pins,
+  kept: [Int?] = [],
+  limit: Int? = none,
+) -> Market {
   proved require is_sound(site, owners) and kept.size <= owners.size
   proved require changes.is_within(changes.traded_count(kept, owners), limit)
   claim result.division.kept == kept and result.limit == limit
   claim result.is_settled(site) and result.division.owners == owners
 
   Market {
-    division: Division.new(site, owners, kept),
+    division: Division.new(site, owners, kept, pins),
     courier: Courier.new(site),
     borders: List.filled(site.recipients.size, List<Border>()),
     has_fresh_borders: List.filled(site.recipients.size, false),
@@ -81,7 +88,7 @@ fn Market.new(site: Site, owners: [Int?], kept: [Int?] = [], limit: Int? = none)
 }
 
 // Trades until no more trades can be found.
-pub fn balance(site: Site, owners: [Int?]) -> Division {
+pub fn balance(site: Site, owners: [Int?], pins: Pins = no_pins) -> Division {
   proved require is_sound(site, owners)
   claim result.is_valid(site) and is_sound(site, result.owners)
   claim is_under_peak(site.recipients, Division.new(site, owners).loads, result.loads)
@@ -89,7 +96,7 @@ pub fn balance(site: Site, owners: [Int?]) -> Division {
   claim never panics
   claim terminates
 
-  var market = Market.new(site, owners)
+  var market = Market.new(site, owners, pins)
   spec start = market.division.loads
   _ = market.run_rounds(site)
   proof calmer_is_under_peak(site, start, market.division.loads)
@@ -97,12 +104,12 @@ pub fn balance(site: Site, owners: [Int?]) -> Division {
 }
 
 // Whether the last round of `balance` would find a trade to make.
-pub fn can_trade(site: Site, owners: [Int?]) -> Bool {
+pub fn can_trade(site: Site, owners: [Int?], pins: Pins) -> Bool {
   proved require is_sound(site, owners)
   claim never panics
   claim terminates
 
-  var market = Market.new(site, owners)
+  var market = Market.new(site, owners, pins)
   sources = market.most_strained_first(site)
   for source in sources {
     invariant market.is_settled(site)
@@ -479,7 +486,7 @@ fn find_borders(site: Site, division: Division, territory: Int) -> List<Border> 
       is_territory(site, neighbor) and neighbor != territory
     }
 
-    if cell == base { continue }
+    if cell == base or division.survey.holds_pin[cell] { continue }
     proof weighs_cell(division.survey, site, division.owners, territory, cell)
 
     // Beyond an idle cell there may be any of the territory's work.
