@@ -10,7 +10,7 @@ import ./src/growth
 import ./src/keeping
 import ./src/ownership
 import ./src/passages
-import ./src/pinning { Pins }
+import ./src/pinning
 import ./src/plan
 import ./src/replanning
 import ./src/rules
@@ -116,7 +116,7 @@ pub fn replan(
   finished = finish(checked, touching, grown, traded)
   Replan {
     changes: changes.list(previous, kept, finished.owners),
-    is_held_back: trading.can_trade(checked, finished.owners, Pins.new(pins, workloads.size)),
+    is_held_back: replanning.would_trade(checked, finished.owners, pins),
     plan: finished,
   }
 }
@@ -124,7 +124,8 @@ pub fn replan(
 // These owners break no rule, and trading finds nothing to do.
 spec fn is_finished(checked: Site, owners: [Int?], pins: [Int]) -> Bool {
   ownership.is_sound(checked, owners)
-    and not trading.can_trade(checked, owners, Pins.new(pins, checked.workloads.size))
+    and pinning.are_on_map(pins, checked.workloads.size)
+    and not replanning.would_trade(checked, owners, pins)
 }
 
 // All that `divide` claims of its plan, given the owners that growth left.

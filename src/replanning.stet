@@ -3,10 +3,21 @@
 import ./changes { count_traded, is_within, traded_count }
 import ./division { Division }
 import ./ownership { is_sound }
-import ./pinning { Pins }
+import ./pinning { Pins, no_pins }
 import ./rules { is_under_peak }
 import ./site { Site }
 import ./trading
+
+// Whether a replan that keeps all of these owners would make a trade, given no limit.
+pub fn would_trade(site: Site, owners: [Int?], pins: [Int]) -> Bool {
+  proved require is_sound(site, owners) and pinning.are_on_map(pins, site.workloads.size)
+  claim never panics
+  claim terminates
+
+  // A pin can steer the search to a chain that it had missed, but mustn't stir up a finished plan.
+  trading.can_trade(site, owners, Pins.new(pins, site.workloads.size))
+    and (pins.is_empty() or trading.can_trade(site, owners, no_pins))
+}
 
 pub fn rebalance(
   site: Site,
@@ -20,18 +31,14 @@ pub fn rebalance(
   claim is_within(traded_count(kept, result.owners), limit)
   claim result.is_valid(site) and is_sound(site, result.owners)
   claim is_under_peak(site.recipients, Division.new(site, grown).loads, result.loads)
-  claim if grown == previous and not trading.can_trade(site, grown, Pins.new(pins, grown.size)) {
-    result.owners == grown
-  }
+  claim if grown == previous and not would_trade(site, grown, pins) { result.owners == grown }
 
   claim never panics
   claim terminates
 
   // Trading ends with the smallest amounts. If it began again with large ones, it might find a way
   // to change a finished plan.
-  if grown == previous and not trading.can_trade(site, grown, Pins.new(pins, grown.size)) {
-    return Division.new(site, grown)
-  }
+  if grown == previous and not would_trade(site, grown, pins) { return Division.new(site, grown) }
 
   // The other pins are loose: their cells had no owner, or have been forced away from it.
   held = Pins.new(pins.filter(cell => grown[cell] == previous[cell]), grown.size)

@@ -267,17 +267,19 @@ test "a replan's trades never raise the highest load that growth left" (seed: u6
 
 test "if nothing has changed since a fresh plan, replanning moves no cell" (seed: u64) {
   sample = random_sample(seed, each(Shape.all))
-  expect sample.replan(sample.fresh_plan().owners, each_limit()).changes.is_empty()
+  expect sample.replan(sample.fresh_plan().owners, each_limit(), sample.each_pins(seed)).changes
+    .is_empty()
 }
 
 test "a replan is held back exactly when replanning with no limit would move a cell" (seed: u64) {
   (sample, limit) = (random_sample(seed, each(Shape.all)), each_limit())
-  first = sample.replan(sample.random_previous(seed), limit)
-  expect first.is_held_back == (sample.replan(first.plan.owners).changes.size > 0)
+  pins = sample.each_pins(seed)
+  first = sample.replan(sample.random_previous(seed), limit, pins)
+  expect first.is_held_back == (sample.replan(first.plan.owners, none, pins).changes.size > 0)
   if first.is_held_back {
     expect limit is not none
   } else {
-    expect sample.replan(first.plan.owners, limit).changes.is_empty()
+    expect sample.replan(first.plan.owners, limit, pins).changes.is_empty()
   }
 }
 
@@ -349,4 +351,20 @@ test "a pinned cell is never traded, and the order and repeats of pins don't mat
   expect result.changes.all(change => change.cause == :forced or not pins.has(change.cell))
   expect sample.held_pins(previous, pins).all(pin => result.plan.owners[pin] == previous[pin])
   expect result == sample.replan(previous, limit, pins.reversed() + pins)
+}
+
+// The loads are 4, 3 and 2. The middle crew can pass on cell 4 or cell 6. The search tries cell 4,
+// without which that crew can't take cell 3, so it only finds the chain if cell 4 is pinned.
+fn map_with_hidden_chain() -> (Sample, List<Int?>) {
+  var sample = corridor([1; 9], equals_at([0, 5, 8]))
+  sample.touching.push((4, 7))
+  (sample, [0, 0, 0, 0, 1, 1, 1, 2, 2])
+}
+
+test "pinning a cell of a finished plan moves no other" {
+  (sample, previous) = map_with_hidden_chain()
+  expect sample.replan(previous).changes.is_empty()
+  expect trading.can_trade(sample.site(), previous, sample.pin([4]))
+  result = sample.replan(previous, pins: [4])
+  expect result.changes.is_empty() and not result.is_held_back
 }
