@@ -32,7 +32,6 @@ pub fn rebalance(
   claim result.is_valid(site) and is_sound(site, result.owners)
   claim is_under_peak(site.recipients, Division.new(site, grown).loads, result.loads)
   claim if grown == previous and not would_trade(site, grown, pins) { result.owners == grown }
-
   claim never panics
   claim terminates
 
@@ -42,7 +41,7 @@ pub fn rebalance(
 
   // The other pins are loose: their cells had no owner, or have been forced away from it.
   held = Pins.new(pins.filter(cell => grown[cell] == previous[cell]), grown.size)
-  unlimited = trading.balance(site, grown, held)
+  unlimited = balance_fully(site, grown, held, pins)
   most = limit else return unlimited
   if count_traded(kept, unlimited.owners) <= most { return unlimited }
 
@@ -54,7 +53,22 @@ pub fn rebalance(
   }
 
   // Moving the cheapest cells first can miss a chain that what's unspent would have paid for.
-  completed = trading.balance(site, rationed.owners, held)
+  completed = balance_fully(site, rationed.owners, held, pins)
   proof trading.calmer_is_under_peak(site, start, completed.loads)
   if count_traded(kept, completed.owners) <= most { completed } else { rationed }
+}
+
+// Trades with no limit. All of `pins` will hold in the next replan, which could steer it to a chain
+// that this one has missed, so any such chain is made now.
+fn balance_fully(site: Site, owners: [Int?], held: Pins, pins: [Int]) -> Division {
+  proved require is_sound(site, owners) and pinning.are_on_map(pins, site.workloads.size)
+
+  all = Pins.new(pins, site.workloads.size)
+  var division = trading.balance(site, owners, held)
+  while all != held and would_trade(site, division.owners, pins) {
+    traded = trading.trade_once(site, division.owners, all) else panic("there's a trade to make")
+    division = trading.balance(site, traded.owners, held)
+  }
+
+  division
 }

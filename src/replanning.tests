@@ -368,3 +368,18 @@ test "pinning a cell of a finished plan moves no other" {
   result = sample.replan(previous, pins: [4])
   expect result.changes.is_empty() and not result.is_held_back
 }
+
+test "with no limit, a replan isn't held back by a chain that a loose pin would lead to" {
+  (seed, shape) = each((u64(5393), Shape.walled_grid), (43746, :hubs), (39525, :long_chain))
+  sample = random_sample(seed, shape)
+  pins = sample.random_pins(seed)
+  first = sample.replan(sample.random_previous(seed), none, pins)
+  expect not first.is_held_back and sample.replan(first.plan.owners, none, pins).changes.is_empty()
+}
+
+test "a pin on a new cell doesn't hold it, even beside one that does hold" {
+  sample = corridor([9, 0, 0, 1, 0, 2, 2], equals_at([3, 6]))
+  previous: List<Int?> = [none, none, none, 0, 0, none, 1]
+  result = sample.replan(previous, each_limit(), pins: [4, 5])
+  expect loads_before_trades(result) == [12, 2] and loads(result) == [10, 4]
+}

@@ -109,15 +109,24 @@ pub fn can_trade(site: Site, owners: [Int?], pins: Pins) -> Bool {
   claim never panics
   claim terminates
 
+  trade_once(site, owners, pins) is not none
+}
+
+// Makes that trade, if there is one.
+pub fn trade_once(site: Site, owners: [Int?], pins: Pins) -> Division? {
+  proved require is_sound(site, owners)
+  claim never panics
+  claim terminates
+
   var market = Market.new(site, owners, pins)
   sources = market.most_strained_first(site)
   for source in sources {
     invariant market.is_settled(site)
 
-    if market.division.loads[source] > 0 and market.shed(site, source, 1) { return true }
+    if market.division.loads[source] > 0 and market.shed(site, source, 1) { return market.division }
   }
 
-  false
+  none
 }
 
 // A trade has to survey whole territories, so this starts by moving large amounts, and halves the
