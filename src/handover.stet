@@ -14,6 +14,7 @@ import ./ownership {
 import ./prices { Prices }
 import ./site { Site }
 import ./survey { weighs_cell }
+import ./tethers { Tethers }
 
 // How many links to follow in looking for a way around a cell. It rules out no trade, since a cell
 // that's passed over gets another chance in the next batch.
@@ -34,7 +35,7 @@ fn Request.allows(self, traded: Int) -> Bool { changes.is_within(traded, @most_t
 type Mark = unmarked | queued | picked | kept
 
 // Scratch space, with a mark for each cell.
-pub type Courier { marks: List<Mark>, prices: Prices }
+pub type Courier { marks: List<Mark>, prices: Prices, tethers: Tethers }
 
 pub spec fn Courier.fits(self, site: Site) -> Bool { @marks.size == site.workloads.size }
 
@@ -64,7 +65,11 @@ pub spec fn is_handover(
 data Candidate { cell: Int, price: Int, relief: Int, steps_to_giver: Size, steps_to_taker: Size }
 
 pub fn Courier.new(site: Site) -> Courier {
-  Courier { marks: List.filled(site.workloads.size, Mark.unmarked), prices: Prices.new() }
+  Courier {
+    marks: List.filled(site.workloads.size, Mark.unmarked),
+    prices: Prices.new(),
+    tethers: Tethers.new(),
+  }
 }
 
 // Leaves its moves pending, and returns the work that moved. If that's 0, then no cell moved, and
@@ -158,6 +163,8 @@ fn Courier.next_batch(
   if request.most_traded is not none {
     @prices.update(site, division, request.giver, request.taker)
   }
+
+  if not is_careful { @tethers.update(site, division, request.giver) }
 
   // Together, picks may cut off more kept cells than can be afforded. One alone never does.
   var most_picks = site.workloads.size
@@ -271,6 +278,9 @@ fn Courier.pick(
     }
 
     if request.most_traded is some(most) and i128(traded) + candidate.price > most { continue }
+
+    // The first pick may cut a tether, so that tethers rule out no trade.
+    if not is_careful and picks.size > 0 and @tethers.has(cell) { continue }
     if is_careful and not @has_short_detour(site, division.owners, cell) { continue }
     spec before = self
     @marks[cell] = :picked

@@ -33,9 +33,10 @@ fn NextDay.new(seed: u64, side: Size, crews: Size) -> NextDay {
   NextDay { town, previous, fresh_time }
 }
 
-fn NextDay.replan(self, limit: Int? = none) -> (Replan, Duration) {
+fn NextDay.replan(self, limit: Int? = none, pins: [Int] = []) -> (Replan, Duration) {
   start = Clock.monotonic()
-  result = territories.replan(@town.workloads, @town.touching, @town.recipients, @previous, limit)
+  result =
+    territories.replan(@town.workloads, @town.touching, @town.recipients, @previous, limit, pins)
   (result, Clock.monotonic() - start)
 }
 
@@ -84,10 +85,33 @@ fn excess(loads: [Int]) -> Int {
   (loads.max() else panic("there's a crew")) - loads.sum() / loads.size
 }
 
+fn NextDay.without_last_crew(take self) -> NextDay {
+  last = @town.recipients.size - 1
+  @town.recipients.truncate(last)
+  @previous = @previous.map(owner => if owner == last { none } else { owner })
+  self
+}
+
+// Pins a hundredth of the cells.
+fn NextDay.works_around_pins(self) -> Bool {
+  var rng = random.new(7)
+  pins = rng.sample(List.filled_by(@previous.size, cell => cell), @previous.size / 100)
+  for _ in 0..3 {
+    ((_, usual_time), (result, time)) = (@replan(), @replan(pins: pins))
+    if time > usual_time * 2 { continue }
+    are_held = pins.all(pin => @previous[pin] is none or result.plan.owners[pin] == @previous[pin])
+    return report("pins hold, in {time} against {usual_time}", are_held and not result.is_held_back)
+      and is_even(result.plan)
+  }
+
+  report("pins don't double a replan's time", false)
+}
+
 fn main() -> u8 {
   var results = List.filled_by(30, seed => changes_little(u64(seed)))
   city = NextDay.new(7, side: 1000, crews: 20)
   results.extend([city.is_quick(), city.spends_well(limit: 200)])
+  results.extend([city.works_around_pins(), city.without_last_crew().works_around_pins()])
   results.push(NextDay.new(7, side: 300, crews: 1000).is_quick())
   if results.has(false) { 1 } else { 0 }
 }
