@@ -103,6 +103,7 @@ pub fn Survey.new(site: Site) -> Survey {
   }
 }
 
+// Every update of one survey has to be given the same pins.
 pub fn Survey.update(edit self, site: Site, owners: [Int?], pins: Pins, territory: Int) {
   proved require @is_ready(site) and is_territory(site, territory)
   proved require owners.size == site.workloads.size and is_connected(site, owners, territory)
@@ -249,8 +250,11 @@ inline fn Survey.begin_visit(edit self, site: Site, pins: Pins, cell: Int) -> Vi
   @clock += 1
   @visited_at[cell] = @clock
   @behind[cell] = Work {}
-  @holds_pin[cell] = pins.has(cell)
-  if pins.has(cell) { @pin_visited_at = @clock }
+  if not pins.is_empty() {
+    @holds_pin[cell] = pins.has(cell)
+    if pins.has(cell) { @pin_visited_at = @clock }
+  }
+
   Visit { cell, earliest_touched: @clock, work: Work.of(site.workloads[cell]) }
 }
 
