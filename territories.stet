@@ -97,6 +97,21 @@ pub fn replan(
   }
 
   claim if succeeds {
+    every change in result.changes {
+      if pins.has(change.cell) { change.cause != :traded }
+    }
+  }
+
+  // Whatever the changes say, only keeping and growth can take a pinned cell from its crew.
+  claim if succeeds {
+    today = Site.new(workloads, touching, recipients)
+    grown = growth.grow_from(today, keeping.keep(today, previous))
+    every pin in pins {
+      if grown[pin] == previous[pin] { result.plan.owners[pin] == previous[pin] }
+    }
+  }
+
+  claim if succeeds {
     result.is_held_back
       != is_finished(Site.new(workloads, touching, recipients), result.plan.owners, pins)
   }
@@ -113,6 +128,8 @@ pub fn replan(
   kept = keeping.keep(checked, previous)
   grown = growth.grow_from(checked, kept)
   traded = replanning.rebalance(checked, previous, kept, grown, limit, pins)
+  proof keeping.traded_was_previous(checked, previous, kept, traded.owners)
+  prove every pin in pins { not changes.is_traded(kept, traded.owners, pin) }
   finished = finish(checked, touching, grown, traded)
   Replan {
     changes: changes.list(previous, kept, finished.owners),

@@ -24,9 +24,12 @@ pub type Division {
   is_surveyed: List<Bool>,
   // The owners before each pending move, and then the owners now.
   pub readonly history: ProofOnly<List<List<Int?>>>,
+  // The owners before any trade.
+  pub readonly first_owners: ProofOnly<List<Int?>>,
 }
 
-// The loads are the owners', no survey is stale, and the pending moves can be undone.
+// The loads are the owners', no survey is stale, no pinned cell has moved, and the pending moves
+// can be undone.
 pub spec fn Division.is_valid(self, site: Site) -> Bool {
   opaque
 
@@ -35,6 +38,7 @@ pub spec fn Division.is_valid(self, site: Site) -> Bool {
   }
 
   claim if result { @traded == traded_count(@kept, @owners) }
+  claim if result { @pins.have_held(@first_owners, @owners) }
 
   claim if result {
     @history.size == @pending.size + 1 and @history[@pending.size] == @owners
@@ -45,6 +49,8 @@ pub spec fn Division.is_valid(self, site: Site) -> Bool {
   }
 
   @has_true_caches(site)
+    and @pins.have_held(@first_owners, @owners)
+    and (every move in @pending { not @pins.has(move.cell) })
     and is_history(site, @history, @pending)
     and @history[@pending.size] == @owners
 }
@@ -69,11 +75,15 @@ pub spec fn Division.is_current(self, site: Site, territory: Int) -> Bool {
   @survey.is_current(site, @owners, territory)
 }
 
+pub spec fn Division.has_same_start(self, before: Division) -> Bool {
+  @kept == before.kept and @pins == before.pins and @first_owners == before.first_owners
+}
+
 // Whether at most the survey has changed since `before`.
 pub spec fn Division.is_unmoved(self, before: Division) -> Bool {
   @owners == before.owners
     and @loads == before.loads
-    and @kept == before.kept
+    and @has_same_start(before)
     and @pending == before.pending
     and @history == before.history
 }
@@ -97,7 +107,7 @@ pub fn Division.new(
   pins: Pins = no_pins,
 ) -> Division {
   proved require fits(site, owners) and kept.size <= owners.size
-  claim result.kept == kept
+  claim result.kept == kept and result.pins == pins and result.first_owners == old owners
   claim result.is_valid(site) and result.owners == old owners and result.pending.is_empty()
   claim never panics
   claim terminates
@@ -106,7 +116,18 @@ pub fn Division.new(
   traded = changes.count_traded(kept, owners)
   is_surveyed = List.filled(site.recipients.size, false)
   history: ProofOnly<List<List<Int?>>> = proof_only([owners])
-  Division { owners, loads, kept, traded, pins, survey: Survey.new(site), is_surveyed, history }
+  first_owners: ProofOnly<List<Int?>> = proof_only(owners)
+  Division {
+    owners,
+    loads,
+    kept,
+    traded,
+    pins,
+    survey: Survey.new(site),
+    is_surveyed,
+    history,
+    first_owners,
+  }
 }
 
 pub fn add_up_loads(site: Site, owners: [Int?]) -> List<Int> {
@@ -146,8 +167,13 @@ pub fn Division.room(self, site: Site, territory: Int, ceiling: Strain) -> Int {
 
 pub fn Division.keeper(self, cell: Int) -> Int? { try @kept.get(cell) }
 
-// Call `refresh` first.
-pub fn Division.pinned_cells(self, territory: Int) -> List<Int> {
+pub fn Division.pinned_cells(self, site: ProofOnly<Site>, territory: Int) -> List<Int> {
+  proved require @survey.describes(site, @owners, territory)
+  claim every cell in result { owns(@owners, territory, cell) }
+  claim every cell in @survey.cells[territory] {
+    if @pins.has(cell) { result.has(cell) }
+  }
+
   if @pins.is_empty() { return [] }
   @survey.cells[territory].filter(cell => @pins.has(cell))
 }
@@ -228,6 +254,7 @@ pub fn Division.refresh_all(edit self, site: Site) {
 
 pub fn Division.apply(edit self, site: Site, move: Move) {
   proved require @is_valid(site) and move.fits(site) and owns(@owners, move.giver, move.cell)
+  proved require not @pins.has(move.cell)
   claim @is_valid(site) and @has_made(old self, site, move)
   claim @history == old @history + [@owners]
   claim never panics
@@ -270,7 +297,7 @@ pub spec fn Division.has_made(self, before: Division, site: Site, move: Move) ->
   work = ownership.work_at(site, move.cell)
   0 <= move.cell < before.owners.size
     and @owners == before.owners.with_item_at(move.cell, some(move.taker))
-    and @kept == before.kept
+    and @has_same_start(before)
     and @traded == before.traded + price_of(@kept, before.owners, move.cell, move.taker)
     and @has_shifted(before, move.giver, move.taker, work)
 }

@@ -57,7 +57,7 @@ pub spec fn is_handover(
     and before.history.is_prefix_of(after.history)
     and 0 <= work <= request.limit
     and after.has_shifted(before, request.giver, request.taker, work)
-    and after.kept == before.kept
+    and after.has_same_start(before)
     and (after.traded <= before.traded or request.allows(after.traded))
     and (work > 0 or after.history == before.history)
 }
@@ -157,6 +157,7 @@ fn Courier.next_batch(
   claim @fits(site)
   claim if result.size > 0 {
     can_move(site, division.owners, request, result)
+      and division.pins.has_none_of(result)
       and request.allows(division.traded_after(result, request.taker))
   }
 
@@ -186,6 +187,7 @@ fn move_all(site: Site, edit division: Division, request: Request, cells: [Int])
   proved require request.fits(site)
     and division.is_valid(site)
     and can_move(site, division.owners, request, cells)
+    and division.pins.has_none_of(cells)
   claim division.is_valid(site)
     and is_sound(site, division.owners)
     and (old division).history.is_prefix_of(division.history)
@@ -193,7 +195,7 @@ fn move_all(site: Site, edit division: Division, request: Request, cells: [Int])
     and division.has_shifted(old division, request.giver, request.taker, result)
   claim cell_count(division.owners, request.giver)
     == cell_count(old division.owners, request.giver) - cells.size
-  claim division.kept == old division.kept
+  claim division.has_same_start(old division)
     and division.traded == (old division).traded_after(cells, request.taker)
 
   var work = 0
@@ -476,6 +478,7 @@ fn Courier.batch(
     and is_run(site, division.owners, request, picks)
   proved require @has_marked(division.owners, request.giver, picks, [])
   claim @fits(site) and can_move(site, division.owners, request, result)
+  claim division.pins.has_none_of(result)
 
   prove division.survey.describes(site, division.owners, request.giver)
   spec owners = division.owners
@@ -483,7 +486,7 @@ fn Courier.batch(
   var kept = List<Int>()
   var moving = division.loads[request.giver]
     - @flood(site, division.owners, base, proof_only(picks), edit kept)
-  var count = picks.size, stranded = division.pinned_cells(request.giver)
+  var count = picks.size, stranded = division.pinned_cells(proof_only(site), request.giver)
   while count > 0 {
     invariant @fits(site)
       and 0 <= count <= picks.size
@@ -491,6 +494,10 @@ fn Courier.batch(
     invariant is_tree(site, owners, request.giver, kept)
       and is_fenced(site, owners, request.giver, picks[..count], kept)
     invariant moving == division.loads[request.giver] - work_in(site, kept)
+    invariant every each in stranded { owns(owners, request.giver, each) }
+    invariant every each in division.survey.cells[request.giver] {
+      if division.pins.has(each) { kept.has(each) or stranded.has(each) }
+    }
 
     @drop_kept(edit stranded)
     cell = picks[count - 1]
@@ -514,6 +521,10 @@ fn Courier.batch(
     count -= 1
   }
 
+  prove count == 0 or every cell in division.survey.cells[request.giver] {
+    if division.pins.has(cell) { kept.has(cell) }
+  }
+
   cells = division.survey.cells[request.giver].filter(cell => @marks[cell] != :kept)
   prove ownership.are_distinct(cells)
   prove every cell in 0..owners.size {
@@ -526,6 +537,10 @@ fn Courier.batch(
 
 // Drops cells from the end, as far as one that isn't kept. So none is left just when all are kept.
 fn Courier.drop_kept(self, edit cells: List<Int>) {
+  proved require every cell in cells { 0 <= cell < @marks.size }
+  claim cells.is_prefix_of(old cells)
+  claim every cell in old cells { cells.has(cell) or @marks[cell] == :kept }
+
   while cells.last() is some(cell) and @marks[cell] == :kept { _ = cells.pop() }
 }
 

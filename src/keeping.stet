@@ -1,5 +1,6 @@
 // Works out which of their previous cells the recipients keep in a replan.
 
+import ./changes
 import ./growth { free_count }
 import ./ownership { adds_to, are_connected, base_of, owns }
 import ./site { Site }
@@ -52,6 +53,14 @@ proof fn connected_is_all_kept(site: Site, previous: [Int?], kept: [Int?]) {
         ownership.spreads(site, previous, territory, each => owns(kept, territory, each))
       }
     }
+  }
+}
+
+// A base can't be traded, so a traded cell was kept by its previous owner.
+pub proof fn traded_was_previous(site: Site, previous: [Int?], kept: [Int?], owners: [Int?]) {
+  require is_kept(site, previous, kept) and are_connected(site, owners)
+  claim every cell, keeper in kept {
+    if changes.is_traded(kept, owners, cell) { keeper == previous[cell] }
   }
 }
 

@@ -11,7 +11,7 @@ pub spec fn are_on_map(cells: [Int], cell_count: Int) -> Bool {
 
 pub fn Pins.new(cells: [Int], cell_count: Size) -> Pins {
   proved require are_on_map(cells, cell_count)
-  claim every cell in cells { result.has(cell) }
+  claim every cell in 0..cell_count { result.has(cell) == cells.has(cell) }
 
   if cells.is_empty() { return no_pins }
   var is_pinned = List.filled(cell_count, false)
@@ -22,3 +22,14 @@ pub fn Pins.new(cells: [Int], cell_count: Size) -> Pins {
 pub fn Pins.has(self, cell: Int) -> Bool { @is_pinned.get(cell) == true }
 
 pub fn Pins.is_empty(self) -> Bool { @is_pinned.is_empty() }
+
+// Each pinned cell has the same owner as before.
+pub spec fn Pins.have_held(self, before: [Int?], after: [Int?]) -> Bool {
+  after.size == before.size and every cell, owner in after {
+    if @has(cell) { owner == before[cell] }
+  }
+}
+
+pub spec fn Pins.has_none_of(self, cells: [Int]) -> Bool {
+  every cell in cells { not @has(cell) }
+}

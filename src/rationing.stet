@@ -28,6 +28,7 @@ pub fn balance_within(
   claim result.is_valid(site) and is_sound(site, result.owners)
   claim is_calmer(site, Division.new(site, owners).loads, result.loads)
   claim changes.traded_count(kept, result.owners) <= limit
+  claim pins.have_held(owners, result.owners)
   claim never panics
   claim terminates
 

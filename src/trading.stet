@@ -75,6 +75,7 @@ fn Market.new(
   proved require is_sound(site, owners) and kept.size <= owners.size
   proved require changes.is_within(changes.traded_count(kept, owners), limit)
   claim result.division.kept == kept and result.limit == limit
+  claim result.division.pins == pins and result.division.first_owners == owners
   claim result.is_settled(site) and result.division.owners == owners
 
   Market {
@@ -93,6 +94,7 @@ pub fn balance(site: Site, owners: [Int?], pins: Pins = no_pins) -> Division {
   claim result.is_valid(site) and is_sound(site, result.owners)
   claim is_under_peak(site.recipients, Division.new(site, owners).loads, result.loads)
   claim is_calmer(site, Division.new(site, owners).loads, result.loads)
+  claim pins.have_held(owners, result.owners)
   claim never panics
   claim terminates
 
@@ -115,15 +117,27 @@ pub fn can_trade(site: Site, owners: [Int?], pins: Pins) -> Bool {
 // Makes that trade, if there is one.
 pub fn trade_once(site: Site, owners: [Int?], pins: Pins) -> Division? {
   proved require is_sound(site, owners)
+  spec start = Division.new(site, owners).loads
+  claim if result is some(traded) {
+    traded.is_valid(site)
+      and is_sound(site, traded.owners)
+      and pins.have_held(owners, traded.owners)
+      and is_calmer(site, start, traded.loads)
+      and tension(site, traded.loads) < tension(site, start)
+  }
+
   claim never panics
   claim terminates
 
   var market = Market.new(site, owners, pins)
   sources = market.most_strained_first(site)
   for source in sources {
-    invariant market.is_settled(site)
+    invariant market.is_settled(site) and market.division.loads == start
 
-    if market.division.loads[source] > 0 and market.shed(site, source, 1) { return market.division }
+    if market.division.loads[source] > 0 and market.shed(site, source, 1) {
+      proof trade_calms(site, source, start, market.division.loads)
+      return market.division
+    }
   }
 
   none

@@ -315,14 +315,17 @@ proof fn batch_can_move(
     and are_distinct(cells)
   require count == 0 or load_of(site, owners, request.giver) - work_in(site, kept) <= request.limit
   claim can_move(site, owners, request, cells)
+  claim count > 0 or cells.is_empty()
 
   spec after = handed(owners, cells, request)
-  prove work_in(site, cells) <= request.limit by {
+  prove count > 0 or cells.is_empty() by {
     if count == 0 {
       ownership.spreads(site, owners, request.giver, cell => kept.has(cell))
-    } else {
-      ownership.part_is_within_load(site, owners, request.giver, kept + cells)
     }
+  }
+
+  prove work_in(site, cells) <= request.limit by {
+    ownership.part_is_within_load(site, owners, request.giver, kept + cells)
   }
 
   prove ownership.is_full(site, after)

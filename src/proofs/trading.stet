@@ -18,8 +18,8 @@ spec fn Market.is_settled(self, site: Site) -> Bool {
   @is_valid(site) and @division.pending.is_empty()
 }
 
-spec fn Market.has_same_limit(self, before: Market) -> Bool {
-  @limit == before.limit and @division.kept == before.division.kept
+spec fn Market.has_same_start(self, before: Market) -> Bool {
+  @limit == before.limit and @division.has_same_start(before.division)
 }
 
 spec fn Market.can_shed(self, site: Site, source: Int, amount: Int) -> Bool {
@@ -28,7 +28,7 @@ spec fn Market.can_shed(self, site: Site, source: Int, amount: Int) -> Bool {
 
 spec fn Market.has_shed(self, before: Market, site: Site, source: Int, has_traded: Bool) -> Bool {
   @is_settled(site)
-    and @has_same_limit(before)
+    and @has_same_start(before)
     and if has_traded {
       is_fair_trade(site.recipients, source, before.division.loads, @division.loads)
     } else {
@@ -38,7 +38,7 @@ spec fn Market.has_shed(self, before: Market, site: Site, source: Int, has_trade
 
 spec fn Market.has_calmed(self, before: Market, site: Site, has_traded: Bool) -> Bool {
   @is_settled(site)
-    and @has_same_limit(before)
+    and @has_same_start(before)
     and is_calmer(site, before.division.loads, @division.loads)
     and if has_traded {
       tension(site, @division.loads) < tension(site, before.division.loads)
@@ -47,7 +47,7 @@ spec fn Market.has_calmed(self, before: Market, site: Site, has_traded: Bool) ->
     }
 }
 
-proof fn stays_calmer(site: Site, first: [Int], second: [Int], third: [Int]) {
+pub proof fn stays_calmer(site: Site, first: [Int], second: [Int], third: [Int]) {
   require is_calmer(site, first, second) and is_calmer(site, second, third)
   claim is_calmer(site, first, third)
 }
@@ -269,7 +269,7 @@ spec fn weight_of(site: Site, loads: [Int], territory: Int) -> Int {
 }
 
 // Each trade lowers this, and it can't go below 0.
-spec fn tension(site: Site, loads: [Int]) -> Int {
+pub spec fn tension(site: Site, loads: [Int]) -> Int {
   opaque
 
   claim result >= 0
@@ -284,7 +284,7 @@ pub spec fn is_calmer(site: Site, before: [Int], after: [Int]) -> Bool {
   }
 }
 
-spec fn are_loads(site: Site, loads: [Int]) -> Bool {
+pub spec fn are_loads(site: Site, loads: [Int]) -> Bool {
   loads.size == site.recipients.size and every load in loads { load >= 0 }
 }
 
