@@ -88,15 +88,46 @@ held back by the limit: false
 
 | In a `Replan` | What it holds |
 |-|-|
-| `plan` | The usual `Plan`. A cell that only the limit holds back isn't a passage |
+| `plan` | The usual `Plan`. A cell that only the limit or a pin holds back isn't a passage |
 | `changes` | Each `cell` whose owner differs, in rising order, with the owners that it went `from` and `to`, and its `cause` |
-| `is_held_back` | Whether replanning from this plan, with no limit, would move a cell |
+| `is_held_back` | Whether replanning from this plan, with the same pins and no limit, would move a cell |
 
 A change is `traded` if the cell was kept, and otherwise it's `forced`. The `limit` is the most traded cells that you'll accept, and you can leave it out. Cells without work count, as do those in a branch or along a chain. Forced changes are free, so even a limit of 0 may change many owners. A tight limit is spent a little at a time, on whoever is then the most loaded and can be relieved. Some of it may be left over, if the next trade needs more.
 
-`replan` refuses what `divide` does. After that it refuses previous owners that aren't one for each cell, then an owner who isn't a recipient, and then a negative limit.
+`replan` refuses what `divide` does. After that it refuses previous owners that aren't one for each cell, then an owner who isn't a recipient, then a negative limit, and then the first pin that isn't on the map.
 
 When a twentieth of the workloads are redrawn on a 100 by 100 grid with 20 crews, about 40 to 100 cells change hands. On a million cells among 100, such a replan takes about a quarter of a fresh plan's time, and among two it takes about as long as one. A tight limit makes it slower, since each small trade searches whole territories. After a crew leaves, that's up to about five times as long as a fresh plan. It's far worse if one crew had nearly the whole map and many others join: 90,000 cells can then take a minute or more.
+
+## Pinning a cell
+To keep a cell with the crew that had it, list it in a replan's `pins`. It's never traded, and the other cells are traded around it.
+
+```stet
+import local/territories { Recipient }
+
+fn main() {
+  workloads = List.filled(6, 1)
+  touching = List.filled_by(5, cell => (cell, cell + 1))
+  crews = [0, 5].map(base => Recipient { base, capacity: 1 })
+  previous: List<Int?> = [0, 0, 0, 0, 0, 1]
+
+  // Crew 0 has the key to cell 3. Without the pin, that cell would go to crew 1.
+  today = territories.replan(workloads, touching, crews, previous, pins: [3])
+  for crew, territory in today.plan.territories {
+    Console.print("crew {crew} has cells {territory.cells}")
+  }
+}
+```
+```text
+crew 0 has cells [0, 1, 2, 3]
+crew 1 has cells [4, 5]
+```
+`stet run demo/pinned_cell.stet` runs that example.
+
+Give the pins to each replan, since a plan doesn't remember them. Their order and repeats make no difference, they use none of the limit, and a pin on a cell with no previous owner doesn't hold it.
+
+**A pin doesn't stop a forced change.** If its cell is now another crew's base, or its crew can't keep a way to it, the cell may go to another crew or to none. To find out, look for your pins in `changes`.
+
+With a hundredth of a grid's cells pinned, a replan after a twentieth of the workloads are redrawn takes about as long as one without pins. Pins cost more when borders have to move far, since a crew needs a thin way to each pin that a border passes. When a crew leaves or joins, it takes up to about twice as long, or three times with many walls or a thousand crews. If a third of the map doubles its work, it can take seven times as long, and those ways can block trades: on a million cells among 100 crews, the highest load ended a fifth above the mean.
 
 ## How sure it is
 **Proved,** for every input:
@@ -107,10 +138,11 @@ When a twentieth of the workloads are redrawn on a 100 by 100 grid with 20 crews
 - Each `load_before_trades` is the load that growth left. Relative to capacity, the highest `load` is no higher than the highest of those.
 - No single trade raises the highest load or breaks a territory. Each one lowers the load of the territory that it relieves, and leaves any that gains work less loaded than that one was. A chain counts as one trade, and an attempt that fails changes no cell's owner.
 - Each passage that's reported is in the way. The neighbor has exactly that `room`, unless its load would then be more than an Int holds. It touches the cell or can get to it over cells that have no work. The `obstacle` is true. And the owner has a cell with work that fits in the room, which is either this one or one that the neighbor has no other way to through their two territories.
-- `replan` refuses exactly what's listed for it, always ends and never panics. Whatever the previous owners and the limit, all of the above holds of its plan too.
+- `replan` refuses exactly what's listed for it, always ends and never panics. Whatever the previous owners, the limit and the pins, all of the above holds of its plan too.
 - Each recipient keeps just the cells described, and growth takes none of them away.
 - `changes` lists exactly the cells whose owner differs, in rising order, with the right owners and cause. No more of them are traded than the limit. That's because each batch of cells is priced before it moves, and stays if it would go over.
-- If nothing has changed since a replan that wasn't held back, replanning moves no cell, whatever its limit. That the same goes for a fresh plan is only tested.
+- No pinned cell is traded. If its previous owner keeps it, or gets it back in growth, then that crew has it at the end.
+- If nothing has changed since a replan that wasn't held back, replanning with the same pins moves no cell, whatever its limit. That the same goes for a fresh plan is only tested.
 
 The proofs rely on Stet's own libraries, such as its heaps, sets and graphs, doing what they claim. They don't say that any trade is made or any passage is found. The claims are on `divide` and `replan`, on `shed` in src/trading.stet for single trades, on `keep` in src/keeping.stet, and in proved.stet for replanning twice. Most of their terms are defined in src/rules.stet, src/ownership.stet, src/changes.stet and src/passages.stet.
 
@@ -118,14 +150,14 @@ The proofs rely on Stet's own libraries, such as its heaps, sets and graphs, doi
 
 **Only tested,** mostly against plain versions, on small random grids, hubs, dense maps, long chains and trees, with workloads and capacities up to the largest Int:
 - Growth goes in the order described, from bases or from kept territories.
-- At the end, no border cell, with all that hangs on it, could carry work to a neighbor and leave that neighbor less loaded than its owner was, unless that would go over a replan's limit.
+- At the end, no border cell, with all that hangs on it, could carry work to a neighbor and leave that neighbor less loaded than its owner was, unless that would go over a replan's limit or take a pinned cell from its crew.
 - Chains even out loads that two neighbors alone can't. Along a row of equal cells, with equal capacities, the highest load is the lowest that's possible, even beside recipients that can't be helped.
 - No passage of the kind described above is left out.
 - A `Problem` says what's wrong, and where.
-- The order, direction and repeats of the pairs make no difference.
+- The order, direction and repeats of the pairs make no difference, and nor do the order and repeats of pins.
 - How even the loads are and how long the borders are, on a few fixed maps of up to a million cells (test/large.stet).
 - On maps that need few trades, such as even streets and fields, islands and hubs, the time grows in proportion to the cells and recipients (test/scaling.stet).
-- With every previous owner none, a replan is the fresh plan. If nothing has changed since a fresh plan, replanning moves no cell.
-- If a replan is held back, replanning from it with no limit does move a cell. With no limit, it's never held back.
+- With every previous owner none, a replan is the fresh plan. If nothing has changed since a fresh plan, replanning moves no cell. Both hold whatever is pinned.
+- If a replan is held back, replanning from it with the same pins and no limit does move a cell. With no limit, it's never held back.
 - A tight limit is shared among the most loaded crews. On separate streets of equal cells, it buys the lowest peak that it can. On other maps, a better use of it may exist.
-- How few cells a replan moves on the grid above, and that it's no slower than a fresh plan on a million cells among 20 crews (test/replans.stet).
+- How few cells a replan moves on the grid above, and that it's no slower than a fresh plan on a million cells among 20 crews. On that map, pinning a hundredth of the cells leaves the loads even and at most doubles the time, even if a crew leaves (test/replans.stet).
