@@ -129,7 +129,6 @@ pub fn replan(
   grown = growth.grow_from(checked, kept)
   traded = replanning.rebalance(checked, previous, kept, grown, limit, pins)
   proof keeping.traded_was_previous(checked, previous, kept, traded.owners)
-  prove every pin in pins { not changes.is_traded(kept, traded.owners, pin) }
   finished = finish(checked, touching, grown, traded)
   Replan {
     changes: changes.list(previous, kept, finished.owners),

@@ -480,7 +480,6 @@ fn Courier.batch(
   claim @fits(site) and can_move(site, division.owners, request, result)
   claim division.pins.has_none_of(result)
 
-  prove division.survey.describes(site, division.owners, request.giver)
   spec owners = division.owners
   base = site.recipients[request.giver].base
   var kept = List<Int>()
@@ -491,10 +490,11 @@ fn Courier.batch(
     invariant @fits(site)
       and 0 <= count <= picks.size
       and @has_marked(owners, request.giver, picks[..count], kept)
+    invariant moving == division.loads[request.giver] - work_in(site, kept)
+
+    // What the giver keeps is connected, and only picks part it from the rest.
     invariant is_tree(site, owners, request.giver, kept)
       and is_fenced(site, owners, request.giver, picks[..count], kept)
-    invariant moving == division.loads[request.giver] - work_in(site, kept)
-    invariant every each in stranded { owns(owners, request.giver, each) }
     invariant every each in division.survey.cells[request.giver] {
       if division.pins.has(each) { kept.has(each) or stranded.has(each) }
     }

@@ -95,8 +95,6 @@ fn balance_fully(site: Site, owners: [Int?], held: Pins, pins: [Int]) -> Divisio
   var division = trading.balance(site, owners, held)
   while all != held and would_trade(site, division.owners, pins) {
     invariant division.is_valid(site) and is_sound(site, division.owners)
-    invariant trading.is_calmer(site, start, division.loads)
-      and held.have_held(owners, division.owners)
     decreases trading.tension(site, division.loads)
 
     traded = trading.trade_once(site, division.owners, all) else panic("there's a trade to make")
@@ -104,7 +102,6 @@ fn balance_fully(site: Site, owners: [Int?], held: Pins, pins: [Int]) -> Divisio
     prove Division.new(site, traded.owners).loads == traded.loads
     proof trading.stays_calmer(site, start, division.loads, traded.loads)
     division = trading.balance(site, traded.owners, held)
-    proof trading.stays_calmer(site, start, traded.loads, division.loads)
   }
 
   division

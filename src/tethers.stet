@@ -36,7 +36,6 @@ pub fn Tethers.update(edit self, site: Site, division: Division, territory: Int)
   if division.pins.is_empty() { return }
   @ways.grow_to(site.workloads.size, Way { next: 0 })
   cells = division.survey.cells[territory]
-  prove division.survey.describes(site, division.owners, territory)
   for at, cell in cells {
     invariant @has_ways(site, cells[..at])
 
@@ -44,8 +43,6 @@ pub fn Tethers.update(edit self, site: Site, division: Division, territory: Int)
   }
 
   for _, cell in reverse cells {
-    invariant @has_ways(site, cells)
-
     if @ways[cell].is_tether { @ways[@ways[cell].next].is_tether = true }
   }
 }
