@@ -383,3 +383,21 @@ test "a pin on a new cell doesn't hold it, even beside one that does hold" {
   result = sample.replan(previous, each_limit(), pins: [4, 5])
   expect loads_before_trades(result) == [12, 2] and loads(result) == [10, 4]
 }
+
+// The expected number comes from the last version without pins. Any change to the answers, or to
+// the samples, will change it.
+test "with no pins, the answers are those from before there were pins" {
+  var checksum = 0
+  for shape in Shape.all {
+    for seed in 0..200 {
+      sample = random_sample(u64(seed), shape)
+      for limit in [none, some(seed % 9)] {
+        result = sample.replan(sample.random_previous(u64(seed)), limit)
+        for owner in result.plan.owners { checksum = checksum *% 31 +% (owner else -1) }
+        checksum = checksum *% 31 +% Int(result.is_held_back)
+      }
+    }
+  }
+
+  expect checksum == -4118619942363025063
+}
