@@ -2,6 +2,7 @@
 
 ## Open questions about the spec
 - Should a crew be given a way to a pinned cell that it can't keep? The ticket on pins says that a pinned cell stays with the crew that had it. Where that cell is now another crew's base, or its crew has no way to it, rules 1 to 3 come first, and the change is forced. Where a way could be made, through new cells or another crew's, none is made today: a pin stops trades, and doesn't steer growth.
+- The same ticket says that a pin on a cell with no previous owner does nothing, and that "held back" speaks of the limit alone. On about one small random map in 70,000, the search can't give both. Today the second wins, as "Pins" below describes.
 
 ## Rules that must always hold
 1. I can get from my base to any of my cells without leaving my territory.

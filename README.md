@@ -159,5 +159,6 @@ The proofs rely on Stet's own libraries, such as its heaps, sets and graphs, doi
 - On maps that need few trades, such as even streets and fields, islands and hubs, the time grows in proportion to the cells and recipients (test/scaling.stet).
 - With every previous owner none, a replan is the fresh plan. If nothing has changed since a fresh plan, replanning moves no cell. Both hold whatever is pinned.
 - If a replan is held back, replanning from it with the same pins and no limit does move a cell. With no limit, it's never held back.
+- With no pins, 2,000 replans give the owners that they did before there were pins.
 - A tight limit is shared among the most loaded crews. On separate streets of equal cells, it buys the lowest peak that it can. On other maps, a better use of it may exist.
 - How few cells a replan moves on the grid above, and that it's no slower than a fresh plan on a million cells among 20 crews. On that map, pinning a hundredth of the cells leaves the loads even and at most doubles the time, even if a crew leaves (test/replans.stet).
