@@ -131,20 +131,22 @@ With a hundredth of a grid's cells pinned, a replan after a twentieth of the wor
 
 ## How sure it is
 **Proved,** for every input:
-- `divide` refuses exactly the input that's listed above, and returns a plan for all the rest. It always ends and never panics. That sets no limit on its time or memory.
+- `divide` and `replan` refuse exactly the input that's listed for them above, and return a plan for all the rest. They always end and never panic.
 - Every territory holds its base, and has a route from there to each of its cells that stays inside it.
 - Each cell that a base can reach has exactly one owner, and the others are listed as unreachable.
 - The lists of cells agree with `owners`, and each `load` is the sum of its cells' workloads.
 - Each `load_before_trades` is the load that growth left. Relative to capacity, the highest `load` is no higher than the highest of those.
-- No single trade raises the highest load or breaks a territory. Each one lowers the load of the territory that it relieves, and leaves any that gains work less loaded than that one was. A chain counts as one trade, and an attempt that fails changes no cell's owner.
-- Each passage that's reported is in the way. The neighbor has exactly that `room`, unless its load would then be more than an Int holds. It touches the cell or can get to it over cells that have no work. The `obstacle` is true. And the owner has a cell with work that fits in the room, which is either this one or one that the neighbor has no other way to through their two territories.
-- `replan` refuses exactly what's listed for it, always ends and never panics. Whatever the previous owners, the limit and the pins, all of the above holds of its plan too.
-- Each recipient keeps just the cells described, and growth takes none of them away.
-- `changes` lists exactly the cells whose owner differs, in rising order, with the right owners and cause. No more of them are traded than the limit. That's because each batch of cells is priced before it moves, and stays if it would go over.
-- No pinned cell is traded. If its previous owner keeps it, or gets it back in growth, then that crew has it at the end.
-- If nothing has changed since a replan that wasn't held back, replanning with the same pins moves no cell, whatever its limit. That the same goes for a fresh plan is only tested.
+- No single trade raises the highest load or breaks a territory. Each one takes work from a crew, and leaves whoever gains work less loaded than that crew was. A chain counts as one trade, and an attempt that fails changes no cell's owner.
+- Each passage that's reported is in the way, and its `obstacle` and `room` are right. The neighbor touches its cell, or can get there over cells that have no work. It has room for that cell's work, or for that of another of the owner's cells, to which it has no other way within their two territories.
+- A replan's plan keeps all of those rules, whatever the previous owners, the limit and the pins.
+- Before a replan's trades, each recipient keeps just the cells described under "Replanning", and growth takes none of them away.
+- `changes` lists exactly the cells whose owner differs, in rising order, with the right owners and cause. No more of them are traded than the limit.
+- No pinned cell is traded, though one can be forced to move. If it's with its previous owner when growth ends, it stays there.
+- If nothing has changed since a replan that wasn't held back, replanning with the same pins moves no cell, whatever its limit. That a held-back replan really has a trade left to make is only tested.
 
-The proofs rely on Stet's own libraries, such as its heaps, sets and graphs, doing what they claim. They don't say that any trade is made or any passage is found. The claims are on `divide` and `replan`, on `shed` in src/trading.stet for single trades, on `keep` in src/keeping.stet, and in proved.stet for replanning twice. Most of their terms are defined in src/rules.stet, src/ownership.stet, src/changes.stet and src/passages.stet.
+The proofs don't say how even the loads get, or that any trade is made or any passage is found. They set no bound on time or memory, or on how many cells a replan with no limit moves. They rely on Stet's own libraries, such as its heaps, sets and graphs, doing what they claim.
+
+The claims are on `divide` and `replan`, on `shed` in src/trading.stet for single trades, on `keep` in src/keeping.stet, and in proved.stet for replanning twice. Most of their terms are defined in src/rules.stet, src/ownership.stet, src/changes.stet and src/passages.stet.
 
 **Also checked on every call:** that `owners` gives connected territories that cover the reachable cells, and that the highest `load` hasn't risen. That check is proved to pass. If a later change to growth or trading broke one of those rules and skipped the proofs, neither call would return a plan. The check takes the lists of cells and the loads on trust, and doesn't look at passages or changes, so only the proofs and tests cover those.
 
@@ -160,5 +162,5 @@ The proofs rely on Stet's own libraries, such as its heaps, sets and graphs, doi
 - With every previous owner none, a replan is the fresh plan. If nothing has changed since a fresh plan, replanning moves no cell. Both hold whatever is pinned.
 - If a replan is held back, replanning from it with the same pins and no limit does move a cell. With no limit, it's never held back.
 - With no pins, 2,000 replans give the owners that they did before there were pins.
-- A tight limit is shared among the most loaded crews. On separate streets of equal cells, it buys the lowest peak that it can. On other maps, a better use of it may exist.
+- A tight limit is shared among the most loaded crews. On separate streets of equal cells, each with just a crew at either end, it buys the lowest peak that it can. On other maps, a better use of it may exist.
 - How few cells a replan moves on the grid above, and that it's no slower than a fresh plan on a million cells among 20 crews. On that map, pinning a hundredth of the cells leaves the loads even and at most doubles the time, even if a crew leaves (test/replans.stet).
