@@ -2,7 +2,7 @@ import random
 import ../territories { Change, Plan, Recipient, Replan }
 import ./growth
 import ./keeping
-import ./samples { Sample, Shape, cells_of, corridor, equals_at, random_sample }
+import ./samples { Sample, Shape, cells_of, corridor, equals_at, grid, random_sample }
 
 fn Sample.fresh_plan(self) -> Plan { territories.divide(@workloads, @touching, @recipients) }
 
@@ -58,6 +58,33 @@ test "a limit of one cell is spent on the border cell that does the most good" {
   touching = [(0, 1), (0, 2), (0, 3), (1, 4), (2, 4), (3, 4)]
   sample = Sample { workloads: [1, 1, 9, 15, 8], touching, recipients: equals_at([0, 4]) }
   expect loads(sample.replan([0, 0, 0, 0, 1], 1)) == [17, 17]
+}
+
+// Adds a separate street of four light cells, with a crew at each end.
+fn Sample.beside_quiet_street(take self) -> Sample {
+  first = @workloads.size
+  @workloads.grow_by(4, 1)
+  @touching.extend(List.filled_by(3, at => (first + at, first + at + 1)))
+  @recipients.append(equals_at([first, first + 3]))
+  self
+}
+
+test "a limit goes back to the most loaded crew once its neighbor has made room" {
+  sample =
+    grid(3, [10, 70, 80, 80, 40, 70, 60, 20, 80], equals_at([1, 4, 7, 8])).beside_quiet_street()
+  previous: List<Int?> = [0, 0, 0, 1, 1, 1, 2, 2, 3, 4, 4, 4, 5]
+  (short, enough) = (sample.replan(previous, 2), sample.replan(previous, 3))
+  expect short.changes == [traded(0, 0, 1), traded(5, 1, 3)]
+  expect loads(short) == [150, 130, 80, 150, 3, 1] and short.is_held_back
+  expect enough.changes == [traded(0, 0, 1), traded(5, 1, 3), traded(11, 4, 5)]
+  expect loads(enough) == [150, 130, 80, 150, 2, 2] and not enough.is_held_back
+}
+
+test "a limit goes on to whoever a trade has left the most loaded" {
+  sample = grid(2, [30, 10, 80, 10, 90, 70], equals_at([1, 2, 4])).beside_quiet_street()
+  result = sample.replan([0, 0, 1, 1, 2, 2, 3, 3, 3, 4], 3)
+  expect result.plan.owners == [1, 0, 1, 0, 2, 0, 3, 3, 3, 4]
+  expect loads(result) == [90, 110, 90, 3, 1] and result.is_held_back
 }
 
 test "each cell along a chain counts" {
