@@ -310,27 +310,52 @@ test "a replan is held back exactly when replanning with no limit would move a c
   }
 }
 
+// The fewest traded cells that there'd be after a useful move of a border cell and its branch.
+fn Sample.cheapest_useful_move(self, kept: [Int?], held: [Int], plan: Plan) -> Int? {
+  var counts = List<Int>()
+  for giver, territory in plan.territories {
+    for cell in territory.cells {
+      work = @work_in(@cut_off_by(plan.owners, giver, cell) + [cell])
+      if cell == @recipients[giver].base or work == 0 { continue }
+      if @holds_pin(plan.owners, held, cell) { continue }
+      for taker, other in plan.territories {
+        is_useful = taker != giver
+          and @is_below(taker, other.load + work, giver, territory.load)
+          and other.cells.any(next => @touches(cell, next))
+        if is_useful {
+          counts.push(samples.count_traded(kept, @with_parcel_moved(plan.owners, cell, taker)))
+        }
+      }
+    }
+  }
+
+  counts.min()
+}
+
 test "no border cell is left that could usefully move within the limit and the pins" (seed: u64) {
   (sample, limit) = (random_sample(seed, each(Shape.all)), each(0, 1, 3, 8))
   previous = sample.random_previous(seed)
   pins = sample.each_pins(seed)
   held = sample.held_pins(previous, pins)
   (kept, plan) = (keeping.keep(sample.site(), previous), sample.replan(previous, limit, pins).plan)
-  for giver, territory in plan.territories {
-    for cell in territory.cells {
-      work = sample.work_in(sample.cut_off_by(plan.owners, giver, cell) + [cell])
-      if cell == sample.recipients[giver].base or work == 0 { continue }
-      if sample.holds_pin(plan.owners, held, cell) { continue }
-      for taker, other in plan.territories {
-        is_useful = taker != giver
-          and sample.is_below(taker, other.load + work, giver, territory.load)
-          and other.cells.any(next => sample.touches(cell, next))
-        if is_useful {
-          expect samples.count_traded(kept, sample.with_parcel_moved(plan.owners, cell, taker))
-            > limit
-        }
-      }
-    }
+  if sample.cheapest_useful_move(kept, held, plan) is some(count) { expect count > limit }
+}
+
+// Every crew on the grid is more loaded than those on the street. So whatever the street got has to
+// be too little to relieve any of them.
+test "a limit only goes to lightly loaded crews if the others can't use it" (seed: u64) {
+  var rng = random.new(seed)
+  for _ in 0..50 {
+    width = 2 + rng.below(4)
+    cells = List.filled_by(width * (3 + rng.below(3)), cell => cell)
+    bases = rng.sample(cells, min(3 + rng.below(10), cells.size / 2))
+    busy = grid(width, cells.map(_ => 10 + 10 * rng.below(9)), equals_at(bases))
+    (sample, limit) = (busy.beside_quiet_street(), 1 + rng.below(8))
+    street = [0, 0, 0, 1].map(crew => some(bases.size + crew))
+    previous = busy.sprawl(edit rng, passes: 50) + street
+    plan = sample.replan(previous, limit).plan
+    if plan.owners[cells.size..] == street { continue }
+    if sample.cheapest_useful_move(previous, [], plan) is some(count) { expect count - 1 > limit }
   }
 }
 
