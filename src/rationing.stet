@@ -9,11 +9,18 @@ part of trading
 // Each quote takes a search of the whole territory, so one with many neighbors only compares a few.
 const most_comparisons = 8
 
+// A search for a chain may come to every territory. So after each trade, only this many of those
+// that were passed over look for one.
+const most_searches = 8
+
 // The terms that a source tries, in this order, so that it pays little more than it has to.
 data Tiers { free: Terms = Terms { allowance: 0 }, cheap: Terms, dear: Terms = Terms {} }
 
 // Some work can cross this border for `price` more traded cells.
 data Quote { border: Border, price: Size }
+
+// A territory that couldn't be relieved, and how much of the limit was left then.
+data PassedOver { source: Int, unspent: Int }
 
 // Trades until no more trades can be found within the limit.
 pub fn balance_within(
@@ -51,8 +58,8 @@ pub fn balance_within(
 // How many more cells may be traded.
 fn Market.unspent(self) -> Int { (@limit else Int.max_value()) - @division.traded }
 
-// Relieves the most strained territories, and returns whether it made a trade. It passes over those
-// that it can't help, so it stops at half of what's unspent to give them another chance.
+// Relieves the most strained territories, and returns whether it made a trade. It stops at half of
+// what's unspent, so that the steps get smaller as the limit runs out.
 fn Market.spend(edit self, site: Site) -> Bool {
   proved require @is_settled(site)
   claim @has_calmed(old self, site, result)
@@ -64,22 +71,78 @@ fn Market.spend(edit self, site: Site) -> Bool {
   // A step moves about this many cells, which leaves enough for all the others to catch up.
   share = reserve / waiting.size
   var tiers = Tiers { cheap: Terms { allowance: max(share, 1), has_fallback: true } }
+  var passed_over = List<PassedOver>()
   while @unspent() > reserve and waiting.size > 0 {
     invariant @has_calmed(old self, site, has_traded)
     invariant are_territories(site, waiting)
-    decreases tension(site, @division.loads) + waiting.size
+    invariant every each in passed_over { is_territory(site, each.source) }
+    decreases (tension(site, @division.loads), waiting.size)
 
     spec before = @division.loads
     if @relieve(site, waiting[0], share, edit tiers) {
       proof stays_calmer(site, old @division.loads, before, @division.loads)
       has_traded = true
+      waiting.append(@recall(site, edit passed_over, edit tiers))
       sort_by_strain(site, @division, edit waiting)
     } else {
-      _ = waiting.remove(0)
+      passed_over.push(PassedOver { source: waiting.remove(0), unspent: @unspent() })
     }
   }
 
   has_traded
+}
+
+// Forgets the failures that the last trades may have overturned. Returns the territories that are
+// worth another try, which are no longer passed over.
+fn Market.recall(
+  edit self,
+  site: Site,
+  edit passed_over: List<PassedOver>,
+  edit tiers: Tiers,
+) -> List<Int> {
+  proved require @is_settled(site)
+  proved require every each in passed_over { is_territory(site, each.source) }
+  claim @is_settled(site) and @has_same_start(old self) and @division.loads == old @division.loads
+  claim are_territories(site, result)
+  claim every each in passed_over { is_territory(site, each.source) }
+
+  @forget_failures(edit tiers.free)
+  @forget_failures(edit tiers.cheap)
+  @forget_failures(edit tiers.dear)
+  var recalled = List<Int>(), rest = List<PassedOver>()
+  for each in passed_over {
+    invariant @is_settled(site) and @has_same_start(old self)
+    invariant @division.loads == old @division.loads and are_territories(site, recalled)
+    invariant every other in rest { is_territory(site, other.source) }
+
+    has_hope = @unspent() > each.unspent
+      or @is_disturbed[each.source]
+      or @borders[each.source].any(border => @is_disturbed[border.neighbor])
+      or (rest.size < most_searches and @has_chain_on(site, each.source, edit tiers.dear))
+    if has_hope { recalled.push(each.source) } else { rest.push(each) }
+  }
+
+  passed_over = rest
+  @is_disturbed.fill(false)
+  recalled
+}
+
+fn Market.forget_failures(self, edit terms: Terms) {
+  terms.dead_ends.clear()
+  terms.too_much.retain(((giver, taker), _) => {
+    @is_disturbed.get(giver) == false and @is_disturbed.get(taker) == false
+  })
+}
+
+fn Market.has_chain_on(edit self, site: Site, source: Int, edit terms: Terms) -> Bool {
+  proved require @is_settled(site) and is_territory(site, source)
+  claim @has_shed(old self, site, source, false)
+
+  if @division.loads[source] == 0 { return false }
+  swap(edit @terms, edit terms)
+  chain = @find_chain(site, source, 1, @ceiling(site, source, 1), Set())
+  swap(edit @terms, edit terms)
+  chain is not none
 }
 
 // Sheds the work of up to about `share` cells, or more if that's free. Returns whether it shed any.

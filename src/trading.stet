@@ -57,6 +57,9 @@ type Market {
   // For each territory, the borders that it may have work to send across.
   borders: List<List<Border>>,
   has_fresh_borders: List<Bool>,
+  // For each territory, whether a trade has moved one of its cells, or one that touches them. Only
+  // `spend` reads this, and clears it.
+  is_disturbed: List<Bool>,
   // For each territory, the position of its link in the last search that came to it. This is never
   // cleared, so that a search costs nothing for the territories that it doesn't come to.
   link_to: List<Size>,
@@ -83,6 +86,7 @@ fn Market.new(
     courier: Courier.new(site),
     borders: List.filled(site.recipients.size, List<Border>()),
     has_fresh_borders: List.filled(site.recipients.size, false),
+    is_disturbed: List.filled(site.recipients.size, false),
     link_to: List<Size>.filled(site.recipients.size, 0),
     limit,
   }
@@ -534,10 +538,11 @@ fn Market.commit(edit self, site: Site) {
   claim @is_settled(site) and @division.loads == old @division.loads
 
   for move in @division.pending {
-    @has_fresh_borders[move.giver] = false
-    @has_fresh_borders[move.taker] = false
-    for neighbor in @division.territories_across(site, move.cell) {
-      @has_fresh_borders[neighbor] = false
+    var territories = @division.territories_across(site, move.cell)
+    territories.extend([move.giver, move.taker])
+    for territory in territories {
+      @has_fresh_borders[territory] = false
+      @is_disturbed[territory] = true
     }
   }
 

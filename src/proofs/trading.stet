@@ -9,6 +9,7 @@ spec fn Market.is_valid(self, site: Site) -> Bool {
     and changes.is_within(@division.traded, @limit)
     and @borders.size == site.recipients.size
     and @has_fresh_borders.size == site.recipients.size
+    and @is_disturbed.size == site.recipients.size
     and @link_to.size == site.recipients.size
     and every territory, borders in @borders { are_borders(site, territory, borders) }
 }
