@@ -1,0 +1,33 @@
+// Draws days of the kinds that need the most trading.
+
+import random
+import ./days { Day, cells_of, even_bases }
+
+pub type Kind = trucks
+
+// From 16 to 100 crews, evenly spaced or at random.
+fn draw_bases(edit rng: random.Rng, side: Size) -> List<Int> {
+  per_row = 4 + rng.below(7)
+  if rng.chance(0.5) { return even_bases(side, per_row) }
+  rng.sample(cells_of(side), per_row * per_row)
+}
+
+fn plans_for_trucks(edit rng: random.Rng, side: Size) -> Bool {
+  idle_share = [0.0, 0.0, 0.9][rng.below(3)]
+  workloads = cells_of(side).map(_ => if rng.chance(idle_share) { 0 } else { 1 + rng.below(9) })
+  var day = Day.new(side, workloads, draw_bases(edit rng, side))
+  (trucks, capacity) = (1 + rng.below(3), 10 + rng.below(90))
+  for edit truck in day.recipients[..trucks] { truck.capacity = capacity }
+  name = "{day.recipients.size} crews, {trucks} with a capacity of {capacity}"
+  day.is_planned_well(name, 1.01 * day.mean() + 9.0)
+}
+
+// Whether this many days of each kind are planned quickly and evenly.
+pub fn are_planned_well(side: Size, days_per_kind: Size) -> Bool {
+  Kind.all.all(kind => List.filled_by(days_per_kind, seed => u64(seed)).all(seed => {
+    var rng = random.new(seed)
+    match kind {
+      :trucks => plans_for_trucks(edit rng, side)
+    }
+  }))
+}
