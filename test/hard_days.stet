@@ -1,6 +1,7 @@
 // Plans particular days on a million cells, each of which has to take seconds and stay even.
 
-import ./support/days { Day, plain_day, report }
+import random
+import ./support/days { Day, cells_of, plain_day, report }
 
 const side = 1000
 
@@ -24,8 +25,23 @@ fn holds_truck_back() -> Bool {
   report("nothing changes, and it's held back", is_unchanged and result.is_held_back)
 }
 
+fn replans_after_crew_leaves(seed: u64, most_peak: F64) -> Bool {
+  var rng = random.new(seed)
+  workloads = cells_of(side).map(_ => 1 + rng.below(9))
+  var day = Day.new(side, workloads, rng.sample(cells_of(side), 10))
+  previous = day.lose_last_crew(edit rng)
+  result = day.in_good_time("A crew leaves", () => day.replan(previous, 30_000)) else return false
+  report("it's held back", result.is_held_back) and day.has_peak_within(result.plan, most_peak)
+}
+
 fn main() -> u8 {
-  results = [shares_with_truck(50), shares_with_truck(20), holds_truck_back()]
+  results = [
+    shares_with_truck(50),
+    shares_with_truck(20),
+    holds_truck_back(),
+    replans_after_crew_leaves(7, 1.01 * 566_748.0),
+    replans_after_crew_leaves(2, 1.01 * 573_358.0),
+  ]
 
   if results.has(false) { 1 } else { 0 }
 }

@@ -1,5 +1,6 @@
 // Large square grids, and ways to time and judge their plans.
 
+import random
 import territories { Plan, Recipient, Replan }
 
 pub data Day {
@@ -40,6 +41,16 @@ pub fn Day.plan(self) -> Plan { territories.divide(@workloads, @touching, @recip
 
 pub fn Day.replan(self, previous: [Int?], limit: Int) -> Replan {
   territories.replan(@workloads, @touching, @recipients, previous, limit)
+}
+
+// Makes a fresh plan. Then it redraws a twentieth of the workloads as 1 to 9, and the last crew
+// leaves. Returns the previous owners.
+pub fn Day.lose_last_crew(edit self, edit rng: random.Rng) -> List<Int?> {
+  owners = @plan().owners
+  for cell in rng.sample(cells_of(@side), owners.size / 20) { @workloads[cell] = 1 + rng.below(9) }
+  last = @recipients.size - 1
+  @recipients.truncate(last)
+  owners.map(owner => if owner == last { none } else { owner })
 }
 
 // Prints whether the rule holds, and returns that.
