@@ -8,6 +8,8 @@ pub data Day {
   workloads: List<Int>,
   touching: List<(Int, Int)>,
   recipients: List<Recipient>,
+  // How many times as long as a plain day it may take. On a million cells, 40 is about 20 s.
+  most_slowdown: Int = 40,
 }
 
 // The capacities start as 1.
@@ -59,9 +61,6 @@ pub fn report(rule: Str, holds: Bool) -> Bool {
   holds
 }
 
-// A plain day of a million cells takes about half a second, so this allows about 20 s.
-const most_slowdown = 40
-
 // Returns the call's answer, unless it's too slow beside a plain day of the same size. A busy
 // machine can slow any one run, so a near miss has up to three tries.
 pub fn Day.in_good_time<T>(self, name: Str, call: fn() -> T fails territories.Problem) -> T? {
@@ -71,13 +70,13 @@ pub fn Day.in_good_time<T>(self, name: Str, call: fn() -> T fails territories.Pr
     _ = plain.plan()
     middle = Clock.monotonic()
     answer = call()
-    (allowed, time) = ((middle - start) * most_slowdown, Clock.monotonic() - middle)
+    (allowed, time) = ((middle - start) * @most_slowdown, Clock.monotonic() - middle)
     Console.print("{name} takes {time}, against {middle - start} for a plain day")
     if time <= allowed { return answer }
     if time > allowed * 2 { break }
   }
 
-  Console.print("  FAILED: that's more than {most_slowdown} times as long")
+  Console.print("  FAILED: that's more than {@most_slowdown} times as long")
   none
 }
 

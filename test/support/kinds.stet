@@ -3,7 +3,7 @@
 import random
 import ./days { Day, cells_of, even_bases }
 
-pub type Kind = trucks
+pub type Kind = trucks | crew_leaves
 
 // From 16 to 100 crews, evenly spaced or at random.
 fn draw_bases(edit rng: random.Rng, side: Size) -> List<Int> {
@@ -22,12 +22,29 @@ fn plans_for_trucks(edit rng: random.Rng, side: Size) -> Bool {
   day.is_planned_well(name, 1.01 * day.mean() + 9.0)
 }
 
+// The limit pays for up to half of a territory.
+fn replans_after_crew_leaves(edit rng: random.Rng, side: Size) -> Bool {
+  workloads = cells_of(side).map(_ => 1 + rng.below(9))
+  var day = Day.new(side, workloads, rng.sample(cells_of(side), 5 + rng.below(20)))
+  day.most_slowdown = 20
+  previous = day.lose_last_crew(edit rng)
+  limit = 1 + rng.below(side * side / day.recipients.size / 2)
+  name = "{day.recipients.size} crews after one leaves, with a limit of {limit}"
+  result = day.in_good_time(name, () => day.replan(previous, limit)) else return false
+  before = result.plan.territories.map(territory => territory.load_before_trades)
+  day.has_peak_within(result.plan, F64((before.max() else panic("there's a crew")) - 1))
+}
+
 // Whether this many days of each kind are planned quickly and evenly.
 pub fn are_planned_well(side: Size, days_per_kind: Size) -> Bool {
-  Kind.all.all(kind => List.filled_by(days_per_kind, seed => u64(seed)).all(seed => {
-    var rng = random.new(seed)
-    match kind {
-      :trucks => plans_for_trucks(edit rng, side)
-    }
-  }))
+  seeds = List.filled_by(days_per_kind, seed => u64(seed))
+  not Kind.all.map(kind => seeds.all(seed => is_planned_well(kind, seed, side))).has(false)
+}
+
+fn is_planned_well(kind: Kind, seed: u64, side: Size) -> Bool {
+  var rng = random.new(seed)
+  match kind {
+    :trucks => plans_for_trucks(edit rng, side)
+    :crew_leaves => replans_after_crew_leaves(edit rng, side)
+  }
 }
