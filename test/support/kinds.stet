@@ -3,13 +3,18 @@
 import random
 import ./days { Day, cells_of, even_bases }
 
-pub type Kind = trucks | crew_leaves
+pub type Kind = trucks | crew_leaves | town | heavy_stops
 
 // From 16 to 100 crews, evenly spaced or at random.
 fn draw_bases(edit rng: random.Rng, side: Size) -> List<Int> {
   per_row = 4 + rng.below(7)
   if rng.chance(0.5) { return even_bases(side, per_row) }
   rng.sample(cells_of(side), per_row * per_row)
+}
+
+// On a smaller map, the same crews spend more of their time on borders.
+fn crowded(take day: Day) -> Day {
+  Day { ..day, most_slowdown: day.most_slowdown * 1000 / day.side }
 }
 
 fn plans_for_trucks(edit rng: random.Rng, side: Size) -> Bool {
@@ -35,6 +40,28 @@ fn replans_after_crew_leaves(edit rng: random.Rng, side: Size) -> Bool {
   day.has_peak_within(result.plan, F64((before.max() else panic("there's a crew")) - 1))
 }
 
+// A crew far from the town may get none of its work, so the peak is only roughly even.
+fn plans_town(edit rng: random.Rng, side: Size) -> Bool {
+  (width, outside) = (side / 5 + rng.below(side / 10), rng.below(2))
+  edge = (side - width) / 2
+  workloads = cells_of(side).map(cell => {
+    is_in_town = edge <= cell % side < edge + width and edge <= cell / side < edge + width
+    if is_in_town { 50 + rng.below(101) } else { outside }
+  })
+
+  day = crowded(Day.new(side, workloads, draw_bases(edit rng, side)))
+  name = "{day.recipients.size} crews around a town, with workloads of {outside} outside it"
+  day.is_planned_well(name, 1.2 * day.mean())
+}
+
+fn plans_heavy_stops(edit rng: random.Rng, side: Size) -> Bool {
+  (spacing, heavy) = (300 + rng.below(1500), 100_000 + rng.below(900_000))
+  workloads = cells_of(side).map(_ => if rng.below(spacing) == 0 { heavy } else { 1 })
+  day = crowded(Day.new(side, workloads, draw_bases(edit rng, side)))
+  name = "{day.recipients.size} crews, with work of {heavy} in one cell in {spacing}"
+  day.is_planned_well(name, day.mean() + F64(heavy))
+}
+
 // Whether this many days of each kind are planned quickly and evenly.
 pub fn are_planned_well(side: Size, days_per_kind: Size) -> Bool {
   seeds = List.filled_by(days_per_kind, seed => u64(seed))
@@ -46,5 +73,7 @@ fn is_planned_well(kind: Kind, seed: u64, side: Size) -> Bool {
   match kind {
     :trucks => plans_for_trucks(edit rng, side)
     :crew_leaves => replans_after_crew_leaves(edit rng, side)
+    :town => plans_town(edit rng, side)
+    :heavy_stops => plans_heavy_stops(edit rng, side)
   }
 }
