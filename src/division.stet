@@ -7,6 +7,12 @@ import ./site { Site }
 import ./strain { Strain }
 import ./survey { Survey }
 
+// A territory with fewer cells than this is quick to survey.
+const large_size = 256
+
+// A large territory's survey is a fair guide until it has had a move for this many of its cells.
+const cells_per_drift = 32
+
 pub data Move { cell: Int, giver: Int, taker: Int }
 
 pub type Division {
@@ -21,7 +27,9 @@ pub type Division {
   pub readonly pending: List<Move> = [],
   // Call `refresh` before reading this for a territory.
   pub readonly survey: Survey,
-  is_surveyed: List<Bool>,
+  pub readonly is_surveyed: List<Bool>,
+  // For each territory, the cells that have joined or left it since its last survey.
+  pub readonly drift: List<List<Int>>,
   // The owners before each pending move, and then the owners now.
   pub readonly history: ProofOnly<List<List<Int?>>>,
   // The owners before any trade.
@@ -45,6 +53,10 @@ pub spec fn Division.is_valid(self, site: Site) -> Bool {
   }
 
   claim if result {
+    @has_drift(site) and @is_surveyed.size == site.recipients.size
+  }
+
+  claim if result {
     every move in @pending { move.fits(site) }
   }
 
@@ -60,11 +72,17 @@ pub spec fn Division.has_true_loads(self, site: Site) -> Bool {
     and every territory, load in @loads { load == load_of(site, @owners, territory) and load >= 0 }
 }
 
+pub spec fn Division.has_drift(self, site: Site) -> Bool {
+  @drift.size == site.recipients.size
+    and every cells in @drift { pinning.are_on_map(cells, site.workloads.size) }
+}
+
 spec fn Division.has_true_caches(self, site: Site) -> Bool {
   fits(site, @owners)
     and @has_true_loads(site)
     and @traded == traded_count(@kept, @owners)
     and @survey.is_ready(site)
+    and @has_drift(site)
     and @is_surveyed.size == site.recipients.size
     and every territory, is_surveyed in @is_surveyed {
       if is_surveyed { @is_current(site, territory) }
@@ -125,6 +143,7 @@ pub fn Division.new(
     pins,
     survey: Survey.new(site),
     is_surveyed,
+    drift: List.filled(site.recipients.size, List<Int>()),
     history,
     first_owners,
   }
@@ -239,6 +258,30 @@ pub fn Division.refresh(edit self, site: Site, territory: Int) {
   if @is_surveyed[territory] { return }
   @survey.update(site, @owners, @pins, territory)
   @is_surveyed[territory] = true
+  @drift[territory].clear()
+}
+
+// This goes by the last survey, so it's false before the first.
+pub fn Division.is_large(self, territory: Int) -> Bool {
+  @survey.cells[territory].size >= large_size
+}
+
+// How many moves a territory's survey is a fair guide for.
+pub fn Division.most_drift(self, territory: Int) -> Int {
+  if @is_large(territory) { @survey.cells[territory].size / cells_per_drift } else { 0 }
+}
+
+// Surveys a territory again if its last survey is no longer a fair guide.
+pub fn Division.refresh_roughly(edit self, site: Site, territory: Int) {
+  proved require @is_valid(site)
+    and is_territory(site, territory)
+    and is_connected(site, @owners, territory)
+  claim @is_valid(site) and @is_unmoved(old self)
+  claim if @is_surveyed[territory] { @is_current(site, territory) }
+  claim never panics
+  claim terminates
+
+  if @drift[territory].size >= @most_drift(territory) { @refresh(site, territory) }
 }
 
 pub fn Division.refresh_all(edit self, site: Site) {
@@ -343,6 +386,8 @@ fn Division.reassign(edit self, site: Site, move: Move) {
   @loads[move.taker] += site.workloads[move.cell]
   @is_surveyed[move.giver] = false
   @is_surveyed[move.taker] = false
+  @drift[move.giver].push(move.cell)
+  @drift[move.taker].push(move.cell)
   prove every territory, is_surveyed in @is_surveyed {
     if is_surveyed { @is_current(site, territory) }
   } by {

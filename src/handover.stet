@@ -4,9 +4,10 @@
 // the taker picks a run of cells, and one flood from the giver's base shows what each prefix of
 // that run would cut off. Whatever is cut off touches a picked cell, so it can go to the taker too.
 
-part proofs/handover
+part peeling, proofs/handover
 
 import ./changes
+import ./detours
 import ./division { Division, Move }
 import ./ownership {
   are_distinct, base_of, is_connected, is_sound, is_territory, load_of, owns, reaches, work_in,
@@ -15,10 +16,6 @@ import ./prices { Prices }
 import ./site { Site }
 import ./survey { weighs_cell }
 import ./tethers { Tethers }
-
-// How many links to follow in looking for a way around a cell. It rules out no trade, since a cell
-// that's passed over gets another chance in the next batch.
-const detour_budget = 200
 
 // Asks for `wanted` work to be moved. Less will do, and so will more, up to `limit`.
 pub data Request {
@@ -83,6 +80,12 @@ pub fn Courier.hand_over(edit self, site: Site, edit division: Division, request
   claim @fits(site) and is_handover(site, old division, division, request, result)
   claim never panics
   claim terminates
+
+  if division.is_large(request.giver) {
+    division.refresh_roughly(site, request.giver)
+    peeled = peel(site, edit division, request, division.most_drift(request.giver))
+    if peeled > 0 { return peeled }
+  }
 
   moved = @move_batches(site, edit division, request, crosses_idle_cells: true)
   if moved > 0 { return moved }
@@ -389,10 +392,11 @@ fn Courier.candidate(
   cell: Int,
   steps_to_taker: Size,
 ) -> Candidate {
+  price = @price(request, cell)
   Candidate {
     cell,
-    price: @price(request, cell),
-    relief: @relief(site, request, cell),
+    price,
+    relief: request.relief(site.workloads[cell], price),
     steps_to_giver: division.survey.steps[cell],
     steps_to_taker,
   }
@@ -406,10 +410,8 @@ fn Courier.price(self, request: Request, cell: Int) -> Int {
 // Ranks the cells by how much good they'd do, when just one is to be paid for. Beyond half of the
 // limit, more work does less good, since it makes the taker the more loaded of the two. Choosing
 // many cells in this way would leave the borders up to three times as long.
-fn Courier.relief(self, site: Site, request: Request, cell: Int) -> Int {
-  if request.wanted > 1 or @price(request, cell) <= 0 { return 0 }
-  work = site.workloads[cell]
-  min(work - 1, request.limit - work)
+fn Request.relief(self, work: Int, price: Int) -> Int {
+  if @wanted > 1 or price <= 0 { 0 } else { min(work - 1, @limit - work) }
 }
 
 fn Courier.queue(edit self, candidate: Candidate, edit candidates: Heap<Candidate>) {
@@ -426,29 +428,9 @@ fn Courier.queue(edit self, candidate: Candidate, edit candidates: Heap<Candidat
 
 // Whether the giver's unpicked cells next to this one are joined to each other nearby without it.
 fn Courier.has_short_detour(self, site: Site, owners: [Int?], cell: Int) -> Bool {
-  proved require @fits(site) and owners.size == site.workloads.size and 0 <= cell < owners.size
+  proved require owners.size == site.workloads.size and 0 <= cell < owners.size
 
-  sides = site.neighbors(cell).filter(next => @remains_without(owners, cell, next))
-  var seen: List<u32> = [sides.first() else return true], done = 0, links = 0
-  while not sides.all(side => seen.has(side)) {
-    invariant every each in seen { has_neighbor(site, each) }
-    decreases detour_budget - links
-
-    from = seen.get(done) else return false
-    done += 1
-    links += site.neighbors(from).size
-    if links > detour_budget { return false }
-    for next in site.neighbors(from) {
-      if @remains_without(owners, cell, next) { seen.push_unique(next) }
-    }
-  }
-
-  true
-}
-
-// Whether the giver would still have `other` if `cell` were picked.
-fn Courier.remains_without(self, owners: [Int?], cell: Int, other: Int) -> Bool {
-  other != cell and owners[other] == owners[cell] and @marks[other] != :picked
+  detours.has_short_detour(site, owners, cell, other => @marks.get(other) == :picked)
 }
 
 // Of the cheapest cells, the one whose way to a base would shrink the most goes first, which keeps

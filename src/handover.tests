@@ -157,3 +157,49 @@ test "a handover trades no more cells than it may, and moves work if one parcel 
     }
   }
 }
+
+test "peeling takes the cell that sticks out, and leaves one that others hang on" {
+  sample = grid(4, [1; 12], equals_at([0, 3]))
+  before: List<Int?> = [0, 0, 1, 1, 0, 0, 0, 1, 0, 0, 1, 1]
+  var state = Division.new(sample.site(), before)
+  state.refresh_all(sample.site())
+  expect peel(sample.site(), edit state, first_to_second(1, 1), most_tries: 9) == 1
+  expect state.owners == [0, 0, 1, 1, 0, 0, 1, 1, 0, 0, 1, 1]
+
+  fork = Sample {
+    workloads: [1; 4],
+    touching: [(0, 1), (1, 2), (1, 3)],
+    recipients: equals_at([0, 3]),
+  }
+
+  state = Division.new(fork.site(), [0, 0, 0, 1])
+  state.refresh_all(fork.site())
+  expect peel(fork.site(), edit state, first_to_second(1, 9), most_tries: 9) == 0
+}
+
+// There's only one survey, so it gets more and more out of date.
+test "peeling keeps to its limits and pins, and breaks nothing" (seed: u64) {
+  sample = random_sample(seed, each(Shape.all))
+  (checked, pins) = (sample.site(), sample.each_pins(seed))
+  kept = keeping.keep(checked, sample.random_previous(seed))
+  var state = Division.new(checked, growth.grow_from(checked, kept), kept, sample.pin(pins))
+  var rng = random.new(seed)
+  state.refresh_all(checked)
+  for _ in 0..20 {
+    (giver, taker) = (rng.below(sample.recipients.size), rng.below(sample.recipients.size))
+    if giver == taker { continue }
+    (before, wanted) = (copy state.owners, 1 + rng.below(9))
+    most_traded = state.traded + rng.below(4)
+    request = Request { giver, taker, wanted, limit: wanted << rng.below(22), most_traded }
+    moved = peel(checked, edit state, request, most_tries: rng.below(9))
+    changed = cells_of(before, giver).filter(cell => state.owners[cell] != giver)
+    expect moved == sample.work_in(changed) and moved <= request.limit
+    expect moved > 0 or state.owners == before
+    expect changed.all(cell => not pins.has(cell))
+      and count_traded(kept, state.owners) <= most_traded
+    for territory, recipient in sample.recipients {
+      cells = cells_of(state.owners, territory)
+      expect cells.has(recipient.base) and sample.walk(recipient.base, cells) == cells
+    }
+  }
+}

@@ -64,6 +64,7 @@ fn Market.spend(edit self, site: Site) -> Bool {
   proved require @is_settled(site)
   claim @has_calmed(old self, site, result)
 
+  @take_stock(site)
   reserve = @unspent() / 2
   var waiting = @most_strained_first(site), has_traded = false
   if waiting.is_empty() { return false }
@@ -152,7 +153,7 @@ fn Market.relieve(edit self, site: Site, source: Int, share: Int, edit tiers: Ti
 
   load = @division.loads[source]
   if load == 0 { return false }
-  @division.refresh(site, source)
+  @division.refresh_roughly(site, source)
   var amount = work_of_some(load, share, @division.survey.cells[source].size)
   while amount > 0 {
     invariant @has_calmed(old self, site, false) and amount <= load
@@ -211,6 +212,7 @@ fn Market.best_quote(edit self, site: Site, source: Int) -> Quote? {
   claim if result is some(quote) { are_borders(site, source, [quote.border]) }
   claim @has_shed(old self, site, source, false)
 
+  @division.refresh(site, source)
   @refresh_borders(site, source)
   var best: Quote? = none, comparisons = 0
   for border in copy @borders[source] {

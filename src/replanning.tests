@@ -2,6 +2,7 @@ import random
 import ../territories { Change, Plan, Recipient, Replan }
 import ./growth
 import ./keeping
+import ./prices
 import ./samples { Sample, Shape, cells_of, corridor, equals_at, grid, random_sample }
 
 fn Sample.fresh_plan(self) -> Plan { territories.divide(@workloads, @touching, @recipients) }
@@ -356,6 +357,36 @@ test "a limit only goes to lightly loaded crews if the others can't use it" (see
     plan = sample.replan(previous, limit).plan
     if plan.owners[cells.size..] == street { continue }
     if sample.cheapest_useful_move(previous, [], plan) is some(count) { expect count - 1 > limit }
+  }
+}
+
+// Large territories are traded by surveys that are out of date, which mustn't show in the end.
+test "on a large map, a replan ends with no useful cell left, and knows if it's held back" {
+  seed = u64(each(0..60))
+  (sample, limit) = (samples.large_sample(seed), each(none, some(3), some(100)))
+  checked = sample.site()
+  previous = Sample { ..sample, workloads: sample.workloads.reversed() }.fresh_plan().owners
+  pins = if seed % 2 == 0 { List<Int>() } else { sample.random_pins(seed) }
+  first = sample.replan(previous, limit, pins)
+  expect first.is_held_back == (sample.replan(first.plan.owners, none, pins).changes.size > 0)
+  expect limit is not none or not first.is_held_back
+
+  var state = Division.new(checked, first.plan.owners, previous, sample.pin(pins))
+  var tolls = prices.Prices.new()
+  state.refresh_all(checked)
+  for giver, recipient in sample.recipients {
+    for taker in 0..sample.recipients.size {
+      tolls.update(checked, state, giver, taker)
+      for cell in state.survey.rims[giver] {
+        work = state.survey.parcel(checked, cell).total
+        is_useful = work > 0
+          and cell != recipient.base
+          and not state.survey.holds_pin[cell]
+          and state.territories_across(checked, cell).has(taker)
+          and sample.is_below(taker, state.loads[taker] + work, giver, state.loads[giver])
+        expect not is_useful or not is_within(state.traded + tolls.of_parcel[cell], limit)
+      }
+    }
   }
 }
 

@@ -76,6 +76,22 @@ pub fn random_sample(seed: u64, shape: Shape) -> Sample {
   Sample { workloads, touching, recipients: random_recipients(edit rng, bases) }
 }
 
+// A grid with a few walls, whose territories are mostly large enough to be peeled. Its work may be
+// anywhere, or just in its top rows.
+pub fn large_sample(seed: u64) -> Sample {
+  var rng = random.new(seed)
+  width = 30 + rng.below(12)
+  cells = List.filled_by(width * width, cell => cell)
+  var workloads = random_workloads(edit rng, cells.size)
+  if rng.chance(0.25) { workloads[5 * width..].fill(0) }
+  if rng.chance(0.25) { inflate(edit rng, edit workloads) }
+  bases = rng.sample(cells, 2 + rng.below(4))
+  var sample = grid(width, workloads, random_recipients(edit rng, bases))
+  wall_share = rng.float() / 5.0
+  sample.touching.retain(_ => not rng.chance(wall_share))
+  sample
+}
+
 fn random_pairs(edit rng: random.Rng, shape: Shape, size: Int, width: Int) -> List<(Int, Int)> {
   var pairs = List<(Int, Int)>()
   hub_count = 1 + rng.below(3)

@@ -134,6 +134,7 @@ pub fn trade_once(site: Site, owners: [Int?], pins: Pins) -> Division? {
   claim terminates
 
   var market = Market.new(site, owners, pins)
+  market.take_stock(site)
   sources = market.most_strained_first(site)
   for source in sources {
     invariant market.is_settled(site) and market.division.loads == start
@@ -147,27 +148,56 @@ pub fn trade_once(site: Site, owners: [Int?], pins: Pins) -> Division? {
   none
 }
 
-// A trade has to survey whole territories, so this starts by moving large amounts, and halves the
-// amount after each round. Returns whether it made a trade.
+// This starts by moving large amounts, and halves the amount when no more can be moved. Returns
+// whether it made a trade.
 fn Market.run_rounds(edit self, site: Site) -> Bool {
   proved require @is_settled(site)
   claim @has_calmed(old self, site, result)
 
   var amount = @division.loads.max() else 0, has_traded = false
-  while amount > 1 {
+  while amount > 0 {
     invariant @has_calmed(old self, site, has_traded)
 
-    if @run_round(site, amount) { has_traded = true }
+    @take_stock(site)
+    if @repeat_round(site, amount) { has_traded = true }
     amount /= 2
   }
 
-  while @run_round(site, 1) {
+  while @run_last_round(site) {
+    invariant @has_calmed(old self, site, has_traded)
+    decreases tension(site, @division.loads)
+
+    has_traded = true
+    _ = @repeat_round(site, 1)
+  }
+
+  has_traded
+}
+
+// Runs rounds until one makes no trade. Returns whether any did.
+fn Market.repeat_round(edit self, site: Site, least_amount: Int) -> Bool {
+  proved require @is_settled(site) and least_amount >= 1
+  claim @has_calmed(old self, site, result)
+
+  var has_traded = false
+  while @run_round(site, least_amount) {
+    invariant @has_calmed(old self, site, has_traded)
     decreases tension(site, @division.loads)
 
     has_traded = true
   }
 
   has_traded
+}
+
+// Trading ends when this makes no trade. It relies on nothing from earlier rounds, so `can_trade`
+// gives the same answer.
+fn Market.run_last_round(edit self, site: Site) -> Bool {
+  proved require @is_settled(site)
+  claim @has_calmed(old self, site, result)
+
+  @take_stock(site)
+  @run_round(site, 1)
 }
 
 // Gives each territory a turn to shed work, the most strained first. Returns whether any did.
@@ -489,13 +519,28 @@ fn Market.can_pay(self, border: Border) -> Bool {
   not border.has_toll or @most_traded() != @division.traded
 }
 
+// Brings every survey and border up to date.
+fn Market.take_stock(edit self, site: Site) {
+  proved require @is_settled(site)
+  claim @is_settled(site) and @division.is_unmoved(old @division) and @limit == old @limit
+
+  for territory in 0..site.recipients.size {
+    invariant @is_settled(site) and @division.is_unmoved(old @division) and @limit == old @limit
+
+    @division.refresh(site, territory)
+    @refresh_borders(site, territory)
+  }
+}
+
+// A large territory that has changed only a little since its survey keeps its old borders.
 fn Market.refresh_borders(edit self, site: Site, territory: Int) {
   proved require @is_settled(site) and is_territory(site, territory)
   claim @is_settled(site) and @division.is_unmoved(old @division)
   claim @link_to == old @link_to
 
   if @has_fresh_borders[territory] { return }
-  @division.refresh(site, territory)
+  @division.refresh_roughly(site, territory)
+  if not @division.is_surveyed[territory] { return }
   @borders[territory] = find_borders(site, @division, territory)
   @has_fresh_borders[territory] = true
 }

@@ -9,10 +9,6 @@ spec fn cell_count(owners: [Int?], territory: Int) -> Int {
   owners.count(owner => owner == territory)
 }
 
-spec fn has_neighbor(site: Site, cell: Int) -> Bool {
-  any other in 0..site.workloads.size { site.joins(cell, other) }
-}
-
 // The owners once these cells have gone to the taker.
 spec fn handed(owners: [Int?], cells: [Int], request: Request) -> [Int?] {
   opaque
