@@ -30,6 +30,8 @@ pub type Division {
   pub readonly is_surveyed: List<Bool>,
   // For each territory, the cells that have joined or left it since its last survey.
   pub readonly drift: List<List<Int>>,
+  // How many cells have been surveyed in large territories, which is where the time goes.
+  pub readonly effort: Int = 0,
   // The owners before each pending move, and then the owners now.
   pub readonly history: ProofOnly<List<List<Int?>>>,
   // The owners before any trade.
@@ -259,6 +261,9 @@ pub fn Division.refresh(edit self, site: Site, territory: Int) {
   @survey.update(site, @owners, @pins, territory)
   @is_surveyed[territory] = true
   @drift[territory].clear()
+  if @is_large(territory) {
+    @effort = @effort.saturating_add(@survey.cells[territory].size)
+  }
 }
 
 // This goes by the last survey, so it's false before the first.
@@ -386,11 +391,18 @@ fn Division.reassign(edit self, site: Site, move: Move) {
   @loads[move.taker] += site.workloads[move.cell]
   @is_surveyed[move.giver] = false
   @is_surveyed[move.taker] = false
-  @drift[move.giver].push(move.cell)
-  @drift[move.taker].push(move.cell)
+  note_drift(edit @drift[move.giver], move.cell)
+  note_drift(edit @drift[move.taker], move.cell)
   prove every territory, is_surveyed in @is_surveyed {
     if is_surveyed { @is_current(site, territory) }
   } by {
     survey.stays_current(@survey, site, before, @owners, territory)
   }
+}
+
+// A move that's taken back leaves no drift.
+fn note_drift(edit drift: List<Int>, cell: Int) {
+  claim every each in drift { each == cell or (old drift).has(each) }
+
+  if drift.last() == cell { _ = drift.pop() } else { drift.push(cell) }
 }

@@ -25,6 +25,8 @@ pub data Request {
   limit: Int,
   // The most traded cells that the whole division may have afterward.
   most_traded: Int? = none,
+  // Whether a large giver is only to be peeled, which is quick, but may miss work that could move.
+  only_peels: Bool = false,
 } where 1 <= wanted <= limit
 
 fn Request.allows(self, traded: Int) -> Bool { changes.is_within(traded, @most_traded) }
@@ -71,7 +73,7 @@ pub fn Courier.new(site: Site) -> Courier {
 
 // Leaves its moves pending, and returns the work that moved. If that's 0, then no cell moved, and
 // there's no border cell that has some work to carry and could move within both limits,
-// without a pinned cell.
+// without a pinned cell, unless the request `only_peels`.
 pub fn Courier.hand_over(edit self, site: Site, edit division: Division, request: Request) -> Int {
   proved require @fits(site)
     and request.fits(site)
@@ -84,7 +86,7 @@ pub fn Courier.hand_over(edit self, site: Site, edit division: Division, request
   if division.is_large(request.giver) {
     division.refresh_roughly(site, request.giver)
     peeled = peel(site, edit division, request, division.most_drift(request.giver))
-    if peeled > 0 { return peeled }
+    if peeled > 0 or request.only_peels { return peeled }
   }
 
   moved = @move_batches(site, edit division, request, crosses_idle_cells: true)

@@ -130,7 +130,7 @@ fn Market.recall(
 
 fn Market.forget_failures(self, edit terms: Terms) {
   terms.dead_ends.clear()
-  terms.too_much.retain(((giver, taker), _) => {
+  terms.failures.retain(((giver, taker), _) => {
     @is_disturbed.get(giver) == false and @is_disturbed.get(taker) == false
   })
 }

@@ -467,9 +467,9 @@ test "a pin on a new cell doesn't hold it, even beside one that does hold" {
   expect loads_before_trades(result) == [12, 2] and loads(result) == [10, 4]
 }
 
-// The expected number comes from the last version without pins. Any change to the answers, or to
-// the samples, will change it.
-test "with no pins, the answers are those from before there were pins" {
+// This shows when a change alters any of 2,000 answers, or the samples. If that's meant, renew the
+// number, and say how many answers changed and how many peaks rose or fell.
+test "small replans give their recorded answers" {
   var checksum = 0
   for shape in Shape.all {
     for seed in 0..200 {
@@ -482,5 +482,5 @@ test "with no pins, the answers are those from before there were pins" {
     }
   }
 
-  expect checksum == -4118619942363025063
+  expect checksum == -8618394544001140841
 }

@@ -21,6 +21,13 @@ import ./survey { weighs_cell }
 // to repeat, and from another side it may find a chain after all.
 const long_search = 100
 
+// Once large territories have been surveyed this many times over, chains only peel them. Ordinary
+// maps are even long before that.
+const chain_surveys = 25
+
+// A link that may have to move more cells than this is only tried for a gain to match.
+const many_cells = 256
+
 // No trade across a border can move less work than `lightest`. If it `has_toll`, then none can do
 // so without adding to the traded cells.
 data Border { neighbor: Int, lightest: Int, has_toll: Bool }
@@ -33,22 +40,38 @@ data Link { giver: Int, taker: Int, amount: Int, previous: Int? }
 // or farther on.
 data DeadEnd { amount: Int, ceiling: Strain }
 
+// A border isn't to be asked for this amount again, or more. That's 0 if the giver has failed to
+// move anything across it for itself.
+data Failure { amount: Int, was_costly: Bool }
+
 // What a handover may spend, and what has been found not to work for that much.
 data Terms {
   // Under a limit, the most that one handover may add to the traded cells.
   allowance: Int = Int.max_value(),
-  // Whether a source that fails goes on to dearer terms. If so, `too_much` can rule out trades with
-  // neighbors as well as chains, and no useful cell is missed.
+  // Whether a more careful search comes after this one. If so, a chain's failure can rule out more,
+  // even trades with neighbors, and still no useful cell is missed.
   has_fallback: Bool = false,
-  // For each giver and taker that have let a chain down in this round, the amount that they fell
-  // short of. Later chains only ask them for less.
-  too_much: Map<(Int, Int), Int> = Map(),
+  // Whether chains only peel large territories.
+  chains_only_peel: Bool = false,
+  // In a round, the territory that had the highest strain at its start.
+  most_strained: Int? = none,
+  // By giver and taker. A round forgets those that were cheap to find.
+  failures: Map<(Int, Int), Failure> = Map(),
   // By territory, for this round. Without them, every source would search the same ground again.
   dead_ends: Map<Int, DeadEnd> = Map(),
 } where allowance >= 0
 
 fn Terms.is_too_much(self, giver: Int, taker: Int, amount: Int) -> Bool {
-  @too_much.get((giver, taker)) is some(failed) and amount >= failed
+  @failures.get((giver, taker)) is some(failure) and amount >= failure.amount
+}
+
+// A link that carried less than its amount.
+data Shortfall { link: Link, carried: Int } where 0 <= carried < link.amount
+
+fn Terms.note(edit self, shortfall: Shortfall, was_costly: Bool) {
+  link = shortfall.link
+  amount = if @has_fallback { shortfall.carried + 1 } else { link.amount }
+  @failures[(link.giver, link.taker)] = Failure { amount, was_costly }
 }
 
 type Market {
@@ -134,8 +157,8 @@ pub fn trade_once(site: Site, owners: [Int?], pins: Pins) -> Division? {
   claim terminates
 
   var market = Market.new(site, owners, pins)
-  market.take_stock(site)
-  sources = market.most_strained_first(site)
+  market.start_afresh(site)
+  sources = market.start_round(site)
   for source in sources {
     invariant market.is_settled(site) and market.division.loads == start
 
@@ -163,10 +186,12 @@ fn Market.run_rounds(edit self, site: Site) -> Bool {
     amount /= 2
   }
 
-  while @run_last_round(site) {
+  loop {
     invariant @has_calmed(old self, site, has_traded)
     decreases tension(site, @division.loads)
 
+    @start_afresh(site)
+    if not @run_round(site, 1) { break }
     has_traded = true
     _ = @repeat_round(site, 1)
   }
@@ -174,30 +199,38 @@ fn Market.run_rounds(edit self, site: Site) -> Bool {
   has_traded
 }
 
-// Runs rounds until one makes no trade. Returns whether any did.
+// Runs rounds until one for the least amount makes no trade. Returns whether any did. A trade can
+// open the way to much more, so each round that makes one is followed by one for twice as much.
 fn Market.repeat_round(edit self, site: Site, least_amount: Int) -> Bool {
   proved require @is_settled(site) and least_amount >= 1
   claim @has_calmed(old self, site, result)
 
-  var has_traded = false
-  while @run_round(site, least_amount) {
+  var amount = least_amount, has_traded = false
+  @terms.has_fallback = true
+  while amount >= least_amount {
     invariant @has_calmed(old self, site, has_traded)
-    decreases tension(site, @division.loads)
+    decreases (tension(site, @division.loads), amount)
 
-    has_traded = true
+    @terms.chains_only_peel = @division.effort > chain_surveys * site.workloads.size
+    if @run_round(site, amount) {
+      has_traded = true
+      amount = amount.saturating_mul(2)
+    } else {
+      amount /= 2
+    }
   }
 
   has_traded
 }
 
-// Trading ends when this makes no trade. It relies on nothing from earlier rounds, so `can_trade`
-// gives the same answer.
-fn Market.run_last_round(edit self, site: Site) -> Bool {
+// Trading ends when a round for an amount of 1 makes no trade after this. Such a round relies on
+// nothing from earlier ones, so `can_trade` gives the same answer.
+fn Market.start_afresh(edit self, site: Site) {
   proved require @is_settled(site)
-  claim @has_calmed(old self, site, result)
+  claim @is_settled(site) and @division.is_unmoved(old @division) and @limit == old @limit
 
   @take_stock(site)
-  @run_round(site, 1)
+  @terms = Terms { allowance: @terms.allowance, chains_only_peel: true }
 }
 
 // Gives each territory a turn to shed work, the most strained first. Returns whether any did.
@@ -205,15 +238,22 @@ fn Market.run_round(edit self, site: Site, least_amount: Int) -> Bool {
   proved require @is_settled(site) and least_amount >= 1
   claim @has_calmed(old self, site, result)
 
-  sources = @most_strained_first(site)
+  sources = @start_round(site)
   var has_traded = false
-  @terms.too_much.clear()
-  @terms.dead_ends.clear()
   for source in sources {
     if @take_turn(site, source, least_amount) { has_traded = true }
   }
 
   has_traded
+}
+
+// Returns the territories in the order of their turns.
+inline fn Market.start_round(edit self, site: Site) -> List<Int> {
+  sources = @most_strained_first(site)
+  @terms.most_strained = sources.first()
+  @terms.failures.retain((_, failure) => failure.was_costly)
+  @terms.dead_ends.clear()
+  sources
 }
 
 fn Market.most_strained_first(self, site: Site) -> List<Int> {
@@ -295,10 +335,24 @@ fn Market.trade_across(edit self, site: Site, source: Int, border: Border, amoun
   ceiling = @ceiling(site, source, amount)
   limit = @division.room(site, taker, ceiling)
   if limit < least or not @can_pay(border) { return false }
-  if @terms.has_fallback and @terms.is_too_much(source, taker, least) { return false }
+
+  // A chain's failure may not have been this border's fault.
+  if @terms.is_too_much(source, taker, if @terms.has_fallback { least } else { 0 }) { return false }
   request = Request { giver: source, taker, wanted: amount, limit, most_traded: @most_traded() }
-  if @courier.hand_over(site, edit @division, request) == 0 { return false }
+  effort = @division.effort
+  if @courier.hand_over(site, edit @division, request) == 0 {
+    if @division.is_large(source) {
+      @terms.failures[(source, taker)] = Failure {
+        amount: 0,
+        was_costly: @division.effort > effort,
+      }
+    }
+
+    return false
+  }
+
   proof is_fair_below_ceiling(site, source, ceiling, old @division.loads, @division.loads)
+  _ = @terms.failures.swap_remove((source, taker))
   @commit(site)
   true
 }
@@ -324,14 +378,17 @@ fn Market.trade_along_chain(edit self, site: Site, source: Int, amount: Int) -> 
       and @division.loads == old @division.loads
     decreases open_pairs(site, stuck)
 
-    weak = @pass_along(site, chain, ceiling) else {
+    effort = @division.effort
+    shortfall = @pass_along(site, chain, ceiling) else {
       proof is_fair_below_ceiling(site, source, ceiling, old @division.loads, @division.loads)
+      for link in chain { _ = @terms.failures.swap_remove((link.giver, link.taker)) }
       @commit(site)
       return true
     }
 
     @division.roll_back(site, 0)
-    @terms.too_much[(weak.giver, weak.taker)] = weak.amount
+    @terms.note(shortfall, was_costly: @division.effort > effort)
+    weak = shortfall.link
     spec before = stuck
     stuck.add((weak.giver, weak.taker))
     proof closes_pair(site, before, stuck, weak)
@@ -389,6 +446,7 @@ fn Market.find_chain(
       if is_reached or not @can_pay(border) or stuck.has((giver, taker)) { continue }
       link = Link { giver, taker, amount: max(surplus, border.lightest), previous }
       if @terms.is_too_much(giver, taker, link.amount) { continue }
+      if previous is not none and @is_long_shot(source, amount, link, border) { continue }
       if avoids_dead_ends and @is_dead_end(link, ceiling) { continue }
       proof adds_link(site, source, links, @link_to, link)
       @link_to[taker] = links.size
@@ -408,6 +466,18 @@ fn Market.find_chain(
     surplus = link.amount - @division.room(site, giver, ceiling)
     previous = next
   }
+}
+
+// Whether a link in the middle of a chain would have to move much of a large territory. That's
+// slow, and it usually takes away the cells by which the link before it would have come in.
+fn Market.is_long_shot(self, source: Int, amount: Int, link: Link, border: Border) -> Bool {
+  if not @division.is_large(link.giver) { return false }
+  load = @division.loads[link.giver]
+  if link.amount > load - load / 10 { return true }
+
+  // Making room for a heavy cell is worth it for a gain to match, or to lower the peak.
+  is_for_small_gain = link.amount / 2 > amount and (@terms.most_strained else source) != source
+  is_for_small_gain and link.amount / many_cells > border.lightest
 }
 
 fn note_dead_ends(edit dead_ends: Map<Int, DeadEnd>, links: [Link], ceiling: Strain) {
@@ -450,23 +520,23 @@ fn trace_back(site: ProofOnly<Site>, source: ProofOnly<Int>, links: [Link]) -> L
 
 // Starts at the far end, so that each territory has made room before it takes anything. Returns
 // none if the source shed some work, and otherwise the first link that fell short.
-fn Market.pass_along(edit self, site: Site, chain: [Link], ceiling: Strain) -> Link? {
+fn Market.pass_along(edit self, site: Site, chain: [Link], ceiling: Strain) -> Shortfall? {
   proved require @is_valid(site) and is_chain(site, chain) and ceiling.load >= 1
   proved require @division.room(site, chain[0].taker, ceiling) >= 1
   spec source = chain[chain.size - 1].giver
   claim @is_valid(site) and @division.history[0] == (old @division).history[0]
   claim if result is some(weak) {
-    chain.has(weak)
+    chain.has(weak.link)
   } else {
     @division.loads[source] < (old @division).loads[source]
       and stay_below(site, ceiling, old @division.loads, @division.loads)
   }
 
-  var weak: Link? = none, passed_on = 0
+  var weak: Shortfall? = none, passed_on = 0
   rooms = chain.map(link => @division.room(site, link.taker, ceiling))
   for index, link in chain {
     invariant @is_valid(site) and @division.history[0] == (old @division).history[0]
-    invariant if weak is some(earlier) { chain.has(earlier) }
+    invariant if weak is some(earlier) { chain.has(earlier.link) }
     invariant stay_below(site, ceiling, old @division.loads, @division.loads)
     invariant every later in index..chain.size {
       @division.loads[chain[later].giver] == (old @division).loads[chain[later].giver]
@@ -491,10 +561,11 @@ fn Market.pass_along(edit self, site: Site, chain: [Link], ceiling: Strain) -> L
       wanted: min(link.amount, limit),
       limit,
       most_traded: @most_traded(),
+      only_peels: @terms.chains_only_peel,
     }
 
     passed_on = @courier.hand_over(site, edit @division, request)
-    if passed_on < link.amount and weak is none { weak = link }
+    if passed_on < link.amount and weak is none { weak = Shortfall { link, carried: passed_on } }
     if passed_on == 0 { return weak }
   }
 
