@@ -9,12 +9,12 @@ part of handover
 data Edge { cell: Int, price: Int, relief: Int, is_idle: Bool, exposure: Int, steps_to_giver: Int }
 
 // Leaves its moves pending, and returns the work that moved. It moves nothing if it runs out of
-// tries, or can't find half of what's wanted.
+// tries, or can't find half of what's wanted though it could pay for more.
 fn peel(site: Site, edit division: Division, request: Request, most_tries: Int) -> Int {
   proved require request.fits(site) and division.is_valid(site) and is_sound(site, division.owners)
   claim is_handover(site, old division, division, request, result)
 
-  start = division.pending.size
+  (start, traded) = (division.pending.size, division.traded)
   var edges = find_edges(site, division, request)
   var tries = most_tries, moved = 0, ends_with_work = false
   while moved < request.wanted and tries > 0 and edges.size > 0 {
@@ -38,7 +38,9 @@ fn peel(site: Site, edit division: Division, request: Request, most_tries: Int) 
     add_edges_around(site, division, request, edge.cell, edit edges)
   }
 
-  is_enough = moved >= request.wanted or (tries > 0 and moved >= request.wanted / 2)
+  has_spent_all = division.traded > traded and request.most_traded == division.traded
+  is_enough =
+    moved >= request.wanted or has_spent_all or (tries > 0 and moved >= request.wanted / 2)
   if is_enough and ends_with_work { return moved }
   division.roll_back(site, start)
   0

@@ -14,7 +14,11 @@ const most_comparisons = 8
 const most_searches = 8
 
 // The terms that a source tries, in this order, so that it pays little more than it has to.
-data Tiers { free: Terms = Terms { allowance: 0 }, cheap: Terms, dear: Terms = Terms {} }
+data Tiers {
+  free: Terms = Terms { allowance: 0, has_fallback: true },
+  cheap: Terms,
+  dear: Terms = Terms {},
+}
 
 // Some work can cross this border for `price` more traded cells.
 data Quote { border: Border, price: Size }
@@ -128,10 +132,17 @@ fn Market.recall(
   recalled
 }
 
+// It's slow to find a large giver's failures again. So it forgets one only when both sides of that
+// border have changed, and never for free trades, which the other terms can make too.
 fn Market.forget_failures(self, edit terms: Terms) {
+  proved require @is_disturbed.size == @division.survey.cells.size
+
+  is_free = terms.allowance == 0
   terms.dead_ends.clear()
   terms.failures.retain(((giver, taker), _) => {
-    @is_disturbed.get(giver) == false and @is_disturbed.get(taker) == false
+    changed = [giver, taker].count(side => @is_disturbed.get(side) == true)
+    is_large = 0 <= giver < @is_disturbed.size and @division.is_large(giver)
+    changed == 0 or (is_large and (is_free or changed == 1))
   })
 }
 
