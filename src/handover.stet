@@ -125,8 +125,8 @@ fn Courier.move_batches(
     decreases (cell_count(division.owners, request.giver), Int(is_careful))
 
     rest = Request { ..request, wanted: request.wanted - moved, limit: request.limit - moved }
+    division.refresh_roughly(site, request.taker)
     division.refresh(site, request.giver)
-    division.refresh(site, request.taker)
     cells = @next_batch(site, division, rest, crosses_idle_cells, is_careful)
     if cells.is_empty() and not is_careful { break }
 

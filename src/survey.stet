@@ -53,6 +53,9 @@ pub type Survey {
 const unseen = 0
 const found = -1
 
+// Each step of a breadth-first search is to a far part of memory, so it prefetches this far ahead.
+const lookahead = 6
+
 // There's an item for each territory and each cell, and no survey is under way.
 pub spec fn Survey.is_ready(self, site: Site) -> Bool {
   @has_room(site) and every time in @visited_at { time == unseen }
@@ -154,6 +157,7 @@ fn Survey.measure_steps(edit self, site: Site, owners: [Int?], territory: Int) {
     invariant every cell in cells[..done] { is_explored(site, owners, territory, cells, rim, cell) }
     decreases site.workloads.size - done
 
+    if cells.get(done + lookahead) is some(ahead) { @prefetch(site, owners, ahead) }
     cell = cells[done]
     done += 1
     if @explore(site, owners, territory, cell, edit cells) { rim.push(cell) }
@@ -162,6 +166,17 @@ fn Survey.measure_steps(edit self, site: Site, owners: [Int?], territory: Int) {
   proof ownership.spreads(site, owners, territory, cell => cells.has(cell))
   @cells[territory] = cells
   @rims[territory] = rim
+}
+
+inline fn Survey.prefetch(self, site: Site, owners: [Int?], cell: Int) {
+  for next in site.neighbors(cell) {
+    owners.prefetch(next)
+    @visited_at.prefetch(next)
+    @steps.prefetch(next)
+  }
+
+  @behind.prefetch(cell)
+  site.workloads.prefetch(cell)
 }
 
 // Adds the cell's neighbors that weren't found yet, and returns whether it's on the rim.
