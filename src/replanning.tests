@@ -482,5 +482,5 @@ test "small replans give their recorded answers" {
     }
   }
 
-  expect checksum == -8618394544001140841
+  expect checksum == 1364123798005317921
 }

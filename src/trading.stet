@@ -12,10 +12,10 @@ import ./division { Division }
 import ./handover { Courier, Request }
 import ./ownership { base_of, is_sound, is_territory, load_of, owns }
 import ./pinning { Pins, no_pins }
+import ./roads { Roads }
 import ./rules { is_fair_trade, is_under_peak }
 import ./site { Site }
 import ./strain { Strain }
-import ./survey { weighs_cell }
 
 // Only a failed search that came to this many territories leaves dead ends. A shorter one is cheap
 // to repeat, and from another side it may find a chain after all.
@@ -77,6 +77,7 @@ fn Terms.note(edit self, shortfall: Shortfall, was_costly: Bool) {
 type Market {
   division: Division,
   courier: Courier,
+  roads: Roads,
   // For each territory, the borders that it may have work to send across.
   borders: List<List<Border>>,
   has_fresh_borders: List<Bool>,
@@ -107,6 +108,7 @@ fn Market.new(
   Market {
     division: Division.new(site, owners, kept, pins),
     courier: Courier.new(site),
+    roads: Roads.new(),
     borders: List.filled(site.recipients.size, List<Border>()),
     has_fresh_borders: List.filled(site.recipients.size, false),
     is_disturbed: List.filled(site.recipients.size, false),
@@ -612,33 +614,29 @@ fn Market.refresh_borders(edit self, site: Site, territory: Int) {
   if @has_fresh_borders[territory] { return }
   @division.refresh_roughly(site, territory)
   if not @division.is_surveyed[territory] { return }
-  @borders[territory] = find_borders(site, @division, territory)
+  @borders[territory] = find_borders(site, @division, territory, edit @roads)
   @has_fresh_borders[territory] = true
 }
 
-fn find_borders(site: Site, division: Division, territory: Int) -> List<Border> {
+fn find_borders(site: Site, division: Division, territory: Int, edit roads: Roads) -> List<Border> {
   proved require division.is_valid(site) and division.is_current(site, territory)
   claim are_borders(site, territory, result)
 
   prove division.survey.describes(site, division.owners, territory)
-  base = site.recipients[territory].base
-  lightest_cell = division.survey.behind[base].lightest else return []
+  if division.survey.behind[site.recipients[territory].base].total == 0 { return [] }
   var lightest_to = Map<Int, Int>()
+  roads.clear()
   for cell in division.survey.rims[territory] {
     invariant every neighbor, _ in lightest_to {
       is_territory(site, neighbor) and neighbor != territory
     }
 
-    if cell == base or division.survey.holds_pin[cell] { continue }
-    proof weighs_cell(division.survey, site, division.owners, territory, cell)
-
-    // Beyond an idle cell there may be any of the territory's work.
-    parcel = max(division.survey.parcel(site, cell).total, lightest_cell)
+    work = roads.least_work(site, division, territory, cell) else continue
     for neighbor in division.territories_across(site, cell) {
       invariant every each, _ in lightest_to { is_territory(site, each) and each != territory }
 
-      edit lightest = lightest_to.get_or_insert(neighbor, parcel)
-      lightest = min(lightest, parcel)
+      edit lightest = lightest_to.get_or_insert(neighbor, work)
+      lightest = min(lightest, work)
     }
   }
 
