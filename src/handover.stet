@@ -25,6 +25,8 @@ pub data Request {
   limit: Int,
   // The most traded cells that the whole division may have afterward.
   most_traded: Int? = none,
+  // Whether the taker is to get all the idle cells that it can, before any work.
+  widens_road: Bool = false,
   // Whether a large giver is only to be peeled, which is quick, but may miss work that could move.
   only_peels: Bool = false,
 } where 1 <= wanted <= limit
@@ -83,7 +85,7 @@ pub fn Courier.hand_over(edit self, site: Site, edit division: Division, request
   claim never panics
   claim terminates
 
-  if division.is_large(request.giver) {
+  if division.is_large(request.giver) and (request.only_peels or not request.widens_road) {
     division.refresh_roughly(site, request.giver)
     peeled = peel(site, edit division, request, division.most_drift(request.giver))
     if peeled > 0 or request.only_peels { return peeled }
@@ -413,6 +415,7 @@ fn Courier.price(self, request: Request, cell: Int) -> Int {
 // limit, more work does less good, since it makes the taker the more loaded of the two. Choosing
 // many cells in this way would leave the borders up to three times as long.
 fn Request.relief(self, work: Int, price: Int) -> Int {
+  if @widens_road { return -Int(work > 0) }
   if @wanted > 1 or price <= 0 { 0 } else { min(work - 1, @limit - work) }
 }
 

@@ -203,3 +203,11 @@ test "peeling keeps to its limits and pins, and breaks nothing" (seed: u64) {
     }
   }
 }
+
+test "a taker that widens its road gets the idle cells that the giver can spare" {
+  sample = grid(3, [0, 0, 0, 0, 0, 0, 1, 1, 0], equals_at([0, 8]))
+  before: List<Int?> = [0, 0, 0, 0, 0, 0, 0, 0, 1]
+  widening = Request { ..first_to_second(1, 1), widens_road: true }
+  expect handed_over(sample, before, first_to_second(1, 1)).1 == [0, 0, 0, 0, 0, 1, 0, 1, 1]
+  expect handed_over(sample, before, widening).1 == [0, 1, 1, 0, 1, 1, 0, 1, 1]
+}

@@ -179,7 +179,8 @@ fn Market.run_rounds(edit self, site: Site) -> Bool {
   proved require @is_settled(site)
   claim @has_calmed(old self, site, result)
 
-  var amount = @division.loads.max() else 0, has_traded = false
+  var has_traded = @spread(site)
+  var amount = @division.loads.max() else 0
   while amount > 0 {
     invariant @has_calmed(old self, site, has_traded)
 
@@ -196,6 +197,45 @@ fn Market.run_rounds(edit self, site: Site) -> Bool {
     if not @run_round(site, 1) { break }
     has_traded = true
     _ = @repeat_round(site, 1)
+  }
+
+  has_traded
+}
+
+// Has each large territory give a third of its work to any neighbor with room for that. So crews
+// that are far from the work get their roads to it, before other trades have narrowed the way.
+fn Market.spread(edit self, site: Site) -> Bool {
+  proved require @is_settled(site)
+  claim @has_calmed(old self, site, result)
+
+  @take_stock(site)
+  @terms.has_fallback = true
+  var has_traded = false
+  while @spread_once(site) {
+    invariant @has_calmed(old self, site, has_traded)
+    decreases tension(site, @division.loads)
+
+    has_traded = true
+  }
+
+  has_traded
+}
+
+fn Market.spread_once(edit self, site: Site) -> Bool {
+  proved require @is_settled(site)
+  claim @has_calmed(old self, site, result)
+
+  sources = @most_strained_first(site)
+  var has_traded = false
+  for source in sources {
+    invariant @has_calmed(old self, site, has_traded)
+
+    spec before = @division.loads
+    amount = @division.loads[source] / 3
+    if amount > 0 and @division.is_large(source) and @trade_with_neighbor(site, source, amount) {
+      proof trade_calms(site, source, before, @division.loads)
+      has_traded = true
+    }
   }
 
   has_traded
@@ -340,7 +380,7 @@ fn Market.trade_across(edit self, site: Site, source: Int, border: Border, amoun
 
   // A chain's failure may not have been this border's fault.
   if @terms.is_too_much(source, taker, if @terms.has_fallback { least } else { 0 }) { return false }
-  request = Request { giver: source, taker, wanted: amount, limit, most_traded: @most_traded() }
+  request = @request(source, taker, amount, limit)
   effort = @division.effort
   if @courier.hand_over(site, edit @division, request) == 0 {
     if @division.is_large(source) {
@@ -557,15 +597,8 @@ fn Market.pass_along(edit self, site: Site, chain: [Link], ceiling: Strain) -> S
     }
 
     limit = rooms[index] + passed_on
-    request = Request {
-      giver: link.giver,
-      taker: link.taker,
-      wanted: min(link.amount, limit),
-      limit,
-      most_traded: @most_traded(),
-      only_peels: @terms.chains_only_peel,
-    }
-
+    usual = @request(link.giver, link.taker, min(link.amount, limit), limit)
+    request = Request { ..usual, only_peels: @terms.chains_only_peel }
     passed_on = @courier.hand_over(site, edit @division, request)
     if passed_on < link.amount and weak is none { weak = Shortfall { link, carried: passed_on } }
     if passed_on == 0 { return weak }
@@ -579,6 +612,16 @@ fn Market.pass_along(edit self, site: Site, chain: [Link], ceiling: Strain) -> S
 fn Market.ceiling(self, site: Site, source: Int, amount: Int) -> Strain {
   strain = @division.strain(site, source)
   Strain { ..strain, load: strain.load - amount + 1 }
+}
+
+// A crew with no work can only get to some along a neighbor's idle road, and only if that's more
+// than one cell wide. So such a crew and its neighbors take all the road that they can.
+fn Market.request(self, giver: Int, taker: Int, wanted: Int, limit: Int) -> Request {
+  widens_road = @limit is none
+    and @division.is_large(giver)
+    and (@division.loads[taker] == 0
+      or @borders[taker].any(border => @division.loads[border.neighbor] == 0))
+  Request { giver, taker, wanted, limit, most_traded: @most_traded(), widens_road }
 }
 
 // The most traded cells that the next handover may leave.
