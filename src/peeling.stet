@@ -5,7 +5,8 @@
 
 part of handover
 
-// A cell that touches the taker. Its `exposure` is how many pairs shorter the border would get.
+// A cell that touches the taker. If it's free, its `exposure` is how many pairs shorter the border
+// would get.
 data Edge { cell: Int, price: Int, relief: Int, is_idle: Bool, exposure: Int, steps_to_giver: Int }
 
 // Leaves its moves pending, and returns the work that moved. It moves nothing if it runs out of
@@ -106,12 +107,13 @@ fn add_edge(site: Site, division: Division, request: Request, cell: Int, edit ed
 
   // Only a batch can tell where an idle road leads before it pays for it.
   if is_idle and price > 0 { return }
+  behind = neighbors.count(next => division.owners[next] == request.giver)
   edge = Edge {
     cell,
     price,
     relief: request.relief(site.workloads[cell], price),
     is_idle,
-    exposure: across - neighbors.count(next => division.owners[next] == request.giver),
+    exposure: if price > 0 { 0 } else { across - behind },
     steps_to_giver: division.survey.steps[cell],
   }
 
@@ -119,7 +121,8 @@ fn add_edge(site: Site, division: Division, request: Request, cell: Int, edit ed
 }
 
 // Of the cheapest cells with work, the one that sticks out the most goes first, which keeps the
-// border smooth.
+// border smooth. Those that are paid for go farthest from the base first, since that tends to lead
+// the taker to cells that the giver didn't keep, which are free.
 fn is_peeled_first(a: Edge, b: Edge) -> Bool {
   (a.price, b.relief, a.is_idle, b.exposure, b.steps_to_giver, a.cell)
     < (b.price, a.relief, b.is_idle, a.exposure, a.steps_to_giver, b.cell)
