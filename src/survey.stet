@@ -273,7 +273,8 @@ inline fn Survey.begin_visit(edit self, site: Site, pins: Pins, cell: Int) -> Vi
   Visit { cell, earliest_touched: @clock, work: Work.of(site.workloads[cell]) }
 }
 
-// Goes on through the cell's neighbors, as far as the first that the search hasn't come to.
+// Goes on through the cell's neighbors, as far as the first that the search hasn't come to. One
+// that's beside it in memory goes first, so that a grid is searched along its rows.
 inline fn Survey.next_unvisited(
   self,
   site: Site,
@@ -291,6 +292,15 @@ inline fn Survey.next_unvisited(
   }
 
   neighbors = site.neighbors(visit.cell)
+  if visit.neighbors_done == 0 {
+    for next in neighbors {
+      is_beside = (Int(next) - visit.cell).abs() == 1
+      if is_beside and owners[next] == territory and @visited_at[next] <= unseen {
+        return Int(next)
+      }
+    }
+  }
+
   while visit.neighbors_done < neighbors.size {
     next = neighbors[visit.neighbors_done]
     if owners[next] == territory {
