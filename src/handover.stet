@@ -13,7 +13,7 @@ import ./ownership {
   are_distinct, base_of, is_connected, is_sound, is_territory, load_of, owns, reaches, work_in,
 }
 import ./prices { Prices }
-import ./site { Site }
+import ./site { Site, max_cells }
 import ./survey { weighs_cell }
 import ./tethers { Tethers }
 
@@ -160,7 +160,6 @@ fn Courier.next_batch(
     and division.is_valid(site)
     and is_sound(site, division.owners)
   proved require division.is_current(site, request.giver)
-    and division.is_current(site, request.taker)
   claim @fits(site)
   claim if result.size > 0 {
     can_move(site, division.owners, request, result)
@@ -241,7 +240,6 @@ fn Courier.pick(
 ) -> List<Int> {
   proved require @fits(site) and request.fits(site) and division.is_valid(site)
   proved require division.is_current(site, request.giver)
-    and division.is_current(site, request.taker)
   proved require @has_prices(site, request)
   claim @fits(site) and is_run(site, division.owners, request, result) and result.size <= most_picks
   claim @has_marked(division.owners, request.giver, result, [])
@@ -321,7 +319,6 @@ fn Courier.queue_border(
 ) -> Heap<Candidate> {
   proved require @fits(site) and request.fits(site) and division.is_valid(site)
   proved require division.is_current(site, request.giver)
-    and division.is_current(site, request.taker)
   proved require @has_prices(site, request)
   claim @fits(site) and @has_marked(division.owners, request.giver, [], [])
   claim @has_queued(site, division.owners, request, [], result.items())
@@ -346,12 +343,12 @@ fn Courier.queue_border(
   candidates
 }
 
-// The fewest steps to the taker's base from one of its cells that touches this one.
+// The fewest steps to the taker's base from one of its cells that touches this one, as last
+// surveyed.
 fn steps_across(site: Site, division: Division, taker: Int, cell: Int) -> Int? {
-  proved require division.survey.describes(site, division.owners, taker)
-    and 0 <= cell < site.workloads.size
+  proved require division.is_valid(site) and 0 <= cell < site.workloads.size
   claim if result is some(steps) {
-    0 <= steps < site.workloads.size and ownership.borders(site, division.owners, taker, cell)
+    0 <= steps <= max_cells and ownership.borders(site, division.owners, taker, cell)
   }
 
   across = site.neighbors(cell).filter(next => division.owners[next] == taker)
@@ -373,7 +370,7 @@ fn Courier.queue_beyond(
   proved require division.survey.describes(site, division.owners, request.giver)
   proved require @has_prices(site, request)
   proved require picks.has(picked.cell)
-    and 0 <= picked.steps_to_taker < site.workloads.size + picks.size
+    and 0 <= picked.steps_to_taker <= max_cells + picks.size
     and picks.size <= site.workloads.size
   proved require @has_marked(division.owners, request.giver, picks, [])
     and @has_queued(site, division.owners, request, picks, candidates.items())
@@ -434,6 +431,7 @@ fn Courier.queue(edit self, candidate: Candidate, edit candidates: Heap<Candidat
 // Whether the giver's unpicked cells next to this one are joined to each other nearby without it.
 fn Courier.has_short_detour(self, site: Site, owners: [Int?], cell: Int) -> Bool {
   proved require owners.size == site.workloads.size and 0 <= cell < owners.size
+  proved require owners[cell] is not none
 
   detours.has_short_detour(site, owners, cell, other => @marks.get(other) == :picked)
 }

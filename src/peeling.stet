@@ -31,11 +31,12 @@ fn peel(site: Site, edit division: Division, request: Request, most_tries: Int) 
     decreases (tries, edges.size)
 
     edge = edges.pop(is_peeled_first) else panic("there's an edge")
-    if not may_peel(site, division, request, edge.cell, request.limit - moved) { continue }
+    work = site.workloads[edge.cell]
+    if work > request.limit - moved or not may_peel(site, division, request, edge.cell) { continue }
     tries -= 1
     if not peel_cell(site, edit division, request, edge.cell) { continue }
-    moved += site.workloads[edge.cell]
-    ends_with_work = site.workloads[edge.cell] > 0
+    moved += work
+    ends_with_work = work > 0
     add_edges_around(site, division, request, edge.cell, edit edges)
   }
 
@@ -60,7 +61,7 @@ fn find_edges(site: Site, division: Division, request: Request) -> Heap<Edge> {
   for cell in division.survey.rims[request.giver] {
     invariant are_edges(site, edges.items())
 
-    if division.survey.behind.get(cell)?.total == 0 {
+    if division.survey.behind.get(cell) is some(behind) and behind.total == 0 {
       add_edge(site, division, request, cell, edit edges)
     }
   }
@@ -107,13 +108,13 @@ fn add_edge(site: Site, division: Division, request: Request, cell: Int, edit ed
 
   // Only a batch can tell where an idle road leads before it pays for it.
   if is_idle and price > 0 { return }
-  behind = neighbors.count(next => division.owners[next] == request.giver)
+  own = neighbors.count(next => division.owners[next] == request.giver)
   edge = Edge {
     cell,
     price,
     relief: request.relief(site.workloads[cell], price),
     is_idle,
-    exposure: if price > 0 { 0 } else { across - behind },
+    exposure: if price > 0 { 0 } else { across - own },
     steps_to_giver: division.survey.steps[cell],
   }
 
@@ -129,18 +130,45 @@ fn is_peeled_first(a: Edge, b: Edge) -> Bool {
 }
 
 // Whether the cell could go to the taker, if nothing hangs on it.
-fn may_peel(site: Site, division: Division, request: Request, cell: Int, room: Int) -> Bool {
+fn may_peel(site: Site, division: Division, request: Request, cell: Int) -> Bool {
+  proved require request.fits(site) and division.is_valid(site) and 0 <= cell < site.workloads.size
+  claim if result { is_at_hand(site, division, request, cell) }
+
   division.owners[cell] == request.giver
     and cell != site.recipients[request.giver].base
     and not division.pins.has(cell)
-    and site.workloads[cell] <= room
     and request.allows(division.traded + division.price(cell, request.taker))
     and site.neighbors(cell).any(next => division.owners[next] == request.taker)
 }
 
+spec fn is_at_hand(site: Site, division: Division, request: Request, cell: Int) -> Bool {
+  owns(division.owners, request.giver, cell)
+    and cell != base_of(site, request.giver)
+    and not division.pins.has(cell)
+    and changes.is_within(
+      division.traded + division.price(cell, request.taker),
+      request.most_traded,
+    )
+    and ownership.borders(site, division.owners, request.taker, cell)
+}
+
 // Moves the cell if it has a short way around it, and returns whether it did.
 fn peel_cell(site: Site, edit division: Division, request: Request, cell: Int) -> Bool {
+  proved require request.fits(site) and division.is_valid(site) and is_sound(site, division.owners)
+  proved require is_at_hand(site, division, request, cell)
+  claim division.is_valid(site) and is_sound(site, division.owners)
+  claim (old division).history.is_prefix_of(division.history)
+    and division.has_same_start(old division)
+  claim division.has_shifted(
+    old division,
+    request.giver,
+    request.taker,
+    if result { site.workloads[cell] } else { 0 },
+  )
+  claim division.traded == old division.traded or request.allows(division.traded)
+
   if not detours.has_short_detour(site, division.owners, cell, _ => false) { return false }
+  proof detours.can_move_alone(site, division.owners, request.giver, request.taker, cell)
   division.apply(site, Move { cell, giver: request.giver, taker: request.taker })
   true
 }

@@ -5,6 +5,7 @@
 
 import ./division { Division }
 import ./ownership { owns }
+import ./pinning { are_on_map }
 import ./site { Site }
 import ./survey { lighter, weighs_cell }
 
@@ -67,9 +68,16 @@ fn Roads.walk(edit self, site: Site, division: Division, territory: Int, start: 
   @lightest[start] = no_work
   @walked.push(start)
   while waiting.pop() is some(cell) {
+    invariant are_on_map(waiting, site.workloads.size) and @lightest.size == old @lightest.size
+    invariant first <= @walked.size and are_on_map(@walked, @lightest.size)
     decreases waiting.size + @lightest.count(work => work == unwalked)
 
+    spec left = waiting.size + @lightest.count(work => work == unwalked)
     for next in site.neighbors(cell) {
+      invariant are_on_map(waiting, site.workloads.size) and @lightest.size == old @lightest.size
+      invariant first <= @walked.size and are_on_map(@walked, @lightest.size)
+      invariant waiting.size + @lightest.count(work => work == unwalked) == left
+
       if division.owners[next] != territory or @lightest[next] != unwalked { continue }
       work = parcel_of(site, division, territory, next) else continue
       if work > 0 {

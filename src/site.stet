@@ -5,7 +5,7 @@ import ./pinning
 import ./rules { touches }
 
 // The graph library holds 2^30 cells and as many one-way links, of which a pair needs two.
-const max_cells = 1 << 30
+pub const max_cells = 1 << 30
 const max_pairs = 1 << 29
 
 // A crew or a robot. Its capacity only counts in comparison with the others', so it can be in any

@@ -6,7 +6,7 @@ part proofs/survey, proofs/branches
 import ./ownership { branch, base_of, is_connected, is_territory, lists, owns, work_at, work_in }
 import ./pinning { Pins }
 import ./plan { owned_by }
-import ./site { Site }
+import ./site { Site, max_cells }
 
 // The work in some cells.
 pub data Work {
@@ -29,6 +29,9 @@ pub fn lighter(a: Int?, b: Int?) -> Int? {
   min(first, second)
 }
 
+// No map has more cells than this.
+pub type Steps = Int where 0 <= it <= max_cells
+
 // The lists that have an item for each cell are shared by all the territories, so that surveying
 // one takes time in proportion to its own size.
 pub type Survey {
@@ -37,7 +40,7 @@ pub type Survey {
   // For each territory, those of its cells that touch another's.
   pub readonly rims: List<List<Int>>,
   // For each cell, the fewest steps to its base through its own territory.
-  pub readonly steps: List<Int>,
+  pub readonly steps: List<Steps>,
   // For each cell, the work in the cells that can only get to their base through it.
   pub readonly behind: List<Work>,
   // For each cell, whether it's pinned or a pinned cell hangs on it.
@@ -99,7 +102,7 @@ pub fn Survey.new(site: Site) -> Survey {
   Survey {
     cells: List.filled(site.recipients.size, List<Int>()),
     rims: List.filled(site.recipients.size, List<Int>()),
-    steps: List.filled(site.workloads.size, 0),
+    steps: List<Steps>.filled(site.workloads.size, 0),
     behind: List.filled(site.workloads.size, Work {}),
     holds_pin: List.filled(site.workloads.size, false),
     visited_at: List.filled(site.workloads.size, unseen),

@@ -380,7 +380,7 @@ fn Market.trade_across(edit self, site: Site, source: Int, border: Border, amoun
 
   // A chain's failure may not have been this border's fault.
   if @terms.is_too_much(source, taker, if @terms.has_fallback { least } else { 0 }) { return false }
-  request = @request(source, taker, amount, limit)
+  request = @request(proof_only(site), source, taker, amount, limit)
   effort = @division.effort
   if @courier.hand_over(site, edit @division, request) == 0 {
     if @division.is_large(source) {
@@ -597,7 +597,7 @@ fn Market.pass_along(edit self, site: Site, chain: [Link], ceiling: Strain) -> S
     }
 
     limit = rooms[index] + passed_on
-    usual = @request(link.giver, link.taker, min(link.amount, limit), limit)
+    usual = @request(proof_only(site), link.giver, link.taker, min(link.amount, limit), limit)
     request = Request { ..usual, only_peels: @terms.chains_only_peel }
     passed_on = @courier.hand_over(site, edit @division, request)
     if passed_on < link.amount and weak is none { weak = Shortfall { link, carried: passed_on } }
@@ -616,7 +616,19 @@ fn Market.ceiling(self, site: Site, source: Int, amount: Int) -> Strain {
 
 // A crew with no work can only get to some along a neighbor's idle road, and only if that's more
 // than one cell wide. So such a crew and its neighbors take all the road that they can.
-fn Market.request(self, giver: Int, taker: Int, wanted: Int, limit: Int) -> Request {
+fn Market.request(
+  self,
+  site: ProofOnly<Site>,
+  giver: Int,
+  taker: Int,
+  wanted: Int,
+  limit: Int,
+) -> Request {
+  proved require @is_valid(site) and is_territory(site, giver) and is_territory(site, taker)
+  proved require 1 <= wanted <= limit
+  claim result.giver == giver and result.taker == taker and result.limit == limit
+  claim result.most_traded == @most_traded()
+
   widens_road = @limit is none
     and @division.is_large(giver)
     and (@division.loads[taker] == 0

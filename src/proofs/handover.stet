@@ -74,7 +74,7 @@ spec fn is_candidate(
 ) -> Bool {
   owns(owners, request.giver, candidate.cell)
     and extends(site, owners, request.taker, picks, candidate.cell)
-    and candidate.steps_to_taker <= site.workloads.size + picks.size
+    and candidate.steps_to_taker <= max_cells + 1 + picks.size
 }
 
 spec fn Courier.has_queued(
