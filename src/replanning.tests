@@ -482,5 +482,5 @@ test "small replans give their recorded answers" {
     }
   }
 
-  expect checksum == 1364123798005317921
+  expect checksum == 5863898399643433699
 }

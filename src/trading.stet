@@ -68,9 +68,9 @@ fn Terms.is_too_much(self, giver: Int, taker: Int, amount: Int) -> Bool {
 // A link that carried less than its amount.
 data Shortfall { link: Link, carried: Int } where 0 <= carried < link.amount
 
-fn Terms.note(edit self, shortfall: Shortfall, was_costly: Bool) {
+fn Terms.note(edit self, shortfall: Shortfall, is_large: Bool, was_costly: Bool) {
   link = shortfall.link
-  amount = if @has_fallback { shortfall.carried + 1 } else { link.amount }
+  amount = if @has_fallback and is_large { shortfall.carried + 1 } else { link.amount }
   @failures[(link.giver, link.taker)] = Failure { amount, was_costly }
 }
 
@@ -90,6 +90,8 @@ type Market {
   // The most traded cells that there may be.
   limit: Int?,
   terms: Terms = Terms {},
+  // Whether a large territory has been in a trade in this round.
+  has_large_trade: Bool = false,
 }
 
 fn Market.new(
@@ -173,7 +175,7 @@ pub fn trade_once(site: Site, owners: [Int?], pins: Pins) -> Division? {
   none
 }
 
-// This starts by moving large amounts, and halves the amount when no more can be moved. Returns
+// This starts by moving large amounts, and halves the amount from time to time. Returns
 // whether it made a trade.
 fn Market.run_rounds(edit self, site: Site) -> Bool {
   proved require @is_settled(site)
@@ -241,8 +243,9 @@ fn Market.spread_once(edit self, site: Site) -> Bool {
   has_traded
 }
 
-// Runs rounds until one for the least amount makes no trade. Returns whether any did. A trade can
-// open the way to much more, so each round that makes one is followed by one for twice as much.
+// Runs a round, and more while large territories trade. Returns whether any made a trade. Those
+// may have much more to move, which would be slow a little at a time. So the amount doubles after
+// such a round, and halves after any other.
 fn Market.repeat_round(edit self, site: Site, least_amount: Int) -> Bool {
   proved require @is_settled(site) and least_amount >= 1
   claim @has_calmed(old self, site, result)
@@ -254,12 +257,9 @@ fn Market.repeat_round(edit self, site: Site, least_amount: Int) -> Bool {
     decreases (tension(site, @division.loads), amount)
 
     @terms.chains_only_peel = @division.effort > chain_surveys * site.workloads.size
-    if @run_round(site, amount) {
-      has_traded = true
-      amount = amount.saturating_mul(2)
-    } else {
-      amount /= 2
-    }
+    is_fruitful = @run_round(site, amount)
+    if is_fruitful { has_traded = true }
+    amount = if is_fruitful and @has_large_trade { amount.saturating_mul(2) } else { amount / 2 }
   }
 
   has_traded
@@ -292,6 +292,7 @@ fn Market.run_round(edit self, site: Site, least_amount: Int) -> Bool {
 // Returns the territories in the order of their turns.
 inline fn Market.start_round(edit self, site: Site) -> List<Int> {
   sources = @most_strained_first(site)
+  @has_large_trade = false
   @terms.most_strained = sources.first()
   @terms.failures.retain((_, failure) => failure.was_costly)
   @terms.dead_ends.clear()
@@ -379,7 +380,8 @@ fn Market.trade_across(edit self, site: Site, source: Int, border: Border, amoun
   if limit < least or not @can_pay(border) { return false }
 
   // A chain's failure may not have been this border's fault.
-  if @terms.is_too_much(source, taker, if @terms.has_fallback { least } else { 0 }) { return false }
+  trusts_chains = @terms.has_fallback and @division.is_large(source)
+  if @terms.is_too_much(source, taker, if trusts_chains { least } else { 0 }) { return false }
   request = @request(proof_only(site), source, taker, amount, limit)
   effort = @division.effort
   if @courier.hand_over(site, edit @division, request) == 0 {
@@ -429,8 +431,8 @@ fn Market.trade_along_chain(edit self, site: Site, source: Int, amount: Int) -> 
     }
 
     @division.roll_back(site, 0)
-    @terms.note(shortfall, was_costly: @division.effort > effort)
     weak = shortfall.link
+    @terms.note(shortfall, @division.is_large(weak.giver), was_costly: @division.effort > effort)
     spec before = stuck
     stuck.add((weak.giver, weak.taker))
     proof closes_pair(site, before, stuck, weak)
@@ -707,6 +709,7 @@ fn Market.commit(edit self, site: Site) {
   claim @is_settled(site) and @division.loads == old @division.loads
 
   for move in @division.pending {
+    if @division.is_large(move.giver) or @division.is_large(move.taker) { @has_large_trade = true }
     var territories = @division.territories_across(site, move.cell)
     territories.extend([move.giver, move.taker])
     for territory in territories {
