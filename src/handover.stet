@@ -87,7 +87,11 @@ pub fn Courier.hand_over(edit self, site: Site, edit division: Division, request
 
   if division.is_large(request.giver) and (request.only_peels or not request.widens_road) {
     division.refresh_roughly(site, request.giver)
-    peeled = peel(site, edit division, request, division.most_drift(request.giver))
+
+    // Under a limit, a batch takes over sooner, since it can weigh the prices of whole branches.
+    drift = division.most_drift(request.giver)
+    tries = if request.most_traded is none or request.only_peels { drift } else { drift / 2 }
+    peeled = peel(site, edit division, request, tries)
     if peeled > 0 or request.only_peels { return peeled }
   }
 
