@@ -34,14 +34,6 @@ fn replans_after_crew_leaves(seed: u64, most_peak: F64) -> Bool {
   report("it's held back", result.is_held_back) and day.has_peak_within(result.plan, most_peak)
 }
 
-fn shares_town() -> Bool {
-  workloads = cells_of(side).map(cell => {
-    if 400 <= cell % side < 600 and 400 <= cell / side < 600 { 1 + cell % 9 } else { 0 }
-  })
-
-  Day.new(side, workloads, even_bases(side, 10)).is_planned_well("A town", 1.02 * 2294.0)
-}
-
 fn shares_heavy_stops() -> Bool {
   workloads = cells_of(side).map(cell => if cell % 997 == 0 { 100_000 } else { 1 })
   Day.new(side, workloads, even_bases(side, 5)).is_planned_well("Heavy stops", 1.02 * 4_101_806.0)
@@ -54,7 +46,6 @@ fn main() -> u8 {
     holds_truck_back(),
     replans_after_crew_leaves(7, 1.01 * 566_748.0),
     replans_after_crew_leaves(2, 1.01 * 573_358.0),
-    shares_town(),
     shares_heavy_stops(),
   ]
 

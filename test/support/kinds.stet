@@ -12,9 +12,10 @@ fn draw_bases(edit rng: random.Rng, side: Size) -> List<Int> {
   rng.sample(cells_of(side), per_row * per_row)
 }
 
-// On a smaller map, the same crews spend more of their time on borders.
+// With uneven work, the time depends more on the crews than on the cells. So a smaller map is
+// allowed as long as a million cells are.
 fn crowded(take day: Day) -> Day {
-  Day { ..day, most_slowdown: day.most_slowdown * 1000 / day.side }
+  Day { ..day, most_slowdown: day.most_slowdown * 1_000_000 / day.workloads.size }
 }
 
 fn plans_for_trucks(edit rng: random.Rng, side: Size) -> Bool {
