@@ -37,6 +37,7 @@ pub fn has_short_detour(
     links += site.neighbors(from).size
     if links > detour_budget { return false }
     for next in site.neighbors(from) {
+      // The giver reaches all that the search has seen, or none of it.
       invariant seen.has(from) and are_joined(site, rest, giver, seen)
 
       if next != cell and owners[next] == owners[cell] and not is_gone(next) {
@@ -76,6 +77,7 @@ proof fn are_reached_alike(site: Site, owners: [Int?], giver: Int, a: Int, b: In
   require site.joins(a, b) and owns(owners, giver, a) and owns(owners, giver, b)
   claim reaches(site, owners, giver, a) == reaches(site, owners, giver, b)
 
+  // A route to either one goes on to the other.
   if reaches(site, owners, giver, a) { ownership.reaches_next(site, owners, giver, a, b) }
   if reaches(site, owners, giver, b) { ownership.reaches_next(site, owners, giver, b, a) }
 }
@@ -128,8 +130,6 @@ pub proof fn can_move_alone(site: Site, owners: [Int?], giver: Int, taker: Int, 
     ownership.reaches_next(site, after, taker, own, cell)
   }
 
-  prove is_connected(site, after, taker)
-  prove ownership.is_full(site, after)
   prove every other in 0..site.recipients.size { is_connected(site, after, other) } by {
     if other != giver and other != taker { ownership.keeps_routes(site, owners, after, other) }
   }

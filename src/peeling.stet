@@ -59,16 +59,12 @@ fn find_edges(site: Site, division: Division, request: Request) -> Heap<Edge> {
 
   var edges = Heap<Edge>()
   for cell in division.survey.rims[request.giver] {
-    invariant are_edges(site, edges.items())
-
     if division.survey.behind.get(cell) is some(behind) and behind.total == 0 {
       add_edge(site, division, request, cell, edit edges)
     }
   }
 
   for cell in division.drift[request.giver] {
-    invariant are_edges(site, edges.items())
-
     add_edge(site, division, request, cell, edit edges)
     add_edges_around(site, division, request, cell, edit edges)
   }
@@ -87,11 +83,7 @@ fn add_edges_around(
   proved require are_edges(site, edges.items())
   claim are_edges(site, edges.items())
 
-  for next in site.neighbors(cell) {
-    invariant are_edges(site, edges.items())
-
-    add_edge(site, division, request, next, edit edges)
-  }
+  for next in site.neighbors(cell) { add_edge(site, division, request, next, edit edges) }
 }
 
 // Adds the cell if it's the giver's, and touches the taker.

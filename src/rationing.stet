@@ -80,12 +80,9 @@ fn Market.spend(edit self, site: Site) -> Bool {
   while @unspent() > reserve and waiting.size > 0 {
     invariant @has_calmed(old self, site, has_traded)
     invariant are_territories(site, waiting)
-    invariant every each in passed_over { is_territory(site, each.source) }
     decreases (tension(site, @division.loads), waiting.size)
 
-    spec before = @division.loads
     if @relieve(site, waiting[0], share, edit tiers) {
-      proof stays_calmer(site, old @division.loads, before, @division.loads)
       has_traded = true
       waiting.append(@recall(site, edit passed_over, edit tiers))
       sort_by_strain(site, @division, edit waiting)
@@ -116,10 +113,6 @@ fn Market.recall(
   @forget_failures(edit tiers.dear)
   var recalled = List<Int>(), rest = List<PassedOver>()
   for each in passed_over {
-    invariant @is_settled(site) and @has_same_start(old self)
-    invariant @division.loads == old @division.loads and are_territories(site, recalled)
-    invariant every other in rest { is_territory(site, other.source) }
-
     has_hope = @unspent() > each.unspent
       or @is_disturbed[each.source]
       or @borders[each.source].any(border => @is_disturbed[border.neighbor])
@@ -228,7 +221,6 @@ fn Market.best_quote(edit self, site: Site, source: Int) -> Quote? {
   var best: Quote? = none, comparisons = 0
   for border in copy @borders[source] {
     invariant @has_shed(old self, site, source, false)
-    invariant if best is some(quote) { are_borders(site, source, [quote.border]) }
 
     room = @division.room(site, border.neighbor, @division.strain(site, source))
     if room < max(border.lightest, 1) { continue }

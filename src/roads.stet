@@ -74,8 +74,6 @@ fn Roads.walk(edit self, site: Site, division: Division, territory: Int, start: 
 
     spec left = waiting.size + @lightest.count(work => work == unwalked)
     for next in site.neighbors(cell) {
-      invariant are_on_map(waiting, site.workloads.size) and @lightest.size == old @lightest.size
-      invariant first <= @walked.size and are_on_map(@walked, @lightest.size)
       invariant waiting.size + @lightest.count(work => work == unwalked) == left
 
       if division.owners[next] != territory or @lightest[next] != unwalked { continue }

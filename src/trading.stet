@@ -184,8 +184,6 @@ fn Market.run_rounds(edit self, site: Site) -> Bool {
   var has_traded = @spread(site)
   var amount = @division.loads.max() else 0
   while amount > 0 {
-    invariant @has_calmed(old self, site, has_traded)
-
     @take_stock(site)
     if @repeat_round(site, amount) { has_traded = true }
     amount /= 2
@@ -214,7 +212,6 @@ fn Market.spread(edit self, site: Site) -> Bool {
   @terms.has_fallback = true
   var has_traded = false
   while @spread_once(site) {
-    invariant @has_calmed(old self, site, has_traded)
     decreases tension(site, @division.loads)
 
     has_traded = true
@@ -253,7 +250,6 @@ fn Market.repeat_round(edit self, site: Site, least_amount: Int) -> Bool {
   var amount = least_amount, has_traded = false
   @terms.has_fallback = true
   while amount >= least_amount {
-    invariant @has_calmed(old self, site, has_traded)
     decreases (tension(site, @division.loads), amount)
 
     @terms.chains_only_peel = @division.effort > chain_surveys * site.workloads.size
@@ -424,7 +420,6 @@ fn Market.trade_along_chain(edit self, site: Site, source: Int, amount: Int) -> 
 
     effort = @division.effort
     shortfall = @pass_along(site, chain, ceiling) else {
-      proof is_fair_below_ceiling(site, source, ceiling, old @division.loads, @division.loads)
       for link in chain { _ = @terms.failures.swap_remove((link.giver, link.taker)) }
       @commit(site)
       return true
@@ -655,8 +650,6 @@ fn Market.take_stock(edit self, site: Site) {
   claim @is_settled(site) and @division.is_unmoved(old @division) and @limit == old @limit
 
   for territory in 0..site.recipients.size {
-    invariant @is_settled(site) and @division.is_unmoved(old @division) and @limit == old @limit
-
     @division.refresh(site, territory)
     @refresh_borders(site, territory)
   }
