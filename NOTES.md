@@ -1,8 +1,7 @@
 # Notes
 
 ## Open questions about the spec
-- Should a crew be given a way to a pinned cell that it can't keep? The ticket on pins says that a pinned cell stays with the crew that had it. Where that cell is now another crew's base, or its crew has no way to it, rules 1 to 3 come first, and the change is forced. Where a way could be made, through new cells or another crew's, none is made today: a pin stops trades, and doesn't steer growth.
-- The same ticket says that a pin on a cell with no previous owner does nothing, and that "held back" speaks of the limit alone. On about one small random map in 70,000, the search can't give both. Today the second wins, as "Pins" below describes.
+None.
 
 ## Rules that must always hold
 1. I can get from my base to any of my cells without leaving my territory.
@@ -16,7 +15,9 @@
 9. I never get more traded cells than my limit, and the changes that I'm told are exactly those that were made.
 10. If nothing has changed since a fresh plan, or since a replan that wasn't held back, replanning moves no cell.
 11. A cell that I pin is never traded.
-12. With no pins, I get the same answer as before there were pins.
+12. A large map is planned in seconds, even with unequal capacities, uneven work, or a limit after a crew leaves. README.md names the maps that still fall short.
+13. My limit isn't spent on a lightly loaded crew while the most loaded one could be relieved with it.
+14. Maps that were quick stay about as quick, and about as even.
 
 ## Other rules
 - A capacity only sets a recipient's share. Every reachable cell must have an owner, so a load may be above it.
@@ -30,7 +31,9 @@
 - With no recipients, every cell is unreachable.
 - A trade never leaves another territory as loaded as the relieved one was, unless it already was and gains no work.
 - Cells without work change hands only in a trade that moves some work.
-- To save time, a chain isn't tried if it asks a border for as much as that border has just failed to carry. With more than 100 recipients, nor is one whose ground another recipient has just searched in vain. So a useful chain can be missed.
+- To save time, a chain isn't tried if it asks a border for as much as that border has failed to carry. With more than 100 recipients, nor is one whose ground another recipient has just searched in vain. So a useful chain can be missed.
+- In the last round, and once trading has searched the map many times over, a chain takes only single border cells from a territory of 256 cells or more. So a chain that needs a branch of one can be missed.
+- A crew with no work may be given a wide road of cells without work, along with the work at its end.
 - In finding passages, cells without work that the owner could spare don't count as being in the way, so a passage may lie at the far end of them.
 - A passage's `room` stops where the neighbor's load would be the largest Int, which is all the work that a map can have.
 - Every cell of a blocking strip that's one cell wide may be listed, and a cell is listed once for each neighbor that it blocks.
@@ -43,7 +46,8 @@
 - At the end, no border cell could usefully move with its branch, within the limit and the pins. A cell that goes back to the recipient that kept it makes room for another, even in the same branch.
 - If the replan with no limit has no more traded cells than the limit, that's the answer.
 - A tighter limit is spent a little at a time, on whoever is then the most loaded and can be relieved. So if the highest load can't come down, the limit goes to the next.
-- Under such a limit, a recipient tries free trades first, and then those that add about the fewest traded cells. When it pays for a single cell, that's the one on the chosen border that does the most good, whatever the shape.
+- A recipient that couldn't be relieved is asked again when it or a neighbor has traded, or when some of the limit is freed. After any other trade, the first eight that were passed over look for a chain.
+- Under such a limit, a recipient tries free trades first, and then those that add about the fewest traded cells. When it pays for a single cell, that's the one on the chosen border that does the most good, whatever the shape. Of equally good cells, a large territory gives the farthest from its base first.
 - A replan can be held back with some of its limit unspent, but only if replanning from it, with no limit and the pins that held, would take the two together over that limit.
 - A replan is held back exactly when replanning from it, with the same pins and no limit, would move a cell.
 - With every previous owner none, the plan is the fresh one, whatever the limit.

@@ -42,7 +42,9 @@ A `Passage` is a `cell` that keeps a less loaded `neighbor` from relieving its `
 
 `divide` fails with a `Problem` if a workload is negative, the total work doesn't fit in an Int, a pair or a base names a cell that isn't there, two recipients share a base, a capacity is below 1, or there are more than 2^30 cells or 2^29 pairs.
 
-Trading is a local search, so a better division may exist. On a grid, 90,000 cells take about 0.2 s among 30 recipients and 3 to 20 s among 1,000. A million cells among 100 take about 7 s. Where there's much to trade, the time grows with about the square of the number of recipients, so 40,000 cells among 4,000 take half a minute. Even loads come before shape: with bases placed at random on a grid, the borders are about two to three times as long as those of equal squares.
+Trading is a local search, so a better division may exist, and a crew far from the work may get none. Even loads come before shape: with bases placed at random on a grid, the borders are about two to three times as long as those of equal squares, and more if the work is uneven.
+
+**Many bases side by side can box a crew in,** and leave it with far less than its share. It helps to leave a cell between bases. Or divide the map with equal workloads first, and replan from that with the real ones.
 
 ## Replanning
 Crews learn their areas, so `replan` goes on from yesterday's territories. Each recipient gets its base, and keeps the previous cells that it can still get to from there through cells that it keeps. The other cells are claimed as usual, and then come the trades.
@@ -92,11 +94,13 @@ held back by the limit: false
 | `changes` | Each `cell` whose owner differs, in rising order, with the owners that it went `from` and `to`, and its `cause` |
 | `is_held_back` | Whether replanning from this plan, with the same pins and no limit, would move a cell |
 
-A change is `traded` if the cell was kept, and otherwise it's `forced`. The `limit` is the most traded cells that you'll accept, and you can leave it out. Cells without work count, as do those in a branch or along a chain. Forced changes are free, so even a limit of 0 may change many owners. A tight limit is spent a little at a time, on whoever is then the most loaded and can be relieved. Some of it may be left over, if the next trade needs more.
+A change is `traded` if the cell was kept, and otherwise it's `forced`. The `limit` is the most traded cells that you'll accept, and you can leave it out. Cells without work count, as do those in a branch or along a chain. Forced changes are free, so even a limit of 0 may change many owners. A tight limit is spent a little at a time, on whoever is then the most loaded and can be relieved. Some of it may be left over, if the next trade needs more. Since the search is local, allowing trades may end with a higher peak than a limit of 0.
+
+**With no limit, a replan needn't move the fewest cells.** On a mostly idle map, a small change in the work can move thousands. A limit prevents that.
 
 `replan` refuses what `divide` does. After that it refuses previous owners that aren't one for each cell, then an owner who isn't a recipient, then a negative limit, and then the first pin that isn't on the map.
 
-When a twentieth of the workloads are redrawn on a 100 by 100 grid with 20 crews, about 40 to 100 cells change hands. On a million cells among 100, such a replan takes about a quarter of a fresh plan's time, and among two it takes about as long as one. A tight limit makes it slower, since each small trade searches whole territories. After a crew leaves, that's up to about five times as long as a fresh plan. It's far worse if one crew had nearly the whole map and many others join: 90,000 cells can then take a minute or more.
+When a twentieth of the workloads are redrawn on a 100 by 100 grid with 20 crews, about 40 to 100 cells change hands.
 
 ## Pinning a cell
 To keep a cell with the crew that had it, list it in a replan's `pins`. It's never traded, and the other cells are traded around it.
@@ -129,6 +133,26 @@ Give the pins to each replan, since a plan doesn't remember them. Their order an
 
 With a hundredth of a grid's cells pinned, a replan after a twentieth of the workloads are redrawn takes about as long as one without pins. Pins cost more when borders have to move far, since a crew needs a thin way to each pin that a border passes. When a crew leaves or joins, it takes up to about twice as long, or three times with many walls or a thousand crews. If a third of the map doubles its work, it can take seven times as long, and those ways can block trades: on a million cells among 100 crews, the highest load ended a fifth above the mean.
 
+## How long it takes
+These times were measured on square grids, with `stet build`, on one core.
+
+| Cells | Crews | The day | Time |
+|-|-|-|-|
+| 90,000 | 30 | Workloads of 1 to 9 | 0.3 s |
+| 90,000 | 1,000 | The same | 4 to 8 s |
+| A million | 100 | The same | 5 s |
+| A million | 25 | One crew has 20 or 50 times the others' capacity | 3 s |
+| A million | 100 | One has 100 times their capacity | 12 s |
+| A million | 25 | One cell in 997 has 100,000 times the others' work | 10 to 15 s |
+| A million | 100 | All the work is in a town of 200 by 200 | 17 to 21 s |
+| A million | 100 | A replan, after a twentieth of the workloads are redrawn | 2 s |
+| A million | 25 | A replan with a limit of 0, after one capacity rises to 20 | 3 s |
+| A million | 10 | A replan with a limit of 30,000, after a crew leaves | 7 to 13 s |
+
+These kinds of map are still slow:
+- **Heavy stops among many crews,** so that each gets only a few. A million cells among 50 to 100 crews took 25 to 50 s.
+- **Thousands of crews.** Where there's much to trade, the time grows with about the square of their number. 40,000 cells among 4,000 take 35 s, so more can take minutes.
+
 ## How sure it is
 **Proved,** for every input:
 - `divide` and `replan` refuse exactly the input that's listed for them above, and return a plan for all the rest. They always end and never panic.
@@ -159,8 +183,9 @@ The claims are on `divide` and `replan`, on `shed` in src/trading.stet for singl
 - The order, direction and repeats of the pairs make no difference, and nor do the order and repeats of pins.
 - How even the loads are and how long the borders are, on a few fixed maps of up to a million cells (test/large.stet).
 - On maps that need few trades, such as even streets and fields, islands and hubs, the time grows in proportion to the cells and recipients (test/scaling.stet).
+- That days with unequal capacities, a town, heavy stops, or a limit after a crew leaves are planned quickly and evenly (test/hard_days.stet and test/hard_kinds.stet). The longer runs are in slow/, and are run by hand, as in `stet run slow/town.stet`.
 - With every previous owner none, a replan is the fresh plan. If nothing has changed since a fresh plan, replanning moves no cell. Both hold whatever is pinned.
 - If a replan is held back, replanning from it with the same pins and no limit does move a cell. With no limit, it's never held back.
-- With no pins, 2,000 replans give the owners that they did before there were pins.
-- A tight limit is shared among the most loaded crews. On separate streets of equal cells, each with just a crew at either end, it buys the lowest peak that it can. On other maps, a better use of it may exist.
+- 2,000 small replans give their recorded answers.
+- A tight limit is shared among the most loaded crews, and only goes to lightly loaded ones if the others can't use it. On separate streets of equal cells, each with just a crew at either end, it buys the lowest peak that it can. On other maps, a better use of it may exist.
 - How few cells a replan moves on the grid above, and that it's no slower than a fresh plan on a million cells among 20 crews. On that map, pinning a hundredth of the cells leaves the loads even and at most doubles the time, even if a crew leaves (test/replans.stet).
