@@ -1,7 +1,7 @@
 # Notes
 
 ## Open questions about the spec
-None.
+- Is up to about a minute acceptable for heavy stops or a town among 50 to 100 crews, on a million cells? The aim is about 20 s. README.md names those maps as still slow.
 
 ## Rules that must always hold
 1. I can get from my base to any of my cells without leaving my territory.

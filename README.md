@@ -150,7 +150,8 @@ These times were measured on square grids, with `stet build`, on one core.
 | A million | 10 | A replan with a limit of 30,000, after a crew leaves | 7 to 13 s |
 
 These kinds of map are still slow:
-- **Heavy stops among many crews,** so that each gets only a few. A million cells among 50 to 100 crews took 25 to 50 s.
+- **Heavy stops among many crews,** so that each gets only a few. A million cells among 50 to 100 crews took 25 to 55 s.
+- **A town among many crews, with light work all around it.** A million cells among 100 crews took about a minute, against 21 s among 64 and 4 s among 36.
 - **Thousands of crews.** Where there's much to trade, the time grows with about the square of their number. 40,000 cells among 4,000 take 35 s, so more can take minutes.
 
 ## How sure it is
@@ -183,7 +184,7 @@ The claims are on `divide` and `replan`, on `shed` in src/trading.stet for singl
 - The order, direction and repeats of the pairs make no difference, and nor do the order and repeats of pins.
 - How even the loads are and how long the borders are, on a few fixed maps of up to a million cells (test/large.stet).
 - On maps that need few trades, such as even streets and fields, islands and hubs, the time grows in proportion to the cells and recipients (test/scaling.stet).
-- That days with unequal capacities, a town, heavy stops, or a limit after a crew leaves are planned quickly and evenly (test/hard_days.stet and test/hard_kinds.stet). The longer runs are in slow/, and are run by hand, as in `stet run slow/town.stet`.
+- That days with unequal capacities, a town, heavy stops, or a limit after a crew leaves are planned quickly and evenly (test/hard_days.stet and test/hard_kinds.stet). The longer runs are in slow/, and are run by hand, as in `stet run slow/town.stet`. slow/hard_kinds.stet still fails on time, for the heavy stops and the town that are named as slow above.
 - With every previous owner none, a replan is the fresh plan. If nothing has changed since a fresh plan, replanning moves no cell. Both hold whatever is pinned.
 - If a replan is held back, replanning from it with the same pins and no limit does move a cell. With no limit, it's never held back.
 - 2,000 small replans give their recorded answers.
