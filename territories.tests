@@ -1,8 +1,6 @@
 import ./src/growth
 import ./src/samples { Sample, Shape, cells_of, corridor, equals_at, random_sample }
 
-fn Sample.plan(self) -> Plan { divide(@workloads, @touching, @recipients) }
-
 // Runs the test on a fresh plan, and on a replan.
 fn Sample.each_plan(self, seed: u64, limit: Int? = none, pins: [Int] = []) -> Plan {
   if each(true, false) { return @plan() }
@@ -72,18 +70,7 @@ test "trades never raise the highest load relative to capacity" (seed: u64) {
 
 test "no border cell is left that could usefully move, with all that hangs on it" (seed: u64) {
   sample = random_sample(seed, each(Shape.all))
-  result = sample.each_plan(seed)
-  for giver, territory in result.territories {
-    for cell in territory.cells {
-      work = sample.work_in(sample.cut_off_by(result.owners, giver, cell) + [cell])
-      if cell == sample.recipients[giver].base or work == 0 { continue }
-      for taker, other in result.territories {
-        if taker != giver and other.cells.any(next => sample.touches(cell, next)) {
-          expect not sample.is_below(taker, other.load + work, giver, territory.load)
-        }
-      }
-    }
-  }
+  expect sample.useful_moves(sample.each_plan(seed)).is_empty()
 }
 
 test "a crew with a cell that's too heavy to move doesn't keep the others from evening out" {

@@ -134,7 +134,7 @@ test "a handover trades no more cells than it may, and moves work if one parcel 
   kept = keeping.keep(sample.site(), sample.random_previous(seed))
   before = growth.grow_from(sample.site(), sample.sprawl(edit rng, passes: 4))
   pins = sample.each_pins(seed)
-  for giver, recipient in sample.recipients {
+  for giver in 0..sample.recipients.size {
     for taker in 0..sample.recipients.size {
       if giver == taker { continue }
       (wanted, most_traded) = (1 + rng.below(20), count_traded(kept, before) + rng.below(3))
@@ -143,16 +143,9 @@ test "a handover trades no more cells than it may, and moves work if one parcel 
       expect pins.all(pin => after[pin] == before[pin])
       expect count_traded(kept, after) <= most_traded
       if moved > 0 { continue }
-      for cell in cells_of(before, giver) {
-        if cell == recipient.base
-            or sample.holds_pin(before, pins, cell)
-            or not cells_of(before, taker).any(next => sample.touches(cell, next)) {
-          continue
-        }
-
-        work = sample.work_in(sample.cut_off_by(before, giver, cell) + [cell])
-        traded = count_traded(kept, sample.with_parcel_moved(before, cell, taker))
-        expect work == 0 or work > request.limit or traded > most_traded
+      for move in sample.border_moves(before, pins, giver, taker) {
+        traded = count_traded(kept, sample.with_parcel_moved(before, move.cell, taker))
+        expect move.work > request.limit or traded > most_traded
       }
     }
   }

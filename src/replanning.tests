@@ -5,8 +5,6 @@ import ./keeping
 import ./prices
 import ./samples { Sample, Shape, cells_of, corridor, equals_at, grid, random_sample }
 
-fn Sample.fresh_plan(self) -> Plan { territories.divide(@workloads, @touching, @recipients) }
-
 fn Sample.replan(self, previous: [Int?], limit: Int? = none, pins: [Int] = []) -> Replan {
   territories.replan(@workloads, @touching, @recipients, previous, limit, pins)
 }
@@ -141,7 +139,7 @@ fn no_owners(size: Int) -> List<Int?> { List<Int?>.filled(size, none) }
 
 test "cells that had no owner are forced, even if they move in a trade" {
   result = street_with_heavy_cell().replan(no_owners(12), 0)
-  expect result.plan == street_with_heavy_cell().fresh_plan() and not result.is_held_back
+  expect result.plan == street_with_heavy_cell().plan() and not result.is_held_back
   expect loads_before_trades(result) == [51, 4, 3, 2] and loads(result) == [51, 3, 3, 3]
   expect result.changes == List.filled_by(12, cell => forced(cell, none, result.plan.owners[cell]))
 }
@@ -208,7 +206,7 @@ test "a pin stops a whole chain" {
 
 test "a pin on a cell with no previous owner does nothing" {
   result = street_with_heavy_cell().replan(no_owners(12), pins: List.filled_by(12, cell => cell))
-  expect result.plan == street_with_heavy_cell().fresh_plan()
+  expect result.plan == street_with_heavy_cell().plan()
   expect loads_before_trades(result) == [51, 4, 3, 2] and loads(result) == [51, 3, 3, 3]
 }
 
@@ -256,7 +254,7 @@ test "a replan needs no recipients and no cells" {
 test "with no previous owners, a replan is a fresh plan" (seed: u64) {
   sample = random_sample(seed, each(Shape.all))
   expect sample.replan(no_owners(sample.workloads.size), each_limit(), sample.each_pins(seed)).plan
-    == sample.fresh_plan()
+    == sample.plan()
 }
 
 test "the changes lead from the previous owners to the new ones, within the limit" (seed: u64) {
@@ -295,7 +293,7 @@ test "a replan's trades never raise the highest load that growth left" (seed: u6
 
 test "if nothing has changed since a fresh plan, replanning moves no cell" (seed: u64) {
   sample = random_sample(seed, each(Shape.all))
-  expect sample.replan(sample.fresh_plan().owners, each_limit(), sample.each_pins(seed)).changes
+  expect sample.replan(sample.plan().owners, each_limit(), sample.each_pins(seed)).changes
     .is_empty()
 }
 
@@ -313,24 +311,9 @@ test "a replan is held back exactly when replanning with no limit would move a c
 
 // The fewest traded cells that there'd be after a useful move of a border cell and its branch.
 fn Sample.cheapest_useful_move(self, kept: [Int?], held: [Int], plan: Plan) -> Int? {
-  var counts = List<Int>()
-  for giver, territory in plan.territories {
-    for cell in territory.cells {
-      work = @work_in(@cut_off_by(plan.owners, giver, cell) + [cell])
-      if cell == @recipients[giver].base or work == 0 { continue }
-      if @holds_pin(plan.owners, held, cell) { continue }
-      for taker, other in plan.territories {
-        is_useful = taker != giver
-          and @is_below(taker, other.load + work, giver, territory.load)
-          and other.cells.any(next => @touches(cell, next))
-        if is_useful {
-          counts.push(samples.count_traded(kept, @with_parcel_moved(plan.owners, cell, taker)))
-        }
-      }
-    }
-  }
-
-  counts.min()
+  @useful_moves(plan, held)
+    .map(move => samples.count_traded(kept, @with_parcel_moved(plan.owners, move.cell, move.taker)))
+    .min()
 }
 
 test "no border cell is left that could usefully move within the limit and the pins" (seed: u64) {
@@ -365,7 +348,7 @@ test "on a large map, a replan ends with no useful cell left, and knows if it's 
   seed = u64(each(0..60))
   (sample, limit) = (samples.large_sample(seed), each(none, some(3), some(100)))
   checked = sample.site()
-  previous = Sample { ..sample, workloads: sample.workloads.reversed() }.fresh_plan().owners
+  previous = Sample { ..sample, workloads: sample.workloads.reversed() }.plan().owners
   pins = if seed % 2 == 0 { List<Int>() } else { sample.random_pins(seed) }
   first = sample.replan(previous, limit, pins)
   expect first.is_held_back == (sample.replan(first.plan.owners, none, pins).changes.size > 0)

@@ -1,12 +1,15 @@
 // Maps for the tests to share, and plain ways to ask about them.
 
 import random
+import ../territories { Plan }
 import ./pinning { Pins }
 import ./site { Recipient, Site }
 
 pub data Sample { workloads: List<Int>, touching: List<(Int, Int)>, recipients: List<Recipient> }
 
 pub fn Sample.site(self) -> Site { Site.new(@workloads, @touching, @recipients) }
+
+pub fn Sample.plan(self) -> Plan { territories.divide(@workloads, @touching, @recipients) }
 
 pub fn Sample.pin(self, cells: [Int]) -> Pins { Pins.new(cells, @workloads.size) }
 
@@ -211,6 +214,43 @@ pub fn Sample.cut_off_by(self, owners: [Int?], territory: Int, cell: Int) -> Lis
 pub fn Sample.holds_pin(self, owners: [Int?], pins: [Int], cell: Int) -> Bool {
   owner = owners[cell] else panic("the cell has an owner")
   pins.has(cell) or @cut_off_by(owners, owner, cell).any(lost => pins.has(lost))
+}
+
+// A cell that could go to a neighbor. Its `work` includes that of all that hangs on it.
+pub data BorderMove { cell: Int, taker: Int, work: Int }
+
+// The giver's cells that touch the taker, and could carry work to it without a base or a pin.
+pub fn Sample.border_moves(
+  self,
+  owners: [Int?],
+  pins: [Int],
+  giver: Int,
+  taker: Int,
+) -> List<BorderMove> {
+  var moves = List<BorderMove>()
+  for cell in cells_of(owners, giver) {
+    if not cells_of(owners, taker).any(next => @touches(cell, next)) { continue }
+    if cell == @recipients[giver].base or @holds_pin(owners, pins, cell) { continue }
+    work = @work_in(@cut_off_by(owners, giver, cell) + [cell])
+    if work > 0 { moves.push(BorderMove { cell, taker, work }) }
+  }
+
+  moves
+}
+
+// The moves that would leave the taker less loaded than the giver was.
+pub fn Sample.useful_moves(self, plan: Plan, pins: [Int] = []) -> List<BorderMove> {
+  var moves = List<BorderMove>()
+  for giver, from in plan.territories {
+    for taker, to in plan.territories {
+      if taker == giver { continue }
+      for move in @border_moves(plan.owners, pins, giver, taker) {
+        if @is_below(taker, to.load + move.work, giver, from.load) { moves.push(move) }
+      }
+    }
+  }
+
+  moves
 }
 
 // The owners once a cell has gone to `taker`, with all that hangs on it.
