@@ -4,7 +4,7 @@ import ./src/samples { Sample, Shape, cells_of, corridor, equals_at, random_samp
 // Runs the test on a fresh plan, and on a replan.
 fn Sample.each_plan(self, seed: u64, limit: Int? = none, pins: [Int] = []) -> Plan {
   if each(true, false) { return @plan() }
-  replan(@workloads, @touching, @recipients, @random_previous(seed), limit, pins).plan
+  @replan(@random_previous(seed), limit, pins).plan
 }
 
 test "a plan has each territory's cells and load, and the cells that are out of reach" {

@@ -1,7 +1,9 @@
 // Maps for the tests to share, and plain ways to ask about them.
 
 import random
-import ../territories { Plan }
+import ../territories { Plan, Replan }
+import ./growth
+import ./keeping
 import ./pinning { Pins }
 import ./site { Recipient, Site }
 
@@ -10,6 +12,10 @@ pub data Sample { workloads: List<Int>, touching: List<(Int, Int)>, recipients: 
 pub fn Sample.site(self) -> Site { Site.new(@workloads, @touching, @recipients) }
 
 pub fn Sample.plan(self) -> Plan { territories.divide(@workloads, @touching, @recipients) }
+
+pub fn Sample.replan(self, previous: [Int?], limit: Int? = none, pins: [Int] = []) -> Replan {
+  territories.replan(@workloads, @touching, @recipients, previous, limit, pins)
+}
 
 pub fn Sample.pin(self, cells: [Int]) -> Pins { Pins.new(cells, @workloads.size) }
 
@@ -185,6 +191,12 @@ pub fn Sample.random_pins(self, seed: u64) -> List<Int> {
 
 // Runs the test without pins, and with some.
 pub fn Sample.each_pins(self, seed: u64) -> List<Int> { each(List<Int>(), @random_pins(seed)) }
+
+// The pins whose cells are with their previous owners when growth ends.
+pub fn Sample.held_pins(self, previous: [Int?], pins: [Int]) -> List<Int> {
+  grown = growth.grow_from(@site(), keeping.keep(@site(), previous))
+  pins.filter(pin => previous[pin] is not none and grown[pin] == previous[pin])
+}
 
 // The cells that can be walked to from `start` without leaving `allowed`, in rising order.
 pub fn Sample.walk(self, start: Int, allowed: [Int]) -> List<Int> {
