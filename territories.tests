@@ -24,6 +24,12 @@ test "bad input is refused" {
   expect divide([1], [], equals_at([1])) fails :unknown_base(0)
 }
 
+test "a bad workload is reported before a bad pair, and that before a bad base" {
+  expect divide([1, -1], [(0, 5)], equals_at([9])) fails :negative_workload(1)
+  expect divide([1, 1], [(0, 5)], equals_at([9])) fails :unknown_cell_in_pair(0)
+  expect divide([1, 1], [(0, 1)], equals_at([9])) fails :unknown_base(0)
+}
+
 test "every territory is connected and holds its base" (seed: u64) {
   sample = random_sample(seed, each(Shape.all))
   result = sample.each_plan(seed, each(none, some(2)), sample.each_pins(seed))
@@ -91,4 +97,13 @@ test "a plan names the base that shuts another recipient in" {
   result = corridor([1; 6], equals_at([0, 1])).plan()
   expect result.territories.map(territory => territory.load) == [1, 5]
   expect result.passages == [Passage { owner: 1, neighbor: 0, cell: 1, obstacle: :base, room: 3 }]
+}
+
+test "a cell that blocks two neighbors is a passage for each" {
+  touching = List.filled_by(6, at => (0, at + 1))
+  result = divide([1; 7], touching, equals_at([1, 2, 3]))
+  expect result.owners == [0, 0, 1, 2, 0, 0, 0]
+  expect result.passages == [1, 2].map(neighbor => {
+    Passage { owner: 0, neighbor, cell: 0, obstacle: :holds_a_branch, room: 3 }
+  })
 }

@@ -1,7 +1,7 @@
 // What any replan keeps, forces and reports. Limits, pins, refusals and the recorded answers have
 // their own files in replans/.
 
-import ../territories
+import ../territories { Recipient }
 import ./growth
 import ./keeping
 import ./prices
@@ -32,6 +32,28 @@ test "a crew that joins gets its base, and the cells that it cuts off" {
   expect result.changes == [2, 3, 4, 5].map(cell => forced(cell, 0, 1)) and not result.is_held_back
   expect result.plan.passages
     == [territories.Passage { owner: 1, neighbor: 0, cell: 2, obstacle: :base, room: 1 }]
+}
+
+test "crews that swap bases swap territories, whatever the limit" {
+  result = corridor([1; 6], equals_at([5, 0])).replan([0, 0, 0, 1, 1, 1], each_limit())
+  expect result.plan.owners == [1, 1, 1, 0, 0, 0] and not result.is_held_back
+  expect result.changes
+    == [0, 1, 2].map(cell => forced(cell, 0, 1)) + [3, 4, 5].map(cell => forced(cell, 1, 0))
+}
+
+test "a crew whose capacity rises is traded its share, in any unit of capacity" {
+  unit = each(1, 100)
+  recipients = [Recipient { base: 0, capacity: 3 * unit }, Recipient { base: 7, capacity: unit }]
+  sample = corridor([1; 8], recipients)
+  previous: List<Int?> = [0, 0, 0, 0, 1, 1, 1, 1]
+  (unlimited, tight) = (sample.replan(previous), sample.replan(previous, 1))
+  expect unlimited.changes == [traded(4, 1, 0), traded(5, 1, 0)] and loads(unlimited) == [6, 2]
+  expect tight.changes == [traded(4, 1, 0)] and tight.is_held_back
+}
+
+test "on a day with no work, nothing changes" {
+  result = corridor([0; 6], equals_at([0, 5])).replan([0, 0, 0, 0, 0, 1])
+  expect result.changes.is_empty() and not result.is_held_back
 }
 
 test "closed roads force cells to another owner, or to none" {

@@ -24,6 +24,17 @@ test "a replan that only a pin stops isn't held back" {
   expect result.changes.is_empty() and result.plan.passages.is_empty() and not result.is_held_back
 }
 
+test "a large territory is traded as far as its pin, or the limit if that comes first" {
+  sample = corridor(List.filled(1000, 1), equals_at([0, 999]))
+  previous = List<Int?>.filled_by(1000, cell => Int(cell >= 900))
+  enough = sample.replan(previous, each(none, some(199)), pins: [700])
+  expect enough.changes == List.filled_by(199, at => traded(701 + at, 0, 1))
+  expect loads(enough) == [701, 299] and not enough.is_held_back
+
+  short = sample.replan(previous, 198, pins: [700])
+  expect short.changes == List.filled_by(198, at => traded(702 + at, 0, 1)) and short.is_held_back
+}
+
 test "pins that are out of the way change nothing" {
   result = if each(true, false) { lopsided_street([2, 5, 0, 2]) } else { lopsided_street([]) }
   expect result.plan.owners == [0, 0, 0, 1, 1, 1]
