@@ -279,8 +279,7 @@ fn Courier.pick(
     )
     cell = candidate.cell
     proof weighs_cell(survey, site, division.owners, request.giver, cell)
-    parcel = survey.parcel(site, cell).total
-    if cell == site.recipients[request.giver].base or survey.holds_pin[cell] { continue }
+    parcel = survey.movable_parcel(site, request.giver, cell) else continue
     if parcel == 0 and not takes_idle_cells { continue }
     if parcel > request.limit - work {
       // Going around most of the work in search of a crumb would leave the giver in threads.

@@ -244,7 +244,7 @@ fn obstacle_at(site: Site, division: Division, gap: Gap, cell: Int) -> Obstacle?
   proof weighs_cell(division.survey, site, division.owners, gap.owner, cell)
   if cell == site.recipients[gap.owner].base { return :base }
   if site.workloads[cell] > gap.room { return :too_heavy }
-  if division.survey.parcel(site, cell).total > gap.room { :holds_a_branch } else { none }
+  if division.survey.parcel(site, cell) > gap.room { :holds_a_branch } else { none }
 }
 
 // Whether the neighbor would do some good by having this cell alone.
@@ -279,7 +279,7 @@ fn advance(site: Site, division: Division, gap: Gap, border: [Int]) -> (Set<Int>
     spec old_waiting = waiting
     cell = waiting.pop() else panic("a cell is waiting")
     proof weighs_cell(division.survey, site, owners, gap.owner, cell)
-    if cell == site.recipients[gap.owner].base or division.survey.parcel(site, cell).total > 0 {
+    if cell == site.recipients[gap.owner].base or division.survey.parcel(site, cell) > 0 {
       front.add(cell)
       proof stops_at_last(site, owners, gap, old_front, front, seen, old_waiting)
       continue

@@ -59,9 +59,7 @@ fn find_edges(site: Site, division: Division, request: Request) -> Heap<Edge> {
 
   var edges = Heap<Edge>()
   for cell in division.survey.rims[request.giver] {
-    if division.survey.behind.get(cell) is some(behind) and behind.total == 0 {
-      add_edge(site, division, request, cell, edit edges)
-    }
+    if division.survey.behind.get(cell) == 0 { add_edge(site, division, request, cell, edit edges) }
   }
 
   for cell in division.drift[request.giver] {

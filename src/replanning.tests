@@ -156,7 +156,7 @@ test "on a large map, a replan ends with no useful cell left, and knows if it's 
     for taker in 0..sample.recipients.size {
       tolls.update(checked, state, giver, taker)
       for cell in state.survey.rims[giver] {
-        work = state.survey.parcel(checked, cell).total
+        work = state.survey.parcel(checked, cell)
         is_useful = work > 0
           and cell != recipient.base
           and not state.survey.holds_pin[cell]

@@ -7,7 +7,7 @@ import ./division { Division }
 import ./ownership { owns }
 import ./pinning { are_on_map }
 import ./site { Site }
-import ./survey { lighter, weighs_cell }
+import ./survey { weighs_cell }
 
 // What's known of one territory's roads, since the last `clear`.
 pub type Roads {
@@ -41,21 +41,12 @@ pub fn Roads.least_work(
   claim never panics
   claim terminates
 
-  work = try parcel_of(site, division, territory, cell)
+  proof weighs_cell(division.survey, site, division.owners, territory, cell)
+  work = try division.survey.movable_parcel(site, territory, cell)
   if work > 0 { return work }
   @lightest.grow_to(site.workloads.size, unwalked)
   if @lightest[cell] == unwalked { @walk(site, division, territory, cell) }
   if @lightest[cell] == no_work { none } else { @lightest[cell] }
-}
-
-// The work that would move with a cell, or none if it has to stay.
-fn parcel_of(site: Site, division: Division, territory: Int, cell: Int) -> Int? {
-  proved require division.is_valid(site) and division.is_current(site, territory)
-  proved require owns(division.owners, territory, cell)
-
-  proof weighs_cell(division.survey, site, division.owners, territory, cell)
-  if cell == site.recipients[territory].base or division.survey.holds_pin[cell] { return none }
-  division.survey.behind[cell].total + site.workloads[cell]
 }
 
 fn Roads.walk(edit self, site: Site, division: Division, territory: Int, start: Int) {
@@ -77,9 +68,10 @@ fn Roads.walk(edit self, site: Site, division: Division, territory: Int, start: 
       invariant waiting.size + @lightest.count(work => work == unwalked) == left
 
       if division.owners[next] != territory or @lightest[next] != unwalked { continue }
-      work = parcel_of(site, division, territory, next) else continue
+      proof weighs_cell(division.survey, site, division.owners, territory, next)
+      work = division.survey.movable_parcel(site, territory, next) else continue
       if work > 0 {
-        least = lighter(least, work)
+        least = min(least else work, work)
         continue
       }
 

@@ -9,25 +9,7 @@ import ./plan { owned_by }
 import ./site { Site, max_cells }
 
 // The work in some cells.
-pub data Work {
-  total: Int = 0,
-  // The smallest workload among them, leaving out the cells that have no work.
-  lightest: Int? = none,
-} where if lightest is some(workload) { 1 <= workload <= total } else { total == 0 }
-
-pub fn Work.of(workload: Int) -> Work {
-  Work { total: workload, lightest: if workload > 0 { workload } else { none } }
-}
-
-pub fn Work.plus(self, other: Work) -> Work {
-  Work { total: @total + other.total, lightest: lighter(@lightest, other.lightest) }
-}
-
-pub fn lighter(a: Int?, b: Int?) -> Int? {
-  first = a else return b
-  second = b else return a
-  min(first, second)
-}
+pub type Work = Int where it >= 0
 
 // No map has more cells than this.
 pub type Steps = Int where 0 <= it <= max_cells
@@ -75,7 +57,7 @@ pub spec fn Survey.is_current(self, site: Site, owners: [Int?], territory: Int) 
 pub spec fn Survey.weighs(self, site: Site, owners: [Int?], territory: Int) -> Bool {
   every cell, work in @behind {
     if owns(owners, territory, cell) {
-      work.total <= work_in(site, branch(site, owned_by(owners, territory), territory, cell))
+      work <= work_in(site, branch(site, owned_by(owners, territory), territory, cell))
     }
   }
 }
@@ -103,7 +85,7 @@ pub fn Survey.new(site: Site) -> Survey {
     cells: List.filled(site.recipients.size, List<Int>()),
     rims: List.filled(site.recipients.size, List<Int>()),
     steps: List<Steps>.filled(site.workloads.size, 0),
-    behind: List.filled(site.workloads.size, Work {}),
+    behind: List<Work>.filled(site.workloads.size, 0),
     holds_pin: List.filled(site.workloads.size, false),
     visited_at: List.filled(site.workloads.size, unseen),
   }
@@ -267,13 +249,13 @@ fn Survey.weigh_branches(edit self, site: Site, owners: [Int?], pins: Pins, terr
 inline fn Survey.begin_visit(edit self, site: Site, pins: Pins, cell: Int) -> Visit {
   @clock += 1
   @visited_at[cell] = @clock
-  @behind[cell] = Work {}
+  @behind[cell] = 0
   if not pins.is_empty() {
     @holds_pin[cell] = pins.has(cell)
     if pins.has(cell) { @pin_visited_at = @clock }
   }
 
-  Visit { cell, earliest_touched: @clock, work: Work.of(site.workloads[cell]) }
+  Visit { cell, earliest_touched: @clock, work: site.workloads[cell] }
 }
 
 // Goes on through the cell's neighbors, as far as the first that the search hasn't come to. One
@@ -319,14 +301,18 @@ inline fn Survey.next_unvisited(
 
 inline fn Survey.end_visit(edit self, visit: Visit, edit parent: Visit) {
   parent.earliest_touched = min(parent.earliest_touched, visit.earliest_touched)
-  parent.work = parent.work.plus(visit.work)
+  parent.work += visit.work
   if visit.earliest_touched >= @visited_at[parent.cell] {
-    @behind[parent.cell] = @behind[parent.cell].plus(visit.work)
+    @behind[parent.cell] += visit.work
     if @pin_visited_at >= @visited_at[visit.cell] { @holds_pin[parent.cell] = true }
   }
 }
 
 // The work that has to move if this cell does.
-pub fn Survey.parcel(self, site: Site, cell: Int) -> Work {
-  @behind[cell].plus(Work.of(site.workloads[cell]))
+pub fn Survey.parcel(self, site: Site, cell: Int) -> Work { @behind[cell] + site.workloads[cell] }
+
+// The same, or none if the cell has to stay, since it's the base or holds a pin.
+pub fn Survey.movable_parcel(self, site: Site, territory: Int, cell: Int) -> Work? {
+  if cell == site.recipients[territory].base or @holds_pin[cell] { return none }
+  @parcel(site, cell)
 }

@@ -14,8 +14,7 @@ fn surveyed(sample: Sample, owners: [Int?], pins: [Int] = []) -> Survey {
 test "in a corridor, all that's farther from the base hangs on each cell" {
   survey = surveyed(corridor([1, 2, 0, 4, 8], equals_at([1, 4])), [0, 0, 0, 0, 1])
   expect survey.steps == [1, 0, 1, 2, 0]
-  expect survey.behind.map(work => work.total) == [0, 5, 4, 0, 0]
-  expect survey.behind[1].lightest == 1
+  expect survey.behind == [0, 5, 4, 0, 0]
   expect survey.rims == [[3], [4]]
 }
 
@@ -24,7 +23,7 @@ test "in a ring, nothing hangs on any cell but the base" {
   ring.touching.push((3, 0))
   survey = surveyed(ring, [0, 0, 0, 0])
   expect survey.steps == [0, 1, 2, 1]
-  expect survey.behind.map(work => work.total) == [3, 0, 0, 0]
+  expect survey.behind == [3, 0, 0, 0]
 }
 
 test "what's behind a cell is what's cut off without it" (seed: u64) {
@@ -34,9 +33,7 @@ test "what's behind a cell is what's cut off without it" (seed: u64) {
   for territory, cells in survey.cells {
     expect cells.sorted() == cells_of(owners, territory)
     for cell in cells {
-      workloads = sample.cut_off_by(owners, territory, cell).map(lost => sample.workloads[lost])
-      expect survey.behind[cell].total == workloads.sum()
-      expect survey.behind[cell].lightest == workloads.filter(workload => workload > 0).min()
+      expect survey.behind[cell] == sample.work_in(sample.cut_off_by(owners, territory, cell))
     }
   }
 }

@@ -673,7 +673,7 @@ fn find_borders(site: Site, division: Division, territory: Int, edit roads: Road
   claim are_borders(site, territory, result)
 
   prove division.survey.describes(site, division.owners, territory)
-  if division.survey.behind[site.recipients[territory].base].total == 0 { return [] }
+  if division.survey.behind[site.recipients[territory].base] == 0 { return [] }
   var lightest_to = Map<Int, Int>()
   roads.clear()
   for cell in division.survey.rims[territory] {

@@ -124,8 +124,8 @@ spec fn Survey.is_open(
   @has_scanned(site, owners, territory, visit)
     and owns(owners, territory, visit.cell)
     and 1 <= start < until <= @clock + 1
-    and visit.work.total == span_work(site, area, @visited_at, start, until)
-    and @behind[visit.cell].total
+    and visit.work == span_work(site, area, @visited_at, start, until)
+    and @behind[visit.cell]
       <= span_work(site, branch(site, area, territory, visit.cell), @visited_at, start, until)
     and every cell, time in @visited_at {
       if start <= time < until and cell != visit.cell {
@@ -161,7 +161,7 @@ spec fn Survey.has_visited(self, site: Site, owners: [Int?], territory: Int) -> 
       if time > unseen {
         time <= @clock
           and owns(owners, territory, cell)
-          and @behind[cell].total
+          and @behind[cell]
             <= work_in(site, branch(site, owned_by(owners, territory), territory, cell))
       }
     }
@@ -194,10 +194,10 @@ spec fn Survey.has_begun(self, before: Survey, site: Site, visit: Visit) -> Bool
     and before.visited_at[visit.cell] <= unseen
     and @clock == before.clock + 1
     and @visited_at == before.visited_at.with_item_at(visit.cell, @clock)
-    and @behind == before.behind.with_item_at(visit.cell, Work {})
+    and @behind == before.behind.with_item_at(visit.cell, 0)
     and visit.neighbors_done == 0
     and visit.earliest_touched == @clock
-    and visit.work.total == work_at(site, visit.cell)
+    and visit.work == work_at(site, visit.cell)
 }
 
 proof fn starts_search(
@@ -326,10 +326,8 @@ proof fn finishes_branch(
     and survey.is_open(site, owners, territory, visit, until)
   claim survey.is_open(site, owners, territory, parent, middle)
     and survey.are_open(site, owners, territory, rest[..rest.size - 1], from)
-  claim parent.work.total + visit.work.total
-    == span_work(site, area, survey.visited_at, from, until)
-  claim survey.behind[parent.cell].total
-      + (if visit.earliest_touched >= from { visit.work.total } else { 0 })
+  claim parent.work + visit.work == span_work(site, area, survey.visited_at, from, until)
+  claim survey.behind[parent.cell] + (if visit.earliest_touched >= from { visit.work } else { 0 })
     <= span_work(site, hanging, survey.visited_at, from, until)
   claim work_in(site, hanging) <= work_in(site, area) <= Int.max_value()
 
@@ -447,10 +445,10 @@ proof fn retreats(
   require after.differs_behind(before, site, parent.cell)
   require merged.cell == parent.cell and merged.neighbors_done == parent.neighbors_done
   require merged.earliest_touched == min(parent.earliest_touched, visit.earliest_touched)
-  require merged.work.total == parent.work.total + visit.work.total
-  require after.behind[parent.cell].total
-    == before.behind[parent.cell].total
-      + (if visit.earliest_touched >= before.start_of(parent) { visit.work.total } else { 0 })
+  require merged.work == parent.work + visit.work
+  require after.behind[parent.cell]
+    == before.behind[parent.cell]
+      + (if visit.earliest_touched >= before.start_of(parent) { visit.work } else { 0 })
 
   claim after.is_searching(site, owners, territory, rest.with_item_at(rest.size - 1, merged))
 

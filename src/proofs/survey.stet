@@ -133,9 +133,9 @@ pub proof fn stays_current(
 pub proof fn weighs_cell(survey: Survey, site: Site, owners: [Int?], territory: Int, cell: Int) {
   require survey.is_current(site, owners, territory) and owns(owners, territory, cell)
   claim survey.has_room(site) and owners.size == site.workloads.size
-  claim survey.behind[cell].total
+  claim survey.behind[cell]
     <= work_in(site, branch(site, owned_by(owners, territory), territory, cell))
-  claim survey.behind[cell].total + site.workloads[cell]
+  claim survey.behind[cell] + site.workloads[cell]
     <= ownership.load_of(site, owners, territory)
     <= Int.max_value()
 
