@@ -17,23 +17,24 @@ import ./site { Site, max_cells }
 import ./survey { weighs_cell }
 import ./tethers { Tethers }
 
-// Asks for `wanted` work to be moved. Less will do, and so will more, up to `limit`.
+// Asks for `wanted` work to be moved. Less will do, and so will more, up to `most_work`.
 pub data Request {
   giver: Int,
   taker: Int,
   wanted: Int,
-  limit: Int,
+  most_work: Int,
   // The most traded cells that the whole division may have afterward.
   most_traded: Int? = none,
   // Whether the taker is to get all the idle cells that it can, before any work.
   widens_road: Bool = false,
   // Whether a large giver is only to be peeled, which is quick, but may miss work that could move.
   only_peels: Bool = false,
-} where 1 <= wanted <= limit
+} where 1 <= wanted <= most_work
 
 fn Request.allows(self, traded: Int) -> Bool { changes.is_within(traded, @most_traded) }
 
-type Mark = unmarked | queued | picked | kept
+// A cell is `staying` with the giver once a batch's flood has come to it.
+type Mark = unmarked | queued | picked | staying
 
 // Scratch space, with a mark for each cell.
 pub type Courier { marks: List<Mark>, prices: Prices, tethers: Tethers }
@@ -44,8 +45,8 @@ pub spec fn Request.fits(self, site: Site) -> Bool {
   is_territory(site, @giver) and is_territory(site, @taker) and @giver != @taker
 }
 
-// Whether `work` has gone from the giver to the taker within the limit, by moves that are pending
-// and have broken no territory. Without work, no cell has moved.
+// Whether `work` has gone from the giver to the taker as the request allows, by moves that are
+// pending and have broken no territory. Without work, no cell has moved.
 pub spec fn is_handover(
   site: Site,
   before: Division,
@@ -56,7 +57,7 @@ pub spec fn is_handover(
   after.is_valid(site)
     and is_sound(site, after.owners)
     and before.history.is_prefix_of(after.history)
-    and 0 <= work <= request.limit
+    and 0 <= work <= request.most_work
     and after.has_shifted(before, request.giver, request.taker, work)
     and after.has_same_start(before)
     and (after.traded <= before.traded or request.allows(after.traded))
@@ -74,7 +75,7 @@ pub fn Courier.new(site: Site) -> Courier {
 }
 
 // Leaves its moves pending, and returns the work that moved. If that's 0, then no cell moved, and
-// there's no border cell that has some work to carry and could move within both limits,
+// there's no border cell that has some work to carry and could move as the request allows,
 // without a pinned cell, unless the request `only_peels`.
 pub fn Courier.hand_over(edit self, site: Site, edit division: Division, request: Request) -> Int {
   proved require @fits(site)
@@ -130,7 +131,12 @@ fn Courier.move_batches(
       or request.allows(changes.traded_count(division.kept, division.history[useful_moves]))
     decreases (cell_count(division.owners, request.giver), Int(is_careful))
 
-    rest = Request { ..request, wanted: request.wanted - moved, limit: request.limit - moved }
+    rest = Request {
+      ..request,
+      wanted: request.wanted - moved,
+      most_work: request.most_work - moved,
+    }
+
     division.refresh_roughly(site, request.taker)
     division.refresh(site, request.giver)
     cells = @next_batch(site, division, rest, crosses_idle_cells, is_careful)
@@ -201,7 +207,7 @@ fn move_all(site: Site, edit division: Division, request: Request, cells: [Int])
   claim division.is_valid(site)
     and is_sound(site, division.owners)
     and (old division).history.is_prefix_of(division.history)
-  claim 0 <= result <= request.limit
+  claim 0 <= result <= request.most_work
     and division.has_shifted(old division, request.giver, request.taker, result)
   claim cell_count(division.owners, request.giver)
     == cell_count(old division.owners, request.giver) - cells.size
@@ -232,7 +238,7 @@ fn move_all(site: Site, edit division: Division, request: Request, cells: [Int])
 }
 
 // Returns a run of the giver's cells, each of which touches the taker or an earlier one. Any one of
-// them could move within the limits, though together they may cut off more than that, or a pin.
+// them could move as the request allows, though together they may cut off too much, or a pin.
 fn Courier.pick(
   edit self,
   site: Site,
@@ -260,7 +266,7 @@ fn Courier.pick(
     // The picks are a run, which any of the candidates could extend.
     invariant @fits(site)
       and is_run(site, division.owners, request, picks)
-      and 0 <= work <= request.limit
+      and 0 <= work <= request.most_work
       and @has_queued(site, division.owners, request, picks, candidates.items())
     invariant picks.size <= most_picks and -picks.size <= traded <= division.traded + picks.size
     decreases candidates.size + @unmarked_count()
@@ -281,9 +287,9 @@ fn Courier.pick(
     proof weighs_cell(survey, site, division.owners, request.giver, cell)
     parcel = survey.movable_parcel(site, request.giver, cell) else continue
     if parcel == 0 and not takes_idle_cells { continue }
-    if parcel > request.limit - work {
+    if parcel > request.most_work - work {
       // Going around most of the work in search of a crumb would leave the giver in threads.
-      if request.limit - work < average_workload { takes_idle_cells = false }
+      if request.most_work - work < average_workload { takes_idle_cells = false }
       continue
     }
 
@@ -411,12 +417,12 @@ fn Courier.price(self, request: Request, cell: Int) -> Int {
   if request.most_traded is none { 0 } else { @prices.of_parcel[cell] }
 }
 
-// Ranks the cells by how much good they'd do, when just one is to be paid for. Beyond half of the
-// limit, more work does less good, since it makes the taker the more loaded of the two. Choosing
-// many cells in this way would leave the borders up to three times as long.
+// Ranks the cells by how much good they'd do, when just one is to be paid for. Beyond half of
+// `most_work`, more work does less good, since it makes the taker the more loaded of the two.
+// Choosing many cells in this way would leave the borders up to three times as long.
 fn Request.relief(self, work: Int, price: Int) -> Int {
   if @widens_road { return -Int(work > 0) }
-  if @wanted > 1 or price <= 0 { 0 } else { min(work - 1, @limit - work) }
+  if @wanted > 1 or price <= 0 { 0 } else { min(work - 1, @most_work - work) }
 }
 
 fn Courier.queue(edit self, candidate: Candidate, edit candidates: Heap<Candidate>) {
@@ -470,38 +476,38 @@ fn Courier.batch(
 
   spec owners = division.owners
   base = site.recipients[request.giver].base
-  var kept = List<Int>()
+  var staying = List<Int>()
   var moving = division.loads[request.giver]
-    - @flood(site, division.owners, base, proof_only(picks), edit kept)
+    - @flood(site, division.owners, base, proof_only(picks), edit staying)
   var count = picks.size, stranded = division.pinned_cells(proof_only(site), request.giver)
   while count > 0 {
     invariant @fits(site)
       and 0 <= count <= picks.size
-      and @has_marked(owners, request.giver, picks[..count], kept)
-    invariant moving == division.loads[request.giver] - work_in(site, kept)
+      and @has_marked(owners, request.giver, picks[..count], staying)
+    invariant moving == division.loads[request.giver] - work_in(site, staying)
 
-    // What the giver keeps is connected, and only picks part it from the rest.
-    invariant is_tree(site, owners, request.giver, kept)
-      and is_fenced(site, owners, request.giver, picks[..count], kept)
+    // What stays with the giver is connected, and only picks part it from the rest.
+    invariant is_tree(site, owners, request.giver, staying)
+      and is_fenced(site, owners, request.giver, picks[..count], staying)
     invariant every each in division.survey.cells[request.giver] {
-      if division.pins.has(each) { kept.has(each) or stranded.has(each) }
+      if division.pins.has(each) { staying.has(each) or stranded.has(each) }
     }
 
-    @drop_kept(edit stranded)
+    @drop_staying(edit stranded)
     cell = picks[count - 1]
-    kept_before = kept.size
+    staying_before = staying.size
     regained = @put_back(
       site,
       division.owners,
       request.giver,
       cell,
       proof_only(picks[..count - 1]),
-      edit kept,
+      edit staying,
     )
-    proof ownership.part_is_within_load(site, owners, request.giver, kept)
+    proof ownership.part_is_within_load(site, owners, request.giver, staying)
     is_spare = moving - regained >= request.wanted or (regained == 0 and moving > 0)
-    if moving <= request.limit and not is_spare and stranded.is_empty() {
-      @release(division.owners, request.giver, edit kept, kept_before)
+    if moving <= request.most_work and not is_spare and stranded.is_empty() {
+      @release(division.owners, request.giver, edit staying, staying_before)
       break
     }
 
@@ -510,26 +516,26 @@ fn Courier.batch(
   }
 
   prove count == 0 or every cell in division.survey.cells[request.giver] {
-    if division.pins.has(cell) { kept.has(cell) }
+    if division.pins.has(cell) { staying.has(cell) }
   }
 
-  cells = division.survey.cells[request.giver].filter(cell => @marks[cell] != :kept)
+  cells = division.survey.cells[request.giver].filter(cell => @marks[cell] != :staying)
   prove ownership.are_distinct(cells)
   prove every cell in 0..owners.size {
-    if owns(owners, request.giver, cell) { kept.has(cell) or cells.has(cell) }
+    if owns(owners, request.giver, cell) { staying.has(cell) or cells.has(cell) }
   }
 
-  proof batch_can_move(site, owners, request, picks, count, kept, cells)
+  proof batch_can_move(site, owners, request, picks, count, staying, cells)
   cells
 }
 
-// Drops cells from the end, as far as one that isn't kept. So none is left just when all are kept.
-fn Courier.drop_kept(self, edit cells: List<Int>) {
+// Drops cells from the end, as far as one that isn't staying. So none is left just when all stay.
+fn Courier.drop_staying(self, edit cells: List<Int>) {
   proved require every cell in cells { 0 <= cell < @marks.size }
   claim cells.is_prefix_of(old cells)
-  claim every cell in old cells { cells.has(cell) or @marks[cell] == :kept }
+  claim every cell in old cells { cells.has(cell) or @marks[cell] == :staying }
 
-  while cells.last() is some(cell) and @marks[cell] == :kept { _ = cells.pop() }
+  while cells.last() is some(cell) and @marks[cell] == :staying { _ = cells.pop() }
 }
 
 // Takes back the last pick, and returns the work that's joined to the base again.
@@ -540,110 +546,118 @@ fn Courier.put_back(
   giver: Int,
   cell: Int,
   picks: ProofOnly<List<Int>>,
-  edit kept: List<Int>,
+  edit staying: List<Int>,
 ) -> Int {
   proved require @fits(site)
     and owners.size == site.workloads.size
     and owns(owners, giver, cell)
     and not picks.has(cell)
-  proved require @has_marked(owners, giver, picks + [cell], kept)
-  proved require is_tree(site, owners, giver, kept)
-    and is_fenced(site, owners, giver, picks + [cell], kept)
-  claim @fits(site) and @has_marked(owners, giver, picks, kept) and (old kept).is_prefix_of(kept)
-  claim is_tree(site, owners, giver, kept) and is_fenced(site, owners, giver, picks, kept)
-  claim result == work_in(site, kept) - work_in(site, old kept) and result >= 0
+  proved require @has_marked(owners, giver, picks + [cell], staying)
+  proved require is_tree(site, owners, giver, staying)
+    and is_fenced(site, owners, giver, picks + [cell], staying)
+  claim @fits(site)
+    and @has_marked(owners, giver, picks, staying)
+    and (old staying).is_prefix_of(staying)
+  claim is_tree(site, owners, giver, staying) and is_fenced(site, owners, giver, picks, staying)
+  claim result == work_in(site, staying) - work_in(site, old staying) and result >= 0
 
   @marks[cell] = :unmarked
-  is_rejoined = site.neighbors(cell).any(next => owners[next] == giver and @marks[next] == :kept)
-  if is_rejoined { @flood(site, owners, cell, picks, edit kept) } else { 0 }
+  is_rejoined = site.neighbors(cell).any(next => owners[next] == giver and @marks[next] == :staying)
+  if is_rejoined { @flood(site, owners, cell, picks, edit staying) } else { 0 }
 }
 
-// Stops keeping all but the first `count` cells.
-fn Courier.release(edit self, owners: [Int?], giver: Int, edit kept: List<Int>, count: Size) {
+// Lets all but the first `count` cells go again.
+fn Courier.release(edit self, owners: [Int?], giver: Int, edit staying: List<Int>, count: Size) {
   proved require @marks.size == owners.size
-    and count <= kept.size
-    and are_distinct(kept)
-    and every cell in kept { owns(owners, giver, cell) }
+    and count <= staying.size
+    and are_distinct(staying)
+    and every cell in staying { owns(owners, giver, cell) }
   proved require every cell, mark in @marks {
-    if owns(owners, giver, cell) { (mark == :kept) == kept.has(cell) }
+    if owns(owners, giver, cell) { (mark == :staying) == staying.has(cell) }
   }
 
-  claim @marks.size == owners.size and kept == (old kept)[..count]
+  claim @marks.size == owners.size and staying == (old staying)[..count]
   claim every cell, mark in @marks {
-    if owns(owners, giver, cell) { (mark == :kept) == kept.has(cell) }
+    if owns(owners, giver, cell) { (mark == :staying) == staying.has(cell) }
   }
 
-  while kept.size > count {
-    cell = kept.pop() else panic("there are more than `count`")
+  while staying.size > count {
+    cell = staying.pop() else panic("there are more than `count`")
     @marks[cell] = :unmarked
   }
 }
 
-// Keeps `start`, and all of its territory that it leads to without crossing a picked cell. Adds the
-// newly kept cells to `kept`, and returns their work.
+// Adds `start` to `staying`, with all of its territory that it leads to without crossing a picked
+// cell. Returns the work in the cells that it added.
 fn Courier.flood(
   edit self,
   site: Site,
   owners: [Int?],
   start: Int,
   picks: ProofOnly<List<Int>>,
-  edit kept: List<Int>,
+  edit staying: List<Int>,
 ) -> Int {
   proved require @fits(site) and owners.size == site.workloads.size and 0 <= start < owners.size
   spec giver = owners[start] else -1
   proved require owns(owners, giver, start)
     and not picks.has(start)
-    and @has_marked(owners, giver, picks, kept)
-  proved require is_tree(site, owners, giver, kept + [start])
-    and is_fenced(site, owners, giver, picks + [start], kept)
-  claim @fits(site) and @has_marked(owners, giver, picks, kept) and (old kept).is_prefix_of(kept)
-  claim is_tree(site, owners, giver, kept) and is_fenced(site, owners, giver, picks, kept)
-  claim result == work_in(site, kept) - work_in(site, old kept) and result >= 0
+    and @has_marked(owners, giver, picks, staying)
+  proved require is_tree(site, owners, giver, staying + [start])
+    and is_fenced(site, owners, giver, picks + [start], staying)
+  claim @fits(site)
+    and @has_marked(owners, giver, picks, staying)
+    and (old staying).is_prefix_of(staying)
+  claim is_tree(site, owners, giver, staying) and is_fenced(site, owners, giver, picks, staying)
+  claim result == work_in(site, staying) - work_in(site, old staying) and result >= 0
 
-  var work = 0, done = kept.size
-  @marks[start] = :kept
-  kept.push(start)
-  while done < kept.size {
+  var work = 0, done = staying.size
+  @marks[start] = :staying
+  staying.push(start)
+  while done < staying.size {
     invariant @fits(site)
-      and @has_marked(owners, giver, picks, kept)
-      and (old kept).is_prefix_of(kept)
-    invariant is_tree(site, owners, giver, kept) and old kept.size <= done <= kept.size
-    invariant every each in kept[..done] { is_hemmed(site, owners, giver, picks, kept, each) }
-    invariant work == work_in(site, kept[..done]) - work_in(site, old kept) and work >= 0
+      and @has_marked(owners, giver, picks, staying)
+      and (old staying).is_prefix_of(staying)
+    invariant is_tree(site, owners, giver, staying) and old staying.size <= done <= staying.size
+    invariant every each in staying[..done] { is_hemmed(site, owners, giver, picks, staying, each) }
+    invariant work == work_in(site, staying[..done]) - work_in(site, old staying) and work >= 0
     decreases site.workloads.size - done
 
-    proof ownership.part_is_within_load(site, owners, giver, kept[..done + 1])
-    cell = kept[done]
+    proof ownership.part_is_within_load(site, owners, giver, staying[..done + 1])
+    cell = staying[done]
     done += 1
     work += site.workloads[cell]
-    @keep_around(site, owners, cell, picks, edit kept)
+    @flood_around(site, owners, cell, picks, edit staying)
   }
 
   work
 }
 
-inline fn Courier.keep_around(
+inline fn Courier.flood_around(
   edit self,
   site: Site,
   owners: [Int?],
   cell: Int,
   picks: ProofOnly<List<Int>>,
-  edit kept: List<Int>,
+  edit staying: List<Int>,
 ) {
   proved require @fits(site)
     and owners.size == site.workloads.size
     and 0 <= cell < owners.size
-    and kept.has(cell)
+    and staying.has(cell)
   spec giver = owners[cell] else -1
-  proved require @has_marked(owners, giver, picks, kept) and is_tree(site, owners, giver, kept)
-  claim @fits(site) and @has_marked(owners, giver, picks, kept) and (old kept).is_prefix_of(kept)
-  claim is_tree(site, owners, giver, kept) and is_hemmed(site, owners, giver, picks, kept, cell)
+  proved require @has_marked(owners, giver, picks, staying)
+    and is_tree(site, owners, giver, staying)
+  claim @fits(site)
+    and @has_marked(owners, giver, picks, staying)
+    and (old staying).is_prefix_of(staying)
+  claim is_tree(site, owners, giver, staying)
+    and is_hemmed(site, owners, giver, picks, staying, cell)
 
   neighbors = site.neighbors(cell)
   for next in neighbors {
     if owners[next] == owners[cell] and @marks[next] is :unmarked | :queued {
-      @marks[next] = :kept
-      kept.push(next)
+      @marks[next] = :staying
+      staying.push(next)
     }
   }
 }

@@ -17,8 +17,8 @@ fn handed_over(
   (moved, state.owners)
 }
 
-fn first_to_second(wanted: Int, limit: Int) -> Request {
-  Request { giver: 0, taker: 1, wanted, limit }
+fn first_to_second(wanted: Int, most_work: Int) -> Request {
+  Request { giver: 0, taker: 1, wanted, most_work }
 }
 
 test "cells move until there's enough work, but the base stays" {
@@ -66,21 +66,21 @@ test "a taker runs down one side of a long lane" {
   expect handed_over(sample, before, first_to_second(30_000, 30_000)).0 == 30_000
 }
 
-test "a handover stays within its limit and breaks nothing" (seed: u64, wanted: u8, slack: u8) {
+test "a handover stays within its request and breaks nothing" (seed: u64, wanted: u8, slack: u8) {
   sample = random_sample(seed, each(Shape.all))
   before = growth.grow(sample.site())
   for giver in 0..sample.recipients.size {
     for taker in 0..sample.recipients.size {
       if giver == taker { continue }
-      limit = 1 + Int(wanted) + slack
-      request = Request { giver, taker, wanted: 1 + Int(wanted), limit }
+      most_work = 1 + Int(wanted) + slack
+      request = Request { giver, taker, wanted: 1 + Int(wanted), most_work }
       (moved, after) = handed_over(sample, before, request)
       changed = cells_of(before, giver).filter(cell => after[cell] == taker)
       expect after == List.filled_by(before.size, cell => {
         if changed.has(cell) { some(taker) } else { before[cell] }
       })
 
-      expect moved == sample.work_in(changed) and moved <= limit
+      expect moved == sample.work_in(changed) and moved <= most_work
       for territory in [giver, taker] {
         cells = cells_of(after, territory)
         base = sample.recipients[territory].base
@@ -138,14 +138,14 @@ test "a handover trades no more cells than it may, and moves work if one parcel 
     for taker in 0..sample.recipients.size {
       if giver == taker { continue }
       (wanted, most_traded) = (1 + rng.below(20), count_traded(kept, before) + rng.below(3))
-      request = Request { giver, taker, wanted, limit: wanted << rng.below(22), most_traded }
+      request = Request { giver, taker, wanted, most_work: wanted << rng.below(22), most_traded }
       (moved, after) = handed_over(sample, before, request, kept, pins)
       expect pins.all(pin => after[pin] == before[pin])
       expect count_traded(kept, after) <= most_traded
       if moved > 0 { continue }
       for move in sample.border_moves(before, pins, giver, taker) {
         traded = count_traded(kept, sample.with_parcel_moved(before, move.cell, taker))
-        expect move.work > request.limit or traded > most_traded
+        expect move.work > request.most_work or traded > most_traded
       }
     }
   }
@@ -171,7 +171,7 @@ test "peeling takes the cell that sticks out, and leaves one that others hang on
 }
 
 // There's only one survey, so it gets more and more out of date.
-test "peeling keeps to its limits and pins, and breaks nothing" (seed: u64) {
+test "peeling keeps to its request and the pins, and breaks nothing" (seed: u64) {
   sample = random_sample(seed, each(Shape.all))
   (checked, pins) = (sample.site(), sample.each_pins(seed))
   kept = keeping.keep(checked, sample.random_previous(seed))
@@ -183,10 +183,10 @@ test "peeling keeps to its limits and pins, and breaks nothing" (seed: u64) {
     if giver == taker { continue }
     (before, wanted) = (copy state.owners, 1 + rng.below(9))
     most_traded = state.traded + rng.below(4)
-    request = Request { giver, taker, wanted, limit: wanted << rng.below(22), most_traded }
+    request = Request { giver, taker, wanted, most_work: wanted << rng.below(22), most_traded }
     moved = peel(checked, edit state, request, most_tries: rng.below(9))
     changed = cells_of(before, giver).filter(cell => state.owners[cell] != giver)
-    expect moved == sample.work_in(changed) and moved <= request.limit
+    expect moved == sample.work_in(changed) and moved <= request.most_work
     expect moved > 0 or state.owners == before
     expect changed.all(cell => not pins.has(cell))
       and count_traded(kept, state.owners) <= most_traded

@@ -23,7 +23,7 @@ fn peel(site: Site, edit division: Division, request: Request, most_tries: Int) 
       and is_sound(site, division.owners)
       and (old division).history.is_prefix_of(division.history)
       and division.has_same_start(old division)
-    invariant 0 <= moved <= request.limit
+    invariant 0 <= moved <= request.most_work
       and division.has_shifted(old division, request.giver, request.taker, moved)
       and (moved > 0 or not ends_with_work)
     invariant division.traded <= old division.traded or request.allows(division.traded)
@@ -32,7 +32,10 @@ fn peel(site: Site, edit division: Division, request: Request, most_tries: Int) 
 
     edge = edges.pop(is_peeled_first) else panic("there's an edge")
     work = site.workloads[edge.cell]
-    if work > request.limit - moved or not may_peel(site, division, request, edge.cell) { continue }
+    if work > request.most_work - moved or not may_peel(site, division, request, edge.cell) {
+      continue
+    }
+
     tries -= 1
     if not peel_cell(site, edit division, request, edge.cell) { continue }
     moved += work

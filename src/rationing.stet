@@ -224,7 +224,7 @@ fn Market.best_quote(edit self, site: Site, source: Int) -> Quote? {
 
     room = @division.room(site, border.neighbor, @division.strain(site, source))
     if room < max(border.lightest, 1) { continue }
-    request = Request { giver: source, taker: border.neighbor, wanted: 1, limit: room }
+    request = Request { giver: source, taker: border.neighbor, wanted: 1, most_work: room }
     while @quote_below(site, request, best?.price) is some(price) {
       decreases best?.price else Int.max_value()
 

@@ -372,13 +372,13 @@ fn Market.trade_across(edit self, site: Site, source: Int, border: Border, amoun
 
   (taker, least) = (border.neighbor, max(amount, border.lightest))
   ceiling = @ceiling(site, source, amount)
-  limit = @division.room(site, taker, ceiling)
-  if limit < least or not @can_pay(border) { return false }
+  room = @division.room(site, taker, ceiling)
+  if room < least or not @can_pay(border) { return false }
 
   // A chain's failure may not have been this border's fault.
   trusts_chains = @terms.has_fallback and @division.is_large(source)
   if @terms.is_too_much(source, taker, if trusts_chains { least } else { 0 }) { return false }
-  request = @request(proof_only(site), source, taker, amount, limit)
+  request = @request(proof_only(site), source, taker, amount, room)
   effort = @division.effort
   if @courier.hand_over(site, edit @division, request) == 0 {
     if @division.is_large(source) {
@@ -593,8 +593,8 @@ fn Market.pass_along(edit self, site: Site, chain: [Link], ceiling: Strain) -> S
       chain[later].giver != link.giver and chain[later].giver != link.taker
     }
 
-    limit = rooms[index] + passed_on
-    usual = @request(proof_only(site), link.giver, link.taker, min(link.amount, limit), limit)
+    room = rooms[index] + passed_on
+    usual = @request(proof_only(site), link.giver, link.taker, min(link.amount, room), room)
     request = Request { ..usual, only_peels: @terms.chains_only_peel }
     passed_on = @courier.hand_over(site, edit @division, request)
     if passed_on < link.amount and weak is none { weak = Shortfall { link, carried: passed_on } }
@@ -619,18 +619,18 @@ fn Market.request(
   giver: Int,
   taker: Int,
   wanted: Int,
-  limit: Int,
+  most_work: Int,
 ) -> Request {
   proved require @is_valid(site) and is_territory(site, giver) and is_territory(site, taker)
-  proved require 1 <= wanted <= limit
-  claim result.giver == giver and result.taker == taker and result.limit == limit
+  proved require 1 <= wanted <= most_work
+  claim result.giver == giver and result.taker == taker and result.most_work == most_work
   claim result.most_traded == @most_traded()
 
   widens_road = @limit is none
     and @division.is_large(giver)
     and (@division.loads[taker] == 0
       or @borders[taker].any(border => @division.loads[border.neighbor] == 0))
-  Request { giver, taker, wanted, limit, most_traded: @most_traded(), widens_road }
+  Request { giver, taker, wanted, most_work, most_traded: @most_traded(), widens_road }
 }
 
 // The most traded cells that the next handover may leave.

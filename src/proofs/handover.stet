@@ -1,6 +1,6 @@
-// Shows that a batch leaves both territories connected, and is within its limit.
+// Shows that a batch leaves both territories connected, and moves no more work than it may.
 //
-// The giver keeps a tree of cells that grew from its base. Each picked cell touches the taker or an
+// What stays is a tree of cells that grew from the giver's base. Each pick touches the taker or an
 // earlier pick, and every way out of the tree crosses a pick, so the taker can reach all the rest.
 
 part of handover
@@ -26,7 +26,7 @@ spec fn handed(owners: [Int?], cells: [Int], request: Request) -> [Int?] {
 spec fn can_move(site: Site, owners: [Int?], request: Request, cells: [Int]) -> Bool {
   are_distinct(cells)
     and (every cell in cells { owns(owners, request.giver, cell) })
-    and work_in(site, cells) <= request.limit
+    and work_in(site, cells) <= request.most_work
     and is_sound(site, handed(owners, cells, request))
 }
 
@@ -44,11 +44,11 @@ spec fn is_run(site: Site, owners: [Int?], request: Request, picks: [Int]) -> Bo
   }
 }
 
-// Whether the giver's marks say that just these cells are picked and kept.
-spec fn Courier.has_marked(self, owners: [Int?], giver: Int, picks: [Int], kept: [Int]) -> Bool {
+// Whether the giver's marks say that just these cells are picked and staying.
+spec fn Courier.has_marked(self, owners: [Int?], giver: Int, picks: [Int], staying: [Int]) -> Bool {
   every cell, mark in @marks {
     if owns(owners, giver, cell) {
-      (mark == :picked) == picks.has(cell) and (mark == :kept) == kept.has(cell)
+      (mark == :picked) == picks.has(cell) and (mark == :staying) == staying.has(cell)
     }
   }
 }
@@ -148,40 +148,40 @@ spec fn is_tree(site: Site, owners: [Int?], giver: Int, cells: [Int]) -> Bool {
     }
 }
 
-// Each of the giver's cells that touches this one is picked or kept.
+// Each of the giver's cells that touches this one is picked or staying.
 spec fn is_hemmed(
   site: Site,
   owners: [Int?],
   giver: Int,
   picks: [Int],
-  kept: [Int],
+  staying: [Int],
   cell: Int,
 ) -> Bool {
   every next in 0..owners.size {
-    if site.joins(cell, next) and owns(owners, giver, next) { picks.has(next) or kept.has(next) }
+    if site.joins(cell, next) and owns(owners, giver, next) { picks.has(next) or staying.has(next) }
   }
 }
 
-spec fn is_fenced(site: Site, owners: [Int?], giver: Int, picks: [Int], kept: [Int]) -> Bool {
-  every cell in kept {
-    not picks.has(cell) and is_hemmed(site, owners, giver, picks, kept, cell)
+spec fn is_fenced(site: Site, owners: [Int?], giver: Int, picks: [Int], staying: [Int]) -> Bool {
+  every cell in staying {
+    not picks.has(cell) and is_hemmed(site, owners, giver, picks, staying, cell)
   }
 }
 
-proof fn tree_is_reached(site: Site, owners: [Int?], giver: Int, kept: [Int], count: Int) {
-  require is_tree(site, owners, giver, kept) and 0 <= count <= kept.size
+proof fn tree_is_reached(site: Site, owners: [Int?], giver: Int, staying: [Int], count: Int) {
+  require is_tree(site, owners, giver, staying) and 0 <= count <= staying.size
   decreases count
-  claim every at in 0..count { reaches(site, owners, giver, kept[at]) }
+  claim every at in 0..count { reaches(site, owners, giver, staying[at]) }
 
   ownership.reaches_base(site, owners, giver)
   if count > 0 {
-    tree_is_reached(site, owners, giver, kept, count - 1)
+    tree_is_reached(site, owners, giver, staying, count - 1)
     prove every earlier in 0..count - 1 {
-      if site.joins(kept[earlier], kept[count - 1]) {
-        reaches(site, owners, giver, kept[count - 1])
+      if site.joins(staying[earlier], staying[count - 1]) {
+        reaches(site, owners, giver, staying[count - 1])
       }
     } by {
-      ownership.reaches_next(site, owners, giver, kept[earlier], kept[count - 1])
+      ownership.reaches_next(site, owners, giver, staying[earlier], staying[count - 1])
     }
   }
 }
@@ -216,7 +216,7 @@ proof fn run_is_reached(
   }
 }
 
-// The giver's cells are split between `kept` and `cells`, with the first `count` picks between
+// The giver's cells are split between `staying` and `cells`, with the first `count` picks between
 // them.
 spec fn is_split(
   site: Site,
@@ -224,17 +224,17 @@ spec fn is_split(
   request: Request,
   picks: [Int],
   count: Int,
-  kept: [Int],
+  staying: [Int],
   cells: [Int],
 ) -> Bool {
   request.fits(site)
     and is_run(site, owners, request, picks)
     and 0 <= count <= picks.size
-    and is_tree(site, owners, request.giver, kept)
-    and is_fenced(site, owners, request.giver, picks[..count], kept)
-    and (every cell in cells { owns(owners, request.giver, cell) and not kept.has(cell) })
+    and is_tree(site, owners, request.giver, staying)
+    and is_fenced(site, owners, request.giver, picks[..count], staying)
+    and (every cell in cells { owns(owners, request.giver, cell) and not staying.has(cell) })
     and every cell in 0..owners.size {
-      if owns(owners, request.giver, cell) { kept.has(cell) or cells.has(cell) }
+      if owns(owners, request.giver, cell) { staying.has(cell) or cells.has(cell) }
     }
 }
 
@@ -244,10 +244,10 @@ proof fn taker_stays_connected(
   request: Request,
   picks: [Int],
   count: Int,
-  kept: [Int],
+  staying: [Int],
   cells: [Int],
 ) {
-  require is_split(site, owners, request, picks, count, kept, cells)
+  require is_split(site, owners, request, picks, count, staying, cells)
   require is_connected(site, owners, request.giver) and is_connected(site, owners, request.taker)
 
   spec after = handed(owners, cells, request)
@@ -259,13 +259,13 @@ proof fn taker_stays_connected(
     every b in 0..owners.size {
       if site.joins(a, b)
           and owns(owners, request.giver, b)
-          and not kept.has(b)
-          and (kept.has(a) or reaches(site, after, request.taker, a)) {
+          and not staying.has(b)
+          and (staying.has(a) or reaches(site, after, request.taker, a)) {
         reaches(site, after, request.taker, b)
       }
     }
   } by {
-    if kept.has(a) {
+    if staying.has(a) {
       prove picks[..count].has(b)
     } else {
       ownership.reaches_next(site, after, request.taker, a, b)
@@ -276,7 +276,7 @@ proof fn taker_stays_connected(
     site,
     owners,
     request.giver,
-    cell => kept.has(cell) or reaches(site, after, request.taker, cell),
+    cell => staying.has(cell) or reaches(site, after, request.taker, cell),
   )
 }
 
@@ -286,15 +286,15 @@ proof fn giver_stays_connected(
   request: Request,
   picks: [Int],
   count: Int,
-  kept: [Int],
+  staying: [Int],
   cells: [Int],
 ) {
-  require is_split(site, owners, request, picks, count, kept, cells)
+  require is_split(site, owners, request, picks, count, staying, cells)
 
   spec after = handed(owners, cells, request)
   claim is_connected(site, after, request.giver)
 
-  tree_is_reached(site, after, request.giver, kept, kept.size)
+  tree_is_reached(site, after, request.giver, staying, staying.size)
 }
 
 proof fn batch_can_move(
@@ -303,30 +303,31 @@ proof fn batch_can_move(
   request: Request,
   picks: [Int],
   count: Int,
-  kept: [Int],
+  staying: [Int],
   cells: [Int],
 ) {
   require is_sound(site, owners)
-    and is_split(site, owners, request, picks, count, kept, cells)
+    and is_split(site, owners, request, picks, count, staying, cells)
     and are_distinct(cells)
-  require count == 0 or load_of(site, owners, request.giver) - work_in(site, kept) <= request.limit
+  require count == 0
+    or load_of(site, owners, request.giver) - work_in(site, staying) <= request.most_work
   claim can_move(site, owners, request, cells)
   claim count > 0 or cells.is_empty()
 
   spec after = handed(owners, cells, request)
   prove count > 0 or cells.is_empty() by {
     if count == 0 {
-      ownership.spreads(site, owners, request.giver, cell => kept.has(cell))
+      ownership.spreads(site, owners, request.giver, cell => staying.has(cell))
     }
   }
 
-  prove work_in(site, cells) <= request.limit by {
-    ownership.part_is_within_load(site, owners, request.giver, kept + cells)
+  prove work_in(site, cells) <= request.most_work by {
+    ownership.part_is_within_load(site, owners, request.giver, staying + cells)
   }
 
   prove ownership.is_full(site, after)
-  taker_stays_connected(site, owners, request, picks, count, kept, cells)
-  giver_stays_connected(site, owners, request, picks, count, kept, cells)
+  taker_stays_connected(site, owners, request, picks, count, staying, cells)
+  giver_stays_connected(site, owners, request, picks, count, staying, cells)
   prove every other in 0..site.recipients.size { is_connected(site, after, other) } by {
     if other != request.giver and other != request.taker {
       ownership.keeps_routes(site, owners, after, other)
