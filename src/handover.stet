@@ -1,8 +1,13 @@
 // Moves work across one border, and leaves both territories connected.
 //
-// Testing each cell to see whether the giver could spare it would take a search for each. Instead
-// the taker picks a run of cells, and one flood from the giver's base shows what each prefix of
-// that run would cut off. Whatever is cut off touches a picked cell, so it can go to the taker too.
+// There are two ways to do that. Peeling, in peeling.stet, takes single cells that the giver can
+// plainly spare, and only looks along the border. It's tried first on a large giver. Batches are
+// slower, since they search the whole giver, but they can move branches too. They serve small
+// givers, and large ones when peeling falls short or a road is to be widened.
+//
+// For a batch, the taker picks a run of cells, and one flood from the giver's base shows what each
+// prefix of that run would cut off, which saves a search for each cell. Whatever is cut off touches
+// a picked cell, so it can go to the taker too.
 
 part peeling, proofs/handover
 
@@ -64,7 +69,7 @@ pub spec fn is_handover(
     and (work > 0 or after.history == before.history)
 }
 
-data Candidate { cell: Int, price: Int, relief: Int, steps_to_giver: Size, steps_to_taker: Size }
+data Candidate { cell: Int, price: Int, priority: Int, steps_to_giver: Size, steps_to_taker: Size }
 
 pub fn Courier.new(site: Site) -> Courier {
   Courier {
@@ -406,7 +411,7 @@ fn Courier.candidate(
   Candidate {
     cell,
     price,
-    relief: request.relief(site.workloads[cell], price),
+    priority: request.priority(site.workloads[cell], price),
     steps_to_giver: division.survey.steps[cell],
     steps_to_taker,
   }
@@ -417,11 +422,16 @@ fn Courier.price(self, request: Request, cell: Int) -> Int {
   if request.most_traded is none { 0 } else { @prices.of_parcel[cell] }
 }
 
+// Of cells with the same price, those with the highest priority go first. To widen a road, that's
+// the idle ones.
+fn Request.priority(self, work: Int, price: Int) -> Int {
+  if @widens_road { Int(work == 0) } else { @relief(work, price) }
+}
+
 // Ranks the cells by how much good they'd do, when just one is to be paid for. Beyond half of
 // `most_work`, more work does less good, since it makes the taker the more loaded of the two.
 // Choosing many cells in this way would leave the borders up to three times as long.
 fn Request.relief(self, work: Int, price: Int) -> Int {
-  if @widens_road { return -Int(work > 0) }
   if @wanted > 1 or price <= 0 { 0 } else { min(work - 1, @most_work - work) }
 }
 
@@ -449,7 +459,7 @@ fn Courier.has_short_detour(self, site: Site, owners: [Int?], cell: Int) -> Bool
 // territories compact.
 fn goes_first(a: Candidate, b: Candidate) -> Bool {
   if a.price != b.price { return a.price < b.price }
-  if a.relief != b.relief { return a.relief > b.relief }
+  if a.priority != b.priority { return a.priority > b.priority }
   (a.steps_to_taker - a.steps_to_giver, a.steps_to_taker, a.cell)
     < (b.steps_to_taker - b.steps_to_giver, b.steps_to_taker, b.cell)
 }

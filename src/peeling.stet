@@ -5,9 +5,16 @@
 
 part of handover
 
-// A cell that touches the taker. If it's free, its `exposure` is how many pairs shorter the border
-// would get.
-data Edge { cell: Int, price: Int, relief: Int, is_idle: Bool, exposure: Int, steps_to_giver: Int }
+// One of the giver's cells that touches the taker. If it's free, its `exposure` is how many pairs
+// shorter the border would get.
+data BorderCell {
+  cell: Int,
+  price: Int,
+  priority: Int,
+  is_idle: Bool,
+  exposure: Int,
+  steps_to_giver: Int,
+}
 
 // Leaves its moves pending, and returns the work that moved. It moves nothing if it runs out of
 // tries, or can't find half of what's wanted though it could pay for more.
@@ -16,9 +23,9 @@ fn peel(site: Site, edit division: Division, request: Request, most_tries: Int) 
   claim is_handover(site, old division, division, request, result)
 
   (start, traded) = (division.pending.size, division.traded)
-  var edges = find_edges(site, division, request)
+  var queue = find_border_cells(site, division, request)
   var tries = most_tries, moved = 0, ends_with_work = false
-  while moved < request.wanted and tries > 0 and edges.size > 0 {
+  while moved < request.wanted and tries > 0 and queue.size > 0 {
     invariant division.is_valid(site)
       and is_sound(site, division.owners)
       and (old division).history.is_prefix_of(division.history)
@@ -27,20 +34,18 @@ fn peel(site: Site, edit division: Division, request: Request, most_tries: Int) 
       and division.has_shifted(old division, request.giver, request.taker, moved)
       and (moved > 0 or not ends_with_work)
     invariant division.traded <= old division.traded or request.allows(division.traded)
-    invariant are_edges(site, edges.items())
-    decreases (tries, edges.size)
+    invariant are_on_site(site, queue.items())
+    decreases (tries, queue.size)
 
-    edge = edges.pop(is_peeled_first) else panic("there's an edge")
-    work = site.workloads[edge.cell]
-    if work > request.most_work - moved or not may_peel(site, division, request, edge.cell) {
-      continue
-    }
+    cell = queue.pop(is_peeled_first)?.cell else panic("a cell is queued")
+    work = site.workloads[cell]
+    if work > request.most_work - moved or not may_peel(site, division, request, cell) { continue }
 
     tries -= 1
-    if not peel_cell(site, edit division, request, edge.cell) { continue }
+    if not peel_cell(site, edit division, request, cell) { continue }
     moved += work
     ends_with_work = work > 0
-    add_edges_around(site, division, request, edge.cell, edit edges)
+    queue_around(site, division, request, cell, edit queue)
   }
 
   has_spent_all = division.traded > traded and request.most_traded == division.traded
@@ -51,47 +56,55 @@ fn peel(site: Site, edit division: Division, request: Request, most_tries: Int) 
   0
 }
 
-spec fn are_edges(site: Site, edges: [Edge]) -> Bool {
-  every edge in edges { 0 <= edge.cell < site.workloads.size }
+spec fn are_on_site(site: Site, queue: [BorderCell]) -> Bool {
+  every each in queue { 0 <= each.cell < site.workloads.size }
 }
 
 // Looks along the rim that the last survey found, and wherever a cell has moved since.
-fn find_edges(site: Site, division: Division, request: Request) -> Heap<Edge> {
+fn find_border_cells(site: Site, division: Division, request: Request) -> Heap<BorderCell> {
   proved require request.fits(site) and division.is_valid(site)
-  claim are_edges(site, result.items())
+  claim are_on_site(site, result.items())
 
-  var edges = Heap<Edge>()
+  var queue = Heap<BorderCell>()
   for cell in division.survey.rims[request.giver] {
-    if division.survey.behind.get(cell) == 0 { add_edge(site, division, request, cell, edit edges) }
+    if division.survey.behind.get(cell) == 0 {
+      queue_border_cell(site, division, request, cell, edit queue)
+    }
   }
 
   for cell in division.drift[request.giver] {
-    add_edge(site, division, request, cell, edit edges)
-    add_edges_around(site, division, request, cell, edit edges)
+    queue_border_cell(site, division, request, cell, edit queue)
+    queue_around(site, division, request, cell, edit queue)
   }
 
-  edges
+  queue
 }
 
-fn add_edges_around(
+fn queue_around(
   site: Site,
   division: Division,
   request: Request,
   cell: Int,
-  edit edges: Heap<Edge>,
+  edit queue: Heap<BorderCell>,
 ) {
   proved require division.is_valid(site) and 0 <= cell < site.workloads.size
-  proved require are_edges(site, edges.items())
-  claim are_edges(site, edges.items())
+  proved require are_on_site(site, queue.items())
+  claim are_on_site(site, queue.items())
 
-  for next in site.neighbors(cell) { add_edge(site, division, request, next, edit edges) }
+  for next in site.neighbors(cell) { queue_border_cell(site, division, request, next, edit queue) }
 }
 
 // Adds the cell if it's the giver's, and touches the taker.
-fn add_edge(site: Site, division: Division, request: Request, cell: Int, edit edges: Heap<Edge>) {
+fn queue_border_cell(
+  site: Site,
+  division: Division,
+  request: Request,
+  cell: Int,
+  edit queue: Heap<BorderCell>,
+) {
   proved require division.is_valid(site) and 0 <= cell < site.workloads.size
-  proved require are_edges(site, edges.items())
-  claim are_edges(site, edges.items())
+  proved require are_on_site(site, queue.items())
+  claim are_on_site(site, queue.items())
 
   if division.owners[cell] != request.giver { return }
   neighbors = site.neighbors(cell)
@@ -102,24 +115,24 @@ fn add_edge(site: Site, division: Division, request: Request, cell: Int, edit ed
   // Only a batch can tell where an idle road leads before it pays for it.
   if is_idle and price > 0 { return }
   own = neighbors.count(next => division.owners[next] == request.giver)
-  edge = Edge {
+  found = BorderCell {
     cell,
     price,
-    relief: request.relief(site.workloads[cell], price),
+    priority: request.priority(site.workloads[cell], price),
     is_idle,
     exposure: if price > 0 { 0 } else { across - own },
     steps_to_giver: division.survey.steps[cell],
   }
 
-  edges.push(edge, is_peeled_first)
+  queue.push(found, is_peeled_first)
 }
 
 // Of the cheapest cells with work, the one that sticks out the most goes first, which keeps the
 // border smooth. Those that are paid for go farthest from the base first, since that tends to lead
 // the taker to cells that the giver didn't keep, which are free.
-fn is_peeled_first(a: Edge, b: Edge) -> Bool {
-  (a.price, b.relief, a.is_idle, b.exposure, b.steps_to_giver, a.cell)
-    < (b.price, a.relief, b.is_idle, a.exposure, a.steps_to_giver, b.cell)
+fn is_peeled_first(a: BorderCell, b: BorderCell) -> Bool {
+  (a.price, b.priority, a.is_idle, b.exposure, b.steps_to_giver, a.cell)
+    < (b.price, a.priority, b.is_idle, a.exposure, a.steps_to_giver, b.cell)
 }
 
 // Whether the cell could go to the taker, if nothing hangs on it.
