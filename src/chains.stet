@@ -90,8 +90,8 @@ fn Market.find_chain(
 
     decreases site.recipients.size - (previous else -1)
 
-    @refresh_borders(site, giver)
-    for border in @borders[giver] {
+    @borders.refresh(site, edit @division, giver)
+    for border in @borders.of[giver] {
       invariant has_reached(site, source, links, @link_to)
         and gets_work(links, source, previous, giver)
       invariant every link in links {

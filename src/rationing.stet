@@ -115,7 +115,7 @@ fn Market.recall(
   for each in passed_over {
     has_hope = @unspent() > each.unspent
       or @is_disturbed[each.source]
-      or @borders[each.source].any(border => @is_disturbed[border.neighbor])
+      or @borders.of[each.source].any(border => @is_disturbed[border.neighbor])
       or (rest.size < most_searches and @has_chain_on(site, each.source, edit tiers.dear))
     if has_hope { recalled.push(each.source) } else { rest.push(each) }
   }
@@ -217,9 +217,9 @@ fn Market.best_quote(edit self, site: Site, source: Int) -> Quote? {
   claim @has_shed(old self, site, source, false)
 
   @division.refresh(site, source)
-  @refresh_borders(site, source)
+  @borders.refresh(site, edit @division, source)
   var best: Quote? = none, comparisons = 0
-  for border in copy @borders[source] {
+  for border in copy @borders.of[source] {
     invariant @has_shed(old self, site, source, false)
 
     room = @division.room(site, border.neighbor, @division.strain(site, source))
@@ -251,22 +251,4 @@ fn Market.quote_below(edit self, site: Site, request: Request, best: Size?) -> S
   paid = max(@division.traded - before, 0)
   @division.roll_back(site, 0)
   if work > 0 { paid } else { none }
-}
-
-// The territories that may be able to take work from this one for nothing. Each touches a cell that
-// the giver has but didn't keep, or else kept that cell itself.
-fn free_takers(site: Site, division: Division, giver: Int) -> Set<Int> {
-  proved require division.is_valid(site) and division.survey.describes(site, division.owners, giver)
-
-  var takers = Set<Int>()
-  for cell in division.survey.cells[giver] {
-    keeper = division.keeper(cell)
-    if keeper == giver { continue }
-    if keeper is some(home) { takers.add(home) }
-    for next in site.neighbors(cell) {
-      if division.owners[next] is some(owner) and owner != giver { takers.add(owner) }
-    }
-  }
-
-  takers
 }

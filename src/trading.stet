@@ -7,19 +7,15 @@
 
 part chains, rounds, rationing, proofs/trading
 
+import ./borders { Border, Borders, are_borders }
 import ./changes
 import ./division { Division }
 import ./handover { Courier, Request }
 import ./ownership { base_of, is_sound, is_territory, load_of, owns }
 import ./pinning { Pins, no_pins }
-import ./roads { Roads }
 import ./rules { is_fair_trade, is_under_peak }
 import ./site { Site }
 import ./strain { Strain }
-
-// No trade across a border can move less work than `lightest`. If it `has_toll`, then none can do
-// so without adding to the traded cells.
-data Border { neighbor: Int, lightest: Int, has_toll: Bool }
 
 // A search brought `amount` of work to a territory, and found no room for it below `ceiling`, there
 // or farther on.
@@ -59,10 +55,7 @@ fn Terms.note(edit self, shortfall: Shortfall, is_large: Bool, was_costly: Bool)
 type Market {
   division: Division,
   courier: Courier,
-  roads: Roads,
-  // For each territory, the borders that it may have work to send across.
-  borders: List<List<Border>>,
-  has_fresh_borders: List<Bool>,
+  borders: Borders,
   // For each territory, whether a trade has moved one of its cells, or one that touches them. Only
   // `spend` reads this, and clears it.
   is_disturbed: List<Bool>,
@@ -92,9 +85,7 @@ fn Market.new(
   Market {
     division: Division.new(site, owners, kept, pins),
     courier: Courier.new(site),
-    roads: Roads.new(),
-    borders: List.filled(site.recipients.size, List<Border>()),
-    has_fresh_borders: List.filled(site.recipients.size, false),
+    borders: Borders.new(site),
     is_disturbed: List.filled(site.recipients.size, false),
     link_to: List<Size>.filled(site.recipients.size, 0),
     limit,
@@ -119,8 +110,8 @@ fn Market.trade_with_neighbor(edit self, site: Site, source: Int, amount: Int) -
   proved require @can_shed(site, source, amount)
   claim @has_shed(old self, site, source, result)
 
-  @refresh_borders(site, source)
-  var borders = copy @borders[source]
+  @borders.refresh(site, edit @division, source)
+  var borders = copy @borders.of[source]
   borders.sort_with((a, b) => {
     @division.strain(site, a.neighbor).is_below(@division.strain(site, b.neighbor))
   })
@@ -190,7 +181,7 @@ fn Market.request(
   widens_road = @limit is none
     and @division.is_large(giver)
     and (@division.loads[taker] == 0
-      or @borders[taker].any(border => @division.loads[border.neighbor] == 0))
+      or @borders.of[taker].any(border => @division.loads[border.neighbor] == 0))
   Request { giver, taker, wanted, most_work, most_traded: @most_traded(), widens_road }
 }
 
@@ -212,50 +203,8 @@ fn Market.take_stock(edit self, site: Site) {
 
   for territory in 0..site.recipients.size {
     @division.refresh(site, territory)
-    @refresh_borders(site, territory)
+    @borders.refresh(site, edit @division, territory)
   }
-}
-
-// A large territory that has changed only a little since its survey keeps its old borders.
-fn Market.refresh_borders(edit self, site: Site, territory: Int) {
-  proved require @is_settled(site) and is_territory(site, territory)
-  claim @is_settled(site) and @division.is_unmoved(old @division)
-  claim @link_to == old @link_to
-
-  if @has_fresh_borders[territory] { return }
-  @division.refresh_roughly(site, territory)
-  if not @division.is_surveyed[territory] { return }
-  @borders[territory] = find_borders(site, @division, territory, edit @roads)
-  @has_fresh_borders[territory] = true
-}
-
-fn find_borders(site: Site, division: Division, territory: Int, edit roads: Roads) -> List<Border> {
-  proved require division.is_valid(site) and division.is_current(site, territory)
-  claim are_borders(site, territory, result)
-
-  prove division.survey.describes(site, division.owners, territory)
-  if division.survey.behind[site.recipients[territory].base] == 0 { return [] }
-  var lightest_to = Map<Int, Int>()
-  roads.clear()
-  for cell in division.survey.rims[territory] {
-    invariant every neighbor, _ in lightest_to {
-      is_territory(site, neighbor) and neighbor != territory
-    }
-
-    work = roads.least_work(site, division, territory, cell) else continue
-    for neighbor in division.territories_across(site, cell) {
-      invariant every each, _ in lightest_to { is_territory(site, each) and each != territory }
-
-      edit lightest = lightest_to.get_or_insert(neighbor, work)
-      lightest = min(lightest, work)
-    }
-  }
-
-  is_limited = not division.kept.is_empty()
-  free = if is_limited { free_takers(site, division, territory) } else { Set<Int>() }
-  lightest_to.map((neighbor, lightest) => {
-    Border { neighbor, lightest, has_toll: is_limited and not free.has(neighbor) }
-  })
 }
 
 fn Market.commit(edit self, site: Site) {
@@ -267,7 +216,7 @@ fn Market.commit(edit self, site: Site) {
     var territories = @division.territories_across(site, move.cell)
     territories.extend([move.giver, move.taker])
     for territory in territories {
-      @has_fresh_borders[territory] = false
+      @borders.mark_stale(territory)
       @is_disturbed[territory] = true
     }
   }

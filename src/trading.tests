@@ -91,11 +91,11 @@ test "each trade relieves its source at no one's cost, or leaves no trace" (seed
 
     expect market.division.loads == loads_of(sample, after)
     expect market.division.pending.is_empty()
-    for territory, is_fresh in copy market.has_fresh_borders {
+    for territory, is_fresh in copy market.borders.is_fresh {
       var afresh = Market.new(checked, market.division.owners)
-      afresh.refresh_borders(checked, territory)
+      afresh.borders.refresh(checked, edit afresh.division, territory)
       if is_fresh {
-        expect market.borders[territory] == afresh.borders[territory]
+        expect market.borders.of[territory] == afresh.borders.of[territory]
       }
     }
   }

@@ -7,11 +7,9 @@ spec fn Market.is_valid(self, site: Site) -> Bool {
     and is_sound(site, @division.owners)
     and @courier.fits(site)
     and changes.is_within(@division.traded, @limit)
-    and @borders.size == site.recipients.size
-    and @has_fresh_borders.size == site.recipients.size
+    and @borders.fits(site)
     and @is_disturbed.size == site.recipients.size
     and @link_to.size == site.recipients.size
-    and every territory, borders in @borders { are_borders(site, territory, borders) }
 }
 
 // No trade is under way.
@@ -55,12 +53,6 @@ pub proof fn stays_calmer(site: Site, first: [Int], second: [Int], third: [Int])
 
 spec fn are_territories(site: Site, territories: [Int]) -> Bool {
   every territory in territories { is_territory(site, territory) }
-}
-
-spec fn are_borders(site: Site, territory: Int, borders: [Border]) -> Bool {
-  every border in borders {
-    is_territory(site, border.neighbor) and border.neighbor != territory
-  }
 }
 
 spec fn Link.fits(self, site: Site) -> Bool {
