@@ -28,7 +28,7 @@ fn Market.trade_along_chain(edit self, site: Site, source: Int, amount: Int) -> 
   var stuck = Set<(Int, Int)>()
 
   // Dead ends only decide whether to look. The chains that go around them are long and slow.
-  is_hopeless = not @terms.dead_ends.is_empty()
+  is_hopeless = @terms.failures.has_dead_ends()
     and @find_chain(site, source, amount, ceiling, stuck, avoids_dead_ends: true) is none
   if is_hopeless { return false }
   while @find_chain(site, source, amount, ceiling, stuck) is some(chain) {
@@ -39,14 +39,21 @@ fn Market.trade_along_chain(edit self, site: Site, source: Int, amount: Int) -> 
 
     effort = @division.effort
     shortfall = @pass_along(site, chain, ceiling) else {
-      for link in chain { _ = @terms.failures.swap_remove((link.giver, link.taker)) }
+      for link in chain { @terms.failures.note_crossing(link.giver, link.taker) }
       @commit(site)
       return true
     }
 
     @division.roll_back(site, 0)
     weak = shortfall.link
-    @terms.note(shortfall, @division.is_large(weak.giver), was_costly: @division.effort > effort)
+    is_trusted = @terms.has_fallback and @division.is_large(weak.giver)
+    too_much = if is_trusted { shortfall.carried + 1 } else { weak.amount }
+    @terms.failures.note(
+      weak.giver,
+      weak.taker,
+      :too_much(too_much),
+      was_costly: @division.effort > effort,
+    )
     spec before = stuck
     stuck.add((weak.giver, weak.taker))
     proof closes_pair(site, before, stuck, weak)
@@ -103,9 +110,9 @@ fn Market.find_chain(
       is_reached = taker == source or links.get(@link_to[taker])?.taker == taker
       if is_reached or not @can_pay(border) or stuck.has((giver, taker)) { continue }
       link = Link { giver, taker, amount: max(surplus, border.lightest), previous }
-      if @terms.is_too_much(giver, taker, link.amount) { continue }
+      if @terms.failures.rules_out(giver, taker, link.amount) { continue }
       if previous is not none and @is_long_shot(source, amount, link, border) { continue }
-      if avoids_dead_ends and @is_dead_end(link, ceiling) { continue }
+      if avoids_dead_ends and @terms.failures.is_dead_end(taker, link.amount, ceiling) { continue }
       proof adds_link(site, source, links, @link_to, link)
       @link_to[taker] = links.size
       links.push(link)
@@ -116,7 +123,12 @@ fn Market.find_chain(
 
     next = if previous is some(done) { done + 1 } else { 0 }
     link = links.get(next) else {
-      if links.size >= long_search { note_dead_ends(edit @terms.dead_ends, links, ceiling) }
+      if links.size >= long_search {
+        for each in links {
+          @terms.failures.note_dead_end(each.taker, each.amount, ceiling)
+        }
+      }
+
       return none
     }
 
@@ -136,18 +148,6 @@ fn Market.is_long_shot(self, source: Int, amount: Int, link: Link, border: Borde
   // Making room for a heavy cell is worth it for a gain to match, or to lower the peak.
   is_for_small_gain = link.amount / 2 > amount and (@terms.most_strained else source) != source
   is_for_small_gain and link.amount / many_cells > border.lightest
-}
-
-fn note_dead_ends(edit dead_ends: Map<Int, DeadEnd>, links: [Link], ceiling: Strain) {
-  for link in links {
-    dead_ends[link.taker] = DeadEnd { amount: link.amount, ceiling }
-  }
-}
-
-// Whether a search has failed beyond this link with no more work, and no less room.
-fn Market.is_dead_end(self, link: Link, ceiling: Strain) -> Bool {
-  known = @terms.dead_ends.get(link.taker) else return false
-  known.amount <= link.amount and not known.ceiling.is_below(ceiling)
 }
 
 // Returns the last link, and those that bring it work.

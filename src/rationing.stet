@@ -131,8 +131,7 @@ fn Market.forget_failures(self, edit terms: Terms) {
   proved require @is_disturbed.size == @division.survey.cells.size
 
   is_free = terms.allowance == 0
-  terms.dead_ends.clear()
-  terms.failures.retain(((giver, taker), _) => {
+  terms.failures.forget_unless((giver, taker) => {
     changed = [giver, taker].count(side => @is_disturbed.get(side) == true)
     is_large = 0 <= giver < @is_disturbed.size and @division.is_large(giver)
     changed == 0 or (is_large and (is_free or changed == 1))

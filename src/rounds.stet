@@ -177,8 +177,7 @@ inline fn Market.start_round(edit self, site: Site) -> List<Int> {
   sources = @most_strained_first(site)
   @has_large_trade = false
   @terms.most_strained = sources.first()
-  @terms.failures.retain((_, failure) => failure.was_costly)
-  @terms.dead_ends.clear()
+  @terms.failures.forget_cheap()
   sources
 }
 

@@ -10,20 +10,13 @@ part chains, rounds, rationing, proofs/trading
 import ./borders { Border, Borders, are_borders }
 import ./changes
 import ./division { Division }
+import ./failures { Failures }
 import ./handover { Courier, Request }
 import ./ownership { base_of, is_sound, is_territory, load_of, owns }
 import ./pinning { Pins, no_pins }
 import ./rules { is_fair_trade, is_under_peak }
 import ./site { Site }
 import ./strain { Strain }
-
-// A search brought `amount` of work to a territory, and found no room for it below `ceiling`, there
-// or farther on.
-data DeadEnd { amount: Int, ceiling: Strain }
-
-// A border isn't to be asked for this amount again, or more. That's 0 if the giver has failed to
-// move anything across it for itself.
-data Failure { amount: Int, was_costly: Bool }
 
 // What a handover may spend, and what has been found not to work for that much.
 data Terms {
@@ -36,21 +29,8 @@ data Terms {
   chains_only_peel: Bool = false,
   // In a round, the territory that had the highest strain at its start.
   most_strained: Int? = none,
-  // By giver and taker. A round forgets those that were cheap to find.
-  failures: Map<(Int, Int), Failure> = Map(),
-  // By territory, for this round. Without them, every source would search the same ground again.
-  dead_ends: Map<Int, DeadEnd> = Map(),
+  failures: Failures = Failures.new(),
 } where allowance >= 0
-
-fn Terms.is_too_much(self, giver: Int, taker: Int, amount: Int) -> Bool {
-  @failures.get((giver, taker)) is some(failure) and amount >= failure.amount
-}
-
-fn Terms.note(edit self, shortfall: Shortfall, is_large: Bool, was_costly: Bool) {
-  link = shortfall.link
-  amount = if @has_fallback and is_large { shortfall.carried + 1 } else { link.amount }
-  @failures[(link.giver, link.taker)] = Failure { amount, was_costly }
-}
 
 type Market {
   division: Division,
@@ -132,26 +112,25 @@ fn Market.trade_across(edit self, site: Site, source: Int, border: Border, amoun
   (taker, least) = (border.neighbor, max(amount, border.lightest))
   ceiling = @ceiling(site, source, amount)
   room = @division.room(site, taker, ceiling)
-  if room < least or not @can_pay(border) { return false }
+  if room < least or not @can_pay(border) or @terms.failures.is_closed(source, taker) {
+    return false
+  }
 
   // A chain's failure may not have been this border's fault.
   trusts_chains = @terms.has_fallback and @division.is_large(source)
-  if @terms.is_too_much(source, taker, if trusts_chains { least } else { 0 }) { return false }
+  if trusts_chains and @terms.failures.rules_out(source, taker, least) { return false }
   request = @request(proof_only(site), source, taker, amount, room)
   effort = @division.effort
   if @courier.hand_over(site, edit @division, request) == 0 {
     if @division.is_large(source) {
-      @terms.failures[(source, taker)] = Failure {
-        amount: 0,
-        was_costly: @division.effort > effort,
-      }
+      @terms.failures.note(source, taker, :closed, was_costly: @division.effort > effort)
     }
 
     return false
   }
 
   proof is_fair_below_ceiling(site, source, ceiling, old @division.loads, @division.loads)
-  _ = @terms.failures.swap_remove((source, taker))
+  @terms.failures.note_crossing(source, taker)
   @commit(site)
   true
 }

@@ -75,7 +75,7 @@ test "each trade relieves its source at no one's cost, or leaves no trace" (seed
     load = market.division.loads[source]
     if load == 0 { continue }
     amount = max(load >> rng.below(8), 1)
-    market.terms.failures.clear()
+    market.terms.failures = Failures.new()
     has_traded = if rng.chance(0.5) {
       market.shed(checked, source, amount)
     } else {
