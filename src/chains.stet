@@ -6,9 +6,6 @@ part of trading
 // to repeat, and from another side it may find a chain after all.
 const long_search = 100
 
-// A link that may have to move more cells than this is only tried for a gain to match.
-const many_cells = 256
-
 // One step of a chain, in which `taker` is to get about `amount` of work. `previous` is the
 // position of the link that brings work to the giver, or none if the giver is the source.
 data Link { giver: Int, taker: Int, amount: Int, previous: Int? }
@@ -46,8 +43,8 @@ fn Market.trade_along_chain(edit self, site: Site, source: Int, amount: Int) -> 
 
     @division.roll_back(site, 0)
     weak = shortfall.link
-    is_trusted = @terms.has_fallback and @division.is_large(weak.giver)
-    too_much = if is_trusted { shortfall.carried + 1 } else { weak.amount }
+    is_blamed = @terms.shortcuts.blames_border(@division, weak.giver)
+    too_much = if is_blamed { shortfall.carried + 1 } else { weak.amount }
     @terms.failures.note(
       weak.giver,
       weak.taker,
@@ -111,7 +108,11 @@ fn Market.find_chain(
       if is_reached or not @can_pay(border) or stuck.has((giver, taker)) { continue }
       link = Link { giver, taker, amount: max(surplus, border.lightest), previous }
       if @terms.failures.rules_out(giver, taker, link.amount) { continue }
-      if previous is not none and @is_long_shot(source, amount, link, border) { continue }
+      is_long_shot = previous is not none
+        and @terms.shortcuts.is_long_shot(
+          @division, source, amount, giver, link.amount, border.lightest,
+        )
+      if is_long_shot { continue }
       if avoids_dead_ends and @terms.failures.is_dead_end(taker, link.amount, ceiling) { continue }
       proof adds_link(site, source, links, @link_to, link)
       @link_to[taker] = links.size
@@ -136,18 +137,6 @@ fn Market.find_chain(
     surplus = link.amount - @division.room(site, giver, ceiling)
     previous = next
   }
-}
-
-// Whether a link in the middle of a chain would have to move much of a large territory. That's
-// slow, and it usually takes away the cells by which the link before it would have come in.
-fn Market.is_long_shot(self, source: Int, amount: Int, link: Link, border: Border) -> Bool {
-  if not @division.is_large(link.giver) { return false }
-  load = @division.loads[link.giver]
-  if link.amount > load - load / 10 { return true }
-
-  // Making room for a heavy cell is worth it for a gain to match, or to lower the peak.
-  is_for_small_gain = link.amount / 2 > amount and (@terms.most_strained else source) != source
-  is_for_small_gain and link.amount / many_cells > border.lightest
 }
 
 // Returns the last link, and those that bring it work.
@@ -214,7 +203,7 @@ fn Market.pass_along(edit self, site: Site, chain: [Link], ceiling: Strain) -> S
 
     room = rooms[index] + passed_on
     usual = @request(proof_only(site), link.giver, link.taker, min(link.amount, room), room)
-    request = Request { ..usual, only_peels: @terms.chains_only_peel }
+    request = Request { ..usual, only_peels: @terms.shortcuts.chains_only_peel }
     passed_on = @courier.hand_over(site, edit @division, request)
     if passed_on < link.amount and weak is none { weak = Shortfall { link, carried: passed_on } }
     if passed_on == 0 { return weak }

@@ -266,7 +266,7 @@ pub fn Division.refresh(edit self, site: Site, territory: Int) {
   }
 }
 
-// This goes by the last survey, so it's false before the first.
+// This goes by the last survey, so it's false before the first. large.stet says what it changes.
 pub fn Division.is_large(self, territory: Int) -> Bool {
   @survey.cells[territory].size >= large_size
 }

@@ -14,6 +14,7 @@ part peeling, proofs/handover
 import ./changes
 import ./detours
 import ./division { Division, Move }
+import ./large
 import ./ownership {
   are_distinct, base_of, is_connected, is_sound, is_territory, load_of, owns, reaches, work_in,
 }
@@ -91,13 +92,9 @@ pub fn Courier.hand_over(edit self, site: Site, edit division: Division, request
   claim never panics
   claim terminates
 
-  if division.is_large(request.giver) and (request.only_peels or not request.widens_road) {
+  if large.is_peeled(division, request) {
     division.refresh_roughly(site, request.giver)
-
-    // Under a limit, a batch takes over sooner, since it can weigh the prices of whole branches.
-    drift = division.most_drift(request.giver)
-    tries = if request.most_traded is none or request.only_peels { drift } else { drift / 2 }
-    peeled = peel(site, edit division, request, tries)
+    peeled = peel(site, edit division, request, large.peeling_tries(division, request))
     if peeled > 0 or request.only_peels { return peeled }
   }
 

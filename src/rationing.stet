@@ -15,7 +15,11 @@ const most_searches = 8
 
 // The terms that a source tries, in this order, so that it pays little more than it has to.
 data Tiers {
-  free: Terms = Terms { allowance: 0, has_fallback: true },
+  // This can keep its failures, since the other tiers make free trades too.
+  free: Terms = Terms {
+    allowance: 0,
+    shortcuts: Shortcuts { trusts_chains: true, keeps_failures: true },
+  },
   cheap: Terms,
   dear: Terms = Terms {},
 }
@@ -75,7 +79,10 @@ fn Market.spend(edit self, site: Site) -> Bool {
 
   // A step moves about this many cells, which leaves enough for all the others to catch up.
   share = reserve / waiting.size
-  var tiers = Tiers { cheap: Terms { allowance: max(share, 1), has_fallback: true } }
+  var tiers = Tiers {
+    cheap: Terms { allowance: max(share, 1), shortcuts: Shortcuts { trusts_chains: true } },
+  }
+
   var passed_over = List<PassedOver>()
   while @unspent() > reserve and waiting.size > 0 {
     invariant @has_calmed(old self, site, has_traded)
@@ -125,16 +132,10 @@ fn Market.recall(
   recalled
 }
 
-// It's slow to find a large giver's failures again. So it forgets one only when both sides of that
-// border have changed, and never for free trades, which the other terms can make too.
 fn Market.forget_failures(self, edit terms: Terms) {
-  proved require @is_disturbed.size == @division.survey.cells.size
-
-  is_free = terms.allowance == 0
   terms.failures.forget_unless((giver, taker) => {
-    changed = [giver, taker].count(side => @is_disturbed.get(side) == true)
-    is_large = 0 <= giver < @is_disturbed.size and @division.is_large(giver)
-    changed == 0 or (is_large and (is_free or changed == 1))
+    sides = [giver, taker].count(side => @is_disturbed.get(side) == true)
+    terms.shortcuts.upholds_failure(@division, giver, sides)
   })
 }
 

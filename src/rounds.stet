@@ -2,10 +2,6 @@
 
 part of trading
 
-// Once large territories have been surveyed this many times over, chains only peel them. Ordinary
-// maps are even long before that.
-const chain_surveys = 25
-
 // Trades until no more trades can be found.
 pub fn balance(site: Site, owners: [Int?], pins: Pins = no_pins) -> Division {
   proved require is_sound(site, owners)
@@ -89,14 +85,13 @@ fn Market.run_rounds(edit self, site: Site) -> Bool {
   has_traded
 }
 
-// Has each large territory give a third of its work to any neighbor with room for that. So crews
-// that are far from the work get their roads to it, before other trades have narrowed the way.
+// Has large territories spread their work to neighbors, for as long as any has room.
 fn Market.spread(edit self, site: Site) -> Bool {
   proved require @is_settled(site)
   claim @has_calmed(old self, site, result)
 
   @take_stock(site)
-  @terms.has_fallback = true
+  @terms.shortcuts.trusts_chains = true
   var has_traded = false
   while @spread_once(site) {
     decreases tension(site, @division.loads)
@@ -117,8 +112,8 @@ fn Market.spread_once(edit self, site: Site) -> Bool {
     invariant @has_calmed(old self, site, has_traded)
 
     spec before = @division.loads
-    amount = @division.loads[source] / 3
-    if amount > 0 and @division.is_large(source) and @trade_with_neighbor(site, source, amount) {
+    amount = large.work_to_spread(@division, source)
+    if amount > 0 and @trade_with_neighbor(site, source, amount) {
       proof trade_calms(site, source, before, @division.loads)
       has_traded = true
     }
@@ -135,11 +130,11 @@ fn Market.repeat_round(edit self, site: Site, least_amount: Int) -> Bool {
   claim @has_calmed(old self, site, result)
 
   var amount = least_amount, has_traded = false
-  @terms.has_fallback = true
+  @terms.shortcuts.trusts_chains = true
   while amount >= least_amount {
     decreases (tension(site, @division.loads), amount)
 
-    @terms.chains_only_peel = @division.effort > chain_surveys * site.workloads.size
+    @terms.shortcuts.chains_only_peel = large.has_used_up_surveys(site, @division)
     is_fruitful = @run_round(site, amount)
     if is_fruitful { has_traded = true }
     amount = if is_fruitful and @has_large_trade { amount.saturating_mul(2) } else { amount / 2 }
@@ -155,7 +150,7 @@ fn Market.start_afresh(edit self, site: Site) {
   claim @is_settled(site) and @division.is_unmoved(old @division) and @limit == old @limit
 
   @take_stock(site)
-  @terms = Terms { allowance: @terms.allowance, chains_only_peel: true }
+  @terms = Terms { allowance: @terms.allowance, shortcuts: Shortcuts { chains_only_peel: true } }
 }
 
 // Gives each territory a turn to shed work, the most strained first. Returns whether any did.
@@ -176,7 +171,7 @@ fn Market.run_round(edit self, site: Site, least_amount: Int) -> Bool {
 inline fn Market.start_round(edit self, site: Site) -> List<Int> {
   sources = @most_strained_first(site)
   @has_large_trade = false
-  @terms.most_strained = sources.first()
+  @terms.shortcuts.most_strained = sources.first()
   @terms.failures.forget_cheap()
   sources
 }

@@ -12,6 +12,7 @@ import ./changes
 import ./division { Division }
 import ./failures { Failures }
 import ./handover { Courier, Request }
+import ./large { Shortcuts }
 import ./ownership { base_of, is_sound, is_territory, load_of, owns }
 import ./pinning { Pins, no_pins }
 import ./rules { is_fair_trade, is_under_peak }
@@ -22,13 +23,7 @@ import ./strain { Strain }
 data Terms {
   // Under a limit, the most that one handover may add to the traded cells.
   allowance: Int = Int.max_value(),
-  // Whether a more careful search comes after this one. If so, a chain's failure can rule out more,
-  // even trades with neighbors, and still no useful cell is missed.
-  has_fallback: Bool = false,
-  // Whether chains only peel large territories.
-  chains_only_peel: Bool = false,
-  // In a round, the territory that had the highest strain at its start.
-  most_strained: Int? = none,
+  shortcuts: Shortcuts = Shortcuts {},
   failures: Failures = Failures.new(),
 } where allowance >= 0
 
@@ -116,13 +111,12 @@ fn Market.trade_across(edit self, site: Site, source: Int, border: Border, amoun
     return false
   }
 
-  // A chain's failure may not have been this border's fault.
-  trusts_chains = @terms.has_fallback and @division.is_large(source)
-  if trusts_chains and @terms.failures.rules_out(source, taker, least) { return false }
+  is_blamed = @terms.shortcuts.blames_border(@division, source)
+  if is_blamed and @terms.failures.rules_out(source, taker, least) { return false }
   request = @request(proof_only(site), source, taker, amount, room)
   effort = @division.effort
   if @courier.hand_over(site, edit @division, request) == 0 {
-    if @division.is_large(source) {
+    if large.closes_borders(@division, source) {
       @terms.failures.note(source, taker, :closed, was_costly: @division.effort > effort)
     }
 
@@ -142,8 +136,6 @@ fn Market.ceiling(self, site: Site, source: Int, amount: Int) -> Strain {
   Strain { ..strain, load: strain.load - amount + 1 }
 }
 
-// A crew with no work can only get to some along a neighbor's idle road, and only if that's more
-// than one cell wide. So such a crew and its neighbors take all the road that they can.
 fn Market.request(
   self,
   site: ProofOnly<Site>,
@@ -157,10 +149,7 @@ fn Market.request(
   claim result.giver == giver and result.taker == taker and result.most_work == most_work
   claim result.most_traded == @most_traded()
 
-  widens_road = @limit is none
-    and @division.is_large(giver)
-    and (@division.loads[taker] == 0
-      or @borders.of[taker].any(border => @division.loads[border.neighbor] == 0))
+  widens_road = @limit is none and large.widens_road(@division, @borders, giver, taker)
   Request { giver, taker, wanted, most_work, most_traded: @most_traded(), widens_road }
 }
 
@@ -190,8 +179,8 @@ fn Market.commit(edit self, site: Site) {
   proved require @is_valid(site)
   claim @is_settled(site) and @division.loads == old @division.loads
 
+  if large.calls_for_repeat(@division) { @has_large_trade = true }
   for move in @division.pending {
-    if @division.is_large(move.giver) or @division.is_large(move.taker) { @has_large_trade = true }
     var territories = @division.territories_across(site, move.cell)
     territories.extend([move.giver, move.taker])
     for territory in territories {
