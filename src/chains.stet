@@ -14,7 +14,14 @@ data Link { giver: Int, taker: Int, amount: Int, previous: Int? }
 data Shortfall { link: Link, carried: Int } where 0 <= carried < link.amount
 
 // Passes work through neighbors that have too little room, to a territory that has enough.
-fn Market.trade_along_chain(edit self, site: Site, source: Int, amount: Int) -> Bool {
+fn Market.trade_along_chain(
+  edit self,
+  site: Site,
+  source: Int,
+  amount: Int,
+  terms: Terms,
+  edit failures: Failures,
+) -> Bool {
   proved require @can_shed(site, source, amount)
   claim @has_shed(old self, site, source, result)
 
@@ -25,27 +32,36 @@ fn Market.trade_along_chain(edit self, site: Site, source: Int, amount: Int) -> 
   var stuck = Set<(Int, Int)>()
 
   // Dead ends only decide whether to look. The chains that go around them are long and slow.
-  is_hopeless = @terms.failures.has_dead_ends()
-    and @find_chain(site, source, amount, ceiling, stuck, avoids_dead_ends: true) is none
+  is_hopeless = failures.has_dead_ends()
+    and @find_chain(
+      site,
+      source,
+      amount,
+      ceiling,
+      stuck,
+      terms,
+      edit failures,
+      avoids_dead_ends: true,
+    ) is none
   if is_hopeless { return false }
-  while @find_chain(site, source, amount, ceiling, stuck) is some(chain) {
+  while @find_chain(site, source, amount, ceiling, stuck, terms, edit failures) is some(chain) {
     invariant @is_settled(site)
       and @division.owners == old @division.owners
       and @division.loads == old @division.loads
     decreases open_pairs(site, stuck)
 
     effort = @division.effort
-    shortfall = @pass_along(site, chain, ceiling) else {
-      for link in chain { @terms.failures.note_crossing(link.giver, link.taker) }
+    shortfall = @pass_along(site, chain, ceiling, terms) else {
+      for link in chain { failures.note_crossing(link.giver, link.taker) }
       @commit(site)
       return true
     }
 
     @division.roll_back(site, 0)
     weak = shortfall.link
-    is_blamed = @terms.shortcuts.blames_border(@division, weak.giver)
+    is_blamed = terms.shortcuts.blames_border(@division, weak.giver)
     too_much = if is_blamed { shortfall.carried + 1 } else { weak.amount }
-    @terms.failures.note(
+    failures.note(
       weak.giver,
       weak.taker,
       :too_much(too_much),
@@ -68,6 +84,8 @@ fn Market.find_chain(
   amount: Int,
   ceiling: Strain,
   stuck: Set<(Int, Int)>,
+  terms: Terms,
+  edit failures: Failures,
   avoids_dead_ends: Bool = false,
 ) -> List<Link>? {
   proved require @is_settled(site)
@@ -105,15 +123,15 @@ fn Market.find_chain(
 
       taker = border.neighbor
       is_reached = taker == source or links.get(@link_to[taker])?.taker == taker
-      if is_reached or not @can_pay(border) or stuck.has((giver, taker)) { continue }
+      if is_reached or not @can_pay(border, terms) or stuck.has((giver, taker)) { continue }
       link = Link { giver, taker, amount: max(surplus, border.lightest), previous }
-      if @terms.failures.rules_out(giver, taker, link.amount) { continue }
+      if failures.rules_out(giver, taker, link.amount) { continue }
       is_long_shot = previous is not none
-        and @terms.shortcuts.is_long_shot(
+        and terms.shortcuts.is_long_shot(
           @division, source, amount, giver, link.amount, border.lightest,
         )
       if is_long_shot { continue }
-      if avoids_dead_ends and @terms.failures.is_dead_end(taker, link.amount, ceiling) { continue }
+      if avoids_dead_ends and failures.is_dead_end(taker, link.amount, ceiling) { continue }
       proof adds_link(site, source, links, @link_to, link)
       @link_to[taker] = links.size
       links.push(link)
@@ -125,9 +143,7 @@ fn Market.find_chain(
     next = if previous is some(done) { done + 1 } else { 0 }
     link = links.get(next) else {
       if links.size >= long_search {
-        for each in links {
-          @terms.failures.note_dead_end(each.taker, each.amount, ceiling)
-        }
+        for each in links { failures.note_dead_end(each.taker, each.amount, ceiling) }
       }
 
       return none
@@ -167,7 +183,13 @@ fn trace_back(site: ProofOnly<Site>, source: ProofOnly<Int>, links: [Link]) -> L
 
 // Starts at the far end, so that each territory has made room before it takes anything. Returns
 // none if the source shed some work, and otherwise the first link that fell short.
-fn Market.pass_along(edit self, site: Site, chain: [Link], ceiling: Strain) -> Shortfall? {
+fn Market.pass_along(
+  edit self,
+  site: Site,
+  chain: [Link],
+  ceiling: Strain,
+  terms: Terms,
+) -> Shortfall? {
   proved require @is_valid(site) and is_chain(site, chain) and ceiling.load >= 1
   proved require @division.room(site, chain[0].taker, ceiling) >= 1
   spec source = chain[chain.size - 1].giver
@@ -202,8 +224,8 @@ fn Market.pass_along(edit self, site: Site, chain: [Link], ceiling: Strain) -> S
     }
 
     room = rooms[index] + passed_on
-    usual = @request(proof_only(site), link.giver, link.taker, min(link.amount, room), room)
-    request = Request { ..usual, only_peels: @terms.shortcuts.chains_only_peel }
+    usual = @request(proof_only(site), link.giver, link.taker, min(link.amount, room), room, terms)
+    request = Request { ..usual, only_peels: terms.shortcuts.chains_only_peel }
     passed_on = @courier.hand_over(site, edit @division, request)
     if passed_on < link.amount and weak is none { weak = Shortfall { link, carried: passed_on } }
     if passed_on == 0 { return weak }

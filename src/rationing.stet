@@ -13,15 +13,19 @@ const most_comparisons = 8
 // that were passed over look for one.
 const most_searches = 8
 
-// The terms that a source tries, in this order, so that it pays little more than it has to.
-data Tiers {
-  // This can keep its failures, since the other tiers make free trades too.
-  free: Terms = Terms {
-    allowance: 0,
-    shortcuts: Shortcuts { trusts_chains: true, keeps_failures: true },
-  },
-  cheap: Terms,
-  dear: Terms = Terms {},
+// Some terms, and what has been found not to work on them.
+data Tier { terms: Terms, failures: Failures = Failures.new() }
+
+// The tiers that a source tries, in this order, so that it pays little more than it has to.
+data Tiers { free: Tier, cheap: Tier, dear: Tier }
+
+// A cheap handover may trade `share` cells, and at least one. Each tier can also make the trades of
+// those before it, so those can take more shortcuts.
+fn Tiers.new(share: Int) -> Tiers {
+  shortcuts = Shortcuts { trusts_chains: true }
+  free = Terms { allowance: 0, shortcuts: Shortcuts { ..shortcuts, keeps_failures: true } }
+  cheap = Terms { allowance: max(share, 1), shortcuts }
+  Tiers { free: Tier { terms: free }, cheap: Tier { terms: cheap }, dear: Tier { terms: Terms {} } }
 }
 
 // Some work can cross this border for `price` more traded cells.
@@ -56,8 +60,7 @@ pub fn balance_within(
     if market.spend(site) { continue }
 
     // Free trades can go in the usual order. They may send cells home, which leaves more to spend.
-    market.terms = Terms { allowance: 0 }
-    if not market.run_rounds(site) or market.unspent() == 0 { break }
+    if not market.run_rounds(site, allowance: 0) or market.unspent() == 0 { break }
   }
 
   market.division
@@ -79,10 +82,7 @@ fn Market.spend(edit self, site: Site) -> Bool {
 
   // A step moves about this many cells, which leaves enough for all the others to catch up.
   share = reserve / waiting.size
-  var tiers = Tiers {
-    cheap: Terms { allowance: max(share, 1), shortcuts: Shortcuts { trusts_chains: true } },
-  }
-
+  var tiers = Tiers.new(share)
   var passed_over = List<PassedOver>()
   while @unspent() > reserve and waiting.size > 0 {
     invariant @has_calmed(old self, site, has_traded)
@@ -132,21 +132,20 @@ fn Market.recall(
   recalled
 }
 
-fn Market.forget_failures(self, edit terms: Terms) {
-  terms.failures.forget_unless((giver, taker) => {
+fn Market.forget_failures(self, edit tier: Tier) {
+  tier.failures.forget_unless((giver, taker) => {
     sides = [giver, taker].count(side => @is_disturbed.get(side) == true)
-    terms.shortcuts.upholds_failure(@division, giver, sides)
+    tier.terms.shortcuts.upholds_failure(@division, giver, sides)
   })
 }
 
-fn Market.has_chain_on(edit self, site: Site, source: Int, edit terms: Terms) -> Bool {
+fn Market.has_chain_on(edit self, site: Site, source: Int, edit tier: Tier) -> Bool {
   proved require @is_settled(site) and is_territory(site, source)
   claim @has_shed(old self, site, source, false)
 
   if @division.loads[source] == 0 { return false }
-  swap(edit @terms, edit terms)
-  chain = @find_chain(site, source, 1, @ceiling(site, source, 1), Set())
-  swap(edit @terms, edit terms)
+  chain =
+    @find_chain(site, source, 1, @ceiling(site, source, 1), Set(), tier.terms, edit tier.failures)
   chain is not none
 }
 
@@ -162,14 +161,14 @@ fn Market.relieve(edit self, site: Site, source: Int, share: Int, edit tiers: Ti
   while amount > 0 {
     invariant @has_calmed(old self, site, false) and amount <= load
 
-    if @take_turn_on(site, source, amount, edit tiers.free) { return true }
+    if @take_turn(site, source, amount, tiers.free.terms, edit tiers.free.failures) { return true }
     if @shed_on(site, source, amount, edit tiers.cheap) { return true }
     amount /= 2
   }
 
   if @best_quote(site, source) is some(quote) {
-    @terms = Terms { allowance: quote.price }
-    if @trade_across(site, source, quote.border, 1) {
+    var quoted = Tier { terms: Terms { allowance: quote.price } }
+    if @trade_across(site, source, quote.border, 1, quoted.terms, edit quoted.failures) {
       proof trade_calms(site, source, old @division.loads, @division.loads)
       return true
     }
@@ -186,27 +185,15 @@ fn work_of_some(load: Int, count: Int, cell_count: Size) -> Int {
   if count >= cell_count { load } else { max(Int(i128(load) * count / cell_count), 1) }
 }
 
-fn Market.take_turn_on(edit self, site: Site, source: Int, amount: Int, edit terms: Terms) -> Bool {
+fn Market.shed_on(edit self, site: Site, source: Int, amount: Int, edit tier: Tier) -> Bool {
   proved require @can_shed(site, source, amount)
   claim @has_calmed(old self, site, result)
 
-  swap(edit @terms, edit terms)
-  has_traded = @take_turn(site, source, amount)
-  swap(edit @terms, edit terms)
-  has_traded
-}
-
-fn Market.shed_on(edit self, site: Site, source: Int, amount: Int, edit terms: Terms) -> Bool {
-  proved require @can_shed(site, source, amount)
-  claim @has_calmed(old self, site, result)
-
-  swap(edit @terms, edit terms)
-  has_traded = @shed(site, source, amount)
+  has_traded = @shed(site, source, amount, tier.terms, edit tier.failures)
   if has_traded {
     proof trade_calms(site, source, old @division.loads, @division.loads)
   }
 
-  swap(edit @terms, edit terms)
   has_traded
 }
 

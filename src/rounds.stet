@@ -44,12 +44,14 @@ pub fn trade_once(site: Site, owners: [Int?], pins: Pins) -> Division? {
   claim terminates
 
   var market = Market.new(site, owners, pins)
-  market.start_afresh(site)
-  sources = market.start_round(site)
+  market.take_stock(site)
+  var failures = Failures.new()
+  sources = market.start_round(site, edit failures)
+  terms = closing_terms().for_round(sources)
   for source in sources {
     invariant market.is_settled(site) and market.division.loads == start
 
-    if market.division.loads[source] > 0 and market.shed(site, source, 1) {
+    if market.division.loads[source] > 0 and market.shed(site, source, 1, terms, edit failures) {
       proof trade_calms(site, source, start, market.division.loads)
       return market.division
     }
@@ -60,15 +62,16 @@ pub fn trade_once(site: Site, owners: [Int?], pins: Pins) -> Division? {
 
 // This starts by moving large amounts, and halves the amount from time to time. Returns
 // whether it made a trade.
-fn Market.run_rounds(edit self, site: Site) -> Bool {
+fn Market.run_rounds(edit self, site: Site, allowance: Allowance = Int.max_value()) -> Bool {
   proved require @is_settled(site)
   claim @has_calmed(old self, site, result)
 
-  var has_traded = @spread(site)
+  var failures = Failures.new()
+  var has_traded = @spread(site, allowance, edit failures)
   var amount = @division.loads.max() else 0
   while amount > 0 {
     @take_stock(site)
-    if @repeat_round(site, amount) { has_traded = true }
+    if @repeat_round(site, amount, allowance, edit failures) { has_traded = true }
     amount /= 2
   }
 
@@ -76,24 +79,31 @@ fn Market.run_rounds(edit self, site: Site) -> Bool {
     invariant @has_calmed(old self, site, has_traded)
     decreases tension(site, @division.loads)
 
-    @start_afresh(site)
-    if not @run_round(site, 1) { break }
+    // This round relies on nothing from earlier ones, so `can_trade` gives the same answer.
+    @take_stock(site)
+    failures = Failures.new()
+    if not @run_round(site, 1, closing_terms(allowance), edit failures) { break }
     has_traded = true
-    _ = @repeat_round(site, 1)
+    _ = @repeat_round(site, 1, allowance, edit failures)
   }
 
   has_traded
 }
 
+// Trading ends when a round on these terms, for an amount of 1, makes no trade.
+fn closing_terms(allowance: Allowance = Int.max_value()) -> Terms {
+  Terms { allowance, shortcuts: Shortcuts { chains_only_peel: true } }
+}
+
 // Has large territories spread their work to neighbors, for as long as any has room.
-fn Market.spread(edit self, site: Site) -> Bool {
+fn Market.spread(edit self, site: Site, allowance: Allowance, edit failures: Failures) -> Bool {
   proved require @is_settled(site)
   claim @has_calmed(old self, site, result)
 
   @take_stock(site)
-  @terms.shortcuts.trusts_chains = true
+  terms = Terms { allowance, shortcuts: Shortcuts { trusts_chains: true } }
   var has_traded = false
-  while @spread_once(site) {
+  while @spread_once(site, terms, edit failures) {
     decreases tension(site, @division.loads)
 
     has_traded = true
@@ -102,7 +112,7 @@ fn Market.spread(edit self, site: Site) -> Bool {
   has_traded
 }
 
-fn Market.spread_once(edit self, site: Site) -> Bool {
+fn Market.spread_once(edit self, site: Site, terms: Terms, edit failures: Failures) -> Bool {
   proved require @is_settled(site)
   claim @has_calmed(old self, site, result)
 
@@ -113,7 +123,7 @@ fn Market.spread_once(edit self, site: Site) -> Bool {
 
     spec before = @division.loads
     amount = large.work_to_spread(@division, source)
-    if amount > 0 and @trade_with_neighbor(site, source, amount) {
+    if amount > 0 and @trade_with_neighbor(site, source, amount, terms, edit failures) {
       proof trade_calms(site, source, before, @division.loads)
       has_traded = true
     }
@@ -125,17 +135,23 @@ fn Market.spread_once(edit self, site: Site) -> Bool {
 // Runs a round, and more while large territories trade. Returns whether any made a trade. Those
 // may have much more to move, which would be slow a little at a time. So the amount doubles after
 // such a round, and halves after any other.
-fn Market.repeat_round(edit self, site: Site, least_amount: Int) -> Bool {
+fn Market.repeat_round(
+  edit self,
+  site: Site,
+  least_amount: Int,
+  allowance: Allowance,
+  edit failures: Failures,
+) -> Bool {
   proved require @is_settled(site) and least_amount >= 1
   claim @has_calmed(old self, site, result)
 
   var amount = least_amount, has_traded = false
-  @terms.shortcuts.trusts_chains = true
   while amount >= least_amount {
     decreases (tension(site, @division.loads), amount)
 
-    @terms.shortcuts.chains_only_peel = large.has_used_up_surveys(site, @division)
-    is_fruitful = @run_round(site, amount)
+    chains_only_peel = large.has_used_up_surveys(site, @division)
+    terms = Terms { allowance, shortcuts: Shortcuts { trusts_chains: true, chains_only_peel } }
+    is_fruitful = @run_round(site, amount, terms, edit failures)
     if is_fruitful { has_traded = true }
     amount = if is_fruitful and @has_large_trade { amount.saturating_mul(2) } else { amount / 2 }
   }
@@ -143,37 +159,37 @@ fn Market.repeat_round(edit self, site: Site, least_amount: Int) -> Bool {
   has_traded
 }
 
-// Trading ends when a round for an amount of 1 makes no trade after this. Such a round relies on
-// nothing from earlier ones, so `can_trade` gives the same answer.
-fn Market.start_afresh(edit self, site: Site) {
-  proved require @is_settled(site)
-  claim @is_settled(site) and @division.is_unmoved(old @division) and @limit == old @limit
-
-  @take_stock(site)
-  @terms = Terms { allowance: @terms.allowance, shortcuts: Shortcuts { chains_only_peel: true } }
-}
-
 // Gives each territory a turn to shed work, the most strained first. Returns whether any did.
-fn Market.run_round(edit self, site: Site, least_amount: Int) -> Bool {
+fn Market.run_round(
+  edit self,
+  site: Site,
+  least_amount: Int,
+  terms: Terms,
+  edit failures: Failures,
+) -> Bool {
   proved require @is_settled(site) and least_amount >= 1
   claim @has_calmed(old self, site, result)
 
-  sources = @start_round(site)
+  sources = @start_round(site, edit failures)
+  round_terms = terms.for_round(sources)
   var has_traded = false
   for source in sources {
-    if @take_turn(site, source, least_amount) { has_traded = true }
+    if @take_turn(site, source, least_amount, round_terms, edit failures) { has_traded = true }
   }
 
   has_traded
 }
 
 // Returns the territories in the order of their turns.
-inline fn Market.start_round(edit self, site: Site) -> List<Int> {
+inline fn Market.start_round(edit self, site: Site, edit failures: Failures) -> List<Int> {
   sources = @most_strained_first(site)
   @has_large_trade = false
-  @terms.shortcuts.most_strained = sources.first()
-  @terms.failures.forget_cheap()
+  failures.forget_cheap()
   sources
+}
+
+fn Terms.for_round(self, sources: [Int]) -> Terms {
+  Terms { ..self, shortcuts: Shortcuts { ..@shortcuts, most_strained: sources.first() } }
 }
 
 fn Market.most_strained_first(self, site: Site) -> List<Int> {
@@ -194,7 +210,14 @@ fn sort_by_strain(site: Site, division: Division, edit territories: List<Int>) {
 }
 
 // Sheds work for as long as the source can. Returns whether it shed any.
-fn Market.take_turn(edit self, site: Site, source: Int, least_amount: Int) -> Bool {
+fn Market.take_turn(
+  edit self,
+  site: Site,
+  source: Int,
+  least_amount: Int,
+  terms: Terms,
+  edit failures: Failures,
+) -> Bool {
   proved require @is_settled(site) and is_territory(site, source) and least_amount >= 1
   claim @has_calmed(old self, site, result)
 
@@ -203,7 +226,7 @@ fn Market.take_turn(edit self, site: Site, source: Int, least_amount: Int) -> Bo
     decreases tension(site, @division.loads)
 
     spec before = @division.loads
-    if not @shed(site, source, amount) { break }
+    if not @shed(site, source, amount, terms, edit failures) { break }
     proof trade_calms(site, source, before, @division.loads)
     has_traded = true
 

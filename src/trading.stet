@@ -4,6 +4,10 @@
 // source's was. So the highest strain never rises. And since the strains, sorted from highest to
 // lowest, come earlier in dictionary order after each trade, trading ends. `tension` turns that
 // order into a number.
+//
+// This file makes a single trade, with a neighbor or else by way of chains.stet. rounds.stet
+// decides which trades to try, and rationing.stet does so under a tight limit. large.stet says how
+// large territories differ.
 
 part chains, rounds, rationing, proofs/trading
 
@@ -19,13 +23,12 @@ import ./rules { is_fair_trade, is_under_peak }
 import ./site { Site }
 import ./strain { Strain }
 
-// What a handover may spend, and what has been found not to work for that much.
-data Terms {
-  // Under a limit, the most that one handover may add to the traded cells.
-  allowance: Int = Int.max_value(),
-  shortcuts: Shortcuts = Shortcuts {},
-  failures: Failures = Failures.new(),
-} where allowance >= 0
+// Under a limit, the most that one handover may add to the traded cells.
+type Allowance = Int where it >= 0
+
+// What a trade may spend, and how hard to look for it. What fails on one allowance may work on
+// another, so each allowance needs its own `Failures`.
+data Terms { allowance: Allowance = Int.max_value(), shortcuts: Shortcuts = Shortcuts {} }
 
 type Market {
   division: Division,
@@ -39,7 +42,6 @@ type Market {
   link_to: List<Size>,
   // The most traded cells that there may be.
   limit: Int?,
-  terms: Terms = Terms {},
   // Whether a large territory has been in a trade in this round.
   has_large_trade: Bool = false,
 }
@@ -68,20 +70,34 @@ fn Market.new(
 }
 
 // Makes one trade, or else changes no cell's owner.
-fn Market.shed(edit self, site: Site, source: Int, amount: Int) -> Bool {
+fn Market.shed(
+  edit self,
+  site: Site,
+  source: Int,
+  amount: Int,
+  terms: Terms,
+  edit failures: Failures,
+) -> Bool {
   proved require @can_shed(site, source, amount)
   claim @has_shed(old self, site, source, result)
   claim if result {
     is_under_peak(site.recipients, old @division.loads, @division.loads)
   }
 
-  has_traded =
-    @trade_with_neighbor(site, source, amount) or @trade_along_chain(site, source, amount)
+  has_traded = @trade_with_neighbor(site, source, amount, terms, edit failures)
+    or @trade_along_chain(site, source, amount, terms, edit failures)
 
   has_traded
 }
 
-fn Market.trade_with_neighbor(edit self, site: Site, source: Int, amount: Int) -> Bool {
+fn Market.trade_with_neighbor(
+  edit self,
+  site: Site,
+  source: Int,
+  amount: Int,
+  terms: Terms,
+  edit failures: Failures,
+) -> Bool {
   proved require @can_shed(site, source, amount)
   claim @has_shed(old self, site, source, result)
 
@@ -94,37 +110,45 @@ fn Market.trade_with_neighbor(edit self, site: Site, source: Int, amount: Int) -
   for border in borders {
     invariant @has_shed(old self, site, source, false)
 
-    if @trade_across(site, source, border, amount) { return true }
+    if @trade_across(site, source, border, amount, terms, edit failures) { return true }
   }
 
   false
 }
 
-fn Market.trade_across(edit self, site: Site, source: Int, border: Border, amount: Int) -> Bool {
+fn Market.trade_across(
+  edit self,
+  site: Site,
+  source: Int,
+  border: Border,
+  amount: Int,
+  terms: Terms,
+  edit failures: Failures,
+) -> Bool {
   proved require @can_shed(site, source, amount) and are_borders(site, source, [border])
   claim @has_shed(old self, site, source, result)
 
   (taker, least) = (border.neighbor, max(amount, border.lightest))
   ceiling = @ceiling(site, source, amount)
   room = @division.room(site, taker, ceiling)
-  if room < least or not @can_pay(border) or @terms.failures.is_closed(source, taker) {
+  if room < least or not @can_pay(border, terms) or failures.is_closed(source, taker) {
     return false
   }
 
-  is_blamed = @terms.shortcuts.blames_border(@division, source)
-  if is_blamed and @terms.failures.rules_out(source, taker, least) { return false }
-  request = @request(proof_only(site), source, taker, amount, room)
+  is_blamed = terms.shortcuts.blames_border(@division, source)
+  if is_blamed and failures.rules_out(source, taker, least) { return false }
+  request = @request(proof_only(site), source, taker, amount, room, terms)
   effort = @division.effort
   if @courier.hand_over(site, edit @division, request) == 0 {
     if large.closes_borders(@division, source) {
-      @terms.failures.note(source, taker, :closed, was_costly: @division.effort > effort)
+      failures.note(source, taker, :closed, was_costly: @division.effort > effort)
     }
 
     return false
   }
 
   proof is_fair_below_ceiling(site, source, ceiling, old @division.loads, @division.loads)
-  @terms.failures.note_crossing(source, taker)
+  failures.note_crossing(source, taker)
   @commit(site)
   true
 }
@@ -143,25 +167,26 @@ fn Market.request(
   taker: Int,
   wanted: Int,
   most_work: Int,
+  terms: Terms,
 ) -> Request {
   proved require @is_valid(site) and is_territory(site, giver) and is_territory(site, taker)
   proved require 1 <= wanted <= most_work
   claim result.giver == giver and result.taker == taker and result.most_work == most_work
-  claim result.most_traded == @most_traded()
+  claim result.most_traded == @most_traded(terms)
 
   widens_road = @limit is none and large.widens_road(@division, @borders, giver, taker)
-  Request { giver, taker, wanted, most_work, most_traded: @most_traded(), widens_road }
+  Request { giver, taker, wanted, most_work, most_traded: @most_traded(terms), widens_road }
 }
 
 // The most traded cells that the next handover may leave.
-fn Market.most_traded(self) -> Int? {
+fn Market.most_traded(self, terms: Terms) -> Int? {
   limit = try @limit
-  @division.traded + min(@terms.allowance, limit - @division.traded)
+  @division.traded + min(terms.allowance, limit - @division.traded)
 }
 
 // This only saves time, since a handover that can't pay moves nothing.
-fn Market.can_pay(self, border: Border) -> Bool {
-  not border.has_toll or @most_traded() != @division.traded
+fn Market.can_pay(self, border: Border, terms: Terms) -> Bool {
+  not border.has_toll or @most_traded(terms) != @division.traded
 }
 
 // Brings every survey and border up to date.

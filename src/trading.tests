@@ -75,11 +75,11 @@ test "each trade relieves its source at no one's cost, or leaves no trace" (seed
     load = market.division.loads[source]
     if load == 0 { continue }
     amount = max(load >> rng.below(8), 1)
-    market.terms.failures = Failures.new()
+    var failures = Failures.new()
     has_traded = if rng.chance(0.5) {
-      market.shed(checked, source, amount)
+      market.shed(checked, source, amount, Terms {}, edit failures)
     } else {
-      market.trade_along_chain(checked, source, amount)
+      market.trade_along_chain(checked, source, amount, Terms {}, edit failures)
     }
 
     after = market.division.owners
