@@ -1,27 +1,38 @@
-// Large square grids, and ways to time and judge their plans.
+// Large maps for the scripts to plan and replan.
 
 import random
-import territories { Plan, Recipient, Replan }
+import territories { Plan, Problem, Recipient, Replan }
 
-pub data Day {
-  side: Size,
-  workloads: List<Int>,
-  touching: List<(Int, Int)>,
-  recipients: List<Recipient>,
-  // How many times as long as a plain day it may take. On a million cells, 40 is about 20 s.
-  most_slowdown: Int = 40,
-}
+pub data Day { workloads: List<Int>, touching: List<(Int, Int)>, recipients: List<Recipient> }
 
 // The capacities start as 1.
-pub fn Day.new(side: Size, workloads: [Int], bases: [Int]) -> Day {
-  cells = cells_of(side)
-  Day {
-    side,
-    workloads,
-    touching: cells.filter(cell => cell % side > 0).map(cell => (cell - 1, cell))
-      + cells[side..].map(cell => (cell - side, cell)),
-    recipients: bases.map(base => Recipient { base, capacity: 1 }),
+pub fn Day.new(workloads: [Int], touching: [(Int, Int)], bases: [Int]) -> Day {
+  Day { workloads, touching, recipients: bases.map(base => Recipient { base, capacity: 1 }) }
+}
+
+pub fn Day.plan(self) -> Plan { territories.divide(@workloads, @touching, @recipients) }
+
+pub fn Day.replan(self, previous: [Int?], limit: Int?, pins: [Int] = []) -> Replan {
+  territories.replan(@workloads, @touching, @recipients, previous, limit, pins)
+}
+
+// The total work, relative to the total capacity.
+pub fn Day.mean(self) -> F64 {
+  F64(@workloads.sum()) / F64(@recipients.sum(recipient => recipient.capacity))
+}
+
+// The pairs of a row of cells, each touching the next.
+pub fn street(size: Int) -> List<(Int, Int)> { List.filled_by(size - 1, cell => (cell, cell + 1)) }
+
+// The pairs of a square grid, numbered row by row.
+pub fn grid(side: Size) -> List<(Int, Int)> {
+  var touching = List<(Int, Int)>()
+  for cell in 0..side * side {
+    if cell % side > 0 { touching.push((cell - 1, cell)) }
+    if cell >= side { touching.push((cell - side, cell)) }
   }
+
+  touching
 }
 
 pub fn cells_of(side: Size) -> List<Int> { List.filled_by(side * side, cell => cell) }
@@ -34,68 +45,46 @@ pub fn even_bases(side: Size, per_row: Size) -> List<Int> {
   })
 }
 
+// An ordinary cell has from 1 to 9.
+pub fn draw_workload(edit rng: random.Rng) -> Int { 1 + rng.below(9) }
+
 // Workloads of 1 among 25 evenly spaced crews, which needs next to no trading.
 pub fn plain_day(side: Size) -> Day {
-  Day.new(side, List.filled(side * side, 1), even_bases(side, 5))
+  Day.new(List.filled(side * side, 1), grid(side), even_bases(side, 5))
 }
 
-pub fn Day.plan(self) -> Plan { territories.divide(@workloads, @touching, @recipients) }
-
-pub fn Day.replan(self, previous: [Int?], limit: Int) -> Replan {
-  territories.replan(@workloads, @touching, @recipients, previous, limit)
+pub fn timed<T>(call: fn() -> T fails Problem) -> (T, Duration) {
+  start = Clock.monotonic()
+  answer = call()
+  (answer, Clock.monotonic() - start)
 }
 
-// Makes a fresh plan. Then it redraws a twentieth of the workloads as 1 to 9, and the last crew
-// leaves. Returns the previous owners.
-pub fn Day.lose_last_crew(edit self, edit rng: random.Rng) -> List<Int?> {
-  owners = @plan().owners
-  for cell in rng.sample(cells_of(@side), owners.size / 20) { @workloads[cell] = 1 + rng.below(9) }
-  last = @recipients.size - 1
-  @recipients.truncate(last)
-  owners.map(owner => if owner == last { none } else { owner })
+// Today's map, with yesterday's owners and the time that their fresh plan took.
+pub data NextDay { today: Day, previous: List<Int?>, fresh_time: Duration }
+
+// Makes a fresh plan, and then redraws a twentieth of the workloads.
+pub fn Day.next(take self, edit rng: random.Rng) -> NextDay {
+  (plan, fresh_time) = timed(() => @plan())
+  cells = List.filled_by(@workloads.size, cell => cell)
+  for cell in rng.sample(cells, cells.size / 20) { @workloads[cell] = draw_workload(edit rng) }
+  NextDay { today: self, previous: plan.owners, fresh_time }
 }
 
-// Prints whether the rule holds, and returns that.
-pub fn report(rule: Str, holds: Bool) -> Bool {
-  Console.print("  {if holds { "ok" } else { "FAILED" }}: {rule}")
-  holds
+// The day after one on a grid of ordinary cells, with bases anywhere.
+pub fn random_next_day(seed: u64, side: Size, crews: Size) -> NextDay {
+  var rng = random.new(seed)
+  workloads = cells_of(side).map(_ => draw_workload(edit rng))
+  yesterday = Day.new(workloads, grid(side), rng.sample(cells_of(side), crews))
+  yesterday.next(edit rng)
 }
 
-// Returns the call's answer, unless it's too slow beside a plain day of the same size. A busy
-// machine can slow any one run, so a near miss has up to three tries.
-pub fn Day.in_good_time<T>(self, name: Str, call: fn() -> T fails territories.Problem) -> T? {
-  plain = plain_day(@side)
-  for _ in 0..3 {
-    start = Clock.monotonic()
-    _ = plain.plan()
-    middle = Clock.monotonic()
-    answer = call()
-    (allowed, time) = ((middle - start) * @most_slowdown, Clock.monotonic() - middle)
-    Console.print("{name} takes {time}, against {middle - start} for a plain day")
-    if time <= allowed { return answer }
-    if time > allowed * 2 { break }
-  }
-
-  Console.print("  FAILED: that's more than {@most_slowdown} times as long")
-  none
+pub fn NextDay.without_last_crew(take self) -> NextDay {
+  last = @today.recipients.size - 1
+  @today.recipients.truncate(last)
+  @previous = @previous.map(owner => if owner == last { none } else { owner })
+  self
 }
 
-// The total work, relative to the total capacity.
-pub fn Day.mean(self) -> F64 {
-  F64(@workloads.sum()) / F64(@recipients.sum(recipient => recipient.capacity))
-}
-
-// Whether no load, relative to its capacity, is above `most`.
-pub fn Day.has_peak_within(self, plan: Plan, most: F64) -> Bool {
-  var peak = 0.0
-  for crew, territory in plan.territories {
-    peak = max(peak, F64(territory.load) / F64(@recipients[crew].capacity))
-  }
-
-  report("the highest load of {peak.to_fixed(0)} is at most {most.to_fixed(0)}", peak <= most)
-}
-
-pub fn Day.is_planned_well(self, name: Str, most_peak: F64) -> Bool {
-  plan = @in_good_time(name, () => @plan()) else return false
-  @has_peak_within(plan, most_peak)
+pub fn NextDay.replan(self, limit: Int? = none, pins: [Int] = []) -> Replan {
+  @today.replan(@previous, limit, pins)
 }

@@ -1,7 +1,8 @@
 // Draws days of the kinds that need the most trading.
 
 import random
-import ./days { Day, cells_of, even_bases }
+import ./checks { has_peak_within, in_good_time, is_planned_well, usual_slowdown }
+import ./days { Day, cells_of, draw_workload, even_bases, grid }
 
 pub type Kind = trucks | crew_leaves | town | heavy_stops
 
@@ -14,31 +15,31 @@ fn draw_bases(edit rng: random.Rng, side: Size) -> List<Int> {
 
 // With uneven work, the time depends more on the crews than on the cells. So a smaller map is
 // allowed as long as a million cells are.
-fn crowded(take day: Day) -> Day {
-  Day { ..day, most_slowdown: day.most_slowdown * 1_000_000 / day.workloads.size }
-}
+fn uneven_slowdown(side: Size) -> Int { usual_slowdown * 1_000_000 / (side * side) }
 
 fn plans_for_trucks(edit rng: random.Rng, side: Size) -> Bool {
   idle_share = [0.0, 0.0, 0.9][rng.below(3)]
-  workloads = cells_of(side).map(_ => if rng.chance(idle_share) { 0 } else { 1 + rng.below(9) })
-  var day = Day.new(side, workloads, draw_bases(edit rng, side))
+  workloads =
+    cells_of(side).map(_ => if rng.chance(idle_share) { 0 } else { draw_workload(edit rng) })
+  var day = Day.new(workloads, grid(side), draw_bases(edit rng, side))
   (trucks, capacity) = (1 + rng.below(3), 10 + rng.below(90))
   for edit truck in day.recipients[..trucks] { truck.capacity = capacity }
   name = "{day.recipients.size} crews, {trucks} with a capacity of {capacity}"
-  day.is_planned_well(name, 1.01 * day.mean() + 9.0)
+  is_planned_well(day, name, 1.01 * day.mean() + 9.0)
 }
 
 // The limit pays for up to half of a territory.
 fn replans_after_crew_leaves(edit rng: random.Rng, side: Size) -> Bool {
-  workloads = cells_of(side).map(_ => 1 + rng.below(9))
-  var day = Day.new(side, workloads, rng.sample(cells_of(side), 5 + rng.below(20)))
-  day.most_slowdown = 20
-  previous = day.lose_last_crew(edit rng)
-  limit = 1 + rng.below(side * side / day.recipients.size / 2)
-  name = "{day.recipients.size} crews after one leaves, with a limit of {limit}"
-  result = day.in_good_time(name, () => day.replan(previous, limit)) else return false
+  workloads = cells_of(side).map(_ => draw_workload(edit rng))
+  yesterday = Day.new(workloads, grid(side), rng.sample(cells_of(side), 5 + rng.below(20)))
+  next = yesterday.next(edit rng).without_last_crew()
+  crews = next.today.recipients.size
+  limit = 1 + rng.below(side * side / crews / 2)
+  name = "{crews} crews after one leaves, with a limit of {limit}"
+  (result, is_quick) = in_good_time(next.today, name, () => next.replan(limit), most_slowdown: 20)
   before = result.plan.territories.map(territory => territory.load_before_trades)
-  day.has_peak_within(result.plan, F64((before.max() else panic("there's a crew")) - 1))
+  most_peak = F64((before.max() else panic("there's a crew")) - 1)
+  has_peak_within(next.today, result.plan, most_peak) and is_quick
 }
 
 // A crew far from the town may get none of its work, so the peak is only roughly even.
@@ -50,26 +51,26 @@ fn plans_town(edit rng: random.Rng, side: Size) -> Bool {
     if is_in_town { 50 + rng.below(101) } else { outside }
   })
 
-  day = crowded(Day.new(side, workloads, draw_bases(edit rng, side)))
+  day = Day.new(workloads, grid(side), draw_bases(edit rng, side))
   name = "{day.recipients.size} crews around a town, with workloads of {outside} outside it"
-  day.is_planned_well(name, 1.2 * day.mean())
+  is_planned_well(day, name, 1.2 * day.mean(), uneven_slowdown(side))
 }
 
 fn plans_heavy_stops(edit rng: random.Rng, side: Size) -> Bool {
   (spacing, heavy) = (300 + rng.below(1500), 100_000 + rng.below(900_000))
   workloads = cells_of(side).map(_ => if rng.below(spacing) == 0 { heavy } else { 1 })
-  day = crowded(Day.new(side, workloads, draw_bases(edit rng, side)))
+  day = Day.new(workloads, grid(side), draw_bases(edit rng, side))
   name = "{day.recipients.size} crews, with work of {heavy} in one cell in {spacing}"
-  day.is_planned_well(name, day.mean() + F64(heavy))
+  is_planned_well(day, name, day.mean() + F64(heavy), uneven_slowdown(side))
 }
 
 // Whether this many days of each kind are planned quickly and evenly.
 pub fn are_planned_well(side: Size, days_per_kind: Size) -> Bool {
   seeds = List.filled_by(days_per_kind, seed => u64(seed))
-  not Kind.all.map(kind => seeds.all(seed => is_planned_well(kind, seed, side))).has(false)
+  not Kind.all.map(kind => seeds.all(seed => plans_day(kind, seed, side))).has(false)
 }
 
-fn is_planned_well(kind: Kind, seed: u64, side: Size) -> Bool {
+fn plans_day(kind: Kind, seed: u64, side: Size) -> Bool {
   var rng = random.new(seed)
   match kind {
     :trucks => plans_for_trucks(edit rng, side)
