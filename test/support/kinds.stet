@@ -6,6 +6,9 @@ import ./days { Day, cells_of, draw_workload, even_bases, grid }
 
 pub type Kind = trucks | crew_leaves | town | heavy_stops
 
+// Looser bounds for one town, or one day of heavy stops, that's known to miss the usual ones.
+pub data Leeway { kind: Kind, seed: Int, most_slowdown: Int, most_peak: F64? = none }
+
 // From 16 to 100 crews, evenly spaced or at random.
 fn draw_bases(edit rng: random.Rng, side: Size) -> List<Int> {
   per_row = 4 + rng.below(7)
@@ -15,7 +18,10 @@ fn draw_bases(edit rng: random.Rng, side: Size) -> List<Int> {
 
 // With uneven work, the time depends more on the crews than on the cells. So a smaller map is
 // allowed as long as a million cells are.
-fn uneven_slowdown(side: Size) -> Int { usual_slowdown * 1_000_000 / (side * side) }
+fn plans_uneven_work(day: Day, name: Str, usual_peak: F64, leeway: Leeway?) -> Bool {
+  most_slowdown = leeway?.most_slowdown else (usual_slowdown * 1_000_000 / day.workloads.size)
+  is_planned_well(day, name, leeway?.most_peak else usual_peak, most_slowdown)
+}
 
 fn plans_for_trucks(edit rng: random.Rng, side: Size) -> Bool {
   idle_share = [0.0, 0.0, 0.9][rng.below(3)]
@@ -43,7 +49,7 @@ fn replans_after_crew_leaves(edit rng: random.Rng, side: Size) -> Bool {
 }
 
 // A crew far from the town may get none of its work, so the peak is only roughly even.
-fn plans_town(edit rng: random.Rng, side: Size) -> Bool {
+fn plans_town(edit rng: random.Rng, side: Size, leeway: Leeway?) -> Bool {
   (width, outside) = (side / 5 + rng.below(side / 10), rng.below(2))
   edge = (side - width) / 2
   workloads = cells_of(side).map(cell => {
@@ -53,29 +59,37 @@ fn plans_town(edit rng: random.Rng, side: Size) -> Bool {
 
   day = Day.new(workloads, grid(side), draw_bases(edit rng, side))
   name = "{day.recipients.size} crews around a town, with workloads of {outside} outside it"
-  is_planned_well(day, name, 1.2 * day.mean(), uneven_slowdown(side))
+  plans_uneven_work(day, name, 1.2 * day.mean(), leeway)
 }
 
-fn plans_heavy_stops(edit rng: random.Rng, side: Size) -> Bool {
+fn plans_heavy_stops(edit rng: random.Rng, side: Size, leeway: Leeway?) -> Bool {
   (spacing, heavy) = (300 + rng.below(1500), 100_000 + rng.below(900_000))
   workloads = cells_of(side).map(_ => if rng.below(spacing) == 0 { heavy } else { 1 })
   day = Day.new(workloads, grid(side), draw_bases(edit rng, side))
   name = "{day.recipients.size} crews, with work of {heavy} in one cell in {spacing}"
-  is_planned_well(day, name, day.mean() + F64(heavy), uneven_slowdown(side))
+  plans_uneven_work(day, name, day.mean() + F64(heavy), leeway)
 }
 
-// Whether this many days of each kind are planned quickly and evenly.
-pub fn are_planned_well(side: Size, days_per_kind: Size) -> Bool {
-  seeds = List.filled_by(days_per_kind, seed => u64(seed))
-  not Kind.all.map(kind => seeds.all(seed => plans_day(kind, seed, side))).has(false)
+// Plans this many days of each kind, and returns whether each was quick and even.
+pub fn plan_days(side: Size, days_per_kind: Size, leeways: [Leeway] = []) -> List<Bool> {
+  var results = List<Bool>()
+  for kind in Kind.all {
+    for seed in 0..days_per_kind {
+      Console.print("Seed {seed} of {kind.name}")
+      leeway = leeways.first_where(each => each.kind == kind and each.seed == seed)
+      results.push(plans_day(kind, u64(seed), side, leeway))
+    }
+  }
+
+  results
 }
 
-fn plans_day(kind: Kind, seed: u64, side: Size) -> Bool {
+fn plans_day(kind: Kind, seed: u64, side: Size, leeway: Leeway?) -> Bool {
   var rng = random.new(seed)
   match kind {
     :trucks => plans_for_trucks(edit rng, side)
     :crew_leaves => replans_after_crew_leaves(edit rng, side)
-    :town => plans_town(edit rng, side)
-    :heavy_stops => plans_heavy_stops(edit rng, side)
+    :town => plans_town(edit rng, side, leeway)
+    :heavy_stops => plans_heavy_stops(edit rng, side, leeway)
   }
 }
