@@ -1,10 +1,11 @@
 # territories
-A Stet package that gives each delivery crew or cleaning robot one connected territory around its base, with workloads as even as it can make them.
+This Stet package divides a map among delivery crews or cleaning robots. Each crew gets one connected territory around its base, so that it can cover its area without crossing anyone else's, and the workloads are as even as the package can make them. When the work or the crews change, it can replan from the territories that they already know.
 
-The least loaded territory claims its nearest free cell, until none is left. Then border cells are traded, along chains of neighbors where that's needed. "Loaded" always means relative to capacity.
-
-## Using it
-Add it to your project with `stet add DIR local/territories`, where DIR is this folder.
+## Dividing a map
+Add the package to your project with `stet add DIR local/territories`, where DIR is this folder. Then give `divide` three lists:
+- `workloads` has the work in each cell of the map, which may be 0. A cell's number is its position in this list.
+- `touching` has the pairs of cells that touch. A pair joins its cells both ways.
+- `recipients` has each crew's base and capacity. A capacity only sets a crew's share, so its load may be higher. On this page, "loaded" always means relative to capacity.
 
 ```stet
 import local/territories { Recipient }
@@ -28,8 +29,9 @@ crew 0 has cells [0, 1] and a load of 3
 crew 1 has cells [2, 3, 4] and a load of 9
 out of reach: [5]
 ```
+In this folder, `stet run demo/street.stet` runs that example, and `stet run demo/main.stet` divides a floor plan and draws it.
 
-A cell's number is its position in `workloads`, and a pair joins its cells both ways. A capacity sets a recipient's share, and isn't a limit. demo/main.stet divides a floor plan and draws it. Build it with `stet build demo/main.stet -o tmp/demo`, and run `tmp/demo`.
+The territories first grow: the least loaded one claims its nearest free cell, until none is left. Then they trade border cells, along chains of neighbors where that's needed. A cell that's traded takes along its branch, which is all the cells that can only get to their base through it.
 
 | In a `Plan` | What it holds |
 |-|-|
@@ -42,7 +44,9 @@ A `Passage` is a `cell` that keeps a less loaded `neighbor` from relieving its `
 
 `divide` fails with a `Problem` if a workload is negative, the total work doesn't fit in an Int, a pair or a base names a cell that isn't there, two recipients share a base, a capacity is below 1, or there are more than 2^30 cells or 2^29 pairs.
 
-Trading is a local search, so a better division may exist, and a crew far from the work may get none. Even loads come before shape: with bases placed at random on a grid, the borders are about two to three times as long as those of equal squares, and more if the work is uneven.
+**A better division may exist,** since trading is a local search, and a crew far from the work may get none.
+
+**Even loads come before shape,** so a territory may have a long thin arm. With bases placed at random on a grid, the borders are about two to three times as long as those of equal squares, and they can be longer if the work is uneven.
 
 **Many bases side by side can box a crew in,** and leave it with far less than its share. It helps to leave a cell between bases. Or divide the map with equal workloads first, and replan from that with the real ones.
 
@@ -94,15 +98,18 @@ held back by the limit: false
 | `changes` | Each `cell` whose owner differs, in rising order, with the owners that it went `from` and `to`, and its `cause` |
 | `is_held_back` | Whether replanning from this plan, with the same pins and no limit, would move a cell |
 
-A change is `traded` if the cell was kept, and otherwise it's `forced`. The `limit` is the most traded cells that you'll accept, and you can leave it out. Cells without work count, as do those in a branch or along a chain. Forced changes are free, so even a limit of 0 may change many owners. A tight limit is spent a little at a time, on whoever is then the most loaded and can be relieved. Some of it may be left over, if the next trade needs more. Since the search is local, allowing trades may end with a higher peak than a limit of 0.
-
-**With no limit, a replan needn't move the fewest cells.** On a mostly idle map, a small change in the work can move thousands. A limit prevents that.
+A change is `traded` if the cell was kept. Any other is `forced`, even if the cell then moved in a trade. When a twentieth of the workloads are redrawn on a 100 by 100 grid with 20 crews, about 50 to 100 cells change hands.
 
 `replan` refuses what `divide` does. After that it refuses previous owners that aren't one for each cell, then an owner who isn't a recipient, then a negative limit, and then the first pin that isn't on the map.
 
-When a twentieth of the workloads are redrawn on a 100 by 100 grid with 20 crews, about 40 to 100 cells change hands.
+### Limiting the changes
+The `limit` is the most traded cells that you'll accept, and you can leave it out. Cells without work count, as do those in a branch or along a chain. Forced changes are free, so even a limit of 0 may change many owners. A tight limit is spent a little at a time, on whoever is then the most loaded and can be relieved. Some of it may be left over, if the next trade needs more.
 
-## Pinning a cell
+**With no limit, a replan needn't move the fewest cells.** On a mostly idle map, a small change in the work can move a great many. A limit prevents that.
+
+**Allowing trades may end with a higher peak than a limit of 0,** since the search is local. The peak is the highest load.
+
+### Pinning a cell
 To keep a cell with the crew that had it, list it in a replan's `pins`. It's never traded, and the other cells are traded around it.
 
 ```stet
@@ -127,66 +134,72 @@ crew 1 has cells [4, 5]
 ```
 `stet run demo/pinned_cell.stet` runs that example.
 
-Give the pins to each replan, since a plan doesn't remember them. Their order and repeats make no difference, they use none of the limit, and a pin on a cell with no previous owner doesn't hold it.
+Give the pins to each replan, since a plan doesn't remember them. Their order and repeats make no difference, they use none of the limit, and a pin on a cell with no previous owner doesn't hold it. A pinned cell is a passage just when it would be one without its pin.
 
 **A pin doesn't stop a forced change.** If its cell is now another crew's base, or its crew can't keep a way to it, the cell may go to another crew or to none. To find out, look for your pins in `changes`.
 
-With a hundredth of a grid's cells pinned, a replan after a twentieth of the workloads are redrawn takes about as long as one without pins. Pins cost more when borders have to move far, since a crew needs a thin way to each pin that a border passes. When a crew leaves or joins, it takes up to about twice as long, or three times with many walls or a thousand crews. If a third of the map doubles its work, it can take seven times as long, and those ways can block trades: on a million cells among 100 crews, the highest load ended a fifth above the mean.
+**Pins can block trades when borders have to move far,** since a crew needs a thin way to each pin that a border passes. On a million cells among 100 crews, when a third of the map doubled its work, pinning a hundredth of the cells left the highest load 15% above the mean. Without pins, the loads were even.
 
 ## How long it takes
-These times were measured on square grids, with `stet build`, on one core.
+These times were measured on square grids, with `stet build`, on one core. The machine's own speed varied by up to a factor of two from run to run.
 
 | Cells | Crews | The day | Time |
 |-|-|-|-|
 | 90,000 | 30 | Workloads of 1 to 9 | 0.3 s |
-| 90,000 | 1,000 | The same | 4 to 8 s |
-| A million | 100 | The same | 5 s |
-| A million | 25 | One crew has 20 or 50 times the others' capacity | 3 s |
-| A million | 100 | One has 100 times their capacity | 12 s |
-| A million | 25 | One cell in 997 has 100,000 times the others' work | 10 to 15 s |
-| A million | 100 | All the work is in a town of 200 by 200 | 17 to 21 s |
+| 90,000 | 1,000 | The same | 10 to 15 s |
+| A million | 100 | The same | 4 s |
+| A million | 25 | One crew has 20 or 50 times the others' capacity | 2 to 4 s |
+| A million | 100 | One has 100 times their capacity | 6 s |
+| A million | 25 | One cell in 997 has 100,000 times the others' work | 12 to 17 s |
+| A million | 100 | All the work is in a town of 200 by 200 | 17 to 22 s |
 | A million | 100 | A replan, after a twentieth of the workloads are redrawn | 2 s |
-| A million | 25 | A replan with a limit of 0, after one capacity rises to 20 | 3 s |
-| A million | 10 | A replan with a limit of 30,000, after a crew leaves | 7 to 13 s |
+| A million | 25 | A replan with a limit of 0, after one capacity rises to 20 | 3 to 4 s |
+| A million | 10 | A replan with a limit of 30,000, after a crew leaves | 6 to 13 s |
 
-These kinds of map are still slow:
-- **Heavy stops among many crews,** so that each gets only a few. A million cells among 50 to 100 crews took 25 to 55 s.
-- **A town among many crews, with light work all around it.** A million cells among 100 crews took about a minute, against 21 s among 64 and 4 s among 36.
-- **Thousands of crews.** Where there's much to trade, the time grows with about the square of their number. 40,000 cells among 4,000 take 35 s, so more can take minutes.
+Pinning a hundredth of the cells made little difference to a replan after a twentieth of the workloads were redrawn. When a crew left, or a third of the map doubled its work, it took up to two and a half times as long.
 
-## How sure it is
-**Proved,** for every input:
-- `divide` and `replan` refuse exactly the input that's listed for them above, and return a plan for all the rest. They always end and never panic.
-- Every territory holds its base, and has a route from there to each of its cells that stays inside it.
-- Each cell that a base can reach has exactly one owner, and the others are listed as unreachable.
-- The lists of cells agree with `owners`, and each `load` is the sum of its cells' workloads.
-- Each `load_before_trades` is the load that growth left. Relative to capacity, the highest `load` is no higher than the highest of those.
-- No single trade raises the highest load or breaks a territory. Each one takes work from a crew, and leaves whoever gains work less loaded than that crew was. A chain counts as one trade, and an attempt that fails changes no cell's owner.
-- Each passage that's reported is in the way, and its `obstacle` and `room` are right. The neighbor touches its cell, or can get there over cells that have no work. It has room for that cell's work, or for that of another of the owner's cells, to which it has no other way within their two territories.
-- A replan's plan keeps all of those rules, whatever the previous owners, the limit and the pins.
-- Before a replan's trades, each recipient keeps just the cells described under "Replanning", and growth takes none of them away.
-- `changes` lists exactly the cells whose owner differs, in rising order, with the right owners and cause. No more of them are traded than the limit.
-- No pinned cell is traded, though one can be forced to move. If it's with its previous owner when growth ends, it stays there.
-- If nothing has changed since a replan that wasn't held back, replanning with the same pins moves no cell, whatever its limit. That a held-back replan really has a trade left to make is only tested.
+These kinds of map are slow:
+- **Heavy stops can take minutes.** On these maps, about one cell in a thousand has hundreds of thousands of times the work of the rest. A million cells took 28 to 40 s among only 25 crews, and most days among 36 to 100 crews took 20 to 60 s. One day among 100 crews took 100 to 140 s.
+- **A town among many crews can take a minute,** if there's light work all around it. A million cells took 40 to 65 s among 100 crews, against 11 to 21 s among 64 and 4 s among 36.
+- **Thousands of crews can take minutes.** Where there's much to trade, the time grows with about the square of their number, and 40,000 cells among 4,000 took about 50 s. Even among 1,000, a replan of 90,000 cells took a minute after a third of them doubled their work, and its highest load ended 29% above the mean.
+
+## What's proved
+The compiler proves the following for every input.
+
+**You get a plan.** `divide` and `replan` refuse exactly the input that's listed for them above, and return a plan for all the rest. They always end, and never panic.
+
+**Each crew can cover its territory.** Every territory holds its base, and has a route from there to each of its cells that stays inside it. Each cell that a base can reach has exactly one owner, and the others are listed as unreachable.
+
+**The loads that you're told are true.** The lists of cells agree with `owners`, each `load` is the sum of its cells' workloads, and each `load_before_trades` is the load that growth left.
+
+**Trading never raises the peak.** Relative to capacity, the highest `load` is no higher than the highest `load_before_trades`. Nor does any single trade raise it, or break a territory. Each one takes work from a crew, and leaves whoever gains work less loaded than that crew was. A chain counts as one trade, and an attempt that fails changes no cell's owner.
+
+**Each passage that's reported is in the way,** and its `obstacle` and `room` are right. The neighbor touches its cell, or can get there over cells that have no work. It has room for that cell's work, or for that of another of the owner's cells, to which it has no other way within their two territories.
+
+**A replan keeps to your limit and your pins.** Its plan has all of the guarantees above, whatever the previous owners, the limit and the pins. Before its trades, each recipient keeps just the cells described under "Replanning", and growth takes none of them away. `changes` lists exactly the cells whose owner differs, in rising order, with the right owners and cause, and no more of them are traded than the limit. No pinned cell is traded, though one can be forced to move. If it's with its previous owner when growth ends, it stays there.
+
+**A finished replan stays as it is.** If nothing has changed since a replan that wasn't held back, replanning with the same pins moves no cell, whatever its limit.
 
 The proofs don't say how even the loads get, or that any trade is made or any passage is found. They set no bound on time or memory, or on how many cells a replan with no limit moves. They rely on Stet's own libraries, such as its heaps, sets and graphs, doing what they claim.
 
 The claims are on `divide` and `replan`, on `shed` in src/trading.stet for single trades, on `keep` in src/keeping.stet, and in proved.stet for replanning twice. Most of their terms are defined in src/rules.stet, src/ownership.stet, src/changes.stet and src/passages.stet.
 
-**Also checked on every call:** that `owners` gives connected territories that cover the reachable cells, and that the highest `load` hasn't risen. That check is proved to pass. If a later change to growth or trading broke one of those rules and skipped the proofs, neither call would return a plan. The check takes the lists of cells and the loads on trust, and doesn't look at passages or changes, so only the proofs and tests cover those.
+**Every call also checks its own plan.** It checks that `owners` gives connected territories that cover the reachable cells, and that the highest `load` hasn't risen. That check is proved to pass. If a later change to growth or trading broke one of those rules and skipped the proofs, neither call would return a plan. The check takes the lists of cells and the loads on trust, and doesn't look at passages or changes, so only the proofs and tests cover those.
 
-**Only tested,** mostly against plain versions, on small random grids, hubs, dense maps, long chains and trees, with workloads and capacities up to the largest Int:
-- Growth goes in the order described, from bases or from kept territories.
-- At the end, no border cell, with all that hangs on it, could carry work to a neighbor and leave that neighbor less loaded than its owner was, unless that would go over a replan's limit or take a pinned cell from its crew.
-- Chains even out loads that two neighbors alone can't. Along a row of equal cells, with equal capacities, the highest load is the lowest that's possible, even beside recipients that can't be helped.
-- No passage of the kind described above is left out.
-- A `Problem` says what's wrong, and where.
-- The order, direction and repeats of the pairs make no difference, and nor do the order and repeats of pins.
-- How even the loads are and how long the borders are, on a few fixed maps of up to a million cells (test/large.stet).
-- On maps that need few trades, such as even streets and fields, islands and hubs, the time grows in proportion to the cells and recipients (test/scaling.stet).
-- That days with unequal capacities, a town, heavy stops, or a limit after a crew leaves are planned quickly and evenly (test/hard_days.stet and test/hard_kinds.stet). The longer runs are in slow/, and are run by hand, as in `stet run slow/town.stet`. slow/hard_kinds.stet still fails on time, for the heavy stops and the town that are named as slow above.
-- With every previous owner none, a replan is the fresh plan. If nothing has changed since a fresh plan, replanning moves no cell. Both hold whatever is pinned.
-- If a replan is held back, replanning from it with the same pins and no limit does move a cell. With no limit, it's never held back.
-- 2,000 small replans give their recorded answers.
-- A tight limit is shared among the most loaded crews, and only goes to lightly loaded ones if the others can't use it. On separate streets of equal cells, each with just a crew at either end, it buys the lowest peak that it can. On other maps, a better use of it may exist.
-- How few cells a replan moves on the grid above, and that it's no slower than a fresh plan on a million cells among 20 crews. On that map, pinning a hundredth of the cells leaves the loads even and at most doubles the time, even if a crew leaves (test/replans.stet).
+## What's only tested
+Most tests compare the package with plain versions, on small random grids, hubs, dense maps, long chains and trees, with workloads and capacities up to the largest Int.
+
+**The loads get even.** Growth goes in the order described, from bases or from kept territories. At the end, no border cell, with its branch, could carry work to a neighbor and leave that neighbor less loaded than its owner was, unless that would go over a replan's limit or take a pinned cell from its crew. Chains even out loads that two neighbors alone can't. Along a row of equal cells, with equal capacities, the highest load is the lowest that's possible, even beside recipients that can't be helped. test/large.stet checks the loads and the length of the borders on a few maps of up to a million cells.
+
+**You're told what's in the way.** No passage of the kind described above is left out, and a `Problem` says what's wrong and where. If a replan is held back, replanning from it with the same pins and no limit does move a cell. With no limit, it's never held back.
+
+**The answers are repeatable.** The same input gives the same plan, and 2,000 small replans give their recorded answers. The order, direction and repeats of the pairs make no difference, and nor do a cell that's paired with itself or the order and repeats of pins. With every previous owner none, a replan is the fresh plan, and if nothing has changed since a fresh plan, replanning moves no cell. Both of those hold whatever the limit and the pins.
+
+**A tight limit goes where it's needed.** It's shared among the most loaded crews, and only goes to lightly loaded ones if the others can't use it. On separate streets of equal cells, each with just a crew at either end, it buys the lowest peak that it can. On other maps, a better use of it may exist.
+
+**A small change makes for a small replan.** test/replans.stet checks how few cells move on the 100 by 100 grid above, and that a replan is no slower than a fresh plan on a million cells among 20 crews. On that map, pinning a hundredth of the cells leaves the highest load within 1% of the mean and at most doubles the time, even if a crew leaves.
+
+**Large maps are planned in good time.** On maps that need few trades, such as even streets and fields, islands and hubs, the time grows in proportion to the cells and recipients (test/scaling.stet). Days with unequal capacities, a town, heavy stops, or a limit after a crew leaves have bounds on their time and their highest load (test/hard_days.stet and test/hard_kinds.stet).
+
+## Running the checks
+`stet prove --thorough` runs the proofs, and `stet test --thorough --scripts` runs the tests and the scripts in test/. The longer scripts in slow/ are run by hand, as in `stet build slow/town.stet -o tmp/town && tmp/town`. slow/hard_kinds.stet plans 32 days on a million cells, which takes 10 to 15 minutes, and lists the slow days that have looser bounds.
