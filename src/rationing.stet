@@ -85,6 +85,7 @@ fn Market.spend(edit self, site: Site) -> Bool {
   var tiers = Tiers.new(share)
   var passed_over = List<PassedOver>()
   while @unspent() > reserve and waiting.size > 0 {
+    // Each pass either lowers the tension or passes over a territory, which is why the loop ends.
     invariant @has_calmed(old self, site, has_traded)
     invariant are_territories(site, waiting)
     decreases (tension(site, @division.loads), waiting.size)

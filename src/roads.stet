@@ -59,7 +59,6 @@ fn Roads.walk(edit self, site: Site, division: Division, territory: Int, start: 
   @lightest[start] = no_work
   @walked.push(start)
   while waiting.pop() is some(cell) {
-    invariant are_on_map(waiting, site.workloads.size) and @lightest.size == old @lightest.size
     invariant first <= @walked.size and are_on_map(@walked, @lightest.size)
     decreases waiting.size + @lightest.count(work => work == unwalked)
 

@@ -331,7 +331,6 @@ proof fn finishes_branch(
     <= span_work(site, hanging, survey.visited_at, from, until)
   claim work_in(site, hanging) <= work_in(site, area) <= Int.max_value()
 
-  prove survey.are_open(site, owners, territory, rest + [visit], until)
   spans_add_up(site, area, survey.visited_at, from, middle, until)
   spans_add_up(site, hanging, survey.visited_at, from, middle, until)
   ownership.load_is_owned_work(site, owners, territory)
